@@ -1,0 +1,7 @@
+// Who may call. The file of tokens gives each caller a name and one of these roles.
+import server/verbs
+
+const developer_role = 1
+
+// Declares applications, and may read everything.
+pub type Developer = verbs.HasRole<Text, developer_role>

@@ -1,0 +1,35 @@
+// What a developer declares about an application.
+import json { Json }
+
+const name_letters = ascii_set("abcdefghijklmnopqrstuvwxyz0123456789-_.")
+
+// The name of an application or a host.
+pub type Name = Text
+  where is_name(it),
+    "must be 1 to 63 of a-z, 0-9, '-', '_' and '.', and begin with a letter or a digit"
+
+fn is_name(text: Str) -> Bool {
+  first = text.get(0) else return false
+  text.size <= 63
+    and (first.is_letter() or first.is_digit())
+    and text.bytes.all(byte => name_letters.has(byte))
+}
+
+// A quantity of memory or of processor units.
+pub type Amount = Int where 1 <= it <= 1_000_000_000
+
+pub type Copies = Int where 0 <= it <= 1_000
+
+// A higher number is more important.
+pub type Priority = Int where 0 <= it <= 1_000_000
+
+// The service passes this to the hosts without reading it.
+pub type Command = Text where 1 <= it.size <= 2_000
+
+pub data App is Json {
+  command: Command,
+  copies: Copies,
+  memory: Amount,
+  cpu: Amount,
+  priority: Priority = 0,
+}
