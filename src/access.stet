@@ -2,6 +2,10 @@
 import server/verbs
 
 const developer_role = 1
+const operator_role = 2
 
 // Declares applications, and may read everything.
 pub type Developer = verbs.HasRole<Text, developer_role>
+
+// Also registers and removes hosts.
+pub type Operator = verbs.HasRole<Text, operator_role>

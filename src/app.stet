@@ -33,3 +33,11 @@ pub data App is Json {
   cpu: Amount,
   priority: Priority = 0,
 }
+
+// What each copy of an application is made from. A process keeps its own, because it holds what it
+// was started with until it stops, whatever has been declared since.
+pub data Template { app: Text, command: Command, memory: Amount, cpu: Amount, priority: Priority }
+
+pub fn App.template(self, name: Str) -> Template {
+  Template { app: name, command: @command, memory: @memory, cpu: @cpu, priority: @priority }
+}

@@ -4,15 +4,34 @@ import server/http { Request, Response }
 import server/verbs { Verbs }
 import ./access { Developer }
 import ./app { App, Name }
-import ./state { database }
+import ./state { State, database }
 
-pub fn add_routes(edit router: http.Router<Text>) { router.write("PUT /apps/:name", declare) }
+const max_apps = 1_000
+const max_total_copies = 10_000
+
+pub fn add_routes(edit router: http.Router<Text>) {
+  // allow(mass-assignment): a developer decides all of a declaration.
+  router.write("PUT /apps/:name", declare)
+}
 
 fn declare(developer: Developer, request: Request, name: Str, app: App) -> Response {
   key = error.check_field("name", Name.of(name), "isn't a valid name")
-  database.write(request, developer.caller, (state, _) => {
+  database.write(request, developer.caller, (state, tx) => {
     status: u16 = if state.apps.has(key) { 200 } else { 201 }
     state.apps.put(key, app)
+    check_quotas(state)
+    state.replan(edit tx)
     http.json_of(status, app)
   })
+}
+
+// These keep each plan short, since all other changes wait for it.
+fn check_quotas(state: State) {
+  if state.apps.size() > max_apps {
+    fail error.conflict("There may be at most {max_apps} applications.", code: "too_many_apps")
+  }
+
+  if state.apps.all().values().sum(app => app.copies) > max_total_copies {
+    fail error.conflict("There may be at most {max_total_copies} copies.", code: "too_many_copies")
+  }
 }

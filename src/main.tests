@@ -22,6 +22,10 @@ fn declare(name: Str, copies: Int, memory: Int, priority: Int = 0) -> Reply {
   client("dev").put("/apps/{name}", body.put("cpu", 1).put("priority", priority).finish())
 }
 
+fn register(name: Str, memory: Int) -> Reply {
+  client("ops").put("/hosts/{name}", json.object().put("memory", memory).put("cpu", 100).finish())
+}
+
 test "a declared application survives a crash" {
   with_server(() => {
     expect declare("web", 2, 100).status() == 201
@@ -47,5 +51,33 @@ test "strangers and hosts can't declare applications" {
     expect client("nobody").put("/apps/web", body).status() == 401
     expect client("h1").put("/apps/web", body).status() == 403
     expect client("ops").put("/apps/web", body).status() == 201
+  })
+}
+
+test "an operator registers a host and changes its offer" {
+  with_server(() => {
+    expect register("h1", 100).status() == 201
+    expect register("h1", 50).status() == 200
+    expect register("h1", 0).text_at("field") == "memory"
+    expect client("dev").put("/hosts/h1", `{"memory":1,"cpu":1}`).status() == 403
+    expect client("dev").get("/hosts").json_at("hosts.0.offer") == `{"memory":50,"cpu":100}`
+  })
+}
+
+test "declared copies are assigned to a host, whose offer then can't shrink below them" {
+  with_server(() => {
+    _ = declare("web", 3, 40)
+    expect register("h1", 100).int_at("assigned.memory") == 80
+    expect register("h1", 79).text_at("error") == "offer_too_small"
+    expect register("h1", 120).int_at("assigned.memory") == 120
+  })
+}
+
+test "a declaration that would pass the quota of copies saves nothing" {
+  with_server(() => {
+    for number in 0..10 { expect declare("app{number}", 1_000, 1).status() == 201 }
+    expect declare("web", 1, 1).text_at("error") == "too_many_copies"
+    expect declare("app0", 999, 1).status() == 200
+    expect declare("web", 1, 1).status() == 201
   })
 }

@@ -1,0 +1,35 @@
+// A cluster for tests to drive, which plans after each event as the service does.
+import ./app { Amount, App, Copies, Priority }
+import ./host { Host, Offer }
+import ./ids { Ids }
+import ./planner { Cluster }
+
+pub type Fleet { pub cluster: Cluster = Cluster {}, ids: Ids = Ids("p") }
+
+// Makes hosts h1, h2 and so on, each with this much memory and 100 processor units.
+pub fn Fleet.new(memories: [Amount]) -> Fleet {
+  var fleet = Fleet {}
+  for at, memory in memories { fleet.add_host("h{at + 1}", memory) }
+  fleet
+}
+
+pub fn app(copies: Copies, memory: Amount, priority: Priority = 0) -> App {
+  App { command: "run", copies, memory, cpu: 1, priority }
+}
+
+pub fn Fleet.plan(edit self) { @cluster.plan(edit @ids) }
+
+pub fn Fleet.add_host(edit self, name: Str, memory: Amount, cpu: Amount = 100) {
+  @cluster.hosts[name] = Host(Offer { memory, cpu })
+  @plan()
+}
+
+pub fn Fleet.declare(edit self, name: Str, take declared: App) {
+  @cluster.apps[name] = declared
+  @plan()
+}
+
+// Shows each host's processes by their applications, as in "web db | web".
+pub fn Fleet.layout(self) -> Text {
+  @cluster.hosts.map((_, host) => host.processes.map(it => it.template.app).join(" ")).join(" | ")
+}

@@ -1,0 +1,31 @@
+import ./fleet { Fleet, app }
+
+test "copies fill the tightest host first, which leaves room for a large one" {
+  var fleet = Fleet([10, 6])
+  fleet.declare("web", app(2, 3))
+  fleet.declare("db", app(1, 10))
+  expect fleet.layout() == "db | web web"
+}
+
+test "processor units limit a host as memory does" {
+  var fleet = Fleet([100, 100])
+  fleet.declare("web", App { ..app(5, 1), cpu: 50 })
+  expect fleet.layout() == "web web | web web"
+}
+
+test "a host takes only so many processes, however small" {
+  var fleet = Fleet([])
+  fleet.add_host("h1", 1_000, cpu: 1_000)
+  fleet.declare("web", app(251, 1))
+  expect fleet.cluster.placed_copies()["web"] == 250
+}
+
+test "new room goes to the most important copy that fits it" {
+  var fleet = Fleet([])
+  fleet.declare("batch", app(1, 6, priority: 1))
+  fleet.declare("huge", app(1, 11, priority: 9))
+  fleet.declare("tiny", app(1, 4, priority: 0))
+  fleet.declare("web", app(1, 6, priority: 5))
+  fleet.add_host("h1", 10)
+  expect fleet.layout() == "web tiny"
+}
