@@ -1,6 +1,9 @@
 // Who may call. The file of tokens gives each caller a name and one of these roles.
 import server/verbs
 
+// A host only checks in, under the name that its token has.
+pub const host_role = 0
+
 const developer_role = 1
 const operator_role = 2
 

@@ -1,6 +1,6 @@
 // A cluster for tests to drive, which plans after each event as the service does.
 import ./app { Amount, App, Copies, Priority }
-import ./host { Host, Offer }
+import ./host { Host, Offer, Report }
 import ./ids { Ids }
 import ./planner { Cluster }
 
@@ -21,6 +21,11 @@ pub fn Fleet.plan(edit self) { @cluster.plan(edit @ids) }
 
 pub fn Fleet.add_host(edit self, name: Str, memory: Amount, cpu: Amount = 100) {
   @cluster.hosts[name] = Host(Offer { memory, cpu })
+  @report(name, Report { running: [] })
+}
+
+pub fn Fleet.report(edit self, name: Str, report: Report) {
+  @cluster.hosts[name].take_report(report)
   @plan()
 }
 

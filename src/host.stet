@@ -19,15 +19,32 @@ pub fn Offer.covers(self, load: Load) -> Bool {
   load.memory <= @memory and load.cpu <= @cpu and load.processes <= max_processes
 }
 
-// One copy of an application, on one host.
-pub data Process { id: Text, template: Template }
+// One copy of an application, on one host. `is_running` is what the host last reported.
+pub data Process { id: Text, template: Template, is_running: Bool = false }
 
-pub type Host { pub readonly offer: Offer, pub readonly processes: List<Process> = [] }
+pub type ProcessId = Text where 1 <= it.size <= 64
+pub type ProcessIds = List<ProcessId> where it.size <= 1_000
+
+// What a host says when it checks in.
+pub data Report is Json { running: ProcessIds }
+
+// A host is `awaited` until its first check-in.
+pub type Contact = awaited | up
+
+// `unknown` is what the host last reported running without having been told to, as after the
+// service's data is restored from a backup.
+pub type Host {
+  pub readonly offer: Offer,
+  pub readonly contact: Contact = :awaited,
+  pub readonly processes: List<Process> = [],
+  pub readonly unknown: List<Text> = [],
+}
   // A host is never assigned more than it offers.
   claim @processes.sum(process => process.template.memory) <= @offer.memory
   claim @processes.sum(process => process.template.cpu) <= @offer.cpu
 
 pub Host is store.Row
+pub Host is Equal
 
 pub fn Host.new(offer: Offer) -> Host { Host { offer } }
 
@@ -51,3 +68,22 @@ pub fn Host.assign(edit self, take id: Text, take template: Template) {
 
   @processes.push(Process { id, template })
 }
+
+// Nobody knows what an unknown process takes up, so nothing new may start beside one.
+pub fn Host.is_available(self) -> Bool { @contact is :up and @unknown.is_empty() }
+
+pub fn Host.take_report(edit self, report: Report) {
+  running = Set.of(report.running.map(id => id[..]))
+  known = Set.of(@processes.map(process => copy process.id))
+  @contact = :up
+  @unknown = running.keys().filter(id => not known.has(id)).map(id => Text(id)).sorted()
+  for edit process in @processes { process.is_running = running.has(process.id) }
+}
+
+// This includes a process that has crashed, or whose host has restarted.
+pub fn Host.to_start(self) -> List<Process> {
+  if not @is_available() { return [] }
+  @processes.filter(process => not process.is_running)
+}
+
+pub fn Host.to_stop(self) -> List<Text> { @unknown }

@@ -5,7 +5,7 @@ import server/http { Request, Response }
 import server/verbs { Verbs }
 import ./access { Developer, Operator }
 import ./app { Name }
-import ./host { Host, Load, Offer }
+import ./host { Contact, Host, Load, Offer }
 import ./state { database }
 
 const max_hosts = 200
@@ -17,11 +17,11 @@ pub fn add_routes(edit router: http.Router<Text>) {
   router.write("PUT /hosts/:name", register)
 }
 
-data HostSummary is Json { name: Text, offer: Offer, assigned: Load }
+data HostSummary is Json { name: Text, status: Contact, offer: Offer, assigned: Load }
 data HostList is Json { hosts: List<HostSummary> }
 
 fn summary(name: Str, host: Host) -> HostSummary {
-  HostSummary { name, offer: host.offer, assigned: host.assigned() }
+  HostSummary { name, status: host.contact, offer: host.offer, assigned: host.assigned() }
 }
 
 fn list(_: Developer, request: Request) -> HostList {

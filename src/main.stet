@@ -8,12 +8,14 @@ import server/config
 import server/http
 import server/saved_state
 import ./app_routes
+import ./check_in
 import ./host_routes
 import ./state { database }
 
 fn add_routes(edit router: http.Router<Text>) {
   app_routes.add_routes(edit router)
   host_routes.add_routes(edit router)
+  check_in.add_routes(edit router)
   router.health("/healthz", () => true)
 }
 

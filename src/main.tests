@@ -26,6 +26,23 @@ fn register(name: Str, memory: Int) -> Reply {
   client("ops").put("/hosts/{name}", json.object().put("memory", memory).put("cpu", 100).finish())
 }
 
+fn check_in(name: Str, running: [Text] = []) -> Reply {
+  client(name).post("/check-in", json.object().put("running", running).finish())
+}
+
+// Registers a host, and has it check in.
+fn join(name: Str, memory: Int) -> Reply {
+  expect register(name, memory).status() == 201
+  check_in(name)
+}
+
+// The ids that a check-in's reply says to start.
+fn starts(reply: Reply) -> List<Text> {
+  List.filled_by(reply.int_at("start.size"), at => reply.text_at("start.{at}.id"))
+}
+
+const nothing_to_do = `{"start":[],"stop":[]}`
+
 test "a declared application survives a crash" {
   with_server(() => {
     expect declare("web", 2, 100).status() == 201
@@ -67,7 +84,7 @@ test "an operator registers a host and changes its offer" {
 test "declared copies are assigned to a host, whose offer then can't shrink below them" {
   with_server(() => {
     _ = declare("web", 3, 40)
-    expect register("h1", 100).int_at("assigned.memory") == 80
+    expect starts(join("h1", 100)).size == 2
     expect register("h1", 79).text_at("error") == "offer_too_small"
     expect register("h1", 120).int_at("assigned.memory") == 120
   })
@@ -79,5 +96,47 @@ test "a declaration that would pass the quota of copies saves nothing" {
     expect declare("web", 1, 1).text_at("error") == "too_many_copies"
     expect declare("app0", 999, 1).status() == 200
     expect declare("web", 1, 1).status() == 201
+  })
+}
+
+test "a host gets nothing until it has checked in" {
+  with_server(() => {
+    _ = declare("web", 1, 40)
+    expect check_in("h1").status() == 404
+    expect register("h1", 100).text_at("status") == "awaited"
+    expect starts(join("h2", 200)).size == 1
+    expect check_in("h1").body == nothing_to_do
+  })
+}
+
+test "a start is repeated until the process runs, and again if it dies" {
+  with_server(() => {
+    _ = declare("web", 1, 40)
+    first = join("h1", 100)
+    [id] = starts(first) else panic("one copy")
+    expect first.json_at("start.0")
+      == `{"id":"ID","app":"web","command":"run web","memory":40,"cpu":1}`.replace("ID", id)
+    expect starts(check_in("h1")) == [id]
+    expect check_in("h1", [id]).body == nothing_to_do
+    expect starts(check_in("h1")) == [id]
+  })
+}
+
+test "a host has to stop an unknown process before it starts any other" {
+  with_server(() => {
+    _ = declare("web", 1, 40)
+    _ = join("h1", 100)
+    expect check_in("h1", ["stray"]).body == `{"start":[],"stop":["stray"]}`
+    _ = declare("web", 2, 40)
+    expect client("dev").get("/hosts").int_at("hosts.0.assigned.processes") == 1
+    expect starts(check_in("h1")).size == 2
+  })
+}
+
+test "only a host checks in, and it can read nothing else" {
+  with_server(() => {
+    _ = register("dev", 100)
+    expect check_in("dev").status() == 403
+    expect client("h1").get("/hosts").status() == 403
   })
 }

@@ -36,7 +36,7 @@ fn Cluster.names_by_priority(self) -> List<Text> {
 fn Cluster.tightest_host(self, template: Template) -> Text? {
   with_room = @hosts.keys().filter(name => {
     host = @hosts[name]
-    host.offer.covers(host.assigned().plus(template))
+    host.is_available() and host.offer.covers(host.assigned().plus(template))
   })
 
   with_room.min_by(name => (slack(@hosts[name], template), name[..]))

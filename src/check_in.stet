@@ -1,0 +1,41 @@
+// The route by which a host says what's running, and is told what to start and stop.
+import error
+import json { Json }
+import server/http { Request, Response, SignedIn }
+import server/verbs { Verbs }
+import ./access
+import ./app { Template }
+import ./host { Host, Report }
+import ./state { database }
+
+pub fn add_routes(edit router: http.Router<Text>) { router.write("POST /check-in", check_in) }
+
+data Start is Json { id: Text, app: Text, command: Text, memory: Int, cpu: Int }
+
+// Each instruction is repeated until a report shows that it's done, so a lost reply does no harm.
+data Instructions is Json { start: List<Start>, stop: List<Text> }
+
+fn check_in(caller: SignedIn<Text>, request: Request, report: Report) -> Response {
+  if caller.role != access.host_role { fail error.forbidden() }
+  database.write(request, caller, (state, tx) => {
+    before = error.found(state.hosts.get(tx.user_id))
+    var host = copy before
+    host.take_report(report)
+    if host != before {
+      state.hosts.put(tx.user_id, host)
+      state.replan(edit tx)
+      host = state.hosts.get(tx.user_id) else panic("a plan removes no host")
+    }
+
+    http.json_of(200, instructions(host))
+  })
+}
+
+fn instructions(host: Host) -> Instructions {
+  start = host.to_start().map(process => {
+    Template { app, command, memory, cpu, .. } = process.template
+    Start { id: process.id, app, command, memory, cpu }
+  })
+
+  Instructions { start, stop: host.to_stop() }
+}
