@@ -12,6 +12,7 @@ const max_total_copies = 10_000
 pub fn add_routes(edit router: http.Router<Text>) {
   // allow(mass-assignment): a developer decides all of a declaration.
   router.write("PUT /apps/:name", declare)
+  router.write("DELETE /apps/:name", remove)
 }
 
 fn declare(developer: Developer, request: Request, name: Str, app: App) -> Response {
@@ -34,4 +35,14 @@ fn check_quotas(state: State) {
   if state.apps.all().values().sum(app => app.copies) > max_total_copies {
     fail error.conflict("There may be at most {max_total_copies} copies.", code: "too_many_copies")
   }
+}
+
+// The application's processes stay on their hosts until the stops are confirmed.
+fn remove(developer: Developer, request: Request, name: Str) -> Response {
+  database.write(request, developer.caller, (state, tx) => {
+    if not state.apps.has(name) { fail error.not_found() }
+    state.apps.remove(name)
+    state.replan(edit tx)
+    http.empty(204)
+  })
 }

@@ -6,6 +6,7 @@ import server/verbs { Verbs }
 import ./access
 import ./app { Template }
 import ./host { Host, Report }
+import ./ids { Ids, ProcessId }
 import ./state { database }
 
 pub fn add_routes(edit router: http.Router<Text>) { router.write("POST /check-in", check_in) }
@@ -13,14 +14,18 @@ pub fn add_routes(edit router: http.Router<Text>) { router.write("POST /check-in
 data Start is Json { id: Text, app: Text, command: Text, memory: Int, cpu: Int }
 
 // Each instruction is repeated until a report shows that it's done, so a lost reply does no harm.
-data Instructions is Json { start: List<Start>, stop: List<Text> }
+data Instructions is Json { start: List<Start>, stop: List<ProcessId> }
 
 fn check_in(caller: SignedIn<Text>, request: Request, report: Report) -> Response {
   if caller.role != access.host_role { fail error.forbidden() }
+  if report.stopped.any(id => report.running.has(id)) {
+    fail error.bad_request("A process can't be both running and stopped.")
+  }
+
   database.write(request, caller, (state, tx) => {
     before = error.found(state.hosts.get(tx.user_id))
-    var host = copy before
-    host.take_report(report)
+    var host = copy before, ids = Ids(tx.new_id())
+    host.take_report(report, edit ids)
     if host != before {
       state.hosts.put(tx.user_id, host)
       state.replan(edit tx)

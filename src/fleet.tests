@@ -1,6 +1,6 @@
 // A cluster for tests to drive, which plans after each event as the service does.
 import ./app { Amount, App, Copies, Priority }
-import ./host { Host, Offer, Report }
+import ./host { Host, Offer, Process, Report }
 import ./ids { Ids }
 import ./planner { Cluster }
 
@@ -25,7 +25,7 @@ pub fn Fleet.add_host(edit self, name: Str, memory: Amount, cpu: Amount = 100) {
 }
 
 pub fn Fleet.report(edit self, name: Str, report: Report) {
-  @cluster.hosts[name].take_report(report)
+  @cluster.hosts[name].take_report(report, edit @ids)
   @plan()
 }
 
@@ -34,7 +34,22 @@ pub fn Fleet.declare(edit self, name: Str, take declared: App) {
   @plan()
 }
 
-// Shows each host's processes by their applications, as in "web db | web".
+// Has the host carry out its instructions, and report that it has.
+pub fn Fleet.obey(edit self, name: Str) {
+  host = copy @cluster.hosts[name]
+  active = host.processes.filter(process => process.stage is :active)
+  @report(name, Report { running: active.map(process => copy process.id), stopped: host.to_stop() })
+}
+
+// Shows each host's processes by their applications, as in "web db | -web", where the last is
+// stopping.
 pub fn Fleet.layout(self) -> Text {
-  @cluster.hosts.map((_, host) => host.processes.map(it => it.template.app).join(" ")).join(" | ")
+  @cluster.hosts.map((_, host) => host.processes.map(label).join(" ")).join(" | ")
+}
+
+fn label(process: Process) -> Text {
+  match process.stage {
+    :active => "{process.template.app}"
+    :stopping(_) => "-{process.template.app}"
+  }
 }

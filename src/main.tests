@@ -26,8 +26,9 @@ fn register(name: Str, memory: Int) -> Reply {
   client("ops").put("/hosts/{name}", json.object().put("memory", memory).put("cpu", 100).finish())
 }
 
-fn check_in(name: Str, running: [Text] = []) -> Reply {
-  client(name).post("/check-in", json.object().put("running", running).finish())
+fn check_in(name: Str, running: [Text] = [], stopped: [Text] = []) -> Reply {
+  report = json.object().put("running", running).put("stopped", stopped)
+  client(name).post("/check-in", report.finish())
 }
 
 // Registers a host, and has it check in.
@@ -39,6 +40,10 @@ fn join(name: Str, memory: Int) -> Reply {
 // The ids that a check-in's reply says to start.
 fn starts(reply: Reply) -> List<Text> {
   List.filled_by(reply.int_at("start.size"), at => reply.text_at("start.{at}.id"))
+}
+
+fn stops(reply: Reply) -> List<Text> {
+  List.filled_by(reply.int_at("stop.size"), at => reply.text_at("stop.{at}"))
 }
 
 const nothing_to_do = `{"start":[],"stop":[]}`
@@ -138,5 +143,37 @@ test "only a host checks in, and it can read nothing else" {
     _ = register("dev", 100)
     expect check_in("dev").status() == 403
     expect client("h1").get("/hosts").status() == 403
+  })
+}
+
+test "a removed application's room is given away only when its own host confirms the stop" {
+  with_server(() => {
+    _ = declare("old", 1, 100)
+    old_ids = starts(join("h1", 100))
+    _ = join("h2", 1)
+    expect client("dev").delete("/apps/old").status() == 204
+    expect client("dev").delete("/apps/old").status() == 404
+    _ = declare("new", 1, 100)
+    _ = check_in("h2", stopped: old_ids)
+
+    // It's not enough that the process is missing from what's running.
+    for reply in [check_in("h1", old_ids), check_in("h1")] {
+      expect stops(reply) == old_ids and starts(reply).is_empty()
+    }
+
+    expect check_in("h1", old_ids, stopped: old_ids).status() == 400
+    reply = check_in("h1", stopped: old_ids)
+    expect stops(reply).is_empty() and reply.text_at("start.0.app") == "new"
+  })
+}
+
+test "a late report of an earlier exit doesn't confirm a later stop" {
+  with_server(() => {
+    _ = declare("web", 1, 100)
+    first = starts(join("h1", 100))
+    second = starts(check_in("h1", stopped: first))
+    expect second.size == 1 and second != first
+    _ = declare("web", 0, 100)
+    expect stops(check_in("h1", stopped: first)) == second
   })
 }

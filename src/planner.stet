@@ -8,6 +8,7 @@ pub data Cluster { apps: Map<Text, App> = Map(), hosts: Map<Text, Host> = Map() 
 
 // Brings the hosts as near as they can get to what's declared.
 pub fn Cluster.plan(edit self, edit ids: Ids) {
+  @stop_surplus()
   placed = @placed_copies()
   for name in @names_by_priority() {
     app = copy @apps[name]
@@ -19,14 +20,41 @@ pub fn Cluster.plan(edit self, edit ids: Ids) {
   }
 }
 
-// Counts each application's copies that have a place.
+// Counts each application's copies that have a place and aren't stopping.
 pub fn Cluster.placed_copies(self) -> Map<Text, Int> {
   var counts = Map<Text, Int>()
   for _, host in @hosts {
-    for process in host.processes { counts.increment(process.template.app) }
+    for process in host.processes {
+      if not process.is_stopping() { counts.increment(process.template.app) }
+    }
   }
 
   counts
+}
+
+data Spare { app: Text, host: Text, id: Text, is_running: Bool }
+
+// Stops the copies that an application has too many of: first any that aren't running yet, and then
+// the newest.
+fn Cluster.stop_surplus(edit self) {
+  var surplus = @placed_copies()
+  for name, edit count in surplus { count -= @apps.get(name)?.copies else 0 }
+
+  var spares = List<Spare>()
+  for name, host in @hosts {
+    for process in host.processes {
+      app = process.template.app
+      if process.is_stopping() or surplus[app] <= 0 { continue }
+      spares.push(Spare { app, host: name, id: process.id, is_running: process.is_running })
+    }
+  }
+
+  spares.sort_by(spare => (not spare.is_running, spare.id[..]))
+  for spare in reverse spares {
+    if surplus[spare.app] == 0 { continue }
+    @hosts[spare.host].stop(spare.id, :not_needed)
+    surplus[spare.app] -= 1
+  }
 }
 
 fn Cluster.names_by_priority(self) -> List<Text> {

@@ -29,3 +29,14 @@ test "new room goes to the most important copy that fits it" {
   fleet.add_host("h1", 10)
   expect fleet.layout() == "web tiny"
 }
+
+test "scaling down stops a copy that isn't running, and then the newest" {
+  var fleet = Fleet([5, 5, 5])
+  fleet.declare("web", app(3, 5))
+  fleet.obey("h2")
+  fleet.obey("h3")
+  fleet.declare("web", app(2, 5))
+  expect fleet.layout() == "-web | web | web"
+  fleet.declare("web", app(1, 5))
+  expect fleet.layout() == "-web | web | -web"
+}
