@@ -7,6 +7,7 @@ import ./access
 import ./app { Template }
 import ./host { Host, Report }
 import ./ids { Ids, ProcessId }
+import ./liveness
 import ./state { database }
 
 pub fn add_routes(edit router: http.Router<Text>) { router.write("POST /check-in", check_in) }
@@ -24,6 +25,7 @@ fn check_in(caller: SignedIn<Text>, request: Request, report: Report) -> Respons
 
   database.write(request, caller, (state, tx) => {
     before = error.found(state.hosts.get(tx.user_id))
+    liveness.record_check_in(edit state, tx.user_id, tx.now)
     var host = copy before, ids = Ids(tx.new_id())
     host.take_report(report, edit ids)
     if host != before {

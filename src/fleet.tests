@@ -34,6 +34,11 @@ pub fn Fleet.declare(edit self, name: Str, take declared: App) {
   @plan()
 }
 
+pub fn Fleet.lose(edit self, name: Str) {
+  @cluster.hosts[name].lose()
+  @plan()
+}
+
 // Has the host carry out its instructions, and report that it has.
 pub fn Fleet.obey(edit self, name: Str) {
   host = copy @cluster.hosts[name]

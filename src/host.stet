@@ -50,8 +50,8 @@ pub type ProcessIds = List<ProcessId> where it.size <= 1_000
 // from `running` may be about to start, on an instruction that the host got earlier.
 pub data Report is Json { running: ProcessIds, stopped: ProcessIds = [] }
 
-// A host is `awaited` until its first check-in.
-pub type Contact = awaited | up
+// A host is `awaited` until its first check-in, and `lost` while it's silent.
+pub type Contact = awaited | up | lost
 
 // `unknown` is what the host last reported running without having been told to, as after the
 // service's data is restored from a backup.
@@ -103,6 +103,9 @@ pub fn Host.stop(edit self, id: Str, take reason: StopReason) {
   at = @processes.find_where(process => process.id == id) else panic("the process is on this host")
   @processes[at].stage = :stopping(reason)
 }
+
+// The processes stay, since the host may only be cut off.
+pub fn Host.lose(edit self) { @contact = :lost }
 
 // A process that has stopped unasked keeps its place, but under a new id. So an id that a host has
 // once called stopped never runs again, and it doesn't matter how late that report arrives.

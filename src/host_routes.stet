@@ -1,4 +1,4 @@
-// The routes by which operators register hosts.
+// The routes by which operators register and remove hosts.
 import error
 import json { Json }
 import server/http { Request, Response }
@@ -6,7 +6,8 @@ import server/verbs { Verbs }
 import ./access { Developer, Operator }
 import ./app { Name }
 import ./host { Contact, Host, Load, Offer }
-import ./state { database }
+import ./liveness
+import ./state { State, database }
 
 const max_hosts = 200
 
@@ -15,18 +16,35 @@ pub fn add_routes(edit router: http.Router<Text>) {
 
   // allow(mass-assignment): an operator decides all of an offer.
   router.write("PUT /hosts/:name", register)
+  router.write("DELETE /hosts/:name", remove)
 }
 
-data HostSummary is Json { name: Text, status: Contact, offer: Offer, assigned: Load }
+data HostSummary {
+  name: Text,
+  status: Contact,
+  last_check_in: Moment?,
+  offer: Offer,
+  assigned: Load,
+}
+
+HostSummary is Json { writes_null = true }
+
 data HostList is Json { hosts: List<HostSummary> }
 
-fn summary(name: Str, host: Host) -> HostSummary {
-  HostSummary { name, status: host.contact, offer: host.offer, assigned: host.assigned() }
+fn summary(state: State, name: Str) -> HostSummary {
+  host = error.found(state.hosts.get(name))
+  HostSummary {
+    name,
+    status: host.contact,
+    last_check_in: state.pulses.get(name)?.heard_at,
+    offer: host.offer,
+    assigned: host.assigned(),
+  }
 }
 
 fn list(_: Developer, request: Request) -> HostList {
   database.read(request, state => {
-    HostList { hosts: state.hosts.all().to_list().map(((name, host)) => summary(name, host)) }
+    HostList { hosts: state.hosts.all().keys().map(name => summary(state, name)) }
   })
 }
 
@@ -45,6 +63,20 @@ fn register(operator: Operator, request: Request, name: Str, offer: Offer) -> Re
 
     state.hosts.put(key, host)
     state.replan(edit tx)
-    http.json_of(if is_new { 201 } else { 200 }, summary(key, error.found(state.hosts.get(key))))
+    http.json_of(if is_new { 201 } else { 200 }, summary(state, key))
+  })
+}
+
+fn remove(operator: Operator, request: Request, name: Str) -> Response {
+  database.write(request, operator.caller, (state, tx) => {
+    host = error.found(state.hosts.get(name))
+    if not host.processes.is_empty() and liveness.is_active(state, name, tx.now) {
+      fail error.conflict("The host has processes, and is checking in.", code: "host_in_use")
+    }
+
+    state.hosts.remove(name)
+    state.pulses.remove(name)
+    state.replan(edit tx)
+    http.empty(204)
   })
 }

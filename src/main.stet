@@ -10,12 +10,14 @@ import server/saved_state
 import ./app_routes
 import ./check_in
 import ./host_routes
+import ./liveness
 import ./state { database }
 
 fn add_routes(edit router: http.Router<Text>) {
   app_routes.add_routes(edit router)
   host_routes.add_routes(edit router)
   check_in.add_routes(edit router)
+  router.background(() => liveness.watch())
   router.health("/healthz", () => true)
 }
 

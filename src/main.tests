@@ -1,6 +1,8 @@
 // These tests run the real server on a simulated network, disk and clock.
 import json
-import server/scenarios { Reply, TestClient, anonymous, as_user, kill, start }
+import server/scenarios {
+  Reply, TestClient, anonymous, as_user, kill, move_clock, set_disk_fault, start, wait,
+}
 
 with scenarios
 
@@ -44,6 +46,18 @@ fn starts(reply: Reply) -> List<Text> {
 
 fn stops(reply: Reply) -> List<Text> {
   List.filled_by(reply.int_at("stop.size"), at => reply.text_at("stop.{at}"))
+}
+
+fn status_of_h1() -> Text { client("dev").get("/hosts").text_at("hosts.0.status") }
+
+// Lets time pass while only this host checks in, and returns its last reply.
+fn only_heard(name: Str, seconds: Int) -> Reply {
+  for _ in 0..seconds / 5 {
+    _ = check_in(name)
+    wait(5s)
+  }
+
+  check_in(name)
 }
 
 const nothing_to_do = `{"start":[],"stop":[]}`
@@ -175,5 +189,61 @@ test "a late report of an earlier exit doesn't confirm a later stop" {
     expect second.size == 1 and second != first
     _ = declare("web", 0, 100)
     expect stops(check_in("h1", stopped: first)) == second
+  })
+}
+
+test "a silent host's copy moves to another, but its resources stay assigned" {
+  with_server(() => {
+    _ = declare("web", 1, 100)
+    _ = check_in("h1", starts(join("h1", 100)))
+    _ = join("h2", 100)
+    expect only_heard("h2", seconds: 25).body == nothing_to_do
+    expect only_heard("h2", seconds: 15).text_at("start.0.app") == "web"
+    expect status_of_h1() == "lost"
+    expect client("dev").get("/hosts").int_at("hosts.0.assigned.memory") == 100
+  })
+}
+
+type Trouble = restart | full_disk | cut_off | clock_forward | clock_back
+
+test "trouble in the service loses no host, and a silent one is still noticed afterward" {
+  trouble = each(Trouble.all)
+  with_server(() => {
+    _ = declare("web", 1, 100)
+    _ = check_in("h1", starts(join("h1", 100)))
+    _ = join("h2", 100)
+    match trouble {
+      :restart => {
+        kill()
+        wait(2m)
+        start([])
+      }
+      :full_disk => {
+        set_disk_fault(:full)
+        _ = only_heard("h2", seconds: 60)
+        set_disk_fault(:ok)
+      }
+      :cut_off => wait(2m)
+      :clock_forward => move_clock(1h)
+      :clock_back => move_clock(-1h)
+    }
+
+    expect only_heard("h2", seconds: 15).body == nothing_to_do and status_of_h1() == "up"
+    expect starts(only_heard("h2", seconds: 90)).size == 1
+  })
+}
+
+test "a host with processes can be removed only once it's silent" {
+  with_server(() => {
+    _ = declare("web", 1, 100)
+    running = starts(join("h1", 100))
+    expect client("ops").delete("/hosts/h1").text_at("error") == "host_in_use"
+    wait(31s)
+    expect client("dev").delete("/hosts/h1").status() == 403
+    expect client("ops").delete("/hosts/h1").status() == 204
+    expect client("ops").delete("/hosts/h1").status() == 404
+    expect check_in("h1", running).status() == 404
+    _ = register("h1", 100)
+    expect stops(check_in("h1", running)) == running
   })
 }

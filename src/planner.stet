@@ -20,10 +20,11 @@ pub fn Cluster.plan(edit self, edit ids: Ids) {
   }
 }
 
-// Counts each application's copies that have a place and aren't stopping.
+// Counts each application's copies that have a place, apart from those that are stopping or lost.
 pub fn Cluster.placed_copies(self) -> Map<Text, Int> {
   var counts = Map<Text, Int>()
   for _, host in @hosts {
+    if host.contact is :lost { continue }
     for process in host.processes {
       if not process.is_stopping() { counts.increment(process.template.app) }
     }
@@ -42,6 +43,7 @@ fn Cluster.stop_surplus(edit self) {
 
   var spares = List<Spare>()
   for name, host in @hosts {
+    if host.contact is :lost { continue }
     for process in host.processes {
       app = process.template.app
       if process.is_stopping() or surplus[app] <= 0 { continue }

@@ -40,3 +40,14 @@ test "scaling down stops a copy that isn't running, and then the newest" {
   fleet.declare("web", app(1, 5))
   expect fleet.layout() == "-web | web | -web"
 }
+
+test "a lost host's copies are replaced, and the extra ones are stopped when it's back" {
+  var fleet = Fleet([10, 5])
+  fleet.declare("db", app(1, 6))
+  fleet.declare("web", app(1, 4))
+  fleet.lose("h1")
+  expect fleet.layout() == "db web | web"
+  fleet.obey("h2")
+  fleet.obey("h1")
+  expect fleet.layout() == "db web | -web"
+}

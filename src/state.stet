@@ -6,9 +6,13 @@ import ./host { Host }
 import ./ids { Ids }
 import ./planner { Cluster }
 
+// When a host last checked in. It's kept apart from the Host, which is large and seldom changes.
+pub data Pulse { heard_at: Moment, rounds_since: Int }
+
 pub type State {
-  pub apps: store.Table<Text, App> = store.Table(),    // by name
-  pub hosts: store.Table<Text, Host> = store.Table(),  // by name
+  pub apps: store.Table<Text, App> = store.Table(),      // by name
+  pub hosts: store.Table<Text, Host> = store.Table(),    // by name
+  pub pulses: store.Table<Text, Pulse> = store.Table(),  // by the host's name
 }
 
 pub State is store.Tables
@@ -29,8 +33,23 @@ pub fn State.replan(edit self, edit tx: Tx) {
 }
 
 pub State is saved_state.Stored {
-  fn rules(_before: State, after: State, edit _tx: Tx) {
+  keeps_jobs = true
+
+  fn rules(before: State, after: State, edit tx: Tx) {
     // A new table won't compile until it's listed here.
-    State { apps: _, hosts: _ } = after
+    State { apps: _, hosts, pulses: _ } = after
+
+    only_by_host = hosts.all_changes(before.hosts, (name, old_host, new_host) => {
+      was = old_host else return true
+      now = new_host else return true
+      name == tx.user_id or still_holds_all(was, now)
+    })
+
+    tx.guard_rule("only a process's own host frees its resources", only_by_host)
   }
+}
+
+fn still_holds_all(before: Host, after: Host) -> Bool {
+  held = Set.of(after.processes.map(process => process.id[..]))
+  before.processes.all(process => held.has(process.id))
 }
