@@ -46,14 +46,15 @@ pub fn Fleet.obey(edit self, name: Str) {
   @report(name, Report { running: active.map(process => copy process.id), stopped: host.to_stop() })
 }
 
-// Shows each host's processes by their applications, as in "web db | -web", where the last is
-// stopping.
+// Shows each host's processes by their applications, as in "web | -web +db". A minus marks one
+// that's stopping, and a plus one that's reserved.
 pub fn Fleet.layout(self) -> Text {
   @cluster.hosts.map((_, host) => host.processes.map(label).join(" ")).join(" | ")
 }
 
 fn label(process: Process) -> Text {
   match process.stage {
+    :reserved => "+{process.template.app}"
     :active => "{process.template.app}"
     :stopping(_) => "-{process.template.app}"
   }

@@ -22,23 +22,24 @@ pub fn Offer.covers(self, load: Load) -> Bool {
 
 pub type StopReason = not_needed
 
-// An active process is meant to be running. One that's stopping still occupies its resources.
-pub type Stage = active | stopping(StopReason)
+// A reserved process has been promised room, but the host isn't told of it until that room is free.
+// An active one is meant to be running, and one that's stopping still occupies its resources.
+pub type Stage = reserved | active | stopping(StopReason)
 
 // One copy of an application, on one host. `is_running` is what the host last reported.
-pub data Process {
-  id: ProcessId,
-  template: Template,
-  stage: Stage = :active,
-  is_running: Bool = false,
-}
+pub data Process { id: ProcessId, template: Template, stage: Stage, is_running: Bool = false }
 
-pub fn Process.is_stopping(self) -> Bool { @stage is :stopping(_) }
+// Whether it may be using the host now.
+pub fn Process.is_assigned(self) -> Bool { @stage is not :reserved }
 
-// Whether the process is in the list, taking up just what it did.
+// Whether it will be using the host once all the stops are confirmed.
+pub fn Process.is_staying(self) -> Bool { @stage is not :stopping(_) }
+
+// Whether the process is assigned in this list, and takes up just what it did.
 spec fn is_held(process: Process, processes: [Process]) -> Bool {
   any other in processes {
     other.id == process.id
+      and other.is_assigned()
       and other.template.memory == process.template.memory
       and other.template.cpu == process.template.cpu
   }
@@ -62,12 +63,16 @@ pub type Host {
   pub readonly unknown: List<ProcessId> = [],
 }
   // A host is never assigned more than it offers.
-  claim @processes.sum(process => process.template.memory) <= @offer.memory
-  claim @processes.sum(process => process.template.cpu) <= @offer.cpu
+  claim @processes.sum(it => if it.is_assigned() { it.template.memory } else { 0 }) <= @offer.memory
+  claim @processes.sum(it => if it.is_assigned() { it.template.cpu } else { 0 }) <= @offer.cpu
+
+  // No room is promised twice, so each reserved process fits once the stops are confirmed.
+  claim @processes.sum(it => if it.is_staying() { it.template.memory } else { 0 }) <= @offer.memory
+  claim @processes.sum(it => if it.is_staying() { it.template.cpu } else { 0 }) <= @offer.cpu
 
   // Only the host's report frees a process's resources.
   claim every pub method except [take_report] {
-    every process in old @processes { is_held(process, @processes) }
+    every process in old @processes { not process.is_assigned() or is_held(process, @processes) }
   }
 
 pub Host is store.Row
@@ -75,51 +80,78 @@ pub Host is Equal
 
 pub fn Host.new(offer: Offer) -> Host { Host { offer } }
 
-pub fn Host.assigned(self) -> Load {
+pub inline fn Host.load(self, counts: pure fn(Process) -> Bool) -> Load {
   Load {
-    memory: @processes.sum(process => process.template.memory),
-    cpu: @processes.sum(process => process.template.cpu),
-    processes: @processes.size,
+    memory: @processes.sum(it => if counts(it) { it.template.memory } else { 0 }),
+    cpu: @processes.sum(it => if counts(it) { it.template.cpu } else { 0 }),
+    processes: @processes.count(counts),
   }
 }
 
+pub fn Host.assigned(self) -> Load { @load(process => process.is_assigned()) }
+
+pub fn Host.staying(self) -> Load { @load(process => process.is_staying()) }
+
 // Returns false, and changes nothing, if the host's processes need more than the new offer.
 pub fn Host.change_offer(edit self, offer: Offer) -> Bool {
-  if not offer.covers(@assigned()) { return false }
+  if not offer.covers(@assigned()) or not offer.covers(@staying()) { return false }
   @offer = offer
   true
 }
 
-pub fn Host.assign(edit self, take id: ProcessId, take template: Template) {
-  require @offer.covers(@assigned().plus(template))
+pub fn Host.reserve(edit self, take id: ProcessId, take template: Template) {
+  require @offer.covers(@staying().plus(template))
 
-  @processes.push(Process { id, template })
+  @processes.push(Process { id, template, stage: :reserved })
+}
+
+// Assigns each reserved process whose room is free.
+pub fn Host.start_reserved(edit self) {
+  if not @is_available() { return }
+  while @processes.find_where(process => @may_start(process)) is some(at) {
+    @processes[at].stage = :active
+  }
+}
+
+// A process can't take free room that a more important one is waiting to have more of.
+fn Host.may_start(self, process: Process) -> Bool {
+  if process.stage is not :reserved { return false }
+  ahead = @load(it => it.is_assigned() or it.template.priority > process.template.priority)
+  @offer.covers(ahead.plus(process.template))
 }
 
 // Nobody knows what an unknown process takes up, so nothing new may start beside one.
 pub fn Host.is_available(self) -> Bool { @contact is :up and @unknown.is_empty() }
 
+// A process that was only reserved is forgotten at once.
 pub fn Host.stop(edit self, id: Str, take reason: StopReason) {
   at = @processes.find_where(process => process.id == id) else panic("the process is on this host")
-  @processes[at].stage = :stopping(reason)
+  match @processes[at].stage {
+    :reserved => { _ = @processes.remove(at) }
+    :active => @processes[at].stage = :stopping(reason)
+    :stopping(_) => panic("a process is stopped once")
+  }
 }
 
-// The processes stay, since the host may only be cut off.
-pub fn Host.lose(edit self) { @contact = :lost }
+// The assigned processes stay, since the host may only be cut off.
+pub fn Host.lose(edit self) {
+  @contact = :lost
+  @processes.retain(process => process.is_assigned())
+}
 
 // A process that has stopped unasked keeps its place, but under a new id. So an id that a host has
 // once called stopped never runs again, and it doesn't matter how late that report arrives.
 pub fn Host.take_report(edit self, report: Report, edit ids: Ids) {
   claim every process in old @processes {
-    report.stopped.has(process.id) or is_held(process, @processes)
+    not process.is_assigned() or report.stopped.has(process.id) or is_held(process, @processes)
   }
 
   @contact = :up
-  @unknown = report.running.filter(id => not @processes.any(process => process.id == id))
-  @processes.retain(process => not (process.is_stopping() and report.stopped.has(process.id)))
+  @unknown = report.running.filter(id => not @processes.any(it => it.id == id and it.is_assigned()))
+  @processes.retain(process => process.is_staying() or not report.stopped.has(process.id))
   for edit process in @processes {
     if report.stopped.has(process.id) { process.id = ids.next() }
-    process.is_running = report.running.has(process.id)
+    process.is_running = process.is_assigned() and report.running.has(process.id)
   }
 }
 
@@ -130,5 +162,5 @@ pub fn Host.to_start(self) -> List<Process> {
 }
 
 pub fn Host.to_stop(self) -> List<ProcessId> {
-  @processes.filter(process => process.is_stopping()).map(process => copy process.id) + @unknown
+  @processes.filter(process => not process.is_staying()).map(process => copy process.id) + @unknown
 }

@@ -4,10 +4,26 @@ fn needing(memory: Amount, cpu: Amount) -> Template {
 
 test "an offer can shrink to what's assigned, and no further" {
   var host = Host(Offer { memory: 10, cpu: 10 })
-  host.assign("a", needing(4, 1))
-  host.assign("b", needing(2, 2))
+  host.reserve("a", needing(4, 1))
+  host.reserve("b", needing(2, 2))
   expect not host.change_offer(Offer { memory: 5, cpu: 3 })
   expect not host.change_offer(Offer { memory: 6, cpu: 2 })
   expect host.offer == Offer { memory: 10, cpu: 10 }
   expect host.change_offer(Offer { memory: 6, cpu: 3 })
+}
+
+test "a lesser process doesn't take free room that a more important one is waiting for" {
+  var host = Host(Offer { memory: 10, cpu: 10 }), ids = Ids("p")
+  host.take_report(Report { running: [] }, edit ids)
+  for id in ["a", "b"] { host.reserve(ProcessId(id), needing(4, 1)) }
+  host.start_reserved()
+  for id in ["a", "b"] { host.stop(id, :not_needed) }
+  host.reserve("lesser", needing(2, 1))
+  host.reserve("greater", Template { ..needing(6, 1), priority: 1 })
+  host.start_reserved()
+  expect host.to_start().is_empty()
+
+  host.take_report(Report { running: ["b"], stopped: ["a"] }, edit ids)
+  host.start_reserved()
+  expect host.to_start().map(process => process.id[..]) == ["greater"]
 }

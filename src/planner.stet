@@ -1,7 +1,8 @@
 // Decides where copies run. It works on plain values, and knows nothing of HTTP or the store.
 import ./app { App, Template }
+import ./choice { Choice }
 import ./host { Host }
-import ./ids { Ids }
+import ./ids { Ids, ProcessId }
 
 // Both are by name.
 pub data Cluster { apps: Map<Text, App> = Map(), hosts: Map<Text, Host> = Map() }
@@ -9,16 +10,32 @@ pub data Cluster { apps: Map<Text, App> = Map(), hosts: Map<Text, Host> = Map() 
 // Brings the hosts as near as they can get to what's declared.
 pub fn Cluster.plan(edit self, edit ids: Ids) {
   @stop_surplus()
-  placed = @placed_copies()
-  for name in @names_by_priority() {
-    app = copy @apps[name]
-    template = app.template(name)
-    for _ in (placed.get(name) else 0)..app.copies {
-      chosen = @tightest_host(template) else break
-      @hosts[chosen].assign(ids.next(), template)
+  @start_reserved()
+
+  // Copies are only reserved until the end, so the plan can change its mind without a stop.
+  var pass = Pass { placed: @placed_copies(), stuck: @reservations() }
+  templates = @templates_by_priority()
+  loop {
+    pass.has_changed = false
+    for template in templates {
+      @move_stuck(template, edit pass, edit ids)
+      @place_missing(template, edit pass, edit ids)
     }
+
+    if not pass.has_changed { break }
   }
+
+  @start_reserved()
 }
+
+// What a plan keeps track of, by application.
+data Pass {
+  placed: Map<Text, Int>,
+  stuck: Map<Text, List<Place>>,  // the reservations that were there when it began
+  has_changed: Bool = false,
+}
+
+data Place { host: Text, id: ProcessId }
 
 // Counts each application's copies that have a place, apart from those that are stopping or lost.
 pub fn Cluster.placed_copies(self) -> Map<Text, Int> {
@@ -26,14 +43,34 @@ pub fn Cluster.placed_copies(self) -> Map<Text, Int> {
   for _, host in @hosts {
     if host.contact is :lost { continue }
     for process in host.processes {
-      if not process.is_stopping() { counts.increment(process.template.app) }
+      if process.is_staying() { counts.increment(process.template.app) }
     }
   }
 
   counts
 }
 
-data Spare { app: Text, host: Text, id: Text, is_running: Bool }
+fn Cluster.reservations(self) -> Map<Text, List<Place>> {
+  var places = Map<Text, List<Place>>()
+  for name, host in @hosts {
+    for process in host.processes {
+      if process.is_assigned() { continue }
+      places.get_or_insert(process.template.app, []).push(Place { host: name, id: process.id })
+    }
+  }
+
+  places
+}
+
+fn Cluster.templates_by_priority(self) -> List<Template> {
+  @apps.map((name, app) => app.template(name)).sorted_by(it => (-it.priority, it.app[..]))
+}
+
+fn Cluster.start_reserved(edit self) {
+  for _, edit host in @hosts { host.start_reserved() }
+}
+
+data Spare { app: Text, place: Place, is_reserved: Bool, is_running: Bool }
 
 // Stops the copies that an application has too many of: first any that aren't running yet, and then
 // the newest.
@@ -45,37 +82,63 @@ fn Cluster.stop_surplus(edit self) {
   for name, host in @hosts {
     if host.contact is :lost { continue }
     for process in host.processes {
-      app = process.template.app
-      if process.is_stopping() or surplus[app] <= 0 { continue }
-      spares.push(Spare { app, host: name, id: process.id, is_running: process.is_running })
+      if not process.is_staying() or surplus[process.template.app] <= 0 { continue }
+      spares.push(Spare {
+        app: process.template.app,
+        place: Place { host: name, id: process.id },
+        is_reserved: not process.is_assigned(),
+        is_running: process.is_running,
+      })
     }
   }
 
-  spares.sort_by(spare => (not spare.is_running, spare.id[..]))
+  spares.sort_by(spare => (spare.is_reserved, not spare.is_running, spare.place.id[..]))
   for spare in reverse spares {
     if surplus[spare.app] == 0 { continue }
-    @hosts[spare.host].stop(spare.id, :not_needed)
+    @hosts[spare.place.host].stop(spare.place.id, :not_needed)
     surplus[spare.app] -= 1
   }
 }
 
-fn Cluster.names_by_priority(self) -> List<Text> {
-  @apps.keys().sorted_by(name => (-@apps[name].priority, name[..]))
+// A stop may hang, so a copy gives up its reservation if another host can start it now.
+fn Cluster.move_stuck(edit self, template: Template, edit pass: Pass, edit ids: Ids) {
+  edit stuck = pass.stuck.get(template.app) else return
+  if stuck.is_empty() { return }
+  var choices = @choices(template)
+  while choice.best(choices) is some(at) and choices[at].speed is :now {
+    place = stuck.pop() else break
+    @hosts[place.host].stop(place.id, :not_needed)
+    @take_choice(template, edit choices, at, edit ids)
+    pass.has_changed = true
+  }
 }
 
-fn Cluster.tightest_host(self, template: Template) -> Text? {
-  with_room = @hosts.keys().filter(name => {
-    host = @hosts[name]
-    host.is_available() and host.offer.covers(host.assigned().plus(template))
-  })
-
-  with_room.min_by(name => (slack(@hosts[name], template), name[..]))
+fn Cluster.place_missing(edit self, template: Template, edit pass: Pass, edit ids: Ids) {
+  missing = @apps[template.app].copies - (pass.placed.get(template.app) else 0)
+  if missing == 0 { return }
+  var choices = @choices(template)
+  for _ in 0..missing {
+    at = choice.best(choices) else break
+    @take_choice(template, edit choices, at, edit ids)
+    pass.placed.increment(template.app)
+    pass.has_changed = true
+  }
 }
 
-// The share of the host's memory that the copy would leave free, plus that of its processor units,
-// in millionths. Filling the tightest host keeps the large gaps for large copies.
-fn slack(host: Host, template: Template) -> Int {
-  load = host.assigned().plus(template)
-  (host.offer.memory - load.memory) * 1_000_000 / host.offer.memory
-    + (host.offer.cpu - load.cpu) * 1_000_000 / host.offer.cpu
+fn Cluster.choices(self, template: Template) -> List<Choice> {
+  @hosts.filter_map((name, host) => Choice.of(name, host, template))
+}
+
+// Reserves room on the chosen host. Only that host changes, so the other choices still stand.
+fn Cluster.take_choice(
+  edit self,
+  template: Template,
+  edit choices: List<Choice>,
+  at: Size,
+  edit ids: Ids,
+) {
+  chosen = choices.swap_remove(at)
+  edit host = @hosts[chosen.host]
+  host.reserve(ids.next(), template)
+  if Choice.of(chosen.host, host, template) is some(again) { choices.push(again) }
 }

@@ -51,3 +51,25 @@ test "a lost host's copies are replaced, and the extra ones are stopped when it'
   fleet.obey("h1")
   expect fleet.layout() == "db web | -web"
 }
+
+test "a copy reserves room that's being freed, unless another host has room now" {
+  var fleet = Fleet([10, 20])
+  fleet.declare("old", app(1, 10))
+  fleet.declare("old", app(0, 10))
+  fleet.declare("web", app(2, 10))
+  expect fleet.layout() == "-old | web web"
+  fleet.declare("web", app(4, 10))
+  expect fleet.layout() == "-old +web | web web"
+  fleet.obey("h1")
+  expect fleet.layout() == "web | web web"
+}
+
+test "a stop that's never confirmed doesn't keep a copy from room elsewhere" {
+  var fleet = Fleet([10])
+  fleet.declare("old", app(1, 10))
+  fleet.declare("old", app(0, 10))
+  fleet.declare("web", app(1, 10))
+  expect fleet.layout() == "-old +web"
+  fleet.add_host("h2", 10)
+  expect fleet.layout() == "-old | web"
+}

@@ -50,6 +50,7 @@ pub State is saved_state.Stored {
 }
 
 fn still_holds_all(before: Host, after: Host) -> Bool {
-  held = Set.of(after.processes.map(process => process.id[..]))
-  before.processes.all(process => held.has(process.id))
+  held =
+    Set.of(after.processes.filter_map(it => if it.is_assigned() { some(it.id[..]) } else { none }))
+  before.processes.all(process => not process.is_assigned() or held.has(process.id))
 }
