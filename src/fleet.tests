@@ -46,6 +46,12 @@ pub fn Fleet.obey(edit self, name: Str) {
   @report(name, Report { running: active.map(process => copy process.id), stopped: host.to_stop() })
 }
 
+pub fn Fleet.all_obey(edit self) {
+  for name in @cluster.hosts.keys() {
+    if @cluster.hosts[name].contact is :up { @obey(name) }
+  }
+}
+
 // Shows each host's processes by their applications, as in "web | -web +db". A minus marks one
 // that's stopping, and a plus one that's reserved.
 pub fn Fleet.layout(self) -> Text {

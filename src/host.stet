@@ -20,7 +20,7 @@ pub fn Offer.covers(self, load: Load) -> Bool {
   load.memory <= @memory and load.cpu <= @cpu and load.processes <= max_processes
 }
 
-pub type StopReason = not_needed
+pub type StopReason = not_needed | displaced(by: Text)
 
 // A reserved process has been promised room, but the host isn't told of it until that room is free.
 // An active one is meant to be running, and one that's stopping still occupies its resources.
@@ -99,8 +99,32 @@ pub fn Host.change_offer(edit self, offer: Offer) -> Bool {
   true
 }
 
-pub fn Host.reserve(edit self, take id: ProcessId, take template: Template) {
-  require @offer.covers(@staying().plus(template))
+// Promises room to a new process, and displaces the victims to make it. Both happen here, in one
+// step, so nothing is displaced for a copy that then doesn't get the room.
+pub fn Host.reserve(
+  edit self,
+  take id: ProcessId,
+  take template: Template,
+  victims: [ProcessId] = [],
+) {
+  require @processes.all(it => not victims.has(it.id) or it.template.priority < template.priority)
+  require @offer.covers(@load(it => it.is_staying() and not victims.has(it.id)).plus(template))
+
+  // Every process that's at least as important is left just as it was.
+  claim every process in old @processes {
+    process.template.priority < (old template).priority or @processes.has(process)
+  }
+
+  claim @processes.last() is some(new) and new.template == old template and new.stage is :reserved
+
+  @processes = @processes.filter(it => it.is_assigned() or not victims.has(it.id)).map(process => {
+    is_stopped = process.stage is :active and victims.has(process.id)
+    if is_stopped {
+      Process { ..process, stage: :stopping(:displaced(by: template.app)) }
+    } else {
+      process
+    }
+  })
 
   @processes.push(Process { id, template, stage: :reserved })
 }
@@ -125,6 +149,8 @@ pub fn Host.is_available(self) -> Bool { @contact is :up and @unknown.is_empty()
 
 // A process that was only reserved is forgotten at once.
 pub fn Host.stop(edit self, id: Str, take reason: StopReason) {
+  require reason is not :displaced(_)
+
   at = @processes.find_where(process => process.id == id) else panic("the process is on this host")
   match @processes[at].stage {
     :reserved => { _ = @processes.remove(at) }

@@ -1,7 +1,7 @@
 // Decides where copies run. It works on plain values, and knows nothing of HTTP or the store.
 import ./app { App, Template }
 import ./choice { Choice }
-import ./host { Host }
+import ./host { Host, Process }
 import ./ids { Ids, ProcessId }
 
 // Both are by name.
@@ -33,6 +33,13 @@ data Pass {
   placed: Map<Text, Int>,
   stuck: Map<Text, List<Place>>,  // the reservations that were there when it began
   has_changed: Bool = false,
+}
+
+fn Pass.forget(edit self, victim: Process) {
+  @placed[victim.template.app] -= 1
+  if edit @stuck.get(victim.template.app) is some(places) {
+    places.retain(it => it.id != victim.id)
+  }
 }
 
 data Place { host: Text, id: ProcessId }
@@ -102,14 +109,13 @@ fn Cluster.stop_surplus(edit self) {
 
 // A stop may hang, so a copy gives up its reservation if another host can start it now.
 fn Cluster.move_stuck(edit self, template: Template, edit pass: Pass, edit ids: Ids) {
-  edit stuck = pass.stuck.get(template.app) else return
-  if stuck.is_empty() { return }
+  if pass.stuck.get(template.app)?.is_empty() != false { return }
   var choices = @choices(template)
-  while choice.best(choices) is some(at) and choices[at].speed is :now {
-    place = stuck.pop() else break
+  while choice.best(choices) is some(at) and choices[at].way is :now {
+    place = pass.stuck[template.app].pop() else break
     @hosts[place.host].stop(place.id, :not_needed)
-    @take_choice(template, edit choices, at, edit ids)
-    pass.has_changed = true
+    pass.placed[template.app] -= 1
+    @take_choice(template, edit choices, at, edit pass, edit ids)
   }
 }
 
@@ -119,9 +125,7 @@ fn Cluster.place_missing(edit self, template: Template, edit pass: Pass, edit id
   var choices = @choices(template)
   for _ in 0..missing {
     at = choice.best(choices) else break
-    @take_choice(template, edit choices, at, edit ids)
-    pass.placed.increment(template.app)
-    pass.has_changed = true
+    @take_choice(template, edit choices, at, edit pass, edit ids)
   }
 }
 
@@ -135,10 +139,14 @@ fn Cluster.take_choice(
   template: Template,
   edit choices: List<Choice>,
   at: Size,
+  edit pass: Pass,
   edit ids: Ids,
 ) {
   chosen = choices.swap_remove(at)
   edit host = @hosts[chosen.host]
-  host.reserve(ids.next(), template)
+  host.reserve(ids.next(), template, chosen.victims.map(victim => copy victim.id))
+  pass.placed.increment(template.app)
+  for victim in chosen.victims { pass.forget(victim) }
+  pass.has_changed = true
   if Choice.of(chosen.host, host, template) is some(again) { choices.push(again) }
 }

@@ -73,3 +73,68 @@ test "a stop that's never confirmed doesn't keep a copy from room elsewhere" {
   fleet.add_host("h2", 10)
   expect fleet.layout() == "-old | web"
 }
+
+test "an important copy that loses its host displaces a lesser one, and starts after the stop" {
+  var fleet = Fleet([10, 10])
+  fleet.declare("db", app(1, 10, priority: 9))
+  fleet.declare("batch", app(2, 5, priority: 1))
+  fleet.all_obey()
+  fleet.lose("h1")
+  expect fleet.layout() == "db | -batch -batch +db"
+  fleet.obey("h2")
+  expect fleet.layout() == "db | db"
+}
+
+test "a copy of equal or higher priority is never displaced" {
+  var fleet = Fleet([10])
+  fleet.declare("web", app(1, 10, priority: 5))
+  fleet.declare("db", app(1, 10, priority: each(4, 5)))
+  expect fleet.layout() == "web"
+}
+
+test "nothing is displaced if that wouldn't make enough room" {
+  var fleet = Fleet([10])
+  fleet.declare("web", App { ..app(1, 5, priority: 5), cpu: 50 })
+  fleet.declare("batch", app(1, 5))
+  fleet.declare("large", app(1, 6, priority: 5))
+  fleet.declare("busy", App { ..app(1, 5, priority: 5), cpu: 51 })
+  expect fleet.layout() == "web batch"
+}
+
+test "nothing is displaced while a host has room, or soon will" {
+  var fleet = Fleet([10, 20])
+  fleet.declare("batch", app(1, 10))
+  fleet.declare("old", app(1, 10))
+  fleet.declare("old", app(0, 10))
+  fleet.declare("db", app(2, 10, priority: 9))
+  expect fleet.layout() == "batch | -old db +db"
+}
+
+test "only as many are displaced as it takes, and the least important" {
+  var fleet = Fleet([10])
+  for priority in [2, 1, 3] { fleet.declare("p{priority}", app(1, 3, priority)) }
+  fleet.declare("tiny", app(1, 1))
+  fleet.declare("db", app(1, 3, priority: 9))
+  expect fleet.layout() == "p2 -p1 p3 tiny +db"
+}
+
+test "the host is chosen by its victims' priority, and then by their number" {
+  var fleet = Fleet([10, 10, 10])
+  fleet.declare("web", app(1, 10, priority: 2))
+  fleet.declare("small", app(2, 5, priority: 1))
+  fleet.declare("large", app(1, 10, priority: 1))
+  fleet.declare("db", app(1, 10, priority: 9))
+  expect fleet.layout() == "web | small small | -large +db"
+  fleet.declare("db", app(2, 10, priority: 9))
+  expect fleet.layout() == "web | -small -small +db | -large +db"
+}
+
+test "room that was made for a copy goes only to one that's more important still" {
+  var fleet = Fleet([10])
+  fleet.declare("batch", app(1, 10))
+  fleet.declare("web", app(1, 10, priority: 5))
+  fleet.declare("api", app(1, 10, priority: 5))
+  expect fleet.layout() == "-batch +web"
+  fleet.declare("db", app(1, 10, priority: 6))
+  expect fleet.layout() == "-batch +db"
+}
