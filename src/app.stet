@@ -26,18 +26,40 @@ pub type Priority = Int where 0 <= it <= 1_000_000
 // The service passes this to the hosts without reading it.
 pub type Command = Text where 1 <= it.size <= 2_000
 
+pub type Names = List<Name> where it.size <= 16
+
 pub data App is Json {
   command: Command,
   copies: Copies,
   memory: Amount,
   cpu: Amount,
   priority: Priority = 0,
+  avoid: Names = [],  // It may name itself, to have at most one copy on each host.
 }
 
 // What each copy of an application is made from. A process keeps its own, because it holds what it
 // was started with until it stops, whatever has been declared since.
-pub data Template { app: Text, command: Command, memory: Amount, cpu: Amount, priority: Priority }
+pub data Template {
+  app: Name,
+  command: Command,
+  memory: Amount,
+  cpu: Amount,
+  priority: Priority,
+  avoid: Names,
+}
 
 pub fn App.template(self, name: Str) -> Template {
-  Template { app: name, command: @command, memory: @memory, cpu: @cpu, priority: @priority }
+  Template {
+    app: Name(name),
+    command: @command,
+    memory: @memory,
+    cpu: @cpu,
+    priority: @priority,
+    avoid: @avoid,
+  }
+}
+
+// It's enough that one of the two names the other.
+pub fn Template.clashes_with(self, other: Template) -> Bool {
+  @avoid.has(other.app) or other.avoid.has(@app)
 }

@@ -10,8 +10,13 @@ pub type Fit =
 
 pub fn assess(host: Host, template: Template) -> Fit {
   if not host.is_available() { return :rejected }
-  if host.offer.covers(host.load(_ => true).plus(template)) { return :now }
-  if host.offer.covers(host.staying().plus(template)) { return :after_stops }
+  clashing = host.processes.filter(process => process.template.clashes_with(template))
+  if clashing.is_empty() and host.offer.covers(host.load(_ => true).plus(template)) { return :now }
+  if not clashing.any(it => it.is_staying()) and host.offer.covers(host.staying().plus(template)) {
+    return :after_stops
+  }
+
+  if clashing.any(it => it.is_staying() and not is_lesser(it, template)) { return :rejected }
 
   // Begin with only those that can't be displaced, and then keep each other one that still fits.
   // That spares the more important, and leaves no victim that could have stayed.
@@ -21,7 +26,7 @@ pub fn assess(host: Host, template: Template) -> Fit {
   var victims = List<Process>()
   lesser = host.processes.filter(it => it.is_staying() and is_lesser(it, template))
   for process in lesser.sorted_by(it => (-it.template.priority, not it.is_assigned())) {
-    if host.offer.covers(kept.plus(process.template)) {
+    if not clashing.has(process) and host.offer.covers(kept.plus(process.template)) {
       kept = kept.plus(process.template)
     } else {
       victims.push(process)

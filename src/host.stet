@@ -2,7 +2,7 @@
 // claims here cover every route and every policy.
 import json { Json }
 import server/store
-import ./app { Amount, Template }
+import ./app { Amount, App, Template }
 import ./ids { Ids, ProcessId }
 
 pub const max_processes = 250
@@ -20,7 +20,7 @@ pub fn Offer.covers(self, load: Load) -> Bool {
   load.memory <= @memory and load.cpu <= @cpu and load.processes <= max_processes
 }
 
-pub type StopReason = not_needed | displaced(by: Text)
+pub type StopReason = not_needed | displaced(by: Text) | avoiding
 
 // A reserved process has been promised room, but the host isn't told of it until that room is free.
 // An active one is meant to be running, and one that's stopping still occupies its resources.
@@ -140,8 +140,21 @@ pub fn Host.start_reserved(edit self) {
 // A process can't take free room that a more important one is waiting to have more of.
 fn Host.may_start(self, process: Process) -> Bool {
   if process.stage is not :reserved { return false }
+  if @processes.any(it => it.is_assigned() and it.template.clashes_with(process.template)) {
+    return false
+  }
+
   ahead = @load(it => it.is_assigned() or it.template.priority > process.template.priority)
   @offer.covers(ahead.plus(process.template))
+}
+
+// Gives each process its application's latest priority and neighbors, which need no restart.
+pub fn Host.update_rules(edit self, apps: Map<Text, App>) {
+  for edit process in @processes {
+    app = apps.get(process.template.app) else continue
+    process.template.priority = app.priority
+    process.template.avoid = app.avoid
+  }
 }
 
 // Nobody knows what an unknown process takes up, so nothing new may start beside one.

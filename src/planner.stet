@@ -3,12 +3,18 @@ import ./app { App, Template }
 import ./choice { Choice }
 import ./host { Host, Process }
 import ./ids { Ids, ProcessId }
+import ./neighbors
 
 // Both are by name.
 pub data Cluster { apps: Map<Text, App> = Map(), hosts: Map<Text, Host> = Map() }
 
 // Brings the hosts as near as they can get to what's declared.
 pub fn Cluster.plan(edit self, edit ids: Ids) {
+  for _, edit host in @hosts {
+    host.update_rules(@apps)
+    neighbors.stop_rule_breakers(edit host)
+  }
+
   @stop_surplus()
   @start_reserved()
 
