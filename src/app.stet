@@ -34,7 +34,8 @@ pub data App is Json {
   memory: Amount,
   cpu: Amount,
   priority: Priority = 0,
-  avoid: Names = [],  // It may name itself, to have at most one copy on each host.
+  avoid: Names = [],            // It may name itself, to have at most one copy on each host.
+  share_host_with: Names = [],  // its companions, each of which has to have a copy on its host
 }
 
 // What each copy of an application is made from. A process keeps its own, because it holds what it
@@ -46,6 +47,7 @@ pub data Template {
   cpu: Amount,
   priority: Priority,
   avoid: Names,
+  companions: Names,
 }
 
 pub fn App.template(self, name: Str) -> Template {
@@ -56,10 +58,26 @@ pub fn App.template(self, name: Str) -> Template {
     cpu: @cpu,
     priority: @priority,
     avoid: @avoid,
+    companions: @share_host_with,
   }
 }
 
 // It's enough that one of the two names the other.
 pub fn Template.clashes_with(self, other: Template) -> Bool {
   @avoid.has(other.app) or other.avoid.has(@app)
+}
+
+// Whether the application is its own companion, or a companion's companion and so on. Each copy in
+// such a circle would wait for another to be placed first.
+pub fn is_in_circle(apps: Map<Text, App>, name: Str) -> Bool {
+  var seen = Set<Text>(), pending: List<Text> = [name]
+  while pending.pop() is some(next) {
+    app = apps.get(next) else continue
+    for companion in app.share_host_with {
+      if companion == name { return true }
+      if seen.add(companion) { pending.push(companion) }
+    }
+  }
+
+  false
 }

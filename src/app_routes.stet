@@ -3,7 +3,7 @@ import error
 import server/http { Request, Response }
 import server/verbs { Verbs }
 import ./access { Developer }
-import ./app { App, Name }
+import ./app { App, Name, is_in_circle }
 import ./state { State, database }
 
 const max_apps = 1_000
@@ -21,6 +21,13 @@ fn declare(developer: Developer, request: Request, name: Str, app: App) -> Respo
     status: u16 = if state.apps.has(key) { 200 } else { 201 }
     state.apps.put(key, app)
     check_quotas(state)
+    if is_in_circle(state.apps.all().to_map(), key) {
+      fail error.conflict(
+        "share_host_with leads back to this application. Declare it on one side only.",
+        code: "circular_sharing",
+      )
+    }
+
     state.replan(edit tx)
     http.json_of(status, app)
   })

@@ -20,7 +20,7 @@ pub fn Offer.covers(self, load: Load) -> Bool {
   load.memory <= @memory and load.cpu <= @cpu and load.processes <= max_processes
 }
 
-pub type StopReason = not_needed | displaced(by: Text) | avoiding
+pub type StopReason = not_needed | displaced(by: Text) | avoiding | companion_gone
 
 // A reserved process has been promised room, but the host isn't told of it until that room is free.
 // An active one is meant to be running, and one that's stopping still occupies its resources.
@@ -132,20 +132,39 @@ pub fn Host.reserve(
 // Assigns each reserved process whose room is free.
 pub fn Host.start_reserved(edit self) {
   if not @is_available() { return }
-  while @processes.find_where(process => @may_start(process)) is some(at) {
-    @processes[at].stage = :active
+
+  // One start may be what another was waiting for, if it's a companion.
+  loop {
+    var has_started_any = false
+    for at in 0..@processes.size {
+      process = @processes[at]
+      if process.stage is :reserved and @has_room_for(process) and @suits(process) {
+        @processes[at].stage = :active
+        has_started_any = true
+      }
+    }
+
+    if not has_started_any { return }
   }
 }
 
 // A process can't take free room that a more important one is waiting to have more of.
-fn Host.may_start(self, process: Process) -> Bool {
-  if process.stage is not :reserved { return false }
-  if @processes.any(it => it.is_assigned() and it.template.clashes_with(process.template)) {
-    return false
-  }
-
+fn Host.has_room_for(self, process: Process) -> Bool {
   ahead = @load(it => it.is_assigned() or it.template.priority > process.template.priority)
   @offer.covers(ahead.plus(process.template))
+}
+
+// Whether the process has the right neighbors now. An avoided one counts until it has stopped.
+fn Host.suits(self, process: Process) -> Bool {
+  template = process.template
+  template.companions.all(name => @has_active(name))
+    and not @processes.any(
+      it => it.is_assigned() and it.template.clashes_with(template) and it.id != process.id
+    )
+}
+
+pub fn Host.has_active(self, app: Str) -> Bool {
+  @processes.any(process => process.stage is :active and process.template.app == app)
 }
 
 // Gives each process its application's latest priority and neighbors, which need no restart.
@@ -154,6 +173,7 @@ pub fn Host.update_rules(edit self, apps: Map<Text, App>) {
     app = apps.get(process.template.app) else continue
     process.template.priority = app.priority
     process.template.avoid = app.avoid
+    process.template.companions = app.share_host_with
   }
 }
 
@@ -197,7 +217,9 @@ pub fn Host.take_report(edit self, report: Report, edit ids: Ids) {
 // This includes a process that has crashed, or whose host has restarted.
 pub fn Host.to_start(self) -> List<Process> {
   if not @is_available() { return [] }
-  @processes.filter(process => process.stage is :active and not process.is_running)
+  @processes.filter(
+    process => process.stage is :active and not process.is_running and @suits(process)
+  )
 }
 
 pub fn Host.to_stop(self) -> List<ProcessId> {

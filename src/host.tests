@@ -1,5 +1,5 @@
 fn needing(memory: Amount, cpu: Amount) -> Template {
-  Template { app: "web", command: "run", memory, cpu, priority: 0, avoid: [] }
+  Template { app: "web", command: "run", memory, cpu, priority: 0, avoid: [], companions: [] }
 }
 
 test "an offer can shrink to what's assigned, and no further" {

@@ -247,3 +247,12 @@ test "a host with processes can be removed only once it's silent" {
     expect stops(check_in("h1", running)) == running
   })
 }
+
+test "applications can't be each other's companions" {
+  with_server(() => {
+    body = `{"command":"run","copies":1,"memory":1,"cpu":1,"share_host_with":["OTHER"]}`
+    expect client("dev").put("/apps/a", body.replace("OTHER", "b")).status() == 201
+    expect client("dev").put("/apps/b", body.replace("OTHER", "a")).text_at("error")
+      == "circular_sharing"
+  })
+}

@@ -1,23 +1,51 @@
-// Keeps the processes that are already on a host to the rules about their neighbors.
-import ./host { Host }
+// How the processes that are already on a host depend on each other.
+import ./app { Template }
+import ./host { Host, Process, StopReason }
+import ./ids { ProcessId }
 
-// A new declaration can put a process in breach. It's the one that declares the rule that leaves,
-// newest first, so nobody's process is stopped by another application's rule.
+// A new declaration or a companion's stop can put a process in breach. It's the one that declares
+// the rule that leaves, newest first, so nobody's process is stopped by another application's rule.
 pub fn stop_rule_breakers(edit host: Host) {
   var copies = staying_copies(host)
-  for at in reverse 0..host.processes.size {
-    process = host.processes[at]
-    if not process.is_staying() { continue }
-
-    // Leave it out of the count, since it isn't its own neighbor.
-    app = copy process.template.app
-    copies[app] -= 1
-    if process.template.avoid.any(other => (copies.get(other) else 0) > 0) {
-      host.stop(process.id, :avoiding)
-    } else {
-      copies[app] += 1
+  loop {
+    var has_stopped_any = false
+    for at in reverse 0..host.processes.size {
+      process = host.processes[at]
+      if not process.is_staying() { continue }
+      reason = breach(process, copies) else continue
+      copies[process.template.app] -= 1
+      host.stop(process.id, reason)
+      has_stopped_any = true
     }
+
+    if not has_stopped_any { return }
   }
+}
+
+// `copies` counts each application's processes on the host, including this one.
+fn breach(process: Process, copies: Map<Text, Int>) -> StopReason? {
+  Template { app, avoid, companions, .. } = process.template
+  if avoid.any(name => (copies.get(name) else 0) > if name == app { 1 } else { 0 }) {
+    return :avoiding
+  }
+
+  if companions.any(name => (copies.get(name) else 0) == 0) { :companion_gone } else { none }
+}
+
+// The processes that others on the host need as their companion. Of several copies, it's the
+// oldest.
+pub fn relied_on(host: Host) -> Set<ProcessId> {
+  var needed = Set<Str>(), found = Set<ProcessId>()
+  for process in host.processes {
+    if not process.is_staying() { continue }
+    for name in process.template.companions { needed.add(name) }
+  }
+
+  for process in host.processes {
+    if process.is_staying() and needed.swap_remove(process.template.app) { found.add(process.id) }
+  }
+
+  found
 }
 
 fn staying_copies(host: Host) -> Map<Text, Int> {

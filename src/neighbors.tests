@@ -1,4 +1,4 @@
-import ./app as declarations { App }
+import ./app as declarations { App, Name }
 import ./fleet { Fleet, app }
 
 test "an application that avoids itself has one copy on each host" {
@@ -43,4 +43,65 @@ test "a new priority applies to the copies that are already running" {
   fleet.declare("db", app(1, 10, priority: 3))
   fleet.declare("web", app(1, 10, priority: 2))
   expect fleet.layout() == "-web +db"
+}
+
+fn beside(companion: Name, take declared: App) -> App {
+  App { ..declared, share_host_with: [companion] }
+}
+
+test "a copy waits for its companion, and then joins it" {
+  var fleet = Fleet([5, 10])
+  fleet.declare("web", beside("cache", app(1, 1, priority: 9)))
+  expect fleet.layout() == " | "
+  fleet.declare("cache", app(1, 6))
+  expect fleet.layout() == " | cache web"
+}
+
+test "a copy doesn't start before its companion does" {
+  var fleet = Fleet([10])
+  fleet.declare("old", app(1, 9))
+  fleet.declare("old", app(0, 9))
+  fleet.declare("cache", app(1, 5))
+  fleet.declare("web", beside("cache", app(1, 1)))
+  expect fleet.layout() == "-old +cache +web"
+  fleet.obey("h1")
+  expect fleet.layout() == "cache web"
+}
+
+test "a companion that goes takes those that need it along" {
+  var fleet = Fleet([10])
+  fleet.declare("cache", app(1, 1))
+  fleet.declare("web", beside("cache", app(1, 1)))
+  fleet.declare("proxy", beside("web", app(1, 1)))
+  fleet.declare("cache", app(0, 1))
+  expect fleet.layout() == "-cache -web -proxy"
+}
+
+test "scaling down spares the copy that's a companion" {
+  var fleet = Fleet([5, 10])
+  fleet.declare("cache", app(2, 5))
+  fleet.declare("web", beside("cache", app(1, 1)))
+  fleet.declare("cache", app(1, 5))
+  expect fleet.layout() == "-cache | cache web"
+}
+
+test "a copy doesn't displace its own companion" {
+  var fleet = Fleet([10])
+  fleet.declare("cache", app(1, 5))
+  fleet.declare("batch", app(1, 5, priority: 1))
+  fleet.declare("web", beside("cache", app(1, 6, priority: 9)))
+  expect fleet.layout() == "cache batch"
+  fleet.declare("web", beside("cache", app(1, 5, priority: 9)))
+  expect fleet.layout() == "cache -batch +web"
+}
+
+test "a companion is displaced only if all that need it can be too" {
+  var fleet = Fleet([10])
+  fleet.declare("cache", app(1, 8))
+  fleet.declare("web", beside("cache", app(1, 1)))
+  fleet.declare("proxy", beside("web", app(1, 1, priority: 5)))
+  fleet.declare("db", app(1, 5, priority: 5))
+  expect fleet.layout() == "cache web proxy"
+  fleet.declare("db", app(1, 5, priority: 6))
+  expect fleet.layout() == "-cache -web -proxy +db"
 }

@@ -10,12 +10,10 @@ pub data Cluster { apps: Map<Text, App> = Map(), hosts: Map<Text, Host> = Map() 
 
 // Brings the hosts as near as they can get to what's declared.
 pub fn Cluster.plan(edit self, edit ids: Ids) {
-  for _, edit host in @hosts {
-    host.update_rules(@apps)
-    neighbors.stop_rule_breakers(edit host)
-  }
-
+  for _, edit host in @hosts { host.update_rules(@apps) }
+  @stop_rule_breakers()
   @stop_surplus()
+  @stop_rule_breakers()  // whose companions were surplus
   @start_reserved()
 
   // Copies are only reserved until the end, so the plan can change its mind without a stop.
@@ -79,14 +77,18 @@ fn Cluster.templates_by_priority(self) -> List<Template> {
   @apps.map((name, app) => app.template(name)).sorted_by(it => (-it.priority, it.app[..]))
 }
 
+fn Cluster.stop_rule_breakers(edit self) {
+  for _, edit host in @hosts { neighbors.stop_rule_breakers(edit host) }
+}
+
 fn Cluster.start_reserved(edit self) {
   for _, edit host in @hosts { host.start_reserved() }
 }
 
-data Spare { app: Text, place: Place, is_reserved: Bool, is_running: Bool }
+data Spare { app: Text, place: Place, is_relied_on: Bool, is_reserved: Bool, is_running: Bool }
 
 // Stops the copies that an application has too many of: first any that aren't running yet, and then
-// the newest.
+// the newest. Those that others need as a companion go last.
 fn Cluster.stop_surplus(edit self) {
   var surplus = @placed_copies()
   for name, edit count in surplus { count -= @apps.get(name)?.copies else 0 }
@@ -94,18 +96,22 @@ fn Cluster.stop_surplus(edit self) {
   var spares = List<Spare>()
   for name, host in @hosts {
     if host.contact is :lost { continue }
+    relied_on = neighbors.relied_on(host)
     for process in host.processes {
       if not process.is_staying() or surplus[process.template.app] <= 0 { continue }
       spares.push(Spare {
         app: process.template.app,
         place: Place { host: name, id: process.id },
+        is_relied_on: relied_on.has(process.id),
         is_reserved: not process.is_assigned(),
         is_running: process.is_running,
       })
     }
   }
 
-  spares.sort_by(spare => (spare.is_reserved, not spare.is_running, spare.place.id[..]))
+  spares.sort_by(
+    spare => (not spare.is_relied_on, spare.is_reserved, not spare.is_running, spare.place.id[..])
+  )
   for spare in reverse spares {
     if surplus[spare.app] == 0 { continue }
     @hosts[spare.place.host].stop(spare.place.id, :not_needed)
@@ -119,6 +125,7 @@ fn Cluster.move_stuck(edit self, template: Template, edit pass: Pass, edit ids: 
   var choices = @choices(template)
   while choice.best(choices) is some(at) and choices[at].way is :now {
     place = pass.stuck[template.app].pop() else break
+    if neighbors.relied_on(@hosts[place.host]).has(place.id) { continue }
     @hosts[place.host].stop(place.id, :not_needed)
     pass.placed[template.app] -= 1
     @take_choice(template, edit choices, at, edit pass, edit ids)
