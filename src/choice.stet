@@ -1,46 +1,90 @@
 // Ranks the hosts that could take a copy.
 import ./app { Template }
 import ./fit
-import ./host { Host, Process }
+import ./host { Host, Load, Process }
+
+// A copy to be placed. Its followers are the applications that need it as a companion.
+pub data Demand { template: Template, followers: List<Template> }
 
 // From best to worst, so nothing is displaced while any host has room without that.
 pub type Way = now | after_stops | displacing
 
-pub data Choice { host: Text, way: Way, victims: List<Process>, harm: Harm, slack: Int }
+// Its fields are compared in order, and the lowest rank is the best.
+pub data Rank {
+  way: Int,
+  highest_victim: Int,  // Any number of lesser victims is better than one that's more important.
+  stops: Int,
+  packing: (Int, Int, Int),
+}
+
+pub Rank is Ordered
+
+pub data Choice { host: Text, way: Way, victims: List<Process>, rank: Rank }
 
 // Returns none if the host can't take the copy.
-pub fn Choice.of(name: Str, host: Host, template: Template) -> Choice? {
-  (way, victims): (Way, List<Process>) = match fit.assess(host, template) {
+pub fn Choice.of(name: Str, host: Host, demand: Demand) -> Choice? {
+  (way, victims): (Way, List<Process>) = match fit.assess(host, demand.template) {
     :now => (:now, [])
     :after_stops => (:after_stops, [])
     :displacing(found) => (:displacing, found)
     :rejected => return none
   }
 
-  Choice { host: name, way, harm: harm(victims), slack: slack(host, template, victims), victims }
+  load = host.staying().plus(demand.template)
+  left = Load {
+    memory: host.offer.memory - load.memory + victims.sum(victim => victim.template.memory),
+    cpu: host.offer.cpu - load.cpu + victims.sum(victim => victim.template.cpu),
+  }
+
+  rank = Rank {
+    way: Int(way),
+    highest_victim: victims.map(victim => victim.template.priority).max() else 0,
+    stops: victims.count(victim => victim.is_assigned()),
+    packing: if demand.followers.is_empty() {
+      (0, 0, slack(host, left))
+    } else {
+      for_followers(host, demand, left)
+    },
+  }
+
+  Choice { host: name, way, victims, rank }
 }
 
 // Returns the position of the best choice.
-pub fn best(choices: [Choice]) -> Size? {
-  choices.find_min_by(it => (Int(it.way), it.harm, it.slack, it.host[..]))
+pub fn best(choices: [Choice]) -> Size? { choices.find_min_by(it => (it.rank, it.host[..])) }
+
+// The share of the host's memory that would be left, plus that of its processor units, in
+// millionths. Filling the tightest host keeps the large gaps for large copies.
+fn slack(host: Host, left: Load) -> Int {
+  left.memory * 1_000_000 / host.offer.memory + left.cpu * 1_000_000 / host.offer.cpu
 }
 
-// Any number of lesser victims is better than one that's more important.
-pub data Harm { highest_priority: Int, stops: Int }
-pub Harm is Ordered
-
-fn harm(victims: [Process]) -> Harm {
-  Harm {
-    highest_priority: victims.map(victim => victim.template.priority).max() else 0,
-    stops: victims.count(victim => victim.is_assigned()),
+// Packing a companion tightly would shut out its followers. So it prefers the host that it opens to
+// the most followers, then one with their other companions, and then the most room for them.
+fn for_followers(host: Host, demand: Demand, left: Load) -> (Int, Int, Int) {
+  var present = Set<Str>(), avoided = Set<Str>()
+  for process in host.processes {
+    if not process.is_staying() { continue }
+    present.add(process.template.app)
+    for name in process.template.avoid { avoided.add(name) }
   }
-}
 
-// The share of the host's memory that the copy would leave free, plus that of its processor units,
-// in millionths. Filling the tightest host keeps the large gaps for large copies.
-fn slack(host: Host, template: Template, victims: [Process]) -> Int {
-  load = host.staying().plus(template)
-  memory = host.offer.memory - load.memory + victims.sum(victim => victim.template.memory)
-  cpu = host.offer.cpu - load.cpu + victims.sum(victim => victim.template.cpu)
-  memory * 1_000_000 / host.offer.memory + cpu * 1_000_000 / host.offer.cpu
+  var opened = 0, other_companions = 0
+  for follower in demand.followers {
+    is_welcome = follower.memory <= left.memory
+      and follower.cpu <= left.cpu
+      and not avoided.has(follower.app)
+      and not follower.avoid.any(name => present.has(name))
+    if is_welcome and not present.has(demand.template.app) {
+      opened += 1
+      other_companions += follower.companions.count(name => present.has(name))
+    }
+  }
+
+  room = min(
+    left.memory * 1_000_000 / demand.followers.sum(follower => follower.memory),
+    left.cpu * 1_000_000 / demand.followers.sum(follower => follower.cpu),
+  )
+
+  (-opened, -other_companions, -room)
 }

@@ -1,6 +1,6 @@
 // Decides where copies run. It works on plain values, and knows nothing of HTTP or the store.
-import ./app { App, Template }
-import ./choice { Choice }
+import ./app { App }
+import ./choice { Choice, Demand }
 import ./host { Host, Process }
 import ./ids { Ids, ProcessId }
 import ./neighbors
@@ -18,12 +18,12 @@ pub fn Cluster.plan(edit self, edit ids: Ids) {
 
   // Copies are only reserved until the end, so the plan can change its mind without a stop.
   var pass = Pass { placed: @placed_copies(), stuck: @reservations() }
-  templates = @templates_by_priority()
+  demands = @demands_by_priority()
   loop {
     pass.has_changed = false
-    for template in templates {
-      @move_stuck(template, edit pass, edit ids)
-      @place_missing(template, edit pass, edit ids)
+    for demand in demands {
+      @move_stuck(demand, edit pass, edit ids)
+      @place_missing(demand, edit pass, edit ids)
     }
 
     if not pass.has_changed { break }
@@ -73,8 +73,22 @@ fn Cluster.reservations(self) -> Map<Text, List<Place>> {
   places
 }
 
-fn Cluster.templates_by_priority(self) -> List<Template> {
-  @apps.map((name, app) => app.template(name)).sorted_by(it => (-it.priority, it.app[..]))
+fn Cluster.demands_by_priority(self) -> List<Demand> {
+  var demands = Map<Text, Demand>()
+  for name, app in @apps {
+    if app.copies > 0 {
+      demands[name] = Demand { template: app.template(name), followers: [] }
+    }
+  }
+
+  for name in demands.keys() {
+    follower = copy demands[name].template
+    for companion in follower.companions {
+      if edit demands.get(companion) is some(demand) { demand.followers.push(follower) }
+    }
+  }
+
+  demands.values().sorted_by(it => (-it.template.priority, it.template.app[..]))
 }
 
 fn Cluster.stop_rule_breakers(edit self) {
@@ -120,36 +134,36 @@ fn Cluster.stop_surplus(edit self) {
 }
 
 // A stop may hang, so a copy gives up its reservation if another host can start it now.
-fn Cluster.move_stuck(edit self, template: Template, edit pass: Pass, edit ids: Ids) {
-  if pass.stuck.get(template.app)?.is_empty() != false { return }
-  var choices = @choices(template)
+fn Cluster.move_stuck(edit self, demand: Demand, edit pass: Pass, edit ids: Ids) {
+  if pass.stuck.get(demand.template.app)?.is_empty() != false { return }
+  var choices = @choices(demand)
   while choice.best(choices) is some(at) and choices[at].way is :now {
-    place = pass.stuck[template.app].pop() else break
+    place = pass.stuck[demand.template.app].pop() else break
     if neighbors.relied_on(@hosts[place.host]).has(place.id) { continue }
     @hosts[place.host].stop(place.id, :not_needed)
-    pass.placed[template.app] -= 1
-    @take_choice(template, edit choices, at, edit pass, edit ids)
+    pass.placed[demand.template.app] -= 1
+    @take_choice(demand, edit choices, at, edit pass, edit ids)
   }
 }
 
-fn Cluster.place_missing(edit self, template: Template, edit pass: Pass, edit ids: Ids) {
-  missing = @apps[template.app].copies - (pass.placed.get(template.app) else 0)
+fn Cluster.place_missing(edit self, demand: Demand, edit pass: Pass, edit ids: Ids) {
+  missing = @apps[demand.template.app].copies - (pass.placed.get(demand.template.app) else 0)
   if missing == 0 { return }
-  var choices = @choices(template)
+  var choices = @choices(demand)
   for _ in 0..missing {
     at = choice.best(choices) else break
-    @take_choice(template, edit choices, at, edit pass, edit ids)
+    @take_choice(demand, edit choices, at, edit pass, edit ids)
   }
 }
 
-fn Cluster.choices(self, template: Template) -> List<Choice> {
-  @hosts.filter_map((name, host) => Choice.of(name, host, template))
+fn Cluster.choices(self, demand: Demand) -> List<Choice> {
+  @hosts.filter_map((name, host) => Choice.of(name, host, demand))
 }
 
 // Reserves room on the chosen host. Only that host changes, so the other choices still stand.
 fn Cluster.take_choice(
   edit self,
-  template: Template,
+  demand: Demand,
   edit choices: List<Choice>,
   at: Size,
   edit pass: Pass,
@@ -157,9 +171,9 @@ fn Cluster.take_choice(
 ) {
   chosen = choices.swap_remove(at)
   edit host = @hosts[chosen.host]
-  host.reserve(ids.next(), template, chosen.victims.map(victim => copy victim.id))
-  pass.placed.increment(template.app)
+  host.reserve(ids.next(), demand.template, chosen.victims.map(victim => copy victim.id))
+  pass.placed.increment(demand.template.app)
   for victim in chosen.victims { pass.forget(victim) }
   pass.has_changed = true
-  if Choice.of(chosen.host, host, template) is some(again) { choices.push(again) }
+  if Choice.of(chosen.host, host, demand) is some(again) { choices.push(again) }
 }
