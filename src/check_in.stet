@@ -24,14 +24,20 @@ fn check_in(caller: SignedIn<Text>, request: Request, report: Report) -> Respons
   }
 
   database.write(request, caller, (state, tx) => {
-    before = error.found(state.hosts.get(tx.user_id))
-    liveness.record_check_in(edit state, tx.user_id, tx.now)
+    name = copy tx.user_id
+    before = error.found(state.hosts.get(name))
+    liveness.record_check_in(edit state, name, tx.now)
     var host = copy before, ids = Ids(tx.new_id())
     host.take_report(report, edit ids)
     if host != before {
-      state.hosts.put(tx.user_id, host)
+      state.hosts.put(name, host)
       state.replan(edit tx)
-      host = state.hosts.get(tx.user_id) else panic("a plan removes no host")
+      host = state.hosts.get(name) else panic("a plan removes no host")
+    }
+
+    if host.processes.any(process => process.may_resume()) {
+      host.mark_stops_sent()
+      state.hosts.put(name, host)
     }
 
     http.json_of(200, instructions(host))

@@ -27,6 +27,7 @@ pub fn Fleet.add_host(edit self, name: Str, memory: Amount, cpu: Amount = 100) {
 pub fn Fleet.report(edit self, name: Str, report: Report) {
   @cluster.hosts[name].take_report(report, edit @ids)
   @plan()
+  @cluster.hosts[name].mark_stops_sent()
 }
 
 pub fn Fleet.declare(edit self, name: Str, take declared: App) {
@@ -39,8 +40,9 @@ pub fn Fleet.lose(edit self, name: Str) {
   @plan()
 }
 
-// Has the host carry out its instructions, and report that it has.
+// Has the host get its instructions, carry them out, and report that it has.
 pub fn Fleet.obey(edit self, name: Str) {
+  @cluster.hosts[name].mark_stops_sent()
   host = copy @cluster.hosts[name]
   active = host.processes.filter(process => process.stage is :active)
   @report(name, Report { running: active.map(process => copy process.id), stopped: host.to_stop() })

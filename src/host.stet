@@ -27,13 +27,22 @@ pub type StopReason = not_needed | displaced(by: Text) | avoiding | companion_go
 pub type Stage = reserved | active | stopping(StopReason)
 
 // One copy of an application, on one host. `is_running` is what the host last reported.
-pub data Process { id: ProcessId, template: Template, stage: Stage, is_running: Bool = false }
+pub data Process {
+  id: ProcessId,
+  template: Template,
+  stage: Stage,
+  is_running: Bool = false,
+  is_stop_sent: Bool = false,
+}
 
 // Whether it may be using the host now.
 pub fn Process.is_assigned(self) -> Bool { @stage is not :reserved }
 
 // Whether it will be using the host once all the stops are confirmed.
 pub fn Process.is_staying(self) -> Bool { @stage is not :stopping(_) }
+
+// Whether it's to be stopped, but the host hasn't been told yet.
+pub fn Process.may_resume(self) -> Bool { not @is_staying() and not @is_stop_sent }
 
 // Whether the process is assigned in this list, and takes up just what it did.
 spec fn is_held(process: Process, processes: [Process]) -> Bool {
@@ -180,16 +189,32 @@ pub fn Host.update_rules(edit self, apps: Map<Text, App>) {
 // Nobody knows what an unknown process takes up, so nothing new may start beside one.
 pub fn Host.is_available(self) -> Bool { @contact is :up and @unknown.is_empty() }
 
+pub fn Host.position_of(self, id: Str) -> Size {
+  @processes.find_where(process => process.id == id) else panic("the process is on this host")
+}
+
 // A process that was only reserved is forgotten at once.
 pub fn Host.stop(edit self, id: Str, take reason: StopReason) {
   require reason is not :displaced(_)
 
-  at = @processes.find_where(process => process.id == id) else panic("the process is on this host")
+  at = @position_of(id)
   match @processes[at].stage {
     :reserved => { _ = @processes.remove(at) }
     :active => @processes[at].stage = :stopping(reason)
     :stopping(_) => panic("a process is stopped once")
   }
+}
+
+// Calls off a stop.
+pub fn Host.resume(edit self, at: Size) {
+  require @processes[at].may_resume(), @offer.covers(@staying().plus(@processes[at].template))
+
+  @processes[at].stage = :active
+}
+
+// Call this in the change that sends the host its instructions.
+pub fn Host.mark_stops_sent(edit self) {
+  for edit process in @processes { process.is_stop_sent = not process.is_staying() }
 }
 
 // The assigned processes stay, since the host may only be cut off.

@@ -256,3 +256,20 @@ test "applications can't be each other's companions" {
       == "circular_sharing"
   })
 }
+
+test "a stop that has been sent stands, even after a crash" {
+  with_server(() => {
+    _ = declare("web", 1, 100)
+    running = starts(join("h1", 100))
+    _ = declare("web", 0, 100)
+    _ = declare("web", 1, 100)
+    expect check_in("h1", running).body == nothing_to_do
+
+    _ = declare("web", 0, 100)
+    expect stops(check_in("h1", running)) == running
+    kill()
+    start([])
+    _ = declare("web", 1, 100)
+    expect stops(check_in("h1", running)) == running
+  })
+}

@@ -1,6 +1,7 @@
 // Decides where copies run. It works on plain values, and knows nothing of HTTP or the store.
 import ./app { App }
 import ./choice { Choice, Demand }
+import ./fit
 import ./host { Host, Process }
 import ./ids { Ids, ProcessId }
 import ./neighbors
@@ -17,12 +18,18 @@ pub fn Cluster.plan(edit self, edit ids: Ids) {
   @start_reserved()
 
   // Copies are only reserved until the end, so the plan can change its mind without a stop.
-  var pass = Pass { placed: @placed_copies(), stuck: @reservations() }
+  var pass = Pass {
+    placed: @placed_copies(),
+    stuck: @places(it => not it.is_assigned()),
+    resumable: @places(it => it.may_resume()),
+  }
+
   demands = @demands_by_priority()
   loop {
     pass.has_changed = false
     for demand in demands {
       @move_stuck(demand, edit pass, edit ids)
+      @resume_missing(demand.template.app, edit pass)
       @place_missing(demand, edit pass, edit ids)
     }
 
@@ -36,14 +43,24 @@ pub fn Cluster.plan(edit self, edit ids: Ids) {
 data Pass {
   placed: Map<Text, Int>,
   stuck: Map<Text, List<Place>>,  // the reservations that were there when it began
+  resumable: Map<Text, List<Place>>,
   has_changed: Bool = false,
 }
 
-fn Pass.forget(edit self, victim: Process) {
-  @placed[victim.template.app] -= 1
-  if edit @stuck.get(victim.template.app) is some(places) {
-    places.retain(it => it.id != victim.id)
+// Records that a process is no longer staying on this host.
+fn Pass.forget(edit self, host: Str, process: Process) {
+  app = process.template.app
+  @placed[app] -= 1
+  if process.is_assigned() {
+    @resumable.get_or_insert(app, []).push(Place { host, id: process.id })
+  } else if edit @stuck.get(app) is some(places) {
+    places.retain(place => place.id != process.id)
   }
+}
+
+fn Pass.count_in(edit self, app: Str) {
+  @placed.increment(app)
+  @has_changed = true
 }
 
 data Place { host: Text, id: ProcessId }
@@ -61,11 +78,11 @@ pub fn Cluster.placed_copies(self) -> Map<Text, Int> {
   counts
 }
 
-fn Cluster.reservations(self) -> Map<Text, List<Place>> {
+fn Cluster.places(self, is_wanted: fn(Process) -> Bool) -> Map<Text, List<Place>> {
   var places = Map<Text, List<Place>>()
   for name, host in @hosts {
     for process in host.processes {
-      if process.is_assigned() { continue }
+      if not is_wanted(process) { continue }
       places.get_or_insert(process.template.app, []).push(Place { host: name, id: process.id })
     }
   }
@@ -146,8 +163,29 @@ fn Cluster.move_stuck(edit self, demand: Demand, edit pass: Pass, edit ids: Ids)
   }
 }
 
+fn Cluster.missing(self, app: Str, pass: Pass) -> Int {
+  @apps[app].copies - (pass.placed.get(app) else 0)
+}
+
+// A stop can turn out to be needless, as when a second victim leaves room for the first. It's
+// called off if its host hasn't been told.
+fn Cluster.resume_missing(edit self, app: Str, edit pass: Pass) {
+  places = pass.resumable.swap_remove(app) else return
+  for place in places {
+    is_missing = @missing(app, pass) > 0
+    edit host = @hosts[place.host]
+    at = host.position_of(place.id)
+    if is_missing and fit.assess(host, host.processes[at].template) is :now | :after_stops {
+      host.resume(at)
+      pass.count_in(app)
+    } else {
+      pass.resumable.get_or_insert(app, []).push(place)
+    }
+  }
+}
+
 fn Cluster.place_missing(edit self, demand: Demand, edit pass: Pass, edit ids: Ids) {
-  missing = @apps[demand.template.app].copies - (pass.placed.get(demand.template.app) else 0)
+  missing = @missing(demand.template.app, pass)
   if missing == 0 { return }
   var choices = @choices(demand)
   for _ in 0..missing {
@@ -172,8 +210,7 @@ fn Cluster.take_choice(
   chosen = choices.swap_remove(at)
   edit host = @hosts[chosen.host]
   host.reserve(ids.next(), demand.template, chosen.victims.map(victim => copy victim.id))
-  pass.placed.increment(demand.template.app)
-  for victim in chosen.victims { pass.forget(victim) }
-  pass.has_changed = true
+  pass.count_in(demand.template.app)
+  for victim in chosen.victims { pass.forget(chosen.host, victim) }
   if Choice.of(chosen.host, host, demand) is some(again) { choices.push(again) }
 }

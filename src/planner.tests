@@ -1,4 +1,5 @@
 import ./fleet { Fleet, app }
+import ./host { Report }
 
 test "copies fill the tightest host first, which leaves room for a large one" {
   var fleet = Fleet([10, 6])
@@ -137,4 +138,22 @@ test "room that was made for a copy goes only to one that's more important still
   expect fleet.layout() == "-batch +web"
   fleet.declare("db", app(1, 10, priority: 6))
   expect fleet.layout() == "-batch +db"
+}
+
+test "a victim is spared if a later one leaves room for both copies" {
+  var fleet = Fleet([10])
+  fleet.declare("small", app(1, 2, priority: 1))
+  fleet.declare("large", app(1, 8, priority: 2))
+  fleet.declare("db", app(2, 2, priority: 9))
+  expect fleet.layout() == "small -large +db +db"
+}
+
+test "a victim is spared if its room is no longer wanted, unless its host has been told" {
+  var fleet = Fleet([10])
+  fleet.declare("batch", app(1, 10))
+  fleet.declare("db", app(1, 10, priority: 9))
+  is_told = each(false, true)
+  if is_told { fleet.report("h1", Report { running: [] }) }
+  fleet.declare("db", app(0, 10, priority: 9))
+  expect fleet.layout() == if is_told { "-batch +batch" } else { "batch" }
 }
