@@ -62,6 +62,11 @@ pub fn App.template(self, name: Str) -> Template {
   }
 }
 
+// Whether a process that was made from this has to be replaced to match the declaration.
+pub fn Template.is_outdated(self, app: App) -> Bool {
+  @command != app.command or @memory != app.memory or @cpu != app.cpu
+}
+
 // It's enough that one of the two names the other.
 pub fn Template.clashes_with(self, other: Template) -> Bool {
   @avoid.has(other.app) or other.avoid.has(@app)

@@ -20,7 +20,7 @@ pub fn Offer.covers(self, load: Load) -> Bool {
   load.memory <= @memory and load.cpu <= @cpu and load.processes <= max_processes
 }
 
-pub type StopReason = not_needed | displaced(by: Text) | avoiding | companion_gone
+pub type StopReason = not_needed | outdated | displaced(by: Text) | avoiding | companion_gone
 
 // A reserved process has been promised room, but the host isn't told of it until that room is free.
 // An active one is meant to be running, and one that's stopping still occupies its resources.

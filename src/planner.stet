@@ -25,12 +25,14 @@ pub fn Cluster.plan(edit self, edit ids: Ids) {
   }
 
   demands = @demands_by_priority()
+  updating = @places(it => @apps.get(it.template.app) is some(app) and it.template.is_outdated(app))
   loop {
     pass.has_changed = false
     for demand in demands {
       @move_stuck(demand, edit pass, edit ids)
       @resume_missing(demand.template.app, edit pass)
       @place_missing(demand, edit pass, edit ids)
+      if updating.has(demand.template.app) { @replace_outdated(demand, edit pass, edit ids) }
     }
 
     if not pass.has_changed { break }
@@ -191,6 +193,40 @@ fn Cluster.place_missing(edit self, demand: Demand, edit pass: Pass, edit ids: I
   for _ in 0..missing {
     at = choice.best(choices) else break
     @take_choice(demand, edit choices, at, edit pass, edit ids)
+  }
+}
+
+// Replaces one outdated copy, once all the new ones are running, so a broken command takes down
+// just one. A copy whose replacement has nowhere to go keeps running.
+fn Cluster.replace_outdated(edit self, demand: Demand, edit pass: Pass, edit ids: Ids) {
+  app = copy @apps[demand.template.app]
+  var outdated = List<(Text, Process)>()
+  for name, host in @hosts {
+    if host.contact is :lost { continue }
+    for process in host.processes {
+      if process.template.app != demand.template.app or not process.is_staying() { continue }
+      if process.template.is_outdated(app) {
+        outdated.push((name, process))
+      } else if not process.is_running {
+        return
+      }
+    }
+  }
+
+  anywhere = @choices(demand)
+  for (name, process) in outdated.sorted_by(((_, process)) => process.is_running) {
+    // A companion is replaced on its own host, so that its followers can stay.
+    var host = copy @hosts[name]
+    is_relied_on = neighbors.relied_on(host).has(process.id)
+    var choices = anywhere.filter(it => not is_relied_on and it.host != name)
+    host.stop(process.id, :outdated)
+    if Choice.of(name, host, demand) is some(in_place) { choices.push(in_place) }
+    at = choice.best(choices) else continue
+
+    @hosts[name] = host
+    pass.forget(name, process)
+    @take_choice(demand, edit choices, at, edit pass, edit ids)
+    return
   }
 }
 

@@ -157,3 +157,55 @@ test "a victim is spared if its room is no longer wanted, unless its host has be
   fleet.declare("db", app(0, 10, priority: 9))
   expect fleet.layout() == if is_told { "-batch +batch" } else { "batch" }
 }
+
+fn Fleet.commands(self) -> Text {
+  staying = @cluster.hosts.values().flat_map(host => host.processes.filter(it => it.is_staying()))
+  staying.map(process => process.template.command[..]).join(" ")
+}
+
+test "a new command replaces one copy at a time, each after the last is running" {
+  var fleet = Fleet([10])
+  fleet.declare("web", app(2, 5))
+  fleet.obey("h1")
+  fleet.declare("web", App { ..app(2, 5), command: "v2" })
+  expect fleet.layout() == "-web web +web"
+  fleet.obey("h1")  // It stops the first.
+  expect fleet.commands() == "run v2"
+  fleet.obey("h1")  // It starts the replacement.
+  expect fleet.commands() == "v2 v2"
+}
+
+test "a command that never runs takes down one copy, which the next command replaces first" {
+  var fleet = Fleet([100])
+  fleet.declare("web", app(3, 5))
+  fleet.obey("h1")
+  fleet.declare("web", App { ..app(3, 5), command: "broken" })
+  fleet.plan()
+  expect fleet.commands() == "run run broken"
+  fleet.declare("web", App { ..app(3, 5), command: "mended" })
+  expect fleet.commands() == "run run mended"
+}
+
+test "a copy keeps running, at its old size, until its larger replacement has a place" {
+  var fleet = Fleet([10])
+  fleet.declare("web", app(1, 5))
+  fleet.obey("h1")
+  fleet.declare("web", app(1, 11))
+  expect fleet.layout() == "web" and fleet.cluster.hosts["h1"].assigned().memory == 5
+  fleet.add_host("h2", 11)
+  expect fleet.layout() == "-web | web"
+}
+
+test "a companion is replaced beside its follower, which keeps running" {
+  var fleet = Fleet([10])
+  fleet.declare("cache", app(1, 5))
+  fleet.declare("web", App { ..app(1, 5), share_host_with: ["cache"] })
+  fleet.add_host("h2", 10)
+  fleet.all_obey()
+  fleet.declare("cache", app(1, 6))
+  expect fleet.layout() == "cache web | "
+  fleet.declare("cache", app(1, 4))
+  expect fleet.layout() == "-cache web +cache | "
+  fleet.all_obey()
+  expect fleet.layout() == "web cache | "
+}
