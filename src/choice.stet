@@ -27,7 +27,7 @@ pub fn Choice.of(name: Str, host: Host, demand: Demand) -> Choice? {
     :now => (:now, [])
     :after_stops => (:after_stops, [])
     :displacing(found) => (:displacing, found)
-    :rejected => return none
+    :rejected(_) => return none
   }
 
   load = host.staying().plus(demand.template)

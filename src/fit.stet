@@ -1,18 +1,48 @@
 // Whether one more copy can go on one host, and what that would take.
-import ./app { Template }
-import ./host { Host, Load, Process }
+import json { Json }
+import ./app { Name, Template }
+import ./host { Host, Load, Offer, Process, max_processes }
+import ./ids { ProcessId }
 
 pub type Fit =
   | now
   | after_stops                // that have been ordered already
   | displacing(List<Process>)  // the victims
-  | rejected
+  | rejected(List<Reason>)
+
+// Why a copy isn't starting on a host. The last three are for a copy that has a reservation.
+pub type Reason =
+  | host_awaited
+  | host_lost
+  | unknown_processes
+  | missing_companions(Apps)
+  | avoided(Apps)  // and not to be displaced
+  | not_enough_memory(Shortfall)
+  | not_enough_cpu(Shortfall)
+  | too_many_processes(Shortfall)
+  | awaiting_stops(Stops)
+  | would_displace
+  | needed_where_reserved
+
+pub Reason is Json { tag = :member("reason") }
+
+pub data Apps { apps: List<Name> }
+pub data Stops { processes: List<ProcessId> }
+
+// `obtainable` is what the copy would have after all the stops, and displacing all that it may.
+pub data Shortfall { needed: Int, obtainable: Int }
 
 pub fn assess(host: Host, template: Template) -> Fit {
-  if not host.is_available() { return :rejected }
+  match host.contact {
+    :awaited => return :rejected([:host_awaited])
+    :lost => return :rejected([:host_lost])
+    :up => if not host.is_available() { return :rejected([:unknown_processes]) }
+  }
+
   staying = host.processes.filter(process => process.is_staying())
-  if not template.companions.all(name => staying.any(it => it.template.app == name)) {
-    return :rejected
+  missing = template.companions.filter(name => not staying.any(it => it.template.app == name))
+  if not missing.is_empty() {
+    return :rejected([:missing_companions(Apps { apps: missing })])
   }
 
   if can_start_now(host, template) { return :now }
@@ -23,7 +53,8 @@ pub fn assess(host: Host, template: Template) -> Fit {
     if process.template.priority >= template.priority { kept.add(kept.with_companions(at)) }
   }
 
-  if not host.offer.covers(kept.load) or kept.has_clash { return :rejected }
+  reasons = kept.obstacles(host.offer)
+  if not reasons.is_empty() { return :rejected(reasons) }
 
   // Then keep each other one that still fits. That spares the more important, and leaves no victim
   // that could have stayed.
@@ -57,7 +88,6 @@ type Kept {
   is_kept: List<Bool>,
   apps: Set<Str>,  // of the kept processes and the newcomer
   load: Load,      // likewise
-  has_clash: Bool = false,
 }
 
 fn Kept.new(processes: [Process], newcomer: Template) -> Kept {
@@ -104,11 +134,40 @@ fn Kept.clashes(self, group: [Int]) -> Bool {
 
 fn Kept.add(edit self, group: [Int]) {
   @load = @load_with(group)
-  @has_clash = @has_clash or @clashes(group)
   for at in group {
     @is_kept[at] = true
     @apps.add(@processes[at].template.app)
   }
+}
+
+// Why the newcomer can't join those that are kept.
+fn Kept.obstacles(self, offer: Offer) -> List<Reason> {
+  var reasons = List<Reason>(), avoided = List<Name>()
+  for at, process in @processes {
+    if @is_kept[at] and process.template.clashes_with(@newcomer) {
+      avoided.push_unique(process.template.app)
+    }
+  }
+
+  if not avoided.is_empty() { reasons.push(:avoided(Apps { apps: avoided })) }
+  if shortfall(@newcomer.memory, @load.memory, offer.memory) is some(found) {
+    reasons.push(:not_enough_memory(found))
+  }
+
+  if shortfall(@newcomer.cpu, @load.cpu, offer.cpu) is some(found) {
+    reasons.push(:not_enough_cpu(found))
+  }
+
+  if shortfall(1, @load.processes, max_processes) is some(found) {
+    reasons.push(:too_many_processes(found))
+  }
+
+  reasons
+}
+
+// `total` includes what's `needed`.
+fn shortfall(needed: Int, total: Int, offered: Int) -> Shortfall? {
+  if total <= offered { none } else { Shortfall { needed, obtainable: offered - (total - needed) } }
 }
 
 fn Kept.others(self) -> List<Process> {

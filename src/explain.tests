@@ -1,0 +1,83 @@
+import ./app as declarations { App }
+import ./fleet { Fleet, app }
+import ./host { Offer, Report }
+
+// One line for each host.
+fn Fleet.why(self, name: Str) -> List<Text> {
+  found = waiting(@cluster, name) else return []
+  found.hosts.map(verdict => json.encode(verdict.reasons))
+}
+
+test "an application whose copies are all assigned has nothing to explain" {
+  var fleet = Fleet([10])
+  fleet.declare("web", app(each(0, 2), 5))
+  expect waiting(fleet.cluster, "web") is none
+}
+
+test "a copy waits even if there are no hosts" {
+  var fleet = Fleet([])
+  fleet.declare("web", app(2, 5))
+  expect waiting(fleet.cluster, "web") == Waiting { copies: 2, hosts: [] }
+}
+
+test "a host that can't be used says why" {
+  var fleet = Fleet([10, 10])
+  fleet.lose("h1")
+  fleet.report("h2", Report { running: ["stray"] })
+  fleet.cluster.hosts["h3"] = Host(Offer { memory: 10, cpu: 10 })
+  fleet.declare("web", app(1, 5))
+  expect fleet.why("web") == [
+    `[{"reason":"host_lost"}]`,
+    `[{"reason":"unknown_processes"}]`,
+    `[{"reason":"host_awaited"}]`,
+  ]
+}
+
+test "a shortfall counts what could be displaced as obtainable" {
+  var fleet = Fleet([10])
+  fleet.declare("db", app(1, 4, priority: 5))
+  fleet.declare("batch", app(1, 5))
+  fleet.declare("web", App { ..app(1, 7, priority: 5), cpu: 100 })
+  expect fleet.why("web") == [
+    `[{"reason":"not_enough_memory","needed":7,"obtainable":6},`
+      + `{"reason":"not_enough_cpu","needed":100,"obtainable":99}]`,
+  ]
+}
+
+test "a host that has its fill of processes says so" {
+  var fleet = Fleet([])
+  fleet.add_host("h1", 1_000, cpu: 1_000)
+  fleet.declare("web", app(251, 1))
+  expect fleet.why("web") == [`[{"reason":"too_many_processes","needed":1,"obtainable":0}]`]
+}
+
+test "missing and avoided neighbors are named" {
+  var fleet = Fleet([10, 20])
+  fleet.declare("cache", app(1, 1))
+  fleet.declare("noisy", App { ..app(2, 1), avoid: ["web"] })
+  fleet.declare("web", App { ..app(1, 1), share_host_with: ["cache"] })
+  expect fleet.why("web") == [
+    `[{"reason":"avoided","apps":["noisy"]}]`,
+    `[{"reason":"missing_companions","apps":["cache"]}]`,
+  ]
+}
+
+test "a copy with a reservation names the stops that it's waiting for" {
+  var fleet = Fleet([10, 10])
+  fleet.declare("batch", app(2, 10))
+  fleet.declare("db", app(1, 10, priority: 9))
+  awaiting = `{"reason":"awaiting_stops","processes":["p-00001"]}`
+  expect fleet.why("db") == ["[{awaiting}]", `[{"reason":"would_displace"}]`]
+  fleet.declare("db", app(3, 10, priority: 9))
+  full = `{"reason":"not_enough_memory","needed":10,"obtainable":0}`
+  expect fleet.why("db")[0] == "[{awaiting},{full}]"
+}
+
+test "a reserved companion says why it doesn't move to a free host" {
+  var fleet = Fleet([10])
+  fleet.declare("batch", app(1, 10))
+  fleet.declare("cache", app(1, 5, priority: 9))
+  fleet.declare("web", App { ..app(1, 5), share_host_with: ["cache"] })
+  fleet.add_host("h2", 5)
+  expect fleet.why("cache")[1] == `[{"reason":"needed_where_reserved"}]`
+}
