@@ -1,18 +1,69 @@
-// The routes by which developers declare applications.
+// The routes by which developers declare applications, and see how they stand.
 import error
+import json { Json }
 import server/http { Request, Response }
 import server/verbs { Verbs }
 import ./access { Developer }
 import ./app { App, Name, is_in_circle }
+import ./explain { Waiting }
 import ./state { State, database }
+import ./views { Counts, ProcessView }
 
 const max_apps = 1_000
 const max_total_copies = 10_000
 
 pub fn add_routes(edit router: http.Router<Text>) {
+  router.read("GET /apps", list)
+  router.read("GET /apps/:name", show)
+
   // allow(mass-assignment): a developer decides all of a declaration.
   router.write("PUT /apps/:name", declare)
   router.write("DELETE /apps/:name", remove)
+}
+
+data AppSummary is Json { name: Text, declared: App, counts: Counts }
+data AppList is Json { apps: List<AppSummary> }
+
+fn list(_: Developer, request: Request) -> AppList {
+  database.read(request, state => {
+    cluster = state.cluster()
+    counts = views.counts_by_app(cluster.apps, cluster.hosts)
+    AppList {
+      apps: cluster.apps.map((name, declared) => AppSummary {
+        name,
+        declared,
+        counts: counts[name],
+      }),
+    }
+  })
+}
+
+data AppView is Json {
+  name: Text,
+  declared: App,
+  counts: Counts,
+  processes: List<ProcessView>,
+  waiting: Waiting?,
+}
+
+fn show(_: Developer, request: Request, name: Str) -> AppView {
+  database.read(request, state => view(state, name))
+}
+
+fn view(state: State, name: Str) -> AppView {
+  declared = error.found(state.apps.get(name))
+  cluster = state.cluster()
+  var processes = List<ProcessView>()
+  for host_name, host in cluster.hosts {
+    for process in host.processes {
+      if process.template.app == name {
+        processes.push(views.process_view(host_name, host, process))
+      }
+    }
+  }
+
+  counts = views.counts_by_app(cluster.apps, cluster.hosts)[name]
+  AppView { name, declared, counts, processes, waiting: explain.waiting(cluster, name) }
 }
 
 fn declare(developer: Developer, request: Request, name: Str, app: App) -> Response {

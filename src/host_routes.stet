@@ -1,18 +1,23 @@
-// The routes by which operators register and remove hosts.
+// The routes by which operators register and remove hosts, and developers see them.
 import error
+import format
 import json { Json }
 import server/http { Request, Response }
 import server/verbs { Verbs }
 import ./access { Developer, Operator }
 import ./app { Name }
 import ./host { Contact, Host, Load, Offer }
+import ./ids { ProcessId }
 import ./liveness
 import ./state { State, database }
+import ./views { ProcessView }
 
 const max_hosts = 200
 
 pub fn add_routes(edit router: http.Router<Text>) {
   router.read("GET /hosts", list)
+
+  router.read("GET /hosts/:name", show)
 
   // allow(mass-assignment): an operator decides all of an offer.
   router.write("PUT /hosts/:name", register)
@@ -45,6 +50,23 @@ fn summary(state: State, name: Str) -> HostSummary {
 fn list(_: Developer, request: Request) -> HostList {
   database.read(request, state => {
     HostList { hosts: state.hosts.all().keys().map(name => summary(state, name)) }
+  })
+}
+
+data HostView is Json {
+  summary: format.Flat<HostSummary>,
+  processes: List<ProcessView>,
+  unknown_processes: List<ProcessId>,
+}
+
+fn show(_: Developer, request: Request, name: Str) -> HostView {
+  database.read(request, state => {
+    host = error.found(state.hosts.get(name))
+    HostView {
+      summary: format.Flat(summary(state, name)),
+      processes: host.processes.map(process => views.process_view(name, host, process)),
+      unknown_processes: host.unknown,
+    }
   })
 }
 

@@ -273,3 +273,44 @@ test "a stop that has been sent stands, even after a crash" {
     expect stops(check_in("h1", running)) == running
   })
 }
+
+test "developers can follow a displacement from the loss of a host to the start" {
+  with_server(() => {
+    _ = declare("db", 1, 100, priority: 9)
+    _ = check_in("h1", starts(join("h1", 100)))
+    _ = declare("batch", 1, 60)
+    batch = starts(join("h2", 100))
+    _ = check_in("h2", batch)
+    dev = client("dev")
+    expect dev.get("/apps").json_at("apps.0.counts")
+      == `{"running":1,"starting":0,"waiting":0,"outdated":0}`
+
+    expect stops(only_heard("h2", seconds: 40)) == batch
+    db = dev.get("/apps/db")
+    expect db.text_at("processes.0.status") == "lost"
+      and db.text_at("processes.1.status") == "reserved"
+    expect db.int_at("counts.waiting") == 1 and db.int_at("waiting.copies") == 1
+    expect db.json_at("waiting.hosts.0")
+      == `{"host":"h1","reserved":0,"reasons":[{"reason":"host_lost"}]}`
+    expect db.text_at("waiting.hosts.1.reasons.0.processes.0") == batch[0]
+    h2 = dev.get("/hosts/h2")
+    expect h2.int_at("assigned.memory") == 60 and h2.text_at("processes.0.displaced_by") == "db"
+
+    expect check_in("h2", stopped: batch).text_at("start.0.app") == "db"
+    expect dev.get("/apps/db").int_at("counts.starting") == 1
+    expect dev.get("/apps/batch").json_at("waiting.hosts.1.reasons")
+      == `[{"reason":"not_enough_memory","needed":60,"obtainable":0}]`
+    expect dev.get("/apps/other").status() == 404 and dev.get("/hosts/other").status() == 404
+  })
+}
+
+test "copies are counted as outdated until they're replaced" {
+  with_server(() => {
+    _ = declare("web", 2, 10)
+    _ = check_in("h1", starts(join("h1", 100)))
+    _ = declare("web", 2, 20)
+    web = client("dev").get("/apps/web")
+    expect web.json_at("counts") == `{"running":1,"starting":1,"waiting":0,"outdated":1}`
+    expect web.text_at("processes.0.stop_reason") == "outdated"
+  })
+}
