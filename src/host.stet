@@ -147,7 +147,11 @@ pub fn Host.start_reserved(edit self) {
     var has_started_any = false
     for at in 0..@processes.size {
       process = @processes[at]
-      if process.stage is :reserved and @has_room_for(process) and @suits(process) {
+      is_ready = process.stage is :reserved
+        and @has_room_for(process)
+        and not @has_clash(process)
+        and process.template.companions.all(name => @has_active(name))
+      if is_ready {
         @processes[at].stage = :active
         has_started_any = true
       }
@@ -163,13 +167,11 @@ fn Host.has_room_for(self, process: Process) -> Bool {
   @offer.covers(ahead.plus(process.template))
 }
 
-// Whether the process has the right neighbors now. An avoided one counts until it has stopped.
-fn Host.suits(self, process: Process) -> Bool {
-  template = process.template
-  template.companions.all(name => @has_active(name))
-    and not @processes.any(
-      it => it.is_assigned() and it.template.clashes_with(template) and it.id != process.id
-    )
+// An avoided process counts until it has stopped.
+fn Host.has_clash(self, process: Process) -> Bool {
+  @processes.any(
+    it => it.is_assigned() and it.template.clashes_with(process.template) and it.id != process.id
+  )
 }
 
 pub fn Host.has_active(self, app: Str) -> Bool {
@@ -239,12 +241,25 @@ pub fn Host.take_report(edit self, report: Report, edit ids: Ids) {
   }
 }
 
-// This includes a process that has crashed, or whose host has restarted.
+// This includes a process that has crashed, or whose host has restarted. Each one's companions are
+// running already, or come before it.
 pub fn Host.to_start(self) -> List<Process> {
-  if not @is_available() { return [] }
-  @processes.filter(
-    process => process.stage is :active and not process.is_running and @suits(process)
-  )
+  var starts = List<Process>()
+  if not @is_available() { return starts }
+  var pending =
+    @processes.filter(it => it.stage is :active and not it.is_running and not @has_clash(it))
+  while pending.find_where(process => @has_company(process, starts)) is some(at) {
+    starts.push(pending.remove(at))
+  }
+
+  starts
+}
+
+fn Host.has_company(self, process: Process, starts: [Process]) -> Bool {
+  process.template.companions.all(name => {
+    starts.any(it => it.template.app == name)
+      or @processes.any(it => it.stage is :active and it.is_running and it.template.app == name)
+  })
 }
 
 pub fn Host.to_stop(self) -> List<ProcessId> {

@@ -1,5 +1,6 @@
 import ./app as declarations { App, Name }
 import ./fleet { Fleet, app }
+import ./host { Report }
 
 test "an application that avoids itself has one copy on each host" {
   var fleet = Fleet([10, 10])
@@ -104,4 +105,18 @@ test "a companion is displaced only if all that need it can be too" {
   expect fleet.layout() == "cache web proxy"
   fleet.declare("db", app(1, 5, priority: 6))
   expect fleet.layout() == "-cache -web -proxy +db"
+}
+
+test "after a host restarts, a follower isn't started until its companion can be" {
+  var fleet = Fleet([10])
+  fleet.declare("db", app(1, 8))
+  fleet.declare("cache", beside("db", app(1, 1)))
+  fleet.declare("web", beside("cache", app(1, 1)))
+  fleet.obey("h1")
+  fleet.declare("db", app(1, 7))
+  fleet.report("h1", Report { running: [] })
+  expect fleet.layout() == "-db cache web +db"
+  expect fleet.cluster.hosts["h1"].to_start().is_empty()
+  fleet.report("h1", Report { running: [], stopped: fleet.cluster.hosts["h1"].to_stop() })
+  expect fleet.cluster.hosts["h1"].to_start().size == 3
 }

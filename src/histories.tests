@@ -1,0 +1,248 @@
+// Runs random histories of declarations, failures and check-ins, and tests the rules in NOTES.md
+// after every event. The tests are written from those rules, and share no logic with the planner.
+import random
+import ./app as declarations { Amount, App, Copies, Name, Names, Priority, Template }
+import ./explain
+import ./fleet { Fleet }
+import ./host { Host, Offer, Process, Report }
+import ./ids { ProcessId }
+import ./planner { Cluster }
+
+const app_names: List<Name> = ["a", "b", "c", "d", "e"]
+const host_names: List<Text> = ["h1", "h2", "h3"]
+
+// What's really happening on a host, which the service knows only from its reports.
+data Machine { running: List<Process> = [], stopped: List<ProcessId> = [], sent: List<Report> = [] }
+
+type World { fleet: Fleet, machines: Map<Text, Machine>, rng: random.Rng }
+
+fn World.new(seed: u64) -> World {
+  World {
+    fleet: Fleet([6, 8, 10]),
+    machines: Map.of(host_names, name => (copy name, Machine {})),
+    rng: random.new(seed),
+  }
+}
+
+fn World.random_app(edit self, position: Int) -> App {
+  var avoid = List<Name>(), companions = List<Name>()
+  for at, other in app_names {
+    if @rng.below(8) == 0 { avoid.push(other) }
+    if at < position and @rng.below(5) == 0 { companions.push(other) }  // so never in a circle
+  }
+
+  App {
+    command: "run",
+    copies: Copies(@rng.below(5)),
+    memory: Amount(1 + @rng.below(5)),
+    cpu: Amount(10 + 10 * @rng.below(5)),
+    priority: Priority(@rng.below(4)),
+    avoid: Names(avoid),
+    share_host_with: Names(companions),
+  }
+}
+
+fn World.random_event(edit self) {
+  position = @rng.below(app_names.size)
+  name = app_names[position]
+  host = host_names[@rng.below(host_names.size)]
+  match @rng.below(16) {
+    0..=3 => @fleet.declare(name, @random_app(position))
+    4 => if @fleet.cluster.apps.get(name) is some(app) {
+      @fleet.declare(name, App { ..app, copies: Copies(@rng.below(5)) })
+    }
+    5 => {
+      _ = @fleet.cluster.apps.swap_remove(name)
+      @fleet.plan()
+    }
+    6 => @fleet.lose(host)
+    7 => {
+      _ = @fleet.cluster.hosts[host].change_offer(Offer {
+        memory: Amount(4 + @rng.below(8)),
+        cpu: 100,
+      })
+
+      @fleet.plan()
+    }
+
+    // A process dies, and the host may or may not report it as stopped.
+    8 => if @machines[host].running.pop() is some(process) and @rng.below(2) == 0 {
+      @machines[host].stopped.push(process.id)
+    }
+
+    // An old report arrives again, and nobody reads the reply.
+    9 => if @rng.choice(@machines[host].sent) is some(report) { @fleet.report(host, report) }
+    10 => @check_in(host, gets_reply: false)
+    else => @check_in(host, gets_reply: true)
+  }
+}
+
+fn World.check_in(edit self, name: Str, gets_reply: Bool) {
+  edit machine = @machines[name]
+  report = Report { running: machine.running.map(it => copy it.id), stopped: machine.stopped }
+  machine.sent.push(report)
+  @fleet.report(name, report)
+  if not gets_reply { return }
+
+  // It starts processes first, and is slow to stop some, as the API allows.
+  host = @fleet.cluster.hosts[name]
+  for process in host.to_start() { machine.running.push(process) }
+  for process in host.to_start() {
+    expect_right_neighbors(process, machine.running, @fleet.cluster)
+  }
+
+  expect_within(machine.running, host.offer)
+  machine.stopped = host.to_stop().filter(_ => @rng.below(3) > 0)
+  machine.running.retain(process => not machine.stopped.has(process.id))
+}
+
+fn is_within(processes: [Process], offer: Offer, memory: Int = 0, cpu: Int = 0) -> Bool {
+  processes.sum(it => it.template.memory) + memory <= offer.memory
+    and processes.sum(it => it.template.cpu) + cpu <= offer.cpu
+}
+
+fn expect_within(processes: [Process], offer: Offer) { expect is_within(processes, offer) }
+
+fn must_avoid(cluster: Cluster, one: Name, other: Name) -> Bool {
+  cluster.apps.get(one) is some(first)
+    and cluster.apps.get(other) is some(second)
+    and (first.avoid.has(other) or second.avoid.has(one))
+}
+
+fn has_companions(cluster: Cluster, app: Name, present: [Name]) -> Bool {
+  cluster.apps[app].share_host_with.all(companion => present.has(companion))
+}
+
+fn apps_of(processes: [Process]) -> List<Name> { processes.map(it => copy it.template.app) }
+
+fn expect_right_neighbors(started: Process, running: [Process], cluster: Cluster) {
+  others = apps_of(running.filter(it => it.id != started.id))
+  expect not others.any(other => must_avoid(cluster, started.template.app, other))
+  expect has_companions(cluster, started.template.app, others)
+}
+
+fn staying(host: Host) -> List<Process> {
+  host.processes.filter(it => it.stage is not :stopping(_))
+}
+
+// Whether a copy of this size could be beside these processes.
+fn could_join(
+  cluster: Cluster,
+  kept: [Process],
+  offer: Offer,
+  app: Name,
+  memory: Int,
+  cpu: Int,
+) -> Bool {
+  present = apps_of(kept) + [app]
+  is_within(kept, offer, memory, cpu)
+    and not kept.any(it => must_avoid(cluster, app, it.template.app))
+    and present.all(each_app => has_companions(cluster, each_app, present))
+}
+
+// Tries displacing every set of lesser processes, including none. A companion's copies go newest
+// first.
+fn could_be_placed(cluster: Cluster, host: Host, name: Name) -> Bool {
+  if host.contact is not :up or not host.unknown.is_empty() { return false }
+  app = cluster.apps[name]
+  all = staying(host)
+  for set in 0..1 << all.size {
+    var kept = List<Process>(), gone = List<Name>(), is_allowed = true
+    for at, process in all {
+      if ((set >> at) & 1) == 0 {
+        gone.push(process.template.app)
+        if process.template.priority >= app.priority { is_allowed = false }
+      } else {
+        kept.push(process)
+        if gone.has(process.template.app) { is_allowed = false }
+      }
+    }
+
+    if is_allowed and could_join(cluster, kept, host.offer, name, app.memory, app.cpu) {
+      return true
+    }
+  }
+
+  false
+}
+
+fn expect_no_copy_waits_in_vain(cluster: Cluster) {
+  reachable = cluster.hosts.values().filter(host => host.contact is not :lost)
+  placed = apps_of(reachable.flat_map(host => staying(host)))
+  expect placed.all(name => cluster.apps.has(name))
+  for name in app_names {
+    app = cluster.apps.get(name) else continue
+    count = placed.count(it => it == name)
+    expect count <= app.copies
+    if count < app.copies {
+      expect not reachable.any(host => could_be_placed(cluster, host, name))
+    }
+
+    assigned = reachable.sum(
+      host => host.processes.count(it => it.template.app == name and it.stage is :active)
+    )
+    waiting = explain.waiting(cluster, name)
+    expect (waiting?.copies else 0) == app.copies - assigned
+    if waiting is some(found) {
+      expect found.hosts.map(it => copy it.host) == host_names
+      expect found.hosts.all(it => not it.reasons.is_empty())
+    }
+  }
+}
+
+fn expect_fair_stops(before: Host, after: Host, cluster: Cluster) {
+  for process in after.processes {
+    if not before.processes.any(it => it.id == process.id and it.stage is :active) { continue }
+    :stopping(:displaced(by)) = process.stage else continue
+    Template { app, memory, cpu, .. } = process.template
+    expect cluster.apps[by].priority > cluster.apps[app].priority
+
+    // A more important copy got the room, and the victim couldn't have stayed beside it.
+    arrivals = staying(after).filter(new => not before.processes.any(it => it.id == new.id))
+    expect arrivals.any(it => cluster.apps[it.template.app].priority >= cluster.apps[by].priority)
+    expect not could_join(cluster, staying(after), after.offer, app, memory, cpu)
+  }
+}
+
+fn World.expect_rules(self, before: Cluster) {
+  cluster = @fleet.cluster
+  for name, host in cluster.hosts {
+    assigned = host.processes.filter(it => it.stage is not :reserved)
+    expect_within(assigned, host.offer)
+    expect @machines[name].running.all(real => assigned.any(it => it.id == real.id))
+    expect_fair_stops(before.hosts[name], host, cluster)
+
+    // Nothing is reserved unless it has a stop to wait for.
+    if assigned.size < host.processes.size { expect not host.to_stop().is_empty() }
+  }
+
+  expect_no_copy_waits_in_vain(cluster)
+}
+
+fn run_history(seed: u64) {
+  var world = World(seed)
+  for _ in 0..80 {
+    before = copy world.fleet.cluster
+    world.random_event()
+    world.expect_rules(before)
+  }
+
+  // Left in peace, everything comes to rest with its placed copies running.
+  for _ in 0..100 {
+    for name in host_names { world.check_in(name, gets_reply: true) }
+  }
+
+  at_rest = copy world.fleet.cluster
+  world.fleet.plan()
+  expect world.fleet.cluster == at_rest
+  for _, host in at_rest.hosts {
+    expect host.processes.all(it => it.stage is :active and it.is_running)
+  }
+}
+
+test "the rules hold through any history" (seed: u64) { run_history(seed) }
+
+test "the rules hold through many fixed histories" {
+  set_time_limit(120s)
+  for seed in 0..500 { run_history(u64(seed)) }
+}
