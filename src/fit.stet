@@ -57,10 +57,17 @@ pub fn assess(host: Host, template: Template) -> Fit {
   if not reasons.is_empty() { return :rejected(reasons) }
 
   // Then keep each other one that still fits. That spares the more important, and leaves no victim
-  // that could have stayed.
-  for at in most_important_first(staying) {
-    group = kept.with_companions(at)
-    if host.offer.covers(kept.load_with(group)) and not kept.clashes(group) { kept.add(group) }
+  // that could have stayed. It's repeated since keeping a small copy of a companion can make way
+  // for a follower that didn't fit with a large one.
+  order = most_important_first(staying)
+  loop {
+    count = kept.load.processes
+    for at in order {
+      group = kept.with_companions(at)
+      if host.offer.covers(kept.load_with(group)) and not kept.clashes(group) { kept.add(group) }
+    }
+
+    if kept.load.processes == count { break }
   }
 
   victims = kept.others()

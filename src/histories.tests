@@ -1,8 +1,9 @@
 // Runs random histories of declarations, failures and check-ins, and tests the rules in NOTES.md
 // after every event. The tests are written from those rules, and share no logic with the planner.
 import random
-import ./app as declarations { Amount, App, Copies, Name, Names, Priority, Template }
+import ./app as declarations { Amount, App, Copies, Name, Names, Priority }
 import ./explain
+import ./fit
 import ./fleet { Fleet }
 import ./host { Host, Offer, Process, Report }
 import ./ids { ProcessId }
@@ -194,13 +195,25 @@ fn expect_fair_stops(before: Host, after: Host, cluster: Cluster) {
   for process in after.processes {
     if not before.processes.any(it => it.id == process.id and it.stage is :active) { continue }
     :stopping(:displaced(by)) = process.stage else continue
-    Template { app, memory, cpu, .. } = process.template
-    expect cluster.apps[by].priority > cluster.apps[app].priority
+    expect cluster.apps[by].priority > cluster.apps[process.template.app].priority
 
-    // A more important copy got the room, and the victim couldn't have stayed beside it.
-    arrivals = staying(after).filter(new => not before.processes.any(it => it.id == new.id))
+    // That copy got the room, or one that's at least as important did.
+    arrivals = staying(after).filter(new => not staying(before).any(it => it.id == new.id))
     expect arrivals.any(it => cluster.apps[it.template.app].priority >= cluster.apps[by].priority)
-    expect not could_join(cluster, staying(after), after.offer, app, memory, cpu)
+  }
+}
+
+// Whichever application came to this host next, its victims would be enough, and none too many.
+fn expect_fewest_victims(host: Host, cluster: Cluster) {
+  for name, app in cluster.apps {
+    template = app.template(name)
+    :displacing(victims) = fit.assess(host, template) else continue
+    kept = staying(host).filter(process => not victims.has(process))
+    expect could_join(cluster, kept, host.offer, template.app, app.memory, app.cpu)
+    for victim in victims {
+      expect cluster.apps[victim.template.app].priority < app.priority
+      expect not could_join(cluster, kept + [victim], host.offer, template.app, app.memory, app.cpu)
+    }
   }
 }
 
@@ -211,6 +224,7 @@ fn World.expect_rules(self, before: Cluster) {
     expect_within(assigned, host.offer)
     expect @machines[name].running.all(real => assigned.any(it => it.id == real.id))
     expect_fair_stops(before.hosts[name], host, cluster)
+    expect_fewest_victims(host, cluster)
 
     // Nothing is reserved unless it has a stop to wait for.
     if assigned.size < host.processes.size { expect not host.to_stop().is_empty() }

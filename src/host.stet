@@ -208,8 +208,12 @@ pub fn Host.stop(edit self, id: Str, take reason: StopReason) {
 }
 
 // Calls off a stop.
-pub fn Host.resume(edit self, at: Size) {
-  require @processes[at].may_resume(), @offer.covers(@staying().plus(@processes[at].template))
+pub fn Host.resume(edit self, id: Str) {
+  at = @position_of(id)
+  process = @processes[at]
+  if not process.may_resume() or not @offer.covers(@staying().plus(process.template)) {
+    panic("a stop is called off only if it's unsent, and the room is still there")
+  }
 
   @processes[at].stage = :active
 }

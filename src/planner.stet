@@ -30,7 +30,7 @@ pub fn Cluster.plan(edit self, edit ids: Ids) {
     pass.has_changed = false
     for demand in demands {
       @move_stuck(demand, edit pass, edit ids)
-      @resume_missing(demand.template.app, edit pass)
+      @resume_needless_stops(demand.template.app, edit pass)
       @place_missing(demand, edit pass, edit ids)
       if updating.has(demand.template.app) { @replace_outdated(demand, edit pass, edit ids) }
     }
@@ -41,11 +41,12 @@ pub fn Cluster.plan(edit self, edit ids: Ids) {
   @start_reserved()
 }
 
-// What a plan keeps track of, by application.
+// What a plan keeps track of. The maps are by application.
 data Pass {
   placed: Map<Text, Int>,
   stuck: Map<Text, List<Place>>,  // the reservations that were there when it began
   resumable: Map<Text, List<Place>>,
+  displacers: Set<ProcessId> = Set(),  // the reservations for which it has displaced something
   has_changed: Bool = false,
 }
 
@@ -170,20 +171,38 @@ fn Cluster.missing(self, app: Str, pass: Pass) -> Int {
 }
 
 // A stop can turn out to be needless, as when a second victim leaves room for the first. It's
-// called off if its host hasn't been told.
-fn Cluster.resume_missing(edit self, app: Str, edit pass: Pass) {
+// called off if its host hasn't been told, and the copy hasn't been replaced.
+fn Cluster.resume_needless_stops(edit self, app: Str, edit pass: Pass) {
   places = pass.resumable.swap_remove(app) else return
   for place in places {
+    host = @hosts[place.host]
+    process = host.processes[host.position_of(place.id)]
+    is_displaced = process.stage is :stopping(:displaced(_))
     is_missing = @missing(app, pass) > 0
-    edit host = @hosts[place.host]
-    at = host.position_of(place.id)
-    if is_missing and fit.assess(host, host.processes[at].template) is :now | :after_stops {
-      host.resume(at)
+    can_stay =
+      (is_missing or is_displaced) and fit.assess(host, process.template) is :now | :after_stops
+    if can_stay and (is_missing or @cancel_a_reservation(app, edit pass)) {
+      @hosts[place.host].resume(place.id)
       pass.count_in(app)
     } else {
       pass.resumable.get_or_insert(app, []).push(place)
     }
   }
+}
+
+// Returns false if the application has none that can go. One that this plan has displaced something
+// for has to stay, or that would have been in vain.
+fn Cluster.cancel_a_reservation(edit self, app: Str, edit pass: Pass) -> Bool {
+  for name, edit host in @hosts {
+    reserved =
+      host.processes.last_where(it => not it.is_assigned() and it.template.app == app) else continue
+    if pass.displacers.has(reserved.id) or neighbors.relied_on(host).has(reserved.id) { continue }
+    pass.forget(name, reserved)
+    host.stop(reserved.id, :not_needed)
+    return true
+  }
+
+  false
 }
 
 fn Cluster.place_missing(edit self, demand: Demand, edit pass: Pass, edit ids: Ids) {
@@ -245,7 +264,9 @@ fn Cluster.take_choice(
 ) {
   chosen = choices.swap_remove(at)
   edit host = @hosts[chosen.host]
-  host.reserve(ids.next(), demand.template, chosen.victims.map(victim => copy victim.id))
+  id = ids.next()
+  if not chosen.victims.is_empty() { pass.displacers.add(id) }
+  host.reserve(id, demand.template, chosen.victims.map(victim => copy victim.id))
   pass.count_in(demand.template.app)
   for victim in chosen.victims { pass.forget(chosen.host, victim) }
   if Choice.of(chosen.host, host, demand) is some(again) { choices.push(again) }

@@ -209,3 +209,13 @@ test "a companion is replaced beside its follower, which keeps running" {
   fleet.all_obey()
   expect fleet.layout() == "web cache | "
 }
+
+test "a victim that can stay after all gives up its reservation, and so spares its own victim" {
+  var fleet = Fleet([10, 5])
+  fleet.declare("batch", app(1, 5))
+  fleet.declare("web", app(1, 5, priority: 5))
+  fleet.declare("db", app(1, 10, priority: 9))
+  expect fleet.layout() == "-web +db | -batch +web"
+  fleet.declare("db", app(0, 10, priority: 9))
+  expect fleet.layout() == "web | batch"
+}
