@@ -69,6 +69,7 @@ fn view(state: State, name: Str) -> AppView {
 fn declare(developer: Developer, request: Request, name: Str, app: App) -> Response {
   key = error.check_field("name", Name.of(name), "isn't a valid name")
   database.write(request, developer.caller, (state, tx) => {
+    before = copy state
     status: u16 = if state.apps.has(key) { 200 } else { 201 }
     state.apps.put(key, app)
     check_quotas(state)
@@ -79,7 +80,7 @@ fn declare(developer: Developer, request: Request, name: Str, app: App) -> Respo
       )
     }
 
-    state.replan(edit tx)
+    state.replan(before, edit tx)
     http.json_of(status, app)
   })
 }
@@ -98,9 +99,10 @@ fn check_quotas(state: State) {
 // The application's processes stay on their hosts until the stops are confirmed.
 fn remove(developer: Developer, request: Request, name: Str) -> Response {
   database.write(request, developer.caller, (state, tx) => {
+    before = copy state
     if not state.apps.has(name) { fail error.not_found() }
     state.apps.remove(name)
-    state.replan(edit tx)
+    state.replan(before, edit tx)
     http.empty(204)
   })
 }

@@ -25,13 +25,14 @@ fn check_in(caller: SignedIn<Text>, request: Request, report: Report) -> Respons
 
   database.write(request, caller, (state, tx) => {
     name = copy tx.user_id
-    before = error.found(state.hosts.get(name))
+    saved = error.found(state.hosts.get(name))
     liveness.record_check_in(edit state, name, tx.now)
-    var host = copy before, ids = Ids(tx.new_id())
+    var host = copy saved, ids = Ids(tx.new_id())
     host.take_report(report, edit ids)
-    if host != before {
+    if host != saved {
+      before = copy state
       state.hosts.put(name, host)
-      state.replan(edit tx)
+      state.replan(before, edit tx)
       host = state.hosts.get(name) else panic("a plan removes no host")
     }
 

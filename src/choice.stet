@@ -4,7 +4,7 @@ import ./fit
 import ./host { Host, Load, Process }
 
 // A copy to be placed. Its followers are the applications that need it as a companion.
-pub data Demand { template: Template, followers: List<Template> }
+pub data Demand { template: Frozen<Template>, followers: List<Frozen<Template>> }
 
 // From best to worst, so nothing is displaced while any host has room without that.
 pub type Way = now | after_stops | displacing
@@ -23,6 +23,7 @@ pub data Choice { host: Text, way: Way, victims: List<Process>, rank: Rank }
 
 // Returns none if the host can't take the copy.
 pub fn Choice.of(name: Str, host: Host, demand: Demand) -> Choice? {
+  if fit.is_plainly_full(host, demand.template) { return none }
   (way, victims): (Way, List<Process>) = match fit.assess(host, demand.template) {
     :now => (:now, [])
     :after_stops => (:after_stops, [])

@@ -74,6 +74,12 @@ pub fn assess(host: Host, template: Template) -> Fit {
   if victims.is_empty() { :after_stops } else { :displacing(victims) }
 }
 
+// A quick test for the commonest reason that `assess` rejects a host.
+pub fn is_plainly_full(host: Host, template: Template) -> Bool {
+  kept = host.load(it => it.is_staying() and it.template.priority >= template.priority)
+  not host.offer.covers(kept.plus(template))
+}
+
 // If nothing is stopping, then whatever is reserved is about to start too.
 fn can_start_now(host: Host, template: Template) -> Bool {
   host.offer.covers(host.load(_ => true).plus(template))

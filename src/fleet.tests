@@ -4,7 +4,11 @@ import ./host { Host, Offer, Process, Report }
 import ./ids { Ids }
 import ./planner { Cluster }
 
-pub type Fleet { pub cluster: Cluster = Cluster {}, ids: Ids = Ids("p") }
+pub type Fleet {
+  pub cluster: Cluster = Cluster {},
+  planned: Cluster = Cluster {},
+  ids: Ids = Ids("p"),
+}
 
 // Makes hosts h1, h2 and so on, each with this much memory and 100 processor units.
 pub fn Fleet.new(memories: [Amount]) -> Fleet {
@@ -17,7 +21,14 @@ pub fn app(copies: Copies, memory: Amount, priority: Priority = 0) -> App {
   App { command: "run", copies, memory, cpu: 1, priority }
 }
 
-pub fn Fleet.plan(edit self) { @cluster.plan(edit @ids) }
+// It also tests that knowing the last plan makes no difference to this one.
+pub fn Fleet.plan(edit self) {
+  var from_scratch = copy @cluster, spare_ids = copy @ids
+  from_scratch.plan(Cluster {}, edit spare_ids)
+  @cluster.plan(@planned, edit @ids)
+  expect @cluster == from_scratch
+  @planned = @cluster
+}
 
 pub fn Fleet.add_host(edit self, name: Str, memory: Amount, cpu: Amount = 100) {
   @cluster.hosts[name] = Host(Offer { memory, cpu })

@@ -29,7 +29,7 @@ pub type Stage = reserved | active | stopping(StopReason)
 // One copy of an application, on one host. `is_running` is what the host last reported.
 pub data Process {
   id: ProcessId,
-  template: Template,
+  template: Frozen<Template>,
   stage: Stage,
   is_running: Bool = false,
   is_stop_sent: Bool = false,
@@ -113,7 +113,7 @@ pub fn Host.change_offer(edit self, offer: Offer) -> Bool {
 pub fn Host.reserve(
   edit self,
   take id: ProcessId,
-  take template: Template,
+  take template: Frozen<Template>,
   victims: [ProcessId] = [],
 ) {
   require @processes.all(it => not victims.has(it.id) or it.template.priority < template.priority)
@@ -182,9 +182,17 @@ pub fn Host.has_active(self, app: Str) -> Bool {
 pub fn Host.update_rules(edit self, apps: Map<Text, App>) {
   for edit process in @processes {
     app = apps.get(process.template.app) else continue
-    process.template.priority = app.priority
-    process.template.avoid = app.avoid
-    process.template.companions = app.share_host_with
+    Template { priority, avoid, companions, .. } = process.template
+    if priority == app.priority and avoid == app.avoid and companions == app.share_host_with {
+      continue
+    }
+
+    process.template = Frozen.of(Template {
+      ..process.template.value,
+      priority: app.priority,
+      avoid: app.avoid,
+      companions: app.share_host_with,
+    })
   }
 }
 

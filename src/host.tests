@@ -1,5 +1,15 @@
-fn needing(memory: Amount, cpu: Amount) -> Template {
-  Template { app: "web", command: "run", memory, cpu, priority: 0, avoid: [], companions: [] }
+import ./app { Priority }
+
+fn needing(memory: Amount, cpu: Amount, priority: Priority = 0) -> Frozen<Template> {
+  Frozen.of(Template {
+    app: "web",
+    command: "run",
+    memory,
+    cpu,
+    priority,
+    avoid: [],
+    companions: [],
+  })
 }
 
 test "an offer can shrink to what's assigned, and no further" {
@@ -19,7 +29,7 @@ test "a lesser process doesn't take free room that a more important one is waiti
   host.start_reserved()
   for id in ["a", "b"] { host.stop(id, :not_needed) }
   host.reserve("lesser", needing(2, 1))
-  host.reserve("greater", Template { ..needing(6, 1), priority: 1 })
+  host.reserve("greater", needing(6, 1, priority: 1))
   host.start_reserved()
   expect host.to_start().is_empty()
 

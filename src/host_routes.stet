@@ -73,6 +73,7 @@ fn show(_: Developer, request: Request, name: Str) -> HostView {
 fn register(operator: Operator, request: Request, name: Str, offer: Offer) -> Response {
   key = error.check_field("name", Name.of(name), "isn't a valid name")
   database.write(request, operator.caller, (state, tx) => {
+    before = copy state
     is_new = not state.hosts.has(key)
     if is_new and state.hosts.size() >= max_hosts {
       fail error.conflict("There may be at most {max_hosts} hosts.", code: "too_many_hosts")
@@ -84,13 +85,14 @@ fn register(operator: Operator, request: Request, name: Str, offer: Offer) -> Re
     }
 
     state.hosts.put(key, host)
-    state.replan(edit tx)
+    state.replan(before, edit tx)
     http.json_of(if is_new { 201 } else { 200 }, summary(state, key))
   })
 }
 
 fn remove(operator: Operator, request: Request, name: Str) -> Response {
   database.write(request, operator.caller, (state, tx) => {
+    before = copy state
     host = error.found(state.hosts.get(name))
     if not host.processes.is_empty() and liveness.is_active(state, name, tx.now) {
       fail error.conflict("The host has processes, and is checking in.", code: "host_in_use")
@@ -98,7 +100,7 @@ fn remove(operator: Operator, request: Request, name: Str) -> Response {
 
     state.hosts.remove(name)
     state.pulses.remove(name)
-    state.replan(edit tx)
+    state.replan(before, edit tx)
     http.empty(204)
   })
 }

@@ -28,6 +28,7 @@ fn end_round(edit state: State, edit tx: Tx) {
   pulses = state.pulses.all().to_list()
   if not pulses.any(((_, pulse)) => pulse.rounds_since == 0) { return }
 
+  before = copy state
   var has_lost_any = false
   for (name, pulse) in pulses {
     if pulse.rounds_since > max_silent_rounds { continue }  // It's lost already.
@@ -38,5 +39,5 @@ fn end_round(edit state: State, edit tx: Tx) {
     }
   }
 
-  if has_lost_any { state.replan(edit tx) }
+  if has_lost_any { state.replan(before, edit tx) }
 }

@@ -26,7 +26,9 @@ fn main() {
   host = settings.host("HOST") else "127.0.0.1"
   port = settings.port("PORT") else 8080
   tokens = config.tokens_from_file(settings.path("TOKENS") else "tokens.txt")
-  http_config = http.Config { max_body: 65_536 }
+
+  // At the quotas, a plan can outlast the usual limits on CPU time.
+  http_config = http.Config { max_body: 262_144, cpu: 10s, max_background_slice: 10s }
 
   // Check the settings first, since opening the data may upgrade it, and that can't be undone.
   http_config.validate(host)

@@ -9,9 +9,13 @@ import ./neighbors
 // Both are by name.
 pub data Cluster { apps: Map<Text, App> = Map(), hosts: Map<Text, Host> = Map() }
 
-// Brings the hosts as near as they can get to what's declared.
-pub fn Cluster.plan(edit self, edit ids: Ids) {
-  for _, edit host in @hosts { host.update_rules(@apps) }
+// Brings the hosts as near as they can get to what's declared. `before` is the cluster as the last
+// plan left it, and only saves work.
+pub fn Cluster.plan(edit self, before: Cluster, edit ids: Ids) {
+  for _, edit host in @hosts {
+    if host.contact is not :lost { host.update_rules(@apps) }
+  }
+
   @stop_rule_breakers()
   @stop_surplus()
   @stop_rule_breakers()  // whose companions were surplus
@@ -22,20 +26,25 @@ pub fn Cluster.plan(edit self, edit ids: Ids) {
     placed: @placed_copies(),
     stuck: @places(it => not it.is_assigned()),
     resumable: @places(it => it.may_resume()),
+    changed_hosts: @hosts.keys().filter(name => before.hosts.get(name) != @hosts.get(name)),
+    rejected_at: Map.of(@still_rejected(before), name => (copy name, Size(0))),
   }
 
   demands = @demands_by_priority()
   updating = @places(it => @apps.get(it.template.app) is some(app) and it.template.is_outdated(app))
   loop {
-    pass.has_changed = false
+    changes_before = pass.changed_hosts.size
     for demand in demands {
+      // A chain of followers takes a round for each link, so the rest of it has to be quick to
+      // skip.
+      if demand.template.companions.any(name => (pass.placed.get(name) else 0) == 0) { continue }
       @move_stuck(demand, edit pass, edit ids)
       @resume_needless_stops(demand.template.app, edit pass)
       @place_missing(demand, edit pass, edit ids)
       if updating.has(demand.template.app) { @replace_outdated(demand, edit pass, edit ids) }
     }
 
-    if not pass.has_changed { break }
+    if pass.changed_hosts.size == changes_before { break }
   }
 
   @start_reserved()
@@ -47,13 +56,15 @@ data Pass {
   stuck: Map<Text, List<Place>>,  // the reservations that were there when it began
   resumable: Map<Text, List<Place>>,
   displacers: Set<ProcessId> = Set(),  // the reservations for which it has displaced something
-  has_changed: Bool = false,
+  changed_hosts: List<Text>,           // one entry for each change, in order
+  rejected_at: Map<Text, Size>,        // how many of those there were when every host rejected it
 }
 
 // Records that a process is no longer staying on this host.
 fn Pass.forget(edit self, host: Str, process: Process) {
   app = process.template.app
   @placed[app] -= 1
+  @changed_hosts.push(host)
   if process.is_assigned() {
     @resumable.get_or_insert(app, []).push(Place { host, id: process.id })
   } else if edit @stuck.get(app) is some(places) {
@@ -61,9 +72,9 @@ fn Pass.forget(edit self, host: Str, process: Process) {
   }
 }
 
-fn Pass.count_in(edit self, app: Str) {
+fn Pass.count_in(edit self, host: Str, app: Str) {
   @placed.increment(app)
-  @has_changed = true
+  @changed_hosts.push(host)
 }
 
 data Place { host: Text, id: ProcessId }
@@ -79,6 +90,14 @@ pub fn Cluster.placed_copies(self) -> Map<Text, Int> {
   }
 
   counts
+}
+
+// The applications that every host rejected in the last plan, and that haven't changed since.
+fn Cluster.still_rejected(self, before: Cluster) -> List<Text> {
+  placed = before.placed_copies()
+  @apps.keys().filter(name => {
+    before.apps.get(name) == @apps.get(name) and (placed.get(name) else 0) < @apps[name].copies
+  })
 }
 
 fn Cluster.places(self, is_wanted: fn(Process) -> Bool) -> Map<Text, List<Place>> {
@@ -97,7 +116,7 @@ fn Cluster.demands_by_priority(self) -> List<Demand> {
   var demands = Map<Text, Demand>()
   for name, app in @apps {
     if app.copies > 0 {
-      demands[name] = Demand { template: app.template(name), followers: [] }
+      demands[name] = Demand { template: Frozen.of(app.template(name)), followers: [] }
     }
   }
 
@@ -159,9 +178,10 @@ fn Cluster.move_stuck(edit self, demand: Demand, edit pass: Pass, edit ids: Ids)
   var choices = @choices(demand)
   while choice.best(choices) is some(at) and choices[at].way is :now {
     place = pass.stuck[demand.template.app].pop() else break
-    if neighbors.relied_on(@hosts[place.host]).has(place.id) { continue }
-    @hosts[place.host].stop(place.id, :not_needed)
-    pass.placed[demand.template.app] -= 1
+    edit host = @hosts[place.host]
+    if neighbors.relied_on(host).has(place.id) { continue }
+    pass.forget(place.host, host.processes[host.position_of(place.id)])
+    host.stop(place.id, :not_needed)
     @take_choice(demand, edit choices, at, edit pass, edit ids)
   }
 }
@@ -183,7 +203,7 @@ fn Cluster.resume_needless_stops(edit self, app: Str, edit pass: Pass) {
       (is_missing or is_displaced) and fit.assess(host, process.template) is :now | :after_stops
     if can_stay and (is_missing or @cancel_a_reservation(app, edit pass)) {
       @hosts[place.host].resume(place.id)
-      pass.count_in(app)
+      pass.count_in(place.host, app)
     } else {
       pass.resumable.get_or_insert(app, []).push(place)
     }
@@ -206,13 +226,23 @@ fn Cluster.cancel_a_reservation(edit self, app: Str, edit pass: Pass) -> Bool {
 }
 
 fn Cluster.place_missing(edit self, demand: Demand, edit pass: Pass, edit ids: Ids) {
-  missing = @missing(demand.template.app, pass)
+  app = demand.template.app
+  missing = @missing(app, pass)
   if missing == 0 { return }
-  var choices = @choices(demand)
+
+  // A host that has rejected the application will again, unless it has changed.
+  var choices = match pass.rejected_at.get(app) {
+    none => @choices(demand)
+    some(since) =>
+      Set.of(pass.changed_hosts[since..]).filter_map(name => Choice.of(name, @hosts[name], demand))
+  }
+
   for _ in 0..missing {
     at = choice.best(choices) else break
     @take_choice(demand, edit choices, at, edit pass, edit ids)
   }
+
+  if choices.is_empty() { pass.rejected_at[app] = pass.changed_hosts.size }
 }
 
 // Replaces one outdated copy, once all the new ones are running, so a broken command takes down
@@ -266,8 +296,10 @@ fn Cluster.take_choice(
   edit host = @hosts[chosen.host]
   id = ids.next()
   if not chosen.victims.is_empty() { pass.displacers.add(id) }
+
+  // allow(slow-guard): the host checks the choice of victims for itself, in one pass.
   host.reserve(id, demand.template, chosen.victims.map(victim => copy victim.id))
-  pass.count_in(demand.template.app)
+  pass.count_in(chosen.host, demand.template.app)
   for victim in chosen.victims { pass.forget(chosen.host, victim) }
   if Choice.of(chosen.host, host, demand) is some(again) { choices.push(again) }
 }

@@ -23,10 +23,11 @@ pub fn State.cluster(self) -> Cluster {
   Cluster { apps: @apps.all().to_map(), hosts: @hosts.all().to_map() }
 }
 
-// Call this in each change that could alter where copies should run.
-pub fn State.replan(edit self, edit tx: Tx) {
+// Call this in each change that could alter where copies should run, with the State as it was
+// when the change began.
+pub fn State.replan(edit self, before: State, edit tx: Tx) {
   var cluster = @cluster(), ids = Ids(tx.new_id())
-  cluster.plan(edit ids)
+  cluster.plan(before.cluster(), edit ids)
   for name, host in cluster.hosts {
     if @hosts.read(name, saved => saved == host) != some(true) { @hosts.put(name, host) }
   }

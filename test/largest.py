@@ -1,0 +1,121 @@
+#!/usr/bin/env python3
+"""Runs the built service at its quotas, through the events that make the most work for a plan.
+
+With --lose-hosts it goes on to lose half of the hosts at once, which takes another 40 seconds.
+"""
+import http.client
+import json
+import os
+import subprocess
+import sys
+import time
+
+HOSTS = [f"host-{number:03}" for number in range(200)]
+APPS = [f"{'application-' * 5}{number:03}" for number in range(1000)]
+PORT = int(os.environ["PORT"])
+
+slowest = {}
+running = {host: set() for host in HOSTS}
+stopped = {host: [] for host in HOSTS}
+
+
+def call(caller, method, path, body=None, expect=(200, 201, 204)):
+    connection = http.client.HTTPConnection("127.0.0.1", PORT, timeout=60)
+    headers = {"authorization": f"Bearer {caller}-0123456789abcdef", "content-type": "application/json"}
+    began = time.monotonic()
+    connection.request(method, path, body and json.dumps(body), headers)
+    reply = connection.getresponse()
+    text = reply.read()
+    route = f"{method} /{path.split('/')[1]}" + "/:name" * (path.count("/") - 1)
+    slowest[route] = max(slowest.get(route, 0), time.monotonic() - began)
+    assert reply.status in expect, (method, path, reply.status, text)
+    return json.loads(text) if text else None
+
+
+def declare(name, **fields):
+    call("ops", "PUT", f"/apps/{name}", {"command": "x" * 2000, "cpu": 1, **fields})
+
+
+def check_in(host):
+    reply = call(host, "POST", "/check-in", {"running": list(running[host]), "stopped": stopped[host]})
+    running[host] = (running[host] | {start["id"] for start in reply["start"]}) - set(reply["stop"])
+    stopped[host] = reply["stop"]
+
+
+def finish(phase):
+    print(phase, {route: f"{seconds * 1000:.0f} ms" for route, seconds in slowest.items()}, flush=True)
+    slowest.clear()
+
+
+def totals():
+    apps = call("ops", "GET", "/apps")["apps"]
+    return {key: sum(app["counts"][key] for app in apps) for key in ("running", "starting", "waiting")}
+
+
+def settle(hosts):
+    for _ in range(3):
+        for host in hosts:
+            check_in(host)
+    for host in call("ops", "GET", "/hosts")["hosts"]:
+        assert host["assigned"]["memory"] <= host["offer"]["memory"], host
+
+
+def run():
+    # The names are long and alike, and each application avoids as many as it may.
+    absent = [f"{'application-' * 5}x{number:02}" for number in range(16)]
+    for host in HOSTS:
+        call("ops", "PUT", f"/hosts/{host}", {"memory": 45, "cpu": 1000})
+    call("ops", "PUT", "/hosts/extra", {"memory": 1, "cpu": 1}, expect=[409])
+    for priority, name in enumerate(APPS[:500]):
+        declare(name, copies=16, memory=1, priority=priority, avoid=absent)
+    declare("agent", copies=200, memory=1, priority=9000, avoid=["agent"])
+
+    # These could displace plenty, so it takes a close look at every host to reject them.
+    for name in APPS[500:998]:
+        declare(name, copies=1, memory=1, priority=1000, avoid=absent[1:] + ["agent"])
+    settle(HOSTS)
+    assert totals() == {"running": 8200, "starting": 0, "waiting": 498}
+    finish("filling the hosts")
+
+    declare("agent", copies=200, memory=1, priority=9001, avoid=["agent"])
+    waiting = call("ops", "GET", f"/apps/{APPS[500]}")["waiting"]
+    assert [host["reasons"] for host in waiting["hosts"]] == [[{"reason": "avoided", "apps": ["agent"]}]] * 200
+    finish("changing every host, with many copies waiting")
+
+    declare("urgent", copies=1000, memory=4, priority=5000)
+    settle(HOSTS)
+    assert call("ops", "GET", "/apps/urgent")["counts"]["running"] == 1000
+    assert totals() == {"running": 6000, "starting": 0, "waiting": 3698}
+    assert len(call("ops", "GET", f"/hosts/{HOSTS[0]}")["processes"]) > 0
+    call("ops", "PUT", "/apps/extra", {"command": "x", "copies": 0, "memory": 1, "cpu": 1}, expect=[409])
+    finish("displacing thousands at once")
+
+    if "--lose-hosts" in sys.argv:
+        silent_since = time.monotonic()
+        while sum(host["status"] == "lost" for host in call("ops", "GET", "/hosts")["hosts"]) < 100:
+            assert time.monotonic() - silent_since < 120
+            settle(HOSTS[:100])
+        settle(HOSTS[:100])
+        assert call("ops", "GET", "/apps/urgent")["counts"]["running"] == 1000
+        finish("losing half of the hosts")
+
+
+def wait_until_listening():
+    for _ in range(200):
+        try:
+            return call("ops", "GET", "/hosts")
+        except ConnectionError:
+            time.sleep(0.05)
+    sys.exit("the service didn't start")
+
+
+with open("tokens.txt", "w") as file:
+    for name, role in [("ops", 2)] + [(host, 0) for host in HOSTS]:
+        print(name, role, f"{name}-0123456789abcdef", file=file)
+server = subprocess.Popen([os.environ["PROGRAM"]], stdout=subprocess.DEVNULL, stderr=open("log", "w"))
+try:
+    wait_until_listening()
+    run()
+finally:
+    server.terminate()
+    server.wait()
