@@ -48,7 +48,7 @@ pub fn Process.may_resume(self) -> Bool { not @is_staying() and not @is_stop_sen
 spec fn is_held(process: Process, processes: [Process]) -> Bool {
   any other in processes {
     other.id == process.id
-      and other.is_assigned()
+      and other.stage is not :reserved
       and other.template.memory == process.template.memory
       and other.template.cpu == process.template.cpu
   }
@@ -71,17 +71,26 @@ pub type Host {
   pub readonly processes: List<Process> = [],
   pub readonly unknown: List<ProcessId> = [],
 }
-  // A host is never assigned more than it offers.
-  claim @processes.sum(it => if it.is_assigned() { it.template.memory } else { 0 }) <= @offer.memory
-  claim @processes.sum(it => if it.is_assigned() { it.template.cpu } else { 0 }) <= @offer.cpu
+  // A host is never assigned more than it offers, counting the processes that are stopping.
+  claim @processes.sum(it => if it.stage is :reserved { 0 } else { it.template.memory })
+    <= @offer.memory
+  claim @processes.sum(it => if it.stage is :reserved { 0 } else { it.template.cpu }) <= @offer.cpu
 
   // No room is promised twice, so each reserved process fits once the stops are confirmed.
-  claim @processes.sum(it => if it.is_staying() { it.template.memory } else { 0 }) <= @offer.memory
-  claim @processes.sum(it => if it.is_staying() { it.template.cpu } else { 0 }) <= @offer.cpu
+  claim @processes.sum(it => if it.stage is :stopping(_) { 0 } else { it.template.memory })
+    <= @offer.memory
+  claim @processes.sum(it => if it.stage is :stopping(_) { 0 } else { it.template.cpu })
+    <= @offer.cpu
 
   // Only the host's report frees a process's resources.
   claim every pub method except [take_report] {
-    every process in old @processes { not process.is_assigned() or is_held(process, @processes) }
+    every process in old @processes { process.stage is :reserved or is_held(process, @processes) }
+  }
+
+  // Nothing is displaced except to reserve room for another process.
+  claim every pub method except [reserve] {
+    @processes.count(it => it.stage is :stopping(:displaced(_)))
+      <= (old @processes).count(it => it.stage is :stopping(:displaced(_)))
   }
 
 pub Host is store.Row
@@ -169,6 +178,8 @@ fn Host.has_room_for(self, process: Process) -> Bool {
 
 // An avoided process counts until it has stopped.
 fn Host.has_clash(self, process: Process) -> Bool {
+  claim result == not is_clear_of(process, @processes)
+
   @processes.any(
     it => it.is_assigned() and it.template.clashes_with(process.template) and it.id != process.id
   )
@@ -241,7 +252,7 @@ pub fn Host.lose(edit self) {
 // once called stopped never runs again, and it doesn't matter how late that report arrives.
 pub fn Host.take_report(edit self, report: Report, edit ids: Ids) {
   claim every process in old @processes {
-    not process.is_assigned() or report.stopped.has(process.id) or is_held(process, @processes)
+    process.stage is :reserved or report.stopped.has(process.id) or is_held(process, @processes)
   }
 
   @contact = :up
@@ -256,15 +267,43 @@ pub fn Host.take_report(edit self, report: Report, edit ids: Ids) {
 // This includes a process that has crashed, or whose host has restarted. Each one's companions are
 // running already, or come before it.
 pub fn Host.to_start(self) -> List<Process> {
+  // A host is only told to start what has been assigned room.
+  claim every start in result { start.stage is :active and @processes.has(start) }
+
+  // It's never told to start one beside an avoided process, even if that's stopping.
+  claim every start in result { is_clear_of(start, @processes) }
+
+  // Each companion is running there, or is started by the same reply.
+  claim every start in result {
+    every companion in start.template.companions {
+      result.any(it => it.template.app == companion)
+        or @processes.any(
+          it => it.stage is :active and it.is_running and it.template.app == companion
+        )
+    }
+  }
+
   var starts = List<Process>()
   if not @is_available() { return starts }
   var pending =
     @processes.filter(it => it.stage is :active and not it.is_running and not @has_clash(it))
   while pending.find_where(process => @has_company(process, starts)) is some(at) {
+    invariant every it in starts { is_clear_of(it, @processes) }
+    invariant every it in pending { is_clear_of(it, @processes) }
+
     starts.push(pending.remove(at))
   }
 
   starts
+}
+
+spec fn is_clear_of(start: Process, processes: [Process]) -> Bool {
+  every other in processes {
+    other.id == start.id
+      or other.stage is :reserved
+      or not (start.template.avoid.has(other.template.app)
+        or other.template.avoid.has(start.template.app))
+  }
 }
 
 fn Host.has_company(self, process: Process, starts: [Process]) -> Bool {
