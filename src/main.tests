@@ -1,5 +1,8 @@
 // These tests run the real server on a simulated network, disk and clock.
 import json
+import tasks
+import server/access_test { Customer }
+import server/request_search
 import server/scenarios {
   Reply, TestClient, anonymous, as_user, kill, move_clock, set_disk_fault, start, wait,
 }
@@ -11,7 +14,8 @@ const callers = [("h1", 0), ("h2", 0), ("h3", 0), ("dev", 1), ("ops", 2)]
 fn token_of(name: Str) -> Text { "{name}-0123456789abcdef" }
 
 fn with_server(scene: fn()) {
-  tokens = callers.map(((name, role)) => "{name} {role} {token_of(name)}\n").join("")
+  var tokens = callers.map(((name, role)) => "{name} {role} {token_of(name)}\n").join("")
+  for name in access_test.names { tokens.add("{name} 0 {token_of(name)}\n") }
   scenarios.run(main, files: [("tokens.txt", tokens)], scene)
 }
 
@@ -313,4 +317,70 @@ test "copies are counted as outdated until they're replaced" {
     expect web.json_at("counts") == `{"running":1,"starting":1,"waiting":0,"outdated":1}`
     expect web.text_at("processes.0.stop_reason") == "outdated"
   })
+}
+
+test "developers who want the same room at the same time don't overfill the host" {
+  with_server(() => {
+    _ = join("h1", 100)
+    replies = simulate(only: [], () => tasks.map_index(4, number => {
+      if number == 3 { register("h1", 70) } else { declare("app{number}", 1, 40, priority: number) }
+    }))
+
+    expect replies[..3].all(reply => reply.status() == 201)
+    offer = if replies[3].status() == 200 { 70 } else { 100 }
+    h1 = client("dev").get("/hosts/h1")
+    expect h1.int_at("offer.memory") == offer and h1.int_at("assigned.memory") <= offer
+
+    // In any order, the most important end up with the room.
+    reply = check_in("h1", stopped: stops(check_in("h1")))
+    started = List.filled_by(starts(reply).size, at => reply.text_at("start.{at}.app")).sorted()
+    expect started == if offer == 70 { ["app2"] } else { ["app1", "app2"] }
+  })
+}
+
+// This runs many times, each with a different crash, power loss or disk fault inside `simulate`.
+test "whatever fails, a displacement ends with one stop and one start" {
+  with_server(() => {
+    _ = declare("batch", 2, 50)
+    batch = starts(join("h1", 100))
+    _ = check_in("h1", batch)
+    _ = simulate(() => declare("db", 1, 50, priority: 9))
+    expect declare("db", 1, 50, priority: 9).status() is 200 | 201
+    reply = check_in("h1", batch)
+    expect stops(reply) == [batch[1]] and starts(reply).is_empty()
+
+    first = simulate(() => check_in("h1", [batch[0]], stopped: [batch[1]]))
+    again = check_in("h1", [batch[0]], stopped: [batch[1]])
+    expect starts(again).size == 1
+      and again.text_at("start.0.app") == "db"
+      and stops(again).is_empty()
+    if first.end is :status(200) { expect first.body == again.body }
+  })
+}
+
+// It's one team, so every "customer" has the same people. Each brings a host, and a displacement.
+fn set_up_team(name: Str) -> Customer {
+  _ = declare("{name}-batch", 1, 2)
+  running = starts(join(name, 2))
+  _ = declare("{name}-db", 1, 2, priority: 2)
+  _ = check_in(name, stopped: stops(check_in(name, running)))
+  _ = declare("{name}-batch", 0, 2)
+  Customer {
+    people: [client("ops"), client("dev"), client(name)],
+    refused: [
+      (client("dev"), "PUT DELETE /hosts/*"),
+      (client("dev"), "/check-in"),
+      (client(name), "/* except /check-in /healthz"),
+    ],
+  }
+}
+
+test "each role is kept to its own routes" {
+  set_time_limit(5m)
+  access_test.run(with_server, set_up_team, [:shared("/*")])
+}
+
+test "no sequence of requests breaks a rule or gets a 500" (seed: request_search.Seed) {
+  set_time_limit(5m)
+  request_search.run(with_server, seed, set_up_team)
 }
