@@ -19,3 +19,45 @@
 5. A copy never starts beside one that it must avoid, or without one that it must share a host with.
 6. If a host has room for my copy, it gets placed. If it waits, I'm told why for every host.
 7. Trouble in the service itself, such as a restart or a full disk, never stops or moves a process.
+
+## Other rules
+
+### Placing
+- Copies are placed in order of priority, and then of name.
+- A copy goes to a host that has room now, or else one whose room is already being freed, and only
+  then displaces. Among equals it takes the host that it leaves fullest.
+- To displace, it takes the host whose most important victim is least important, and then the one
+  with the fewest stops. Among equals on a host, the newest go first.
+- Room that's being freed is reserved for the copy. Only a more important one can take it, and the
+  copy gives it up if another host can start it at once.
+- A companion is displaced only together with all that need it there, so an important copy protects
+  its companions. A companion doesn't borrow that priority to get a place.
+- A companion goes where the copies that need it have room. But running copies are never moved just
+  to pack better, so one that's declared later can be shut out. Add a copy of the companion, and
+  then scale it back.
+
+### Stopping and updating
+- A copy is replaced as soon as its stop is ordered, so more than `copies` may briefly run.
+- A needless stop is called off if the host hasn't been told yet, and the copy hasn't been replaced.
+- Scaling down stops copies that aren't running first, then the newest, and companions last.
+- A new priority, `avoid` or `share_host_with` applies at once. A copy that breaks its own rule, or
+  whose companion goes, is stopped and placed again.
+- A new command or size replaces one copy at a time, each once the last is running. The old copy is
+  stopped without waiting for its replacement, but only when that has a place.
+- A companion is updated on its own host, and those that need it keep running meanwhile.
+- A process that dies is started again on the same host, with no limit on tries. It gets a new id if
+  the host listed it as stopped.
+
+### Hosts
+- A host is lost after missing about 30 seconds of check-ins. Only time in which the service hears
+  from some other host counts, so the last host left is never shown as lost.
+- When a lost host comes back, its copies count again, and the surplus is stopped.
+- A host that runs an unknown process is told to stop it, and starts nothing until it has.
+- An offer can't shrink below what's assigned or reserved. To shrink a full host or retire one, turn
+  it off, remove it, and register it again if need be.
+- Removing a silent host is the one way to drop processes without their host's confirmation.
+
+### Limits
+- There may be 200 hosts, 1,000 applications, 10,000 declared copies, and 250 processes on a host.
+- A name is 1 to 63 of a-z, 0-9, `-`, `_` and `.`, and begins with a letter or a digit.
+- A report may list 1,000 running and 1,000 stopped ids, each of up to 64 bytes.
