@@ -23,7 +23,8 @@
 ## Other rules
 
 ### Placing
-- Copies are placed in order of priority, and then of name.
+- Copies are placed in order of priority. Among equals, those that share hosts go first, and then
+  the largest.
 - A copy goes to a host that has room now, or else one whose room is already being freed, and only
   then displaces. Among equals it takes the host that it leaves fullest.
 - To displace, it takes the host whose most important victim is least important, and then the one

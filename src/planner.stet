@@ -1,5 +1,5 @@
 // Decides where copies run. It works on plain values, and knows nothing of HTTP or the store.
-import ./app { App }
+import ./app { App, Template }
 import ./choice { Choice, Demand }
 import ./fit
 import ./host { Host, Process }
@@ -127,7 +127,19 @@ fn Cluster.demands_by_priority(self) -> List<Demand> {
     }
   }
 
-  demands.values().sorted_by(it => (-it.template.priority, it.template.app[..]))
+  // Among equals, the hardest to place go first, so that the easy ones don't take their room.
+  demands.values().sorted_by(demand => {
+    Template { priority, memory, cpu, companions, .. } = demand.template
+    turn = turn_among_equals(not demand.followers.is_empty(), not companions.is_empty())
+    (-priority, turn, -memory, -cpu, demand.template.app[..])
+  })
+}
+
+table turn_among_equals(is_companion: Bool, is_follower: Bool) -> Int {
+  true  | false => 0
+  true  | true  => 1
+  false | true  => 2
+  false | false => 3
 }
 
 fn Cluster.stop_rule_breakers(edit self) {

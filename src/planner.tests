@@ -219,3 +219,22 @@ test "a victim that can stay after all gives up its reservation, and so spares i
   fleet.declare("db", app(0, 10, priority: 9))
   expect fleet.layout() == "web | batch"
 }
+
+test "among equals, a lost host's largest copy is placed first" {
+  var fleet = Fleet([20])
+  for name in ["a", "b"] { fleet.declare(name, app(1, 3)) }
+  fleet.declare("large", app(1, 6))
+  for (name, memory) in [("h2", 6), ("h3", 3), ("h4", 2)] { fleet.add_host(name, memory) }
+  fleet.lose("h1")
+  expect fleet.layout() == "a b large | large | a | "
+}
+
+test "among equals, a follower is placed before others can take the room beside its companion" {
+  var fleet = Fleet([20])
+  fleet.declare("cache", app(1, 5))
+  fleet.declare("api", App { ..app(1, 5), share_host_with: ["cache"] })
+  fleet.declare("web", app(1, 5))
+  for name in ["h2", "h3"] { fleet.add_host(name, 10) }
+  fleet.lose("h1")
+  expect fleet.layout() == "cache api web | cache api | web"
+}
