@@ -89,8 +89,10 @@ pub type Host {
 
   // Nothing is displaced except to reserve room for another process.
   claim every pub method except [reserve] {
-    @processes.count(it => it.stage is :stopping(:displaced(_)))
-      <= (old @processes).count(it => it.stage is :stopping(:displaced(_)))
+    every process in @processes {
+      process.stage is not :stopping(:displaced(_))
+        or (old @processes).any(it => it.id == process.id and it.stage == process.stage)
+    }
   }
 
 pub Host is store.Row
@@ -288,6 +290,7 @@ pub fn Host.to_start(self) -> List<Process> {
   var pending =
     @processes.filter(it => it.stage is :active and not it.is_running and not @has_clash(it))
   while pending.find_where(process => @has_company(process, starts)) is some(at) {
+    // Each start comes from `pending`, which has none that clash.
     invariant every it in starts { is_clear_of(it, @processes) }
     invariant every it in pending { is_clear_of(it, @processes) }
 
