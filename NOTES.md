@@ -33,6 +33,7 @@
   copy gives it up if another host can start it at once.
 - A companion is displaced only together with all that need it there, so an important copy protects
   its companions. A companion doesn't borrow that priority to get a place.
+- Any copy of a companion will do. The oldest is kept if it fits, and otherwise a smaller one.
 - A companion goes where the copies that need it have room. But running copies are never moved just
   to pack better, so one that's declared later can be shut out. Add a copy of the companion, and
   then scale it back.
@@ -60,5 +61,7 @@
 
 ### Limits
 - There may be 200 hosts, 1,000 applications, 10,000 declared copies, and 250 processes on a host.
+- Up to 256 mixes of companions' copies are compared on a host. There are more only if several have
+  copies there that trade memory for processor units, and then a very tight fit can be missed.
 - A name is 1 to 63 of a-z, 0-9, `-`, `_` and `.`, and begins with a letter or a digit.
 - A report may list 1,000 running and 1,000 stopped ids, each of up to 64 bytes.

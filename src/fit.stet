@@ -3,6 +3,7 @@ import json { Json }
 import ./app { Name, Template }
 import ./host { Host, Load, Offer, Process, max_processes }
 import ./ids { ProcessId }
+import ./mixes
 
 pub type Fit =
   | now
@@ -47,28 +48,22 @@ pub fn assess(host: Host, template: Template) -> Fit {
 
   if can_start_now(host, template) { return :now }
 
-  // Begin with only those that can't be displaced.
-  var kept = Kept(staying, template)
+  // Begin with only those that can't be displaced, and their companions.
+  var kept = Kept(staying, template, host.offer), needed = template.companions.map(name => name[..])
   for at, process in staying {
-    if process.template.priority >= template.priority { kept.add(kept.with_companions(at)) }
+    if process.template.priority < template.priority { continue }
+    kept.add([at])
+    for name in process.template.companions { needed.push(name) }
   }
 
-  reasons = kept.obstacles(host.offer)
+  companions = kept.oldest_copies(needed)
+  reasons = kept.obstacles(companions)
   if not reasons.is_empty() { return :rejected(reasons) }
+  kept.add(kept.fitting(companions, kept.load) else panic("some copies fit, if nothing is short"))
 
   // Then keep each other one that still fits. That spares the more important, and leaves no victim
-  // that could have stayed. It's repeated since keeping a small copy of a companion can make way
-  // for a follower that didn't fit with a large one.
-  order = most_important_first(staying)
-  loop {
-    count = kept.load.processes
-    for at in order {
-      group = kept.with_companions(at)
-      if host.offer.covers(kept.load_with(group)) and not kept.clashes(group) { kept.add(group) }
-    }
-
-    if kept.load.processes == count { break }
-  }
+  // that could have stayed.
+  for at in most_important_first(staying) { kept.add_if_it_fits(at) }
 
   victims = kept.others()
   if victims.is_empty() { :after_stops } else { :displacing(victims) }
@@ -94,36 +89,31 @@ fn most_important_first(processes: [Process]) -> List<Int> {
     .sorted_by(at => (-processes[at].template.priority, not processes[at].is_assigned()))
 }
 
-// Which of a host's processes would stay beside a newcomer. Whatever is kept, its companions are.
+// Which of a host's processes would stay beside a newcomer.
 type Kept {
   processes: [Process],
   newcomer: read Template,
+  offer: Offer,
   is_kept: List<Bool>,
   apps: Set<Str>,  // of the kept processes and the newcomer
   load: Load,      // likewise
 }
 
-fn Kept.new(processes: [Process], newcomer: Template) -> Kept {
-  var kept = Kept {
+fn Kept.new(processes: [Process], newcomer: Template, offer: Offer) -> Kept {
+  Kept {
     processes,
     newcomer,
+    offer,
     is_kept: List.filled(processes.size, false),
     apps: Set.of([newcomer.app[..]]),
     load: Load {}.plus(newcomer),
   }
-
-  kept.add(kept.companions_of(newcomer))
-  kept
 }
 
-// The positions that keeping this one would add.
-fn Kept.with_companions(self, at: Int) -> List<Int> {
-  if @is_kept[at] { [] } else { @companions_of(@processes[at].template) + [at] }
-}
-
-// The oldest copy of each companion that isn't kept yet, and of theirs in turn.
-fn Kept.companions_of(self, template: Template) -> List<Int> {
-  var found = List<Int>(), pending = template.companions.map(name => name[..])
+// The oldest copy of each of these applications that has none kept, and of their companions in
+// turn.
+fn Kept.oldest_copies(self, apps: [Str]) -> List<Int> {
+  var found = List<Int>(), pending = copy apps
   while pending.pop() is some(name) {
     if @apps.has(name) { continue }
     at = @processes.find_where(it => it.template.app == name) else panic("a companion is there")
@@ -135,43 +125,69 @@ fn Kept.companions_of(self, template: Template) -> List<Int> {
   found
 }
 
-fn Kept.load_with(self, group: [Int]) -> Load {
-  var load = @load
+// Returns these companions if they fit on top of the load, or else other copies of them that do.
+fn Kept.fitting(self, companions: [Int], base: Load) -> List<Int>? {
+  if not @offer.covers(base) { return none }
+  if @offer.covers(@load_with(companions, base)) { return copy companions }
+  mixes.lightest(@processes, companions, base)
+    .first_where(mix => @offer.covers(mix.load))?.positions
+}
+
+fn Kept.load_with(self, group: [Int], base: Load) -> Load {
+  var load = base
   for at in group { load = load.plus(@processes[at].template) }
   load
 }
 
-fn Kept.clashes(self, group: [Int]) -> Bool {
-  group.any(at => @processes[at].template.clashes_with(@newcomer))
-}
+fn Kept.clashes(self, at: Int) -> Bool { @processes[at].template.clashes_with(@newcomer) }
 
 fn Kept.add(edit self, group: [Int]) {
-  @load = @load_with(group)
+  @load = @load_with(group, @load)
   for at in group {
     @is_kept[at] = true
     @apps.add(@processes[at].template.app)
   }
 }
 
-// Why the newcomer can't join those that are kept.
-fn Kept.obstacles(self, offer: Offer) -> List<Reason> {
+// Whatever is kept, its companions are.
+fn Kept.add_if_it_fits(edit self, at: Int) {
+  if @is_kept[at] or @clashes(at) { return }
+  template = @processes[at].template
+  companions = @oldest_copies(template.companions.map(name => name[..]))
+  if companions.any(companion => @clashes(companion)) { return }
+  if @fitting(companions, @load.plus(template)) is some(group) { @add(group + [at]) }
+}
+
+// Why the newcomer can't join those that are kept, and a copy of each of these companions.
+fn Kept.obstacles(self, companions: [Int]) -> List<Reason> {
   var reasons = List<Reason>(), avoided = List<Name>()
   for at, process in @processes {
-    if @is_kept[at] and process.template.clashes_with(@newcomer) {
+    if (@is_kept[at] or companions.has(at)) and @clashes(at) {
       avoided.push_unique(process.template.app)
     }
   }
 
   if not avoided.is_empty() { reasons.push(:avoided(Apps { apps: avoided })) }
-  if shortfall(@newcomer.memory, @load.memory, offer.memory) is some(found) {
+
+  // If it could have enough of either resource, then each is counted as if it had the other.
+  loads = mixes.lightest(@processes, companions, @load).map(mix => mix.load)
+  (memory, cpu) = match (
+    loads.first_where(load => load.cpu <= @offer.cpu),
+    loads.last_where(load => load.memory <= @offer.memory),
+  ) {
+    (some(with_cpu), some(with_memory)) => (with_cpu.memory, with_memory.cpu)
+    else => (loads[0].memory, loads[loads.size - 1].cpu)
+  }
+
+  if shortfall(@newcomer.memory, memory, @offer.memory) is some(found) {
     reasons.push(:not_enough_memory(found))
   }
 
-  if shortfall(@newcomer.cpu, @load.cpu, offer.cpu) is some(found) {
+  if shortfall(@newcomer.cpu, cpu, @offer.cpu) is some(found) {
     reasons.push(:not_enough_cpu(found))
   }
 
-  if shortfall(1, @load.processes, max_processes) is some(found) {
+  if shortfall(1, loads[0].processes, max_processes) is some(found) {
     reasons.push(:too_many_processes(found))
   }
 

@@ -3,9 +3,9 @@
 import random
 import ./app as declarations { Amount, App, Copies, Name, Names, Priority }
 import ./explain
-import ./fit
+import ./fit { Reason }
 import ./fleet { Fleet }
-import ./host { Host, Offer, Process, Report }
+import ./host { Host, Load, Offer, Process, Report }
 import ./ids { ProcessId }
 import ./planner { Cluster }
 
@@ -141,30 +141,73 @@ fn could_join(
     and present.all(each_app => has_companions(cluster, each_app, present))
 }
 
-// Tries displacing every set of lesser processes, including none. A companion's copies go newest
-// first.
+// Lists what would stay on the host after displacing each set of lesser processes, including none.
+fn ways_to_displace(cluster: Cluster, host: Host, name: Name) -> List<List<Process>> {
+  var ways: List<List<Process>> = [[]]
+  for process in staying(host) {
+    is_lesser = cluster.apps[process.template.app].priority < cluster.apps[name].priority
+    keeping = ways.map(kept => kept + [process])
+    ways = if is_lesser { ways + keeping } else { keeping }
+  }
+
+  ways
+}
+
 fn could_be_placed(cluster: Cluster, host: Host, name: Name) -> Bool {
   if host.contact is not :up or not host.unknown.is_empty() { return false }
   app = cluster.apps[name]
-  all = staying(host)
-  for set in 0..1 << all.size {
-    var kept = List<Process>(), gone = List<Name>(), is_allowed = true
-    for at, process in all {
-      if ((set >> at) & 1) == 0 {
-        gone.push(process.template.app)
-        if process.template.priority >= app.priority { is_allowed = false }
-      } else {
-        kept.push(process)
-        if gone.has(process.template.app) { is_allowed = false }
-      }
-    }
+  ways_to_displace(cluster, host, name)
+    .any(kept => could_join(cluster, kept, host.offer, name, app.memory, app.cpu))
+}
 
-    if is_allowed and could_join(cluster, kept, host.offer, name, app.memory, app.cpu) {
-      return true
-    }
+// Each reason that a host gives for rejecting an unplaced copy has to be true.
+fn expect_true_reasons(cluster: Cluster, host: Host, name: Name, reasons: [Reason]) {
+  unusable: Reason? = match host.contact {
+    :awaited => :host_awaited
+    :lost => :host_lost
+    :up => if host.unknown.is_empty() { none } else { :unknown_processes }
   }
 
-  false
+  if unusable is some(reason) {
+    expect reasons == [reason]
+    return
+  }
+
+  app = cluster.apps[name]
+  present = apps_of(staying(host))
+  ways = ways_to_displace(cluster, host, name).filter(kept => {
+    together = apps_of(kept) + [name]
+    together.all(each_app => has_companions(cluster, each_app, together))
+  })
+
+  left = ways.map(kept => Load {
+    memory: host.offer.memory - kept.sum(it => it.template.memory),
+    cpu: host.offer.cpu - kept.sum(it => it.template.cpu),
+  })
+
+  // If it could have enough of either but not of both, it's told of each, given the other.
+  has_either = left.any(it => it.memory >= app.memory) and left.any(it => it.cpu >= app.cpu)
+  for reason in reasons {
+    match reason {
+      :missing_companions(named) =>
+        expect named.apps == app.share_host_with.filter(it => not present.has(it))
+      :avoided(named) => for other in named.apps {
+        expect must_avoid(cluster, name, other) and ways.all(kept => apps_of(kept).has(other))
+      }
+      :not_enough_memory(found) => {
+        most = left.filter(it => not has_either or it.cpu >= app.cpu).map(it => it.memory).max()
+        expect found.obtainable == most
+          and found.needed == app.memory
+          and found.obtainable < app.memory
+      }
+      :not_enough_cpu(found) => {
+        most = left.filter(it => not has_either or it.memory >= app.memory).map(it => it.cpu).max()
+        expect found.obtainable == most and found.needed == app.cpu and found.obtainable < app.cpu
+      }
+      :awaiting_stops(stops) => expect not stops.processes.is_empty()
+      else => panic("this isn't why a small host that's in use rejects a copy")
+    }
+  }
 }
 
 fn expect_no_copy_waits_in_vain(cluster: Cluster) {
@@ -186,7 +229,12 @@ fn expect_no_copy_waits_in_vain(cluster: Cluster) {
     expect (waiting?.copies else 0) == app.copies - assigned
     if waiting is some(found) {
       expect found.hosts.map(it => copy it.host) == host_names
-      expect found.hosts.all(it => not it.reasons.is_empty())
+      for verdict in found.hosts {
+        expect not verdict.reasons.is_empty()
+        if count < app.copies {
+          expect_true_reasons(cluster, cluster.hosts[verdict.host], name, verdict.reasons)
+        }
+      }
     }
   }
 }
