@@ -5,7 +5,7 @@ import server/verbs
 pub const host_role = 0
 
 const developer_role = 1
-const operator_role = 2
+pub const operator_role = 2
 
 // Declares applications, and may read everything.
 pub type Developer = verbs.HasRole<Text, developer_role>

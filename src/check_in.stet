@@ -27,6 +27,7 @@ fn check_in(caller: SignedIn<Text>, request: Request, report: Report) -> Respons
     name = copy tx.user_id
     saved = error.found(state.hosts.get(name))
     liveness.record_check_in(edit state, name, tx.now)
+    state.confirmed.put(name, report.stopped)
     var host = copy saved, ids = Ids(tx.new_id())
     host.take_report(report, edit ids)
     if host != saved {

@@ -100,6 +100,7 @@ fn remove(operator: Operator, request: Request, name: Str) -> Response {
 
     state.hosts.remove(name)
     state.pulses.remove(name)
+    state.confirmed.remove(name)
     state.replan(before, edit tx)
     http.empty(204)
   })

@@ -1,8 +1,9 @@
 // The stored data, and the rules that every change to it has to pass.
 import server/saved_state { Tx }
 import server/store
+import ./access
 import ./app { App }
-import ./host { Host }
+import ./host { Host, ProcessIds }
 import ./ids { Ids }
 import ./planner { Cluster }
 
@@ -13,6 +14,9 @@ pub type State {
   pub apps: store.Table<Text, App> = store.Table(),      // by name
   pub hosts: store.Table<Text, Host> = store.Table(),    // by name
   pub pulses: store.Table<Text, Pulse> = store.Table(),  // by the host's name
+
+  // What each host's last report listed as stopped, since the rules can't see a request.
+  pub confirmed: store.Table<Text, ProcessIds, store.Unsaved> = store.Table(),
 }
 
 pub State is store.Tables
@@ -38,20 +42,54 @@ pub State is saved_state.Stored {
 
   fn rules(before: State, after: State, edit tx: Tx) {
     // A new table won't compile until it's listed here.
-    State { apps: _, hosts, pulses: _ } = after
+    State { apps: _, hosts, pulses, confirmed } = after
 
-    only_by_host = hosts.all_changes(before.hosts, (name, old_host, new_host) => {
+    only_own_news = confirmed.all_changes(before.confirmed, (name, _, stopped) => {
+      stopped is none or is_from_host(tx, name)
+    })
+      and pulses.all_changes(before.pulses, (name, was, now) => match now {
+        none => not hosts.has(name)
+        some(pulse) => was?.heard_at == pulse.heard_at or is_from_host(tx, name)
+      })
+
+    tx.guard_rule("only a host itself checks in", only_own_news)
+
+    only_confirmed = hosts.all_changes(before.hosts, (name, old_host, new_host) => {
       was = old_host else return true
       now = new_host else return true
-      name == tx.user_id or still_holds_all(was, now)
+      stopped: ProcessIds = if is_from_host(tx, name) { confirmed.get(name) else [] } else { [] }
+      frees_only(stopped, was, now)
     })
 
-    tx.guard_rule("only a process's own host frees its resources", only_by_host)
+    tx.guard_rule("only its host's report of the stop frees a process's resources", only_confirmed)
+
+    only_operators = hosts.all_changes(before.hosts, (_, _, now) => {
+      now is not none or tx.role >= access.operator_role
+    })
+
+    tx.guard_rule("only an operator removes a host", only_operators)
+
+    only_if_silent = hosts.all_changes(before.hosts, (name, was, now) => {
+      is_dropping = now is none and was is some(host) and not host.processes.is_empty()
+      not is_dropping or (before.pulses.get(name) else return true).heard_at + 30s < tx.now
+    })
+
+    kept_only_if_silent =
+      tx.keeps_rule("a host with processes is removed only after 30 silent seconds", only_if_silent)
+    proved require kept_only_if_silent
   }
 }
 
-fn still_holds_all(before: Host, after: Host) -> Bool {
-  held =
-    Set.of(after.processes.filter_map(it => if it.is_assigned() { some(it.id[..]) } else { none }))
-  before.processes.all(process => not process.is_assigned() or held.has(process.id))
+fn is_from_host(tx: Tx, name: Str) -> Bool { tx.role == access.host_role and tx.user_id == name }
+
+// Whether every other assigned process is still assigned, and takes up just what it did.
+fn frees_only(stopped: ProcessIds, before: Host, after: Host) -> Bool {
+  before.processes.all(was => {
+    was.stage is :reserved or stopped.has(was.id) or after.processes.any(now => {
+      now.id == was.id
+        and now.stage is not :reserved
+        and now.template.memory == was.template.memory
+        and now.template.cpu == was.template.cpu
+    })
+  })
 }
