@@ -13,7 +13,12 @@ const app_names: List<Name> = ["a", "b", "c", "d", "e"]
 const host_names: List<Text> = ["h1", "h2", "h3"]
 
 // What's really happening on a host, which the service knows only from its reports.
-data Machine { running: List<Process> = [], stopped: List<ProcessId> = [], sent: List<Report> = [] }
+data Machine {
+  running: List<Process> = [],
+  stopped: List<ProcessId> = [],
+  sent: List<Report> = [],
+  forgotten: List<ProcessId> = [],  // what it was running when it was last removed
+}
 
 type World { fleet: Fleet, machines: Map<Text, Machine>, rng: random.Rng }
 
@@ -47,7 +52,8 @@ fn World.random_event(edit self) {
   position = @rng.below(app_names.size)
   name = app_names[position]
   host = host_names[@rng.below(host_names.size)]
-  match @rng.below(16) {
+  if not @fleet.cluster.hosts.has(host) and @rng.below(2) == 0 { return @register(host) }
+  match @rng.below(if @fleet.cluster.hosts.has(host) { 17 } else { 6 }) {
     0..=3 => @fleet.declare(name, @random_app(position))
     4 => if @fleet.cluster.apps.get(name) is some(app) {
       @fleet.declare(name, App { ..app, copies: Copies(@rng.below(5)) })
@@ -57,14 +63,7 @@ fn World.random_event(edit self) {
       @fleet.plan()
     }
     6 => @fleet.lose(host)
-    7 => {
-      _ = @fleet.cluster.hosts[host].change_offer(Offer {
-        memory: Amount(4 + @rng.below(8)),
-        cpu: 100,
-      })
-
-      @fleet.plan()
-    }
+    7 => @register(host)
 
     // A process dies, and the host may or may not report it as stopped.
     8 => if @machines[host].running.pop() is some(process) and @rng.below(2) == 0 {
@@ -74,8 +73,25 @@ fn World.random_event(edit self) {
     // An old report arrives again, and nobody reads the reply.
     9 => if @rng.choice(@machines[host].sent) is some(report) { @fleet.report(host, report) }
     10 => @check_in(host, gets_reply: false)
+    11 => if @rng.below(2) == 0 { @remove(host) }
     else => @check_in(host, gets_reply: true)
   }
+}
+
+// Registers a host, or tries to change its offer.
+fn World.register(edit self, name: Str) {
+  offer = Offer { memory: Amount(4 + @rng.below(8)), cpu: 100 }
+  _ = @fleet.cluster.hosts.get_or_insert(name, Host(offer)).change_offer(offer)
+  @fleet.plan()
+}
+
+// An operator removes a host, which may be turned off or only cut off.
+fn World.remove(edit self, name: Str) {
+  edit machine = @machines[name]
+  if @rng.below(2) == 0 { machine.running.clear() }
+  machine.forgotten = machine.running.map(it => copy it.id)
+  @fleet.cluster.hosts.retain((other, _) => other != name)
+  @fleet.plan()
 }
 
 fn World.check_in(edit self, name: Str, gets_reply: Bool) {
@@ -92,7 +108,15 @@ fn World.check_in(edit self, name: Str, gets_reply: Bool) {
     expect_right_neighbors(process, machine.running, @fleet.cluster)
   }
 
-  expect_within(machine.running, host.offer)
+  // Nothing starts beside a forgotten process, so only those can ever be more than it offers.
+  (forgotten, known) = (
+    machine.running.filter(it => machine.forgotten.has(it.id)),
+    machine.running.filter(it => not machine.forgotten.has(it.id)),
+  )
+
+  expect_within(known, host.offer)
+  expect forgotten.is_empty() or known.is_empty()
+  expect forgotten.all(it => host.to_stop().has(it.id))
   machine.stopped = host.to_stop().filter(_ => @rng.below(3) > 0)
   machine.running.retain(process => not machine.stopped.has(process.id))
 }
@@ -228,7 +252,7 @@ fn expect_no_copy_waits_in_vain(cluster: Cluster) {
     waiting = explain.waiting(cluster, name)
     expect (waiting?.copies else 0) == app.copies - assigned
     if waiting is some(found) {
-      expect found.hosts.map(it => copy it.host) == host_names
+      expect found.hosts.map(it => copy it.host) == cluster.hosts.keys()
       for verdict in found.hosts {
         expect not verdict.reasons.is_empty()
         if count < app.copies {
@@ -270,8 +294,12 @@ fn World.expect_rules(self, before: Cluster) {
   for name, host in cluster.hosts {
     assigned = host.processes.filter(it => it.stage is not :reserved)
     expect_within(assigned, host.offer)
-    expect @machines[name].running.all(real => assigned.any(it => it.id == real.id))
-    expect_fair_stops(before.hosts[name], host, cluster)
+    machine = @machines[name]
+    for real in machine.running {
+      expect assigned.any(it => it.id == real.id) != machine.forgotten.has(real.id)
+    }
+
+    if before.hosts.get(name) is some(was) { expect_fair_stops(was, host, cluster) }
     expect_fewest_victims(host, cluster)
 
     // Nothing is reserved unless it has a stop to wait for.
@@ -291,14 +319,15 @@ fn run_history(seed: u64) {
 
   // Left in peace, everything comes to rest with its placed copies running.
   for _ in 0..100 {
-    for name in host_names { world.check_in(name, gets_reply: true) }
+    for name in world.fleet.cluster.hosts.keys() { world.check_in(name, gets_reply: true) }
   }
 
   at_rest = copy world.fleet.cluster
   world.fleet.plan()
   expect world.fleet.cluster == at_rest
-  for _, host in at_rest.hosts {
+  for name, host in at_rest.hosts {
     expect host.processes.all(it => it.stage is :active and it.is_running)
+    expect world.machines[name].running.size == host.processes.size
   }
 }
 
