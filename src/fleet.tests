@@ -1,5 +1,6 @@
 // A cluster for tests to drive, which plans after each event as the service does.
 import ./app { Amount, App, Copies, Priority }
+import ./audit { Audit }
 import ./host { Host, Offer, Process, Report }
 import ./ids { Ids }
 import ./planner { Cluster }
@@ -21,12 +22,16 @@ pub fn app(copies: Copies, memory: Amount, priority: Priority = 0) -> App {
   App { command: "run", copies, memory, cpu: 1, priority }
 }
 
-// It also tests that knowing the last plan makes no difference to this one.
+// It also tests that knowing the last plan makes no difference to this one, and that the store's
+// rules would let it be saved.
 pub fn Fleet.plan(edit self) {
   var from_scratch = copy @cluster, spare_ids = copy @ids
   from_scratch.plan(Cluster {}, edit spare_ids)
   @cluster.plan(@planned, edit @ids)
   expect @cluster == from_scratch
+  audit = Audit(@planned, @cluster)
+  expect audit.follows_declarations()
+  expect audit.displaces_fairly()
   @planned = @cluster
 }
 

@@ -20,21 +20,32 @@ data Machine {
   forgotten: List<ProcessId> = [],  // what it was running when it was last removed
 }
 
-type World { fleet: Fleet, machines: Map<Text, Machine>, rng: random.Rng }
+// An application names one in `avoids_one_in` of the others, and likewise for its companions.
+type World {
+  fleet: Fleet,
+  machines: Map<Text, Machine>,
+  rng: random.Rng,
+  avoids_one_in: Int,
+  follows_one_in: Int,
+}
 
 fn World.new(seed: u64) -> World {
   World {
     fleet: Fleet([6, 8, 10]),
     machines: Map.of(host_names, name => (copy name, Machine {})),
     rng: random.new(seed),
+    avoids_one_in: if seed % 2 == 0 { 8 } else { 24 },
+    follows_one_in: if seed % 3 == 0 { 2 } else { 5 },
   }
 }
 
 fn World.random_app(edit self, position: Int) -> App {
   var avoid = List<Name>(), companions = List<Name>()
   for at, other in app_names {
-    if @rng.below(8) == 0 { avoid.push(other) }
-    if at < position and @rng.below(5) == 0 { companions.push(other) }  // so never in a circle
+    if @rng.below(@avoids_one_in) == 0 { avoid.push(other) }
+
+    // Only an earlier one can be a companion, so there's no circle.
+    if at < position and @rng.below(@follows_one_in) == 0 { companions.push(other) }
   }
 
   App {
@@ -319,7 +330,11 @@ fn run_history(seed: u64) {
 
   // Left in peace, everything comes to rest with its placed copies running.
   for _ in 0..100 {
-    for name in world.fleet.cluster.hosts.keys() { world.check_in(name, gets_reply: true) }
+    before = copy world.fleet.cluster
+    for name in before.hosts.keys() { world.check_in(name, gets_reply: true) }
+    is_quiet =
+      before.hosts.all((_, host) => host.to_start().is_empty() and host.to_stop().is_empty())
+    if is_quiet and world.fleet.cluster == before { break }
   }
 
   at_rest = copy world.fleet.cluster

@@ -120,7 +120,7 @@ pub fn Host.change_offer(edit self, offer: Offer) -> Bool {
 }
 
 // Promises room to a new process, and displaces the victims to make it. Both happen here, in one
-// step, so nothing is displaced for a copy that then doesn't get the room.
+// step. A victim may be one that was displaced already, for a reservation that this one takes.
 pub fn Host.reserve(
   edit self,
   take id: ProcessId,
@@ -138,8 +138,7 @@ pub fn Host.reserve(
   claim @processes.last() is some(new) and new.template == old template and new.stage is :reserved
 
   @processes = @processes.filter(it => it.is_assigned() or not victims.has(it.id)).map(process => {
-    is_stopped = process.stage is :active and victims.has(process.id)
-    if is_stopped {
+    if victims.has(process.id) {
       Process { ..process, stage: :stopping(:displaced(by: template.app)) }
     } else {
       process
@@ -211,6 +210,8 @@ pub fn Host.update_rules(edit self, apps: Map<Text, App>) {
 
 // Nobody knows what an unknown process takes up, so nothing new may start beside one.
 pub fn Host.is_available(self) -> Bool { @contact is :up and @unknown.is_empty() }
+
+pub fn Host.process(self, id: Str) -> read Process? { @processes.first_where(it => it.id == id) }
 
 pub fn Host.position_of(self, id: Str) -> Size {
   @processes.find_where(process => process.id == id) else panic("the process is on this host")

@@ -55,9 +55,11 @@ data Pass {
   placed: Map<Text, Int>,
   stuck: Map<Text, List<Place>>,  // the reservations that were there when it began
   resumable: Map<Text, List<Place>>,
-  displacers: Set<ProcessId> = Set(),  // the reservations for which it has displaced something
-  changed_hosts: List<Text>,           // one entry for each change, in order
-  rejected_at: Map<Text, Size>,        // how many of those there were when every host rejected it
+  changed_hosts: List<Text>,     // one entry for each change, in order
+  rejected_at: Map<Text, Size>,  // how many of those there were when every host rejected it
+
+  // The reservations for which it has displaced something, and their victims.
+  displacers: Map<ProcessId, List<ProcessId>> = Map(),
 }
 
 // Records that a process is no longer staying on this host.
@@ -307,10 +309,17 @@ fn Cluster.take_choice(
   chosen = choices.swap_remove(at)
   edit host = @hosts[chosen.host]
   id = ids.next()
-  if not chosen.victims.is_empty() { pass.displacers.add(id) }
+
+  // Whoever takes a reservation that this plan displaced something for answers for that too.
+  var victims = chosen.victims.map(victim => copy victim.id)
+  for victim in chosen.victims {
+    earlier = pass.displacers.swap_remove(victim.id) else continue
+    victims += earlier.filter(it => host.process(it)?.stage is some(:stopping(:displaced(_))))
+  }
 
   // allow(slow-guard): the host checks the choice of victims for itself, in one pass.
-  host.reserve(id, demand.template, chosen.victims.map(victim => copy victim.id))
+  host.reserve(id, demand.template, victims)
+  if not victims.is_empty() { pass.displacers[id] = victims }
   pass.count_in(chosen.host, demand.template.app)
   for victim in chosen.victims { pass.forget(chosen.host, victim) }
   if Choice.of(chosen.host, host, demand) is some(again) { choices.push(again) }

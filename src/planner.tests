@@ -238,3 +238,15 @@ test "among equals, a follower is placed before others can take the room beside 
   fleet.lose("h1")
   expect fleet.layout() == "cache api web | cache api | web"
 }
+
+test "a copy that takes a reservation in the plan that made it answers for its victims" {
+  var fleet = Fleet([10])
+  fleet.declare("batch", app(1, 10, priority: 1))
+  fleet.declare("cache", app(1, 2))
+  fleet.declare("api", App { ..app(1, 6, priority: 3), share_host_with: ["cache"] })
+
+  // What web leaves of batch's room lets cache in, and so api, which leaves none for web.
+  fleet.declare("web", app(1, 6, priority: 2))
+  expect fleet.layout() == "-batch +cache +api"
+  expect fleet.cluster.hosts["h1"].processes[0].stage == :stopping(:displaced(by: "api"))
+}

@@ -3,6 +3,7 @@ import server/saved_state { Tx }
 import server/store
 import ./access
 import ./app { App }
+import ./audit { Audit }
 import ./host { Host, ProcessIds }
 import ./ids { Ids }
 import ./planner { Cluster }
@@ -42,7 +43,7 @@ pub State is saved_state.Stored {
 
   fn rules(before: State, after: State, edit tx: Tx) {
     // A new table won't compile until it's listed here.
-    State { apps: _, hosts, pulses, confirmed } = after
+    State { apps, hosts, pulses, confirmed } = after
 
     only_own_news = confirmed.all_changes(before.confirmed, (name, _, stopped) => {
       stopped is none or is_from_host(tx, name)
@@ -77,7 +78,18 @@ pub State is saved_state.Stored {
     kept_only_if_silent =
       tx.keeps_rule("a host with processes is removed only after 30 silent seconds", only_if_silent)
     proved require kept_only_if_silent
+
+    // Most changes are check-ins with no news, which needn't read the cluster.
+    is_quiet = apps.all_changes(before.apps, (_, _, _) => false)
+      and hosts.all_changes(before.hosts, (_, _, _) => false)
+    if not is_quiet { guard_placement(before.cluster(), after.cluster(), edit tx) }
   }
+}
+
+fn guard_placement(before: Cluster, after: Cluster, edit tx: Tx) {
+  audit = Audit(before, after)
+  tx.guard_rule("processes carry their declared rules", audit.follows_declarations())
+  tx.guard_rule("a more important copy gets its victims' room", audit.displaces_fairly())
 }
 
 fn is_from_host(tx: Tx, name: Str) -> Bool { tx.role == access.host_role and tx.user_id == name }

@@ -1,4 +1,5 @@
 // Gives the rules fair changes and bad ones, including those that no route makes today.
+import ./app as declarations { Priority }
 import ./fleet { Fleet, app }
 import ./host { Offer, Report }
 
@@ -102,4 +103,118 @@ test "a host is removed only if it's empty or silent" {
   expect broken_by(with_two_stops(), "ops", 2, state => state.remove_h1(), silence: 30_001ms) == ""
   expect broken_by(with_two_stops(), "ops", 2, state => state.remove_h1(), each(-1h, 0s, 30s))
     == "a host with processes is removed only after 30 silent seconds"
+}
+
+// Both hosts are full. h1 runs batch, as p-00001, and h2 runs web.
+fn full_fleet() -> Fleet {
+  var fleet = Fleet([10, 10])
+  fleet.declare("batch", app(1, 10, priority: 5))
+  fleet.declare("web", app(1, 10, priority: 5))
+  fleet.all_obey()
+  fleet
+}
+
+fn State.change_host(edit self, name: Str, change: fn(edit Host)) {
+  expect @hosts.update(name, host => change(edit host))
+}
+
+const carrying = "processes carry their declared rules"
+
+test "a new declaration has to reach the processes" {
+  declared = app(1, 10, priority: 5)
+  changed = each(
+    App { ..declared, priority: 6 },
+    App { ..declared, avoid: ["db"] },
+    App { ..declared, share_host_with: ["db"] },
+  )
+
+  before = state_of(full_fleet())
+  expect broken_by(before, "dev", 1, state => state.apps.put("web", changed)) == carrying
+  expect broken_by(before, "dev", 1, state => state.apps.remove("web")) == carrying
+}
+
+test "a lost host's processes catch up with the declarations when it's back" {
+  var fleet = full_fleet()
+  fleet.lose("h1")
+  fleet.declare("batch", app(1, 10, priority: 6))
+  var ids = Ids("q")
+  broken = broken_by(state_of(fleet), "h1", access.host_role, state => {
+    state.change_host("h1", host => host.take_report(Report { running: [] }, edit ids))
+  })
+
+  expect broken == carrying
+}
+
+// Declares db, and has this copy of it displace batch.
+fn State.displace_batch(edit self, declared: App, placed: App) {
+  @apps.put("db", declared)
+  @change_host("h1", host => host.reserve("q-1", Frozen.of(placed.template("db")), ["p-00001"]))
+}
+
+const displacing = "a more important copy gets its victims' room"
+
+test "a displacement goes by the declarations, whatever the new copy carries" {
+  placed = app(1, 10, priority: 6)
+  (declared, expected) = each(
+    (copy placed, ""),
+    (app(1, 10, priority: 5), carrying),
+    (app(1, 11, priority: 6), displacing),
+  )
+
+  before = state_of(full_fleet())
+  expect broken_by(before, "dev", 1, state => state.displace_batch(declared, placed)) == expected
+}
+
+test "a displacement isn't saved if the priorities change before the end" {
+  broken = broken_by(state_of(full_fleet()), "dev", 1, state => {
+    state.displace_batch(app(1, 10, priority: 5), app(1, 10, priority: 6))
+    apps = state.apps.all().to_map()
+    state.change_host("h1", host => host.update_rules(apps))
+  })
+
+  expect broken == displacing
+}
+
+test "a displacement isn't saved if its reservation is withdrawn, or moves to another host" {
+  db = app(1, 10, priority: 6)
+  broken = broken_by(state_of(full_fleet()), "dev", 1, state => {
+    state.displace_batch(db, db)
+    state.change_host("h1", host => host.stop("q-1", :not_needed))
+    if each(false, true) {
+      state.change_host("h2", host => host.reserve("q-2", Frozen.of(db.template("db")), [
+        "p-00002",
+      ]))
+    }
+  })
+
+  expect broken == displacing
+}
+
+test "a displacement isn't saved for a copy that couldn't start there" {
+  var fleet = Fleet([10])
+  fleet.declare("batch", app(1, 9))
+  fleet.declare("noisy", app(1, 1))
+  db = each(
+    App { ..app(1, 9, priority: 6), avoid: ["noisy"] },
+    App { ..app(1, 9, priority: 6), share_host_with: ["batch"] },
+  )
+
+  expect broken_by(state_of(fleet), "dev", 1, state => state.displace_batch(db, db)) == displacing
+}
+
+test "a restarted process isn't a new copy that something could be displaced for" {
+  var fleet = Fleet([10]), ids = Ids("q")
+  fleet.declare("batch", app(1, 5))
+  db = app(1, 5, priority: 6)
+  fleet.declare("db", db)
+  broken = broken_by(state_of(fleet), "h1", access.host_role, state => {
+    state.confirmed.put("h1", ["p-00002"])
+    state.change_host("h1", host => {
+      host.take_report(Report { running: [], stopped: ["p-00002"] }, edit ids)
+      host.reserve("r-1", Frozen.of(db.template("db")), ["p-00001"])
+      host.stop("r-1", :not_needed)
+    })
+  })
+
+  expect broken == displacing
 }

@@ -1,0 +1,97 @@
+// Judges a change by how it leaves the cluster, whatever steps led there. State.rules asks these
+// questions of every change before it's saved. They go by the declarations, and call none of the
+// planner's helpers, since a slip in one would then be in the rule too.
+import ./app { App, Template }
+import ./host { Host, Process }
+import ./planner { Cluster }
+
+// A process, and the name of its host.
+data Found { host: Str, process: read Process }
+
+pub type Audit {
+  before: read Cluster,
+  after: read Cluster,
+  stops: List<Found>,     // the processes that the change stops
+  arrivals: List<Found>,  // the new copies that it gives a place
+}
+
+pub fn Audit.new(before: Cluster, after: Cluster) -> Audit {
+  var audit = Audit { before, after, stops: [], arrivals: [] }
+  for name, host in after.hosts {
+    earlier: [Process] = if before.hosts.get(name) is some(was) { was.processes } else { [] }
+    if earlier == host.processes { continue }
+
+    // A process that died has a new id, but it's no new copy. It comes before any that is.
+    var restarted = earlier
+      .filter(was => was.stage is :active and not host.processes.any(it => it.id == was.id))
+      .map(was => copy was.template.app)
+    for process in host.processes {
+      stage = earlier.first_where(was => was.id == process.id)?.stage
+      if process.stage is :stopping(_) and stage != process.stage {
+        audit.stops.push(Found { host: name, process })
+      }
+
+      if stage is not none { continue }
+      if restarted.find(process.template.app) is some(at) {
+        _ = restarted.swap_remove(at)
+      } else if process.stage is not :stopping(_) {
+        audit.arrivals.push(Found { host: name, process })
+      }
+    }
+  }
+
+  audit
+}
+
+// Host's claims go by the priority and the neighbors that each process carries, so those have to be
+// the declared ones. A lost host is brought up to date when it's back.
+pub fn Audit.follows_declarations(self) -> Bool {
+  changed = Set.of(
+    @after.apps.keys().filter(name => @before.apps.get(name) != @after.apps.get(name))
+      + @before.apps.keys().filter(name => not @after.apps.has(name))
+  )
+  @after.hosts.all((name, host) => {
+    is_unchanged = @before.hosts.get(name) == @after.hosts.get(name)
+    host.contact is :lost or host.processes.all(process => {
+      (is_unchanged and not changed.has(process.template.app))
+        or is_as_declared(process, @after.apps)
+    })
+  })
+}
+
+fn is_as_declared(process: Process, apps: Map<Text, App>) -> Bool {
+  app = apps.get(process.template.app) else return process.stage is :stopping(_)
+  process.template.priority == app.priority
+    and process.template.avoid == app.avoid
+    and process.template.companions == app.share_host_with
+}
+
+// Each victim is displaced by an application of strictly higher priority, which gets a new copy's
+// place on that host. Host's claims show that a place has all of its memory and processor units.
+pub fn Audit.displaces_fairly(self) -> Bool {
+  @stops.all(victim => {
+    :stopping(:displaced(by)) = victim.process.stage else return true
+    winner = @after.apps.get(by) else return false
+    loser = @after.apps.get(victim.process.template.app) else return false
+    winner.priority > loser.priority and @arrivals.any(it => {
+      it.host == victim.host
+        and is_current(it.process.template, by, winner)
+        and has_right_neighbors(it.process, @after.hosts[it.host])
+    })
+  })
+}
+
+fn is_current(template: Template, name: Str, app: App) -> Bool {
+  template.app == name
+    and template.command == app.command
+    and template.memory == app.memory
+    and template.cpu == app.cpu
+}
+
+// Whether it can start once the stops are confirmed.
+fn has_right_neighbors(process: Process, host: Host) -> Bool {
+  Template { app, avoid, companions, .. } = process.template
+  others = host.processes.filter(it => it.stage is not :stopping(_) and it.id != process.id)
+  companions.all(name => others.any(it => it.template.app == name))
+    and not others.any(it => avoid.has(it.template.app) or it.template.avoid.has(app))
+}
