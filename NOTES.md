@@ -46,7 +46,10 @@
 - A new priority, `avoid` or `share_host_with` applies at once. A copy that breaks its own rule, or
   whose companion goes, is stopped and placed again.
 - A new command or size replaces one copy at a time, each once the last is running. The old copy is
-  stopped without waiting for its replacement, but only when that has a place.
+  stopped without waiting for its replacement, but only when that has a place. A replacement that's
+  later displaced, or lost with its host, no longer holds up the next.
+- An update waits if it would open the replacement's place to a more important copy. If that place
+  is the old copy's own room, the old copy is displaced instead.
 - A companion is updated on its own host, and those that need it keep running meanwhile.
 - A process that dies is started again on the same host, with no limit on tries. It gets a new id if
   the host listed it as stopped.

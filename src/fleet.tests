@@ -3,6 +3,7 @@ import ./app { Amount, App, Copies, Priority }
 import ./audit { Audit }
 import ./host { Host, Offer, Process, Report }
 import ./ids { Ids }
+import ./model { Change }
 import ./planner { Cluster }
 
 pub type Fleet {
@@ -22,13 +23,15 @@ pub fn app(copies: Copies, memory: Amount, priority: Priority = 0) -> App {
   App { command: "run", copies, memory, cpu: 1, priority }
 }
 
-// It also tests that knowing the last plan makes no difference to this one, and that the store's
-// rules would let it be saved.
+// It also tests that knowing the last plan makes no difference to this one, that each stop is fair,
+// and that the store's rules would let it be saved.
 pub fn Fleet.plan(edit self) {
+  before = copy @cluster
   var from_scratch = copy @cluster, spare_ids = copy @ids
   from_scratch.plan(Cluster {}, edit spare_ids)
   @cluster.plan(@planned, edit @ids)
   expect @cluster == from_scratch
+  Change { before, after: @cluster }.expect_fair_stops()
   audit = Audit(@planned, @cluster)
   expect audit.follows_declarations()
   expect audit.displaces_fairly()

@@ -1,12 +1,11 @@
 // Runs random histories of declarations, failures and check-ins, and tests the rules in NOTES.md
 // after every event.
 import random
-import ./app as declarations { Amount, App, Copies, Name, Names, Priority }
+import ./app as declarations { Amount, App, Command, Copies, Name, Names, Priority }
 import ./fleet { Fleet }
 import ./host { Host, Offer, Process, Report }
 import ./ids { ProcessId }
 import ./model
-import ./planner { Cluster }
 
 const app_names: List<Name> = ["a", "b", "c", "d", "e"]
 const host_names: List<Text> = ["h1", "h2", "h3"]
@@ -58,15 +57,25 @@ fn World.random_app(edit self, position: Int) -> App {
   }
 }
 
+// Takes just one part of the other declaration.
+fn amended(app: App, other: App, part: Int) -> App {
+  match part {
+    0 => App { ..app, copies: other.copies }
+    1 => App { ..app, priority: other.priority }
+    2 => App { ..app, memory: other.memory }
+    else => App { ..app, command: Command("{app.command}+") }
+  }
+}
+
 fn World.random_event(edit self) {
   position = @rng.below(app_names.size)
   name = app_names[position]
   host = host_names[@rng.below(host_names.size)]
   if not @fleet.cluster.hosts.has(host) and @rng.below(2) == 0 { return @register(host) }
   match @rng.below(if @fleet.cluster.hosts.has(host) { 17 } else { 6 }) {
-    0..=3 => @fleet.declare(name, @random_app(position))
-    4 => if @fleet.cluster.apps.get(name) is some(app) {
-      @fleet.declare(name, App { ..app, copies: Copies(@rng.below(5)) })
+    0..=2 => @fleet.declare(name, @random_app(position))
+    3 | 4 => if @fleet.cluster.apps.get(name) is some(app) {
+      @fleet.declare(name, amended(copy app, @random_app(position), @rng.below(4)))
     }
     5 => {
       _ = @fleet.cluster.apps.swap_remove(name)
@@ -131,7 +140,7 @@ fn World.check_in(edit self, name: Str, gets_reply: Bool) {
   machine.running.retain(process => not machine.stopped.has(process.id))
 }
 
-fn World.expect_rules(self, before: Cluster) {
+fn World.expect_rules(self) {
   cluster = @fleet.cluster
   for name, host in cluster.hosts {
     assigned = host.processes.filter(it => it.stage is not :reserved)
@@ -141,7 +150,6 @@ fn World.expect_rules(self, before: Cluster) {
       expect assigned.any(it => it.id == real.id) != machine.forgotten.has(real.id)
     }
 
-    if before.hosts.get(name) is some(was) { model.expect_fair_stops(was, host, cluster) }
     model.expect_fewest_victims(host, cluster)
 
     // Nothing is reserved unless it has a stop to wait for.
@@ -154,9 +162,8 @@ fn World.expect_rules(self, before: Cluster) {
 fn run_history(seed: u64) {
   var world = World(seed)
   for _ in 0..80 {
-    before = copy world.fleet.cluster
     world.random_event()
-    world.expect_rules(before)
+    world.expect_rules()
   }
 
   // Left in peace, everything comes to rest with its placed copies running.
@@ -171,6 +178,7 @@ fn run_history(seed: u64) {
   at_rest = copy world.fleet.cluster
   world.fleet.plan()
   expect world.fleet.cluster == at_rest
+  model.expect_updates_done(at_rest)
   for name, host in at_rest.hosts {
     expect host.processes.all(it => it.stage is :active and it.is_running)
     expect world.machines[name].running.size == host.processes.size

@@ -120,7 +120,7 @@ pub fn Host.change_offer(edit self, offer: Offer) -> Bool {
 }
 
 // Promises room to a new process, and displaces the victims to make it. Both happen here, in one
-// step. A victim may be one that was displaced already, for a reservation that this one takes.
+// step. A victim may be stopping already, for a reservation that this one takes.
 pub fn Host.reserve(
   edit self,
   take id: ProcessId,

@@ -1,6 +1,6 @@
 // The rules in NOTES.md, written plainly and by brute force, for the random histories to test. They
 // share no logic with the planner or with the audit.
-import ./app { Name }
+import ./app { Name, Template }
 import ./explain
 import ./fit { Reason }
 import ./host { Host, Load, Offer, Process }
@@ -148,15 +148,117 @@ pub fn expect_no_copy_waits_in_vain(cluster: Cluster) {
   }
 }
 
-pub fn expect_fair_stops(before: Host, after: Host, cluster: Cluster) {
-  for process in after.processes {
-    if not before.processes.any(it => it.id == process.id and it.stage is :active) { continue }
-    :stopping(:displaced(by)) = process.stage else continue
-    expect cluster.apps[by].priority > cluster.apps[process.template.app].priority
+fn reachable_hosts(cluster: Cluster) -> List<Text> {
+  cluster.hosts.keys().filter(name => cluster.hosts[name].contact is not :lost)
+}
 
-    // That copy got the room, or one that's at least as important did.
-    arrivals = staying(after).filter(new => not staying(before).any(it => it.id == new.id))
-    expect arrivals.any(it => cluster.apps[it.template.app].priority >= cluster.apps[by].priority)
+fn staying_on(cluster: Cluster, host: Str) -> List<Process> {
+  if cluster.hosts.get(host) is some(found) { staying(found) } else { [] }
+}
+
+fn copies_on(cluster: Cluster, hosts: [Text], app: Name) -> List<Process> {
+  hosts.flat_map(host => staying_on(cluster, host)).filter(it => it.template.app == app)
+}
+
+fn is_current(cluster: Cluster, process: Process) -> Bool {
+  Template { app, command, memory, cpu, .. } = process.template
+  declared = cluster.apps[app]
+  command == declared.command and memory == declared.memory and cpu == declared.cpu
+}
+
+// What one plan did.
+pub data Change { before: read Cluster, after: read Cluster }
+
+fn Change.was_staying(self, host: Str, process: Process) -> Bool {
+  staying_on(@before, host).any(it => it.id == process.id)
+}
+
+fn Change.stopped(self, host: Str) -> List<Process> {
+  @after.hosts[host].processes.filter(it => it.stage is :stopping(_) and @was_staying(host, it))
+}
+
+// The processes that were staying before it, and still are.
+fn Change.undisturbed(self, host: Str) -> List<Process> {
+  staying_on(@after, host).filter(it => @was_staying(host, it))
+}
+
+// The new copies, and those whose stops were called off.
+fn Change.arrivals(self, host: Str) -> List<Process> {
+  staying_on(@after, host).filter(it => not @was_staying(host, it))
+}
+
+fn Change.priority(self, app: Str) -> Int { @after.apps[app].priority }
+
+// Every stop's reason has to be true, or it could be a displacement by another name.
+pub fn Change.expect_fair_stops(self) {
+  hosts = reachable_hosts(@after)
+  stopped = hosts.flat_map(host => @stopped(host))
+  for host in hosts {
+    for process in @stopped(host) {
+      app = process.template.app
+      alike = stopped.count(it => it.template.app == app and it.stage == process.stage)
+      :stopping(reason) = process.stage else panic("it's stopped")
+      match reason {
+        :displaced(by) => {
+          expect @priority(by) > @priority(app)
+          expect @arrivals(host).any(it => it.template.app == by)
+        }
+        :not_needed => {
+          expect copies_on(@before, hosts, app).size - alike
+            >= (@after.apps.get(app)?.copies else 0)
+        }
+        :outdated => {
+          expect alike == 1 and not is_current(@after, process)
+          @expect_safe_update(app)
+        }
+        :avoiding => {
+          others = apps_of(staying_on(@before, host).filter(it => it.id != process.id))
+          expect process.template.avoid.any(name => others.has(name))
+        }
+        :companion_gone => expect process.template.companions.any(name => @had_to_go(host, name))
+      }
+    }
+  }
+}
+
+// Whether a companion left the host, or had cause to when the plan began. Its own stop may since
+// have been called off, as when the process that it avoids has gone too.
+fn Change.had_to_go(self, host: Str, name: Name) -> Bool {
+  if not apps_of(@undisturbed(host)).has(name) { return true }
+  app = @after.apps[name]
+  present = apps_of(staying_on(@before, host))
+  app.avoid.any(other => other != name and present.has(other))
+    or copies_on(@before, reachable_hosts(@after), name).size > app.copies
+    or app.share_host_with.any(companion => @had_to_go(host, companion))
+}
+
+// An old copy is stopped only once the last replacement is running, and its own has a place.
+fn Change.expect_safe_update(self, app: Name) {
+  hosts = reachable_hosts(@after)
+  for process in hosts.flat_map(host => @undisturbed(host)) {
+    if process.template.app == app and is_current(@after, process) { expect process.is_running }
+  }
+
+  expect hosts
+    .flat_map(host => @arrivals(host))
+    .any(it => it.template.app == app and is_current(@after, it))
+}
+
+// In a cluster that's at rest, an old copy is left only if its replacement has nowhere to go. One
+// that's a companion has to be replaced on its own host.
+pub fn expect_updates_done(cluster: Cluster) {
+  for name, host in cluster.hosts {
+    for process in host.processes {
+      if is_current(cluster, process) { continue }
+      app = process.template.app
+      var without = copy host
+      without.stop(process.id, :outdated)
+      expect not could_be_placed(cluster, without, app)
+      if host.processes.any(it => it.template.companions.has(app)) { continue }
+      expect not cluster.hosts.any(
+        (other, it) => other != name and could_be_placed(cluster, it, app)
+      )
+    }
   }
 }
 

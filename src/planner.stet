@@ -21,7 +21,29 @@ pub fn Cluster.plan(edit self, before: Cluster, edit ids: Ids) {
   @stop_rule_breakers()  // whose companions were surplus
   @start_reserved()
 
-  // Copies are only reserved until the end, so the plan can change its mind without a stop.
+  // Copies are only reserved until the end, so the plan can change its mind without a stop. If its
+  // later steps spoil an update, it begins again without that one.
+  var updating =
+    @places(it => @apps.get(it.template.app) is some(app) and it.template.is_outdated(app))
+  loop {
+    start = if updating.is_empty() { Map() } else { copy @hosts }
+    updates = @place(before, Set.of(updating.keys()), edit ids)
+    spoiled = updates.filter(update => @is_spoiled(update)).map(update => copy update.app)
+    if spoiled.is_empty() { break }
+    updating.retain((app, _) => not spoiled.has(app))
+    @hosts = start
+  }
+
+  @start_reserved()
+}
+
+// Places all the copies that it can, and replaces one of each application in `updating` if it can.
+fn Cluster.place(
+  edit self,
+  before: Cluster,
+  take updating: Set<Text>,
+  edit ids: Ids,
+) -> List<Update> {
   var pass = Pass {
     placed: @placed_copies(),
     stuck: @places(it => not it.is_assigned()),
@@ -30,24 +52,26 @@ pub fn Cluster.plan(edit self, before: Cluster, edit ids: Ids) {
     rejected_at: Map.of(@still_rejected(before), name => (copy name, Size(0))),
   }
 
+  var updates = List<Update>()
   demands = @demands_by_priority()
-  updating = @places(it => @apps.get(it.template.app) is some(app) and it.template.is_outdated(app))
   loop {
     changes_before = pass.changed_hosts.size
     for demand in demands {
       // A chain of followers takes a round for each link, so the rest of it has to be quick to
       // skip.
       if demand.template.companions.any(name => (pass.placed.get(name) else 0) == 0) { continue }
+      app = demand.template.app
       @move_stuck(demand, edit pass, edit ids)
-      @resume_needless_stops(demand.template.app, edit pass)
+      @resume_needless_stops(app, edit pass)
       @place_missing(demand, edit pass, edit ids)
-      if updating.has(demand.template.app) { @replace_outdated(demand, edit pass, edit ids) }
+      if updating.has(app) and @replace_outdated(demand, edit pass, edit ids) is some(old_copy) {
+        _ = updating.swap_remove(app)
+        updates.push(Update { app, old_copy })
+      }
     }
 
-    if pass.changed_hosts.size == changes_before { break }
+    if pass.changed_hosts.size == changes_before { return updates }
   }
-
-  @start_reserved()
 }
 
 // What a plan keeps track of. The maps are by application.
@@ -58,7 +82,7 @@ data Pass {
   changed_hosts: List<Text>,     // one entry for each change, in order
   rejected_at: Map<Text, Size>,  // how many of those there were when every host rejected it
 
-  // The reservations for which it has displaced something, and their victims.
+  // The reservations that it has made room for, and the processes that it stopped to do so.
   displacers: Map<ProcessId, List<ProcessId>> = Map(),
 }
 
@@ -196,7 +220,7 @@ fn Cluster.move_stuck(edit self, demand: Demand, edit pass: Pass, edit ids: Ids)
     if neighbors.relied_on(host).has(place.id) { continue }
     pass.forget(place.host, host.processes[host.position_of(place.id)])
     host.stop(place.id, :not_needed)
-    @take_choice(demand, edit choices, at, edit pass, edit ids)
+    _ = @take_choice(demand, edit choices, at, edit pass, edit ids)
   }
 }
 
@@ -253,26 +277,48 @@ fn Cluster.place_missing(edit self, demand: Demand, edit pass: Pass, edit ids: I
 
   for _ in 0..missing {
     at = choice.best(choices) else break
-    @take_choice(demand, edit choices, at, edit pass, edit ids)
+    _ = @take_choice(demand, edit choices, at, edit pass, edit ids)
   }
 
   if choices.is_empty() { pass.rejected_at[app] = pass.changed_hosts.size }
 }
 
-// Replaces one outdated copy, once all the new ones are running, so a broken command takes down
-// just one. A copy whose replacement has nowhere to go keeps running.
-fn Cluster.replace_outdated(edit self, demand: Demand, edit pass: Pass, edit ids: Ids) {
-  app = copy @apps[demand.template.app]
-  var outdated = List<(Text, Process)>()
+// An application's copies that have a place, each with its host.
+fn Cluster.copies_of(self, app: Str) -> List<(Text, Process)> {
+  var found = List<(Text, Process)>()
   for name, host in @hosts {
     if host.contact is :lost { continue }
     for process in host.processes {
-      if process.template.app != demand.template.app or not process.is_staying() { continue }
-      if process.template.is_outdated(app) {
-        outdated.push((name, process))
-      } else if not process.is_running {
-        return
-      }
+      if process.template.app == app and process.is_staying() { found.push((name, process)) }
+    }
+  }
+
+  found
+}
+
+data Update { app: Text, old_copy: Place }
+
+// Whether the replacement has lost its place, or an earlier one has come back that isn't running.
+// That doesn't matter if the old copy's own room has gone to a more important one.
+fn Cluster.is_spoiled(self, update: Update) -> Bool {
+  Place { host, id } = update.old_copy
+  if @hosts[host].process(id)?.stage is some(:stopping(:displaced(_))) { return false }
+  coming = @copies_of(update.app)
+    .map(((_, process)) => copy process)
+    .filter(it => not it.is_running and not it.template.is_outdated(@apps[update.app]))
+  coming.is_empty() or coming.any(it => it.is_assigned())
+}
+
+// Replaces one outdated copy, once all the new ones are running, so a broken command takes down
+// just one. A copy whose replacement has nowhere to go keeps running. Returns the old copy.
+fn Cluster.replace_outdated(edit self, demand: Demand, edit pass: Pass, edit ids: Ids) -> Place? {
+  app = copy @apps[demand.template.app]
+  var outdated = List<(Text, Process)>()
+  for (name, process) in @copies_of(demand.template.app) {
+    if process.template.is_outdated(app) {
+      outdated.push((name, process))
+    } else if not process.is_running {
+      return none
     }
   }
 
@@ -288,16 +334,21 @@ fn Cluster.replace_outdated(edit self, demand: Demand, edit pass: Pass, edit ids
 
     @hosts[name] = host
     pass.forget(name, process)
-    @take_choice(demand, edit choices, at, edit pass, edit ids)
-    return
+    is_in_place = choices[at].host == name
+    id = @take_choice(demand, edit choices, at, edit pass, edit ids)
+    if is_in_place { pass.displacers.get_or_insert(id, []).push(process.id) }
+    return Place { host: name, id: process.id }
   }
+
+  none
 }
 
 fn Cluster.choices(self, demand: Demand) -> List<Choice> {
   @hosts.filter_map((name, host) => Choice.of(name, host, demand))
 }
 
-// Reserves room on the chosen host. Only that host changes, so the other choices still stand.
+// Reserves room on the chosen host, and returns the new copy's id. Only that host changes, so the
+// other choices still stand.
 fn Cluster.take_choice(
   edit self,
   demand: Demand,
@@ -305,16 +356,16 @@ fn Cluster.take_choice(
   at: Size,
   edit pass: Pass,
   edit ids: Ids,
-) {
+) -> ProcessId {
   chosen = choices.swap_remove(at)
   edit host = @hosts[chosen.host]
   id = ids.next()
 
-  // Whoever takes a reservation that this plan displaced something for answers for that too.
+  // Whoever takes a reservation that this plan stopped something for displaces that too.
   var victims = chosen.victims.map(victim => copy victim.id)
   for victim in chosen.victims {
     earlier = pass.displacers.swap_remove(victim.id) else continue
-    victims += earlier.filter(it => host.process(it)?.stage is some(:stopping(:displaced(_))))
+    victims += earlier.filter(it => host.process(it)?.is_staying() == false)
   }
 
   // allow(slow-guard): the host checks the choice of victims for itself, in one pass.
@@ -323,4 +374,5 @@ fn Cluster.take_choice(
   pass.count_in(chosen.host, demand.template.app)
   for victim in chosen.victims { pass.forget(chosen.host, victim) }
   if Choice.of(chosen.host, host, demand) is some(again) { choices.push(again) }
+  id
 }

@@ -250,3 +250,48 @@ test "a copy that takes a reservation in the plan that made it answers for its v
   expect fleet.layout() == "-batch +cache +api"
   expect fleet.cluster.hosts["h1"].processes[0].stage == :stopping(:displaced(by: "api"))
 }
+
+test "an update doesn't go on because copies that aren't running yet are displaced for a moment" {
+  var fleet = Fleet([6])
+  fleet.declare("web", app(1, 4))
+  fleet.declare("web", app(3, 1))
+  fleet.declare("db", app(1, 2, priority: 9))
+  expect fleet.layout() == "web -web -web +db"
+}
+
+test "a stop that's called off doesn't let an update stop a second copy" {
+  var fleet = Fleet([2])
+  fleet.declare("web", app(2, 1))
+  fleet.obey("h1")
+  fleet.add_host("h2", 1, cpu: 1)
+  fleet.declare("db", App { ..app(1, 1, priority: 9), cpu: 2 })
+  fleet.declare("db", app(0, 1))
+  expect fleet.layout() == "web -web | web"
+  fleet.declare("web", App { ..app(2, 1), command: "v2" })
+  expect fleet.layout() == "web -web | -web +web"
+}
+
+// Once cache has a place, api will displace whatever it may beside it.
+fn Fleet.declare_waiting_pair(edit self) {
+  @declare("cache", app(1, 2))
+  @declare("api", App { ..app(1, 6, priority: 3), share_host_with: ["cache"] })
+}
+
+test "an old copy keeps running if its replacement would lose its place on another host" {
+  var fleet = Fleet([1, 10])
+  fleet.declare("web", app(1, 1, priority: 2))
+  fleet.declare("batch", app(1, 10, priority: 1))
+  fleet.declare("tiny", app(1, 1))
+  fleet.declare_waiting_pair()
+  fleet.declare("web", app(1, 6, priority: 2))
+  expect fleet.layout() == "web | batch"
+}
+
+test "an old copy whose own room goes to a more important one is displaced" {
+  var fleet = Fleet([10])
+  fleet.declare("web", app(1, 10, priority: 2))
+  fleet.declare_waiting_pair()
+  fleet.declare("web", app(1, 6, priority: 2))
+  expect fleet.layout() == "-web +cache +api"
+  expect fleet.cluster.hosts["h1"].processes[0].stage == :stopping(:displaced(by: "api"))
+}
