@@ -2,7 +2,7 @@
 // questions of every change before it's saved. They go by the declarations, and call none of the
 // planner's helpers, since a slip in one would then be in the rule too.
 import ./app { App, Template }
-import ./host { Host, Process }
+import ./host { Host, Process, StopReason }
 import ./planner { Cluster }
 
 // A process, and the name of its host.
@@ -79,6 +79,45 @@ pub fn Audit.displaces_fairly(self) -> Bool {
         and has_right_neighbors(it.process, @after.hosts[it.host])
     })
   })
+}
+
+// An application's copies are stopped as not needed only if it had that many too many. Those on a
+// lost host don't count.
+pub fn Audit.stops_only_surplus(self) -> Bool {
+  var left = @count_stops(:not_needed)
+  if left.is_empty() { return true }
+  for _, edit count in left { count = -count }
+  for name, host in @before.hosts {
+    if @after.hosts.get(name)?.contact is none | some(:lost) { continue }
+    for process in host.processes {
+      if process.stage is :stopping(_) { continue }
+      if edit left.get(process.template.app) is some(count) { count += 1 }
+    }
+  }
+
+  left.all((app, count) => count >= (@after.apps.get(app)?.copies else 0))
+}
+
+// A copy is stopped as outdated only if it is, and a new copy of its own gets a place.
+pub fn Audit.replaces_outdated(self) -> Bool {
+  @count_stops(:outdated).all((name, count) => {
+    app = @after.apps.get(name) else return false
+    count <= @arrivals.count(it => is_current(it.process.template, name, app))
+      and not @stops.any(
+        it => it.process.stage is :stopping(:outdated)
+          and is_current(it.process.template, name, app)
+      )
+  })
+}
+
+// The result is by application.
+fn Audit.count_stops(self, reason: StopReason) -> Map<Text, Int> {
+  var counts = Map<Text, Int>()
+  for stop in @stops {
+    if stop.process.stage == :stopping(reason) { counts.increment(stop.process.template.app) }
+  }
+
+  counts
 }
 
 fn is_current(template: Template, name: Str, app: App) -> Bool {

@@ -35,6 +35,8 @@ pub fn Fleet.plan(edit self) {
   audit = Audit(@planned, @cluster)
   expect audit.follows_declarations()
   expect audit.displaces_fairly()
+  expect audit.stops_only_surplus()
+  expect audit.replaces_outdated()
   @planned = @cluster
 }
 

@@ -219,13 +219,25 @@ pub fn Host.position_of(self, id: Str) -> Size {
 
 // A process that was only reserved is forgotten at once.
 pub fn Host.stop(edit self, id: Str, take reason: StopReason) {
-  require reason is not :displaced(_)
-
   at = @position_of(id)
+  if not @may_stop(@processes[at], reason) { panic("a process is stopped only for a true reason") }
   match @processes[at].stage {
     :reserved => { _ = @processes.remove(at) }
     :active => @processes[at].stage = :stopping(reason)
     :stopping(_) => panic("a process is stopped once")
+  }
+}
+
+// The first two depend on the declarations and the other hosts, so src/audit.stet judges those.
+fn Host.may_stop(self, process: Process, reason: StopReason) -> Bool {
+  Template { avoid, companions, .. } = process.template
+  match reason {
+    :not_needed | :outdated => true
+    :displaced(_) => false
+    :avoiding =>
+      @processes.any(it => it.is_staying() and it.id != process.id and avoid.has(it.template.app))
+    :companion_gone =>
+      companions.any(name => not @processes.any(it => it.is_staying() and it.template.app == name))
   }
 }
 

@@ -37,3 +37,16 @@ test "a lesser process doesn't take free room that a more important one is waiti
   host.start_reserved()
   expect host.to_start().map(process => process.id[..]) == ["greater"]
 }
+
+test "a process is stopped for a neighbor only if it breaks its own rule" {
+  var host = Host(Offer { memory: 10, cpu: 10 })
+  plain = needing(1, 1)
+  host.reserve("cache", Frozen.of(Template { ..plain.value, app: "cache", avoid: ["cache"] }))
+  host.reserve("web", Frozen.of(Template { ..plain.value, companions: ["cache"] }))
+  host.reserve("db", Frozen.of(Template { ..plain.value, app: "db", avoid: ["web"] }))
+  expect host.processes.map(it => host.may_stop(it, :avoiding)) == [false, false, true]
+  expect not host.processes.any(it => host.may_stop(it, :companion_gone))
+  expect not host.processes.any(it => host.may_stop(it, :displaced(by: "db")))
+  host.stop("cache", :not_needed)
+  expect host.processes.map(it => host.may_stop(it, :companion_gone)) == [true, false]
+}

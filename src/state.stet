@@ -90,6 +90,8 @@ fn guard_placement(before: Cluster, after: Cluster, edit tx: Tx) {
   audit = Audit(before, after)
   tx.guard_rule("processes carry their declared rules", audit.follows_declarations())
   tx.guard_rule("a more important copy gets its victims' room", audit.displaces_fairly())
+  tx.guard_rule("only a surplus copy is stopped as not needed", audit.stops_only_surplus())
+  tx.guard_rule("only a replaced copy is stopped as outdated", audit.replaces_outdated())
 }
 
 fn is_from_host(tx: Tx, name: Str) -> Bool { tx.role == access.host_role and tx.user_id == name }

@@ -1,7 +1,7 @@
 // Gives the rules fair changes and bad ones, including those that no route makes today.
-import ./app as declarations { Priority }
+import ./app as declarations { Command }
 import ./fleet { Fleet, app }
-import ./host { Offer, Report }
+import ./host { Offer, Report, StopReason }
 
 const heard_at = Moment.epoch()
 
@@ -217,4 +217,67 @@ test "a restarted process isn't a new copy that something could be displaced for
   })
 
   expect broken == displacing
+}
+
+const surplus = "only a surplus copy is stopped as not needed"
+const replacing = "only a replaced copy is stopped as outdated"
+
+test "an equal's room can't be taken by calling it not needed or outdated" {
+  (reason, expected): (StopReason, Str) = each((:not_needed, surplus), (:outdated, replacing))
+  db = app(1, 10, priority: 5)
+  broken = broken_by(state_of(full_fleet()), "dev", 1, state => {
+    state.apps.put("db", db)
+    state.change_host("h1", host => {
+      host.stop("p-00001", reason)
+      host.reserve("q-1", Frozen.of(db.template("db")))
+    })
+  })
+
+  expect broken == expected
+}
+
+test "scaling down stops no more than the surplus" {
+  var fleet = Fleet([10])
+  fleet.declare("web", app(3, 1))
+  count = each(1, 2)
+  broken = broken_by(state_of(fleet), "dev", 1, state => {
+    state.apps.put("web", app(2, 1))
+    state.change_host("h1", host => for n in 1..=count { host.stop("p-0000{n}", :not_needed) })
+  })
+
+  expect broken == if count == 1 { "" } else { surplus }
+}
+
+test "a copy on a lost or removed host doesn't make another one surplus" {
+  var fleet = Fleet([10, 10])
+  fleet.declare("web", app(2, 10))
+  broken = broken_by(state_of(fleet), "ops", 2, silence: 1h, change: state => {
+    state.apps.put("web", app(1, 10))
+    if each(false, true) { state.remove_h1() } else { state.change_host("h1", host => host.lose()) }
+    state.change_host("h2", host => host.stop("p-00002", :not_needed))
+  })
+
+  expect broken == surplus
+}
+
+test "each copy that's stopped as outdated has to be so, and to have a replacement of its own" {
+  (command, stops, replacements, expected): (Command, Int, Int, Str) = each(
+    ("v2", 1, 1, ""),
+    ("v2", 1, 0, replacing),
+    ("v2", 2, 1, replacing),
+    ("run", 1, 1, replacing),
+  )
+
+  var fleet = Fleet([10])
+  fleet.declare("web", app(2, 1))
+  web = App { ..app(2, 1), command }
+  broken = broken_by(state_of(fleet), "dev", 1, state => {
+    state.apps.put("web", web)
+    state.change_host("h1", host => {
+      for n in 1..=stops { host.stop("p-0000{n}", :outdated) }
+      if replacements == 1 { host.reserve("q-1", Frozen.of(web.template("web"))) }
+    })
+  })
+
+  expect broken == expected
 }
