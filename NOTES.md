@@ -42,6 +42,8 @@
 ### Stopping and updating
 - A copy is replaced as soon as its stop is ordered, so more than `copies` may briefly run.
 - A needless stop is called off if the host hasn't been told yet, and the copy hasn't been replaced.
+  That comes before any other copy of its priority is placed. But room that a follower or an update
+  frees later in the same plan may go to an equal that was placed meanwhile.
 - Scaling down stops copies that aren't running first, then the newest, and companions last.
 - A new priority, `avoid` or `share_host_with` applies at once. A copy that breaks its own rule, or
   whose companion goes, is stopped and placed again.
@@ -49,7 +51,7 @@
   stopped without waiting for its replacement, but only when that has a place. A replacement that's
   later displaced, or lost with its host, no longer holds up the next.
 - An update waits if it would open the replacement's place to a more important copy. If that place
-  is the old copy's own room, the old copy is displaced instead.
+  is the old copy's own room, and the old copy couldn't stay beside that one, it's displaced instead.
 - A companion is updated on its own host, and those that need it keep running meanwhile.
 - A process that dies is started again on the same host, with no limit on tries. It gets a new id if
   the host listed it as stopped.

@@ -202,6 +202,7 @@ pub fn Change.expect_fair_stops(self) {
         :displaced(by) => {
           expect @priority(by) > @priority(app)
           expect @arrivals(host).any(it => it.template.app == by)
+          expect not @is_kept_out_by_equals(host, process) or @may_cascade()
         }
         :not_needed => {
           expect copies_on(@before, hosts, app).size - alike
@@ -219,6 +220,31 @@ pub fn Change.expect_fair_stops(self) {
       }
     }
   }
+}
+
+// A follower's start or an update can free room late in a plan, after lesser copies are placed.
+fn Change.may_cascade(self) -> Bool {
+  @after.hosts.any((name, host) => {
+    @arrivals(name).any(it => not it.template.companions.is_empty())
+      or host.processes.any(it => it.stage is :stopping(:outdated))
+      or staying_on(@before, name)
+        .any(it => @after.apps.has(it.template.app) and not is_current(@after, it))
+  })
+}
+
+// Whether a victim's room has in effect gone to other applications that are no more important.
+fn Change.is_kept_out_by_equals(self, host: Str, victim: Process) -> Bool {
+  Template { app, memory, cpu, .. } = victim.template
+  all = staying_on(@after, host)
+  entitled = all.filter(process => {
+    @before.hosts[host].processes.any(it => it.id == process.id)
+      or @priority(process.template.app) > @priority(app)
+      or process.template.app == app
+  })
+
+  offer = @after.hosts[host].offer
+  could_join(@after, entitled, offer, app, memory, cpu)
+    and not could_join(@after, all, offer, app, memory, cpu)
 }
 
 // Whether a companion left the host, or had cause to when the plan began. Its own stop may since
@@ -244,13 +270,23 @@ fn Change.expect_safe_update(self, app: Name) {
     .any(it => it.template.app == app and is_current(@after, it))
 }
 
+fn has_waiting_follower(cluster: Cluster, above: Int) -> Bool {
+  cluster.apps.any((name, app) => {
+    app.priority > above
+      and not app.share_host_with.is_empty()
+      and copies_on(cluster, cluster.hosts.keys(), Name(name)).size < app.copies
+  })
+}
+
 // In a cluster that's at rest, an old copy is left only if its replacement has nowhere to go. One
-// that's a companion has to be replaced on its own host.
+// that's a companion has to be replaced on its own host, and a more important follower that's
+// waiting might take the replacement's place.
 pub fn expect_updates_done(cluster: Cluster) {
   for name, host in cluster.hosts {
     for process in host.processes {
       if is_current(cluster, process) { continue }
       app = process.template.app
+      if has_waiting_follower(cluster, process.template.priority) { continue }
       var without = copy host
       without.stop(process.id, :outdated)
       expect not could_be_placed(cluster, without, app)

@@ -56,17 +56,24 @@ fn Cluster.place(
   demands = @demands_by_priority()
   loop {
     changes_before = pass.changed_hosts.size
-    for demand in demands {
-      // A chain of followers takes a round for each link, so the rest of it has to be quick to
-      // skip.
-      if demand.template.companions.any(name => (pass.placed.get(name) else 0) == 0) { continue }
-      app = demand.template.app
-      @move_stuck(demand, edit pass, edit ids)
-      @resume_needless_stops(app, edit pass)
-      @place_missing(demand, edit pass, edit ids)
-      if updating.has(app) and @replace_outdated(demand, edit pass, edit ids) is some(old_copy) {
-        _ = updating.swap_remove(app)
-        updates.push(Update { app, old_copy })
+    for equals in demands.chunks_by(demand => demand.template.priority) {
+      // Needless stops are called off first, or a victim's room could go to one of its equals.
+      for demand in equals {
+        if not pass.lacks_companion(demand) {
+          @resume_needless_stops(demand.template.app, edit pass)
+        }
+      }
+
+      for demand in equals {
+        if pass.lacks_companion(demand) { continue }
+        app = demand.template.app
+        @move_stuck(demand, edit pass, edit ids)
+        @resume_needless_stops(app, edit pass)
+        @place_missing(demand, edit pass, edit ids)
+        if updating.has(app) and @replace_outdated(demand, edit pass, edit ids) is some(old_copy) {
+          _ = updating.swap_remove(app)
+          updates.push(Update { app, old_copy })
+        }
       }
     }
 
@@ -84,6 +91,11 @@ data Pass {
 
   // The reservations that it has made room for, and the processes that it stopped to do so.
   displacers: Map<ProcessId, List<ProcessId>> = Map(),
+}
+
+// A chain of followers takes a round for each link, so the rest of it has to be quick to skip.
+fn Pass.lacks_companion(self, demand: Demand) -> Bool {
+  demand.template.companions.any(name => (@placed.get(name) else 0) == 0)
 }
 
 // Records that a process is no longer staying on this host.
@@ -232,7 +244,10 @@ fn Cluster.missing(self, app: Str, pass: Pass) -> Int {
 // called off if its host hasn't been told, and the copy hasn't been replaced.
 fn Cluster.resume_needless_stops(edit self, app: Str, edit pass: Pass) {
   places = pass.resumable.swap_remove(app) else return
-  for place in places {
+
+  // The latest go first, so that one of this plan's victims isn't stopped in an earlier one's
+  // place.
+  for place in reverse places {
     host = @hosts[place.host]
     process = host.processes[host.position_of(place.id)]
     is_displaced = process.stage is :stopping(:displaced(_))
@@ -243,7 +258,7 @@ fn Cluster.resume_needless_stops(edit self, app: Str, edit pass: Pass) {
       @hosts[place.host].resume(place.id)
       pass.count_in(place.host, app)
     } else {
-      pass.resumable.get_or_insert(app, []).push(place)
+      pass.resumable.get_or_insert(app, []).insert(0, place)
     }
   }
 }
@@ -299,14 +314,30 @@ fn Cluster.copies_of(self, app: Str) -> List<(Text, Process)> {
 data Update { app: Text, old_copy: Place }
 
 // Whether the replacement has lost its place, or an earlier one has come back that isn't running.
-// That doesn't matter if the old copy's own room has gone to a more important one.
+// That doesn't matter if more important copies have needed the old one's room.
 fn Cluster.is_spoiled(self, update: Update) -> Bool {
-  Place { host, id } = update.old_copy
-  if @hosts[host].process(id)?.stage is some(:stopping(:displaced(_))) { return false }
+  host = @hosts[update.old_copy.host]
+  if host.process(update.old_copy.id) is some(old_copy)
+      and old_copy.stage is :stopping(:displaced(_)) {
+    return is_kept_out_by_equals(old_copy, host)
+  }
+
   coming = @copies_of(update.app)
     .map(((_, process)) => copy process)
     .filter(it => not it.is_running and not it.template.is_outdated(@apps[update.app]))
   coming.is_empty() or coming.any(it => it.is_assigned())
+}
+
+// Whether it would fit, but for reservations that are no more important.
+fn is_kept_out_by_equals(process: Process, host: Host) -> Bool {
+  var without = copy host
+  relied_on = neighbors.relied_on(host)
+  for other in host.processes {
+    if other.is_assigned() or relied_on.has(other.id) { continue }
+    if other.template.priority <= process.template.priority { without.stop(other.id, :not_needed) }
+  }
+
+  fit.assess(without, process.template) is :now | :after_stops
 }
 
 // Replaces one outdated copy, once all the new ones are running, so a broken command takes down

@@ -295,3 +295,31 @@ test "an old copy whose own room goes to a more important one is displaced" {
   expect fleet.layout() == "-web +cache +api"
   expect fleet.cluster.hosts["h1"].processes[0].stage == :stopping(:displaced(by: "api"))
 }
+
+test "a victim's room doesn't go to one of its equals" {
+  var fleet = Fleet([10])
+  fleet.declare("small", app(1, 2, priority: 1))
+  fleet.declare("large", app(1, 8, priority: 2))
+  fleet.declare("rival", app(1, 6, priority: 1))
+  fleet.declare("db", app(2, 2, priority: 9))
+  expect fleet.layout() == "small -large +db +db"
+}
+
+test "a victim that can stay is spared before a copy that was being stopped anyway" {
+  var fleet = Fleet([10])
+  fleet.declare("small", app(2, 2, priority: 1))
+  fleet.declare("large", app(1, 6, priority: 2))
+  fleet.declare("small", app(1, 2, priority: 1))
+  fleet.declare("db", app(3, 2, priority: 9))
+  expect fleet.layout() == "small -small -large +db +db +db"
+}
+
+test "an old copy's room doesn't go to an equal while its replacement's goes to a greater" {
+  var fleet = Fleet([7])
+  fleet.declare("web", App { ..app(1, 1), cpu: 30 })
+  fleet.declare("db", app(1, 6, priority: 1))
+  fleet.declare("rival", app(2, 1))
+  fleet.declare("web", App { ..app(1, 2), cpu: 30 })
+  fleet.declare("db", app(2, 3, priority: 1))
+  expect fleet.layout() == "web -db +db +db"
+}
