@@ -1,6 +1,6 @@
-// Judges a change by how it leaves the cluster, whatever steps led there. State.rules asks these
-// questions of every change before it's saved. They go by the declarations, and call none of the
-// planner's helpers, since a slip in one would then be in the rule too.
+// Judges a change's stops by how it leaves the cluster, whatever steps led there. State.rules asks
+// these questions before it's saved. They go by the declarations, and call none of the planner's
+// helpers, since a slip in one would then be in the rule too.
 import ./app { App, Template }
 import ./host { Host, Process, StopReason }
 import ./planner { Cluster }
@@ -41,29 +41,6 @@ pub fn Audit.new(before: Cluster, after: Cluster) -> Audit {
   }
 
   audit
-}
-
-// Host's claims go by the priority and the neighbors that each process carries, so those have to be
-// the declared ones. A lost host is brought up to date when it's back.
-pub fn Audit.follows_declarations(self) -> Bool {
-  changed = Set.of(
-    @after.apps.keys().filter(name => @before.apps.get(name) != @after.apps.get(name))
-      + @before.apps.keys().filter(name => not @after.apps.has(name))
-  )
-  @after.hosts.all((name, host) => {
-    is_unchanged = @before.hosts.get(name) == @after.hosts.get(name)
-    host.contact is :lost or host.processes.all(process => {
-      (is_unchanged and not changed.has(process.template.app))
-        or is_as_declared(process, @after.apps)
-    })
-  })
-}
-
-fn is_as_declared(process: Process, apps: Map<Text, App>) -> Bool {
-  app = apps.get(process.template.app) else return process.stage is :stopping(_)
-  process.template.priority == app.priority
-    and process.template.avoid == app.avoid
-    and process.template.companions == app.share_host_with
 }
 
 // Each victim is displaced by an application of strictly higher priority, which gets a new copy's

@@ -32,8 +32,8 @@ pub fn Fleet.plan(edit self) {
   @cluster.plan(@planned, edit @ids)
   expect @cluster == from_scratch
   Change { before, after: @cluster }.expect_fair_stops()
+  model.expect_declared_rules(@cluster)
   audit = Audit(@planned, @cluster)
-  expect audit.follows_declarations()
   expect audit.displaces_fairly()
   expect audit.stops_only_surplus()
   expect audit.replaces_outdated()

@@ -166,6 +166,20 @@ fn is_current(cluster: Cluster, process: Process) -> Bool {
   command == declared.command and memory == declared.memory and cpu == declared.cpu
 }
 
+// Every process that may be reached goes by the latest declarations, and has the right neighbors.
+pub fn expect_declared_rules(cluster: Cluster) {
+  for name in reachable_hosts(cluster) {
+    for process in cluster.hosts[name].processes {
+      app = cluster.apps.get(process.template.app) else continue
+      Template { priority, avoid, companions, .. } = process.template
+      expect priority == app.priority and avoid == app.avoid and companions == app.share_host_with
+    }
+
+    all = staying_on(cluster, name)
+    for process in all { expect_right_neighbors(process, all, cluster) }
+  }
+}
+
 // What one plan did.
 pub data Change { before: read Cluster, after: read Cluster }
 

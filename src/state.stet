@@ -2,9 +2,9 @@
 import server/saved_state { Tx }
 import server/store
 import ./access
-import ./app { App }
+import ./app { App, Template }
 import ./audit { Audit }
-import ./host { Host, ProcessIds }
+import ./host { Host, Process, ProcessIds }
 import ./ids { Ids }
 import ./planner { Cluster }
 
@@ -79,16 +79,49 @@ pub State is saved_state.Stored {
       tx.keeps_rule("a host with processes is removed only after 30 silent seconds", only_if_silent)
     proved require kept_only_if_silent
 
-    // Most changes are check-ins with no news, which needn't read the cluster.
-    is_quiet = apps.all_changes(before.apps, (_, _, _) => false)
-      and hosts.all_changes(before.hosts, (_, _, _) => false)
-    if not is_quiet { guard_placement(before.cluster(), after.cluster(), edit tx) }
+    // Host's claims go by the priority and the neighbors that each process carries.
+    as_declared = hosts.all_changes(before.hosts, (_, _, now) => {
+      host = now else return true
+      after.is_as_declared(host, _ => true)
+    })
+      and apps.all_changes(before.apps, (app, _, _) => {
+        hosts.all().keys().all(name => {
+          hosts.read(name, host => after.is_as_declared(host, it => it.template.app == app)) == true
+        })
+      })
+
+    tx.guard_rule("processes carry their declared rules", as_declared)
+
+    // Most changes stop nothing, and needn't copy the cluster.
+    if not hosts.all_changes(before.hosts, (_, was, now) => stops_nothing(was, now)) {
+      guard_stops(before.cluster(), after.cluster(), edit tx)
+    }
   }
 }
 
-fn guard_placement(before: Cluster, after: Cluster, edit tx: Tx) {
+// A lost host is brought up to date when it's back.
+fn State.is_as_declared(self, host: Host, is_affected: fn(Process) -> Bool) -> Bool {
+  host.contact is :lost or host.processes.all(process => {
+    if not is_affected(process) { return true }
+    Template { app, priority, avoid, companions, .. } = process.template
+    @apps.read(
+      app,
+      it => priority == it.priority and avoid == it.avoid and companions == it.share_host_with,
+    ) else (process.stage is :stopping(_))
+  })
+}
+
+fn stops_nothing(before: Host?, after: Host?) -> Bool {
+  host = after else return true
+  host.processes.all(now => {
+    now.stage is not :stopping(_)
+      or (before is some(was)
+        and was.processes.any(it => it.id == now.id and it.stage == now.stage))
+  })
+}
+
+fn guard_stops(before: Cluster, after: Cluster, edit tx: Tx) {
   audit = Audit(before, after)
-  tx.guard_rule("processes carry their declared rules", audit.follows_declarations())
   tx.guard_rule("a more important copy gets its victims' room", audit.displaces_fairly())
   tx.guard_rule("only a surplus copy is stopped as not needed", audit.stops_only_surplus())
   tx.guard_rule("only a replaced copy is stopped as outdated", audit.replaces_outdated())
