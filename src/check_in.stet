@@ -18,6 +18,10 @@ data Start is Json { id: Text, app: Text, command: Text, memory: Int, cpu: Int }
 data Instructions is Json { start: List<Start>, stop: List<ProcessId> }
 
 fn check_in(caller: SignedIn<Text>, request: Request, report: Report) -> Response {
+  // The host's processes and the store's rules are both given the report that was sent.
+  claim before Host.take_report(_, taken, _) { taken == report }
+  claim before liveness.record_check_in(_, _, recorded, _) { recorded == report }
+
   if caller.role != access.host_role { fail error.forbidden() }
   if report.stopped.any(id => report.running.has(id)) {
     fail error.bad_request("A process can't be both running and stopped.")
@@ -26,8 +30,7 @@ fn check_in(caller: SignedIn<Text>, request: Request, report: Report) -> Respons
   database.write(request, caller, (state, tx) => {
     name = copy tx.user_id
     saved = error.found(state.hosts.get(name))
-    liveness.record_check_in(edit state, name, tx.now)
-    state.confirmed.put(name, report.stopped)
+    liveness.record_check_in(edit state, name, report, tx.now)
     var host = copy saved, ids = Ids(tx.new_id())
     host.take_report(report, edit ids)
     if host != saved {
@@ -47,6 +50,18 @@ fn check_in(caller: SignedIn<Text>, request: Request, report: Report) -> Respons
 }
 
 fn instructions(host: Host) -> Instructions {
+  // Each start is of a process that has been assigned room, at just the size that was counted.
+  claim every start in result.start {
+    any process in host.processes {
+      process.stage is :active
+        and process.id == start.id
+        and process.template.memory == start.memory
+        and process.template.cpu == start.cpu
+    }
+  }
+
+  claim result.stop == host.to_stop()
+
   start = host.to_start().map(process => {
     Template { app, command, memory, cpu, .. } = process.template
     Start { id: process.id, app, command, memory, cpu }

@@ -95,6 +95,14 @@ pub type Host {
     }
   }
 
+  // A check-in, a lost host, a new offer or new rules never stop a process by themselves.
+  claim every pub method except [reserve, stop] {
+    every process in @processes {
+      process.stage is not :stopping(_)
+        or (old @processes).any(it => it.id == process.id and it.stage == process.stage)
+    }
+  }
+
 pub Host is store.Row
 pub Host is Equal
 
@@ -133,6 +141,14 @@ pub fn Host.reserve(
   // Every process that's at least as important is left just as it was.
   claim every process in old @processes {
     process.template.priority < (old template).priority or @processes.has(process)
+  }
+
+  // Whatever it displaces is less important, and is marked as displaced by this application.
+  claim every process in @processes {
+    if process.stage is :stopping(_) and not (old @processes).has(process) {
+      process.stage == :stopping(:displaced(by: (old template).app))
+        and process.template.priority < (old template).priority
+    }
   }
 
   claim @processes.last() is some(new) and new.template == old template and new.stage is :reserved
@@ -192,6 +208,14 @@ pub fn Host.has_active(self, app: Str) -> Bool {
 
 // Gives each process its application's latest priority and neighbors, which need no restart.
 pub fn Host.update_rules(edit self, apps: Map<Text, App>) {
+  claim every process in @processes {
+    if apps.get(process.template.app) is some(app) {
+      process.template.priority == app.priority
+        and process.template.avoid == app.avoid
+        and process.template.companions == app.share_host_with
+    }
+  }
+
   for edit process in @processes {
     app = apps.get(process.template.app) else continue
     Template { priority, avoid, companions, .. } = process.template
@@ -270,6 +294,11 @@ pub fn Host.take_report(edit self, report: Report, edit ids: Ids) {
     process.stage is :reserved or report.stopped.has(process.id) or is_held(process, @processes)
   }
 
+  // A stop that's confirmed does free them.
+  claim every process in @processes {
+    process.stage is not :stopping(_) or not report.stopped.has(process.id)
+  }
+
   @contact = :up
   @unknown = report.running.filter(id => not @processes.any(it => it.id == id and it.is_assigned()))
   @processes.retain(process => process.is_staying() or not report.stopped.has(process.id))
@@ -298,6 +327,13 @@ pub fn Host.to_start(self) -> List<Process> {
     }
   }
 
+  // None is left out that needs no companion and has no avoided neighbor.
+  claim every process in @processes {
+    is_due = process.stage is :active and not process.is_running
+    is_free = process.template.companions.is_empty() and is_clear_of(process, @processes)
+    if @contact is :up and @unknown.is_empty() and is_due and is_free { result.has(process) }
+  }
+
   var starts = List<Process>()
   if not @is_available() { return starts }
   var pending =
@@ -306,6 +342,13 @@ pub fn Host.to_start(self) -> List<Process> {
     // Each start comes from `pending`, which has none that clash.
     invariant every it in starts { is_clear_of(it, @processes) }
     invariant every it in pending { is_clear_of(it, @processes) }
+
+    // None is lost on the way.
+    invariant every it in @processes {
+      if it.stage is :active and not it.is_running and is_clear_of(it, @processes) {
+        starts.has(it) or pending.has(it)
+      }
+    }
 
     starts.push(pending.remove(at))
   }
@@ -330,5 +373,11 @@ fn Host.has_company(self, process: Process, starts: [Process]) -> Bool {
 }
 
 pub fn Host.to_stop(self) -> List<ProcessId> {
+  // A host is told to stop every process that's stopping or unknown, and no other.
+  claim every id: ProcessId {
+    result.has(id)
+      == (@unknown.has(id) or @processes.any(it => it.id == id and it.stage is :stopping(_)))
+  }
+
   @processes.filter(process => not process.is_staying()).map(process => copy process.id) + @unknown
 }

@@ -5,6 +5,7 @@
 // first one back would then have its processes displaced by copies that are still running.
 import server/jobs
 import server/saved_state { Tx }
+import ./host { Report }
 import ./state { Pulse, State, database }
 
 const round = 5s
@@ -15,8 +16,9 @@ pub fn watch() {
   jobs.every(database, "count silent rounds", round, end_round)
 }
 
-pub fn record_check_in(edit state: State, name: Str, now: Moment) {
+pub fn record_check_in(edit state: State, name: Str, report: Report, now: Moment) {
   state.pulses.put(name, Pulse { heard_at: now, rounds_since: 0 })
+  state.confirmed.put(name, report.stopped)
 }
 
 // Whether the host has checked in so lately that it's presumably still running its processes.
