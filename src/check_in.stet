@@ -22,12 +22,12 @@ fn check_in(caller: SignedIn<Text>, request: Request, report: Report) -> Respons
   claim before Host.take_report(_, taken, _) { taken == report }
   claim before liveness.record_check_in(_, _, recorded, _) { recorded == report }
 
-  if caller.role != access.host_role { fail error.forbidden() }
-  if report.stopped.any(id => report.running.has(id)) {
-    fail error.bad_request("A process can't be both running and stopped.")
-  }
-
   database.write(request, caller, (state, tx) => {
+    if tx.role != access.host_role { fail error.forbidden() }
+    if report.stopped.any(id => report.running.has(id)) {
+      fail error.bad_request("A process can't be both running and stopped.")
+    }
+
     name = copy tx.user_id
     saved = error.found(state.hosts.get(name))
     liveness.record_check_in(edit state, name, report, tx.now)

@@ -54,6 +54,12 @@ spec fn is_held(process: Process, processes: [Process]) -> Bool {
   }
 }
 
+pub spec fn still_holds(before: Host, after: Host) -> Bool {
+  every process in before.processes {
+    process.stage is :reserved or is_held(process, after.processes)
+  }
+}
+
 pub type ProcessIds = List<ProcessId> where it.size <= 1_000
 
 // What a host says when it checks in. Only `stopped` confirms a stop. A process that's just missing

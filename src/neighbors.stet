@@ -1,11 +1,13 @@
 // How the processes that are already on a host depend on each other.
 import ./app { Template }
-import ./host { Host, Process, StopReason }
+import ./host { Host, Process, StopReason, still_holds }
 import ./ids { ProcessId }
 
 // A new declaration or a companion's stop can put a process in breach. It's the one that declares
 // the rule that leaves, newest first, so nobody's process is stopped by another application's rule.
 pub fn stop_rule_breakers(edit host: Host) {
+  claim still_holds(old host, host)
+
   var copies = staying_copies(host)
   loop {
     var has_stopped_any = false

@@ -2,20 +2,29 @@
 import ./app { App, Template }
 import ./choice { Choice, Demand }
 import ./fit
-import ./host { Host, Process }
+import ./host { Host, Process, still_holds }
 import ./ids { Ids, ProcessId }
 import ./neighbors
 
 // Both are by name.
 pub data Cluster { apps: Map<Text, App> = Map(), hosts: Map<Text, Host> = Map() }
 
+// No step of a plan frees a process's resources, or adds or removes a host.
+pub spec fn frees_nothing(before: Map<Text, Host>, after: Map<Text, Host>) -> Bool {
+  every name: Text {
+    match before.get(name) {
+      none => not after.has(name)
+      some(was) => after.get(name) is some(now) and still_holds(was, now)
+    }
+  }
+}
+
 // Brings the hosts as near as they can get to what's declared. `before` is the cluster as the last
 // plan left it, and only saves work.
 pub fn Cluster.plan(edit self, before: Cluster, edit ids: Ids) {
-  for _, edit host in @hosts {
-    if host.contact is not :lost { host.update_rules(@apps) }
-  }
+  claim frees_nothing(old @hosts, @hosts)
 
+  @update_rules()
   @stop_rule_breakers()
   @stop_surplus()
   @stop_rule_breakers()  // whose companions were surplus
@@ -26,12 +35,14 @@ pub fn Cluster.plan(edit self, before: Cluster, edit ids: Ids) {
   var updating =
     @places(it => @apps.get(it.template.app) is some(app) and it.template.is_outdated(app))
   loop {
-    start = if updating.is_empty() { Map() } else { copy @hosts }
+    invariant frees_nothing(old @hosts, @hosts)
+
+    start = if updating.is_empty() { none } else { some(copy @hosts) }
     updates = @place(before, Set.of(updating.keys()), edit ids)
     spoiled = updates.filter(update => @is_spoiled(update)).map(update => copy update.app)
     if spoiled.is_empty() { break }
     updating.retain((app, _) => not spoiled.has(app))
-    @hosts = start
+    @hosts = start else panic("only an update is spoiled")
   }
 
   @start_reserved()
@@ -44,6 +55,8 @@ fn Cluster.place(
   take updating: Set<Text>,
   edit ids: Ids,
 ) -> List<Update> {
+  claim frees_nothing(old @hosts, @hosts)
+
   var pass = Pass {
     placed: @placed_copies(),
     stuck: @places(it => not it.is_assigned()),
@@ -55,16 +68,24 @@ fn Cluster.place(
   var updates = List<Update>()
   demands = @demands_by_priority()
   loop {
+    invariant frees_nothing(old @hosts, @hosts)
+
     changes_before = pass.changed_hosts.size
     for equals in demands.chunks_by(demand => demand.template.priority) {
+      invariant frees_nothing(old @hosts, @hosts)
+
       // Needless stops are called off first, or a victim's room could go to one of its equals.
       for demand in equals {
+        invariant frees_nothing(old @hosts, @hosts)
+
         if not pass.lacks_companion(demand) {
           @resume_needless_stops(demand.template.app, edit pass)
         }
       }
 
       for demand in equals {
+        invariant frees_nothing(old @hosts, @hosts)
+
         if pass.lacks_companion(demand) { continue }
         app = demand.template.app
         @move_stuck(demand, edit pass, edit ids)
@@ -180,11 +201,23 @@ table turn_among_equals(is_companion: Bool, is_follower: Bool) -> Int {
   false | false => 3
 }
 
+fn Cluster.update_rules(edit self) {
+  claim frees_nothing(old @hosts, @hosts)
+
+  for _, edit host in @hosts {
+    if host.contact is not :lost { host.update_rules(@apps) }
+  }
+}
+
 fn Cluster.stop_rule_breakers(edit self) {
+  claim frees_nothing(old @hosts, @hosts)
+
   for _, edit host in @hosts { neighbors.stop_rule_breakers(edit host) }
 }
 
 fn Cluster.start_reserved(edit self) {
+  claim frees_nothing(old @hosts, @hosts)
+
   for _, edit host in @hosts { host.start_reserved() }
 }
 
@@ -193,6 +226,8 @@ data Spare { app: Text, place: Place, is_relied_on: Bool, is_reserved: Bool, is_
 // Stops the copies that an application has too many of: first any that aren't running yet, and then
 // the newest. Those that others need as a companion go last.
 fn Cluster.stop_surplus(edit self) {
+  claim frees_nothing(old @hosts, @hosts)
+
   var surplus = @placed_copies()
   for name, edit count in surplus { count -= @apps.get(name)?.copies else 0 }
 
@@ -224,6 +259,8 @@ fn Cluster.stop_surplus(edit self) {
 
 // A stop may hang, so a copy gives up its reservation if another host can start it now.
 fn Cluster.move_stuck(edit self, demand: Demand, edit pass: Pass, edit ids: Ids) {
+  claim frees_nothing(old @hosts, @hosts)
+
   if pass.stuck.get(demand.template.app)?.is_empty() != false { return }
   var choices = @choices(demand)
   while choice.best(choices) is some(at) and choices[at].way is :now {
@@ -243,6 +280,8 @@ fn Cluster.missing(self, app: Str, pass: Pass) -> Int {
 // A stop can turn out to be needless, as when a second victim leaves room for the first. It's
 // called off if its host hasn't been told, and the copy hasn't been replaced.
 fn Cluster.resume_needless_stops(edit self, app: Str, edit pass: Pass) {
+  claim frees_nothing(old @hosts, @hosts)
+
   places = pass.resumable.swap_remove(app) else return
 
   // The latest go first, so that one of this plan's victims isn't stopped in an earlier one's
@@ -266,6 +305,8 @@ fn Cluster.resume_needless_stops(edit self, app: Str, edit pass: Pass) {
 // Returns false if the application has none that can go. One that this plan has displaced something
 // for has to stay, or that would have been in vain.
 fn Cluster.cancel_a_reservation(edit self, app: Str, edit pass: Pass) -> Bool {
+  claim frees_nothing(old @hosts, @hosts)
+
   for name, edit host in @hosts {
     reserved =
       host.processes.last_where(it => not it.is_assigned() and it.template.app == app) else continue
@@ -279,6 +320,8 @@ fn Cluster.cancel_a_reservation(edit self, app: Str, edit pass: Pass) -> Bool {
 }
 
 fn Cluster.place_missing(edit self, demand: Demand, edit pass: Pass, edit ids: Ids) {
+  claim frees_nothing(old @hosts, @hosts)
+
   app = demand.template.app
   missing = @missing(app, pass)
   if missing == 0 { return }
@@ -343,6 +386,8 @@ fn is_kept_out_by_equals(process: Process, host: Host) -> Bool {
 // Replaces one outdated copy, once all the new ones are running, so a broken command takes down
 // just one. A copy whose replacement has nowhere to go keeps running. Returns the old copy.
 fn Cluster.replace_outdated(edit self, demand: Demand, edit pass: Pass, edit ids: Ids) -> Place? {
+  claim frees_nothing(old @hosts, @hosts)
+
   app = copy @apps[demand.template.app]
   var outdated = List<(Text, Process)>()
   for (name, process) in @copies_of(demand.template.app) {
@@ -388,6 +433,8 @@ fn Cluster.take_choice(
   edit pass: Pass,
   edit ids: Ids,
 ) -> ProcessId {
+  claim frees_nothing(old @hosts, @hosts)
+
   chosen = choices.swap_remove(at)
   edit host = @hosts[chosen.host]
   id = ids.next()

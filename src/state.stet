@@ -4,7 +4,7 @@ import server/store
 import ./access
 import ./app { App, Template }
 import ./audit { Audit }
-import ./host { Host, Process, ProcessIds }
+import ./host { Host, Process, ProcessIds, still_holds }
 import ./ids { Ids }
 import ./planner { Cluster }
 
@@ -31,6 +31,15 @@ pub fn State.cluster(self) -> Cluster {
 // Call this in each change that could alter where copies should run, with the State as it was
 // when the change began.
 pub fn State.replan(edit self, before: State, edit tx: Tx) {
+  claim every name: Text {
+    match (old @hosts).row(name) {
+      none => @hosts.row(name) is none
+      some(was) => @hosts.row(name) is some(now) and still_holds(was, now)
+    }
+  }
+
+  claim identical(self, State { ..old self, hosts: @hosts })
+
   var cluster = @cluster(), ids = Ids(tx.new_id())
   cluster.plan(before.cluster(), edit ids)
   for name, host in cluster.hosts {
@@ -53,7 +62,8 @@ pub State is saved_state.Stored {
         some(pulse) => was?.heard_at == pulse.heard_at or is_from_host(tx, name)
       })
 
-    tx.guard_rule("only a host itself checks in", only_own_news)
+    kept_only_own_news = tx.keeps_rule("only a host itself checks in", only_own_news)
+    proved require kept_only_own_news
 
     only_confirmed = hosts.all_changes(before.hosts, (name, old_host, new_host) => {
       was = old_host else return true
@@ -62,7 +72,11 @@ pub State is saved_state.Stored {
       frees_only(stopped, was, now)
     })
 
-    tx.guard_rule("only its host's report of the stop frees a process's resources", only_confirmed)
+    kept_only_confirmed = tx.keeps_rule(
+      "only its host's report of the stop frees a process's resources",
+      only_confirmed,
+    )
+    proved require kept_only_confirmed
 
     only_operators = hosts.all_changes(before.hosts, (_, _, now) => {
       now is not none or tx.role >= access.operator_role
