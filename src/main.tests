@@ -1,5 +1,6 @@
 // These tests run the real server on a simulated network, disk and clock.
 import json
+import random
 import tasks
 import server/access_test { Customer }
 import server/request_search
@@ -383,4 +384,90 @@ test "each role is kept to its own routes" {
 test "no sequence of requests breaks a rule or gets a 500" (seed: request_search.Seed) {
   set_time_limit(5m)
   request_search.run(with_server, seed, set_up_team)
+}
+
+test "a silent host's return and its removal can't both succeed" {
+  with_server(() => {
+    _ = declare("web", 1, 100)
+    running = starts(join("h1", 100))
+    wait(31s)
+    replies = simulate(only: [], () => tasks.map_index(2, number => {
+      if number == 0 { check_in("h1", running) } else { client("ops").delete("/hosts/h1") }
+    }))
+
+    statuses = replies.map(reply => reply.status())
+    expect statuses == [200, 409] or statuses == [404, 204]
+    expect client("dev").get("/apps/web").int_at("counts.running")
+      == if statuses[0] == 200 { 1 } else { 0 }
+  })
+}
+
+// What a host is really running, with each process's memory, and what it has just stopped.
+data Machine { running: Map<Text, Int> = Map(), stopped: List<Text> = [] }
+
+// It starts processes before it stops any, as the API allows.
+fn Machine.obey(edit self, name: Str) {
+  reply = check_in(name, @running.keys(), @stopped)
+  for at, id in starts(reply) { @running[id] = reply.int_at("start.{at}.memory") }
+  expect @running.values().sum() <= 10
+  @stopped = stops(reply)
+  for id in @stopped { _ = @running.swap_remove(id) }
+}
+
+fn declare_at_random(number: Int, edit rng: random.Rng) -> Reply {
+  companions: List<Text> = if number > 0 and rng.below(3) == 0 { ["app{number - 1}"] } else { [] }
+  avoid: List<Text> = if rng.below(4) == 0 { ["app{rng.below(4)}"] } else { [] }
+  app = json.object()
+    .put("command", "run")
+    .put("copies", rng.below(4))
+    .put("cpu", 1)
+    .put("memory", 1 + rng.below(6))
+    .put("priority", rng.below(3))
+    .put("avoid", avoid)
+    .put("share_host_with", companions)
+  client("dev").put("/apps/app{number}", app.finish())
+}
+
+// A rule that's too strict would refuse a route's change with a 500, or keep a host from being
+// lost. src/histories.tests tries far more plans, but without the routes and the store.
+test "the store's rules let every step of a history be saved" (seed: u64) {
+  set_time_limit(5m)
+  with_server(() => {
+    var rng = random.new(seed), machines = [Machine {}, Machine {}]
+    for name in ["h1", "h2"] { _ = join(name, 10) }
+    for _ in 0..40 {
+      at = rng.below(2)
+      (name, other) = ("h{at + 1}", "h{2 - at}")
+      match rng.below(12) {
+        0..=3 => expect declare_at_random(rng.below(4), edit rng).status() is 200 | 201
+        4 => expect client("dev").delete("/apps/app{rng.below(4)}").status() is 204 | 404
+
+        // Every process dies, and is reported as stopped.
+        5 => {
+          machines[at].stopped += machines[at].running.keys()
+          machines[at].running.clear()
+        }
+
+        // The host falls silent, and may be removed and registered again while it runs on.
+        6 => {
+          machines[at].obey(name)
+          for _ in 0..9 {
+            machines[1 - at].obey(other)
+            wait(5s)
+          }
+
+          expect client("dev").get("/hosts/{name}").text_at("status") == "lost"
+          if rng.below(2) == 0 {
+            expect client("ops").delete("/hosts/{name}").status() == 204
+            expect register(name, 10).status() == 201
+          }
+        }
+        7 => {
+          kill()
+          start([])
+        }
+        else => machines[at].obey(name)
+      }
+    }
+  })
 }
