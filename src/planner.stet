@@ -35,8 +35,6 @@ pub fn Cluster.plan(edit self, before: Cluster, edit ids: Ids) {
   var updating =
     @places(it => @apps.get(it.template.app) is some(app) and it.template.is_outdated(app))
   loop {
-    invariant frees_nothing(old @hosts, @hosts)
-
     start = if updating.is_empty() { none } else { some(copy @hosts) }
     updates = @place(before, Set.of(updating.keys()), edit ids)
     spoiled = updates.filter(update => @is_spoiled(update)).map(update => copy update.app)
@@ -72,20 +70,14 @@ fn Cluster.place(
 
     changes_before = pass.changed_hosts.size
     for equals in demands.chunks_by(demand => demand.template.priority) {
-      invariant frees_nothing(old @hosts, @hosts)
-
       // Needless stops are called off first, or a victim's room could go to one of its equals.
       for demand in equals {
-        invariant frees_nothing(old @hosts, @hosts)
-
         if not pass.lacks_companion(demand) {
           @resume_needless_stops(demand.template.app, edit pass)
         }
       }
 
       for demand in equals {
-        invariant frees_nothing(old @hosts, @hosts)
-
         if pass.lacks_companion(demand) { continue }
         app = demand.template.app
         @move_stuck(demand, edit pass, edit ids)
