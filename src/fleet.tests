@@ -32,6 +32,7 @@ pub fn Fleet.plan(edit self) {
   @cluster.plan(@planned, edit @ids)
   expect @cluster == from_scratch
   Change { before, after: @cluster }.expect_fair_stops()
+  Change { before, after: @cluster }.expect_no_place_stolen()
   model.expect_declared_rules(@cluster)
   audit = Audit(@planned, @cluster)
   expect audit.displaces_fairly()

@@ -203,6 +203,29 @@ fn Change.arrivals(self, host: Str) -> List<Process> {
 
 fn Change.priority(self, app: Str) -> Int { @after.apps[app].priority }
 
+// Whatever the stops are called, an application with no rules about neighbors ends up with fewer
+// places than it had and wants only if a more important copy has come to one of them. That includes
+// a place that was only reserved, which goes without a stop.
+pub fn Change.expect_no_place_stolen(self) {
+  hosts = reachable_hosts(@after)
+  for key, app in @after.apps {
+    if not app.avoid.is_empty() or not app.share_host_with.is_empty() { continue }
+    name = Name(key)
+    had = copies_on(@before, hosts, name)
+    if copies_on(@after, hosts, name).size >= min(had.size, app.copies) { continue }
+    expect hosts.any(host => {
+      has_left = copies_on(@before, [copy host], name)
+        .any(it => not @undisturbed(host).any(kept => kept.id == it.id))
+
+      // A follower can come late in a plan, and take a place that a reservation had just moved to.
+      @arrivals(host).any(it => {
+        @priority(it.template.app) > app.priority
+          and (has_left or not it.template.companions.is_empty())
+      })
+    })
+  }
+}
+
 // Every stop's reason has to be true, or it could be a displacement by another name.
 pub fn Change.expect_fair_stops(self) {
   hosts = reachable_hosts(@after)
