@@ -17,6 +17,8 @@ pub fn watch() {
 }
 
 pub fn record_check_in(edit state: State, name: Str, report: Report, now: Moment) {
+  claim state.confirmed.row(name) == report.stopped
+
   state.pulses.put(name, Pulse { heard_at: now, rounds_since: 0 })
   state.confirmed.put(name, report.stopped)
 }
