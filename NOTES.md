@@ -10,10 +10,12 @@
   application could keep the most important off every host, just by avoiding it.
 - **May a lost host's copies be replaced before it confirms their stop?** They are, since a dead
   host never confirms. So a host that's only cut off runs extra copies until it's back.
+- **Should an update pause if its last replacement is displaced or lost before it ever ran?** It goes
+  on, since nothing records that copy. So a broken command can then take down one more.
 
 ## Rules that must always hold
 1. A host is never assigned more memory or processor units than it offers.
-2. My process is displaced only for one of strictly higher priority.
+2. My process is displaced only for one of strictly higher priority, whatever the stop is called.
 3. Nothing is displaced in vain: only if the more important copy then has all the room it needs.
 4. A process's resources stay occupied until its own host confirms the stop.
 5. A copy never starts beside one that it must avoid, or without one that it must share a host with.
@@ -48,10 +50,9 @@
 - A new priority, `avoid` or `share_host_with` applies at once. A copy that breaks its own rule, or
   whose companion goes, is stopped and placed again.
 - A new command or size replaces one copy at a time, each once the last is running. The old copy is
-  stopped without waiting for its replacement, but only when that has a place. A replacement that's
-  later displaced, or lost with its host, no longer holds up the next.
-- An update waits if it would open the replacement's place to a more important copy. If that place
-  is the old copy's own room, and the old copy couldn't stay beside that one, it's displaced instead.
+  stopped without waiting for its replacement, but only when that has a place.
+- An update waits if it would open the replacement's place to a more important copy. If that copy
+  needs the old one's own room, the old one is displaced instead.
 - A companion is updated on its own host, and those that need it keep running meanwhile.
 - A process that dies is started again on the same host, with no limit on tries. It gets a new id if
   the host listed it as stopped.
