@@ -323,3 +323,15 @@ test "an old copy's room doesn't go to an equal while its replacement's goes to 
   fleet.declare("db", app(2, 3, priority: 1))
   expect fleet.layout() == "web -db +db +db"
 }
+
+test "a host that comes back with an old version doesn't stop the new one" {
+  var fleet = Fleet([10, 20])
+  fleet.declare("web", app(1, 5))
+  fleet.all_obey()
+  fleet.lose("h1")
+  fleet.declare("web", App { ..app(1, 5), command: "v2" })
+  for _ in 0..2 { fleet.all_obey() }
+  expect fleet.layout() == "web | web"
+  fleet.obey("h1")
+  expect fleet.layout() == "-web | web" and fleet.commands() == "v2"
+}
