@@ -244,6 +244,7 @@ pub fn Change.expect_fair_stops(self) {
         :not_needed => {
           expect copies_on(@before, hosts, app).size - alike
             >= (@after.apps.get(app)?.copies else 0)
+          @expect_no_worse_copy_kept(process)
         }
         :outdated => {
           expect alike == 1 and not is_current(@after, process)
@@ -257,6 +258,33 @@ pub fn Change.expect_fair_stops(self) {
       }
     }
   }
+}
+
+// What a copy is worth to its application, if that has too many.
+fn Change.worth(self, process: Process) -> Int {
+  if not process.is_running { 0 } else if is_current(@after, process) { 2 } else { 1 }
+}
+
+// A surplus stop mustn't leave an application with a worse copy, unless that's a companion. One
+// that the same plan goes on to stop as outdated was kept too.
+fn Change.expect_no_worse_copy_kept(self, surplus: Process) {
+  app = surplus.template.app
+  if not @after.apps.has(app) { return }
+
+  // If it has lost others too, it gets back whichever surplus copies still have room.
+  hosts = reachable_hosts(@after)
+  stopped = hosts.flat_map(host => @stopped(host)).filter(it => it.template.app == app)
+  if stopped.any(it => it.stage is not :stopping(:not_needed | :outdated)) { return }
+  for host in hosts {
+    if staying_on(@before, host).any(it => @follows(it, app)) { continue }
+    kept = @undisturbed(host) + @stopped(host).filter(it => it.stage is :stopping(:outdated))
+    expect kept.all(it => it.template.app != app or @worth(it) >= @worth(surplus))
+  }
+}
+
+fn Change.follows(self, follower: Process, companion: Name) -> Bool {
+  Template { app, companions, .. } = follower.template
+  (@after.apps.get(app)?.share_host_with else companions).has(companion)
 }
 
 // A follower's start or an update can free room late in a plan, after lesser copies are placed.
