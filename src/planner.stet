@@ -213,10 +213,20 @@ fn Cluster.start_reserved(edit self) {
   for _, edit host in @hosts { host.start_reserved() }
 }
 
-data Spare { app: Text, place: Place, is_relied_on: Bool, is_reserved: Bool, is_running: Bool }
+data Spare { app: Text, place: Place, is_relied_on: Bool, worth: Worth }
 
-// Stops the copies that an application has too many of: first any that aren't running yet, and then
-// the newest. Those that others need as a companion go last.
+// From least to most.
+type Worth = reserved | starting | outdated | running
+
+fn Cluster.worth(self, process: Process) -> Worth {
+  if not process.is_assigned() { return :reserved }
+  if not process.is_running { return :starting }
+  is_outdated = @apps.get(process.template.app) is some(app) and process.template.is_outdated(app)
+  if is_outdated { :outdated } else { :running }
+}
+
+// Stops the copies that an application has too many of: first those of least worth, and then the
+// newest. Those that others need as a companion go last.
 fn Cluster.stop_surplus(edit self) {
   claim frees_nothing(old @hosts, @hosts)
 
@@ -233,15 +243,12 @@ fn Cluster.stop_surplus(edit self) {
         app: process.template.app,
         place: Place { host: name, id: process.id },
         is_relied_on: relied_on.has(process.id),
-        is_reserved: not process.is_assigned(),
-        is_running: process.is_running,
+        worth: @worth(process),
       })
     }
   }
 
-  spares.sort_by(
-    spare => (not spare.is_relied_on, spare.is_reserved, not spare.is_running, spare.place.id[..])
-  )
+  spares.sort_by(spare => (not spare.is_relied_on, -Int(spare.worth), spare.place.id[..]))
   for spare in reverse spares {
     if surplus[spare.app] == 0 { continue }
     @hosts[spare.place.host].stop(spare.place.id, :not_needed)
