@@ -120,3 +120,26 @@ test "after a host restarts, a follower isn't started until its companion can be
   fleet.report("h1", Report { running: [], stopped: fleet.cluster.hosts["h1"].to_stop() })
   expect fleet.cluster.hosts["h1"].to_start().size == 3
 }
+
+test "a companion that comes back doesn't take a follower down with its replacement" {
+  var fleet = Fleet([3])
+  fleet.declare("cache", app(1, 1))
+  fleet.declare("web", beside("cache", app(1, 2, priority: 5)))
+  fleet.add_host("h2", 10)
+  fleet.all_obey()
+  fleet.lose("h1")
+  fleet.declare("db", beside("cache", app(1, 6, priority: each(1, 9))))
+  fleet.all_obey()
+  fleet.obey("h1")
+  expect fleet.layout() == "-cache -web | cache web db"
+}
+
+test "scaling a companion down costs the least important follower" {
+  var fleet = Fleet([3, 10])
+  fleet.declare("cache", App { ..app(2, 1), avoid: ["cache"] })
+  fleet.declare("batch", beside("cache", app(1, 2)))
+  fleet.declare("db", beside("cache", app(1, 9, priority: 9)))
+  fleet.all_obey()
+  fleet.declare("cache", App { ..app(1, 1), avoid: ["cache"] })
+  expect fleet.layout() == "-cache -batch | cache db"
+}
