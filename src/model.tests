@@ -244,7 +244,7 @@ pub fn Change.expect_fair_stops(self) {
         :not_needed => {
           expect copies_on(@before, hosts, app).size - alike
             >= (@after.apps.get(app)?.copies else 0)
-          @expect_no_worse_copy_kept(process)
+          @expect_no_worse_copy_kept(host, process)
         }
         :outdated => {
           expect alike == 1 and not is_current(@after, process)
@@ -265,9 +265,10 @@ fn Change.worth(self, process: Process) -> Int {
   if not process.is_running { 0 } else if is_current(@after, process) { 2 } else { 1 }
 }
 
-// A surplus stop mustn't leave an application with a worse copy, unless that's a companion. One
-// that the same plan goes on to stop as outdated was kept too.
-fn Change.expect_no_worse_copy_kept(self, surplus: Process) {
+// A surplus stop mustn't leave an application with a worse copy, unless that's needed as a
+// companion. Nor may it cost a follower a running copy, if stopping another would have cost only
+// lesser ones. A copy that the same plan goes on to stop as outdated was kept too.
+fn Change.expect_no_worse_copy_kept(self, its_host: Str, surplus: Process) {
   app = surplus.template.app
   if not @after.apps.has(app) { return }
 
@@ -275,16 +276,40 @@ fn Change.expect_no_worse_copy_kept(self, surplus: Process) {
   hosts = reachable_hosts(@after)
   stopped = hosts.flat_map(host => @stopped(host)).filter(it => it.template.app == app)
   if stopped.any(it => it.stage is not :stopping(:not_needed | :outdated)) { return }
+  cost = @stopped(its_host)
+    .filter(it => it.stage is :stopping(:companion_gone) and it.template.companions == [app])
+    .filter(it => it.is_running and @has_lost_running_copies(it.template.app))
+    .map(it => it.template.priority)
+    .max()
   for host in hosts {
-    if staying_on(@before, host).any(it => @follows(it, app)) { continue }
-    kept = @undisturbed(host) + @stopped(host).filter(it => it.stage is :stopping(:outdated))
-    expect kept.all(it => it.template.app != app or @worth(it) >= @worth(surplus))
+    kept = (
+      @undisturbed(host) + @stopped(host).filter(it => it.stage is :stopping(:outdated))
+    ).filter(it => it.template.app == app)
+    if kept.is_empty() { continue }
+    stake = staying_on(@before, host)
+      .filter(it => kept.size == 1 and host != its_host and @depends(it.template.app, app))
+      .map(it => @priority(it.template.app))
+      .max()
+    if stake is none { expect kept.all(it => @worth(it) >= @worth(surplus)) }
+    expect (stake else -1) >= (cost else -1)
   }
 }
 
-fn Change.follows(self, follower: Process, companion: Name) -> Bool {
-  Template { app, companions, .. } = follower.template
-  (@after.apps.get(app)?.share_host_with else companions).has(companion)
+fn Change.has_lost_running_copies(self, app: Name) -> Bool {
+  hosts = reachable_hosts(@after)
+  had = copies_on(@before, hosts, app).count(it => it.is_running)
+  others = hosts.flat_map(host => @stopped(host)).count(it => {
+    it.template.app == app and it.stage is :stopping(:outdated | :displaced(_) | :avoiding)
+  })
+
+  copies_on(@after, hosts, app).count(it => it.is_running) + others
+    < min(had, @after.apps.get(app)?.copies else 0)
+}
+
+// Whether it's still wanted, and needs that companion, directly or through others.
+fn Change.depends(self, follower: Str, companion: Str) -> Bool {
+  app = @after.apps.get(follower) else return false
+  app.copies > 0 and app.share_host_with.any(it => it == companion or @depends(it, companion))
 }
 
 // A follower's start or an update can free room late in a plan, after lesser copies are placed.
