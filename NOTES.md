@@ -46,8 +46,9 @@
 - A needless stop is called off if the host hasn't been told yet, and the copy hasn't been replaced.
   That comes before any other copy of its priority is placed. But room that a follower or an update
   frees later in the same plan may go to an equal that was placed meanwhile.
-- Scaling down stops copies that aren't running first, then outdated ones, then the newest, and
-  companions last.
+- Scaling down stops copies that aren't running first, then outdated ones, then the newest. A
+  companion goes last if a follower would lose by it, and then the least important followers lose.
+  Each companion is judged by itself, so a follower of two may be moved when it needn't have been.
 - A new priority, `avoid` or `share_host_with` applies at once. A copy that breaks its own rule, or
   whose companion goes, is stopped and placed again.
 - A new command or size replaces one copy at a time, each once the last is running. The old copy is

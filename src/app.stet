@@ -72,17 +72,20 @@ pub fn Template.clashes_with(self, other: Template) -> Bool {
   @avoid.has(other.app) or other.avoid.has(@app)
 }
 
-// Whether the application is its own companion, or a companion's companion and so on. Each copy in
-// such a circle would wait for another to be placed first.
-pub fn is_in_circle(apps: Map<Text, App>, name: Str) -> Bool {
+// The application's companions, their companions and so on.
+pub fn all_companions(apps: Map<Text, App>, name: Str) -> Set<Text> {
   var seen = Set<Text>(), pending: List<Text> = [name]
   while pending.pop() is some(next) {
     app = apps.get(next) else continue
     for companion in app.share_host_with {
-      if companion == name { return true }
       if seen.add(companion) { pending.push(companion) }
     }
   }
 
-  false
+  seen
+}
+
+// Each copy in a circle would wait for another to be placed first.
+pub fn is_in_circle(apps: Map<Text, App>, name: Str) -> Bool {
+  all_companions(apps, name).has(name)
 }

@@ -50,6 +50,22 @@ pub fn relied_on(host: Host) -> Set<ProcessId> {
   found
 }
 
+// The processes that would have to go with the host's last copy of this application.
+pub fn followers(host: Host, app: Str) -> List<Process> {
+  staying = host.processes.filter(it => it.is_staying() and it.template.app != app)
+  var going = Set<Text>.of([app])
+  loop {
+    size_before = going.size
+    for process in staying {
+      if process.template.companions.any(name => going.has(name)) {
+        going.add(process.template.app)
+      }
+    }
+
+    if going.size == size_before { return staying.filter(it => going.has(it.template.app)) }
+  }
+}
+
 fn staying_copies(host: Host) -> Map<Text, Int> {
   var copies = Map<Text, Int>()
   for process in host.processes {

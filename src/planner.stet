@@ -1,10 +1,11 @@
 // Decides where copies run. It works on plain values, and knows nothing of HTTP or the store.
-import ./app { App, Template }
+import ./app { App, Template, all_companions }
 import ./choice { Choice, Demand }
 import ./fit
 import ./host { Host, Process, still_holds }
 import ./ids { Ids, ProcessId }
 import ./neighbors
+import ./surplus
 
 // Both are by name.
 pub data Cluster { apps: Map<Text, App> = Map(), hosts: Map<Text, Host> = Map() }
@@ -27,7 +28,6 @@ pub fn Cluster.plan(edit self, before: Cluster, edit ids: Ids) {
   @update_rules()
   @stop_rule_breakers()
   @stop_surplus()
-  @stop_rule_breakers()  // whose companions were surplus
   @start_reserved()
 
   // Copies are only reserved until the end, so the plan can change its mind without a stop. If its
@@ -128,7 +128,7 @@ fn Pass.count_in(edit self, host: Str, app: Str) {
   @changed_hosts.push(host)
 }
 
-data Place { host: Text, id: ProcessId }
+pub data Place { host: Text, id: ProcessId }
 
 // Counts each application's copies that have a place, apart from those that are stopping or lost.
 pub fn Cluster.placed_copies(self) -> Map<Text, Int> {
@@ -213,46 +213,23 @@ fn Cluster.start_reserved(edit self) {
   for _, edit host in @hosts { host.start_reserved() }
 }
 
-data Spare { app: Text, place: Place, is_relied_on: Bool, worth: Worth }
-
-// From least to most.
-type Worth = reserved | starting | outdated | running
-
-fn Cluster.worth(self, process: Process) -> Worth {
-  if not process.is_assigned() { return :reserved }
-  if not process.is_running { return :starting }
-  is_outdated = @apps.get(process.template.app) is some(app) and process.template.is_outdated(app)
-  if is_outdated { :outdated } else { :running }
-}
-
-// Stops the copies that an application has too many of: first those of least worth, and then the
-// newest. Those that others need as a companion go last.
+// Companions go first, so that a follower's surplus is the copies that are left without them.
 fn Cluster.stop_surplus(edit self) {
   claim frees_nothing(old @hosts, @hosts)
 
-  var surplus = @placed_copies()
-  for name, edit count in surplus { count -= @apps.get(name)?.copies else 0 }
+  too_many = @placed_copies().filter_map((name, count) => {
+    if count > (@apps.get(name)?.copies else 0) { name } else { none }
+  })
 
-  var spares = List<Spare>()
-  for name, host in @hosts {
-    if host.contact is :lost { continue }
-    relied_on = neighbors.relied_on(host)
-    for process in host.processes {
-      if not process.is_staying() or surplus[process.template.app] <= 0 { continue }
-      spares.push(Spare {
-        app: process.template.app,
-        place: Place { host: name, id: process.id },
-        is_relied_on: relied_on.has(process.id),
-        worth: @worth(process),
-      })
+  for app in too_many.sorted_by(name => all_companions(@apps, name).size) {
+    loop {
+      places = surplus.next_to_stop(self, app)
+      if places.is_empty() { break }
+      for place in places { @hosts[place.host].stop(place.id, :not_needed) }
+      for name in Set.of(places.map(it => copy it.host)) {
+        neighbors.stop_rule_breakers(edit @hosts[name])
+      }
     }
-  }
-
-  spares.sort_by(spare => (not spare.is_relied_on, -Int(spare.worth), spare.place.id[..]))
-  for spare in reverse spares {
-    if surplus[spare.app] == 0 { continue }
-    @hosts[spare.place.host].stop(spare.place.id, :not_needed)
-    surplus[spare.app] -= 1
   }
 }
 
@@ -341,7 +318,7 @@ fn Cluster.place_missing(edit self, demand: Demand, edit pass: Pass, edit ids: I
 }
 
 // An application's copies that have a place, each with its host.
-fn Cluster.copies_of(self, app: Str) -> List<(Text, Process)> {
+pub fn Cluster.copies_of(self, app: Str) -> List<(Text, Process)> {
   var found = List<(Text, Process)>()
   for name, host in @hosts {
     if host.contact is :lost { continue }
