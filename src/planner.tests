@@ -335,3 +335,32 @@ test "a host that comes back with an old version doesn't stop the new one" {
   fleet.obey("h1")
   expect fleet.layout() == "-web | web" and fleet.commands() == "v2"
 }
+
+test "a victim is spared even if a lesser copy has reserved what was left of its room" {
+  var fleet = Fleet([10])
+  fleet.declare("web", app(1, 10, priority: 5))
+  fleet.declare("tiny", app(1, 4))
+  fleet.declare("db", app(1, 6, priority: 9))
+  expect fleet.layout() == "-web +db +tiny"
+  fleet.declare("db", app(0, 6, priority: 9))
+  expect fleet.layout() == "web"
+}
+
+test "a victim that's made more important than its displacer is spared" {
+  var fleet = Fleet([10])
+  fleet.declare("web", app(1, 10, priority: 5))
+  fleet.declare("db", app(1, 10, priority: 9))
+  fleet.declare("web", app(1, 10, priority: 10))
+  expect fleet.layout() == "web"
+}
+
+test "room that a follower frees late in a plan goes back to the victim, and not to its equal" {
+  var fleet = Fleet([20])
+  fleet.declare("small", app(1, 5, priority: 1))
+  fleet.declare("large", app(1, 15, priority: 2))
+  fleet.declare("rival", app(1, 2, priority: 1))
+  fleet.declare("cache", app(1, 1, priority: 1))
+  fleet.declare("api", App { ..app(1, 12, priority: 3), share_host_with: ["cache"] })
+  fleet.declare("db", app(1, 2, priority: 9))
+  expect fleet.layout() == "small -large +db +cache +api"
+}
