@@ -31,8 +31,10 @@ pub fn Fleet.plan(edit self) {
   from_scratch.plan(Cluster {}, edit spare_ids)
   @cluster.plan(@planned, edit @ids)
   expect @cluster == from_scratch
-  Change { before, after: @cluster }.expect_fair_stops()
-  Change { before, after: @cluster }.expect_no_place_stolen()
+  change = Change { before, after: @cluster }
+  change.expect_fair_stops()
+  change.expect_no_needless_stop()
+  change.expect_no_place_stolen()
   model.expect_declared_rules(@cluster)
   audit = Audit(@planned, @cluster)
   expect audit.displaces_fairly()

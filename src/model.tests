@@ -217,8 +217,13 @@ pub fn Change.expect_no_place_stolen(self) {
       has_left = copies_on(@before, [copy host], name)
         .any(it => not @undisturbed(host).any(kept => kept.id == it.id))
 
+      // One that has just begun to avoid it needn't be restarted to take a reserved place.
+      is_avoided = @undisturbed(host).any(it => {
+        @priority(it.template.app) > app.priority and it.template.avoid.has(name)
+      })
+
       // A follower can come late in a plan, and take a place that a reservation had just moved to.
-      @arrivals(host).any(it => {
+      (has_left and is_avoided) or @arrivals(host).any(it => {
         @priority(it.template.app) > app.priority
           and (has_left or not it.template.companions.is_empty())
       })
@@ -239,7 +244,6 @@ pub fn Change.expect_fair_stops(self) {
         :displaced(by) => {
           expect @priority(by) > @priority(app)
           expect @arrivals(host).any(it => it.template.app == by)
-          expect not @is_kept_out_by_equals(host, process) or @may_cascade()
         }
         :not_needed => {
           expect copies_on(@before, hosts, app).size - alike
@@ -312,29 +316,57 @@ fn Change.depends(self, follower: Str, companion: Str) -> Bool {
   app.copies > 0 and app.share_host_with.any(it => it == companion or @depends(it, companion))
 }
 
-// A follower's start or an update can free room late in a plan, after lesser copies are placed.
-fn Change.may_cascade(self) -> Bool {
-  @after.hosts.any((name, host) => {
-    @arrivals(name).any(it => not it.template.companions.is_empty())
-      or host.processes.any(it => it.stage is :stopping(:outdated))
-      or staying_on(@before, name)
-        .any(it => @after.apps.has(it.template.app) and not is_current(@after, it))
+// A stop that hasn't been sent is called off if the process is still wanted, and all that's in its
+// way is lesser reservations, or its equals' new copies.
+pub fn Change.expect_no_needless_stop(self) {
+  hosts = reachable_hosts(@after)
+  for name in hosts {
+    host = @after.hosts[name]
+    if not host.unknown.is_empty() { continue }
+    for process in host.processes {
+      if process.stage is not :stopping(_) or process.is_stop_sent { continue }
+      Template { app, memory, cpu, .. } = process.template
+      declared = @after.apps.get(app) else continue
+
+      entitled = staying(host).filter(it => @is_entitled(name, it, process))
+
+      // A victim isn't replaced by a copy that would only start again where it's running.
+      restarts = staying(host).count(it => {
+        it.template.app == app
+          and it.stage is :reserved
+          and not entitled.has(it)
+          and process.stage is :stopping(:displaced(_))
+      })
+
+      if copies_on(@after, hosts, app).size - restarts >= declared.copies { continue }
+      expect not could_join(@after, entitled, host.offer, app, memory, cpu)
+    }
+  }
+}
+
+fn Change.is_updating(self, app: Str) -> Bool {
+  @before.hosts.any((_, host) => {
+    host.processes.any(it => it.template.app == app and not is_current(@after, it))
   })
 }
 
-// Whether a victim's room has in effect gone to other applications that are no more important.
-fn Change.is_kept_out_by_equals(self, host: Str, victim: Process) -> Bool {
-  Template { app, memory, cpu, .. } = victim.template
-  all = staying_on(@after, host)
-  entitled = all.filter(process => {
-    @before.hosts[host].processes.any(it => it.id == process.id)
-      or @priority(process.template.app) > @priority(app)
-      or process.template.app == app
-  })
+// Whether a process keeps its place against one whose stop could be called off.
+fn Change.is_entitled(self, host: Str, process: Process, stopping: Process) -> Bool {
+  app = process.template.app
+  if @priority(app) > @priority(stopping.template.app) { return true }
+  holds_reservation =
+    @priority(app) == @priority(stopping.template.app) or not is_current(@after, stopping)
+  if @before.hosts[host].processes.any(it => it.id == process.id) {
+    return holds_reservation or process.stage is :active
+  }
 
-  offer = @after.hosts[host].offer
-  could_join(@after, entitled, offer, app, memory, cpu)
-    and not could_join(@after, all, offer, app, memory, cpu)
+  // A new copy does if something is stopped for it, or it stands in for such a reservation.
+  had_reservation = copies_on(@before, @before.hosts.keys(), app).any(it => it.stage is :reserved)
+  @is_updating(app)
+    or (had_reservation and holds_reservation)
+    or @after.hosts[host].processes.any(it => {
+      it.stage == :stopping(:displaced(by: app)) and not it.is_stop_sent
+    })
 }
 
 // Whether a companion left the host, or had cause to when the plan began. Its own stop may since
