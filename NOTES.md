@@ -44,8 +44,9 @@
 ### Stopping and updating
 - A copy is replaced as soon as its stop is ordered, so more than `copies` may briefly run.
 - A needless stop is called off if the host hasn't been told yet, and the copy hasn't been replaced.
-  That comes before any other copy of its priority is placed. But room that a follower or an update
-  frees later in the same plan may go to an equal that was placed meanwhile.
+  The process then comes before its equals' new copies, and takes its room back from lesser
+  reservations. It doesn't take one that something was just stopped for, or if it's outdated, one
+  from an earlier change.
 - Scaling down stops copies that aren't running first, then outdated ones, then the newest. A
   companion goes last if a follower would lose by it, and then the least important followers lose.
   Each companion is judged by itself, so a follower of two may be moved when it needn't have been.

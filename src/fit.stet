@@ -34,6 +34,11 @@ pub data Stops { processes: List<ProcessId> }
 pub data Shortfall { needed: Int, obtainable: Int }
 
 pub fn assess(host: Host, template: Template) -> Fit {
+  assess_among(host, template, process => process.template.priority < template.priority)
+}
+
+// Its victims are chosen among the processes that `may_go`.
+pub fn assess_among(host: Host, template: Template, may_go: fn(Process) -> Bool) -> Fit {
   match host.contact {
     :awaited => return :rejected([:host_awaited])
     :lost => return :rejected([:host_lost])
@@ -51,7 +56,7 @@ pub fn assess(host: Host, template: Template) -> Fit {
   // Begin with only those that can't be displaced, and their companions.
   var kept = Kept(staying, template, host.offer), needed = template.companions.map(name => name[..])
   for at, process in staying {
-    if process.template.priority < template.priority { continue }
+    if may_go(process) { continue }
     kept.add([at])
     for name in process.template.companions { needed.push(name) }
   }

@@ -102,6 +102,8 @@ data Pass {
   changed_hosts: List<Text>,     // one entry for each change, in order
   rejected_at: Map<Text, Size>,  // how many of those there were when every host rejected it
 
+  reserved: Set<ProcessId> = Set(),  // the reservations that it has made for missing copies
+
   // The reservations that it has made room for, and the processes that it stopped to do so.
   displacers: Map<ProcessId, List<ProcessId>> = Map(),
 }
@@ -267,15 +269,49 @@ fn Cluster.resume_needless_stops(edit self, app: Str, edit pass: Pass) {
     process = host.processes[host.position_of(place.id)]
     is_displaced = process.stage is :stopping(:displaced(_))
     is_missing = @missing(app, pass) > 0
-    can_stay =
-      (is_missing or is_displaced) and fit.assess(host, process.template) is :now | :after_stops
-    if can_stay and (is_missing or @cancel_a_reservation(app, edit pass)) {
+    if (is_missing or is_displaced)
+        and pass.in_the_way(host, process, @apps[app]) is some(reservations)
+        and (is_missing
+          or reservations.any(it => it.template.app == app)
+          or @cancel_a_reservation(app, edit pass)) {
+      for reserved in reservations {
+        pass.forget(place.host, reserved)
+        @hosts[place.host].stop(reserved.id, :not_needed)
+      }
+
       @hosts[place.host].resume(place.id)
       pass.count_in(place.host, app)
     } else {
       pass.resumable.get_or_insert(app, []).insert(0, place)
     }
   }
+}
+
+// The reservations that have to go for a stopping process to stay, or none if it can't. It comes
+// before this plan's that are no more important, unless something was stopped for them. It also
+// takes earlier, lesser ones, but not if it's outdated, since it may then be replaced at once.
+fn Pass.in_the_way(self, host: Host, process: Process, app: App) -> List<Process>? {
+  found = fit.assess_among(host, process.template, it => {
+    is_behind = if @reserved.has(it.id) {
+      it.template.priority <= app.priority
+    } else {
+      it.template.priority < app.priority and not process.template.is_outdated(app)
+    }
+
+    is_behind and not it.is_assigned() and @victims_of(host, it.id).is_empty()
+  })
+
+  match found {
+    :now | :after_stops => []
+    :displacing(reservations) => reservations
+    :rejected(_) => none
+  }
+}
+
+// The processes that this plan stopped for a reservation, and that are still to stop.
+fn Pass.victims_of(self, host: Host, id: ProcessId) -> List<ProcessId> {
+  victims = @displacers.get(id) else return []
+  victims.filter(it => host.process(it)?.is_staying() == false)
 }
 
 // Returns false if the application has none that can go. One that this plan has displaced something
@@ -311,7 +347,8 @@ fn Cluster.place_missing(edit self, demand: Demand, edit pass: Pass, edit ids: I
 
   for _ in 0..missing {
     at = choice.best(choices) else break
-    _ = @take_choice(demand, edit choices, at, edit pass, edit ids)
+    id = @take_choice(demand, edit choices, at, edit pass, edit ids)
+    pass.reserved.add(id)
   }
 
   if choices.is_empty() { pass.rejected_at[app] = pass.changed_hosts.size }
@@ -417,10 +454,7 @@ fn Cluster.take_choice(
 
   // Whoever takes a reservation that this plan stopped something for displaces that too.
   var victims = chosen.victims.map(victim => copy victim.id)
-  for victim in chosen.victims {
-    earlier = pass.displacers.swap_remove(victim.id) else continue
-    victims += earlier.filter(it => host.process(it)?.is_staying() == false)
-  }
+  for victim in chosen.victims { victims += pass.victims_of(host, victim.id) }
 
   // allow(slow-guard): the host checks the choice of victims for itself, in one pass.
   host.reserve(id, demand.template, victims)

@@ -364,3 +364,16 @@ test "room that a follower frees late in a plan goes back to the victim, and not
   fleet.declare("db", app(1, 2, priority: 9))
   expect fleet.layout() == "small -large +db +cache +api"
 }
+
+test "an outdated copy doesn't take a reservation just to be replaced elsewhere" {
+  var fleet = Fleet([10])
+  fleet.declare("api", app(1, 5, priority: 9))
+  fleet.declare("old", app(1, 5))
+  fleet.declare("old", app(0, 5))
+  fleet.declare("web", app(1, 4))
+  fleet.declare("rival", app(1, 7))
+  fleet.add_host("h2", 1)
+  expect fleet.layout() == "api -old +web | "
+  fleet.declare("api", App { ..app(1, 1, priority: 9), avoid: ["web"] })
+  expect fleet.layout() == "-api -old +web | api"
+}
