@@ -1,4 +1,4 @@
-import ./app as declarations { App }
+import ./app as declarations { Amount, App, Name, Priority }
 import ./fleet { Fleet, app }
 
 test "a companion that loses its host goes where its follower can come too" {
@@ -37,4 +37,38 @@ test "one more copy of a companion makes way for a follower that was shut out" {
   fleet.declare("cache", app(2, 4))
   fleet.declare("cache", app(1, 4))
   expect fleet.layout() == "-cache |  | cache web"
+}
+
+// Declares an application, and a companion of its own that takes 1 unit of memory.
+fn Fleet.declare_pair(edit self, name: Str, memory: Amount, priority: Priority = 0) {
+  @declare("{name}-side", app(1, 1, priority))
+  @declare(name, App { ..app(1, memory, priority), share_host_with: [Name("{name}-side")] })
+}
+
+test "two pairs that lose their host don't both count on the same room" {
+  var fleet = Fleet([20])
+  for name in ["a", "b"] { fleet.declare_pair(name, 8) }
+  for (name, memory) in [("h2", 12), ("h3", 10)] { fleet.add_host(name, memory) }
+  fleet.lose("h1")
+  expect fleet.layout() == "a-side a b-side b | a-side a | b-side b"
+}
+
+test "an important pair that loses its host displaces, even if the companion alone has room" {
+  var fleet = Fleet([10])
+  fleet.declare_pair("db", 9, priority: 9)
+  fleet.add_host("h2", 10)
+  fleet.declare("batch", app(1, 10))
+  fleet.add_host("h3", 2)
+  fleet.lose("h1")
+  expect fleet.layout() == "db-side db | -batch +db-side +db | "
+}
+
+test "a companion doesn't displace on a host where its follower can't come" {
+  var fleet = Fleet([10])
+  fleet.declare_pair("db", 9, priority: 9)
+  for (name, memory) in [("h2", 10), ("h3", 2)] { fleet.add_host(name, memory) }
+  fleet.declare("batch", app(1, 10, priority: 1))
+  fleet.declare("tiny", app(1, 2))
+  fleet.lose("h1")
+  expect fleet.layout() == "db-side db | -batch +db-side +db | tiny"
 }
