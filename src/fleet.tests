@@ -35,6 +35,7 @@ pub fn Fleet.plan(edit self) {
   change.expect_fair_stops()
   change.expect_no_needless_stop()
   change.expect_no_place_stolen()
+  change.expect_no_follower_shut_out()
   model.expect_declared_rules(@cluster)
   audit = Audit(@planned, @cluster)
   expect audit.displaces_fairly()

@@ -191,3 +191,23 @@ test "the rules hold through many fixed histories" {
   set_time_limit(120s)
   for seed in 0..500 { run_history(u64(seed)) }
 }
+
+// A history seldom loses a companion and its follower together, so these each begin with that.
+test "the rules hold when a host with companions is lost, and comes back" {
+  set_time_limit(120s)
+  for seed in 0..2_000 {
+    var world = World(u64(seed * 6 + 3))
+    for position, name in app_names {
+      world.fleet.declare(name, App { ..world.random_app(position), copies: Copies(1 + seed % 2) })
+    }
+
+    for name in host_names + host_names { world.check_in(name, gets_reply: true) }
+    lost = host_names[world.rng.below(host_names.size)]
+    world.fleet.lose(lost)
+    world.expect_rules()
+    for name in (host_names + host_names).filter(it => it != lost) + [lost] {
+      world.check_in(name, gets_reply: true)
+      world.expect_rules()
+    }
+  }
+}

@@ -369,6 +369,39 @@ fn Change.is_entitled(self, host: Str, process: Process, stopping: Process) -> B
     })
 }
 
+// A follower isn't left waiting because this plan put its companion where nothing needs it, if the
+// two could have gone somewhere together.
+pub fn Change.expect_no_follower_shut_out(self) {
+  hosts = reachable_hosts(@after)
+  for key, app in @after.apps {
+    [name] = app.share_host_with else continue
+    companion = @after.apps.get(name) else continue
+    follower = Name(key)
+    if copies_on(@after, hosts, follower).size >= app.copies { continue }
+    if not hosts.any(host => @has_idle_new_copy(host, name)) { continue }
+    new = Process { id: "new", template: Frozen.of(companion.template(name)), stage: :reserved }
+    lesser = if companion.priority < app.priority { copy name } else { copy follower }
+    for _, host in @after.hosts {
+      if host.contact is not :up or not host.unknown.is_empty() { continue }
+      if apps_of(staying(host)).has(name) { continue }
+      expect not ways_to_displace(@after, host, lesser).any(kept => {
+        could_join(@after, kept, host.offer, name, companion.memory, companion.cpu)
+          and could_join(@after, kept + [new], host.offer, follower, app.memory, app.cpu)
+      })
+    }
+  }
+}
+
+// Whether the plan put a missing copy there, which nothing needs and nothing was stopped for.
+fn Change.has_idle_new_copy(self, host: Str, app: Name) -> Bool {
+  now = @after.hosts[host].processes
+  now.any(it => it.template.app == app and @before.hosts[host].process(it.id) is none)
+    and not now.any(it => it.template.companions.has(app) and it.stage is not :stopping(_))
+    and not now.any(it => it.stage == :stopping(:displaced(by: app)))
+    and not @is_updating(app)
+    and not copies_on(@before, @before.hosts.keys(), app).any(it => it.stage is :reserved)
+}
+
 // Whether a companion left the host, or had cause to when the plan began. Its own stop may since
 // have been called off, as when the process that it avoids has gone too.
 fn Change.had_to_go(self, host: Str, name: Name) -> Bool {
