@@ -37,9 +37,12 @@
 - A companion is displaced only together with all that need it there, so an important copy protects
   its companions. A companion doesn't borrow that priority to get a place.
 - Any copy of a companion will do. The oldest is kept if it fits, and otherwise a smaller one.
-- A companion goes where the copies that need it have room. But running copies are never moved just
-  to pack better, so one that's declared later can be shut out. Add a copy of the companion, and
-  then scale it back.
+- A companion goes where the copies that need it have room. If one of those then has no place, it
+  takes the companion along to a host that can take both, and there the companion displaces only
+  what both of them may. That works only in the change that placed the companion, while nothing else
+  needs it where it is, and if its victims there can stay after all.
+- Running copies are never moved just to pack better, so a follower that's declared later than its
+  companion can be shut out. Add a copy of the companion, and then scale it back.
 
 ### Stopping and updating
 - A copy is replaced as soon as its stop is ordered, so more than `copies` may briefly run.

@@ -2,6 +2,7 @@
 import ./app { Template }
 import ./fit
 import ./host { Host, Load, Process }
+import ./ids { Ids }
 
 // A copy to be placed. Its followers are the applications that need it as a companion.
 pub data Demand { template: Frozen<Template>, followers: List<Frozen<Template>> }
@@ -49,6 +50,27 @@ pub fn Choice.of(name: Str, host: Host, demand: Demand) -> Choice? {
   }
 
   Choice { host: name, way, victims, rank }
+}
+
+// Ranks a host for several copies that are placed in turn, if it can take them all. They come for
+// the last one's sake, so each victim has to be less important than that one too.
+pub fn rank_together(name: Str, host: Host, group: [Demand]) -> Rank? {
+  priority = group[group.size - 1].template.priority
+  var trial = copy host, ids = Ids("trial")
+  var total = Rank { way: 0, highest_victim: 0, stops: 0, packing: (0, 0, 0) }
+  for demand in group {
+    Choice { victims, rank, .. } = try Choice.of(name, trial, demand)
+    if victims.any(victim => victim.template.priority >= priority) { return none }
+    trial.reserve(ids.next(), demand.template, victims.map(victim => copy victim.id))
+    total = Rank {
+      way: max(total.way, rank.way),
+      highest_victim: max(total.highest_victim, rank.highest_victim),
+      stops: total.stops + rank.stops,
+      packing: rank.packing,
+    }
+  }
+
+  total
 }
 
 // Returns the position of the best choice.

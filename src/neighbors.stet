@@ -50,6 +50,15 @@ pub fn relied_on(host: Host) -> Set<ProcessId> {
   found
 }
 
+// Whether it's the host's last copy of a companion that something there needs.
+pub fn is_needed(host: Host, process: Process) -> Bool {
+  app = process.template.app
+  host.processes.any(it => it.is_staying() and it.template.companions.has(app))
+    and not host.processes.any(
+      it => it.is_staying() and it.template.app == app and it.id != process.id
+    )
+}
+
 // The processes that would have to go with the host's last copy of this application.
 pub fn followers(host: Host, app: Str) -> List<Process> {
   staying = host.processes.filter(it => it.is_staying() and it.template.app != app)

@@ -1,6 +1,8 @@
 // Decides where copies run. It works on plain values, and knows nothing of HTTP or the store.
+part companions
+
 import ./app { App, Template, all_companions }
-import ./choice { Choice, Demand }
+import ./choice { Choice, Demand, Rank }
 import ./fit
 import ./host { Host, Process, still_holds }
 import ./ids { Ids, ProcessId }
@@ -83,6 +85,7 @@ fn Cluster.place(
         @move_stuck(demand, edit pass, edit ids)
         @resume_needless_stops(app, edit pass)
         @place_missing(demand, edit pass, edit ids)
+        @bring_companions(demand, edit pass, edit ids)
         if updating.has(app) and @replace_outdated(demand, edit pass, edit ids) is some(old_copy) {
           _ = updating.swap_remove(app)
           updates.push(Update { app, old_copy })
@@ -102,7 +105,8 @@ data Pass {
   changed_hosts: List<Text>,     // one entry for each change, in order
   rejected_at: Map<Text, Size>,  // how many of those there were when every host rejected it
 
-  reserved: Set<ProcessId> = Set(),  // the reservations that it has made for missing copies
+  // The reservations that it has made for missing copies, each with its host.
+  reserved: Map<Text, Map<ProcessId, Text>> = Map(),
 
   // The reservations that it has made room for, and the processes that it stopped to do so.
   displacers: Map<ProcessId, List<ProcessId>> = Map(),
@@ -292,7 +296,7 @@ fn Cluster.resume_needless_stops(edit self, app: Str, edit pass: Pass) {
 // takes earlier, lesser ones, but not if it's outdated, since it may then be replaced at once.
 fn Pass.in_the_way(self, host: Host, process: Process, app: App) -> List<Process>? {
   found = fit.assess_among(host, process.template, it => {
-    is_behind = if @reserved.has(it.id) {
+    is_behind = if @reserved.get(it.template.app)?.has(it.id) == true {
       it.template.priority <= app.priority
     } else {
       it.template.priority < app.priority and not process.template.is_outdated(app)
@@ -347,11 +351,26 @@ fn Cluster.place_missing(edit self, demand: Demand, edit pass: Pass, edit ids: I
 
   for _ in 0..missing {
     at = choice.best(choices) else break
-    id = @take_choice(demand, edit choices, at, edit pass, edit ids)
-    pass.reserved.add(id)
+    @place_new(demand, edit choices, at, edit pass, edit ids)
   }
 
   if choices.is_empty() { pass.rejected_at[app] = pass.changed_hosts.size }
+}
+
+// Takes a choice for a missing copy, which the rest of the plan may still withdraw.
+fn Cluster.place_new(
+  edit self,
+  demand: Demand,
+  edit choices: List<Choice>,
+  at: Size,
+  edit pass: Pass,
+  edit ids: Ids,
+) {
+  claim frees_nothing(old @hosts, @hosts)
+
+  host = copy choices[at].host
+  id = @take_choice(demand, edit choices, at, edit pass, edit ids)
+  pass.reserved.get_or_insert(demand.template.app, Map())[id] = host
 }
 
 // An application's copies that have a place, each with its host.
