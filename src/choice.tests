@@ -72,3 +72,13 @@ test "a companion doesn't displace on a host where its follower can't come" {
   fleet.lose("h1")
   expect fleet.layout() == "db-side db | -batch +db-side +db | tiny"
 }
+
+test "of two followers that need their companion on different hosts, the more important gets it" {
+  var fleet = Fleet([10, each(9, 11)])
+  fleet.declare("db-only", App { ..app(1, 5, priority: 9), avoid: ["batch"] })
+  fleet.declare("batch-only", App { ..app(1, 5, priority: 9), avoid: ["db", "db-only"] })
+  fleet.declare("db", App { ..app(1, 1, priority: 9), share_host_with: ["cache"] })
+  fleet.declare("batch", App { ..app(1, 1), share_host_with: ["cache"] })
+  fleet.declare("cache", app(1, 1, priority: 1))
+  expect fleet.layout().contains("db-only cache db")
+}
