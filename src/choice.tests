@@ -82,3 +82,15 @@ test "of two followers that need their companion on different hosts, the more im
   fleet.declare("cache", app(1, 1, priority: 1))
   expect fleet.layout().contains("db-only cache db")
 }
+
+test "a follower that can stay once its companion's new copy moves isn't placed twice" {
+  var fleet = Fleet([3, 4])
+  base = App { ..app(1, 1, priority: 2), avoid: ["base"] }
+  mid = App { ..app(1, 1, priority: 3), share_host_with: ["base"] }
+  fleet.declare("base", base)
+  fleet.declare("mid", mid)
+  fleet.declare("leaf", App { ..app(1, 1), share_host_with: ["mid"] })
+  fleet.cluster.apps["base"] = App { ..base, copies: 2 }
+  fleet.declare("mid", App { ..mid, copies: 2 })
+  expect fleet.layout() == "base mid leaf | base mid"
+}

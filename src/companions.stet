@@ -10,6 +10,8 @@ fn Cluster.bring_companions(edit self, demand: Demand, edit pass: Pass, edit ids
   while @missing(demand.template.app, pass) > 0 and @best_move(demand, pass) is some(move) {
     for withdrawal in move.withdrawals { @withdraw(withdrawal, edit pass) }
     for member in group(demand, move.withdrawals) {
+      // The follower itself may be a victim that can now stay.
+      if @missing(member.template.app, pass) == 0 { continue }
       var choices: List<Choice> = [
         Choice.of(move.host, @hosts[move.host], member) else panic("it was tried"),
       ]
