@@ -211,3 +211,18 @@ test "the rules hold when a host with companions is lost, and comes back" {
     }
   }
 }
+
+test "the rules hold when a greater and a lesser follower are waiting for one companion" {
+  set_time_limit(120s)
+  for seed in 0..2_000 {
+    var world = World(u64(seed * 2))
+    for name in ["b", "c"] { world.fleet.declare(name, world.random_app(0)) }
+    followers: List<(Text, Priority)> = [("d", 3), ("e", 0)]
+    for (name, priority) in followers {
+      world.fleet.declare(name, App { ..world.random_app(0), priority, share_host_with: ["a"] })
+    }
+
+    world.fleet.declare("a", App { ..world.random_app(0), copies: 1, memory: 1, priority: 1 })
+    world.expect_rules()
+  }
+}

@@ -378,7 +378,7 @@ pub fn Change.expect_no_follower_shut_out(self) {
     companion = @after.apps.get(name) else continue
     follower = Name(key)
     if copies_on(@after, hosts, follower).size >= app.copies { continue }
-    if not hosts.any(host => @has_idle_new_copy(host, name)) { continue }
+    if not hosts.any(host => @has_idle_new_copy(host, name, app.priority)) { continue }
     new = Process { id: "new", template: Frozen.of(companion.template(name)), stage: :reserved }
     lesser = if companion.priority < app.priority { copy name } else { copy follower }
     for _, host in @after.hosts {
@@ -392,11 +392,15 @@ pub fn Change.expect_no_follower_shut_out(self) {
   }
 }
 
-// Whether the plan put a missing copy there, which nothing needs and nothing was stopped for.
-fn Change.has_idle_new_copy(self, host: Str, app: Name) -> Bool {
+// Whether the plan put a missing copy there, and stopped nothing for it. Nothing may need it there,
+// apart from new followers below this priority.
+fn Change.has_idle_new_copy(self, host: Str, app: Name, priority: Int) -> Bool {
   now = @after.hosts[host].processes
+  followers = staying_on(@after, host).filter(it => it.template.companions.has(app))
   now.any(it => it.template.app == app and @before.hosts[host].process(it.id) is none)
-    and not now.any(it => it.template.companions.has(app) and it.stage is not :stopping(_))
+    and followers.all(it => {
+      it.template.priority < priority and @before.hosts[host].process(it.id) is none
+    })
     and not now.any(it => it.stage == :stopping(:displaced(by: app)))
     and not @is_updating(app)
     and not copies_on(@before, @before.hosts.keys(), app).any(it => it.stage is :reserved)
