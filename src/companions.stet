@@ -2,6 +2,33 @@
 // ends it's only a reservation, and a follower can still take it along to another host.
 part of planner
 
+// Places an application's missing copies. Followers whose turn has passed then get another at once,
+// or a lesser one could decide where their companion goes.
+fn Cluster.place_with_followers(
+  edit self,
+  first: Demand,
+  demands: Map<Text, Demand>,
+  edit pass: Pass,
+  edit ids: Ids,
+) {
+  claim frees_nothing(old @hosts, @hosts)
+
+  var due: List<Text> = [first.template.app]
+  while due.find_min_by(app => turn(demands[app])) is some(at) {
+    app = due.swap_remove(at)
+    demand = demands[app]
+    if pass.lacks_companion(demand) { continue }
+    missing_before = @missing(app, pass)
+    @resume_needless_stops(app, edit pass)
+    @place_missing(demand, edit pass, edit ids)
+    @bring_companions(demand, edit pass, edit ids)
+    if @missing(app, pass) == missing_before { continue }
+    for follower in demand.followers {
+      if follower.priority > first.template.priority { due.push_unique(follower.app) }
+    }
+  }
+}
+
 // Places a follower's missing copies on hosts that could take them along with their companions.
 fn Cluster.bring_companions(edit self, demand: Demand, edit pass: Pass, edit ids: Ids) {
   claim frees_nothing(old @hosts, @hosts)

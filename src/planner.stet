@@ -66,12 +66,13 @@ fn Cluster.place(
   }
 
   var updates = List<Update>()
-  demands = @demands_by_priority()
+  demands = @demands()
+  order = demands.values().sorted_by(turn)
   loop {
     invariant frees_nothing(old @hosts, @hosts)
 
     changes_before = pass.changed_hosts.size
-    for equals in demands.chunks_by(demand => demand.template.priority) {
+    for equals in order.chunks_by(demand => demand.template.priority) {
       // Needless stops are called off first, or a victim's room could go to one of its equals.
       for demand in equals {
         if not pass.lacks_companion(demand) {
@@ -83,9 +84,7 @@ fn Cluster.place(
         if pass.lacks_companion(demand) { continue }
         app = demand.template.app
         @move_stuck(demand, edit pass, edit ids)
-        @resume_needless_stops(app, edit pass)
-        @place_missing(demand, edit pass, edit ids)
-        @bring_companions(demand, edit pass, edit ids)
+        @place_with_followers(demand, demands, edit pass, edit ids)
         if updating.has(app) and @replace_outdated(demand, edit pass, edit ids) is some(old_copy) {
           _ = updating.swap_remove(app)
           updates.push(Update { app, old_copy })
@@ -169,7 +168,7 @@ fn Cluster.places(self, is_wanted: fn(Process) -> Bool) -> Map<Text, List<Place>
   places
 }
 
-fn Cluster.demands_by_priority(self) -> List<Demand> {
+fn Cluster.demands(self) -> Map<Text, Demand> {
   var demands = Map<Text, Demand>()
   for name, app in @apps {
     if app.copies > 0 {
@@ -184,12 +183,14 @@ fn Cluster.demands_by_priority(self) -> List<Demand> {
     }
   }
 
-  // Among equals, the hardest to place go first, so that the easy ones don't take their room.
-  demands.values().sorted_by(demand => {
-    Template { priority, memory, cpu, companions, .. } = demand.template
-    turn = turn_among_equals(not demand.followers.is_empty(), not companions.is_empty())
-    (-priority, turn, -memory, -cpu, demand.template.app[..])
-  })
+  demands
+}
+
+// Among equals, the hardest to place go first, so that the easy ones don't take their room.
+fn turn(demand: Demand) -> (Int, Int, Int, Int, Str) {
+  Template { priority, memory, cpu, companions, .. } = demand.template
+  among_equals = turn_among_equals(not demand.followers.is_empty(), not companions.is_empty())
+  (-priority, among_equals, -memory, -cpu, demand.template.app[..])
 }
 
 table turn_among_equals(is_companion: Bool, is_follower: Bool) -> Int {
