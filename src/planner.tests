@@ -377,3 +377,16 @@ test "an outdated copy doesn't take a reservation just to be replaced elsewhere"
   fleet.declare("api", App { ..app(1, 1, priority: 9), avoid: ["web"] })
   expect fleet.layout() == "-api -old +web | api"
 }
+
+test "an outdated reservation isn't given up for room that a greater copy then takes" {
+  var fleet = Fleet([6, 2])
+  for (name, memory) in [("b", 2), ("a", 1)] { fleet.declare(name, app(1, memory)) }
+  for name in ["a", "b"] { fleet.declare(name, app(0, 1)) }
+  fleet.declare("api", app(1, 6, priority: 2))
+  fleet.declare("db", app(1, 5, priority: 2))
+  fleet.declare("web", app(1, 2, priority: 1))
+  fleet.declare("web", app(1, 3, priority: 1))
+  expect fleet.layout() == "-a +api | -b +web"
+  fleet.declare("api", app(1, 1, priority: 2))
+  expect fleet.layout() == "-a api +db | -b +web"
+}
