@@ -32,8 +32,9 @@
 - To displace, it takes the host whose most important victim is least important, and then the one
   with the fewest stops. Among equals on a host, the newest go first.
 - Room that's being freed is reserved for the copy. Only a more important one can take it, and the
-  copy gives it up if another host can start it at once. If it's taken in the change that reserved
-  it, the victims are shown as displaced by the copy that took it.
+  copy gives it up if another host can start it at once, or if it's outdated, in its turn to be
+  updated. If it's taken in the change that reserved it, the victims are shown as displaced by the
+  copy that took it.
 - A companion is displaced only together with all that need it there, so an important copy protects
   its companions. A companion doesn't borrow that priority to get a place.
 - Any copy of a companion will do. The oldest is kept if it fits, and otherwise a smaller one.

@@ -59,7 +59,9 @@ fn Cluster.place(
 
   var pass = Pass {
     placed: @placed_copies(),
-    stuck: @places(it => not it.is_assigned()),
+    stuck: @places(
+      it => not it.is_assigned() and not it.template.is_outdated(@apps[it.template.app])
+    ),
     resumable: @places(it => it.may_resume()),
     changed_hosts: @hosts.keys().filter(name => before.hosts.get(name) != @hosts.get(name)),
     rejected_at: Map.of(@still_rejected(before), name => (copy name, Size(0))),
@@ -99,7 +101,7 @@ fn Cluster.place(
 // What a plan keeps track of. The maps are by application.
 data Pass {
   placed: Map<Text, Int>,
-  stuck: Map<Text, List<Place>>,  // the reservations that were there when it began
+  stuck: Map<Text, List<Place>>,  // the up-to-date reservations that were there when it began
   resumable: Map<Text, List<Place>>,
   changed_hosts: List<Text>,     // one entry for each change, in order
   rejected_at: Map<Text, Size>,  // how many of those there were when every host rejected it
@@ -240,7 +242,8 @@ fn Cluster.stop_surplus(edit self) {
   }
 }
 
-// A stop may hang, so a copy gives up its reservation if another host can start it now.
+// A stop may hang, so a copy gives up its reservation if another host can start it now. An outdated
+// one moves only by an update, which is undone if the replacement loses its place.
 fn Cluster.move_stuck(edit self, demand: Demand, edit pass: Pass, edit ids: Ids) {
   claim frees_nothing(old @hosts, @hosts)
 
