@@ -81,3 +81,11 @@ test "a reserved companion says why it doesn't move to a free host" {
   fleet.add_host("h2", 5)
   expect fleet.why("cache")[1] == `[{"reason":"needed_where_reserved"}]`
 }
+
+test "a copy that nothing needs isn't said to be needed where it's reserved" {
+  var fleet = Fleet([2, 10])
+  fleet.declare("cache", app(2, 1))
+  fleet.declare("web", App { ..app(1, 1, priority: 9), share_host_with: ["cache"] })
+  expect fleet.layout() == "cache -cache +web | cache"
+  expect fleet.why("web")[1] == `[{"reason":"reserved_elsewhere"}]`
+}
