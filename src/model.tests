@@ -119,6 +119,30 @@ fn expect_true_reasons(cluster: Cluster, host: Host, name: Name, reasons: [Reaso
   }
 }
 
+// So does the reason that a host which could take a copy gives, when all that wait are reserved.
+fn expect_true_reason_to_stay(cluster: Cluster, host: Host, name: Name, reasons: [Reason]) {
+  app = cluster.apps[name]
+  has_room = could_join(cluster, staying(host), host.offer, name, app.memory, app.cpu)
+  reserved_on = cluster.hosts.values().filter(other => {
+    other.processes.any(it => it.template.app == name and it.stage is :reserved)
+  })
+
+  is_needed = reserved_on.all(other => {
+    apps_of(staying(other)).count(it => it == name) == 1
+      and staying(other).any(it => it.template.companions.has(name))
+  })
+
+  match reasons {
+    [:unknown_processes] => expect not host.unknown.is_empty()
+    [:awaiting_stops(stops)] => {
+      expect not stops.processes.is_empty() and (has_room or reserved_on.has(host))
+    }
+    [:would_displace] => expect not has_room
+    [:needed_where_reserved] => expect has_room and is_needed
+    else => panic("this isn't why a copy stays where it's reserved")
+  }
+}
+
 pub fn expect_no_copy_waits_in_vain(cluster: Cluster) {
   reachable = cluster.hosts.values().filter(host => host.contact is not :lost)
   placed = apps_of(reachable.flat_map(host => staying(host)))
@@ -140,8 +164,11 @@ pub fn expect_no_copy_waits_in_vain(cluster: Cluster) {
       expect found.hosts.map(it => copy it.host) == cluster.hosts.keys()
       for verdict in found.hosts {
         expect not verdict.reasons.is_empty()
-        if count < app.copies {
-          expect_true_reasons(cluster, cluster.hosts[verdict.host], name, verdict.reasons)
+        host = cluster.hosts[verdict.host]
+        if count == app.copies and (verdict.reserved > 0 or could_be_placed(cluster, host, name)) {
+          expect_true_reason_to_stay(cluster, host, name, verdict.reasons)
+        } else {
+          expect_true_reasons(cluster, host, name, verdict.reasons)
         }
       }
     }
