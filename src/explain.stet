@@ -3,6 +3,7 @@ import json { Json }
 import ./app { Template }
 import ./fit { Reason, Stops }
 import ./host { Host }
+import ./neighbors
 import ./planner { Cluster }
 
 // An application's waiting copies are alike, so one list of hosts explains them all.
@@ -16,16 +17,31 @@ pub fn waiting(cluster: Cluster, name: Str) -> Waiting? {
   app = cluster.apps[name]
   template = app.template(name)
   unplaced = app.copies - (cluster.placed_copies().get(name) else 0)
+  is_needed = cluster.hosts.all((_, host) => host.processes.all(it => {
+    it.template.app != name or it.is_assigned() or neighbors.is_needed(host, it)
+  }))
+
   hosts = cluster.hosts.map((host_name, host) => {
     reserved = host.processes.count(it => it.template.app == name and not it.is_assigned())
-    Verdict { host: host_name, reserved, reasons: reasons(host, template, reserved, unplaced) }
+    Verdict {
+      host: host_name,
+      reserved,
+      reasons: reasons(host, template, reserved, unplaced, is_needed),
+    }
   })
 
   copies = unplaced + hosts.sum(verdict => verdict.reserved)
   if copies == 0 { none } else { Waiting { copies, hosts } }
 }
 
-fn reasons(host: Host, template: Template, reserved: Int, unplaced: Int) -> List<Reason> {
+// `is_needed` is whether a follower needs each of the application's reservations.
+fn reasons(
+  host: Host,
+  template: Template,
+  reserved: Int,
+  unplaced: Int,
+  is_needed: Bool,
+) -> List<Reason> {
   awaiting: Reason = :awaiting_stops(Stops { processes: host.to_stop() })
   holds_room = reserved > 0 and host.is_available()
   if holds_room and unplaced == 0 { return [awaiting] }
@@ -35,6 +51,6 @@ fn reasons(host: Host, template: Template, reserved: Int, unplaced: Int) -> List
     // The planner would have put an unplaced copy here, so all that wait have room reserved.
     :after_stops => [awaiting]
     :displacing(_) => [:would_displace]
-    :now => [:needed_where_reserved]
+    :now => if is_needed { [:needed_where_reserved] } else { [:reserved_elsewhere] }
   }
 }

@@ -11,7 +11,7 @@ pub type Fit =
   | displacing(List<Process>)  // the victims
   | rejected(List<Reason>)
 
-// Why a copy isn't starting on a host. The last three are for a copy that has a reservation.
+// Why a copy isn't starting on a host. The last four are for a copy that has a reservation.
 pub type Reason =
   | host_awaited
   | host_lost
@@ -24,6 +24,7 @@ pub type Reason =
   | awaiting_stops(Stops)
   | would_displace
   | needed_where_reserved
+  | reserved_elsewhere
 
 pub Reason is Json { tag = :member("reason") }
 

@@ -139,6 +139,7 @@ fn expect_true_reason_to_stay(cluster: Cluster, host: Host, name: Name, reasons:
     }
     [:would_displace] => expect not has_room
     [:needed_where_reserved] => expect has_room and is_needed
+    [:reserved_elsewhere] => expect has_room and not is_needed
     else => panic("this isn't why a copy stays where it's reserved")
   }
 }
