@@ -245,13 +245,16 @@ pub fn Change.expect_no_place_stolen(self) {
       has_left = copies_on(@before, [copy host], name)
         .any(it => not @undisturbed(host).any(kept => kept.id == it.id))
 
-      // One that has just begun to avoid it needn't be restarted to take a reserved place.
-      is_avoided = @undisturbed(host).any(it => {
-        @priority(it.template.app) > app.priority and it.template.avoid.has(name)
+      // One that was in breach of its own rules needn't be restarted to take a reserved place.
+      were_there = apps_of(staying_on(@before, host))
+      has_stayed = @undisturbed(host).any(it => {
+        Template { avoid, companions, .. } = it.template
+        @priority(it.template.app) > app.priority
+          and (avoid.has(name) or companions.any(companion => not were_there.has(companion)))
       })
 
       // A follower can come late in a plan, and take a place that a reservation had just moved to.
-      (has_left and is_avoided) or @arrivals(host).any(it => {
+      (has_left and has_stayed) or @arrivals(host).any(it => {
         @priority(it.template.app) > app.priority
           and (has_left or not it.template.companions.is_empty())
       })
