@@ -76,6 +76,7 @@
 ### Limits
 - There may be 200 hosts, 1,000 applications, 10,000 declared copies, and 250 processes on a host.
 - Up to 256 mixes of companions' copies are compared on a host. There are more only if several have
-  copies there that trade memory for processor units, and then a very tight fit can be missed.
+  copies there that trade memory for processor units, and then a very tight fit can be missed. So
+  can one for a follower and the companion that it brings, on a host with a companion in two sizes.
 - A name is 1 to 63 of a-z, 0-9, `-`, `_` and `.`, and begins with a letter or a digit.
 - A report may list 1,000 running and 1,000 stopped ids, each of up to 64 bytes.

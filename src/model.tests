@@ -414,13 +414,23 @@ pub fn Change.expect_no_follower_shut_out(self) {
     lesser = if companion.priority < app.priority { copy name } else { copy follower }
     for _, host in @after.hosts {
       if host.contact is not :up or not host.unknown.is_empty() { continue }
-      if apps_of(staying(host)).has(name) { continue }
+      if apps_of(staying(host)).has(name) or has_companion_in_two_sizes(@after, host) { continue }
       expect not ways_to_displace(@after, host, lesser).any(kept => {
         could_join(@after, kept, host.offer, name, companion.memory, companion.cpu)
           and could_join(@after, kept + [new], host.offer, follower, app.memory, app.cpu)
       })
     }
   }
+}
+
+// A pair's victims are chosen for one and then the other, so the wrong size may be kept.
+fn has_companion_in_two_sizes(cluster: Cluster, host: Host) -> Bool {
+  staying(host).any(one => {
+    Template { app, memory, cpu, .. } = one.template
+    cluster.apps.any((_, it) => it.share_host_with.has(app)) and staying(host).any(it => {
+      it.template.app == app and (it.template.memory, it.template.cpu) != (memory, cpu)
+    })
+  })
 }
 
 // Whether the plan put a missing copy there, and stopped nothing for it. Nothing may need it there,
