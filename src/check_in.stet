@@ -60,6 +60,14 @@ fn instructions(host: Host) -> Instructions {
     }
   }
 
+  // The starts are just those that Host's claims are about, each with its own command.
+  claim result.start.size == host.to_start().size
+  claim every at in 0..result.start.size {
+    result.start[at].id == host.to_start()[at].id
+      and result.start[at].app == host.to_start()[at].template.app
+      and result.start[at].command == host.to_start()[at].template.command
+  }
+
   claim result.stop == host.to_stop()
 
   start = host.to_start().map(process => {
