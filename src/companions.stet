@@ -35,8 +35,17 @@ fn Cluster.bring_companions(edit self, demand: Demand, edit pass: Pass, edit ids
 
   if not demand.template.companions.any(name => pass.reserved.has(name)) { return }
   while @missing(demand.template.app, pass) > 0 and @best_move(demand, pass) is some(move) {
-    for withdrawal in move.withdrawals { @withdraw(withdrawal, edit pass) }
+    invariant frees_nothing(old @hosts, @hosts)
+
+    for withdrawal in move.withdrawals {
+      invariant frees_nothing(old @hosts, @hosts)
+
+      @withdraw(withdrawal, edit pass)
+    }
+
     for member in group(demand, move.withdrawals) {
+      invariant frees_nothing(old @hosts, @hosts)
+
       // The follower itself may be a victim that can now stay.
       if @missing(member.template.app, pass) == 0 { continue }
       var choices: List<Choice> = [
@@ -85,6 +94,7 @@ fn Cluster.add_absent(self, host: Host, app: Str, edit absent: Set<Text>) {
       continue
     }
 
+    // allow(may-not-terminate): a circle of companions is refused when it's declared.
     @add_absent(host, name, edit absent)
     absent.add(name)
   }

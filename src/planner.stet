@@ -231,14 +231,32 @@ fn Cluster.stop_surplus(edit self) {
   })
 
   for app in too_many.sorted_by(name => all_companions(@apps, name).size) {
+    invariant frees_nothing(old @hosts, @hosts)
+
     loop {
+      invariant frees_nothing(old @hosts, @hosts)
+
       places = surplus.next_to_stop(self, app)
       if places.is_empty() { break }
-      for place in places { @hosts[place.host].stop(place.id, :not_needed) }
-      for name in Set.of(places.map(it => copy it.host)) {
-        neighbors.stop_rule_breakers(edit @hosts[name])
-      }
+      @stop_not_needed(places)
     }
+  }
+}
+
+// Their followers go with them.
+fn Cluster.stop_not_needed(edit self, places: [Place]) {
+  claim frees_nothing(old @hosts, @hosts)
+
+  for place in places {
+    invariant frees_nothing(old @hosts, @hosts)
+
+    @hosts[place.host].stop(place.id, :not_needed)
+  }
+
+  for name in Set.of(places.map(it => copy it.host)) {
+    invariant frees_nothing(old @hosts, @hosts)
+
+    neighbors.stop_rule_breakers(edit @hosts[name])
   }
 }
 
@@ -273,6 +291,8 @@ fn Cluster.resume_needless_stops(edit self, app: Str, edit pass: Pass) {
   // The latest go first, so that one of this plan's victims isn't stopped in an earlier one's
   // place.
   for place in reverse places {
+    invariant frees_nothing(old @hosts, @hosts)
+
     host = @hosts[place.host]
     process = host.processes[host.position_of(place.id)]
     is_displaced = process.stage is :stopping(:displaced(_))
@@ -283,6 +303,8 @@ fn Cluster.resume_needless_stops(edit self, app: Str, edit pass: Pass) {
           or reservations.any(it => it.template.app == app)
           or @cancel_a_reservation(app, edit pass)) {
       for reserved in reservations {
+        invariant frees_nothing(old @hosts, @hosts)
+
         pass.forget(place.host, reserved)
         @hosts[place.host].stop(reserved.id, :not_needed)
       }
