@@ -72,8 +72,10 @@ fn group(follower: Demand, withdrawals: [Withdrawal]) -> List<Demand> {
 
 fn Cluster.best_move(self, demand: Demand, pass: Pass) -> Move? {
   var moves = List<Move>(), known = Map<List<Text>, List<Withdrawal>?>()
+  alone = Template { ..demand.template.value, companions: [] }
   for name, host in @hosts {
-    if not host.is_available() or fit.is_plainly_full(host, demand.template) { continue }
+    // A trial is slow, and needless on a host that has no room for the follower itself.
+    if fit.is_plainly_full(host, alone) or fit.assess(host, alone) is :rejected(_) { continue }
     var absent = Set<Text>()
     @add_absent(host, demand.template.app, edit absent)
     if absent.is_empty() { continue }

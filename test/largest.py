@@ -2,6 +2,7 @@
 """Runs the built service at its quotas, through the events that make the most work for a plan.
 
 With --lose-hosts it goes on to lose half of the hosts at once, which takes another 40 seconds.
+With --companion it also places one that hundreds of applications wait for, which takes 15.
 """
 import http.client
 import json
@@ -81,6 +82,16 @@ def run():
     waiting = call("ops", "GET", f"/apps/{APPS[500]}")["waiting"]
     assert [host["reasons"] for host in waiting["hosts"]] == [[{"reason": "avoided", "apps": ["agent"]}]] * 200
     finish("changing every host, with many copies waiting")
+
+    if "--companion" in sys.argv:
+        # Each of these looks for a host to take its new companion to, and every host rejects it.
+        for name in APPS[500:997]:
+            declare(name, copies=1, memory=1, priority=1000, avoid=absent[1:] + ["agent"], share_host_with=[APPS[997]])
+        declare(APPS[997], copies=1, memory=1, priority=1000)
+        assert totals() == {"running": 8200, "starting": 1, "waiting": 497}
+        declare(APPS[997], copies=1, memory=1, priority=1000, avoid=["agent"])
+        settle(HOSTS)
+        finish("placing the companion of many that wait")
 
     declare("urgent", copies=1000, memory=4, priority=5000)
     settle(HOSTS)
