@@ -11,7 +11,22 @@
 - **May a lost host's copies be replaced before it confirms their stop?** They are, since a dead
   host never confirms. So a host that's only cut off runs extra copies until it's back.
 - **Should an update pause if its last replacement is displaced or lost before it ever ran?** It goes
-  on, since nothing records that copy. So a broken command can then take down one more.
+  on, since nothing records that copy. So a broken command can then take down one more. Scaling down
+  does the same, since the copy that isn't running is the one that goes.
+- **Should a companion borrow its follower's priority?** It doesn't. So a priority 9 application
+  whose companion has priority 0 can stay down after losing its host, while priority 1 work runs.
+  For now, give a companion the priority of its most important follower.
+- **Should a copy that isn't running leave a host with an unknown process?** It stays, and is shown
+  as `starting` with no reason, for as long as the host fails to stop that process.
+- **Should a stalled update be explained?** It only shows as a count of `outdated` copies, whether
+  the replacement has no room or is being held back for a more important follower.
+- **Should the service's own downtime count toward removing a host?** It does, so after an outage an
+  operator can remove a live host that hasn't checked in again yet. Requiring that it be lost would
+  leave no way to remove the last host.
+- **Should the last host be shown as lost?** It isn't, since its silence can't be told from the
+  service being cut off. So if all hosts die together, their copies are still shown as running.
+- **How many applications may update at once?** There's no limit. With 900 updating on 200 hosts, a
+  plan takes about 0.3 s, so check-ins queue and some get 503. A refused one counts as silence.
 
 ## Rules that must always hold
 1. A host is never assigned more memory or processor units than it offers.
