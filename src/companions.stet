@@ -37,15 +37,9 @@ fn Cluster.bring_companions(edit self, demand: Demand, edit pass: Pass, edit ids
   while @missing(demand.template.app, pass) > 0 and @best_move(demand, pass) is some(move) {
     invariant frees_nothing(old @hosts, @hosts)
 
-    for withdrawal in move.withdrawals {
-      invariant frees_nothing(old @hosts, @hosts)
-
-      @withdraw(withdrawal, edit pass)
-    }
+    for withdrawal in move.withdrawals { @withdraw(withdrawal, edit pass) }
 
     for member in group(demand, move.withdrawals) {
-      invariant frees_nothing(old @hosts, @hosts)
-
       // The follower itself may be a victim that can now stay.
       if @missing(member.template.app, pass) == 0 { continue }
       var choices: List<Choice> = [

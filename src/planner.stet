@@ -234,8 +234,6 @@ fn Cluster.stop_surplus(edit self) {
     invariant frees_nothing(old @hosts, @hosts)
 
     loop {
-      invariant frees_nothing(old @hosts, @hosts)
-
       places = surplus.next_to_stop(self, app)
       if places.is_empty() { break }
       @stop_not_needed(places)
@@ -247,11 +245,7 @@ fn Cluster.stop_surplus(edit self) {
 fn Cluster.stop_not_needed(edit self, places: [Place]) {
   claim frees_nothing(old @hosts, @hosts)
 
-  for place in places {
-    invariant frees_nothing(old @hosts, @hosts)
-
-    @hosts[place.host].stop(place.id, :not_needed)
-  }
+  for place in places { @hosts[place.host].stop(place.id, :not_needed) }
 
   for name in Set.of(places.map(it => copy it.host)) {
     invariant frees_nothing(old @hosts, @hosts)
@@ -303,8 +297,6 @@ fn Cluster.resume_needless_stops(edit self, app: Str, edit pass: Pass) {
           or reservations.any(it => it.template.app == app)
           or @cancel_a_reservation(app, edit pass)) {
       for reserved in reservations {
-        invariant frees_nothing(old @hosts, @hosts)
-
         pass.forget(place.host, reserved)
         @hosts[place.host].stop(reserved.id, :not_needed)
       }
