@@ -4,6 +4,7 @@ import ./app { Name, Template }
 import ./explain
 import ./fit { Reason }
 import ./host { Host, Load, Offer, Process }
+import ./ids { ProcessId }
 import ./planner { Cluster }
 
 fn is_within(processes: [Process], offer: Offer, memory: Int = 0, cpu: Int = 0) -> Bool {
@@ -67,6 +68,41 @@ fn could_be_placed(cluster: Cluster, host: Host, name: Name) -> Bool {
   app = cluster.apps[name]
   ways_to_displace(cluster, host, name)
     .any(kept => could_join(cluster, kept, host.offer, name, app.memory, app.cpu))
+}
+
+// Whether a copy could go there with one of each companion that the host lacks, and of theirs, by
+// displacing what it may itself. Each of those has to be among the `available`.
+fn could_bring_companions(cluster: Cluster, host: Host, name: Name, available: [Name]) -> Bool {
+  if host.contact is not :up or not host.unknown.is_empty() { return false }
+  present = apps_of(staying(host))
+  var group: List<Name> = [name], at = 0
+  while at < group.size {
+    for companion in cluster.apps[group[at]].share_host_with {
+      if present.has(companion) { continue }
+      if not available.has(companion) { return false }
+      group.push_unique(companion)
+    }
+
+    at += 1
+  }
+
+  new = group.map(app => Process {
+    id: ProcessId(app),
+    template: Frozen.of(cluster.apps[app].template(app)),
+    stage: :reserved,
+  })
+
+  ways_to_displace(cluster, host, name).any(kept => new.all(member => {
+    Template { app, memory, cpu, .. } = member.template
+    could_join(cluster, kept + new.filter(it => it != member), host.offer, app, memory, cpu)
+  }))
+}
+
+// The applications that have a copy with no place.
+fn unplaced_apps(cluster: Cluster) -> List<Name> {
+  cluster.apps.keys().map(name => Name(name)).filter(name => {
+    copies_on(cluster, reachable_hosts(cluster), name).size < cluster.apps[name].copies
+  })
 }
 
 // Each reason that a host gives for rejecting an unplaced copy has to be true.
@@ -153,7 +189,8 @@ pub fn expect_no_copy_waits_in_vain(cluster: Cluster) {
     count = placed.count(it => it == name)
     expect count <= app.copies
     if count < app.copies {
-      expect not reachable.any(host => could_be_placed(cluster, host, name))
+      unplaced = unplaced_apps(cluster)
+      expect not reachable.any(host => could_bring_companions(cluster, host, name, unplaced))
     }
 
     assigned = reachable.sum(
@@ -400,37 +437,21 @@ fn Change.is_entitled(self, host: Str, process: Process, stopping: Process) -> B
     })
 }
 
-// A follower isn't left waiting because this plan put its companion where nothing needs it, if the
-// two could have gone somewhere together.
+// A follower isn't left waiting because this plan put a companion where nothing needs it, if they
+// could all have gone somewhere together.
 pub fn Change.expect_no_follower_shut_out(self) {
   hosts = reachable_hosts(@after)
-  for key, app in @after.apps {
-    [name] = app.share_host_with else continue
-    companion = @after.apps.get(name) else continue
-    follower = Name(key)
-    if copies_on(@after, hosts, follower).size >= app.copies { continue }
-    if not hosts.any(host => @has_idle_new_copy(host, name, app.priority)) { continue }
-    new = Process { id: "new", template: Frozen.of(companion.template(name)), stage: :reserved }
-    lesser = if companion.priority < app.priority { copy name } else { copy follower }
-    for _, host in @after.hosts {
-      if host.contact is not :up or not host.unknown.is_empty() { continue }
-      if apps_of(staying(host)).has(name) or has_companion_in_two_sizes(@after, host) { continue }
-      expect not ways_to_displace(@after, host, lesser).any(kept => {
-        could_join(@after, kept, host.offer, name, companion.memory, companion.cpu)
-          and could_join(@after, kept + [new], host.offer, follower, app.memory, app.cpu)
-      })
-    }
-  }
-}
-
-// A pair's victims are chosen for one and then the other, so the wrong size may be kept.
-fn has_companion_in_two_sizes(cluster: Cluster, host: Host) -> Bool {
-  staying(host).any(one => {
-    Template { app, memory, cpu, .. } = one.template
-    cluster.apps.any((_, it) => it.share_host_with.has(app)) and staying(host).any(it => {
-      it.template.app == app and (it.template.memory, it.template.cpu) != (memory, cpu)
+  unplaced = unplaced_apps(@after)
+  for follower in unplaced {
+    idle = @after.apps.keys().map(name => Name(name)).filter(name => {
+      @depends(follower, name)
+        and hosts.any(host => @has_idle_new_copy(host, name, @priority(follower)))
     })
-  })
+
+    expect not @after.hosts.any(
+      (_, host) => could_bring_companions(@after, host, follower, unplaced + idle)
+    )
+  }
 }
 
 // Whether the plan put a missing copy there, and stopped nothing for it. Nothing may need it there,
