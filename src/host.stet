@@ -4,6 +4,7 @@ import json { Json }
 import server/store
 import ./app { Amount, App, Template }
 import ./ids { Ids, ProcessId }
+import ./queue { Queue }
 
 pub const max_processes = 250
 
@@ -14,6 +15,14 @@ pub data Load is Json { memory: Int = 0, cpu: Int = 0, processes: Int = 0 }
 
 pub fn Load.plus(self, template: Template) -> Load {
   Load { memory: @memory + template.memory, cpu: @cpu + template.cpu, processes: @processes + 1 }
+}
+
+pub fn Load.plus_all(self, others: [Process]) -> Load {
+  Load {
+    memory: @memory + others.sum(it => it.template.memory),
+    cpu: @cpu + others.sum(it => it.template.cpu),
+    processes: @processes + others.size,
+  }
 }
 
 pub fn Offer.covers(self, load: Load) -> Bool {
@@ -133,16 +142,21 @@ pub fn Host.change_offer(edit self, offer: Offer) -> Bool {
   true
 }
 
-// Promises room to a new process, and displaces the victims to make it. Both happen here, in one
-// step. A victim may be stopping already, for a reservation that this one takes.
+// Promises room to a new process and the companions that it has `brought`, and displaces the
+// victims to make it. It all happens here, in one step. A victim may be stopping already, for a
+// reservation that this one takes.
 pub fn Host.reserve(
   edit self,
   take id: ProcessId,
   take template: Frozen<Template>,
   victims: [ProcessId] = [],
+  brought: [Process] = [],
 ) {
+  require brought.all(it => it.stage is :reserved)
   require @processes.all(it => not victims.has(it.id) or it.template.priority < template.priority)
-  require @offer.covers(@load(it => it.is_staying() and not victims.has(it.id)).plus(template))
+  require @offer.covers(
+    @load(it => it.is_staying() and not victims.has(it.id)).plus_all(brought).plus(template)
+  )
 
   // Every process that's at least as important is left just as it was.
   claim every process in old @processes {
@@ -157,6 +171,8 @@ pub fn Host.reserve(
     }
   }
 
+  // The whole group has a place, so by the type's claims it has room.
+  claim every companion in brought { @processes.has(companion) }
   claim @processes.last() is some(new) and new.template == old template and new.stage is :reserved
 
   @processes = @processes.filter(it => it.is_assigned() or not victims.has(it.id)).map(process => {
@@ -167,6 +183,7 @@ pub fn Host.reserve(
     }
   })
 
+  @processes.extend(brought)
   @processes.push(Process { id, template, stage: :reserved })
 }
 
@@ -174,13 +191,15 @@ pub fn Host.reserve(
 pub fn Host.start_reserved(edit self) {
   if not @is_available() { return }
 
+  queue = Queue(@processes)
+
   // One start may be what another was waiting for, if it's a companion.
   loop {
     var has_started_any = false
     for at in 0..@processes.size {
       process = @processes[at]
       is_ready = process.stage is :reserved
-        and @has_room_for(process)
+        and @has_room_for(process, queue)
         and not @has_clash(process)
         and process.template.companions.all(name => @has_active(name))
       if is_ready {
@@ -194,8 +213,8 @@ pub fn Host.start_reserved(edit self) {
 }
 
 // A process can't take free room that a more important one is waiting to have more of.
-fn Host.has_room_for(self, process: Process) -> Bool {
-  ahead = @load(it => it.is_assigned() or it.template.priority > process.template.priority)
+fn Host.has_room_for(self, process: Process, queue: Queue) -> Bool {
+  ahead = @load(it => it.is_assigned() or queue.is_ahead(it, process))
   @offer.covers(ahead.plus(process.template))
 }
 

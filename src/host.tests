@@ -50,3 +50,22 @@ test "a process is stopped for a neighbor only if it breaks its own rule" {
   host.stop("cache", :not_needed)
   expect host.processes.map(it => host.may_stop(it, :companion_gone)) == [true, false]
 }
+
+test "a lesser process doesn't take the free room of a more important one's companion" {
+  var host = Host(Offer { memory: 10, cpu: 10 }), ids = Ids("p")
+  host.take_report(Report { running: [] }, edit ids)
+  for id in ["a", "b"] { host.reserve(ProcessId(id), needing(5, 1)) }
+  host.start_reserved()
+  proxy = Frozen.of(Template { ..needing(2, 1).value, app: "proxy" })
+  api = Frozen.of(Template {
+    ..needing(3, 1, priority: 9).value,
+    app: "api",
+    companions: ["proxy"],
+  })
+
+  host.reserve("api", api, ["a", "b"], [Process { id: "proxy", template: proxy, stage: :reserved }])
+  host.reserve("lesser", needing(2, 1, priority: 5))
+  host.take_report(Report { running: ["b"], stopped: ["a"] }, edit ids)
+  host.start_reserved()
+  expect host.to_start().map(process => process.id[..]) == ["proxy", "api"]
+}

@@ -92,7 +92,8 @@ fn could_bring_companions(cluster: Cluster, host: Host, name: Name, available: [
     stage: :reserved,
   })
 
-  ways_to_displace(cluster, host, name).any(kept => new.all(member => {
+  ways = ways_to_displace(cluster, host, name).filter(kept => kept.size + new.size <= 250)
+  ways.any(kept => new.all(member => {
     Template { app, memory, cpu, .. } = member.template
     could_join(cluster, kept + new.filter(it => it != member), host.offer, app, memory, cpu)
   }))
