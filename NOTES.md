@@ -13,9 +13,6 @@
 - **Should an update pause if its last replacement is displaced or lost before it ever ran?** It goes
   on, since nothing records that copy. So a broken command can then take down one more. Scaling down
   does the same, since the copy that isn't running is the one that goes.
-- **Should a companion borrow its follower's priority?** It doesn't. So a priority 9 application
-  whose companion has priority 0 can stay down after losing its host, while priority 1 work runs.
-  For now, give a companion the priority of its most important follower.
 - **Should a copy that isn't running leave a host with an unknown process?** It stays, and is shown
   as `starting` with no reason, for as long as the host fails to stop that process.
 - **Should a stalled update be explained?** It only shows as a count of `outdated` copies, whether
@@ -31,10 +28,12 @@
 ## Rules that must always hold
 1. A host is never assigned more memory or processor units than it offers.
 2. My process is displaced only for one of strictly higher priority, whatever the stop is called.
-3. Nothing is displaced in vain: only if the more important copy then has all the room it needs.
+3. Nothing is displaced in vain: only if the more important copy then has all the room it needs, and
+   so has each companion that it brings.
 4. A process's resources stay occupied until its own host confirms the stop.
 5. A copy never starts beside one that it must avoid, or without one that it must share a host with.
-6. If a host has room for my copy, it gets placed. If it waits, I'm told why for every host.
+6. If a host has room for my copy, with the companions that it can bring, it gets placed. If it
+   waits, I'm told why for every host.
 7. Trouble in the service itself, such as a restart or a full disk, never stops or moves a process.
 
 ## Other rules
@@ -51,12 +50,17 @@
   updated. If it's taken in the change that reserved it, the victims are shown as displaced by the
   copy that took it.
 - A companion is displaced only together with all that need it there, so an important copy protects
-  its companions. A companion doesn't borrow that priority to get a place.
+  its companions.
 - Any copy of a companion will do. The oldest is kept if it fits, and otherwise a smaller one.
-- A companion goes where the copies that need it have room. If one of those then has no place, it
-  takes the companion along to a host that can take both, and there the companion displaces only
-  what both of them may. That works only in the change that placed the companion, while nothing else
-  needs it where it is, and if its victims there can stay after all.
+- A waiting copy brings the companions that a host lacks, and theirs in turn. Each has to have a copy
+  with no place, or one that got its place in the same change, that nothing needs there, and whose
+  victims can stay after all. A companion whose stop can be called off stays where it is instead.
+- The group goes to one host, whole or not at all, by the rules for one copy. It displaces just what
+  its follower may, the victims are shown as displaced by the follower, and its room is reserved at
+  the follower's priority. A companion that nothing brings has only its own priority.
+- A companion goes where the copies that need it have room. So if more copies wait for one than it
+  has to spare, each would rather join it than bring it, and a group that others have to join takes
+  the host with the most room. Both only decide among hosts that would displace alike.
 - Running copies are never moved just to pack better, so a follower that's declared later than its
   companion can be shut out. Add a copy of the companion, and then scale it back.
 
@@ -91,7 +95,6 @@
 ### Limits
 - There may be 200 hosts, 1,000 applications, 10,000 declared copies, and 250 processes on a host.
 - Up to 256 mixes of companions' copies are compared on a host. There are more only if several have
-  copies there that trade memory for processor units, and then a very tight fit can be missed. So
-  can one for a follower and the companion that it brings, on a host with a companion in two sizes.
+  copies there that trade memory for processor units, and then a very tight fit can be missed.
 - A name is 1 to 63 of a-z, 0-9, `-`, `_` and `.`, and begins with a letter or a digit.
 - A report may list 1,000 running and 1,000 stopped ids, each of up to 64 bytes.

@@ -44,7 +44,8 @@ pub fn Audit.new(before: Cluster, after: Cluster) -> Audit {
 }
 
 // Each victim is displaced by an application of strictly higher priority, which gets a new copy's
-// place on that host. Host's claims show that a place has all of its memory and processor units.
+// place on that host, with all its companions. Host's claims show that a place has all of its
+// memory and processor units.
 pub fn Audit.displaces_fairly(self) -> Bool {
   @stops.all(victim => {
     :stopping(:displaced(by)) = victim.process.stage else return true
@@ -104,10 +105,24 @@ fn is_current(template: Template, name: Str, app: App) -> Bool {
     and template.cpu == app.cpu
 }
 
-// Whether it can start once the stops are confirmed.
+// Whether it can start once the stops are confirmed, and so can its companions and theirs.
 fn has_right_neighbors(process: Process, host: Host) -> Bool {
-  Template { app, avoid, companions, .. } = process.template
-  others = host.processes.filter(it => it.stage is not :stopping(_) and it.id != process.id)
-  companions.all(name => others.any(it => it.template.app == name))
-    and not others.any(it => avoid.has(it.template.app) or it.template.avoid.has(app))
+  staying = host.processes.filter(it => it.stage is not :stopping(_))
+  var group: List<Process> = [process], at = 0
+  while at < group.size {
+    Template { app, avoid, companions, .. } = copy group[at].template.value
+    has_clash = staying.any(it => {
+      it.id != group[at].id and (avoid.has(it.template.app) or it.template.avoid.has(app))
+    })
+
+    if has_clash { return false }
+    for name in companions {
+      if group.any(it => it.template.app == name) { continue }
+      group.push(staying.first_where(it => it.template.app == name) else return false)
+    }
+
+    at += 1
+  }
+
+  true
 }

@@ -1,9 +1,10 @@
-// A companion is placed before its followers, so it can land where they can't come. Until the plan
-// ends it's only a reservation, and a follower can still take it along to another host.
+// A copy brings along the companions that a host lacks. Each has to have a copy with no place, or
+// one that this plan has placed. That's only a reservation until the plan ends, so it can still
+// move.
 part of planner
 
-// Places an application's missing copies. Followers whose turn has passed then get another at once,
-// or a lesser one could decide where their companion goes.
+// Places an application's missing copies. Followers whose turn has passed get another as soon as
+// there's news of a companion, or a lesser one could decide where that goes.
 fn Cluster.place_with_followers(
   edit self,
   first: Demand,
@@ -14,95 +15,153 @@ fn Cluster.place_with_followers(
   claim frees_nothing(old @hosts, @hosts)
 
   var due: List<Text> = [first.template.app]
-  while due.find_min_by(app => turn(demands[app])) is some(at) {
-    app = due.swap_remove(at)
-    demand = demands[app]
-    if pass.lacks_companion(demand) { continue }
-    missing_before = @missing(app, pass)
-    @resume_needless_stops(app, edit pass)
-    @place_missing(demand, edit pass, edit ids)
-    @bring_companions(demand, edit pass, edit ids)
-    if @missing(app, pass) == missing_before { continue }
-    for follower in demand.followers {
-      if follower.priority > first.template.priority { due.push_unique(follower.app) }
-    }
-  }
-}
-
-// Places a follower's missing copies on hosts that could take them along with their companions.
-fn Cluster.bring_companions(edit self, demand: Demand, edit pass: Pass, edit ids: Ids) {
-  claim frees_nothing(old @hosts, @hosts)
-
-  if not demand.template.companions.any(name => pass.reserved.has(name)) { return }
-  while @missing(demand.template.app, pass) > 0 and @best_move(demand, pass) is some(move) {
+  loop {
     invariant frees_nothing(old @hosts, @hosts)
 
-    for withdrawal in move.withdrawals { @withdraw(withdrawal, edit pass) }
-
-    for member in group(demand, move.withdrawals) {
-      // The follower itself may be a victim that can now stay.
-      if @missing(member.template.app, pass) == 0 { continue }
-      var choices: List<Choice> = [
-        Choice.of(move.host, @hosts[move.host], member) else panic("it was tried"),
-      ]
-      @place_new(member, edit choices, 0, edit pass, edit ids)
+    for app in all_followers(replace(edit pass.news, []), demands) {
+      if @apps[app].priority > first.template.priority and @missing(app, pass) > 0 {
+        due.push_unique(app)
+      }
     }
 
-    @place_missing(demand, edit pass, edit ids)
+    app = due.swap_remove(due.find_min_by(it => turn(demands[it])) else return)
+    @resume_needless_stops(app, edit pass)
+    @place_missing(demands[app], demands, edit pass, edit ids)
   }
 }
 
-// Gives up a reservation, and calls off the stops that were ordered for it.
-data Withdrawal { host: Text, reserved: Process, victims: List<Process> }
-
-// The withdrawals are of the companions that the host lacks, each before its own companions.
-data Move { host: Text, withdrawals: List<Withdrawal>, rank: Rank }
-
-// The follower and the companions that move with it, in the order that they're placed.
-fn group(follower: Demand, withdrawals: [Withdrawal]) -> List<Demand> {
-  withdrawals.reversed().map(it => Demand { template: it.reserved.template, followers: [] })
-    + [follower]
-}
-
-fn Cluster.best_move(self, demand: Demand, pass: Pass) -> Move? {
-  var moves = List<Move>(), known = Map<List<Text>, List<Withdrawal>?>()
-  alone = Template { ..demand.template.value, companions: [] }
-  for name, host in @hosts {
-    // A trial is slow, and needless on a host that has no room for the follower itself.
-    if fit.is_plainly_full(host, alone) or fit.assess(host, alone) is :rejected(_) { continue }
-    var absent = Set<Text>()
-    @add_absent(host, demand.template.app, edit absent)
-    if absent.is_empty() { continue }
-    apps = absent.keys().reversed()
-    if not known.has(apps) { known[apps] = @withdrawals(apps, pass) }
-    withdrawals = known[apps] else continue
-    rank = choice.rank_together(name, host, group(demand, withdrawals)) else continue
-    moves.push(Move { host: name, withdrawals, rank })
+// These applications' followers, their followers and so on.
+fn all_followers(take apps: List<Text>, demands: Map<Text, Demand>) -> Set<Text> {
+  var found = Set<Text>()
+  while apps.pop() is some(app) {
+    for follower in (demands.get(app) else continue).followers {
+      if found.add(follower.app) { apps.push(follower.app) }
+    }
   }
 
-  moves.min_by(move => (move.rank, move.host[..]))
+  found
 }
 
-// Adds the companions that a copy would lack on this host, each after its own.
-fn Cluster.add_absent(self, host: Host, app: Str, edit absent: Set<Text>) {
-  for name in @apps[app].share_host_with {
-    if absent.has(name) or host.processes.any(it => it.template.app == name and it.is_staying()) {
-      continue
+// The companions that a copy could bring as things stand, each after its own.
+fn Cluster.bringable(
+  self,
+  demand: Demand,
+  demands: Map<Text, Demand>,
+  pass: Pass,
+) -> List<Bringable> {
+  follower = demand.template
+  if follower.companions.is_empty() { return [] }
+  var needed = Set<Text>()
+  if not add_companions(follower, demands, edit needed) { return [] }
+  names = needed.keys()
+  if not names.any(name => @missing(name, pass) > 0 or pass.reserved.has(name)) { return [] }
+
+  // Whichever of them it brings, they all have to be on one host.
+  needed.add(follower.app)
+  if needed.any(name => @apps[name].avoid.any(it => it != name and needed.has(it))) { return [] }
+
+  placed = names.filter(name => @missing(name, pass) == 0).reversed()
+  movable = Set.of(withdrawn_apps(@withdrawals(placed, follower.app, pass)))
+  var bringable = List<Bringable>(), returning = Set<Text>()
+  for name in names {
+    Demand { template, followers, .. } = demands[name]
+    spare = @missing(name, pass)
+    if spare > 0 and @may_stay_after_all(template, returning, pass) {
+      returning.add(name)
+    } else if spare > 0 or movable.has(name) {
+      waiting = followers.sum(it => @missing(it.app, pass))
+      sharers = if waiting > max(spare, 1) { copy followers } else { [] }
+      bringable.push(Bringable { template, is_scarce: spare == 0 or waiting > spare, sharers })
     }
+  }
+
+  bringable
+}
+
+// Adds all that a copy needs on its host, each after its own companions. Returns false, with the
+// work half done, if one has no copies or no host could run so many.
+fn add_companions(template: Template, demands: Map<Text, Demand>, edit needed: Set<Text>) -> Bool {
+  for name in template.companions {
+    if needed.has(name) { continue }
+    companion = demands.get(name) else return false
 
     // allow(may-not-terminate): a circle of companions is refused when it's declared.
-    @add_absent(host, name, edit absent)
-    absent.add(name)
+    if not add_companions(companion.template, demands, edit needed) { return false }
+    needed.add(name)
+    if needed.size >= max_processes { return false }
+  }
+
+  true
+}
+
+// Whether a stop of this companion is to be called off in its turn, or may be once those that are
+// `returning` are back. Bringing a new copy instead would move one that's running.
+fn Cluster.may_stay_after_all(self, template: Template, returning: Set<Text>, pass: Pass) -> Bool {
+  places = pass.resumable.get(template.app) else return false
+  template.companions.any(name => returning.has(name)) or places.any(place => {
+    host = @hosts[place.host]
+    process = host.processes[host.position_of(place.id)]
+    pass.in_the_way(host, process, @apps[template.app]) is not none
+  })
+}
+
+// The hosts that could take a copy. `is_complete` is whether every other one has rejected it.
+data Search { demand: Demand, choices: List<Choice>, is_complete: Bool = true }
+
+// Call this when a host has changed.
+fn Search.reconsider(edit self, name: Str, host: Host) {
+  @choices.retain(it => it.host != name)
+  if Choice.of(name, host, @demand) is some(again) { @choices.push(again) }
+}
+
+// Returns the best choice whose companions can be had, unless its way is worse than `worst`. Those
+// that have to move for it are withdrawn, so the caller has to take it.
+fn Cluster.choose(edit self, edit search: Search, worst: Way, edit pass: Pass) -> Choice? {
+  claim frees_nothing(old @hosts, @hosts)
+
+  loop {
+    invariant frees_nothing(old @hosts, @hosts)
+
+    chosen = copy search.choices[try choice.best(search.choices)]
+    if Int(chosen.way) > Int(worst) { return none }
+    moving = @to_move(chosen, pass)
+    withdrawals = @withdrawals(moving, search.demand.template.app, pass)
+    if withdrawn_apps(withdrawals).size == moving.size {
+      for withdrawal in withdrawals {
+        @withdraw(withdrawal, edit pass)
+        search.reconsider(withdrawal.host, @hosts[withdrawal.host])
+      }
+
+      return chosen
+    }
+
+    search.choices.retain(it => @to_move(it, pass) != moving)
+    search.is_complete = false
   }
 }
 
-// Finds one of this plan's reservations for each application in turn, that can be given up without
-// harm. Nothing may need it, and its victims have to be able to stay.
-fn Cluster.withdrawals(self, apps: [Text], pass: Pass) -> List<Withdrawal>? {
-  var found = List<Withdrawal>(), changed = Map<Text, Host>()
+// The companions that a choice brings, and that have no copy to spare, each before its own.
+fn Cluster.to_move(self, chosen: Choice, pass: Pass) -> List<Text> {
+  chosen.brought
+    .filter_map(it => if @missing(it.app, pass) == 0 { Text(it.app) } else { none })
+    .reversed()
+}
+
+// Gives up a reservation and those that came with it, and calls off the stops that were ordered for
+// them.
+data Withdrawal { host: Text, reserved: List<Process>, victims: List<Process> }
+
+fn withdrawn_apps(withdrawals: [Withdrawal]) -> List<Text> {
+  withdrawals.flat_map(it => it.reserved.map(process => Text(process.template.app)))
+}
+
+// Finds one of this plan's reservations for each application in turn, if it has one that can be
+// given up without harm. Nothing may need it, and its victims have to be able to stay.
+fn Cluster.withdrawals(self, apps: [Text], follower: Str, pass: Pass) -> List<Withdrawal> {
+  var found = List<Withdrawal>(), changed = Map<Text, Host>(), left = Set.of(apps)
   for app in apps {
-    size_before = found.size
-    for id, name in try pass.reserved.get(app) {
+    if not left.has(app) { continue }
+    for id, name in pass.reserved.get(app) else continue {
       host = changed.get(name) else @hosts[name]
       reserved = host.process(id) else continue
       if neighbors.is_needed(host, reserved) { continue }
@@ -113,26 +172,43 @@ fn Cluster.withdrawals(self, apps: [Text], pass: Pass) -> List<Withdrawal>? {
           <= @missing(victim.template.app, pass)
       })
 
-      withdrawal = Withdrawal { host: name, reserved, victims }
+      if not are_wanted or victims.any(it => @is_tied_to(it.template, follower)) { continue }
       var after = copy host
-      if not are_wanted or not withdrawal.apply(edit after) { continue }
+      after.stop(id, :not_needed)
+      var withdrawal = Withdrawal { host: name, reserved: [reserved], victims }
+      for other in reverse (pass.brought.get(id) else []) {
+        companion = copy (after.process(other) else continue)
+        if not left.has(companion.template.app) or neighbors.is_needed(after, companion) {
+          continue
+        }
+
+        after.stop(other, :not_needed)
+        withdrawal.reserved.push(companion)
+      }
+
+      if not resume_all(edit after, victims) { continue }
+      for process in withdrawal.reserved { _ = left.swap_remove(process.template.app) }
       changed[name] = after
       found.push(withdrawal)
       break
     }
-
-    if found.size == size_before { return none }
   }
 
   found
 }
 
+// Whether sparing this victim could change what the follower needs, or what needs the follower.
+fn Cluster.is_tied_to(self, victim: Template, follower: Str) -> Bool {
+  victim.app == follower
+    or victim.companions.any(name => name == follower)
+    or all_companions(@apps, follower).has(victim.app)
+}
+
 // Returns false, with the work half done, if a victim's room has been given away since.
-fn Withdrawal.apply(self, edit host: Host) -> Bool {
+fn resume_all(edit host: Host, victims: [Process]) -> Bool {
   claim still_holds(old host, host)
 
-  host.stop(@reserved.id, :not_needed)
-  for victim in @victims {
+  for victim in victims {
     if fit.assess(host, victim.template) is not (:now | :after_stops) { return false }
     host.resume(victim.id)
   }
@@ -143,8 +219,13 @@ fn Withdrawal.apply(self, edit host: Host) -> Bool {
 fn Cluster.withdraw(edit self, withdrawal: Withdrawal, edit pass: Pass) {
   claim frees_nothing(old @hosts, @hosts)
 
-  if not withdrawal.apply(edit @hosts[withdrawal.host]) { panic("it was tried") }
-  pass.forget(withdrawal.host, withdrawal.reserved)
+  edit host = @hosts[withdrawal.host]
+  for reserved in withdrawal.reserved {
+    host.stop(reserved.id, :not_needed)
+    pass.forget(withdrawal.host, reserved)
+  }
+
+  if not resume_all(edit host, withdrawal.victims) { panic("it was tried") }
   for victim in withdrawal.victims {
     pass.resumable[victim.template.app].retain(place => place.id != victim.id)
     pass.count_in(withdrawal.host, victim.template.app)

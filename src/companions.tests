@@ -1,5 +1,6 @@
-import ./app as declarations { Amount, App, Name }
+import ./app as declarations { Amount, App, Copies, Name }
 import ./fleet { Fleet, app }
+import ./host { Offer, Report }
 
 fn beside(companion: Name, take declared: App) -> App {
   App { ..declared, share_host_with: [companion] }
@@ -87,4 +88,89 @@ test "when full hosts are lost, every important application comes back with its 
   fleet.all_obey()
   placed = fleet.cluster.placed_copies()
   for number in 0..24 { expect placed.get("app{number}") == 1 }
+}
+
+test "a group goes to a host with room, rather than displace beside a running companion" {
+  var fleet = Fleet([10])
+  fleet.declare("proxy", app(2, 6))
+  fleet.declare("batch", app(1, 4, priority: 1))
+  fleet.cluster.hosts["h2"] = Host(Offer { memory: 10, cpu: 100 })
+  fleet.cluster.apps["api"] = beside("proxy", app(1, 4, priority: 9))
+  fleet.obey("h2")
+  expect fleet.layout() == "proxy batch | proxy api"
+}
+
+test "a group takes the host that it leaves fullest, unless more copies need its companion" {
+  (copies, expected): (Copies, Str) = each((1, "proxy api | "), (3, " | proxy api api api"))
+  var fleet = Fleet([4, 20])
+  fleet.declare("api", beside("proxy", app(copies, 2, priority: 9)))
+  fleet.declare("proxy", app(1, 2))
+  expect fleet.layout() == expected
+}
+
+test "a group keeps clear of what its companion avoids, and doesn't go by that one's priority" {
+  var fleet = Fleet([10, 10])
+  fleet.declare("noisy", app(1, 1, priority: 9))
+  fleet.declare("web", app(1, 10, priority: 5))
+  fleet.declare("proxy", App { ..app(1, 2), avoid: ["noisy"] })
+  fleet.declare("api", beside("proxy", app(1, 2, priority: 5)))
+  expect fleet.layout() == "noisy | web"
+  fleet.declare("api", App { ..beside("proxy", app(1, 2, priority: 6)), avoid: ["proxy"] })
+  expect fleet.layout() == "noisy | web"
+  fleet.declare("api", beside("proxy", app(1, 2, priority: 6)))
+  expect fleet.layout() == "noisy | -web +proxy +api"
+}
+
+test "a companion's other copies have only its own priority" {
+  var fleet = Fleet([10, 10])
+  fleet.declare("batch", app(2, 10, priority: 1))
+  fleet.declare("proxy", app(2, 2))
+  fleet.declare("api", beside("proxy", app(1, 8, priority: 9)))
+  expect fleet.layout() == "-batch +proxy +api | batch"
+}
+
+test "a copy takes along a new companion and what that has brought, and spares their victim" {
+  var fleet = Fleet([2, 10])
+  fleet.declare("tiny", app(1, 2, priority: 1))
+  fleet.declare("batch", app(1, 10, priority: 2))
+  fleet.declare("proxy", beside("log", app(1, 1, priority: 5)))
+  fleet.declare("api", beside("proxy", app(1, 8, priority: 5)))
+  fleet.declare("log", app(1, 1))
+  expect fleet.layout() == "tiny | -batch +log +proxy +api"
+}
+
+test "a reserved copy brings a companion to a host that can start both at once" {
+  var fleet = Fleet([10])
+  fleet.declare("batch", app(2, 10, priority: 1))
+  fleet.declare("proxy", app(2, 2))
+  fleet.declare("api", beside("proxy", app(1, 8, priority: 9)))
+  fleet.report("h1", Report { running: [] })
+  fleet.add_host("h2", 10)
+  expect fleet.layout() == "-batch +batch | proxy api"
+}
+
+test "a pair whose stops turn out to be needless stays where it's running" {
+  var fleet = with_pair_and_batch(1, app(0, 1))
+  fleet.declare("db", app(1, 10, priority: 200))
+  expect fleet.layout() == "-proxy -api +db | "
+  fleet.declare("db", app(0, 10, priority: 200))
+  expect fleet.layout() == "proxy api | "
+}
+
+test "a follower isn't restarted beside the companion that it brings" {
+  var fleet = Fleet([20])
+  fleet.declare("api", app(1, 8, priority: 9))
+  fleet.obey("h1")
+  fleet.declare("api", beside("proxy", app(1, 8, priority: 9)))
+  fleet.declare("proxy", app(1, 2))
+  expect fleet.layout() == "api proxy"
+}
+
+test "a companion isn't restarted if its follower's victims leave room for it" {
+  var fleet = Fleet([10])
+  fleet.declare("proxy", app(1, 3))
+  fleet.declare("batch", app(1, 8, priority: 1))
+  expect fleet.layout() == "-proxy +batch"
+  fleet.declare("api", beside("proxy", app(1, 3, priority: 9)))
+  expect fleet.layout() == "proxy api"
 }

@@ -1,4 +1,5 @@
-// Whether one more copy can go on one host, and what that would take.
+// Whether one more copy can go on one host, with any companions that it brings, and what that would
+// take.
 import json { Json }
 import ./app { Name, Template }
 import ./host { Host, Load, Offer, Process, max_processes }
@@ -34,12 +35,18 @@ pub data Stops { processes: List<ProcessId> }
 // `obtainable` is what the copy would have after all the stops, and displacing all that it may.
 pub data Shortfall { needed: Int, obtainable: Int }
 
-pub fn assess(host: Host, template: Template) -> Fit {
-  assess_among(host, template, process => process.template.priority < template.priority)
+// Those that are `brought` mustn't clash with the copy or each other. Their priorities don't count.
+pub fn assess(host: Host, template: Template, brought: [Frozen<Template>] = []) -> Fit {
+  assess_among(host, template, process => process.template.priority < template.priority, brought)
 }
 
 // Its victims are chosen among the processes that `may_go`.
-pub fn assess_among(host: Host, template: Template, may_go: fn(Process) -> Bool) -> Fit {
+pub fn assess_among(
+  host: Host,
+  template: Template,
+  may_go: fn(Process) -> Bool,
+  brought: [Frozen<Template>] = [],
+) -> Fit {
   match host.contact {
     :awaited => return :rejected([:host_awaited])
     :lost => return :rejected([:host_lost])
@@ -47,15 +54,17 @@ pub fn assess_among(host: Host, template: Template, may_go: fn(Process) -> Bool)
   }
 
   staying = host.processes.filter(process => process.is_staying())
-  missing = template.companions.filter(name => not staying.any(it => it.template.app == name))
+  group = Group { follower: template, brought }
+  relied_on = group.relied_on()
+  missing = relied_on.filter(name => not staying.any(it => it.template.app == name))
   if not missing.is_empty() {
     return :rejected([:missing_companions(Apps { apps: missing })])
   }
 
-  if can_start_now(host, template) { return :now }
+  if can_start_now(host, group) { return :now }
 
   // Begin with only those that can't be displaced, and their companions.
-  var kept = Kept(staying, template, host.offer), needed = template.companions.map(name => name[..])
+  var kept = Kept(staying, group, host.offer), needed = relied_on.map(name => name[..])
   for at, process in staying {
     if may_go(process) { continue }
     kept.add([at])
@@ -81,12 +90,37 @@ pub fn is_plainly_full(host: Host, template: Template) -> Bool {
   not host.offer.covers(kept.plus(template))
 }
 
+// A new copy, and the companions that come with it.
+data Group { follower: read Template, brought: [Frozen<Template>] }
+
+fn Group.on_top_of(self, base: Load) -> Load {
+  var load = base.plus(@follower)
+  for companion in @brought { load = load.plus(companion) }
+  load
+}
+
+fn Group.clashes_with(self, other: Template) -> Bool {
+  other.clashes_with(@follower) or @brought.any(it => other.clashes_with(it))
+}
+
+// The companions that have to be on the host already.
+fn Group.relied_on(self) -> List<Name> {
+  if @brought.is_empty() { return copy @follower.companions }
+  apps = Set.of(@brought.map(it => it.app[..]))
+  var names = List<Name>()
+  for name in @follower.companions + @brought.flat_map(it => copy it.companions) {
+    if not apps.has(name) { names.push_unique(name) }
+  }
+
+  names
+}
+
 // If nothing is stopping, then whatever is reserved is about to start too.
-fn can_start_now(host: Host, template: Template) -> Bool {
-  host.offer.covers(host.load(_ => true).plus(template))
-    and not host.processes.any(it => it.template.clashes_with(template))
+fn can_start_now(host: Host, group: Group) -> Bool {
+  host.offer.covers(group.on_top_of(host.load(_ => true)))
+    and not host.processes.any(it => group.clashes_with(it.template))
     and (host.processes.all(it => it.is_staying())
-      or template.companions.all(name => host.has_active(name)))
+      or group.relied_on().all(name => host.has_active(name)))
 }
 
 fn most_important_first(processes: [Process]) -> List<Int> {
@@ -95,24 +129,24 @@ fn most_important_first(processes: [Process]) -> List<Int> {
     .sorted_by(at => (-processes[at].template.priority, not processes[at].is_assigned()))
 }
 
-// Which of a host's processes would stay beside a newcomer.
+// Which of a host's processes would stay beside the newcomers.
 type Kept {
   processes: [Process],
-  newcomer: read Template,
+  newcomers: Group,
   offer: Offer,
   is_kept: List<Bool>,
-  apps: Set<Str>,  // of the kept processes and the newcomer
+  apps: Set<Str>,  // of the kept processes and the newcomers
   load: Load,      // likewise
 }
 
-fn Kept.new(processes: [Process], newcomer: Template, offer: Offer) -> Kept {
+fn Kept.new(processes: [Process], newcomers: Group, offer: Offer) -> Kept {
   Kept {
     processes,
-    newcomer,
+    newcomers,
     offer,
     is_kept: List.filled(processes.size, false),
-    apps: Set.of([newcomer.app[..]]),
-    load: Load {}.plus(newcomer),
+    apps: Set.of(newcomers.brought.map(it => it.app[..]) + [newcomers.follower.app[..]]),
+    load: newcomers.on_top_of(Load {}),
   }
 }
 
@@ -145,7 +179,7 @@ fn Kept.load_with(self, group: [Int], base: Load) -> Load {
   load
 }
 
-fn Kept.clashes(self, at: Int) -> Bool { @processes[at].template.clashes_with(@newcomer) }
+fn Kept.clashes(self, at: Int) -> Bool { @newcomers.clashes_with(@processes[at].template) }
 
 fn Kept.add(edit self, group: [Int]) {
   @load = @load_with(group, @load)
@@ -164,7 +198,7 @@ fn Kept.add_if_it_fits(edit self, at: Int) {
   if @fitting(companions, @load.plus(template)) is some(group) { @add(group + [at]) }
 }
 
-// Why the newcomer can't join those that are kept, and a copy of each of these companions.
+// Why the follower can't join those that are kept, and a copy of each of these companions.
 fn Kept.obstacles(self, companions: [Int]) -> List<Reason> {
   var reasons = List<Reason>(), avoided = List<Name>()
   for at, process in @processes {
@@ -185,11 +219,11 @@ fn Kept.obstacles(self, companions: [Int]) -> List<Reason> {
     else => (loads[0].memory, loads[loads.size - 1].cpu)
   }
 
-  if shortfall(@newcomer.memory, memory, @offer.memory) is some(found) {
+  if shortfall(@newcomers.follower.memory, memory, @offer.memory) is some(found) {
     reasons.push(:not_enough_memory(found))
   }
 
-  if shortfall(@newcomer.cpu, cpu, @offer.cpu) is some(found) {
+  if shortfall(@newcomers.follower.cpu, cpu, @offer.cpu) is some(found) {
     reasons.push(:not_enough_cpu(found))
   }
 

@@ -231,6 +231,10 @@ pub fn Host.has_active(self, app: Str) -> Bool {
   @processes.any(process => process.stage is :active and process.template.app == app)
 }
 
+pub fn Host.has_staying(self, app: Str) -> Bool {
+  @processes.any(process => process.is_staying() and process.template.app == app)
+}
+
 // Gives each process its application's latest priority and neighbors, which need no restart.
 pub fn Host.update_rules(edit self, apps: Map<Text, App>) {
   claim every process in @processes {

@@ -70,33 +70,41 @@ fn could_be_placed(cluster: Cluster, host: Host, name: Name) -> Bool {
     .any(kept => could_join(cluster, kept, host.offer, name, app.memory, app.cpu))
 }
 
-// Whether a copy could go there with one of each companion that the host lacks, and of theirs, by
-// displacing what it may itself. Each of those has to be among the `available`.
-fn could_bring_companions(cluster: Cluster, host: Host, name: Name, available: [Name]) -> Bool {
-  if host.contact is not :up or not host.unknown.is_empty() { return false }
+// A new copy, and then one of each companion that the host lacks, and of theirs.
+fn group_on(cluster: Cluster, host: Host, name: Name) -> List<Process>? {
   present = apps_of(staying(host))
   var group: List<Name> = [name], at = 0
   while at < group.size {
     for companion in cluster.apps[group[at]].share_host_with {
-      if present.has(companion) { continue }
-      if not available.has(companion) { return false }
-      group.push_unique(companion)
+      if not cluster.apps.has(companion) { return none }
+      if not present.has(companion) { group.push_unique(companion) }
     }
 
     at += 1
   }
 
-  new = group.map(app => Process {
+  group.map(app => Process {
     id: ProcessId(app),
     template: Frozen.of(cluster.apps[app].template(app)),
     stage: :reserved,
   })
+}
 
-  ways = ways_to_displace(cluster, host, name).filter(kept => kept.size + new.size <= 250)
-  ways.any(kept => new.all(member => {
+fn could_all_join(cluster: Cluster, kept: [Process], offer: Offer, group: [Process]) -> Bool {
+  kept.size + group.size <= 250 and group.all(member => {
     Template { app, memory, cpu, .. } = member.template
-    could_join(cluster, kept + new.filter(it => it != member), host.offer, app, memory, cpu)
-  }))
+    could_join(cluster, group.filter(it => it != member) + copy kept, offer, app, memory, cpu)
+  })
+}
+
+// Whether a copy could go there by displacing what it may itself, and bringing only the
+// `available`.
+fn could_bring_companions(cluster: Cluster, host: Host, name: Name, available: [Name]) -> Bool {
+  if host.contact is not :up or not host.unknown.is_empty() { return false }
+  group = group_on(cluster, host, name) else return false
+  apps_of(group[1..]).all(app => available.has(app))
+    and ways_to_displace(cluster, host, name)
+      .any(kept => could_all_join(cluster, kept, host.offer, group))
 }
 
 // The applications that have a copy with no place.
@@ -283,12 +291,15 @@ pub fn Change.expect_no_place_stolen(self) {
       has_left = copies_on(@before, [copy host], name)
         .any(it => not @undisturbed(host).any(kept => kept.id == it.id))
 
-      // One that was in breach of its own rules needn't be restarted to take a reserved place.
+      // One that was in breach of its own rules needn't be restarted to take a reserved place. Nor
+      // need one whose companion was, since it would bring that back.
       were_there = apps_of(staying_on(@before, host))
       has_stayed = @undisturbed(host).any(it => {
-        Template { avoid, companions, .. } = it.template
-        @priority(it.template.app) > app.priority
-          and (avoid.has(name) or companions.any(companion => not were_there.has(companion)))
+        @priority(it.template.app) > app.priority and staying_on(@after, host).any(member => {
+          Template { avoid, companions, .. } = member.template
+          (member.id == it.id or @depends(it.template.app, member.template.app))
+            and (avoid.has(name) or companions.any(companion => not were_there.has(companion)))
+        })
       })
 
       // A follower can come late in a plan, and take a place that a reservation had just moved to.
@@ -459,7 +470,7 @@ pub fn Change.expect_no_follower_shut_out(self) {
 // apart from new followers below this priority.
 fn Change.has_idle_new_copy(self, host: Str, app: Name, priority: Int) -> Bool {
   now = @after.hosts[host].processes
-  followers = staying_on(@after, host).filter(it => it.template.companions.has(app))
+  followers = staying_on(@after, host).filter(it => @depends(it.template.app, app))
   now.any(it => it.template.app == app and @before.hosts[host].process(it.id) is none)
     and followers.all(it => {
       it.template.priority < priority and @before.hosts[host].process(it.id) is none
@@ -520,16 +531,23 @@ pub fn expect_updates_done(cluster: Cluster) {
   }
 }
 
-// Whichever application came to this host next, its victims would be enough, and none too many.
+// Whichever application came to this host next, with the companions that it lacks there, its
+// victims would be enough, and none too many.
 pub fn expect_fewest_victims(host: Host, cluster: Cluster) {
   for name, app in cluster.apps {
-    template = app.template(name)
-    :displacing(victims) = fit.assess(host, template) else continue
+    group = group_on(cluster, host, Name(name)) else continue
+    apps = apps_of(group)
+    if apps.any(one => apps.any(other => one != other and must_avoid(cluster, one, other))) {
+      continue
+    }
+
+    brought = group[1..].map(it => copy it.template)
+    :displacing(victims) = fit.assess(host, group[0].template, brought) else continue
     kept = staying(host).filter(process => not victims.has(process))
-    expect could_join(cluster, kept, host.offer, template.app, app.memory, app.cpu)
+    expect could_all_join(cluster, kept, host.offer, group)
     for victim in victims {
       expect cluster.apps[victim.template.app].priority < app.priority
-      expect not could_join(cluster, kept + [victim], host.offer, template.app, app.memory, app.cpu)
+      expect not could_all_join(cluster, kept + [victim], host.offer, group)
     }
   }
 }

@@ -2,9 +2,9 @@
 part companions
 
 import ./app { App, Template, all_companions }
-import ./choice { Choice, Demand, Rank }
+import ./choice { Bringable, Choice, Demand, Way }
 import ./fit
-import ./host { Host, Process, still_holds }
+import ./host { Host, Process, max_processes, still_holds }
 import ./ids { Ids, ProcessId }
 import ./neighbors
 import ./surplus
@@ -57,6 +57,7 @@ fn Cluster.place(
 ) -> List<Update> {
   claim frees_nothing(old @hosts, @hosts)
 
+  unchanged = Frozen.of(Set.of(@still_rejected(before)))
   var pass = Pass {
     placed: @placed_copies(),
     stuck: @places(
@@ -64,7 +65,10 @@ fn Cluster.place(
     ),
     resumable: @places(it => it.may_resume()),
     changed_hosts: @hosts.keys().filter(name => before.hosts.get(name) != @hosts.get(name)),
-    rejected_at: Map.of(@still_rejected(before), name => (copy name, Size(0))),
+    rejections: Map.of(
+      unchanged.keys(),
+      name => (copy name, Rejection { at: 0, tried: unchanged }),
+    ),
   }
 
   var updates = List<Update>()
@@ -76,16 +80,11 @@ fn Cluster.place(
     changes_before = pass.changed_hosts.size
     for equals in order.chunks_by(demand => demand.template.priority) {
       // Needless stops are called off first, or a victim's room could go to one of its equals.
-      for demand in equals {
-        if not pass.lacks_companion(demand) {
-          @resume_needless_stops(demand.template.app, edit pass)
-        }
-      }
+      for demand in equals { @resume_needless_stops(demand.template.app, edit pass) }
 
       for demand in equals {
-        if pass.lacks_companion(demand) { continue }
         app = demand.template.app
-        @move_stuck(demand, edit pass, edit ids)
+        @move_stuck(demand, demands, edit pass, edit ids)
         @place_with_followers(demand, demands, edit pass, edit ids)
         if updating.has(app) and @replace_outdated(demand, edit pass, edit ids) is some(old_copy) {
           _ = updating.swap_remove(app)
@@ -103,20 +102,25 @@ data Pass {
   placed: Map<Text, Int>,
   stuck: Map<Text, List<Place>>,  // the up-to-date reservations that were there when it began
   resumable: Map<Text, List<Place>>,
-  changed_hosts: List<Text>,     // one entry for each change, in order
-  rejected_at: Map<Text, Size>,  // how many of those there were when every host rejected it
+  changed_hosts: List<Text>,  // one entry for each change, in order
+  rejections: Map<Text, Rejection>,
+
+  // The applications that have just been given a place, or have a copy to spare again.
+  news: List<Text> = [],
 
   // The reservations that it has made for missing copies, each with its host.
   reserved: Map<Text, Map<ProcessId, Text>> = Map(),
 
   // The reservations that it has made room for, and the processes that it stopped to do so.
   displacers: Map<ProcessId, List<ProcessId>> = Map(),
+
+  // The reservations that came with companions, and those companions' reservations.
+  brought: Map<ProcessId, List<ProcessId>> = Map(),
 }
 
-// A chain of followers takes a round for each link, so the rest of it has to be quick to skip.
-fn Pass.lacks_companion(self, demand: Demand) -> Bool {
-  demand.template.companions.any(name => (@placed.get(name) else 0) == 0)
-}
+// Every host rejected an application, even with any of the companions that were `tried`. `at` is
+// how many changes there had been.
+data Rejection { at: Size, tried: Frozen<Set<Text>> }
 
 // Records that a process is no longer staying on this host.
 fn Pass.forget(edit self, host: Str, process: Process) {
@@ -256,18 +260,28 @@ fn Cluster.stop_not_needed(edit self, places: [Place]) {
 
 // A stop may hang, so a copy gives up its reservation if another host can start it now. An outdated
 // one moves only by an update, which is undone if the replacement loses its place.
-fn Cluster.move_stuck(edit self, demand: Demand, edit pass: Pass, edit ids: Ids) {
+fn Cluster.move_stuck(
+  edit self,
+  demand: Demand,
+  demands: Map<Text, Demand>,
+  edit pass: Pass,
+  edit ids: Ids,
+) {
   claim frees_nothing(old @hosts, @hosts)
 
-  if pass.stuck.get(demand.template.app)?.is_empty() != false { return }
-  var choices = @choices(demand)
-  while choice.best(choices) is some(at) and choices[at].way is :now {
-    place = pass.stuck[demand.template.app].pop() else break
+  places = copy (pass.stuck.get(demand.template.app) else return)
+  if places.is_empty() { return }
+  var search = @search(demand, demands, pass)
+  for place in reverse places {
+    invariant frees_nothing(old @hosts, @hosts)
+
+    if neighbors.relied_on(@hosts[place.host]).has(place.id) { continue }
+    chosen = @choose(edit search, :now, edit pass) else return
     edit host = @hosts[place.host]
-    if neighbors.relied_on(host).has(place.id) { continue }
     pass.forget(place.host, host.processes[host.position_of(place.id)])
     host.stop(place.id, :not_needed)
-    _ = @take_choice(demand, edit choices, at, edit pass, edit ids)
+    _ = @take_choice(demand, chosen, edit pass, edit ids)
+    search.reconsider(chosen.host, @hosts[chosen.host])
   }
 }
 
@@ -291,11 +305,19 @@ fn Cluster.resume_needless_stops(edit self, app: Str, edit pass: Pass) {
     process = host.processes[host.position_of(place.id)]
     is_displaced = process.stage is :stopping(:displaced(_))
     is_missing = @missing(app, pass) > 0
-    if (is_missing or is_displaced)
-        and pass.in_the_way(host, process, @apps[app]) is some(reservations)
+    may_swap = not is_missing and (is_displaced or not process.template.is_outdated(@apps[app]))
+    restart = if may_swap { pass.restart_on(host, app) } else { none }
+    if (is_missing or is_displaced or restart is not none)
+        and pass.in_the_way(host, process, @apps[app]) is some(in_the_way)
         and (is_missing
-          or reservations.any(it => it.template.app == app)
+          or restart is not none
+          or in_the_way.any(it => it.template.app == app)
           or @cancel_a_reservation(app, edit pass)) {
+      var reservations = in_the_way
+      if restart is some(twin) and not reservations.any(it => it.template.app == app) {
+        reservations.push(twin)
+      }
+
       for reserved in reservations {
         pass.forget(place.host, reserved)
         @hosts[place.host].stop(reserved.id, :not_needed)
@@ -303,10 +325,18 @@ fn Cluster.resume_needless_stops(edit self, app: Str, edit pass: Pass) {
 
       @hosts[place.host].resume(place.id)
       pass.count_in(place.host, app)
+      pass.news.push(app)
     } else {
       pass.resumable.get_or_insert(app, []).insert(0, place)
     }
   }
+}
+
+// A copy that this plan has put on the host, and stopped nothing for. A group makes room for all
+// its members at once, so one that's stopping there may then be able to stay instead.
+fn Pass.restart_on(self, host: Host, app: Str) -> Process? {
+  reserved = try @reserved.get(app)
+  host.processes.last_where(it => reserved.has(it.id) and @victims_of(host, it.id).is_empty())
 }
 
 // The reservations that have to go for a stopping process to stay, or none if it can't. It comes
@@ -353,42 +383,48 @@ fn Cluster.cancel_a_reservation(edit self, app: Str, edit pass: Pass) -> Bool {
   false
 }
 
-fn Cluster.place_missing(edit self, demand: Demand, edit pass: Pass, edit ids: Ids) {
-  claim frees_nothing(old @hosts, @hosts)
-
-  app = demand.template.app
-  missing = @missing(app, pass)
-  if missing == 0 { return }
-
-  // A host that has rejected the application will again, unless it has changed.
-  var choices = match pass.rejected_at.get(app) {
-    none => @choices(demand)
-    some(since) =>
-      Set.of(pass.changed_hosts[since..]).filter_map(name => Choice.of(name, @hosts[name], demand))
-  }
-
-  for _ in 0..missing {
-    at = choice.best(choices) else break
-    @place_new(demand, edit choices, at, edit pass, edit ids)
-  }
-
-  if choices.is_empty() { pass.rejected_at[app] = pass.changed_hosts.size }
-}
-
-// Takes a choice for a missing copy, which the rest of the plan may still withdraw.
-fn Cluster.place_new(
+fn Cluster.place_missing(
   edit self,
   demand: Demand,
-  edit choices: List<Choice>,
-  at: Size,
+  demands: Map<Text, Demand>,
   edit pass: Pass,
   edit ids: Ids,
 ) {
   claim frees_nothing(old @hosts, @hosts)
 
-  host = copy choices[at].host
-  id = @take_choice(demand, edit choices, at, edit pass, edit ids)
-  pass.reserved.get_or_insert(demand.template.app, Map())[id] = host
+  app = demand.template.app
+  missing = @missing(app, pass)
+  if missing == 0 { return }
+  var search = @search(demand, demands, pass)
+  for _ in 0..missing {
+    invariant frees_nothing(old @hosts, @hosts)
+
+    chosen = @choose(edit search, :displacing, edit pass) else break
+    id = @take_choice(demand, chosen, edit pass, edit ids)
+    pass.reserved.get_or_insert(app, Map())[id] = chosen.host
+    search.reconsider(chosen.host, @hosts[chosen.host])
+  }
+
+  if @missing(app, pass) < missing { pass.news.push(app) }
+  if search.choices.is_empty() and search.is_complete {
+    tried = Frozen.of(Set.of(search.demand.bringable.map(it => Text(it.template.app))))
+    pass.rejections[app] = Rejection { at: pass.changed_hosts.size, tried }
+  }
+}
+
+fn Cluster.search(self, plain: Demand, demands: Map<Text, Demand>, pass: Pass) -> Search {
+  demand = Demand { ..plain, bringable: @bringable(plain, demands, pass) }
+
+  // A host that has rejected the application will again, unless it has changed or there's another
+  // companion to bring.
+  choices = if pass.rejections.get(demand.template.app) is some(last)
+      and demand.bringable.all(it => last.tried.has(it.template.app)) {
+    Set.of(pass.changed_hosts[last.at..]).filter_map(name => Choice.of(name, @hosts[name], demand))
+  } else {
+    @choices(demand)
+  }
+
+  Search { demand, choices }
 }
 
 // An application's copies that have a place, each with its host.
@@ -461,7 +497,7 @@ fn Cluster.replace_outdated(edit self, demand: Demand, edit pass: Pass, edit ids
     @hosts[name] = host
     pass.forget(name, process)
     is_in_place = choices[at].host == name
-    id = @take_choice(demand, edit choices, at, edit pass, edit ids)
+    id = @take_choice(demand, choices[at], edit pass, edit ids)
     if is_in_place { pass.displacers.get_or_insert(id, []).push(process.id) }
     return Place { host: name, id: process.id }
   }
@@ -478,14 +514,24 @@ fn Cluster.choices(self, demand: Demand) -> List<Choice> {
 fn Cluster.take_choice(
   edit self,
   demand: Demand,
-  edit choices: List<Choice>,
-  at: Size,
+  chosen: Choice,
   edit pass: Pass,
   edit ids: Ids,
 ) -> ProcessId {
   claim frees_nothing(old @hosts, @hosts)
 
-  chosen = choices.swap_remove(at)
+  for victim in chosen.victims {
+    if @missing(victim.template.app, pass) == 0 { pass.news.push(victim.template.app) }
+  }
+
+  var brought = List<Process>()
+  for template in chosen.brought {
+    companion = Process { id: ids.next(), template, stage: :reserved }
+    pass.count_in(chosen.host, template.app)
+    pass.reserved.get_or_insert(template.app, Map())[companion.id] = chosen.host
+    brought.push(companion)
+  }
+
   edit host = @hosts[chosen.host]
   id = ids.next()
 
@@ -494,10 +540,10 @@ fn Cluster.take_choice(
   for victim in chosen.victims { victims += pass.victims_of(host, victim.id) }
 
   // allow(slow-guard): the host checks the choice of victims for itself, in one pass.
-  host.reserve(id, demand.template, victims)
+  host.reserve(id, demand.template, victims, brought)
   if not victims.is_empty() { pass.displacers[id] = victims }
+  if not brought.is_empty() { pass.brought[id] = brought.map(it => copy it.id) }
   pass.count_in(chosen.host, demand.template.app)
   for victim in chosen.victims { pass.forget(chosen.host, victim) }
-  if Choice.of(chosen.host, host, demand) is some(again) { choices.push(again) }
   id
 }

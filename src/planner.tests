@@ -239,15 +239,20 @@ test "among equals, a follower is placed before others can take the room beside 
   expect fleet.layout() == "cache api web | cache api | web"
 }
 
-test "a copy that takes a reservation in the plan that made it answers for its victims" {
-  var fleet = Fleet([10])
-  fleet.declare("batch", app(1, 10, priority: 1))
-  fleet.declare("cache", app(1, 2))
-  fleet.declare("api", App { ..app(1, 6, priority: 3), share_host_with: ["cache"] })
+// Leaves api waiting, as its companion runs on a new host that's too small for both. Once batch has
+// displaced that, api brings it to the host with 8, and displaces whatever it may there.
+fn Fleet.declare_waiting_pair(edit self) {
+  @add_host("spare", 7)
+  @declare("cache", app(1, 2))
+  @declare("api", App { ..app(1, 6, priority: 3), share_host_with: ["cache"] })
+}
 
-  // What web leaves of batch's room lets cache in, and so api, which leaves none for web.
-  fleet.declare("web", app(1, 6, priority: 2))
-  expect fleet.layout() == "-batch +cache +api"
+test "a copy that takes a reservation in the plan that made it answers for its victims" {
+  var fleet = Fleet([8])
+  fleet.declare("batch", app(1, 7, priority: 1))
+  fleet.declare_waiting_pair()
+  fleet.declare("web", app(1, 8, priority: 2))
+  expect fleet.layout() == "-batch +cache +api | -cache +batch"
   expect fleet.cluster.hosts["h1"].processes[0].stage == :stopping(:displaced(by: "api"))
 }
 
@@ -271,28 +276,22 @@ test "a stop that's called off doesn't let an update stop a second copy" {
   expect fleet.layout() == "web -web | -web +web"
 }
 
-// Once cache has a place, api will displace whatever it may beside it.
-fn Fleet.declare_waiting_pair(edit self) {
-  @declare("cache", app(1, 2))
-  @declare("api", App { ..app(1, 6, priority: 3), share_host_with: ["cache"] })
-}
-
 test "an old copy keeps running if its replacement would lose its place on another host" {
-  var fleet = Fleet([1, 10])
+  var fleet = Fleet([1, 8])
   fleet.declare("web", app(1, 1, priority: 2))
-  fleet.declare("batch", app(1, 10, priority: 1))
-  fleet.declare("tiny", app(1, 1))
+  fleet.declare("batch", app(1, 7, priority: 1))
   fleet.declare_waiting_pair()
-  fleet.declare("web", app(1, 6, priority: 2))
-  expect fleet.layout() == "web | batch"
+  fleet.declare("web", app(1, 8, priority: 2))
+  expect fleet.layout() == "web | batch | cache"
 }
 
 test "an old copy whose own room goes to a more important one is displaced" {
-  var fleet = Fleet([10])
-  fleet.declare("web", app(1, 10, priority: 2))
+  var fleet = Fleet([8])
+  fleet.declare("web", app(1, 1, priority: 2))
+  fleet.declare("batch", app(1, 7, priority: 1))
   fleet.declare_waiting_pair()
-  fleet.declare("web", app(1, 6, priority: 2))
-  expect fleet.layout() == "-web +cache +api"
+  fleet.declare("web", app(1, 8, priority: 2))
+  expect fleet.layout() == "-web -batch +cache +api | -cache +batch"
   expect fleet.cluster.hosts["h1"].processes[0].stage == :stopping(:displaced(by: "api"))
 }
 
@@ -355,14 +354,16 @@ test "a victim that's made more important than its displacer is spared" {
 }
 
 test "room that a follower frees late in a plan goes back to the victim, and not to its equal" {
-  var fleet = Fleet([20])
+  var fleet = Fleet([20, 2])
   fleet.declare("small", app(1, 5, priority: 1))
   fleet.declare("large", app(1, 15, priority: 2))
-  fleet.declare("rival", app(1, 2, priority: 1))
-  fleet.declare("cache", app(1, 1, priority: 1))
-  fleet.declare("api", App { ..app(1, 12, priority: 3), share_host_with: ["cache"] })
-  fleet.declare("db", app(1, 2, priority: 9))
-  expect fleet.layout() == "small -large +db +cache +api"
+  fleet.declare("cache", app(1, 1))
+  fleet.declare("api", App { ..app(1, 11, priority: 3), share_host_with: ["cache"] })
+
+  // One copy of rival takes what db leaves of small's room, and the other sets cache free for api.
+  fleet.cluster.apps["rival"] = app(2, 2, priority: 1)
+  fleet.declare("db", app(1, 3, priority: 9))
+  expect fleet.layout() == "small -large +db +cache +api | -cache +rival"
 }
 
 test "an outdated copy doesn't take a reservation just to be replaced elsewhere" {

@@ -2,6 +2,7 @@
 import ./app as declarations { Command }
 import ./fleet { Fleet, app }
 import ./host { Offer, Report, StopReason }
+import ./ids { ProcessId }
 
 const heard_at = Moment.epoch()
 
@@ -200,6 +201,22 @@ test "a displacement isn't saved for a copy that couldn't start there" {
   )
 
   expect broken_by(state_of(fleet), "dev", 1, state => state.displace_batch(db, db)) == displacing
+}
+
+test "a displacement isn't saved for a group that isn't whole" {
+  (brought, expected): (List<Text>, Str) = each((["log", "proxy"], ""), (["proxy"], displacing))
+  broken = broken_by(state_of(full_fleet()), "dev", 1, state => {
+    state.apps.put("log", app(1, 1))
+    state.apps.put("proxy", App { ..app(1, 1), share_host_with: ["log"] })
+    db = App { ..app(1, 8, priority: 6), share_host_with: ["proxy"] }
+    state.displace_batch(db, db)
+    for name in brought {
+      template = Frozen.of((state.apps.get(name) else panic("it's declared")).template(name))
+      state.change_host("h1", host => host.reserve(ProcessId("q-{name}"), template))
+    }
+  })
+
+  expect broken == expected
 }
 
 test "a restarted process isn't a new copy that something could be displaced for" {
