@@ -157,6 +157,41 @@ test "a host has to stop an unknown process before it starts any other" {
   })
 }
 
+test "a copy that a stray process keeps from starting is replaced on another host" {
+  with_server(() => {
+    for (name, memory) in [("h1", 10), ("h2", 20)] { _ = join(name, memory) }
+    _ = declare("api", 1, 8)
+    [id] = starts(check_in("h1")) else panic("one copy")
+    expect stops(check_in("h1", ["stray"])) == [id, "stray"]
+    dev = client("dev")
+    expect dev.get("/apps/api").text_at("processes.0.stop_reason") == "host_blocked"
+    expect starts(check_in("h2")) is [new] and new != id
+    _ = check_in("h1", stopped: ["stray"])
+    expect dev.get("/hosts/h1").int_at("assigned.memory") == 8
+    _ = check_in("h1", stopped: [id])
+    expect dev.get("/hosts/h1").int_at("assigned.memory") == 0
+  })
+}
+
+test "a copy that a stray process keeps from starting waits, if no other host can start it" {
+  with_server(() => {
+    for (name, memory) in [("h1", 10), ("h2", 6)] { _ = join(name, memory) }
+    _ = declare("api", 1, 8)
+    ids = starts(check_in("h1"))
+    expect check_in("h1", ["stray"]).body == `{"start":[],"stop":["stray"]}`
+    api = client("dev").get("/apps/api")
+    expect api.json_at("counts") == `{"running":0,"starting":0,"waiting":1,"outdated":0}`
+    expect api.text_at("processes.0.status") == "reserved"
+    expect api.json_at("waiting")
+      == `{"copies":1,"hosts":[{"host":"h1","reserved":1,"reasons":[{"reason":"unknown_processes"}]},`
+        + `{"host":"h2","reserved":0,"reasons":[{"reason":"not_enough_memory","needed":8,"obtainable":6}]}]}`
+
+    expect starts(check_in("h1", stopped: ["stray"])) == ids
+    expect client("dev").get("/apps/api").json_at("counts")
+      == `{"running":0,"starting":1,"waiting":0,"outdated":0}`
+  })
+}
+
 test "only a host checks in, and it can read nothing else" {
   with_server(() => {
     _ = register("dev", 100)
