@@ -15,6 +15,7 @@ data Machine {
   running: List<Process> = [],
   stopped: List<ProcessId> = [],
   sent: List<Report> = [],
+  strays: List<ProcessId> = [],     // what it runs without ever having been told to
   forgotten: List<ProcessId> = [],  // what it was running when it was last removed
 }
 
@@ -72,7 +73,7 @@ fn World.random_event(edit self) {
   name = app_names[position]
   host = host_names[@rng.below(host_names.size)]
   if not @fleet.cluster.hosts.has(host) and @rng.below(2) == 0 { return @register(host) }
-  match @rng.below(if @fleet.cluster.hosts.has(host) { 17 } else { 6 }) {
+  match @rng.below(if @fleet.cluster.hosts.has(host) { 18 } else { 6 }) {
     0..=2 => @fleet.declare(name, @random_app(position))
     3 | 4 => if @fleet.cluster.apps.get(name) is some(app) {
       @fleet.declare(name, amended(copy app, @random_app(position), @rng.below(4)))
@@ -93,6 +94,10 @@ fn World.random_event(edit self) {
     9 => if @rng.choice(@machines[host].sent) is some(report) { @fleet.report(host, report) }
     10 => @check_in(host, gets_reply: false)
     11 => if @rng.below(2) == 0 { @remove(host) }
+    12 => {
+      @machines[host].strays.push(ProcessId("stray-{@machines[host].sent.size}"))
+      @check_in(host, gets_reply: true)
+    }
     else => @check_in(host, gets_reply: true)
   }
 }
@@ -115,7 +120,8 @@ fn World.remove(edit self, name: Str) {
 
 fn World.check_in(edit self, name: Str, gets_reply: Bool) {
   edit machine = @machines[name]
-  report = Report { running: machine.running.map(it => copy it.id), stopped: machine.stopped }
+  running = machine.running.map(it => copy it.id) + machine.strays
+  report = Report { running, stopped: machine.stopped }
   machine.sent.push(report)
   @fleet.report(name, report)
   if not gets_reply { return }
@@ -138,6 +144,7 @@ fn World.check_in(edit self, name: Str, gets_reply: Bool) {
   expect forgotten.all(it => host.to_stop().has(it.id))
   machine.stopped = host.to_stop().filter(_ => @rng.below(3) > 0)
   machine.running.retain(process => not machine.stopped.has(process.id))
+  machine.strays.retain(id => not machine.stopped.has(id))
 }
 
 fn World.expect_rules(self) {
@@ -157,6 +164,7 @@ fn World.expect_rules(self) {
   }
 
   model.expect_no_copy_waits_in_vain(cluster)
+  model.expect_no_copy_stranded(cluster)
 }
 
 fn run_history(seed: u64) {

@@ -6,6 +6,7 @@ import ./fit { Reason }
 import ./host { Host, Load, Offer, Process }
 import ./ids { ProcessId }
 import ./planner { Cluster }
+import ./views
 
 fn is_within(processes: [Process], offer: Offer, memory: Int = 0, cpu: Int = 0) -> Bool {
   processes.sum(it => it.template.memory) + memory <= offer.memory
@@ -34,6 +35,22 @@ pub fn expect_right_neighbors(started: Process, running: [Process], cluster: Clu
 
 fn staying(host: Host) -> List<Process> {
   host.processes.filter(it => it.stage is not :stopping(_))
+}
+
+// Whether it has been assigned, but an unknown process keeps it from starting.
+fn is_blocked(host: Host, process: Process) -> Bool {
+  host.contact is :up and host.unknown.size > 0 and process.stage is :active and not process.is_running
+}
+
+// The application's copies that have a place there, and have to wait for it.
+fn waiting_on(host: Host, app: Name) -> List<Process> {
+  host.processes.filter(it => it.template.app == app and (it.stage is :reserved or is_blocked(host, it)))
+}
+
+// Whether it has just one copy there, and another process has to be beside that.
+fn is_needed_on(host: Host, app: Name) -> Bool {
+  apps_of(staying(host)).count(it => it == app) == 1
+    and staying(host).any(it => it.template.companions.has(app))
 }
 
 // Whether a copy of this size could be beside these processes.
@@ -168,15 +185,8 @@ fn expect_true_reasons(cluster: Cluster, host: Host, name: Name, reasons: [Reaso
 fn expect_true_reason_to_stay(cluster: Cluster, host: Host, name: Name, reasons: [Reason]) {
   app = cluster.apps[name]
   has_room = could_join(cluster, staying(host), host.offer, name, app.memory, app.cpu)
-  reserved_on = cluster.hosts.values().filter(other => {
-    other.processes.any(it => it.template.app == name and it.stage is :reserved)
-  })
-
-  is_needed = reserved_on.all(other => {
-    apps_of(staying(other)).count(it => it == name) == 1
-      and staying(other).any(it => it.template.companions.has(name))
-  })
-
+  reserved_on = cluster.hosts.values().filter(other => not waiting_on(other, name).is_empty())
+  is_needed = reserved_on.all(other => is_needed_on(other, name))
   match reasons {
     [:unknown_processes] => expect not host.unknown.is_empty()
     [:awaiting_stops(stops)] => {
@@ -202,16 +212,16 @@ pub fn expect_no_copy_waits_in_vain(cluster: Cluster) {
       expect not reachable.any(host => could_bring_companions(cluster, host, name, unplaced))
     }
 
-    assigned = reachable.sum(
-      host => host.processes.count(it => it.template.app == name and it.stage is :active)
-    )
+    held_up = app.copies - count + reachable.sum(host => waiting_on(host, name).size)
     waiting = explain.waiting(cluster, name)
-    expect (waiting?.copies else 0) == app.copies - assigned
+    expect (waiting?.copies else 0) == held_up
+    expect views.counts_by_app(cluster.apps, cluster.hosts)[name].waiting == held_up
     if waiting is some(found) {
       expect found.hosts.map(it => copy it.host) == cluster.hosts.keys()
       for verdict in found.hosts {
         expect not verdict.reasons.is_empty()
         host = cluster.hosts[verdict.host]
+        expect verdict.reserved == waiting_on(host, name).size
         if count == app.copies and (verdict.reserved > 0 or could_be_placed(cluster, host, name)) {
           expect_true_reason_to_stay(cluster, host, name, verdict.reasons)
         } else {
@@ -220,6 +230,29 @@ pub fn expect_no_copy_waits_in_vain(cluster: Cluster) {
       }
     }
   }
+}
+
+// A blocked copy that nothing needs doesn't stay while another host could start it at once.
+pub fn expect_no_copy_stranded(cluster: Cluster) {
+  unplaced = unplaced_apps(cluster)
+  for _, host in cluster.hosts {
+    for process in host.processes {
+      app = process.template.app
+      if not is_blocked(host, process) or is_needed_on(host, app) { continue }
+      expect not cluster.hosts.any((_, other) => could_start_at_once(cluster, other, app, unplaced))
+    }
+  }
+}
+
+// It needs room beside all that's there, even what's stopping, and no companion that has to wait.
+fn could_start_at_once(cluster: Cluster, host: Host, name: Name, available: [Name]) -> Bool {
+  if not could_bring_companions(cluster, host, name, available) { return false }
+  group = group_on(cluster, host, name) else panic("it could bring them")
+  ready = apps_of(group + host.processes.filter(it => it.stage is :active))
+  is_within(group + host.processes, host.offer) and apps_of(group).all(app => {
+    has_companions(cluster, app, ready)
+      and not host.processes.any(it => it.template.avoid.has(app) or cluster.apps[app].avoid.has(it.template.app))
+  })
 }
 
 fn reachable_hosts(cluster: Cluster) -> List<Text> {
