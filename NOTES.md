@@ -13,8 +13,6 @@
 - **Should an update pause if its last replacement is displaced or lost before it ever ran?** It goes
   on, since nothing records that copy. So a broken command can then take down one more. Scaling down
   does the same, since the copy that isn't running is the one that goes.
-- **Should a copy that isn't running leave a host with an unknown process?** It stays, and is shown
-  as `starting` with no reason, for as long as the host fails to stop that process.
 - **Should a stalled update be explained?** It only shows as a count of `outdated` copies, whether
   the replacement has no room or is being held back for a more important follower.
 - **Should the service's own downtime count toward removing a host?** It does, so after an outage an
@@ -70,7 +68,8 @@
   The process then comes before its equals' new copies, and takes its room back from lesser
   reservations. It doesn't take one that something was just stopped for, or if it's outdated, one
   from an earlier change.
-- Scaling down stops copies that aren't running first, then outdated ones, then the newest. A
+- Scaling down stops reserved copies first, then blocked ones, then others that aren't running, then
+  outdated ones, and then the newest. A
   companion goes last if a follower would lose by it, and then the least important followers lose.
   Each companion is judged by itself, so a follower of two may be moved when it needn't have been.
 - A new priority, `avoid` or `share_host_with` applies at once. A copy that breaks its own rule, or
@@ -87,7 +86,13 @@
 - A host is lost after missing about 30 seconds of check-ins. Only time in which the service hears
   from some other host counts, so the last host left is never shown as lost.
 - When a lost host comes back, its copies count again, and the surplus is stopped.
-- A host that runs an unknown process is told to stop it, and starts nothing until it has.
+- A host that runs an unknown process is told to stop it, and starts nothing until it has. Its
+  running copies are left alone. One that's assigned but not running is *blocked*: it counts as
+  waiting, and is shown as `reserved`.
+- A blocked copy is replaced as soon as another host can start it at once, without displacing, unless
+  it's the host's last copy of a companion that's needed there. So a blocked pair stays, if the
+  companion has no other copy. The replacement is as declared now, even during an update, and a
+  follower may then take it along like any new copy. If it's taken in the same change, the old stays.
 - An offer can't shrink below what's assigned or reserved. To shrink a full host or retire one, turn
   it off, remove it, and register it again if need be.
 - Removing a silent host is the one way to drop processes without their host's confirmation.

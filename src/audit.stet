@@ -13,10 +13,11 @@ pub type Audit {
   after: read Cluster,
   stops: List<Found>,     // the processes that the change stops
   arrivals: List<Found>,  // the new copies that it gives a place
+  spared: List<Found>,    // the processes whose stops it calls off
 }
 
 pub fn Audit.new(before: Cluster, after: Cluster) -> Audit {
-  var audit = Audit { before, after, stops: [], arrivals: [] }
+  var audit = Audit { before, after, stops: [], arrivals: [], spared: [] }
   for name, host in after.hosts {
     earlier: [Process] = if before.hosts.get(name) is some(was) { was.processes } else { [] }
     if earlier == host.processes { continue }
@@ -29,6 +30,10 @@ pub fn Audit.new(before: Cluster, after: Cluster) -> Audit {
       stage = earlier.first_where(was => was.id == process.id)?.stage
       if process.stage is :stopping(_) and stage != process.stage {
         audit.stops.push(Found { host: name, process })
+      }
+
+      if process.stage is :active and stage is some(:stopping(_)) {
+        audit.spared.push(Found { host: name, process })
       }
 
       if stage is not none { continue }
@@ -86,6 +91,24 @@ pub fn Audit.replaces_outdated(self) -> Bool {
           and is_current(it.process.template, name, app)
       )
   })
+}
+
+// A copy is stopped as blocked only if another of its application gets a place, or is spared. That
+// one isn't also an outdated copy's replacement. Host.stop checks that it's blocked.
+pub fn Audit.replaces_blocked(self) -> Bool {
+  var owed = @count_stops(:host_blocked)
+  if owed.is_empty() { return true }
+  for stop in @stops {
+    was = @before.hosts.get(stop.host)?.process(stop.process.id)?.stage
+    if stop.process.stage is not :stopping(:outdated) or was is some(:stopping(_)) { continue }
+    if edit owed.get(stop.process.template.app) is some(count) { count += 1 }
+  }
+
+  for found in @arrivals + @spared {
+    if edit owed.get(found.process.template.app) is some(count) { count -= 1 }
+  }
+
+  owed.all((_, count) => count <= 0)
 }
 
 // The result is by application.

@@ -105,25 +105,41 @@ fn Cluster.may_stay_after_all(self, template: Template, returning: Set<Text>, pa
   })
 }
 
-// The hosts that could take a copy. `is_complete` is whether every other one has rejected it.
-data Search { demand: Demand, choices: List<Choice>, is_complete: Bool = true }
+// The hosts that could take a copy, in no worse a way than `worst`. It's complete until one of them
+// is ruled out for want of a companion.
+data Search { demand: Demand, worst: Way, choices: List<Choice> = [], is_complete: Bool = true }
+
+fn Search.consider(edit self, name: Str, host: Host) {
+  if @worst is :now and not host.offer.covers(host.load(_ => true).plus(@demand.template)) {
+    return
+  }
+
+  var found = Choice.of(name, host, @demand) else return
+  if @worst is :now and found.way is :after_stops {
+    // Its companion may be a reservation that starts as soon as the plan ends.
+    var started = copy host
+    started.start_reserved()
+    found = Choice.of(name, started, @demand) else return
+  }
+
+  if Int(found.way) <= Int(@worst) { @choices.push(found) }
+}
 
 // Call this when a host has changed.
 fn Search.reconsider(edit self, name: Str, host: Host) {
   @choices.retain(it => it.host != name)
-  if Choice.of(name, host, @demand) is some(again) { @choices.push(again) }
+  @consider(name, host)
 }
 
-// Returns the best choice whose companions can be had, unless its way is worse than `worst`. Those
-// that have to move for it are withdrawn, so the caller has to take it.
-fn Cluster.choose(edit self, edit search: Search, worst: Way, edit pass: Pass) -> Choice? {
+// Returns the best choice whose companions can be had. Those that have to move for it are
+// withdrawn, so the caller has to take it.
+fn Cluster.choose(edit self, edit search: Search, edit pass: Pass) -> Choice? {
   claim frees_nothing(old @hosts, @hosts)
 
   loop {
     invariant frees_nothing(old @hosts, @hosts)
 
     chosen = copy search.choices[try choice.best(search.choices)]
-    if Int(chosen.way) > Int(worst) { return none }
     moving = @to_move(chosen, pass)
     withdrawals = @withdrawals(moving, search.demand.template.app, pass)
     if withdrawn_apps(withdrawals).size == moving.size {

@@ -18,11 +18,11 @@ pub fn waiting(cluster: Cluster, name: Str) -> Waiting? {
   template = app.template(name)
   unplaced = app.copies - (cluster.placed_copies().get(name) else 0)
   is_needed = cluster.hosts.all((_, host) => host.processes.all(it => {
-    it.template.app != name or it.is_assigned() or neighbors.is_needed(host, it)
+    it.template.app != name or not host.keeps_waiting(it) or neighbors.is_needed(host, it)
   }))
 
   hosts = cluster.hosts.map((host_name, host) => {
-    reserved = host.processes.count(it => it.template.app == name and not it.is_assigned())
+    reserved = host.processes.count(it => it.template.app == name and host.keeps_waiting(it))
     Verdict {
       host: host_name,
       reserved,
@@ -34,7 +34,7 @@ pub fn waiting(cluster: Cluster, name: Str) -> Waiting? {
   if copies == 0 { none } else { Waiting { copies, hosts } }
 }
 
-// `is_needed` is whether a follower needs each of the application's reservations.
+// `is_needed` is whether a follower needs each waiting copy that has a place.
 fn reasons(
   host: Host,
   template: Template,

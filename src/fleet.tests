@@ -41,6 +41,7 @@ pub fn Fleet.plan(edit self) {
   expect audit.displaces_fairly()
   expect audit.stops_only_surplus()
   expect audit.replaces_outdated()
+  expect audit.replaces_blocked()
   @planned = @cluster
 }
 

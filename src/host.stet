@@ -4,6 +4,7 @@ import json { Json }
 import server/store
 import ./app { Amount, App, Template }
 import ./ids { Ids, ProcessId }
+import ./neighbors
 import ./queue { Queue }
 
 pub const max_processes = 250
@@ -29,7 +30,13 @@ pub fn Offer.covers(self, load: Load) -> Bool {
   load.memory <= @memory and load.cpu <= @cpu and load.processes <= max_processes
 }
 
-pub type StopReason = not_needed | outdated | displaced(by: Text) | avoiding | companion_gone
+pub type StopReason =
+  | not_needed
+  | outdated
+  | displaced(by: Text)
+  | avoiding
+  | companion_gone
+  | host_blocked
 
 // A reserved process has been promised room, but the host isn't told of it until that room is free.
 // An active one is meant to be running, and one that's stopping still occupies its resources.
@@ -264,6 +271,19 @@ pub fn Host.update_rules(edit self, apps: Map<Text, App>) {
 // Nobody knows what an unknown process takes up, so nothing new may start beside one.
 pub fn Host.is_available(self) -> Bool { @contact is :up and @unknown.is_empty() }
 
+// Whether the process has been assigned, but can't start until an unknown one has gone.
+pub fn Host.is_blocked(self, process: Process) -> Bool {
+  @contact is :up
+    and not @unknown.is_empty()
+    and process.stage is :active
+    and not process.is_running
+}
+
+// Whether the process has its place here, but has to wait for it.
+pub fn Host.keeps_waiting(self, process: Process) -> Bool {
+  not process.is_assigned() or @is_blocked(process)
+}
+
 pub fn Host.process(self, id: Str) -> read Process? { @processes.first_where(it => it.id == id) }
 
 pub fn Host.position_of(self, id: Str) -> Size {
@@ -287,6 +307,7 @@ fn Host.may_stop(self, process: Process, reason: StopReason) -> Bool {
   match reason {
     :not_needed | :outdated => true
     :displaced(_) => false
+    :host_blocked => @is_blocked(process) and not neighbors.is_needed(self, process)
     :avoiding =>
       @processes.any(it => it.is_staying() and it.id != process.id and avoid.has(it.template.app))
     :companion_gone =>

@@ -39,12 +39,17 @@ fn staying(host: Host) -> List<Process> {
 
 // Whether it has been assigned, but an unknown process keeps it from starting.
 fn is_blocked(host: Host, process: Process) -> Bool {
-  host.contact is :up and host.unknown.size > 0 and process.stage is :active and not process.is_running
+  host.contact is :up
+    and host.unknown.size > 0
+    and process.stage is :active
+    and not process.is_running
 }
 
 // The application's copies that have a place there, and have to wait for it.
 fn waiting_on(host: Host, app: Name) -> List<Process> {
-  host.processes.filter(it => it.template.app == app and (it.stage is :reserved or is_blocked(host, it)))
+  host.processes.filter(
+    it => it.template.app == app and (it.stage is :reserved or is_blocked(host, it))
+  )
 }
 
 // Whether it has just one copy there, and another process has to be beside that.
@@ -251,7 +256,9 @@ fn could_start_at_once(cluster: Cluster, host: Host, name: Name, available: [Nam
   ready = apps_of(group + host.processes.filter(it => it.stage is :active))
   is_within(group + host.processes, host.offer) and apps_of(group).all(app => {
     has_companions(cluster, app, ready)
-      and not host.processes.any(it => it.template.avoid.has(app) or cluster.apps[app].avoid.has(it.template.app))
+      and not host.processes.any(
+        it => it.template.avoid.has(app) or cluster.apps[app].avoid.has(it.template.app)
+      )
   })
 }
 
@@ -367,6 +374,16 @@ pub fn Change.expect_fair_stops(self) {
           expect alike == 1 and not is_current(@after, process)
           @expect_safe_update(app)
         }
+        :host_blocked => {
+          expect @before.hosts[host].process(process.id) is some(was)
+            and is_blocked(@before.hosts[host], was)
+
+          // Each has a replacement that has started, unless that waits with a follower.
+          expect alike <= hosts.sum(other => @arrivals(other).count(it => {
+            is_followed = staying_on(@after, other).any(next => next.template.companions.has(app))
+            it.template.app == app and (it.stage is :active or is_followed)
+          }))
+        }
         :avoiding => {
           others = apps_of(staying_on(@before, host).filter(it => it.id != process.id))
           expect process.template.avoid.any(name => others.has(name))
@@ -393,6 +410,16 @@ fn Change.expect_no_worse_copy_kept(self, its_host: Str, surplus: Process) {
   hosts = reachable_hosts(@after)
   stopped = hosts.flat_map(host => @stopped(host)).filter(it => it.template.app == app)
   if stopped.any(it => it.stage is not :stopping(:not_needed | :outdated)) { return }
+
+  // The one that it lost may be a reservation that was kept for a follower, and then taken.
+  has_lost_reservation = hosts.any(host => {
+    were_there = staying_on(@before, host)
+    were_there.any(it => it.template.app == app and @after.hosts[host].process(it.id) is none)
+      and were_there.any(it => @depends(it.template.app, app))
+      and @arrivals(host).any(it => @priority(it.template.app) > @priority(app))
+  })
+
+  if has_lost_reservation { return }
   cost = @stopped(its_host)
     .filter(it => it.stage is :stopping(:companion_gone) and it.template.companions == [app])
     .filter(it => it.is_running and @has_lost_running_copies(it.template.app))

@@ -27,32 +27,35 @@ pub spec fn frees_nothing(before: Map<Text, Host>, after: Map<Text, Host>) -> Bo
 pub fn Cluster.plan(edit self, before: Cluster, edit ids: Ids) {
   claim frees_nothing(old @hosts, @hosts)
 
+  var blocked = @places((host, it) => host.is_blocked(it))
+  were_staying = if blocked.is_empty() { Set<ProcessId>() } else { @staying_ids() }
   @update_rules()
   @stop_rule_breakers()
   @stop_surplus()
   @start_reserved()
 
   // Copies are only reserved until the end, so the plan can change its mind without a stop. If its
-  // later steps spoil an update, it begins again without that one.
+  // later steps spoil an update or a blocked copy's move, it begins again without that one.
   var updating =
-    @places(it => @apps.get(it.template.app) is some(app) and it.template.is_outdated(app))
+    @places((_, it) => @apps.get(it.template.app) is some(app) and it.template.is_outdated(app))
   loop {
-    start = if updating.is_empty() { none } else { some(copy @hosts) }
-    updates = @place(before, Set.of(updating.keys()), edit ids)
+    start = if updating.is_empty() and blocked.is_empty() { none } else { some(copy @hosts) }
+    updates = @place(before, Set.of(updating.keys()), blocked, edit ids)
     spoiled = updates.filter(update => @is_spoiled(update)).map(update => copy update.app)
-    if spoiled.is_empty() { break }
+    @start_reserved()
+    if spoiled.is_empty() and not @drop_spoiled_moves(edit blocked, were_staying) { return }
     updating.retain((app, _) => not spoiled.has(app))
-    @hosts = start else panic("only an update is spoiled")
+    @hosts = start else panic("only an update or a move is spoiled")
   }
-
-  @start_reserved()
 }
 
 // Places all the copies that it can, and replaces one of each application in `updating` if it can.
+// It may also move those that are `blocked`.
 fn Cluster.place(
   edit self,
   before: Cluster,
   take updating: Set<Text>,
+  blocked: Map<Text, List<Place>>,
   edit ids: Ids,
 ) -> List<Update> {
   claim frees_nothing(old @hosts, @hosts)
@@ -61,9 +64,9 @@ fn Cluster.place(
   var pass = Pass {
     placed: @placed_copies(),
     stuck: @places(
-      it => not it.is_assigned() and not it.template.is_outdated(@apps[it.template.app])
+      (_, it) => not it.is_assigned() and not it.template.is_outdated(@apps[it.template.app])
     ),
-    resumable: @places(it => it.may_resume()),
+    resumable: @places((_, it) => it.may_resume()),
     changed_hosts: @hosts.keys().filter(name => before.hosts.get(name) != @hosts.get(name)),
     rejections: Map.of(
       unchanged.keys(),
@@ -84,8 +87,12 @@ fn Cluster.place(
 
       for demand in equals {
         app = demand.template.app
-        @move_stuck(demand, demands, edit pass, edit ids)
+        stuck = (pass.stuck.get(app) else []).reversed()
+        @move_waiting(demand, stuck, demands, edit pass, edit ids)
         @place_with_followers(demand, demands, edit pass, edit ids)
+
+        // A blocked copy at least has a place, so it comes after those that have none.
+        @move_waiting(demand, blocked.get(app) else [], demands, edit pass, edit ids)
         if updating.has(app) and @replace_outdated(demand, edit pass, edit ids) is some(old_copy) {
           _ = updating.swap_remove(app)
           updates.push(Update { app, old_copy })
@@ -108,7 +115,7 @@ data Pass {
   // The applications that have just been given a place, or have a copy to spare again.
   news: List<Text> = [],
 
-  // The reservations that it has made for missing copies, each with its host.
+  // The reservations that it has made for missing or blocked copies, each with its host.
   reserved: Map<Text, Map<ProcessId, Text>> = Map(),
 
   // The reservations that it has made room for, and the processes that it stopped to do so.
@@ -162,16 +169,27 @@ fn Cluster.still_rejected(self, before: Cluster) -> List<Text> {
   })
 }
 
-fn Cluster.places(self, is_wanted: fn(Process) -> Bool) -> Map<Text, List<Place>> {
+fn Cluster.places(self, is_wanted: fn(Host, Process) -> Bool) -> Map<Text, List<Place>> {
   var places = Map<Text, List<Place>>()
   for name, host in @hosts {
     for process in host.processes {
-      if not is_wanted(process) { continue }
+      if not is_wanted(host, process) { continue }
       places.get_or_insert(process.template.app, []).push(Place { host: name, id: process.id })
     }
   }
 
   places
+}
+
+fn Cluster.staying_ids(self) -> Set<ProcessId> {
+  var ids = Set<ProcessId>()
+  for _, host in @hosts {
+    for process in host.processes {
+      if process.is_staying() { ids.add(process.id) }
+    }
+  }
+
+  ids
 }
 
 fn Cluster.demands(self) -> Map<Text, Demand> {
@@ -258,31 +276,78 @@ fn Cluster.stop_not_needed(edit self, places: [Place]) {
   }
 }
 
-// A stop may hang, so a copy gives up its reservation if another host can start it now. An outdated
-// one moves only by an update, which is undone if the replacement loses its place.
-fn Cluster.move_stuck(
+// A stop may hang, so a copy that's reserved or blocked gives up its place if another host can
+// start it now. An outdated reservation moves only by an update, which is undone if the replacement
+// loses its place.
+fn Cluster.move_waiting(
   edit self,
   demand: Demand,
+  places: [Place],
   demands: Map<Text, Demand>,
   edit pass: Pass,
   edit ids: Ids,
 ) {
   claim frees_nothing(old @hosts, @hosts)
 
-  places = copy (pass.stuck.get(demand.template.app) else return)
-  if places.is_empty() { return }
-  var search = @search(demand, demands, pass)
-  for place in reverse places {
+  if not places.any(place => @may_leave(place)) { return }
+  var search = @search(demand, :now, demands, pass)
+  for place in places {
     invariant frees_nothing(old @hosts, @hosts)
 
-    if neighbors.relied_on(@hosts[place.host]).has(place.id) { continue }
-    chosen = @choose(edit search, :now, edit pass) else return
+    if not @may_leave(place) { continue }
+    chosen = @choose(edit search, edit pass) else return
     edit host = @hosts[place.host]
-    pass.forget(place.host, host.processes[host.position_of(place.id)])
-    host.stop(place.id, :not_needed)
-    _ = @take_choice(demand, chosen, edit pass, edit ids)
+    process = copy host.processes[host.position_of(place.id)]
+    host.stop(place.id, if process.is_assigned() { :host_blocked } else { :not_needed })
+    pass.forget(place.host, process)
+    id = @take_choice(demand, chosen, edit pass, edit ids)
+    if process.is_assigned() {
+      pass.reserved.get_or_insert(demand.template.app, Map())[id] = chosen.host
+      pass.news.push(demand.template.app)
+    }
+
     search.reconsider(chosen.host, @hosts[chosen.host])
   }
+}
+
+// Whether the copy is still waiting there, and nothing needs it as a companion.
+fn Cluster.may_leave(self, place: Place) -> Bool {
+  host = @hosts[place.host]
+  process = host.processes[host.position_of(place.id)]
+  if not process.is_assigned() { return not neighbors.relied_on(host).has(place.id) }
+  host.is_blocked(process) and not neighbors.is_needed(host, process)
+}
+
+// Each blocked copy that the plan has moved needs another in its stead, that has started or that a
+// follower has joined. If an application has too few, only so many may move, and this returns true.
+fn Cluster.drop_spoiled_moves(
+  self,
+  edit blocked: Map<Text, List<Place>>,
+  were_staying: Set<ProcessId>,
+) -> Bool {
+  if blocked.is_empty() { return false }
+  var gained = Map<Text, Int>(), has_dropped_any = false
+  for _, host in @hosts {
+    for process in host.processes {
+      app = process.template.app
+      if were_staying.has(process.id) {
+        if process.stage is :stopping(:outdated) { gained.get_or_insert(app, 0) -= 1 }
+      } else if process.stage is :active
+          or (process.stage is :reserved and not neighbors.followers(host, app).is_empty()) {
+        gained.increment(app)
+      }
+    }
+  }
+
+  for app, edit places in blocked {
+    moved = places.filter(it => @hosts[it.host].process(it.id)?.stage == :stopping(:host_blocked))
+    count = max(gained.get(app) else 0, 0)
+    if count >= moved.size { continue }
+    places = copy moved[..count]
+    has_dropped_any = true
+  }
+
+  has_dropped_any
 }
 
 fn Cluster.missing(self, app: Str, pass: Pass) -> Int {
@@ -395,11 +460,11 @@ fn Cluster.place_missing(
   app = demand.template.app
   missing = @missing(app, pass)
   if missing == 0 { return }
-  var search = @search(demand, demands, pass)
+  var search = @search(demand, :displacing, demands, pass)
   for _ in 0..missing {
     invariant frees_nothing(old @hosts, @hosts)
 
-    chosen = @choose(edit search, :displacing, edit pass) else break
+    chosen = @choose(edit search, edit pass) else break
     id = @take_choice(demand, chosen, edit pass, edit ids)
     pass.reserved.get_or_insert(app, Map())[id] = chosen.host
     search.reconsider(chosen.host, @hosts[chosen.host])
@@ -412,19 +477,26 @@ fn Cluster.place_missing(
   }
 }
 
-fn Cluster.search(self, plain: Demand, demands: Map<Text, Demand>, pass: Pass) -> Search {
+fn Cluster.search(
+  self,
+  plain: Demand,
+  worst: Way,
+  demands: Map<Text, Demand>,
+  pass: Pass,
+) -> Search {
   demand = Demand { ..plain, bringable: @bringable(plain, demands, pass) }
 
   // A host that has rejected the application will again, unless it has changed or there's another
   // companion to bring.
-  choices = if pass.rejections.get(demand.template.app) is some(last)
-      and demand.bringable.all(it => last.tried.has(it.template.app)) {
-    Set.of(pass.changed_hosts[last.at..]).filter_map(name => Choice.of(name, @hosts[name], demand))
+  var search = Search { demand, worst }
+  if pass.rejections.get(plain.template.app) is some(last)
+      and search.demand.bringable.all(it => last.tried.has(it.template.app)) {
+    for name in Set.of(pass.changed_hosts[last.at..]) { search.consider(name, @hosts[name]) }
   } else {
-    @choices(demand)
+    for name, host in @hosts { search.consider(name, host) }
   }
 
-  Search { demand, choices }
+  search
 }
 
 // An application's copies that have a place, each with its host.

@@ -391,3 +391,81 @@ test "an outdated reservation isn't given up for room that a greater copy then t
   fleet.declare("api", app(1, 1, priority: 2))
   expect fleet.layout() == "-a api +db | -b +web"
 }
+
+// Has the host report an unknown process, and that only these applications' copies are running.
+fn Fleet.block(edit self, name: Str, apps: [Str] = []) {
+  running = @cluster.hosts[name].processes.filter(it => apps.has(it.template.app))
+  @report(name, Report { running: running.map(it => copy it.id) + ["stray"] })
+}
+
+test "a blocked copy moves when another host can start it, and a running one is left alone" {
+  var fleet = Fleet([10])
+  for name in ["api", "db"] { fleet.declare(name, app(1, 5)) }
+  fleet.block("h1", ["db"])
+  expect fleet.layout() == "api db"
+  fleet.add_host("h2", 10)
+  expect fleet.layout() == "-api db | api"
+}
+
+test "a blocked copy displaces nothing, and doesn't move to wait for a stop" {
+  var fleet = Fleet([10, 10])
+  fleet.declare("api", app(1, 10, priority: 9))
+  fleet.declare("batch", app(1, 10))
+  fleet.block("h1")
+  expect fleet.layout() == "api | batch"
+  fleet.declare("batch", app(0, 10))
+  expect fleet.layout() == "api | -batch"
+  fleet.obey("h2")
+  expect fleet.layout() == "-api | api"
+}
+
+test "new room goes to a blocked copy before a lesser one that has no place" {
+  var fleet = Fleet([10])
+  fleet.declare("api", app(1, 10, priority: 9))
+  fleet.declare("batch", app(1, 10))
+  fleet.block("h1")
+  fleet.add_host("h2", 10)
+  expect fleet.layout() == "-api | api"
+}
+
+test "a blocked companion stays while it's needed, and leaves once its follower has" {
+  var fleet = Fleet([10])
+  proxy = app(1, 2, priority: each(0, 9))
+  fleet.declare("proxy", proxy)
+  fleet.declare("api", App { ..app(1, 5, priority: 5), share_host_with: ["proxy"] })
+  fleet.block("h1")
+  fleet.add_host("h2", 10)
+  expect fleet.layout() == "proxy api | "
+  fleet.declare("proxy", App { ..proxy, copies: 2 })
+  expect fleet.layout() == "-proxy -api | proxy api proxy"
+}
+
+test "an outdated copy that's blocked is replaced as declared, without waiting for its turn" {
+  var fleet = Fleet([10])
+  fleet.declare("web", app(2, 5))
+  fleet.block("h1")
+  fleet.declare("web", App { ..app(2, 5), command: "v2" })
+  fleet.add_host("h2", 10)
+  expect fleet.layout() == "-web -web | web web" and fleet.commands() == "v2 v2"
+}
+
+test "a blocked copy keeps its place if its replacement would lose its own" {
+  var fleet = Fleet([8])
+  fleet.declare("web", app(1, 8, priority: 2))
+  fleet.declare_waiting_pair()
+  fleet.block("h1")
+
+  // If web took the new host, batch would set cache free for api to bring there.
+  fleet.cluster.apps["batch"] = app(1, 7, priority: 1)
+  fleet.add_host("h3", 8)
+  expect fleet.layout() == "web | cache | batch"
+}
+
+test "scaling down stops a blocked copy before one that can start" {
+  var fleet = Fleet([5, 5])
+  fleet.declare("web", app(2, 5))
+  fleet.block("h1")
+  fleet.declare("web", app(1, 5))
+  expect fleet.layout() == "-web | web"
+  expect fleet.cluster.hosts["h1"].processes[0].stage is :stopping(:not_needed)
+}

@@ -238,6 +238,7 @@ test "a restarted process isn't a new copy that something could be displaced for
 
 const surplus = "only a surplus copy is stopped as not needed"
 const replacing = "only a replaced copy is stopped as outdated"
+const unblocking = "only a replaced copy is stopped as blocked"
 
 test "an equal's room can't be taken by calling it not needed or outdated" {
   (reason, expected): (StopReason, Str) = each((:not_needed, surplus), (:outdated, replacing))
@@ -293,6 +294,24 @@ test "each copy that's stopped as outdated has to be so, and to have a replaceme
     state.change_host("h1", host => {
       for n in 1..=stops { host.stop("p-0000{n}", :outdated) }
       if replacements == 1 { host.reserve("q-1", Frozen.of(web.template("web"))) }
+    })
+  })
+
+  expect broken == expected
+}
+
+test "each copy that's stopped as blocked needs a replacement of its own" {
+  (stops, expected): (Int, Str) = each((1, ""), (2, unblocking))
+  var fleet = Fleet([10])
+  web = app(2, 5)
+  fleet.declare("web", web)
+  fleet.report("h1", Report { running: ["stray"] })
+  fleet.add_host("h2", 1)
+  broken = broken_by(state_of(fleet), "ops", 2, state => {
+    state.change_host("h1", host => for n in 1..=stops { host.stop("p-0000{n}", :host_blocked) })
+    state.change_host("h2", host => {
+      expect host.change_offer(Offer { memory: 5, cpu: 100 })
+      host.reserve("q-1", Frozen.of(web.template("web")))
     })
   })
 

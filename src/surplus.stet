@@ -5,10 +5,11 @@ import ./neighbors
 import ./planner { Cluster, Place }
 
 // What a copy is worth to its application, from least to most.
-type Worth = reserved | starting | outdated | running
+type Worth = reserved | blocked | starting | outdated | running
 
-fn worth(process: Process, app: App) -> Worth {
+fn worth(host: Host, process: Process, app: App) -> Worth {
   if not process.is_assigned() { return :reserved }
+  if host.is_blocked(process) { return :blocked }
   if not process.is_running { return :starting }
   if process.template.is_outdated(app) { :outdated } else { :running }
 }
@@ -26,7 +27,10 @@ pub fn next_to_stop(cluster: Cluster, name: Str) -> List<Place> {
   if copies.size <= app.copies { return [] }
 
   var spares = copies
-    .map(((host, it)) => Spare { place: Place { host, id: it.id }, worth: worth(it, app) })
+    .map(((host, it)) => Spare {
+      place: Place { host, id: it.id },
+      worth: worth(cluster.hosts[host], it, app),
+    })
     .sorted_by(spare => (-Int(spare.worth), spare.place.id[..]))
 
   // Any copy of a companion will do, so followers only need the best on their host.
@@ -36,7 +40,7 @@ pub fn next_to_stop(cluster: Cluster, name: Str) -> List<Place> {
     if not seen.add(spare.place.host) { continue }
     followers = neighbors.followers(cluster.hosts[spare.place.host], name)
     spare.has_followers = not followers.is_empty()
-    spare.stake = tally.stake(followers)
+    spare.stake = tally.stake(cluster.hosts[spare.place.host], followers)
   }
 
   spares.sort_by(spare => -(spare.stake else -1))
@@ -59,26 +63,26 @@ type Tally { apps: read Map<Text, App>, counts: Map<(Text, Worth), Int> = Map() 
 fn Tally.new(cluster: Cluster) -> Tally {
   var tally = Tally { apps: cluster.apps }
   for _, host in cluster.hosts {
-    if host.contact is not :lost { tally.add(host.processes) }
+    if host.contact is not :lost { tally.add(host, host.processes) }
   }
 
   tally
 }
 
-fn Tally.add(edit self, processes: [Process]) {
+fn Tally.add(edit self, host: Host, processes: [Process]) {
   for process in processes {
     if not process.is_staying() or process.template.companions.is_empty() { continue }
     app = @apps.get(process.template.app) else continue
-    for level in Worth.all[..=Int(worth(process, app))] {
+    for level in Worth.all[..=Int(worth(host, process, app))] {
       @counts.increment((copy process.template.app, level))
     }
   }
 }
 
 // A follower isn't missed if its application has enough other copies that are just as good.
-fn Tally.stake(self, followers: [Process]) -> Int? {
+fn Tally.stake(self, host: Host, followers: [Process]) -> Int? {
   var going = Tally { apps: @apps }
-  going.add(followers)
+  going.add(host, followers)
   going.counts
     .filter_map((key, count) => {
       app = @apps[key.0]

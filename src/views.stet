@@ -3,7 +3,8 @@ import json { Json }
 import ./app { App }
 import ./host { Host, Process }
 
-// A process is `starting` until its host reports it running, and `lost` while its host is.
+// A process is `starting` until its host reports it running, and `lost` while its host is. One that
+// an unknown process keeps from starting is shown as `reserved`.
 pub type Status = reserved | starting | running | stopping | lost
 
 pub fn status(host: Host, process: Process) -> Status {
@@ -11,6 +12,7 @@ pub fn status(host: Host, process: Process) -> Status {
     :reserved => :reserved
     :stopping(_) => :stopping
     :active if host.contact is :lost => :lost
+    :active if host.is_blocked(process) => :reserved
     :active => if process.is_running { :running } else { :starting }
   }
 }
@@ -34,6 +36,7 @@ pub fn process_view(name: Str, host: Host, process: Process) -> ProcessView {
     :stopping(:outdated) => ("outdated", none)
     :stopping(:avoiding) => ("avoiding", none)
     :stopping(:companion_gone) => ("companion_gone", none)
+    :stopping(:host_blocked) => ("host_blocked", none)
     :stopping(:displaced(by)) => ("displaced", by)
   }
 
@@ -51,7 +54,7 @@ pub fn process_view(name: Str, host: Host, process: Process) -> ProcessView {
 }
 
 // Where an application's copies stand. The first three add up to the number that's declared, and
-// `outdated` is how many of those have an earlier command or size.
+// `outdated` is how many of those that are assigned have an earlier command or size.
 pub data Counts is Json { running: Int = 0, starting: Int = 0, waiting: Int, outdated: Int = 0 }
 
 pub fn counts_by_app(apps: Map<Text, App>, hosts: Map<Text, Host>) -> Map<Text, Counts> {
@@ -59,12 +62,12 @@ pub fn counts_by_app(apps: Map<Text, App>, hosts: Map<Text, Host>) -> Map<Text, 
   for name, app in apps { all[name] = Counts { waiting: app.copies } }
   for _, host in hosts {
     for process in host.processes {
-      current = status(host, process)
-      if current is not (:running | :starting) { continue }
+      if process.stage is not :active or host.contact is :lost { continue }
       edit counts = all[process.template.app]
-      if current is :running { counts.running += 1 } else { counts.starting += 1 }
-      counts.waiting -= 1
       if process.template.is_outdated(apps[process.template.app]) { counts.outdated += 1 }
+      if host.is_blocked(process) { continue }
+      if process.is_running { counts.running += 1 } else { counts.starting += 1 }
+      counts.waiting -= 1
     }
   }
 
