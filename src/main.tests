@@ -355,6 +355,29 @@ test "copies are counted as outdated until they're replaced" {
   })
 }
 
+test "an update that has nowhere to go is explained for every host, until it has" {
+  with_server(() => {
+    for (name, memory) in [("h1", 10), ("h2", 6)] { _ = join(name, memory) }
+    _ = declare("db", 1, 8)
+    running = starts(check_in("h1"))
+    _ = check_in("h1", running)
+    expect not client("dev").get("/apps/db").body.contains("update_waiting")
+
+    _ = declare("db", 1, 12)
+    expect check_in("h1", running).body == nothing_to_do
+    db = client("dev").get("/apps/db")
+    expect db.json_at("counts") == `{"running":1,"starting":0,"waiting":0,"outdated":1}`
+    expect db.body.contains("update_waiting")
+    short = `"reserved":0,"reasons":[{"reason":"not_enough_memory","needed":12,"obtainable":`
+    expect db.json_at("update_waiting")
+      == `{"hosts":[{"host":"h1",` + short + `10}]},{"host":"h2",` + short + `6}]}]}`
+
+    _ = register("h2", 12)
+    expect check_in("h2").int_at("start.0.memory") == 12
+    expect not client("dev").get("/apps/db").body.contains("update_waiting")
+  })
+}
+
 test "developers who want the same room at the same time don't overfill the host" {
   with_server(() => {
     _ = join("h1", 100)
