@@ -34,6 +34,10 @@ pub fn waiting(cluster: Cluster, name: Str) -> Waiting? {
   if copies == 0 { none } else { Waiting { copies, hosts } }
 }
 
+pub data UpdateWaiting is Json { hosts: List<Verdict> }
+
+pub fn update_waiting(_cluster: Cluster, _name: Str) -> UpdateWaiting? { none }
+
 // `is_needed` is whether a follower needs each waiting copy that has a place.
 fn reasons(
   host: Host,

@@ -12,7 +12,8 @@ pub type Fit =
   | displacing(List<Process>)  // the victims
   | rejected(List<Reason>)
 
-// Why a copy isn't starting on a host. The last four are for a copy that has a reservation.
+// Why a copy isn't starting on a host. The four from `awaiting_stops` are for a copy that has a
+// reservation, and the last two for an update.
 pub type Reason =
   | host_awaited
   | host_lost
@@ -26,6 +27,8 @@ pub type Reason =
   | would_displace
   | needed_where_reserved
   | reserved_elsewhere
+  | updated_on_own_host
+  | held_back
 
 pub Reason is Json { tag = :member("reason") }
 

@@ -591,6 +591,54 @@ pub fn expect_updates_done(cluster: Cluster) {
   }
 }
 
+// After a plan, an update that has no replacement on its way has stalled. Every host then has to give
+// true reasons, and none is given at any other time.
+pub fn expect_stalled_updates_explained(cluster: Cluster) {
+  for key, _ in cluster.apps {
+    name = Name(key)
+    copies = copies_on(cluster, reachable_hosts(cluster), name)
+    is_stalled = copies.any(it => not is_current(cluster, it))
+      and copies.all(it => it.is_running or not is_current(cluster, it))
+    found = explain.update_waiting(cluster, name)
+    expect (found is not none) == is_stalled
+    verdicts = copy (found else continue).hosts
+    expect verdicts.map(it => copy it.host) == cluster.hosts.keys()
+    for verdict in verdicts {
+      expect verdict.reserved == 0 and not verdict.reasons.is_empty()
+      expect_true_reasons_to_stall(cluster, cluster.hosts[verdict.host], name, verdict.reasons)
+    }
+  }
+}
+
+fn outdated_on(cluster: Cluster, host: Host, name: Name) -> List<Process> {
+  if host.contact is :lost { return [] }
+  staying(host).filter(it => it.template.app == name and not is_current(cluster, it))
+}
+
+fn expect_true_reasons_to_stall(cluster: Cluster, host: Host, name: Name, reasons: [Reason]) {
+  // The host as each of its outdated copies would leave it, with the largest last.
+  outdated = outdated_on(cluster, host, name).sorted_by(it => (it.template.memory, it.template.cpu))
+  var vacated: List<Host> = [host]
+  for process in outdated {
+    var without = copy host
+    without.stop(process.id, :outdated)
+    vacated.push(without)
+  }
+
+  if not vacated.any(it => could_be_placed(cluster, it, name)) {
+    return expect_true_reasons(cluster, vacated[vacated.size - 1], name, reasons)
+  }
+
+  match reasons {
+    [:updated_on_own_host] => expect outdated.is_empty() and cluster.hosts.all((_, other) => {
+      outdated_on(cluster, other, name).size <= staying(other).count(it => it.template.companions.has(name)).sign()
+    })
+    [:held_back] =>
+      expect unplaced_apps(cluster).any(it => cluster.apps[it].priority > cluster.apps[name].priority)
+    else => panic("this isn't why an update doesn't use a host that has room")
+  }
+}
+
 // Whichever application came to this host next, with the companions that it lacks there, its
 // victims would be enough, and none too many.
 pub fn expect_fewest_victims(host: Host, cluster: Cluster) {
