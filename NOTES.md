@@ -13,8 +13,6 @@
 - **Should an update pause if its last replacement is displaced or lost before it ever ran?** It goes
   on, since nothing records that copy. So a broken command can then take down one more. Scaling down
   does the same, since the copy that isn't running is the one that goes.
-- **Should a stalled update be explained?** It only shows as a count of `outdated` copies, whether
-  the replacement has no room or is being held back for a more important follower.
 - **Should the service's own downtime count toward removing a host?** It does, so after an outage an
   operator can remove a live host that hasn't checked in again yet. Requiring that it be lost would
   leave no way to remove the last host.
@@ -31,7 +29,7 @@
 4. A process's resources stay occupied until its own host confirms the stop.
 5. A copy never starts beside one that it must avoid, or without one that it must share a host with.
 6. If a host has room for my copy, with the companions that it can bring, it gets placed. If it
-   waits, I'm told why for every host.
+   waits, or its update does for want of a place, I'm told why for every host.
 7. Trouble in the service itself, such as a restart or a full disk, never stops or moves a process.
 
 ## Other rules

@@ -5,7 +5,7 @@ import server/http { Request, Response }
 import server/verbs { Verbs }
 import ./access { Developer }
 import ./app { App, Name, is_in_circle }
-import ./explain { Waiting }
+import ./explain { UpdateWaiting, Waiting }
 import ./state { State, database }
 import ./views { Counts, ProcessView }
 
@@ -44,6 +44,7 @@ data AppView is Json {
   counts: Counts,
   processes: List<ProcessView>,
   waiting: Waiting?,
+  update_waiting: UpdateWaiting?,
 }
 
 fn show(_: Developer, request: Request, name: Str) -> AppView {
@@ -63,7 +64,14 @@ fn view(state: State, name: Str) -> AppView {
   }
 
   counts = views.counts_by_app(cluster.apps, cluster.hosts)[name]
-  AppView { name, declared, counts, processes, waiting: explain.waiting(cluster, name) }
+  AppView {
+    name,
+    declared,
+    counts,
+    processes,
+    waiting: explain.waiting(cluster, name),
+    update_waiting: explain.update_waiting(cluster, name),
+  }
 }
 
 fn declare(developer: Developer, request: Request, name: Str, app: App) -> Response {

@@ -1,8 +1,9 @@
-// Explains why copies are waiting. It asks the function that the planner asks, so the two agree.
+// Explains why copies and updates are waiting. It asks the function that the planner asks, so the
+// two agree.
 import json { Json }
 import ./app { Template }
 import ./fit { Reason, Stops }
-import ./host { Host }
+import ./host { Host, Process }
 import ./neighbors
 import ./planner { Cluster }
 
@@ -34,10 +35,6 @@ pub fn waiting(cluster: Cluster, name: Str) -> Waiting? {
   if copies == 0 { none } else { Waiting { copies, hosts } }
 }
 
-pub data UpdateWaiting is Json { hosts: List<Verdict> }
-
-pub fn update_waiting(_cluster: Cluster, _name: Str) -> UpdateWaiting? { none }
-
 // `is_needed` is whether a follower needs each waiting copy that has a place.
 fn reasons(
   host: Host,
@@ -57,4 +54,56 @@ fn reasons(
     :displacing(_) => [:would_displace]
     :now => if is_needed { [:needed_where_reserved] } else { [:reserved_elsewhere] }
   }
+}
+
+pub data UpdateWaiting is Json { hosts: List<Verdict> }
+
+// Returns none unless an update has stalled. The last plan began a replacement if it could, so it
+// has if there are outdated copies, and all the others that have a place are running.
+pub fn update_waiting(cluster: Cluster, name: Str) -> UpdateWaiting? {
+  app = cluster.apps[name]
+  var outdated = Map<Text, List<Process>>(), may_move = false
+  for (host, process) in cluster.copies_of(name) {
+    if process.template.is_outdated(app) {
+      outdated.get_or_insert(host, []).push(process)
+      may_move = may_move or not neighbors.relied_on(cluster.hosts[host]).has(process.id)
+    } else if not process.is_running {
+      return none
+    }
+  }
+
+  if outdated.is_empty() { return none }
+  template = app.template(name)
+  UpdateWaiting {
+    hosts: cluster.hosts.map((host_name, host) => Verdict {
+      host: host_name,
+      reserved: 0,
+      reasons: update_reasons(host, template, outdated.get(host_name) else [], may_move),
+    }),
+  }
+}
+
+// `outdated` are the copies on this host, and `may_move` is whether any at all may be replaced on
+// another host than its own.
+fn update_reasons(
+  host: Host,
+  template: Template,
+  outdated: [Process],
+  may_move: Bool,
+) -> List<Reason> {
+  if outdated.is_empty() {
+    if fit.assess(host, template) is :rejected(found) { return found }
+    return if may_move { [:held_back] } else { [:updated_on_own_host] }
+  }
+
+  // Any one of them could be replaced, and the largest speaks for all.
+  var reasons = List<Reason>()
+  for process in outdated.sorted_by(it => (it.template.memory, it.template.cpu)) {
+    var without = copy host
+    without.stop(process.id, :outdated)
+    :rejected(found) = fit.assess(without, template) else return [:held_back]
+    reasons = found
+  }
+
+  reasons
 }

@@ -89,3 +89,47 @@ test "a copy that nothing needs isn't said to be needed where it's reserved" {
   expect fleet.layout() == "cache -cache +web | cache"
   expect fleet.why("web")[1] == `[{"reason":"reserved_elsewhere"}]`
 }
+
+fn Fleet.why_stalled(self, name: Str) -> List<Text> {
+  found = update_waiting(@cluster, name) else return []
+  found.hosts.map(verdict => json.encode(verdict.reasons))
+}
+
+test "an update can have the room of just one old copy, and isn't stalled while it's under way" {
+  var fleet = Fleet([10])
+  fleet.declare("web", app(2, 4))
+  fleet.obey("h1")
+  fleet.declare("web", app(2, 7))
+  expect fleet.why_stalled("web") == [`[{"reason":"not_enough_memory","needed":7,"obtainable":6}]`]
+  fleet.declare("web", app(2, 6))
+  for _ in 0..2 {
+    expect fleet.why_stalled("web").is_empty()
+    fleet.obey("h1")
+  }
+
+  expect fleet.why_stalled("web") == [`[{"reason":"not_enough_memory","needed":6,"obtainable":4}]`]
+}
+
+test "a companion's update says why it doesn't use a free host" {
+  var fleet = Fleet([10])
+  fleet.declare("cache", app(1, 5))
+  fleet.declare("web", App { ..app(1, 5), share_host_with: ["cache"] })
+  fleet.add_host("h2", 10)
+  fleet.declare("cache", app(1, 6))
+  expect fleet.why_stalled("cache") == [
+    `[{"reason":"not_enough_memory","needed":6,"obtainable":5}]`,
+    `[{"reason":"updated_on_own_host"}]`,
+  ]
+}
+
+test "an update says when it's held back for a more important copy" {
+  var fleet = Fleet([1, 8])
+  fleet.declare("web", app(1, 1, priority: 2))
+  fleet.declare("batch", app(1, 7, priority: 1))
+  fleet.add_host("h3", 7)
+  fleet.declare("cache", app(1, 2))
+  fleet.declare("api", App { ..app(1, 6, priority: 3), share_host_with: ["cache"] })
+  fleet.declare("web", app(1, 8, priority: 2))
+  expect fleet.layout() == "web | batch | cache"
+  expect fleet.why_stalled("web")[1] == `[{"reason":"held_back"}]`
+}

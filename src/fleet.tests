@@ -36,6 +36,7 @@ pub fn Fleet.plan(edit self) {
   change.expect_no_needless_stop()
   change.expect_no_place_stolen()
   change.expect_no_follower_shut_out()
+  change.expect_stalled_updates_explained()
   model.expect_declared_rules(@cluster)
   audit = Audit(@planned, @cluster)
   expect audit.displaces_fairly()

@@ -165,7 +165,6 @@ fn World.expect_rules(self) {
 
   model.expect_no_copy_waits_in_vain(cluster)
   model.expect_no_copy_stranded(cluster)
-  model.expect_stalled_updates_explained(cluster)
 }
 
 fn run_history(seed: u64) {

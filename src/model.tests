@@ -591,9 +591,10 @@ pub fn expect_updates_done(cluster: Cluster) {
   }
 }
 
-// After a plan, an update that has no replacement on its way has stalled. Every host then has to give
-// true reasons, and none is given at any other time.
-pub fn expect_stalled_updates_explained(cluster: Cluster) {
+// After a plan, an update that has no replacement on its way has stalled. Every host then has to
+// give true reasons, and none is given at any other time.
+pub fn Change.expect_stalled_updates_explained(self) {
+  cluster = @after
   for key, _ in cluster.apps {
     name = Name(key)
     copies = copies_on(cluster, reachable_hosts(cluster), name)
@@ -605,7 +606,7 @@ pub fn expect_stalled_updates_explained(cluster: Cluster) {
     expect verdicts.map(it => copy it.host) == cluster.hosts.keys()
     for verdict in verdicts {
       expect verdict.reserved == 0 and not verdict.reasons.is_empty()
-      expect_true_reasons_to_stall(cluster, cluster.hosts[verdict.host], name, verdict.reasons)
+      @expect_true_reasons_to_stall(cluster.hosts[verdict.host], name, verdict.reasons)
     }
   }
 }
@@ -615,7 +616,9 @@ fn outdated_on(cluster: Cluster, host: Host, name: Name) -> List<Process> {
   staying(host).filter(it => it.template.app == name and not is_current(cluster, it))
 }
 
-fn expect_true_reasons_to_stall(cluster: Cluster, host: Host, name: Name, reasons: [Reason]) {
+fn Change.expect_true_reasons_to_stall(self, host: Host, name: Name, reasons: [Reason]) {
+  cluster = @after
+
   // The host as each of its outdated copies would leave it, with the largest last.
   outdated = outdated_on(cluster, host, name).sorted_by(it => (it.template.memory, it.template.cpu))
   var vacated: List<Host> = [host]
@@ -631,10 +634,18 @@ fn expect_true_reasons_to_stall(cluster: Cluster, host: Host, name: Name, reason
 
   match reasons {
     [:updated_on_own_host] => expect outdated.is_empty() and cluster.hosts.all((_, other) => {
-      outdated_on(cluster, other, name).size <= staying(other).count(it => it.template.companions.has(name)).sign()
+      outdated_on(cluster, other, name).size
+        <= staying(other).count(it => it.template.companions.has(name)).sign()
     })
-    [:held_back] =>
-      expect unplaced_apps(cluster).any(it => cluster.apps[it].priority > cluster.apps[name].priority)
+    [:held_back] => {
+      priority = cluster.apps[name].priority
+      has_greater = unplaced_apps(cluster).any(it => cluster.apps[it].priority > priority)
+      could_be_spared = (@before.hosts.values() + cluster.hosts.values()).any(other => {
+        other.processes.any(it => it.template.app == name and it.may_resume())
+      })
+
+      expect has_greater or could_be_spared
+    }
     else => panic("this isn't why an update doesn't use a host that has room")
   }
 }
