@@ -143,3 +143,22 @@ test "scaling a companion down costs the least important follower" {
   fleet.declare("cache", App { ..app(1, 1), avoid: ["cache"] })
   expect fleet.layout() == "-cache -batch | cache db"
 }
+
+test "a follower that has to go anyway doesn't decide which copy of a companion is surplus" {
+  var fleet = Fleet([10])
+  fleet.declare("db", app(1, 1))
+  fleet.declare("cache", beside("db", app(1, 1)))
+  fleet.declare("web", beside("cache", app(1, 1)))
+  fleet.add_host("h2", 1)
+  fleet.lose("h1")
+  fleet.obey("h2")
+  if each(false, true) {
+    _ = fleet.cluster.apps.swap_remove("cache")
+    fleet.plan()
+  } else {
+    fleet.declare("cache", beside("db", app(0, 1)))
+  }
+
+  fleet.report("h1", Report { running: [] })
+  expect fleet.layout() == "-db -cache -web | db"
+}
