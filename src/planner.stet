@@ -244,7 +244,8 @@ fn Cluster.start_reserved(edit self) {
   for _, edit host in @hosts { host.start_reserved() }
 }
 
-// Companions go first, so that a follower's surplus is the copies that are left without them.
+// Applications that are to have no copies go first, so that nothing is kept for their sake. Then
+// come companions, so that a follower's surplus is the copies that are left without them.
 fn Cluster.stop_surplus(edit self) {
   claim frees_nothing(old @hosts, @hosts)
 
@@ -252,7 +253,11 @@ fn Cluster.stop_surplus(edit self) {
     if count > (@apps.get(name)?.copies else 0) { name } else { none }
   })
 
-  for app in too_many.sorted_by(name => all_companions(@apps, name).size) {
+  order = too_many.sorted_by(
+    name => ((@apps.get(name)?.copies else 0) > 0, all_companions(@apps, name).size)
+  )
+
+  for app in order {
     invariant frees_nothing(old @hosts, @hosts)
 
     loop {
