@@ -33,7 +33,7 @@ fn check_in(caller: SignedIn<Text>, request: Request, report: Report) -> Respons
     liveness.record_check_in(edit state, name, report, tx.now)
     var host = copy saved, ids = Ids(tx.new_id())
     host.take_report(report, edit ids)
-    if host != saved {
+    if host != saved or not state.is_planned() {
       before = copy state
       state.hosts.put(name, host)
       state.replan(before, edit tx)

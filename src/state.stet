@@ -16,6 +16,8 @@ pub type State {
   pub hosts: store.Table<Text, Host> = store.Table(),    // by name
   pub pulses: store.Table<Text, Pulse> = store.Table(),  // by the host's name
 
+  pub versions: store.Table<Text, Int> = store.Table(),  // "planner" is that of the last plan
+
   // What each host's last report listed as stopped, since the rules can't see a request.
   pub confirmed: store.Table<Text, ProcessIds, store.Unsaved> = store.Table(),
 }
@@ -28,6 +30,12 @@ pub fn State.cluster(self) -> Cluster {
   Cluster { apps: @apps.all().to_map(), hosts: @hosts.all().to_map() }
 }
 
+// Raise this if the planner may now place or move a copy that it used to leave waiting.
+const planner_version = 1
+
+// Whether this planner made the last plan, so that what it left waiting has to wait.
+pub fn State.is_planned(self) -> Bool { @versions.get("planner") == planner_version }
+
 // Call this in each change that could alter where copies should run, with the State as it was
 // when the change began.
 pub fn State.replan(edit self, before: State, edit tx: Tx) {
@@ -38,10 +46,11 @@ pub fn State.replan(edit self, before: State, edit tx: Tx) {
     }
   }
 
-  claim identical(self, State { ..old self, hosts: @hosts })
+  claim identical(self, State { ..old self, hosts: @hosts, versions: @versions })
 
   var cluster = @cluster(), ids = Ids(tx.new_id())
-  cluster.plan(before.cluster(), edit ids)
+  cluster.plan(if @is_planned() { before.cluster() } else { Cluster {} }, edit ids)
+  if not @is_planned() { @versions.put("planner", planner_version) }
   for name, host in cluster.hosts {
     if @hosts.read(name, saved => saved == host) != some(true) { @hosts.put(name, host) }
   }
@@ -52,7 +61,7 @@ pub State is saved_state.Stored {
 
   fn rules(before: State, after: State, edit tx: Tx) {
     // A new table won't compile until it's listed here.
-    State { apps, hosts, pulses, confirmed } = after
+    State { apps, hosts, pulses, confirmed, versions: _ } = after
 
     only_own_news = confirmed.all_changes(before.confirmed, (name, _, stopped) => {
       stopped is none or is_from_host(tx, name)

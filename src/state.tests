@@ -317,3 +317,13 @@ test "each copy that's stopped as blocked needs a replacement of its own" {
 
   expect broken == expected
 }
+
+test "a copy that an earlier planner left waiting is tried again, though nothing has changed" {
+  var state = state_of(full_fleet()), tx = saved_state.fake_tx("h1", heard_at, access.host_role)
+  state.apps.put("proxy", app(1, 2))
+  state.apps.put("api", App { ..app(1, 8, priority: 9), share_host_with: ["proxy"] })
+  before = copy state
+  state.replan(before, edit tx)
+  expect state.cluster().placed_copies().get("api") == 1
+  expect state.is_planned() and not before.is_planned()
+}
