@@ -42,26 +42,33 @@ fn all_followers(take apps: List<Text>, demands: Map<Text, Demand>) -> Set<Text>
   found
 }
 
-// The companions that a copy could bring as things stand, each after its own.
-fn Cluster.bringable(
+// The companions of which a copy has no place or a new one, each after its own. There are none if
+// the group could never be on one host.
+fn Cluster.loose_companions(
   self,
-  demand: Demand,
+  follower: Template,
   demands: Map<Text, Demand>,
   pass: Pass,
-) -> List<Bringable> {
-  follower = demand.template
+) -> List<Text> {
   if follower.companions.is_empty() { return [] }
   var needed = Set<Text>()
   if not add_companions(follower, demands, edit needed) { return [] }
-  names = needed.keys()
-  if not names.any(name => @missing(name, pass) > 0 or pass.reserved.has(name)) { return [] }
-
-  // Whichever of them it brings, they all have to be on one host.
+  loose = needed.keys().filter(name => @missing(name, pass) > 0 or pass.reserved.has(name))
   needed.add(follower.app)
-  if needed.any(name => @apps[name].avoid.any(it => it != name and needed.has(it))) { return [] }
+  has_clash = needed.any(name => @apps[name].avoid.any(it => it != name and needed.has(it)))
+  if has_clash { [] } else { loose }
+}
 
+// Those of a follower's loose companions that it could bring as things stand.
+fn Cluster.bringable(
+  self,
+  names: [Text],
+  follower: Str,
+  demands: Map<Text, Demand>,
+  pass: Pass,
+) -> List<Bringable> {
   placed = names.filter(name => @missing(name, pass) == 0).reversed()
-  movable = Set.of(withdrawn_apps(@withdrawals(placed, follower.app, pass)))
+  movable = Set.of(withdrawn_apps(@withdrawals(placed, follower, pass)))
   var bringable = List<Bringable>(), returning = Set<Text>()
   for name in names {
     Demand { template, followers, .. } = demands[name]
@@ -105,9 +112,51 @@ fn Cluster.may_stay_after_all(self, template: Template, returning: Set<Text>, pa
   })
 }
 
-// The hosts that could take a copy, in no worse a way than `worst`. It's complete until one of them
-// is ruled out for want of a companion.
-data Search { demand: Demand, worst: Way, choices: List<Choice> = [], is_complete: Bool = true }
+// The hosts that could take a copy, in no worse a way than `worst`. Unless one has been ruled out
+// for want of a companion, the others all reject it, whichever of the `tried` it brings.
+data Search {
+  demand: Demand,
+  worst: Way,
+  tried: List<Text>,
+  choices: List<Choice> = [],
+  has_ruled_out: Bool = false,
+}
+
+fn Cluster.search(
+  self,
+  demand: Demand,
+  worst: Way,
+  demands: Map<Text, Demand>,
+  pass: Pass,
+) -> Search {
+  template = demand.template
+  loose = @loose_companions(template, demands, pass)
+
+  // A host that has rejected the application will again, unless it has changed or there's another
+  // companion to bring.
+  var names = if pass.rejections.get(template.app) is some(last)
+      and loose.all(name => last.tried.has(name)) {
+    Set.of(pass.changed_hosts[last.at..]).keys()
+  } else {
+    @hosts.keys()
+  }
+
+  // A companion that has no place at all would have to come to any host.
+  absent = loose.filter_map(name => {
+    if (pass.placed.get(name) else 0) == 0 { copy demands[name].template } else { none }
+  })
+
+  if not loose.is_empty() {
+    names.retain(name => not fit.is_plainly_full(@hosts[name], template, absent))
+  }
+
+  if names.is_empty() { return Search { demand, worst, tried: loose } }
+  bringable = @bringable(loose, template.app, demands, pass)
+  tried = bringable.map(it => Text(it.template.app))
+  var search = Search { demand: Demand { ..demand, bringable }, worst, tried }
+  for name in names { search.consider(name, @hosts[name]) }
+  search
+}
 
 fn Search.consider(edit self, name: Str, host: Host) {
   if @worst is :now and not host.offer.covers(host.load(_ => true).plus(@demand.template)) {
@@ -152,7 +201,7 @@ fn Cluster.choose(edit self, edit search: Search, edit pass: Pass) -> Choice? {
     }
 
     search.choices.retain(it => @to_move(it, pass) != moving)
-    search.is_complete = false
+    search.has_ruled_out = true
   }
 }
 

@@ -88,9 +88,9 @@ pub fn assess_among(
 }
 
 // A quick test for the commonest reason that `assess` rejects a host.
-pub fn is_plainly_full(host: Host, template: Template) -> Bool {
+pub fn is_plainly_full(host: Host, template: Template, brought: [Frozen<Template>] = []) -> Bool {
   kept = host.load(it => it.is_staying() and it.template.priority >= template.priority)
-  not host.offer.covers(kept.plus(template))
+  not host.offer.covers(Group { follower: template, brought }.on_top_of(kept))
 }
 
 // A new copy, and the companions that come with it.

@@ -413,6 +413,11 @@ fn Pass.restart_on(self, host: Host, app: Str) -> Process? {
 // before this plan's that are no more important, unless something was stopped for them. It also
 // takes earlier, lesser ones, but not if it's outdated, since it may then be replaced at once.
 fn Pass.in_the_way(self, host: Host, process: Process, app: App) -> List<Process>? {
+  // A quick test, since each follower asks this about each of its companions' victims.
+  kept =
+    host.load(it => it.is_staying() and (it.is_assigned() or it.template.priority > app.priority))
+  if not host.offer.covers(kept.plus(process.template)) { return none }
+
   found = fit.assess_among(host, process.template, it => {
     is_behind = if @reserved.get(it.template.app)?.has(it.id) == true {
       it.template.priority <= app.priority
@@ -476,32 +481,10 @@ fn Cluster.place_missing(
   }
 
   if @missing(app, pass) < missing { pass.news.push(app) }
-  if search.choices.is_empty() and search.is_complete {
-    tried = Frozen.of(Set.of(search.demand.bringable.map(it => Text(it.template.app))))
+  if search.choices.is_empty() and not search.has_ruled_out {
+    tried = Frozen.of(Set.of(search.tried))
     pass.rejections[app] = Rejection { at: pass.changed_hosts.size, tried }
   }
-}
-
-fn Cluster.search(
-  self,
-  plain: Demand,
-  worst: Way,
-  demands: Map<Text, Demand>,
-  pass: Pass,
-) -> Search {
-  demand = Demand { ..plain, bringable: @bringable(plain, demands, pass) }
-
-  // A host that has rejected the application will again, unless it has changed or there's another
-  // companion to bring.
-  var search = Search { demand, worst }
-  if pass.rejections.get(plain.template.app) is some(last)
-      and search.demand.bringable.all(it => last.tried.has(it.template.app)) {
-    for name in Set.of(pass.changed_hosts[last.at..]) { search.consider(name, @hosts[name]) }
-  } else {
-    for name, host in @hosts { search.consider(name, host) }
-  }
-
-  search
 }
 
 // An application's copies that have a place, each with its host.
