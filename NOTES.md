@@ -1,25 +1,8 @@
 # Notes
 
 ## Open questions about the spec
-- **Who may call?** The spec doesn't say, but whoever declares an application runs a command on
-  the hosts. So every caller needs a token, as a host, a developer or an operator. It's one team, so
-  any developer may change any application and choose any priority.
-- **Is "must share a host" mutual?** It's taken as one-way: each copy of A needs a copy of B beside
-  it, and B may run alone. Applications that name each other in a circle are refused.
-- **Does "room" include an avoided neighbor?** It's taken to. Otherwise the least important
-  application could keep the most important off every host, just by avoiding it.
-- **May a lost host's copies be replaced before it confirms their stop?** They are, since a dead
-  host never confirms. So a host that's only cut off runs extra copies until it's back.
-- **Should an update pause if its last replacement is displaced or lost before it ever ran?** It goes
-  on, since nothing records that copy. So a broken command can then take down one more. Scaling down
-  does the same, since the copy that isn't running is the one that goes.
-- **Should the service's own downtime count toward removing a host?** It does, so after an outage an
-  operator can remove a live host that hasn't checked in again yet. Requiring that it be lost would
-  leave no way to remove the last host.
-- **Should the last host be shown as lost?** It isn't, since its silence can't be told from the
-  service being cut off. So if all hosts die together, their copies are still shown as running.
-- **How many applications may update at once?** There's no limit. With 900 updating on 200 hosts, a
-  plan takes about 0.3 s, so check-ins queue and some get 503. A refused one counts as silence.
+- **Should a blocked follower take its blocked companion along?** It doesn't, since the companion is
+  needed where it is. So a pair with one copy of each waits for the stray, even if a host is empty.
 
 ## Rules that must always hold
 1. A host is never assigned more memory or processor units than it offers.
@@ -34,6 +17,12 @@
 
 ## Other rules
 
+### Callers and declarations
+- Every caller needs a token, as a host, a developer or an operator. It's one team, so any developer
+  may change any application and choose any priority.
+- Sharing a host is one-way: each copy of A needs a copy of B beside it, and B may run alone.
+  Applications that name each other in a circle are refused.
+
 ### Placing
 - Copies are placed in order of priority. Among equals, those that share hosts go first, and then
   the largest.
@@ -41,6 +30,7 @@
   then displaces. Among equals it takes the host that it leaves fullest.
 - To displace, it takes the host whose most important victim is least important, and then the one
   with the fewest stops. Among equals on a host, the newest go first.
+- Room includes being rid of an avoided neighbor, so a lesser one can be displaced for that.
 - Room that's being freed is reserved for the copy. Only a more important one can take it, and the
   copy gives it up if another host can start it at once, or if it's outdated, in its turn to be
   updated. If it's taken in the change that reserved it, the victims are shown as displaced by the
@@ -66,15 +56,17 @@
 - A needless stop is called off if the host hasn't been told yet, and the copy hasn't been replaced.
   The process then comes before its equals' new copies, and takes its room back from lesser
   reservations. It doesn't take one that something was just stopped for, or if it's outdated, one
-  from an earlier change.
+  from an earlier change. A replacement that the same change put on its own host gives way to it.
 - Scaling down stops reserved copies first, then blocked ones, then others that aren't running, then
-  outdated ones, and then the newest. A
-  companion goes last if a follower would lose by it, and then the least important followers lose.
-  Each companion is judged by itself, so a follower of two may be moved when it needn't have been.
+  outdated ones, and then the newest. A companion goes last if a follower would lose by it, and then
+  the least important followers lose. Each companion is judged by itself, so a follower of two may
+  be moved when it needn't have been.
 - A new priority, `avoid` or `share_host_with` applies at once. A copy that breaks its own rule, or
   whose companion goes, is stopped and placed again.
 - A new command or size replaces one copy at a time, each once the last is running. The old copy is
   stopped without waiting for its replacement, but only when that has a place.
+- An update goes on if its last replacement is displaced, lost or scaled away before it ever ran. So
+  a broken command can then take down one more copy.
 - An update waits if it would open the replacement's place to a more important copy. If that copy
   needs the old one's own room, the old one is displaced instead.
 - A companion is updated on its own host, and those that need it keep running meanwhile.
@@ -83,7 +75,10 @@
 
 ### Hosts
 - A host is lost after missing about 30 seconds of check-ins. Only time in which the service hears
-  from some other host counts, so the last host left is never shown as lost.
+  from some other host counts, so the last host left is never shown as lost. If all hosts die
+  together, their copies are still shown as running.
+- A lost host's copies are replaced without its confirmation, so one that's only cut off runs extra
+  copies until it's back.
 - When a lost host comes back, its copies count again, and the surplus is stopped.
 - A host that runs an unknown process is told to stop it, and starts nothing until it has. Its
   running copies are left alone. One that's assigned but not running is *blocked*: it counts as
@@ -94,11 +89,15 @@
   follower may then take it along like any new copy. If it's taken in the same change, the old stays.
 - An offer can't shrink below what's assigned or reserved. To shrink a full host or retire one, turn
   it off, remove it, and register it again if need be.
-- Removing a silent host is the one way to drop processes without their host's confirmation.
+- Removing a silent host is the one way to drop processes without their host's confirmation. The
+  service's own downtime counts as silence for that, so after an outage an operator can remove a
+  live host that hasn't checked in again yet.
 
 ### Limits
 - There may be 200 hosts, 1,000 applications, 10,000 declared copies, and 250 processes on a host.
 - Up to 256 mixes of companions' copies are compared on a host. There are more only if several have
   copies there that trade memory for processor units, and then a very tight fit can be missed.
+- Any number of applications may update at once. With 900 updating on 200 hosts, a plan takes about
+  0.3 s, so check-ins queue and some get 503. A refused one counts as silence.
 - A name is 1 to 63 of a-z, 0-9, `-`, `_` and `.`, and begins with a letter or a digit.
 - A report may list 1,000 running and 1,000 stopped ids, each of up to 64 bytes.
