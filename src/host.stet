@@ -328,6 +328,8 @@ pub fn Host.resume(edit self, id: Str) {
 
 // Call this in the change that sends the host its instructions.
 pub fn Host.mark_stops_sent(edit self) {
+  claim still_holds(old self, self)
+
   for edit process in @processes { process.is_stop_sent = not process.is_staying() }
 }
 
