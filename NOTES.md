@@ -38,9 +38,10 @@
 - A companion is displaced only together with all that need it there, so an important copy protects
   its companions.
 - Any copy of a companion will do. The oldest is kept if it fits, and otherwise a smaller one.
-- A waiting copy brings the companions that a host lacks, and theirs in turn. Each has to have a copy
-  with no place, or one that got its place in the same change, that nothing needs there, and whose
-  victims can stay after all. A companion whose stop can be called off stays where it is instead.
+- A waiting copy brings the companions that a host lacks, and theirs in turn. Each has to have a
+  copy with no place, or one that got its place in the same change, that nothing needs there, and
+  whose victims can stay after all. A companion whose stop can be called off stays where it is
+  instead.
 - The group goes to one host, whole or not at all, by the rules for one copy. It displaces just what
   its follower may, the victims are shown as displaced by the follower, and its room is reserved at
   the follower's priority. A companion that nothing brings has only its own priority.
@@ -83,10 +84,11 @@
 - A host that runs an unknown process is told to stop it, and starts nothing until it has. Its
   running copies are left alone. One that's assigned but not running is *blocked*: it counts as
   waiting, and is shown as `reserved`.
-- A blocked copy is replaced as soon as another host can start it at once, without displacing, unless
-  it's the host's last copy of a companion that's needed there. So a blocked pair stays, if the
-  companion has no other copy. The replacement is as declared now, even during an update, and a
-  follower may then take it along like any new copy. If it's taken in the same change, the old stays.
+- A blocked copy is replaced as soon as another host can start it at once, without displacing,
+  unless it's the host's last copy of a companion that's needed there. So a blocked pair stays, if
+  the companion has no other copy. The replacement is as declared now, even during an update, and a
+  follower may then take it along like any new copy. If it's taken in the same change, the old
+  stays.
 - An offer can't shrink below what's assigned or reserved. To shrink a full host or retire one, turn
   it off, remove it, and register it again if need be.
 - Removing a silent host is the one way to drop processes without their host's confirmation. The

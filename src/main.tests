@@ -183,8 +183,10 @@ test "a copy that a stray process keeps from starting waits, if no other host ca
     expect api.json_at("counts") == `{"running":0,"starting":0,"waiting":1,"outdated":0}`
     expect api.text_at("processes.0.status") == "reserved"
     expect api.json_at("waiting")
-      == `{"copies":1,"hosts":[{"host":"h1","reserved":1,"reasons":[{"reason":"unknown_processes"}]},`
-        + `{"host":"h2","reserved":0,"reasons":[{"reason":"not_enough_memory","needed":8,"obtainable":6}]}]}`
+      == `{"copies":1,"hosts":[`
+        + `{"host":"h1","reserved":1,"reasons":[{"reason":"unknown_processes"}]},`
+        + `{"host":"h2","reserved":0,`
+        + `"reasons":[{"reason":"not_enough_memory","needed":8,"obtainable":6}]}]}`
 
     expect starts(check_in("h1", stopped: ["stray"])) == ids
     expect client("dev").get("/apps/api").json_at("counts")
