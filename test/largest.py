@@ -3,6 +3,7 @@
 
 With --lose-hosts it goes on to lose half of the hosts at once, which takes another 40 seconds.
 With --companion it also places one that hundreds of applications wait for, which takes 15.
+With --strays it also blocks every copy with an unknown process on its host.
 """
 import http.client
 import json
@@ -100,6 +101,23 @@ def run():
     assert len(call("ops", "GET", f"/hosts/{HOSTS[0]}")["processes"]) > 0
     call("ops", "PUT", "/apps/extra", {"command": "x", "copies": 0, "memory": 1, "cpu": 1}, expect=[409])
     finish("displacing thousands at once")
+
+    declare("urgent", copies=1000, memory=46, priority=5000)
+    stalled = call("ops", "GET", "/apps/urgent")["update_waiting"]["hosts"]
+    assert [host["reasons"][0]["reason"] for host in stalled] == ["not_enough_memory"] * 200
+    declare("urgent", copies=1000, memory=4, priority=5000)
+    finish("explaining a stalled update")
+
+    if "--strays" in sys.argv:
+        # Every host reports a stray in place of its processes.
+        for host in HOSTS:
+            call(host, "POST", "/check-in", {"running": ["stray"]})
+        assert totals() == {"running": 0, "starting": 0, "waiting": 9698}
+        waiting = call("ops", "GET", "/apps/urgent")["waiting"]["hosts"]
+        assert sum(host["reserved"] for host in waiting) == 1000
+        settle(HOSTS)
+        assert call("ops", "GET", "/apps/urgent")["counts"]["running"] == 1000
+        finish("blocking every host")
 
     if "--lose-hosts" in sys.argv:
         silent_since = time.monotonic()
