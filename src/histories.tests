@@ -200,6 +200,10 @@ test "the rules hold through many fixed histories" {
   for seed in 0..500 { run_history(u64(seed)) }
 }
 
+test "an update is held back for a copy that the same plan places" {
+  run_history(each(62_204, 9_900_683_783_891_505_761))
+}
+
 // A history seldom loses a companion and its follower together, so these each begin with that.
 test "the rules hold when a host with companions is lost, and comes back" {
   set_time_limit(120s)

@@ -639,7 +639,10 @@ fn Change.expect_true_reasons_to_stall(self, host: Host, name: Name, reasons: [R
     })
     [:held_back] => {
       priority = cluster.apps[name].priority
-      has_greater = unplaced_apps(cluster).any(it => cluster.apps[it].priority > priority)
+
+      // The more important copy may be waiting still, or have been placed by this plan.
+      arrivals = apps_of(reachable_hosts(cluster).flat_map(other => @arrivals(other)))
+      has_greater = (unplaced_apps(cluster) + arrivals).any(it => @priority(it) > priority)
       could_be_spared = (@before.hosts.values() + cluster.hosts.values()).any(other => {
         other.processes.any(it => it.template.app == name and it.may_resume())
       })
