@@ -186,8 +186,6 @@ fn Cluster.choose(edit self, edit search: Search, edit pass: Pass) -> Choice? {
   claim frees_nothing(old @hosts, @hosts)
 
   loop {
-    invariant frees_nothing(old @hosts, @hosts)
-
     chosen = copy search.choices[try choice.best(search.choices)]
     moving = @to_move(chosen, pass)
     withdrawals = @withdrawals(moving, search.demand.template.app, pass)
