@@ -1,8 +1,9 @@
 # Notes
 
 ## Open questions about the spec
-- **Should a blocked follower take its blocked companion along?** It doesn't, since the companion is
-  needed where it is. So a pair with one copy of each waits for the stray, even if a host is empty.
+- **When a drain ends, should an old copy be kept even if its replacement is the better one?** The
+  usual rules for a surplus choose between them. So a blocked old copy goes, and its replacement
+  stays if that can start.
 
 ## Rules that must always hold
 1. A host is never assigned more memory or processor units than it offers.
@@ -14,6 +15,11 @@
 6. If a host has room for my copy, with the companions that it can bring, it gets placed. If it
    waits, or its update does for want of a place, I'm told why for every host.
 7. Trouble in the service itself, such as a restart or a full disk, never stops or moves a process.
+8. My copy is stopped as drained only when a replacement of its own is running, on a host that's
+   neither lost nor draining.
+9. A host gets no new copy during a drain, and one that's shown as `drained` has nothing on it.
+10. If a drain is held up for want of a place, I'm told which applications hold it, and why for
+    every host.
 
 ## Other rules
 
@@ -59,9 +65,9 @@
   reservations. It doesn't take one that something was just stopped for, or if it's outdated, one
   from an earlier change. A replacement that the same change put on its own host gives way to it.
 - Scaling down stops reserved copies first, then blocked ones, then others that aren't running, then
-  outdated ones, and then the newest. A companion goes last if a follower would lose by it, and then
-  the least important followers lose. Each companion is judged by itself, so a follower of two may
-  be moved when it needn't have been.
+  a draining host's that have no replacement, then outdated ones, and then the newest. A companion
+  goes last if a follower would lose by it, and then the least important followers lose. Each
+  companion is judged by itself, so a follower of two may be moved when it needn't have been.
 - A new priority, `avoid` or `share_host_with` applies at once. A copy that breaks its own rule, or
   whose companion goes, is stopped and placed again.
 - A new command or size replaces one copy at a time, each once the last is running. The old copy is
@@ -85,15 +91,38 @@
   running copies are left alone. One that's assigned but not running is *blocked*: it counts as
   waiting, and is shown as `reserved`.
 - A blocked copy is replaced as soon as another host can start it at once, without displacing,
-  unless it's the host's last copy of a companion that's needed there. So a blocked pair stays, if
-  the companion has no other copy. The replacement is as declared now, even during an update, and a
-  follower may then take it along like any new copy. If it's taken in the same change, the old
-  stays.
-- An offer can't shrink below what's assigned or reserved. To shrink a full host or retire one, turn
-  it off, remove it, and register it again if need be.
+  unless it's the host's last copy of a companion that's needed there. So a blocked pair waits for
+  the stray, if the companion has no other copy, and draining its host is the way to move it. The
+  replacement is as declared now, even during an update, and a follower may then take it along like
+  any new copy. If it's taken in the same change, the old stays.
+- An offer can't shrink below what's assigned or reserved. To shrink a full host or retire one,
+  drain it first.
 - Removing a silent host is the one way to drop processes without their host's confirmation. The
   service's own downtime counts as silence for that, so after an outage an operator can remove a
   live host that hasn't checked in again yet.
+
+### Draining
+- A drain lasts through restarts, new offers and silence, until it's ended or the host is removed.
+- The host's reservations are given up and placed again, except a companion's, for as long as an
+  assigned copy there needs it. That one is moved like the host's other companions. A process that
+  dies there is still restarted, and a needless stop there is still called off.
+- Each copy there that isn't stopping gets one replacement, and they don't take turns. It's placed
+  as a waiting copy would be, but after its equals that have no place.
+- The two count as one copy: the old one, until the replacement runs. If that copy is surplus, both
+  are stopped.
+- If a replacement loses its place, or its own host is drained, the old copy gets another. One
+  that's left on a draining host is stopped as not needed, once nothing there needs it.
+- A replacement is as declared when it's placed, and is updated like any copy after that. An
+  outdated or blocked copy on a draining host is moved by the drain alone.
+- A companion that's needed on a draining host gets its replacement only when a follower's
+  replacement brings it, or once nothing there needs it. It isn't stopped as drained before its
+  followers. Of several copies there, only one is needed.
+- A companion's replacement isn't moved again for a follower that can't join it. That follower holds
+  the drain until there's room beside it, or the companion is given another copy.
+- Ending a drain keeps the old copies that aren't stopping. Their replacements then count as copies,
+  and any surplus is stopped as in a scale-down.
+- While a draining host is lost, its copies' replacements are ordinary ones. If it comes back, each
+  old copy runs on until its replacement does.
 
 ### Limits
 - There may be 200 hosts, 1,000 applications, 10,000 declared copies, and 250 processes on a host.
