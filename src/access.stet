@@ -10,5 +10,5 @@ pub const operator_role = 2
 // Declares applications, and may read everything.
 pub type Developer = verbs.HasRole<Text, developer_role>
 
-// Also registers and removes hosts.
+// Also registers, drains and removes hosts.
 pub type Operator = verbs.HasRole<Text, operator_role>

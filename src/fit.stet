@@ -17,6 +17,7 @@ pub type Fit =
 pub type Reason =
   | host_awaited
   | host_lost
+  | host_draining
   | unknown_processes
   | missing_companions(Apps)
   | avoided(Apps)  // and not to be displaced
@@ -40,10 +41,12 @@ pub data Shortfall { needed: Int, obtainable: Int }
 
 // Those that are `brought` mustn't clash with the copy or each other. Their priorities don't count.
 pub fn assess(host: Host, template: Template, brought: [Frozen<Template>] = []) -> Fit {
+  if host.is_draining { return :rejected([:host_draining]) }
   assess_among(host, template, process => process.template.priority < template.priority, brought)
 }
 
-// Its victims are chosen among the processes that `may_go`.
+// Its victims are chosen among the processes that `may_go`. It overlooks a drain, since it's also
+// asked whether a process that's already there can stay.
 pub fn assess_among(
   host: Host,
   template: Template,

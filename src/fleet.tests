@@ -67,6 +67,16 @@ pub fn Fleet.lose(edit self, name: Str) {
   @plan()
 }
 
+pub fn Fleet.drain(edit self, name: Str) {
+  @cluster.hosts[name].set_draining(true)
+  @plan()
+}
+
+pub fn Fleet.end_drain(edit self, name: Str) {
+  @cluster.hosts[name].set_draining(false)
+  @plan()
+}
+
 // Has the host get its instructions, carry them out, and report that it has.
 pub fn Fleet.obey(edit self, name: Str) {
   @cluster.hosts[name].mark_stops_sent()

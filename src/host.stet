@@ -85,6 +85,9 @@ pub data Report is Json { running: ProcessIds, stopped: ProcessIds = [] }
 // A host is `awaited` until its first check-in, and `lost` while it's silent.
 pub type Contact = awaited | up | lost
 
+// How far a host's drain has got.
+pub type Drain = draining | drained
+
 // `unknown` is what the host last reported running without having been told to, as after the
 // service's data is restored from a backup.
 pub type Host {
@@ -92,6 +95,7 @@ pub type Host {
   pub readonly contact: Contact = :awaited,
   pub readonly processes: List<Process> = [],
   pub readonly unknown: List<ProcessId> = [],
+  pub readonly is_draining: Bool = false,
 }
   // A host is never assigned more than it offers, counting the processes that are stopping.
   claim @processes.sum(it => if it.stage is :reserved { 0 } else { it.template.memory })
@@ -149,6 +153,13 @@ pub fn Host.change_offer(edit self, offer: Offer) -> Bool {
   true
 }
 
+pub fn Host.set_draining(edit self, is_draining: Bool) { @is_draining = is_draining }
+
+pub fn Host.drain(self) -> Drain? {
+  if not @is_draining { return none }
+  if @processes.is_empty() and @unknown.is_empty() { :drained } else { :draining }
+}
+
 // Promises room to a new process and the companions that it has `brought`, and displaces the
 // victims to make it. It all happens here, in one step. A victim may be stopping already, for a
 // reservation that this one takes.
@@ -159,6 +170,7 @@ pub fn Host.reserve(
   victims: [ProcessId] = [],
   brought: [Process] = [],
 ) {
+  require not @is_draining
   require brought.all(it => it.stage is :reserved)
   require @processes.all(it => not victims.has(it.id) or it.template.priority < template.priority)
   require @offer.covers(

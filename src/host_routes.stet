@@ -6,7 +6,7 @@ import server/http { Request, Response }
 import server/verbs { Verbs }
 import ./access { Developer, Operator }
 import ./app { Name }
-import ./host { Contact, Host, Load, Offer }
+import ./host { Contact, Drain, Host, Load, Offer }
 import ./ids { ProcessId }
 import ./liveness
 import ./state { State, database }
@@ -22,11 +22,14 @@ pub fn add_routes(edit router: http.Router<Text>) {
   // allow(mass-assignment): an operator decides all of an offer.
   router.write("PUT /hosts/:name", register)
   router.write("DELETE /hosts/:name", remove)
+  router.write("PUT /hosts/:name/drain", begin_drain)
+  router.write("DELETE /hosts/:name/drain", end_drain)
 }
 
 data HostSummary {
   name: Text,
   status: Contact,
+  drain: Drain?,
   last_check_in: Moment?,
   offer: Offer,
   assigned: Load,
@@ -41,6 +44,7 @@ fn summary(state: State, name: Str) -> HostSummary {
   HostSummary {
     name,
     status: host.contact,
+    drain: host.drain(),
     last_check_in: state.pulses.get(name)?.heard_at,
     offer: host.offer,
     assigned: host.assigned(),
@@ -103,5 +107,24 @@ fn remove(operator: Operator, request: Request, name: Str) -> Response {
     state.confirmed.remove(name)
     state.replan(before, edit tx)
     http.empty(204)
+  })
+}
+
+fn begin_drain(operator: Operator, request: Request, name: Str) -> Response {
+  set_draining(operator, request, name, true)
+}
+
+fn end_drain(operator: Operator, request: Request, name: Str) -> Response {
+  set_draining(operator, request, name, false)
+}
+
+fn set_draining(operator: Operator, request: Request, name: Str, is_draining: Bool) -> Response {
+  database.write(request, operator.caller, (state, tx) => {
+    before = copy state
+    var host = error.found(state.hosts.get(name))
+    host.set_draining(is_draining)
+    state.hosts.put(name, host)
+    state.replan(before, edit tx)
+    http.json_of(200, summary(state, name))
   })
 }

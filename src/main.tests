@@ -531,3 +531,49 @@ test "the store's rules let every step of a history be saved" (seed: u64) {
     }
   })
 }
+
+fn drain(name: Str) -> Reply { client("ops").put("/hosts/{name}/drain", "") }
+
+fn end_drain(name: Str) -> Reply { client("ops").delete("/hosts/{name}/drain") }
+
+fn show(path: Str) -> Reply { client("dev").get(path) }
+
+test "only an operator begins or ends a drain, and asking twice does no harm" {
+  with_server(() => {
+    expect drain("h1").status() == 404 and end_drain("h1").status() == 404
+    expect register("h1", 10).json_at("drain") == "null"
+    for caller in ["dev", "h1"] {
+      expect client(caller).put("/hosts/h1/drain", "").status() == 403
+      expect client(caller).delete("/hosts/h1/drain").status() == 403
+    }
+
+    for reply in [drain("h1"), drain("h1")] {
+      expect reply.status() == 200 and reply.text_at("drain") == "drained"
+    }
+
+    for reply in [end_drain("h1"), end_drain("h1"), show("/hosts/h1")] {
+      expect reply.status() == 200 and reply.json_at("drain") == "null"
+    }
+  })
+}
+
+test "a drain lasts through a restart, a new offer and silence, but not a removal" {
+  with_server(() => {
+    for (name, memory) in [("h1", 10), ("h2", 1)] { _ = join(name, memory) }
+    _ = drain("h1")
+    kill()
+    start([])
+    _ = register("h1", 20)
+    _ = only_heard("h2", seconds: 40)
+    expect status_of_h1() == "lost" and show("/hosts").text_at("hosts.0.drain") == "drained"
+
+    _ = declare("web", 1, 4)
+    _ = check_in("h1", ["stray"])
+    expect show("/hosts/h1").text_at("drain") == "draining"
+    expect check_in("h1").body == nothing_to_do
+    expect show("/apps/web").json_at("waiting.hosts.0.reasons") == `[{"reason":"host_draining"}]`
+
+    expect client("ops").delete("/hosts/h1").status() == 204
+    expect starts(join("h1", 10)).size == 1
+  })
+}

@@ -85,8 +85,12 @@ fn ways_to_displace(cluster: Cluster, host: Host, name: Name) -> List<List<Proce
   ways
 }
 
+fn takes_copies(host: Host) -> Bool {
+  host.contact is :up and host.unknown.is_empty() and not host.is_draining
+}
+
 fn could_be_placed(cluster: Cluster, host: Host, name: Name) -> Bool {
-  if host.contact is not :up or not host.unknown.is_empty() { return false }
+  if not takes_copies(host) { return false }
   app = cluster.apps[name]
   ways_to_displace(cluster, host, name)
     .any(kept => could_join(cluster, kept, host.offer, name, app.memory, app.cpu))
@@ -122,7 +126,7 @@ fn could_all_join(cluster: Cluster, kept: [Process], offer: Offer, group: [Proce
 // Whether a copy could go there by displacing what it may itself, and bringing only the
 // `available`.
 fn could_bring_companions(cluster: Cluster, host: Host, name: Name, available: [Name]) -> Bool {
-  if host.contact is not :up or not host.unknown.is_empty() { return false }
+  if not takes_copies(host) { return false }
   group = group_on(cluster, host, name) else return false
   apps_of(group[1..]).all(app => available.has(app))
     and ways_to_displace(cluster, host, name)
@@ -139,6 +143,7 @@ fn unplaced_apps(cluster: Cluster) -> List<Name> {
 // Each reason that a host gives for rejecting an unplaced copy has to be true.
 fn expect_true_reasons(cluster: Cluster, host: Host, name: Name, reasons: [Reason]) {
   unusable: Reason? = match host.contact {
+    _ if host.is_draining => :host_draining
     :awaited => :host_awaited
     :lost => :host_lost
     :up => if host.unknown.is_empty() { none } else { :unknown_processes }
@@ -325,7 +330,13 @@ pub fn Change.expect_no_place_stolen(self) {
   for key, app in @after.apps {
     if not app.avoid.is_empty() or not app.share_host_with.is_empty() { continue }
     name = Name(key)
-    had = copies_on(@before, hosts, name)
+
+    // A draining host's reservations are given up.
+    had = hosts.flat_map(host => {
+      copies_on(@before, [copy host], name)
+        .filter(it => it.stage is :active or not @after.hosts[host].is_draining)
+    })
+
     if copies_on(@after, hosts, name).size >= min(had.size, app.copies) { continue }
     expect hosts.any(host => {
       has_left = copies_on(@before, [copy host], name)

@@ -1,5 +1,5 @@
 // Decides where copies run. It works on plain values, and knows nothing of HTTP or the store.
-part companions
+part companions, drains
 
 import ./app { App, Template, all_companions }
 import ./choice { Bringable, Choice, Demand, Way }
@@ -32,6 +32,7 @@ pub fn Cluster.plan(edit self, before: Cluster, edit ids: Ids) {
   @update_rules()
   @stop_rule_breakers()
   @stop_surplus()
+  @leave_draining_hosts()
   @start_reserved()
 
   // Copies are only reserved until the end, so the plan can change its mind without a stop. If its
