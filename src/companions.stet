@@ -25,7 +25,7 @@ fn Cluster.place_with_followers(
     }
 
     app = due.swap_remove(due.find_min_by(it => turn(demands[it])) else return)
-    @resume_needless_stops(app, edit pass)
+    @resume_needless_stops(app, edit pass, edit ids)
     @place_missing(demands[app], demands, edit pass, edit ids)
   }
 }
@@ -229,7 +229,9 @@ fn Cluster.withdrawals(self, apps: [Text], follower: Str, pass: Pass) -> List<Wi
       reserved = host.process(id) else continue
       if neighbors.is_needed(host, reserved) { continue }
       victims = pass.victims_of(host, id).map(it => copy host.processes[host.position_of(it)])
-      resumed = victims + found.flat_map(it => copy it.victims)
+      resumed = (victims + found.flat_map(it => copy it.victims)).filter(
+        it => not pass.vacancies.is_open_to(it)
+      )
       are_wanted = victims.all(victim => {
         resumed.count(it => it.template.app == victim.template.app)
           <= @missing(victim.template.app, pass)
@@ -291,6 +293,6 @@ fn Cluster.withdraw(edit self, withdrawal: Withdrawal, edit pass: Pass) {
   if not resume_all(edit host, withdrawal.victims) { panic("it was tried") }
   for victim in withdrawal.victims {
     pass.resumable[victim.template.app].retain(place => place.id != victim.id)
-    pass.count_in(withdrawal.host, victim.template.app)
+    @rejoin(Place { host: withdrawal.host, id: victim.id }, victim, none, edit pass)
   }
 }

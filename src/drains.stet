@@ -1,20 +1,160 @@
 // The steps of a plan that empty a draining host.
 part of planner
 
-fn Cluster.leave_draining_hosts(edit self) {
+// Gives each copy on a draining host a move. Any other process leaves its move if that's over, or
+// has a better replacement, as it may when a lost host comes back.
+fn Cluster.update_moves(edit self, edit ids: Ids) {
   claim frees_nothing(old @hosts, @hosts)
 
-  for _, edit host in @hosts {
-    if host.is_draining { leave(edit host) }
+  under_way = moves.under_way(@hosts)
+  var leaving = Set<MoveId>()
+  for _, host in @hosts {
+    if host.is_draining {
+      leaving.extend(host.processes.filter_map(it => copy it.move))
+    }
+  }
+
+  outgrown = @places((host, it) => {
+    if not it.is_staying() { return false }
+    id = it.move else return host.is_draining
+    not host.is_draining
+      and (not leaving.has(id)
+        or (under_way.get(id)?.replacement is some(best)
+          and best.process.id != it.id
+          and host.contact is not :lost))
+  })
+
+  for place in outgrown.values().flat_map(places => copy places) {
+    edit host = @hosts[place.host]
+    host.set_move(place.id, if host.is_draining { ids.next() } else { none })
   }
 }
 
-// Gives up the reservations that nothing needs. A follower that goes may set its companion free.
-fn leave(edit host: Host) {
+fn Cluster.leave_draining_hosts(edit self, stops_replaced: Bool) {
+  claim frees_nothing(old @hosts, @hosts)
+
+  under_way = moves.under_way(@hosts)
+  for _, edit host in @hosts {
+    if host.is_draining { leave(edit host, under_way, stops_replaced) }
+  }
+}
+
+// Gives up reservations and stranded replacements, and may stop the copies whose replacements are
+// running. Each waits until nothing needs it, and a follower that goes may set its companion free.
+fn leave(edit host: Host, under_way: Map<MoveId, Move>, stops_replaced: Bool) {
   claim still_holds(old host, host)
 
-  while host.processes.last_where(it => not it.is_assigned() and not neighbors.is_needed(host, it))
-      is some(process) {
-    host.stop(process.id, :not_needed)
+  loop {
+    var has_stopped_any = false
+    for at in reverse 0..host.processes.size {
+      process = host.processes[at]
+      if not process.is_staying() { continue }
+      move = under_way.get(process.move else continue) else continue
+      is_old_copy = process.is_assigned() and move.old_copy.process.id == process.id
+      if is_old_copy and not (stops_replaced and move.has_arrived()) { continue }
+      if neighbors.would_be_missed(host, process) { continue }
+      host.stop(process.id, if is_old_copy { :drained } else { :not_needed })
+      has_stopped_any = true
+    }
+
+    if not has_stopped_any { return }
   }
+}
+
+// A companion isn't needed by a follower that's to be stopped as drained when the plan ends.
+pub fn Cluster.vacancies(self) -> Vacancies {
+  under_way = moves.under_way(@hosts)
+  var needed = Set<ProcessId>(), vacancies = Vacancies()
+  for _, host in @hosts {
+    if not host.is_draining { continue }
+    var left = copy host
+    leave(edit left, under_way, stops_replaced: true)
+    needed.add_all(neighbors.relied_on(left))
+  }
+
+  for id, move in under_way {
+    Member { host, process } = move.old_copy
+    is_needed = needed.has(process.id) or move.stranded.any(it => needed.has(it.process.id))
+    vacancies.add(
+      process.template.app,
+      Vacancy { move: id, host, is_needed },
+      is_filled: move.replacement is not none,
+    )
+  }
+
+  vacancies
+}
+
+fn Cluster.place_replacements(
+  edit self,
+  demand: Demand,
+  demands: Map<Text, Demand>,
+  edit pass: Pass,
+  edit ids: Ids,
+) {
+  claim frees_nothing(old @hosts, @hosts)
+
+  app = demand.template.app
+  if pass.vacancies.free(app) == 0 { return }
+  var search = @search(demand, :displacing, demands, pass)
+  for vacancy in pass.vacancies.of(app).filter(it => not it.is_needed) {
+    invariant frees_nothing(old @hosts, @hosts)
+
+    chosen = @choose(edit search, edit pass) else break
+    id = @take_choice(demand, chosen, vacancy.move, edit pass, edit ids)
+    pass.reserved.get_or_insert(app, Map())[id] = chosen.host
+    pass.news.push_unique(app)
+    search.reconsider(chosen.host, @hosts[chosen.host])
+  }
+
+  pass.record_rejection(search)
+}
+
+// Counts in a process whose stop has been called off, on a host that isn't draining. If it has
+// taken the place of a replacement, `vacated` is that one's move.
+fn Cluster.rejoin(edit self, place: Place, process: Process, vacated: MoveId?, edit pass: Pass) {
+  claim frees_nothing(old @hosts, @hosts)
+
+  app = process.template.app
+  move = if pass.vacancies.is_open_to(process) {
+    process.move
+  } else if @missing(app, pass) > 0 {
+    none
+  } else {
+    vacated
+  }
+
+  // A copy that was running all along is no reason to stop another, while a third has yet to start.
+  var heir = copy place
+  if move is not none and move != process.move and process.is_running {
+    for (host, other) in @copies_of(app) {
+      if not other.is_running
+          and not @hosts[host].is_draining
+          and pass.vacancies.filled_by(other) is none {
+        heir = Place { host, id: other.id }
+      }
+    }
+  }
+
+  @hosts[place.host].set_move(place.id, none)
+  @hosts[heir.host].set_move(heir.id, move)
+  pass.count_in(place.host, app, move)
+}
+
+// The copies that an update goes by. One on a draining host is moved by the drain alone, but if
+// it's up to date, the update waits for it to run, or for its replacement to.
+pub fn Cluster.copies_in_update(self, app: Str) -> List<(Text, Process)> {
+  var copies = @copies_of(app)
+  replaced = Set.of(copies.filter_map(((host, it)) => if @hosts[host].is_draining {
+    none
+  } else {
+    copy it.move
+  }))
+
+  copies.retain(((host, it)) => {
+    not @hosts[host].is_draining
+      or not (it.template.is_outdated(@apps[app]) or (it.move is some(id) and replaced.has(id)))
+  })
+
+  copies
 }

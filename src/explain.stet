@@ -4,6 +4,7 @@ import json { Json }
 import ./app { Template }
 import ./fit { Reason, Stops }
 import ./host { Host, Process }
+import ./moves
 import ./neighbors
 import ./planner { Cluster }
 
@@ -18,12 +19,18 @@ pub fn waiting(cluster: Cluster, name: Str) -> Waiting? {
   app = cluster.apps[name]
   template = app.template(name)
   unplaced = app.copies - (cluster.placed_copies().get(name) else 0)
+  uncounted = moves.uncounted(cluster.hosts)
   is_needed = cluster.hosts.all((_, host) => host.processes.all(it => {
-    it.template.app != name or not host.keeps_waiting(it) or neighbors.is_needed(host, it)
+    it.template.app != name
+      or not host.keeps_waiting(it)
+      or uncounted.has(it.id)
+      or neighbors.is_needed(host, it)
   }))
 
   hosts = cluster.hosts.map((host_name, host) => {
-    reserved = host.processes.count(it => it.template.app == name and host.keeps_waiting(it))
+    reserved = host.processes.count(
+      it => it.template.app == name and host.keeps_waiting(it) and not uncounted.has(it.id)
+    )
     Verdict {
       host: host_name,
       reserved,
@@ -63,7 +70,7 @@ pub data UpdateWaiting is Json { hosts: List<Verdict> }
 pub fn update_waiting(cluster: Cluster, name: Str) -> UpdateWaiting? {
   app = cluster.apps[name]
   var outdated = Map<Text, List<Process>>(), may_move = false
-  for (host, process) in cluster.copies_of(name) {
+  for (host, process) in cluster.copies_in_update(name) {
     if process.template.is_outdated(app) {
       outdated.get_or_insert(host, []).push(process)
       may_move = may_move or not neighbors.relied_on(cluster.hosts[host]).has(process.id)

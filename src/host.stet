@@ -3,7 +3,7 @@
 import json { Json }
 import server/store
 import ./app { Amount, App, Template }
-import ./ids { Ids, ProcessId }
+import ./ids { Ids, MoveId, ProcessId }
 import ./neighbors
 import ./queue { Queue }
 
@@ -37,6 +37,7 @@ pub type StopReason =
   | avoiding
   | companion_gone
   | host_blocked
+  | drained
 
 // A reserved process has been promised room, but the host isn't told of it until that room is free.
 // An active one is meant to be running, and one that's stopping still occupies its resources.
@@ -49,6 +50,7 @@ pub data Process {
   stage: Stage,
   is_running: Bool = false,
   is_stop_sent: Bool = false,
+  move: MoveId? = none,
 }
 
 // Whether it may be using the host now.
@@ -158,6 +160,11 @@ pub fn Host.set_draining(edit self, is_draining: Bool) { @is_draining = is_drain
 pub fn Host.drain(self) -> Drain? {
   if not @is_draining { return none }
   if @processes.is_empty() and @unknown.is_empty() { :drained } else { :draining }
+}
+
+pub fn Host.set_move(edit self, id: Str, take move: MoveId?) {
+  at = @position_of(id)
+  @processes[at].move = move
 }
 
 // Promises room to a new process and the companions that it has `brought`, and displaces the
@@ -313,11 +320,13 @@ pub fn Host.stop(edit self, id: Str, take reason: StopReason) {
   }
 }
 
-// The first two depend on the declarations and the other hosts, so src/audit.stet judges those.
+// src/audit.stet judges what depends on the declarations and the other hosts.
 fn Host.may_stop(self, process: Process, reason: StopReason) -> Bool {
   Template { avoid, companions, .. } = process.template
   match reason {
-    :not_needed | :outdated => true
+    :not_needed => true
+    :outdated => not @is_draining
+    :drained => @is_draining and not neighbors.is_needed(self, process)
     :displaced(_) => false
     :host_blocked => @is_blocked(process) and not neighbors.is_needed(self, process)
     :avoiding =>

@@ -3,6 +3,9 @@
 
 pub type ProcessId = Text where 1 <= it.size <= 64
 
+// Ties a copy on a draining host to its replacement. A process's own id changes if it's restarted.
+pub type MoveId = ProcessId
+
 // `prefix` has to be new, and to sort after all earlier ones. Older processes then have lower ids.
 pub type Ids { prefix: Text, used: Int = 0 }
 

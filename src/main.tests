@@ -577,3 +577,120 @@ test "a drain lasts through a restart, a new offer and silence, but not a remova
     expect starts(join("h1", 10)).size == 1
   })
 }
+
+fn counts_of(app: Str) -> (Int, Int, Int) {
+  reply = show("/apps/{app}")
+  (reply.int_at("counts.running"), reply.int_at("counts.starting"), reply.int_at("counts.waiting"))
+}
+
+// The status of each of a host's processes, or its reason if it's stopping.
+fn states_on(name: Str) -> List<Text> {
+  host = show("/hosts/{name}")
+  List.filled_by(host.int_at("processes.size"), at => {
+    status = host.text_at("processes.{at}.status")
+    if status == "stopping" { host.text_at("processes.{at}.stop_reason") } else { status }
+  })
+}
+
+// Has a new host run all that it's told to, and returns their ids.
+fn join_and_run(name: Str, memory: Int) -> List<Text> {
+  ids = starts(join(name, memory))
+  expect check_in(name, ids).body == nothing_to_do
+  ids
+}
+
+test "a drain stops each copy once its own replacement is running" {
+  with_server(() => {
+    _ = declare("web", 2, 4)
+    old_ids = join_and_run("h1", 10)
+    _ = join("h2", 20)
+    expect drain("h1").text_at("drain") == "draining"
+    new_ids = starts(check_in("h2"))
+    expect new_ids.size == 2 and check_in("h1", old_ids).body == nothing_to_do
+    expect counts_of("web") == (2, 0, 0)
+
+    _ = check_in("h2", new_ids[..1])
+    expect states_on("h1") == ["drained", "running"] and counts_of("web") == (2, 0, 0)
+    _ = simulate(() => check_in("h2", new_ids))
+    expect check_in("h2", new_ids).body == nothing_to_do
+    expect states_on("h1") == ["drained", "drained"] and stops(check_in("h1", old_ids)) == old_ids
+    h1 = show("/hosts/h1")
+    expect h1.text_at("drain") == "draining" and h1.int_at("assigned.memory") == 8
+
+    _ = check_in("h1", stopped: old_ids)
+    expect show("/hosts/h1").text_at("drain") == "drained"
+    _ = declare("job", 1, 10)
+    expect show("/apps/job").text_at("processes.0.host") == "h2"
+  })
+}
+
+test "a replacement displaces lesser work, but not its equal" {
+  priority = each(1, 9)
+  with_server(() => {
+    _ = declare("api", 1, 8, priority)
+    api = join_and_run("h1", 10)
+    _ = declare("batch", 1, 8, priority: 1)
+    batch = join_and_run("h2", 10)
+    _ = drain("h1")
+    if priority == 1 {
+      expect states_on("h1") == ["running"] and states_on("h2") == ["running"]
+      return
+    }
+
+    expect show("/apps/batch").text_at("processes.0.displaced_by") == "api"
+    expect counts_of("api") == (1, 0, 0) and not show("/apps/api").body.contains(`"waiting":{`)
+    new_ids = starts(check_in("h2", stopped: stops(check_in("h2", batch))))
+    expect states_on("h1") == ["running"]
+    _ = check_in("h2", new_ids)
+    _ = check_in("h1", stopped: stops(check_in("h1", api)))
+    expect show("/hosts/h1").text_at("drain") == "drained"
+    expect show("/apps/batch").text_at("waiting.hosts.0.reasons.0.reason") == "host_draining"
+    _ = end_drain("h1")
+    expect check_in("h1").text_at("start.0.app") == "batch"
+  })
+}
+
+// Drains h1, which runs db. Returns the ids of that copy, and of the one that h2 is told to start.
+fn begin_moving_db() -> (List<Text>, List<Text>) {
+  _ = declare("db", 1, 8)
+  old_ids = join_and_run("h1", 10)
+  _ = join("h2", 20)
+  _ = drain("h1")
+  (old_ids, starts(check_in("h2")))
+}
+
+test "ending a drain keeps the old copy, and stops its replacement" {
+  with_server(() => {
+    (old_ids, _) = begin_moving_db()
+    expect end_drain("h1").json_at("drain") == "null"
+    expect states_on("h2") == ["not_needed"] and check_in("h1", old_ids).body == nothing_to_do
+  })
+}
+
+test "a drain goes on when its host is lost and comes back" {
+  with_server(() => {
+    (old_ids, new_ids) = begin_moving_db()
+    expect starts(only_heard("h2", seconds: 40)) == new_ids and counts_of("db") == (0, 1, 0)
+    expect check_in("h1", old_ids).body == nothing_to_do and states_on("h2") == ["starting"]
+    expect show("/hosts/h1").text_at("drain") == "draining"
+    _ = check_in("h2", new_ids)
+    expect states_on("h1") == ["drained"]
+  })
+}
+
+test "an outdated copy on a draining host is moved by the drain alone" {
+  with_server(() => {
+    _ = declare("db", 1, 4)
+    old_ids = join_and_run("h1", 10)
+    _ = join("h2", 2)
+    _ = drain("h1")
+    _ = client("dev").put("/apps/db", `{"command":"v2","copies":1,"memory":4,"cpu":1}`)
+    expect check_in("h1", old_ids).body == nothing_to_do and check_in("h2").body == nothing_to_do
+    expect not show("/apps/db").body.contains("update_waiting")
+    _ = register("h2", 10)
+    for _ in 0..3 {
+      expect check_in("h2").text_at("start.0.command") == "v2"
+      expect check_in("h1", old_ids).body == nothing_to_do
+    }
+  })
+}

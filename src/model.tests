@@ -271,6 +271,14 @@ fn reachable_hosts(cluster: Cluster) -> List<Text> {
   cluster.hosts.keys().filter(name => cluster.hosts[name].contact is not :lost)
 }
 
+fn open_hosts(cluster: Cluster) -> List<Text> {
+  reachable_hosts(cluster).filter(name => not cluster.hosts[name].is_draining)
+}
+
+fn draining_hosts(cluster: Cluster) -> List<Text> {
+  reachable_hosts(cluster).filter(name => cluster.hosts[name].is_draining)
+}
+
 fn staying_on(cluster: Cluster, host: Str) -> List<Process> {
   if cluster.hosts.get(host) is some(found) { staying(found) } else { [] }
 }
@@ -394,6 +402,12 @@ pub fn Change.expect_fair_stops(self) {
             is_followed = staying_on(@after, other).any(next => next.template.companions.has(app))
             it.template.app == app and (it.stage is :active or is_followed)
           }))
+        }
+        :drained => {
+          expect @after.hosts[host].is_draining and process.move is not none
+          expect stopped.count(it => it.move == process.move and it.stage == process.stage) == 1
+          expect copies_on(@after, open_hosts(@after), app)
+            .any(it => it.move == process.move and it.is_running)
         }
         :avoiding => {
           others = apps_of(staying_on(@before, host).filter(it => it.id != process.id))
@@ -608,7 +622,9 @@ pub fn Change.expect_stalled_updates_explained(self) {
   cluster = @after
   for key, _ in cluster.apps {
     name = Name(key)
-    copies = copies_on(cluster, reachable_hosts(cluster), name)
+    kept = copies_on(cluster, open_hosts(cluster), name)
+    copies = kept + copies_on(cluster, draining_hosts(cluster), name)
+      .filter(it => is_current(cluster, it) and not kept.any(other => other.move == it.move))
     is_stalled = copies.any(it => not is_current(cluster, it))
       and copies.all(it => it.is_running or not is_current(cluster, it))
     found = explain.update_waiting(cluster, name)
@@ -623,7 +639,7 @@ pub fn Change.expect_stalled_updates_explained(self) {
 }
 
 fn outdated_on(cluster: Cluster, host: Host, name: Name) -> List<Process> {
-  if host.contact is :lost { return [] }
+  if host.contact is :lost or host.is_draining { return [] }
   staying(host).filter(it => it.template.app == name and not is_current(cluster, it))
 }
 

@@ -59,6 +59,18 @@ pub fn is_needed(host: Host, process: Process) -> Bool {
     )
 }
 
+// Whether something there needs it as a companion, and has no other copy that's as far along.
+pub fn would_be_missed(host: Host, process: Process) -> Bool {
+  app = process.template.app
+  host.processes.any(it => it.is_staying() and it.template.companions.has(app))
+    and not host.processes.any(it => {
+      it.is_staying()
+        and it.template.app == app
+        and it.id != process.id
+        and (it.is_running, it.is_assigned()) >= (process.is_running, process.is_assigned())
+    })
+}
+
 // The processes that would have to go with the host's last copy of this application.
 pub fn followers(host: Host, app: Str) -> List<Process> {
   staying = host.processes.filter(it => it.is_staying() and it.template.app != app)

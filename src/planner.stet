@@ -5,9 +5,11 @@ import ./app { App, Template, all_companions }
 import ./choice { Bringable, Choice, Demand, Way }
 import ./fit
 import ./host { Host, Process, max_processes, still_holds }
-import ./ids { Ids, ProcessId }
+import ./ids { Ids, MoveId, ProcessId }
+import ./moves { Member, Move }
 import ./neighbors
 import ./surplus
+import ./vacancies { Vacancies, Vacancy }
 
 // Both are by name.
 pub data Cluster { apps: Map<Text, App> = Map(), hosts: Map<Text, Host> = Map() }
@@ -27,12 +29,13 @@ pub spec fn frees_nothing(before: Map<Text, Host>, after: Map<Text, Host>) -> Bo
 pub fn Cluster.plan(edit self, before: Cluster, edit ids: Ids) {
   claim frees_nothing(old @hosts, @hosts)
 
-  var blocked = @places((host, it) => host.is_blocked(it))
+  var blocked = @places((host, it) => host.is_blocked(it) and not host.is_draining)
   were_staying = if blocked.is_empty() { Set<ProcessId>() } else { @staying_ids() }
   @update_rules()
   @stop_rule_breakers()
+  @update_moves(edit ids)
   @stop_surplus()
-  @leave_draining_hosts()
+  @leave_draining_hosts(stops_replaced: false)
   @start_reserved()
 
   // Copies are only reserved until the end, so the plan can change its mind without a stop. If its
@@ -44,10 +47,13 @@ pub fn Cluster.plan(edit self, before: Cluster, edit ids: Ids) {
     updates = @place(before, Set.of(updating.keys()), blocked, edit ids)
     spoiled = updates.filter(update => @is_spoiled(update)).map(update => copy update.app)
     @start_reserved()
-    if spoiled.is_empty() and not @drop_spoiled_moves(edit blocked, were_staying) { return }
+    if spoiled.is_empty() and not @drop_spoiled_moves(edit blocked, were_staying) { break }
     updating.retain((app, _) => not spoiled.has(app))
     @hosts = start else panic("only an update or a move is spoiled")
   }
+
+  // This comes last, so that no step can take away a replacement whose old copy has been stopped.
+  @leave_draining_hosts(stops_replaced: true)
 }
 
 // Places all the copies that it can, and replaces one of each application in `updating` if it can.
@@ -64,8 +70,11 @@ fn Cluster.place(
   unchanged = Frozen.of(Set.of(@still_rejected(before)))
   var pass = Pass {
     placed: @placed_copies(),
+    vacancies: @vacancies(),
     stuck: @places(
-      (_, it) => not it.is_assigned() and not it.template.is_outdated(@apps[it.template.app])
+      (host, it) => not host.is_draining
+        and not it.is_assigned()
+        and not it.template.is_outdated(@apps[it.template.app])
     ),
     resumable: @places((_, it) => it.may_resume()),
     changed_hosts: @hosts.keys().filter(name => before.hosts.get(name) != @hosts.get(name)),
@@ -84,7 +93,9 @@ fn Cluster.place(
     changes_before = pass.changed_hosts.size
     for equals in order.chunks_by(demand => demand.template.priority) {
       // Needless stops are called off first, or a victim's room could go to one of its equals.
-      for demand in equals { @resume_needless_stops(demand.template.app, edit pass) }
+      for demand in equals {
+        @resume_needless_stops(demand.template.app, edit pass, edit ids)
+      }
 
       for demand in equals {
         app = demand.template.app
@@ -94,20 +105,24 @@ fn Cluster.place(
 
         // A blocked copy at least has a place, so it comes after those that have none.
         @move_waiting(demand, blocked.get(app) else [], demands, edit pass, edit ids)
-        if updating.has(app) and @replace_outdated(demand, edit pass, edit ids) is some(old_copy) {
+        if updating.has(app) and @replace_outdated(demand, edit pass, edit ids) is some(update) {
           _ = updating.swap_remove(app)
-          updates.push(Update { app, old_copy })
+          updates.push(update)
         }
       }
+
+      for demand in equals { @place_replacements(demand, demands, edit pass, edit ids) }
     }
 
     if pass.changed_hosts.size == changes_before { return updates }
+    pass.vacancies = @vacancies()
   }
 }
 
 // What a plan keeps track of. The maps are by application.
 data Pass {
   placed: Map<Text, Int>,
+  vacancies: Vacancies,
   stuck: Map<Text, List<Place>>,  // the up-to-date reservations that were there when it began
   resumable: Map<Text, List<Place>>,
   changed_hosts: List<Text>,  // one entry for each change, in order
@@ -116,7 +131,7 @@ data Pass {
   // The applications that have just been given a place, or have a copy to spare again.
   news: List<Text> = [],
 
-  // The reservations that it has made for missing or blocked copies, each with its host.
+  // The reservations that it has made for missing, blocked or draining copies, each with its host.
   reserved: Map<Text, Map<ProcessId, Text>> = Map(),
 
   // The reservations that it has made room for, and the processes that it stopped to do so.
@@ -130,10 +145,21 @@ data Pass {
 // how many changes there had been.
 data Rejection { at: Size, tried: Frozen<Set<Text>> }
 
-// Records that a process is no longer staying on this host.
+fn Pass.record_rejection(edit self, search: Search) {
+  if not search.choices.is_empty() or search.has_ruled_out { return }
+  tried = Frozen.of(Set.of(search.tried))
+  @rejections[search.demand.template.app] = Rejection { at: @changed_hosts.size, tried }
+}
+
+// Records that a process is no longer staying on this host, which isn't draining.
 fn Pass.forget(edit self, host: Str, process: Process) {
   app = process.template.app
-  @placed[app] -= 1
+  if @vacancies.filled_by(process) is some(move) {
+    @vacancies.reopen(app, move)
+  } else {
+    @placed[app] -= 1
+  }
+
   @changed_hosts.push(host)
   if process.is_assigned() {
     @resumable.get_or_insert(app, []).push(Place { host, id: process.id })
@@ -142,8 +168,9 @@ fn Pass.forget(edit self, host: Str, process: Process) {
   }
 }
 
-fn Pass.count_in(edit self, host: Str, app: Str) {
-  @placed.increment(app)
+// A replacement has a `move`, and is no extra copy.
+fn Pass.count_in(edit self, host: Str, app: Str, move: MoveId?) {
+  if move is some(id) { @vacancies.fill(app, id) } else { @placed.increment(app) }
   @changed_hosts.push(host)
 }
 
@@ -152,10 +179,13 @@ pub data Place { host: Text, id: ProcessId }
 // Counts each application's copies that have a place, apart from those that are stopping or lost.
 pub fn Cluster.placed_copies(self) -> Map<Text, Int> {
   var counts = Map<Text, Int>()
+  uncounted = moves.uncounted(@hosts)
   for _, host in @hosts {
     if host.contact is :lost { continue }
     for process in host.processes {
-      if process.is_staying() { counts.increment(process.template.app) }
+      if process.is_staying() and not uncounted.has(process.id) {
+        counts.increment(process.template.app)
+      }
     }
   }
 
@@ -305,8 +335,9 @@ fn Cluster.move_waiting(
     edit host = @hosts[place.host]
     process = copy host.processes[host.position_of(place.id)]
     host.stop(place.id, if process.is_assigned() { :host_blocked } else { :not_needed })
+    move = pass.vacancies.filled_by(process)
     pass.forget(place.host, process)
-    id = @take_choice(demand, chosen, edit pass, edit ids)
+    id = @take_choice(demand, chosen, move, edit pass, edit ids)
     if process.is_assigned() {
       pass.reserved.get_or_insert(demand.template.app, Map())[id] = chosen.host
       pass.news.push(demand.template.app)
@@ -362,10 +393,11 @@ fn Cluster.missing(self, app: Str, pass: Pass) -> Int {
 
 // A stop can turn out to be needless, as when a second victim leaves room for the first. It's
 // called off if its host hasn't been told, and the copy hasn't been replaced.
-fn Cluster.resume_needless_stops(edit self, app: Str, edit pass: Pass) {
+fn Cluster.resume_needless_stops(edit self, app: Str, edit pass: Pass, edit ids: Ids) {
   claim frees_nothing(old @hosts, @hosts)
 
   places = pass.resumable.swap_remove(app) else return
+  var has_more_to_drain = false
 
   // The latest go first, so that one of this plan's victims isn't stopped in an earlier one's
   // place.
@@ -375,32 +407,49 @@ fn Cluster.resume_needless_stops(edit self, app: Str, edit pass: Pass) {
     host = @hosts[place.host]
     process = host.processes[host.position_of(place.id)]
     is_displaced = process.stage is :stopping(:displaced(_))
+    may_stand_in = is_displaced or not process.template.is_outdated(@apps[app])
     is_missing = @missing(app, pass) > 0
-    may_swap = not is_missing and (is_displaced or not process.template.is_outdated(@apps[app]))
+      or (may_stand_in and not host.is_draining and pass.vacancies.is_open_to(process))
+    may_swap = not is_missing and may_stand_in
     restart = if may_swap { pass.restart_on(host, app) } else { none }
     if (is_missing or is_displaced or restart is not none)
         and pass.in_the_way(host, process, @apps[app]) is some(in_the_way)
         and (is_missing
           or restart is not none
           or in_the_way.any(it => it.template.app == app)
-          or @cancel_a_reservation(app, edit pass)) {
+          or @cancel_a_reservation(
+            app,
+            if host.is_draining { none } else { copy process.move },
+            edit pass,
+          )) {
       var reservations = in_the_way
       if restart is some(twin) and not reservations.any(it => it.template.app == app) {
         reservations.push(twin)
       }
 
+      var vacated: MoveId? = none
       for reserved in reservations {
+        if reserved.template.app == app { vacated = pass.vacancies.filled_by(reserved) }
         pass.forget(place.host, reserved)
         @hosts[place.host].stop(reserved.id, :not_needed)
       }
 
       @hosts[place.host].resume(place.id)
-      pass.count_in(place.host, app)
+      if @hosts[place.host].is_draining {
+        @hosts[place.host].set_move(place.id, ids.next())
+        pass.count_in(place.host, app, none)
+        has_more_to_drain = true
+      } else {
+        @rejoin(place, process, vacated, edit pass)
+      }
+
       pass.news.push(app)
     } else {
       pass.resumable.get_or_insert(app, []).insert(0, place)
     }
   }
+
+  if has_more_to_drain { pass.vacancies = @vacancies() }
 }
 
 // A copy that this plan has put on the host, and stopped nothing for. A group makes room for all
@@ -426,7 +475,11 @@ fn Pass.in_the_way(self, host: Host, process: Process, app: App) -> List<Process
       it.template.priority < app.priority and not process.template.is_outdated(app)
     }
 
-    is_behind and not it.is_assigned() and @victims_of(host, it.id).is_empty()
+    // A draining host has a reservation only for the sake of a copy that's assigned.
+    is_behind
+      and not host.is_draining
+      and not it.is_assigned()
+      and @victims_of(host, it.id).is_empty()
   })
 
   match found {
@@ -443,13 +496,19 @@ fn Pass.victims_of(self, host: Host, id: ProcessId) -> List<ProcessId> {
 }
 
 // Returns false if the application has none that can go. One that this plan has displaced something
-// for has to stay, or that would have been in vain.
-fn Cluster.cancel_a_reservation(edit self, app: Str, edit pass: Pass) -> Bool {
+// for has to stay, or that would have been in vain. So does a replacement, unless it's in this
+// `move`.
+fn Cluster.cancel_a_reservation(edit self, app: Str, move: MoveId?, edit pass: Pass) -> Bool {
   claim frees_nothing(old @hosts, @hosts)
 
   for name, edit host in @hosts {
-    reserved =
-      host.processes.last_where(it => not it.is_assigned() and it.template.app == app) else continue
+    if host.is_draining { continue }
+    reserved = host.processes.last_where(it => {
+      not it.is_assigned()
+        and it.template.app == app
+        and (it.move == move or pass.vacancies.filled_by(it) is none)
+    }) else continue
+
     if pass.displacers.has(reserved.id) or neighbors.relied_on(host).has(reserved.id) { continue }
     pass.forget(name, reserved)
     host.stop(reserved.id, :not_needed)
@@ -476,16 +535,13 @@ fn Cluster.place_missing(
     invariant frees_nothing(old @hosts, @hosts)
 
     chosen = @choose(edit search, edit pass) else break
-    id = @take_choice(demand, chosen, edit pass, edit ids)
+    id = @take_choice(demand, chosen, none, edit pass, edit ids)
     pass.reserved.get_or_insert(app, Map())[id] = chosen.host
     search.reconsider(chosen.host, @hosts[chosen.host])
   }
 
   if @missing(app, pass) < missing { pass.news.push(app) }
-  if search.choices.is_empty() and not search.has_ruled_out {
-    tried = Frozen.of(Set.of(search.tried))
-    pass.rejections[app] = Rejection { at: pass.changed_hosts.size, tried }
-  }
+  pass.record_rejection(search)
 }
 
 // An application's copies that have a place, each with its host.
@@ -501,7 +557,8 @@ pub fn Cluster.copies_of(self, app: Str) -> List<(Text, Process)> {
   found
 }
 
-data Update { app: Text, old_copy: Place }
+// It has a `move` if the old copy was a drain's replacement, as the new one then is.
+data Update { app: Text, old_copy: Place, move: MoveId? }
 
 // Whether the replacement has lost its place, or an earlier one has come back that isn't running.
 // That doesn't matter if more important copies have needed the old one's room.
@@ -512,10 +569,10 @@ fn Cluster.is_spoiled(self, update: Update) -> Bool {
     return is_kept_out_by_equals(old_copy, host)
   }
 
-  coming = @copies_of(update.app)
+  coming = @copies_in_update(update.app)
     .map(((_, process)) => copy process)
     .filter(it => not it.is_running and not it.template.is_outdated(@apps[update.app]))
-  coming.is_empty() or coming.any(it => it.is_assigned())
+  not coming.any(it => it.move == update.move) or coming.any(it => it.is_assigned())
 }
 
 // Whether it would fit, but for reservations that are no more important.
@@ -531,13 +588,13 @@ fn is_kept_out_by_equals(process: Process, host: Host) -> Bool {
 }
 
 // Replaces one outdated copy, once all the new ones are running, so a broken command takes down
-// just one. A copy whose replacement has nowhere to go keeps running. Returns the old copy.
-fn Cluster.replace_outdated(edit self, demand: Demand, edit pass: Pass, edit ids: Ids) -> Place? {
+// just one. A copy whose replacement has nowhere to go keeps running.
+fn Cluster.replace_outdated(edit self, demand: Demand, edit pass: Pass, edit ids: Ids) -> Update? {
   claim frees_nothing(old @hosts, @hosts)
 
   app = copy @apps[demand.template.app]
   var outdated = List<(Text, Process)>()
-  for (name, process) in @copies_of(demand.template.app) {
+  for (name, process) in @copies_in_update(demand.template.app) {
     if process.template.is_outdated(app) {
       outdated.push((name, process))
     } else if not process.is_running {
@@ -545,6 +602,7 @@ fn Cluster.replace_outdated(edit self, demand: Demand, edit pass: Pass, edit ids
     }
   }
 
+  if outdated.is_empty() { return none }
   anywhere = @choices(demand)
   for (name, process) in outdated.sorted_by(((_, process)) => process.is_running) {
     // A companion is replaced on its own host, so that its followers can stay.
@@ -556,11 +614,12 @@ fn Cluster.replace_outdated(edit self, demand: Demand, edit pass: Pass, edit ids
     at = choice.best(choices) else continue
 
     @hosts[name] = host
+    move = pass.vacancies.filled_by(process)
     pass.forget(name, process)
     is_in_place = choices[at].host == name
-    id = @take_choice(demand, choices[at], edit pass, edit ids)
+    id = @take_choice(demand, choices[at], move, edit pass, edit ids)
     if is_in_place { pass.displacers.get_or_insert(id, []).push(process.id) }
-    return Place { host: name, id: process.id }
+    return Update { app: demand.template.app, old_copy: Place { host: name, id: process.id }, move }
   }
 
   none
@@ -571,11 +630,12 @@ fn Cluster.choices(self, demand: Demand) -> List<Choice> {
 }
 
 // Reserves room on the chosen host, and returns the new copy's id. Only that host changes, so the
-// other choices still stand.
+// other choices still stand. It has a `move` if it's a drain's replacement.
 fn Cluster.take_choice(
   edit self,
   demand: Demand,
   chosen: Choice,
+  move: MoveId?,
   edit pass: Pass,
   edit ids: Ids,
 ) -> ProcessId {
@@ -588,7 +648,7 @@ fn Cluster.take_choice(
   var brought = List<Process>()
   for template in chosen.brought {
     companion = Process { id: ids.next(), template, stage: :reserved }
-    pass.count_in(chosen.host, template.app)
+    pass.count_in(chosen.host, template.app, none)
     pass.reserved.get_or_insert(template.app, Map())[companion.id] = chosen.host
     brought.push(companion)
   }
@@ -602,9 +662,10 @@ fn Cluster.take_choice(
 
   // allow(slow-guard): the host checks the choice of victims for itself, in one pass.
   host.reserve(id, demand.template, victims, brought)
+  if move is not none { host.set_move(id, move) }
   if not victims.is_empty() { pass.displacers[id] = victims }
   if not brought.is_empty() { pass.brought[id] = brought.map(it => copy it.id) }
-  pass.count_in(chosen.host, demand.template.app)
+  pass.count_in(chosen.host, demand.template.app, move)
   for victim in chosen.victims { pass.forget(chosen.host, victim) }
   id
 }

@@ -2,6 +2,7 @@
 import json { Json }
 import ./app { App }
 import ./host { Host, Process }
+import ./moves
 
 // A process is `starting` until its host reports it running, and `lost` while its host is. One that
 // an unknown process keeps from starting is shown as `reserved`.
@@ -37,6 +38,7 @@ pub fn process_view(name: Str, host: Host, process: Process) -> ProcessView {
     :stopping(:avoiding) => ("avoiding", none)
     :stopping(:companion_gone) => ("companion_gone", none)
     :stopping(:host_blocked) => ("host_blocked", none)
+    :stopping(:drained) => ("drained", none)
     :stopping(:displaced(by)) => ("displaced", by)
   }
 
@@ -60,9 +62,13 @@ pub data Counts is Json { running: Int = 0, starting: Int = 0, waiting: Int, out
 pub fn counts_by_app(apps: Map<Text, App>, hosts: Map<Text, Host>) -> Map<Text, Counts> {
   var all = Map<Text, Counts>()
   for name, app in apps { all[name] = Counts { waiting: app.copies } }
+  uncounted = moves.uncounted(hosts)
   for _, host in hosts {
     for process in host.processes {
-      if process.stage is not :active or host.contact is :lost { continue }
+      if process.stage is not :active or host.contact is :lost or uncounted.has(process.id) {
+        continue
+      }
+
       edit counts = all[process.template.app]
       if process.template.is_outdated(apps[process.template.app]) { counts.outdated += 1 }
       if host.is_blocked(process) { continue }

@@ -1,0 +1,75 @@
+// A copy on a draining host and its replacement are one copy on the move. Their processes have the
+// same `move`.
+import ./host { Host, Process }
+import ./ids { MoveId, ProcessId }
+
+pub data Member { host: Text, process: Process }
+
+// A replacement is `stranded` if a drain has begun on its host too. It stays only while something
+// there needs it.
+pub data Move { old_copy: Member, replacement: Member? = none, stranded: List<Member> = [] }
+
+// It leaves out processes that are stopping or lost, so a replacement whose old copy is either is
+// an ordinary copy.
+pub fn under_way(hosts: Map<Text, Host>) -> Map<MoveId, Move> {
+  var moves = Map<MoveId, Move>()
+  for (id, member) in members(hosts, is_draining: true) {
+    if edit moves.get(id) is some(move) {
+      move.stranded.push(member)
+    } else {
+      moves[id] = Move { old_copy: member }
+    }
+  }
+
+  if moves.is_empty() { return moves }
+  for (id, member) in members(hosts, is_draining: false) {
+    edit move = moves.get(id) else continue
+    if move.replacement is none { move.replacement = member }
+  }
+
+  moves
+}
+
+// Those that are furthest along come first, and then the oldest.
+fn members(hosts: Map<Text, Host>, is_draining: Bool) -> List<(MoveId, Member)> {
+  var found = List<(MoveId, Member)>()
+  for name, host in hosts {
+    if host.is_draining != is_draining or host.contact is :lost { continue }
+    for process in host.processes {
+      if process.is_staying() and process.move is some(id) {
+        found.push((id, Member { host: name, process }))
+      }
+    }
+  }
+
+  found.sort_by(
+    ((_, it)) => (not it.process.is_running, not it.process.is_assigned(), it.process.id[..])
+  )
+  found
+}
+
+pub fn Move.has_arrived(self) -> Bool { @replacement is some(it) and it.process.is_running }
+
+// The process that counts as the copy.
+pub fn Move.counted(self) -> read Member {
+  if @replacement is some(it) and it.process.is_running { it } else { @old_copy }
+}
+
+pub fn Move.uncounted(self) -> List<Member> {
+  var others = copy @stranded
+  if @replacement is some(it) {
+    others.push(if @has_arrived() { @old_copy } else { it })
+  }
+
+  others
+}
+
+// The processes that are staying, but don't count as copies.
+pub fn uncounted(hosts: Map<Text, Host>) -> Set<ProcessId> {
+  var ids = Set<ProcessId>()
+  for _, move in under_way(hosts) {
+    for member in move.uncounted() { ids.add(member.process.id) }
+  }
+
+  ids
+}

@@ -1,0 +1,48 @@
+// Which copies on draining hosts still want a replacement, as a plan goes on.
+import ./host { Process }
+import ./ids { MoveId }
+
+// `host` is the old copy's, and `is_needed` is whether it's a companion that's needed there.
+pub data Vacancy { move: MoveId, host: Text, is_needed: Bool }
+
+pub type Vacancies {
+  open: Map<Text, List<Vacancy>> = Map(),  // by application
+  filled: Map<MoveId, Vacancy> = Map(),
+}
+
+pub fn Vacancies.new() -> Vacancies { Vacancies {} }
+
+pub fn Vacancies.add(edit self, app: Str, take vacancy: Vacancy, is_filled: Bool) {
+  if is_filled {
+    @filled[vacancy.move] = vacancy
+  } else {
+    @open.get_or_insert(app, []).push(vacancy)
+  }
+}
+
+pub fn Vacancies.of(self, app: Str) -> [Vacancy] {
+  if @open.get(app) is some(open) { open } else { [] }
+}
+
+// How many replacements can be placed without a follower to bring them.
+pub fn Vacancies.free(self, app: Str) -> Int { @of(app).count(it => not it.is_needed) }
+
+// The move in which this process is the replacement. It mustn't be on a draining host.
+pub fn Vacancies.filled_by(self, process: Process) -> MoveId? {
+  if @filled.has(try process.move) { process.move } else { none }
+}
+
+// Whether the process was the replacement of a copy that now has none.
+pub fn Vacancies.is_open_to(self, process: Process) -> Bool {
+  @of(process.template.app).any(it => it.move == process.move)
+}
+
+pub fn Vacancies.fill(edit self, app: Str, move: MoveId) {
+  at = @of(app).find_where(it => it.move == move) else panic("a copy has one replacement")
+  @filled[move] = @open[app].remove(at)
+}
+
+pub fn Vacancies.reopen(edit self, app: Str, move: MoveId) {
+  vacancy = @filled.swap_remove(move) else panic("it had a replacement")
+  @add(app, vacancy, is_filled: false)
+}
