@@ -8,6 +8,7 @@ pub data Demand {
   template: Frozen<Template>,
   followers: List<Frozen<Template>>,
   bringable: List<Bringable> = [],  // each after its own companions
+  is_replacement: Bool = false,     // of a copy on a draining host
 }
 
 // A companion that a copy may bring to a host that lacks it.

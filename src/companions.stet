@@ -3,8 +3,8 @@
 // move.
 part of planner
 
-// Places an application's missing copies. Followers whose turn has passed get another as soon as
-// there's news of a companion, or a lesser one could decide where that goes.
+// Places an application's missing copies, or its replacements. Followers whose turn has passed get
+// another as soon as there's news of a companion, or a lesser one could decide where that goes.
 fn Cluster.place_with_followers(
   edit self,
   first: Demand,
@@ -14,20 +14,39 @@ fn Cluster.place_with_followers(
 ) {
   claim frees_nothing(old @hosts, @hosts)
 
-  var due: List<Text> = [first.template.app]
+  // Each is an application, and whether it's the turn of its replacements.
+  var due: List<(Text, Bool)> = [(first.template.app, first.is_replacement)]
   loop {
     invariant frees_nothing(old @hosts, @hosts)
 
     for app in all_followers(replace(edit pass.news, []), demands) {
-      if @apps[app].priority > first.template.priority and @missing(app, pass) > 0 {
-        due.push_unique(app)
+      lead = @apps[app].priority - first.template.priority
+      if (lead > 0 or (lead == 0 and first.is_replacement)) and @missing(app, pass) > 0 {
+        due.push_unique((app, false))
       }
+
+      if lead > 0 and pass.vacancies.free(app) > 0 { due.push_unique((app, true)) }
     }
 
-    app = due.swap_remove(due.find_min_by(it => turn(demands[it])) else return)
+    next = due.find_min_by(
+      ((app, is_replacement)) => (-@apps[app].priority, is_replacement, turn(demands[app]))
+    )
+    (app, is_replacement) = due.swap_remove(next else return)
     @resume_needless_stops(app, edit pass, edit ids)
-    @place_missing(demands[app], demands, edit pass, edit ids)
+    if not is_replacement {
+      @place_missing(demands[app], demands, edit pass, edit ids)
+    } else if not @place_replacements(app, demands, edit pass, edit ids) {
+      due.push((app, true))
+    }
   }
+}
+
+// How many copies of a companion have no place, and could be brought by this follower. One that's
+// needed on a draining host has its replacement brought only by another replacement.
+fn Cluster.spare(self, companion: Str, follower: Demand, pass: Pass) -> Int {
+  replacements =
+    pass.vacancies.of(companion).count(it => follower.is_replacement or not it.is_needed)
+  @missing(companion, pass) + replacements
 }
 
 // These applications' followers, their followers and so on.
@@ -46,14 +65,15 @@ fn all_followers(take apps: List<Text>, demands: Map<Text, Demand>) -> Set<Text>
 // the group could never be on one host.
 fn Cluster.loose_companions(
   self,
-  follower: Template,
+  demand: Demand,
   demands: Map<Text, Demand>,
   pass: Pass,
 ) -> List<Text> {
+  follower = demand.template
   if follower.companions.is_empty() { return [] }
   var needed = Set<Text>()
   if not add_companions(follower, demands, edit needed) { return [] }
-  loose = needed.keys().filter(name => @missing(name, pass) > 0 or pass.reserved.has(name))
+  loose = needed.keys().filter(name => @spare(name, demand, pass) > 0 or pass.reserved.has(name))
   needed.add(follower.app)
   has_clash = needed.any(name => @apps[name].avoid.any(it => it != name and needed.has(it)))
   if has_clash { [] } else { loose }
@@ -63,20 +83,20 @@ fn Cluster.loose_companions(
 fn Cluster.bringable(
   self,
   names: [Text],
-  follower: Str,
+  follower: Demand,
   demands: Map<Text, Demand>,
   pass: Pass,
 ) -> List<Bringable> {
-  placed = names.filter(name => @missing(name, pass) == 0).reversed()
-  movable = Set.of(withdrawn_apps(@withdrawals(placed, follower, pass)))
+  placed = names.filter(name => @spare(name, follower, pass) == 0).reversed()
+  movable = Set.of(withdrawn_apps(@withdrawals(placed, follower.template.app, pass)))
   var bringable = List<Bringable>(), returning = Set<Text>()
   for name in names {
     Demand { template, followers, .. } = demands[name]
-    spare = @missing(name, pass)
+    spare = @spare(name, follower, pass)
     if spare > 0 and @may_stay_after_all(template, returning, pass) {
       returning.add(name)
     } else if spare > 0 or movable.has(name) {
-      waiting = followers.sum(it => @missing(it.app, pass))
+      waiting = followers.sum(it => @missing(it.app, pass) + pass.vacancies.of(it.app).size)
       sharers = if waiting > max(spare, 1) { copy followers } else { [] }
       bringable.push(Bringable { template, is_scarce: spare == 0 or waiting > spare, sharers })
     }
@@ -130,7 +150,7 @@ fn Cluster.search(
   pass: Pass,
 ) -> Search {
   template = demand.template
-  loose = @loose_companions(template, demands, pass)
+  loose = @loose_companions(demand, demands, pass)
 
   // A host that has rejected the application will again, unless it has changed or there's another
   // companion to bring.
@@ -151,7 +171,7 @@ fn Cluster.search(
   }
 
   if names.is_empty() { return Search { demand, worst, tried: loose } }
-  bringable = @bringable(loose, template.app, demands, pass)
+  bringable = @bringable(loose, demand, demands, pass)
   tried = bringable.map(it => Text(it.template.app))
   var search = Search { demand: Demand { ..demand, bringable }, worst, tried }
   for name in names { search.consider(name, @hosts[name]) }
@@ -187,7 +207,7 @@ fn Cluster.choose(edit self, edit search: Search, edit pass: Pass) -> Choice? {
 
   loop {
     chosen = copy search.choices[try choice.best(search.choices)]
-    moving = @to_move(chosen, pass)
+    moving = @to_move(chosen, search.demand, pass)
     withdrawals = @withdrawals(moving, search.demand.template.app, pass)
     if withdrawn_apps(withdrawals).size == moving.size {
       for withdrawal in withdrawals {
@@ -198,15 +218,15 @@ fn Cluster.choose(edit self, edit search: Search, edit pass: Pass) -> Choice? {
       return chosen
     }
 
-    search.choices.retain(it => @to_move(it, pass) != moving)
+    search.choices.retain(it => @to_move(it, search.demand, pass) != moving)
     search.has_ruled_out = true
   }
 }
 
 // The companions that a choice brings, and that have no copy to spare, each before its own.
-fn Cluster.to_move(self, chosen: Choice, pass: Pass) -> List<Text> {
+fn Cluster.to_move(self, chosen: Choice, follower: Demand, pass: Pass) -> List<Text> {
   chosen.brought
-    .filter_map(it => if @missing(it.app, pass) == 0 { Text(it.app) } else { none })
+    .filter_map(it => if @spare(it.app, follower, pass) == 0 { Text(it.app) } else { none })
     .reversed()
 }
 

@@ -85,17 +85,18 @@ pub fn Cluster.vacancies(self) -> Vacancies {
   vacancies
 }
 
+// Returns false if it has broken off, so that copies with no place can be first to join a companion
+// that they couldn't bring themselves.
 fn Cluster.place_replacements(
   edit self,
-  demand: Demand,
+  app: Str,
   demands: Map<Text, Demand>,
   edit pass: Pass,
   edit ids: Ids,
-) {
+) -> Bool {
   claim frees_nothing(old @hosts, @hosts)
 
-  app = demand.template.app
-  if pass.vacancies.free(app) == 0 { return }
+  demand = Demand { ..demands[app], is_replacement: true }
   var search = @search(demand, :displacing, demands, pass)
   for vacancy in pass.vacancies.of(app).filter(it => not it.is_needed) {
     invariant frees_nothing(old @hosts, @hosts)
@@ -104,10 +105,17 @@ fn Cluster.place_replacements(
     id = @take_choice(demand, chosen, vacancy.move, edit pass, edit ids)
     pass.reserved.get_or_insert(app, Map())[id] = chosen.host
     pass.news.push_unique(app)
+    brought = chosen.brought.map(it => Text(it.app))
+    if all_followers(brought, demands).any(it => @missing(it, pass) > 0) {
+      pass.news += brought
+      return false
+    }
+
     search.reconsider(chosen.host, @hosts[chosen.host])
   }
 
   pass.record_rejection(search)
+  true
 }
 
 // Counts in a process whose stop has been called off, on a host that isn't draining. If it has

@@ -1,5 +1,6 @@
-import ./app as declarations { App }
+import ./app as declarations { App, Name }
 import ./fleet { Fleet, app }
+import ./host { Report }
 
 test "a draining host gets no new copy until the drain ends" {
   var fleet = Fleet([10])
@@ -36,4 +37,83 @@ test "a companion keeps its reservation on a draining host while an assigned cop
     fleet.declare("api", app(0, 8))
     expect fleet.layout() == "-proxy -api"
   }
+}
+
+fn beside(companion: Name, take declared: App) -> App {
+  App { ..declared, share_host_with: [companion] }
+}
+
+// Has the host report that only these applications' copies are running.
+fn Fleet.run_only(edit self, name: Str, apps: [Str]) {
+  running = @cluster.hosts[name].processes.filter(it => apps.has(it.template.app))
+  @report(name, Report { running: running.map(it => copy it.id) })
+}
+
+// h1 is full with proxy and one copy of api.
+fn with_pair(api: App = app(1, 8)) -> Fleet {
+  var fleet = Fleet([10])
+  fleet.declare("proxy", app(1, 2, priority: each(0, 5)))
+  fleet.declare("api", beside("proxy", api))
+  fleet.all_obey()
+  fleet
+}
+
+test "a companion goes where its follower's replacement can, and isn't stopped before it" {
+  var fleet = with_pair(app(1, 8, priority: each(0, 9)))
+  fleet.add_host("h2", 4)
+  fleet.drain("h1")
+  expect fleet.layout() == "proxy api | "
+  fleet.add_host("h3", 10)
+  fleet.run_only("h3", ["proxy"])
+  expect fleet.layout() == "proxy api |  | proxy api"
+  fleet.obey("h3")
+  expect fleet.layout() == "-proxy -api |  | proxy api"
+}
+
+test "a companion that wasn't brought gets its replacement once nothing needs it" {
+  var fleet = with_pair()
+  fleet.add_host("h2", 12)
+  fleet.declare("proxy", app(2, 2))
+  fleet.drain("h1")
+  expect fleet.layout() == "proxy api | proxy api"
+  fleet.obey("h2")
+  expect fleet.layout() == "proxy -api | proxy api proxy"
+}
+
+test "only a replacement brings a companion that's needed on a draining host" {
+  var fleet = with_pair(app(2, 8))
+  fleet.add_host("h2", 10)
+  fleet.drain("h1")
+  fleet.obey("h2")
+  expect fleet.layout() == "-proxy -api | proxy api"
+}
+
+test "draining its host moves a blocked pair" {
+  var fleet = with_pair()
+  fleet.add_host("h2", 20)
+  fleet.report("h1", Report { running: ["stray"] })
+  expect fleet.layout() == "proxy api | "
+  fleet.drain("h1")
+  expect fleet.layout() == "proxy api | proxy api"
+  fleet.obey("h2")
+  expect fleet.layout() == "-proxy -api | proxy api"
+  stopped = fleet.cluster.hosts["h1"].processes.map(it => copy it.id)
+  fleet.report("h1", Report { running: ["stray"], stopped })
+  expect fleet.cluster.hosts["h1"].drain() == :draining
+  fleet.obey("h1")
+  expect fleet.cluster.hosts["h1"].drain() == :drained
+}
+
+test "a companion that's needed on two draining hosts stays on both, and gets one replacement" {
+  var fleet = with_pair(app(1, 4))
+  fleet.declare("web", beside("proxy", app(1, 4)))
+  fleet.obey("h1")
+  fleet.add_host("h2", 10)
+  fleet.drain("h1")
+  fleet.run_only("h2", ["proxy", "api"])
+  fleet.drain("h2")
+  expect fleet.layout() == "proxy -api web | proxy api -web"
+  fleet.add_host("h3", 10)
+  fleet.obey("h3")
+  expect fleet.layout() == "-proxy -api -web | -proxy -api -web | proxy api web"
 }

@@ -111,7 +111,15 @@ fn Cluster.place(
         }
       }
 
-      for demand in equals { @place_replacements(demand, demands, edit pass, edit ids) }
+      for demand in equals {
+        if pass.vacancies.free(demand.template.app) == 0 { continue }
+        @place_with_followers(
+          Demand { ..demand, is_replacement: true },
+          demands,
+          edit pass,
+          edit ids,
+        )
+      }
     }
 
     if pass.changed_hosts.size == changes_before { return updates }
@@ -325,7 +333,29 @@ fn Cluster.move_waiting(
 ) {
   claim frees_nothing(old @hosts, @hosts)
 
-  if not places.any(place => @may_leave(place)) { return }
+  // A drain's replacements can bring companions that other copies can't, so they search apart.
+  for is_replacement in [false, true] {
+    alike = places.filter(place => {
+      @hosts[place.host].process(place.id) is some(it)
+        and (pass.vacancies.filled_by(it) is not none) == is_replacement
+    })
+
+    if alike.any(place => @may_leave(place)) {
+      @move_alike(Demand { ..demand, is_replacement }, alike, demands, edit pass, edit ids)
+    }
+  }
+}
+
+fn Cluster.move_alike(
+  edit self,
+  demand: Demand,
+  places: [Place],
+  demands: Map<Text, Demand>,
+  edit pass: Pass,
+  edit ids: Ids,
+) {
+  claim frees_nothing(old @hosts, @hosts)
+
   var search = @search(demand, :now, demands, pass)
   for place in places {
     invariant frees_nothing(old @hosts, @hosts)
@@ -647,8 +677,14 @@ fn Cluster.take_choice(
 
   var brought = List<Process>()
   for template in chosen.brought {
-    companion = Process { id: ids.next(), template, stage: :reserved }
-    pass.count_in(chosen.host, template.app, none)
+    its_move: MoveId? = if @missing(template.app, pass) > 0 {
+      none
+    } else {
+      pass.vacancies.for_companion(template.app, demand.template.app, move)
+    }
+
+    companion = Process { id: ids.next(), template, stage: :reserved, move: its_move }
+    pass.count_in(chosen.host, template.app, its_move)
     pass.reserved.get_or_insert(template.app, Map())[companion.id] = chosen.host
     brought.push(companion)
   }

@@ -37,6 +37,14 @@ pub fn Vacancies.is_open_to(self, process: Process) -> Bool {
   @of(process.template.app).any(it => it.move == process.move)
 }
 
+// The move for a companion that a follower brings. A replacement takes its own old host's, if it
+// can.
+pub fn Vacancies.for_companion(self, app: Str, follower: Str, move: MoveId?) -> MoveId {
+  origin = @of(follower).first_where(it => it.move == move)?.host
+  best = @of(app).min_by(it => (not (it.is_needed and it.host == origin), it.is_needed))
+  (best else panic("only a spare companion is brought")).move
+}
+
 pub fn Vacancies.fill(edit self, app: Str, move: MoveId) {
   at = @of(app).find_where(it => it.move == move) else panic("a copy has one replacement")
   @filled[move] = @open[app].remove(at)
