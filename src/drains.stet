@@ -30,6 +30,40 @@ fn Cluster.update_moves(edit self, edit ids: Ids) {
   }
 }
 
+// A lost host's copies get ordinary replacements. If it's draining, each joins its copy's move, so
+// that it won't be surplus if the host comes back before it runs.
+fn Cluster.join_lost_moves(edit self) {
+  claim frees_nothing(old @hosts, @hosts)
+
+  if not @hosts.any((_, host) => host.is_draining and host.contact is :lost) { return }
+  var lost = Map<MoveId, Text>(), replaced = Set<MoveId>()
+  for _, host in @hosts {
+    for process in host.processes {
+      if not process.is_staying() { continue }
+      move = process.move else continue
+      if host.contact is not :lost {
+        replaced.add(move)
+      } else if host.is_draining {
+        lost[move] = process.template.app
+      }
+    }
+  }
+
+  placed = @placed_copies()
+  var coming = @places(
+    (host, it) => host.contact is not :lost
+      and it.is_staying()
+      and not it.is_running
+      and it.move is none
+  )
+  for move, app in lost {
+    if replaced.has(move) or placed.get(app) != @apps.get(app)?.copies { continue }
+    edit places = coming.get(app) else continue
+    newest = places.swap_remove(places.find_max_by(it => it.id[..]) else continue)
+    @hosts[newest.host].set_move(newest.id, move)
+  }
+}
+
 fn Cluster.leave_draining_hosts(edit self, stops_replaced: Bool) {
   claim frees_nothing(old @hosts, @hosts)
 

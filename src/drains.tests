@@ -117,3 +117,93 @@ test "a companion that's needed on two draining hosts stays on both, and gets on
   fleet.obey("h3")
   expect fleet.layout() == "-proxy -api -web | -proxy -api -web | proxy api web"
 }
+
+// h1 is draining, and h2 has been told to start db's replacement. h3 is empty.
+fn with_move() -> Fleet {
+  var fleet = Fleet([8, 9, 10])
+  fleet.declare("db", app(1, 8))
+  fleet.obey("h1")
+  fleet.drain("h1")
+  fleet
+}
+
+test "a copy gets another replacement if the first one's host is drained" {
+  var fleet = with_move()
+  fleet.drain("h2")
+  expect fleet.layout() == "db | -db | db"
+  fleet.run_only("h2", ["db"])
+  expect fleet.layout() == "db | -db | db"
+}
+
+test "a copy gets another replacement if the first is lost, and keeps the one that runs" {
+  var fleet = with_move()
+  fleet.lose("h2")
+  expect fleet.layout() == "db | db | db"
+  fleet.obey("h2")
+  expect fleet.layout() == "-db | db | -db"
+}
+
+test "a move goes on when either process is restarted under a new id" {
+  var fleet = with_move()
+  name = each("h1", "h2")
+  fleet.report(name, Report { running: [], stopped: [fleet.cluster.hosts[name].processes[0].id] })
+  expect fleet.layout() == "db | db | " and fleet.cluster.hosts[name].to_start().size == 1
+  fleet.obey("h2")
+  expect fleet.layout() == "-db | db | "
+}
+
+test "a replacement that has yet to run is updated, and the old copy waits for the new one" {
+  var fleet = with_move()
+  fleet.declare("db", App { ..app(1, 8), command: "v2" })
+  expect fleet.layout() == "db | -db | db"
+  fleet.obey("h3")
+  expect fleet.layout() == "-db | -db | db"
+}
+
+test "a host that's drained while it's lost comes back to a move that's under way" {
+  var fleet = Fleet([8, 9, 10])
+  fleet.declare("db", app(1, 8))
+  fleet.lose("h1")
+  fleet.drain("h1")
+  fleet.obey("h1")
+  expect fleet.layout() == "db | db | "
+}
+
+test "among equals, a copy with no place comes before a replacement" {
+  var fleet = Fleet([8])
+  priority = each(0, 1)
+  fleet.declare("db", app(1, 8, priority))
+  fleet.declare("web", app(1, 4))
+  fleet.drain("h1")
+  fleet.add_host("h2", 8)
+  expect fleet.layout() == if priority == 0 { "db | web" } else { "db | db" }
+}
+
+test "scaling down stops a draining host's copy that has no replacement, though it's the oldest" {
+  var fleet = Fleet([8, 8])
+  fleet.declare("web", app(2, 8))
+  fleet.all_obey()
+  fleet.drain("h1")
+  fleet.declare("web", app(1, 8))
+  expect fleet.layout() == "-web | web"
+  expect fleet.cluster.hosts["h1"].processes[0].stage is :stopping(:not_needed)
+}
+
+test "scaling down stops a copy and its replacement together" {
+  var fleet = Fleet([8, 10])
+  fleet.declare("web", app(2, 4))
+  fleet.all_obey()
+  fleet.drain("h1")
+  fleet.declare("web", app(1, 4))
+  expect fleet.layout() == "web -web | web -web"
+}
+
+test "scaling down keeps a draining host's companion that a follower needs" {
+  var fleet = with_pair()
+  fleet.add_host("h2", 2)
+  fleet.declare("proxy", app(2, 2))
+  fleet.all_obey()
+  fleet.drain("h1")
+  fleet.declare("proxy", app(1, 2))
+  expect fleet.layout() == "proxy api | -proxy"
+}

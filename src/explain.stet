@@ -19,7 +19,7 @@ pub fn waiting(cluster: Cluster, name: Str) -> Waiting? {
   app = cluster.apps[name]
   template = app.template(name)
   unplaced = app.copies - (cluster.placed_copies().get(name) else 0)
-  uncounted = moves.uncounted(cluster.hosts)
+  uncounted = moves.uncounted(moves.under_way(cluster.hosts))
   is_needed = cluster.hosts.all((_, host) => host.processes.all(it => {
     it.template.app != name
       or not host.keeps_waiting(it)

@@ -421,7 +421,17 @@ pub fn Change.expect_fair_stops(self) {
 
 // What a copy is worth to its application, if that has too many.
 fn Change.worth(self, process: Process) -> Int {
-  if not process.is_running { 0 } else if is_current(@after, process) { 2 } else { 1 }
+  app = process.template.app
+  leaving = copies_on(@before, draining_hosts(@after), app).filter(it => is_same_copy(it, process))
+  coming = copies_on(@before, open_hosts(@after), app).filter(it => is_same_copy(it, process))
+
+  // A copy on the move is the old one, until its replacement runs.
+  counted = (coming + leaving).first_where(it => it.is_running) else return 0
+  if coming.is_empty() { 1 } else if is_current(@after, counted) { 3 } else { 2 }
+}
+
+fn is_same_copy(one: Process, other: Process) -> Bool {
+  one.id == other.id or (one.move is not none and one.move == other.move)
 }
 
 // A surplus stop mustn't leave an application with a worse copy, unless that's needed as a
@@ -430,6 +440,13 @@ fn Change.worth(self, process: Process) -> Int {
 fn Change.expect_no_worse_copy_kept(self, its_host: Str, surplus: Process) {
   app = surplus.template.app
   if not @after.apps.has(app) { return }
+
+  // A replacement on a host that's draining too is no copy of its own.
+  if @after.hosts[its_host].is_draining
+      and copies_on(@before, draining_hosts(@after), app).count(it => is_same_copy(it, surplus))
+        > 1 {
+    return
+  }
 
   // If it has lost others too, it gets back whichever surplus copies still have room.
   hosts = reachable_hosts(@after)

@@ -65,9 +65,9 @@ pub fn Move.uncounted(self) -> List<Member> {
 }
 
 // The processes that are staying, but don't count as copies.
-pub fn uncounted(hosts: Map<Text, Host>) -> Set<ProcessId> {
+pub fn uncounted(moves: Map<MoveId, Move>) -> Set<ProcessId> {
   var ids = Set<ProcessId>()
-  for _, move in under_way(hosts) {
+  for _, move in moves {
     for member in move.uncounted() { ids.add(member.process.id) }
   }
 

@@ -52,6 +52,8 @@ pub fn Cluster.plan(edit self, before: Cluster, edit ids: Ids) {
     @hosts = start else panic("only an update or a move is spoiled")
   }
 
+  @join_lost_moves()
+
   // This comes last, so that no step can take away a replacement whose old copy has been stopped.
   @leave_draining_hosts(stops_replaced: true)
 }
@@ -187,7 +189,7 @@ pub data Place { host: Text, id: ProcessId }
 // Counts each application's copies that have a place, apart from those that are stopping or lost.
 pub fn Cluster.placed_copies(self) -> Map<Text, Int> {
   var counts = Map<Text, Int>()
-  uncounted = moves.uncounted(@hosts)
+  uncounted = moves.uncounted(moves.under_way(@hosts))
   for _, host in @hosts {
     if host.contact is :lost { continue }
     for process in host.processes {

@@ -1,21 +1,29 @@
 // Chooses the copies to stop when an application has too many.
 import ./app { App }
 import ./host { Host, Process }
+import ./ids { MoveId, ProcessId }
+import ./moves { Move }
 import ./neighbors
 import ./planner { Cluster, Place }
 
-// What a copy is worth to its application, from least to most.
-type Worth = reserved | blocked | starting | outdated | running
+// What a copy is worth to its application, from least to most. One that's `unreplaced` is running
+// on a draining host, and has no replacement.
+type Worth = reserved | blocked | starting | unreplaced | outdated | running
 
-fn worth(host: Host, process: Process, app: App) -> Worth {
+fn worth(host: Host, process: Process, app: App, under_way: Map<MoveId, Move>) -> Worth {
   if not process.is_assigned() { return :reserved }
   if host.is_blocked(process) { return :blocked }
   if not process.is_running { return :starting }
+  if process.move is some(id) and under_way.get(id) is some(move) and move.replacement is none {
+    return :unreplaced
+  }
+
   if process.template.is_outdated(app) { :outdated } else { :running }
 }
 
-// `stake` is the highest priority among the followers that would go with it, and be missed.
-data Spare { place: Place, worth: Worth, has_followers: Bool = false, stake: Int? = none }
+// `stake` is the highest priority among the followers that would go with it, and be missed. A copy
+// that's on the move has several `places`, and the one that counts is first.
+data Spare { places: List<Place>, worth: Worth, has_followers: Bool = false, stake: Int? = none }
 
 // Returns the next copies to stop, or none if the application has no surplus. They go by their
 // followers' stake, then by their own worth, and then newest first. The list ends at one that takes
@@ -26,27 +34,39 @@ pub fn next_to_stop(cluster: Cluster, name: Str) -> List<Place> {
   if app.copies == 0 { return places_of(copies) }
   if copies.size <= app.copies { return [] }
 
+  under_way = moves.under_way(cluster.hosts)
+  uncounted = moves.uncounted(under_way)
   var spares = copies
-    .map(((host, it)) => Spare {
-      place: Place { host, id: it.id },
-      worth: worth(cluster.hosts[host], it, app),
+    .filter(((_, it)) => not uncounted.has(it.id))
+    .map(((host, it)) => {
+      var places: List<Place> = [Place { host, id: it.id }]
+      if it.move is some(id) and under_way.get(id) is some(move) {
+        places += move.uncounted().map(other => Place { host: other.host, id: other.process.id })
+      }
+
+      Spare { places, worth: worth(cluster.hosts[host], it, app, under_way) }
     })
-    .sorted_by(spare => (-Int(spare.worth), spare.place.id[..]))
+    .sorted_by(spare => (-Int(spare.worth), spare.places[0].id[..]))
+  if spares.size <= app.copies { return [] }
 
   // Any copy of a companion will do, so followers only need the best on their host.
   var seen = Set<Text>()
-  tally = Tally(cluster)
+  tally = Tally(cluster, under_way, uncounted)
   for edit spare in spares {
-    if not seen.add(spare.place.host) { continue }
-    followers = neighbors.followers(cluster.hosts[spare.place.host], name)
-    spare.has_followers = not followers.is_empty()
-    spare.stake = tally.stake(cluster.hosts[spare.place.host], followers)
+    for place in spare.places {
+      if not seen.add(place.host) { continue }
+      followers = neighbors.followers(cluster.hosts[place.host], name)
+      if not followers.is_empty() { spare.has_followers = true }
+      if tally.stake(cluster.hosts[place.host], followers) is some(stake) {
+        spare.stake = max(stake, spare.stake else stake)
+      }
+    }
   }
 
   spares.sort_by(spare => -(spare.stake else -1))
   var chosen = List<Place>()
   for spare in reverse spares[app.copies..] {
-    chosen.push(spare.place)
+    chosen += spare.places
     if spare.has_followers { break }
   }
 
@@ -58,10 +78,15 @@ fn places_of(copies: [(Text, Process)]) -> List<Place> {
 }
 
 // How many copies of each follower are worth at least so much.
-type Tally { apps: read Map<Text, App>, counts: Map<(Text, Worth), Int> = Map() }
+type Tally {
+  apps: read Map<Text, App>,
+  under_way: read Map<MoveId, Move>,
+  uncounted: read Set<ProcessId>,
+  counts: Map<(Text, Worth), Int> = Map(),
+}
 
-fn Tally.new(cluster: Cluster) -> Tally {
-  var tally = Tally { apps: cluster.apps }
+fn Tally.new(cluster: Cluster, under_way: Map<MoveId, Move>, uncounted: Set<ProcessId>) -> Tally {
+  var tally = Tally { apps: cluster.apps, under_way, uncounted }
   for _, host in cluster.hosts {
     if host.contact is not :lost { tally.add(host, host.processes) }
   }
@@ -72,8 +97,9 @@ fn Tally.new(cluster: Cluster) -> Tally {
 fn Tally.add(edit self, host: Host, processes: [Process]) {
   for process in processes {
     if not process.is_staying() or process.template.companions.is_empty() { continue }
+    if @uncounted.has(process.id) { continue }
     app = @apps.get(process.template.app) else continue
-    for level in Worth.all[..=Int(worth(host, process, app))] {
+    for level in Worth.all[..=Int(worth(host, process, app, @under_way))] {
       @counts.increment((copy process.template.app, level))
     }
   }
@@ -81,7 +107,7 @@ fn Tally.add(edit self, host: Host, processes: [Process]) {
 
 // A follower isn't missed if its application has enough other copies that are just as good.
 fn Tally.stake(self, host: Host, followers: [Process]) -> Int? {
-  var going = Tally { apps: @apps }
+  var going = Tally { apps: @apps, under_way: @under_way, uncounted: @uncounted }
   going.add(host, followers)
   going.counts
     .filter_map((key, count) => {

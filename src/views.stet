@@ -62,7 +62,7 @@ pub data Counts is Json { running: Int = 0, starting: Int = 0, waiting: Int, out
 pub fn counts_by_app(apps: Map<Text, App>, hosts: Map<Text, Host>) -> Map<Text, Counts> {
   var all = Map<Text, Counts>()
   for name, app in apps { all[name] = Counts { waiting: app.copies } }
-  uncounted = moves.uncounted(hosts)
+  uncounted = moves.uncounted(moves.under_way(hosts))
   for _, host in hosts {
     for process in host.processes {
       if process.stage is not :active or host.contact is :lost or uncounted.has(process.id) {
