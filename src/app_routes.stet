@@ -45,6 +45,7 @@ data AppView is Json {
   processes: List<ProcessView>,
   waiting: Waiting?,
   update_waiting: UpdateWaiting?,
+  drain_waiting: Waiting?,
 }
 
 fn show(_: Developer, request: Request, name: Str) -> AppView {
@@ -71,6 +72,7 @@ fn view(state: State, name: Str) -> AppView {
     processes,
     waiting: explain.waiting(cluster, name),
     update_waiting: explain.update_waiting(cluster, name),
+    drain_waiting: explain.drain_waiting(cluster, name),
   }
 }
 

@@ -1,4 +1,5 @@
 import ./app as declarations { App, Name }
+import ./explain
 import ./fleet { Fleet, app }
 import ./host { Report }
 
@@ -63,6 +64,9 @@ test "a companion goes where its follower's replacement can, and isn't stopped b
   fleet.add_host("h2", 4)
   fleet.drain("h1")
   expect fleet.layout() == "proxy api | "
+  expect explain.held_by(fleet.cluster, fleet.cluster.hosts["h1"]) == ["api", "proxy"]
+  expect explain.drain_waiting(fleet.cluster, "proxy") is some(found)
+    and found.hosts[1].reasons is [:moves_with_followers]
   fleet.add_host("h3", 10)
   fleet.run_only("h3", ["proxy"])
   expect fleet.layout() == "proxy api |  | proxy api"

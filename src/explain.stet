@@ -114,3 +114,45 @@ fn update_reasons(
 
   reasons
 }
+
+// Returns none unless a drain's replacement has no place, or has to wait for its place.
+pub fn drain_waiting(cluster: Cluster, name: Str) -> Waiting? {
+  var reserved_on = Map<Text, Int>(), is_needed = true
+  for member in waiting_replacements(cluster) {
+    if member.process.template.app != name { continue }
+    reserved_on.increment(member.host)
+    is_needed = is_needed and neighbors.is_needed(cluster.hosts[member.host], member.process)
+  }
+
+  vacancies = cluster.vacancies()
+  (unplaced, free) = (vacancies.of(name).size, vacancies.free(name))
+  copies = unplaced + reserved_on.values().sum()
+  if copies == 0 { return none }
+  template = cluster.apps[name].template(name)
+  hosts = cluster.hosts.map((host_name, host) => {
+    reserved = reserved_on.get(host_name) else 0
+    var found = reasons(host, template, reserved, unplaced, is_needed)
+    if unplaced > free and fit.assess(host, template) is not :rejected(_) {
+      if reserved == 0 { found.clear() }
+      found.push(:moves_with_followers)
+    }
+
+    Verdict { host: host_name, reserved, reasons: found }
+  })
+
+  Waiting { copies, hosts }
+}
+
+fn waiting_replacements(cluster: Cluster) -> List<moves.Member> {
+  moves.under_way(cluster.hosts)
+    .filter_map((_, move) => copy move.replacement)
+    .filter(it => cluster.hosts[it.host].keeps_waiting(it.process))
+}
+
+// The applications that have `drain_waiting`, and a copy on this host that isn't stopping.
+pub fn held_by(cluster: Cluster, host: Host) -> List<Text> {
+  vacancies = cluster.vacancies()
+  reserved = Set.of(waiting_replacements(cluster).map(it => Text(it.process.template.app)))
+  apps = host.processes.filter(it => it.is_staying()).map(it => Text(it.template.app))
+  Set.of(apps).keys().filter(app => reserved.has(app) or vacancies.of(app).size > 0).sorted()
+}

@@ -6,6 +6,7 @@ import server/http { Request, Response }
 import server/verbs { Verbs }
 import ./access { Developer, Operator }
 import ./app { Name }
+import ./explain
 import ./host { Contact, Drain, Host, Load, Offer }
 import ./ids { ProcessId }
 import ./liveness
@@ -61,6 +62,7 @@ data HostView is Json {
   summary: format.Flat<HostSummary>,
   processes: List<ProcessView>,
   unknown_processes: List<ProcessId>,
+  held_by: List<Text>?,
 }
 
 fn show(_: Developer, request: Request, name: Str) -> HostView {
@@ -70,6 +72,7 @@ fn show(_: Developer, request: Request, name: Str) -> HostView {
       summary: format.Flat(summary(state, name)),
       processes: host.processes.map(process => views.process_view(name, host, process)),
       unknown_processes: host.unknown,
+      held_by: if host.is_draining { explain.held_by(state.cluster(), host) } else { none },
     }
   })
 }

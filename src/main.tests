@@ -694,3 +694,24 @@ test "an outdated copy on a draining host is moved by the drain alone" {
     }
   })
 }
+
+test "a drain that's held up says by what, and why for every host" {
+  with_server(() => {
+    _ = declare("db", 1, 8)
+    _ = join_and_run("h1", 10)
+    _ = join("h2", 6)
+    _ = drain("h1")
+    kill()
+    start([])
+    db = show("/apps/db")
+    expect db.int_at("drain_waiting.copies") == 1 and counts_of("db") == (1, 0, 0)
+    expect db.text_at("drain_waiting.hosts.0.reasons.0.reason") == "host_draining"
+    expect db.json_at("drain_waiting.hosts.1.reasons")
+      == `[{"reason":"not_enough_memory","needed":8,"obtainable":6}]`
+    expect show("/hosts/h1").json_at("held_by") == `["db"]`
+    expect not show("/hosts/h2").body.contains("held_by")
+    _ = register("h2", 8)
+    expect starts(check_in("h2")).size == 1 and show("/hosts/h1").json_at("held_by") == "[]"
+    expect not show("/apps/db").body.contains("drain_waiting")
+  })
+}

@@ -343,7 +343,7 @@ fn Cluster.move_waiting(
     })
 
     if alike.any(place => @may_leave(place)) {
-      @move_alike(Demand { ..demand, is_replacement }, alike, demands, edit pass, edit ids)
+      @move_alike(Demand { ..copy demand, is_replacement }, alike, demands, edit pass, edit ids)
     }
   }
 }
