@@ -3,6 +3,7 @@
 // helpers, since a slip in one would then be in the rule too.
 import ./app { App, Template }
 import ./host { Host, Process, StopReason }
+import ./ids { MoveId }
 import ./planner { Cluster }
 
 // A process, and the name of its host.
@@ -109,6 +110,29 @@ pub fn Audit.replaces_blocked(self) -> Bool {
   }
 
   owed.all((_, count) => count <= 0)
+}
+
+// A copy is stopped as drained only if a replacement of its own is running, on a host that's
+// neither lost nor draining. Host.stop checks that its own host is draining.
+pub fn Audit.replaces_drained(self) -> Bool {
+  drained = @stops.filter(it => it.process.stage is :stopping(:drained))
+  if drained.is_empty() { return true }
+  var arrived = Map<MoveId, Str>()
+  for _, host in @after.hosts {
+    if host.contact is :lost or host.is_draining { continue }
+    for process in host.processes {
+      if process.stage is :active and process.is_running and process.move is some(move) {
+        arrived[move] = process.template.app
+      }
+    }
+  }
+
+  for stop in drained {
+    app = arrived.swap_remove(stop.process.move else return false) else return false
+    if app != stop.process.template.app { return false }
+  }
+
+  true
 }
 
 // The result is by application.

@@ -43,6 +43,7 @@ pub fn Fleet.plan(edit self) {
   expect audit.stops_only_surplus()
   expect audit.replaces_outdated()
   expect audit.replaces_blocked()
+  expect audit.replaces_drained()
   @planned = @cluster
 }
 

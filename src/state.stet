@@ -149,6 +149,7 @@ fn guard_stops(before: Cluster, after: Cluster, edit tx: Tx) {
   tx.guard_rule("only a surplus copy is stopped as not needed", audit.stops_only_surplus())
   tx.guard_rule("only a replaced copy is stopped as outdated", audit.replaces_outdated())
   tx.guard_rule("only a replaced copy is stopped as blocked", audit.replaces_blocked())
+  tx.guard_rule("only a replaced copy is stopped as drained", audit.replaces_drained())
 }
 
 fn is_from_host(tx: Tx, name: Str) -> Bool { tx.role == access.host_role and tx.user_id == name }

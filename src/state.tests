@@ -318,6 +318,54 @@ test "each copy that's stopped as blocked needs a replacement of its own" {
   expect broken == expected
 }
 
+const draining = "only a replaced copy is stopped as drained"
+
+// h1 is draining, and runs both copies of web. h2 has been told to start their replacements.
+fn with_two_moves() -> Fleet {
+  var fleet = Fleet([10, 20])
+  fleet.declare("web", app(2, 5))
+  fleet.all_obey()
+  fleet.drain("h1")
+  fleet
+}
+
+test "each copy that's stopped as drained needs a running replacement of its own" {
+  fleet = with_two_moves()
+  (started, stopped) = (each(0..2), each(0..2))
+  report = Report { running: [fleet.cluster.hosts["h2"].processes[started].id] }
+  mishap = each("", "lost", "draining", "stopping")
+  var ids = Ids("q")
+  broken = broken_by(state_of(fleet), "h2", access.host_role, state => {
+    state.change_host("h1", host => host.stop("p-0000{stopped + 1}", :drained))
+    state.change_host("h2", host => {
+      host.take_report(report, edit ids)
+      if mishap == "lost" { host.lose() }
+      if mishap == "draining" { host.set_draining(true) }
+      if mishap == "stopping" { host.stop(report.running[0], :not_needed) }
+    })
+  })
+
+  expect broken == if started == stopped and mishap == "" { "" } else { draining }
+}
+
+test "one replacement can't stand for two drained copies" {
+  fleet = with_two_moves()
+  first = fleet.cluster.hosts["h2"].processes[0]
+  var ids = Ids("q")
+  broken = broken_by(state_of(fleet), "h2", access.host_role, state => {
+    state.change_host("h2", host => host.take_report(Report { running: [first.id] }, edit ids))
+    state.change_host(
+      "h1",
+      host => for id in ["p-00001", "p-00002"] {
+        host.set_move(id, first.move)
+        host.stop(id, :drained)
+      },
+    )
+  })
+
+  expect broken == draining
+}
+
 test "a copy that an earlier planner left waiting is tried again, though nothing has changed" {
   var state = state_of(full_fleet()), tx = saved_state.fake_tx("h1", heard_at, access.host_role)
   state.apps.put("proxy", app(1, 2))
