@@ -69,7 +69,9 @@ fn Cluster.leave_draining_hosts(edit self, stops_replaced: Bool) {
 
   under_way = moves.under_way(@hosts)
   for _, edit host in @hosts {
-    if host.is_draining { leave(edit host, under_way, stops_replaced) }
+    if host.is_draining and host.contact is not :lost {
+      leave(edit host, under_way, stops_replaced)
+    }
   }
 }
 

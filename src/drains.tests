@@ -211,3 +211,10 @@ test "scaling down keeps a draining host's companion that a follower needs" {
   fleet.declare("proxy", app(1, 2))
   expect fleet.layout() == "proxy api | -proxy"
 }
+
+test "a lost host's copy isn't stopped because its replacement's host is drained" {
+  var fleet = with_move()
+  fleet.lose("h1")
+  fleet.drain("h2")
+  expect fleet.layout() == "db | db | db"
+}
