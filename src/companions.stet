@@ -125,10 +125,12 @@ fn add_companions(template: Template, demands: Map<Text, Demand>, edit needed: S
 // `returning` are back. Bringing a new copy instead would move one that's running.
 fn Cluster.may_stay_after_all(self, template: Template, returning: Set<Text>, pass: Pass) -> Bool {
   places = pass.resumable.get(template.app) else return false
-  template.companions.any(name => returning.has(name)) or places.any(place => {
+  follows_one = template.companions.any(name => returning.has(name))
+  places.any(place => {
     host = @hosts[place.host]
     process = host.processes[host.position_of(place.id)]
-    pass.in_the_way(host, process, @apps[template.app]) is not none
+    @is_missed(host, process, pass)
+      and (follows_one or pass.in_the_way(host, process, @apps[template.app]) is not none)
   })
 }
 

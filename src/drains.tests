@@ -218,3 +218,13 @@ test "a lost host's copy isn't stopped because its replacement's host is drained
   fleet.drain("h2")
   expect fleet.layout() == "db | db | db"
 }
+
+test "a companion's surplus copy that's stopping doesn't keep its replacement from being brought" {
+  var fleet = with_pair()
+  fleet.add_host("h2", 2)
+  fleet.declare("proxy", app(2, 2))
+  fleet.declare("proxy", app(1, 2))
+  fleet.add_host("h3", 10)
+  fleet.drain("h1")
+  expect fleet.layout() == "proxy api | -proxy | proxy api"
+}

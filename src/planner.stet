@@ -423,6 +423,18 @@ fn Cluster.missing(self, app: Str, pass: Pass) -> Int {
   @apps[app].copies - (pass.placed.get(app) else 0)
 }
 
+// Whether a process that's stopping would fill a gap, as a copy or as the replacement that it was.
+fn Cluster.is_missed(self, host: Host, process: Process, pass: Pass) -> Bool {
+  app = process.template.app
+  if @missing(app, pass) > 0 { return true }
+  not host.is_draining and pass.vacancies.is_open_to(process) and may_stand_in(process, @apps[app])
+}
+
+// Whether a process that's stopping may stay in place of a new one.
+fn may_stand_in(process: Process, app: App) -> Bool {
+  process.stage is :stopping(:displaced(_)) or not process.template.is_outdated(app)
+}
+
 // A stop can turn out to be needless, as when a second victim leaves room for the first. It's
 // called off if its host hasn't been told, and the copy hasn't been replaced.
 fn Cluster.resume_needless_stops(edit self, app: Str, edit pass: Pass, edit ids: Ids) {
@@ -439,10 +451,8 @@ fn Cluster.resume_needless_stops(edit self, app: Str, edit pass: Pass, edit ids:
     host = @hosts[place.host]
     process = host.processes[host.position_of(place.id)]
     is_displaced = process.stage is :stopping(:displaced(_))
-    may_stand_in = is_displaced or not process.template.is_outdated(@apps[app])
-    is_missing = @missing(app, pass) > 0
-      or (may_stand_in and not host.is_draining and pass.vacancies.is_open_to(process))
-    may_swap = not is_missing and may_stand_in
+    is_missing = @is_missed(host, process, pass)
+    may_swap = not is_missing and may_stand_in(process, @apps[app])
     restart = if may_swap { pass.restart_on(host, app) } else { none }
     if (is_missing or is_displaced or restart is not none)
         and pass.in_the_way(host, process, @apps[app]) is some(in_the_way)
