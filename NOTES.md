@@ -105,7 +105,8 @@
 - A drain lasts through restarts, new offers and silence, until it's ended or the host is removed.
 - The host's reservations are given up and placed again, except a companion's, for as long as an
   assigned copy there needs it. That one is moved like the host's other companions. A process that
-  dies there is still restarted, and a needless stop there is still called off.
+  dies there is still restarted, and a needless stop there is still called off, unless that copy has
+  a place elsewhere.
 - Each copy there that isn't stopping gets one replacement, and they don't take turns. It's placed
   as a waiting copy would be, but after its equals that have no place.
 - The two count as one copy: the old one, until the replacement runs. If that copy is surplus, both

@@ -228,3 +228,26 @@ test "a companion's surplus copy that's stopping doesn't keep its replacement fr
   fleet.drain("h1")
   expect fleet.layout() == "proxy api | -proxy | proxy api"
 }
+
+test "a drained stop is called off if its replacement goes, but not for another copy's sake" {
+  var fleet = Fleet([8, 9])
+  fleet.declare("db", app(1, 8))
+  fleet.obey("h1")
+  fleet.drain("h1")
+  fleet.obey("h2")
+  expect fleet.layout() == "-db | db"
+  match each(0..3) {
+    0 => {
+      fleet.declare("db", app(2, 8))
+      expect fleet.layout() == "-db | db"
+    }
+    1 => {
+      fleet.lose("h2")
+      expect fleet.layout() == "db | db"
+    }
+    else => {
+      fleet.declare("api", app(1, 8, priority: 1))
+      expect fleet.layout() == "db | -db +api"
+    }
+  }
+}

@@ -509,6 +509,9 @@ pub fn Change.expect_no_needless_stop(self) {
       if process.stage is not :stopping(_) or process.is_stop_sent { continue }
       Template { app, memory, cpu, .. } = process.template
       declared = @after.apps.get(app) else continue
+      if host.is_draining and copies_on(@after, hosts, app).any(it => is_same_copy(it, process)) {
+        continue
+      }
 
       entitled = staying(host).filter(it => @is_entitled(name, it, process))
 

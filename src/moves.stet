@@ -73,3 +73,16 @@ pub fn uncounted(moves: Map<MoveId, Move>) -> Set<ProcessId> {
 
   ids
 }
+
+// The moves of all the processes that are neither stopping nor lost.
+pub fn living(hosts: Map<Text, Host>) -> Set<MoveId> {
+  var ids = Set<MoveId>()
+  for _, host in hosts {
+    if host.contact is :lost { continue }
+    for process in host.processes {
+      if process.is_staying() and process.move is some(id) { ids.add(id) }
+    }
+  }
+
+  ids
+}

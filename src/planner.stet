@@ -79,6 +79,7 @@ fn Cluster.place(
         and not it.template.is_outdated(@apps[it.template.app])
     ),
     resumable: @places((_, it) => it.may_resume()),
+    living_moves: moves.living(@hosts),
     changed_hosts: @hosts.keys().filter(name => before.hosts.get(name) != @hosts.get(name)),
     rejections: Map.of(
       unchanged.keys(),
@@ -135,6 +136,7 @@ data Pass {
   vacancies: Vacancies,
   stuck: Map<Text, List<Place>>,  // the up-to-date reservations that were there when it began
   resumable: Map<Text, List<Place>>,
+  living_moves: Set<MoveId>,  // those whose copy still has a place, even if the move is over
   changed_hosts: List<Text>,  // one entry for each change, in order
   rejections: Map<Text, Rejection>,
 
@@ -168,6 +170,7 @@ fn Pass.forget(edit self, host: Str, process: Process) {
     @vacancies.reopen(app, move)
   } else {
     @placed[app] -= 1
+    if process.move is some(over) { _ = @living_moves.swap_remove(over) }
   }
 
   @changed_hosts.push(host)
@@ -426,8 +429,14 @@ fn Cluster.missing(self, app: Str, pass: Pass) -> Int {
 // Whether a process that's stopping would fill a gap, as a copy or as the replacement that it was.
 fn Cluster.is_missed(self, host: Host, process: Process, pass: Pass) -> Bool {
   app = process.template.app
-  if @missing(app, pass) > 0 { return true }
+  if @missing(app, pass) > 0 { return not pass.has_moved_on(host, process) }
   not host.is_draining and pass.vacancies.is_open_to(process) and may_stand_in(process, @apps[app])
+}
+
+// Whether a process that's stopping has left a draining host, and its copy lives on elsewhere. To
+// call off that stop would give the host another copy.
+fn Pass.has_moved_on(self, host: Host, process: Process) -> Bool {
+  host.is_draining and process.move is some(id) and @living_moves.has(id)
 }
 
 // Whether a process that's stopping may stay in place of a new one.
@@ -455,6 +464,7 @@ fn Cluster.resume_needless_stops(edit self, app: Str, edit pass: Pass, edit ids:
     may_swap = not is_missing and may_stand_in(process, @apps[app])
     restart = if may_swap { pass.restart_on(host, app) } else { none }
     if (is_missing or is_displaced or restart is not none)
+        and not pass.has_moved_on(host, process)
         and pass.in_the_way(host, process, @apps[app]) is some(in_the_way)
         and (is_missing
           or restart is not none
