@@ -66,20 +66,45 @@ pub fn Audit.displaces_fairly(self) -> Bool {
 }
 
 // An application's copies are stopped as not needed only if it had that many too many. Those on a
-// lost host don't count.
+// lost host don't count, and one on a draining host counts as one with its replacement.
 pub fn Audit.stops_only_surplus(self) -> Bool {
-  var left = @count_stops(:not_needed)
-  if left.is_empty() { return true }
-  for _, edit count in left { count = -count }
+  stops = @stops.filter(it => it.process.stage is :stopping(:not_needed))
+  if stops.is_empty() { return true }
+  stopped = Set.of(stops.map(it => it.process.id[..]))
+  var left = Map<Text, Int>(), leaving = Map<MoveId, Str>()
+  var replaced = Set<MoveId>(), kept = Set<MoveId>()
   for name, host in @before.hosts {
-    if @after.hosts.get(name)?.contact is none | some(:lost) { continue }
+    now = @after.hosts.get(name) else continue
+    if now.contact is :lost { continue }
     for process in host.processes {
       if process.stage is :stopping(_) { continue }
-      if edit left.get(process.template.app) is some(count) { count += 1 }
+      if now.is_draining and process.move is some(move) {
+        leaving[move] = process.template.app
+        if not stopped.has(process.id) { kept.add(move) }
+      } else {
+        left.increment(process.template.app)
+        if process.move is some(move) { replaced.add(move) }
+      }
     }
   }
 
-  left.all((app, count) => count >= (@after.apps.get(app)?.copies else 0))
+  for move, app in leaving {
+    if not replaced.has(move) { left.increment(app) }
+  }
+
+  var shrunk = Set<Text>(), ended = Set<MoveId>()
+  for stop in stops {
+    if stop.process.move is some(move) and leaving.has(move) {
+      // A replacement whose own host is drained is no loss, if the old copy stays.
+      is_left_over = @after.hosts[stop.host].is_draining and kept.has(move)
+      if is_left_over or not ended.add(move) { continue }
+    }
+
+    left.get_or_insert(stop.process.template.app, 0) -= 1
+    shrunk.add(stop.process.template.app)
+  }
+
+  shrunk.all(app => left[app] >= (@after.apps.get(app)?.copies else 0))
 }
 
 // A copy is stopped as outdated only if it is, and a new copy of its own gets a place.

@@ -251,3 +251,13 @@ test "a drained stop is called off if its replacement goes, but not for another 
     }
   }
 }
+
+test "a replacement's host can be drained while another copy has no place" {
+  var fleet = Fleet([8])
+  fleet.declare("db", app(1, 8))
+  fleet.drain("h1")
+  fleet.add_host("h2", 8)
+  fleet.declare("db", app(2, 8))
+  fleet.drain("h2")
+  expect fleet.layout() == "db | -db"
+}

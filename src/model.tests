@@ -345,7 +345,9 @@ pub fn Change.expect_no_place_stolen(self) {
         .filter(it => it.stage is :active or not @after.hosts[host].is_draining)
     })
 
-    if copies_on(@after, hosts, name).size >= min(had.size, app.copies) { continue }
+    // A copy on the move is one, however many processes it has.
+    count = Set.of(had.map(it => copy (it.move else it.id))).size
+    if copies_on(@after, hosts, name).size >= min(count, app.copies) { continue }
     expect hosts.any(host => {
       has_left = copies_on(@before, [copy host], name)
         .any(it => not @undisturbed(host).any(kept => kept.id == it.id))
@@ -385,6 +387,12 @@ pub fn Change.expect_fair_stops(self) {
           expect @arrivals(host).any(it => it.template.app == by)
         }
         :not_needed => {
+          // A replacement on a host that's draining too is no copy of its own.
+          leaving = copies_on(@before, draining_hosts(@after), app)
+          if @after.hosts[host].is_draining and leaving.count(it => is_same_copy(it, process)) > 1 {
+            continue
+          }
+
           expect copies_on(@before, hosts, app).size - alike
             >= (@after.apps.get(app)?.copies else 0)
           @expect_no_worse_copy_kept(host, process)
@@ -440,13 +448,6 @@ fn is_same_copy(one: Process, other: Process) -> Bool {
 fn Change.expect_no_worse_copy_kept(self, its_host: Str, surplus: Process) {
   app = surplus.template.app
   if not @after.apps.has(app) { return }
-
-  // A replacement on a host that's draining too is no copy of its own.
-  if @after.hosts[its_host].is_draining
-      and copies_on(@before, draining_hosts(@after), app).count(it => is_same_copy(it, surplus))
-        > 1 {
-    return
-  }
 
   // If it has lost others too, it gets back whichever surplus copies still have room.
   hosts = reachable_hosts(@after)

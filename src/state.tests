@@ -333,19 +333,34 @@ test "each copy that's stopped as drained needs a running replacement of its own
   fleet = with_two_moves()
   (started, stopped) = (each(0..2), each(0..2))
   report = Report { running: [fleet.cluster.hosts["h2"].processes[started].id] }
-  mishap = each("", "lost", "draining", "stopping")
+  mishap = each("", "lost", "draining", "displaced")
+  db = app(1, 15, priority: 1)
   var ids = Ids("q")
   broken = broken_by(state_of(fleet), "h2", access.host_role, state => {
+    state.apps.put("db", db)
     state.change_host("h1", host => host.stop("p-0000{stopped + 1}", :drained))
     state.change_host("h2", host => {
       host.take_report(report, edit ids)
       if mishap == "lost" { host.lose() }
       if mishap == "draining" { host.set_draining(true) }
-      if mishap == "stopping" { host.stop(report.running[0], :not_needed) }
+      if mishap == "displaced" {
+        host.reserve("r-1", Frozen.of(db.template("db")), report.running)
+      }
     })
   })
 
   expect broken == if started == stopped and mishap == "" { "" } else { draining }
+}
+
+test "neither a copy on the move nor its replacement is surplus by itself" {
+  fleet = with_two_moves()
+  name = each("h1", "h2")
+  broken = broken_by(state_of(fleet), "ops", 2, state => {
+    id = fleet.cluster.hosts[name].processes[0].id
+    state.change_host(name, host => host.stop(id, :not_needed))
+  })
+
+  expect broken == surplus
 }
 
 test "one replacement can't stand for two drained copies" {
