@@ -261,3 +261,14 @@ test "a replacement's host can be drained while another copy has no place" {
   fleet.drain("h2")
   expect fleet.layout() == "db | -db"
 }
+
+test "a companion that's spared on a draining host frees the room that was reserved for another" {
+  var fleet = Fleet([10])
+  fleet.declare("proxy", app(2, 2))
+  fleet.declare("api", beside("proxy", app(1, 6)))
+  fleet.declare("proxy", App { ..app(1, 2), command: "v2" })
+  fleet.drain("h1")
+  expect fleet.layout() == "-proxy -proxy api +proxy"
+  fleet.declare("proxy", App { ..app(3, 2), command: "v2" })
+  expect fleet.layout() == "proxy proxy api"
+}

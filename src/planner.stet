@@ -501,7 +501,12 @@ fn Cluster.resume_needless_stops(edit self, app: Str, edit pass: Pass, edit ids:
     }
   }
 
-  if has_more_to_drain { pass.vacancies = @vacancies() }
+  // A companion that's back on a draining host needs a replacement, and not its reservation there.
+  if has_more_to_drain {
+    @leave_draining_hosts(stops_replaced: false)
+    pass.placed = @placed_copies()
+    pass.vacancies = @vacancies()
+  }
 }
 
 // A copy that this plan has put on the host, and stopped nothing for. A group makes room for all
