@@ -6,7 +6,7 @@ part of planner
 fn Cluster.update_moves(edit self, edit ids: Ids) {
   claim frees_nothing(old @hosts, @hosts)
 
-  under_way = moves.under_way(@hosts)
+  replacements = moves.replacements(@hosts)
   var leaving = Set<MoveId>()
   for _, host in @hosts {
     if host.is_draining {
@@ -19,7 +19,7 @@ fn Cluster.update_moves(edit self, edit ids: Ids) {
     id = it.move else return host.is_draining
     not host.is_draining
       and (not leaving.has(id)
-        or (under_way.get(id)?.replacement is some(best)
+        or (replacements.get(id) is some(best)
           and best.process.id != it.id
           and host.contact is not :lost))
   })

@@ -272,3 +272,14 @@ test "a companion that's spared on a draining host frees the room that was reser
   fleet.declare("proxy", App { ..app(3, 2), command: "v2" })
   expect fleet.layout() == "proxy proxy api"
 }
+
+test "two replacements that both become copies aren't taken for one in a later drain" {
+  var fleet = with_move()
+  fleet.lose("h1")
+  fleet.lose("h2")
+  fleet.obey("h3")
+  fleet.declare("db", app(2, 8))
+  fleet.obey("h2")
+  for name in ["h2", "h3"] { fleet.drain(name) }
+  expect fleet.layout() == "db | db | db"
+}

@@ -22,12 +22,21 @@ pub fn under_way(hosts: Map<Text, Host>) -> Map<MoveId, Move> {
   }
 
   if moves.is_empty() { return moves }
-  for (id, member) in members(hosts, is_draining: false) {
-    edit move = moves.get(id) else continue
-    if move.replacement is none { move.replacement = member }
+  for id, member in replacements(hosts) {
+    if edit moves.get(id) is some(move) { move.replacement = member }
   }
 
   moves
+}
+
+// The best replacement in each move, even if the old copy is stopping or lost.
+pub fn replacements(hosts: Map<Text, Host>) -> Map<MoveId, Member> {
+  var best = Map<MoveId, Member>()
+  for (id, member) in members(hosts, is_draining: false) {
+    if not best.has(id) { best[id] = member }
+  }
+
+  best
 }
 
 // Those that are furthest along come first, and then the oldest.
