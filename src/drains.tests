@@ -283,3 +283,10 @@ test "two replacements that both become copies aren't taken for one in a later d
   for name in ["h2", "h3"] { fleet.drain(name) }
   expect fleet.layout() == "db | db | db"
 }
+
+test "a lost replacement that comes back blocked gives way to one that can start" {
+  var fleet = with_move()
+  fleet.lose("h2")
+  fleet.report("h2", Report { running: ["stray"] })
+  expect fleet.layout() == "db | -db | db"
+}

@@ -29,11 +29,15 @@ pub fn under_way(hosts: Map<Text, Host>) -> Map<MoveId, Move> {
   moves
 }
 
-// The best replacement in each move, even if the old copy is stopping or lost.
+// The best replacement in each move, even if the old copy is stopping or lost. One that can start
+// is better than one that's blocked.
 pub fn replacements(hosts: Map<Text, Host>) -> Map<MoveId, Member> {
   var best = Map<MoveId, Member>()
   for (id, member) in members(hosts, is_draining: false) {
-    if not best.has(id) { best[id] = member }
+    is_better = best.get(id) is none
+      or (hosts[best[id].host].is_blocked(best[id].process)
+        and not hosts[member.host].keeps_waiting(member.process))
+    if is_better { best[id] = member }
   }
 
   best
