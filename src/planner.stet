@@ -415,7 +415,9 @@ fn Cluster.drop_spoiled_moves(
     moved = places.filter(it => @hosts[it.host].process(it.id)?.stage == :stopping(:host_blocked))
     count = max(gained.get(app) else 0, 0)
     if count >= moved.size { continue }
-    places = copy moved[..count]
+
+    // Several may have kept each other from starting, where one alone wouldn't.
+    places = copy moved[..if count == 0 and moved.size > 1 { 1 } else { count }]
     has_dropped_any = true
   }
 

@@ -461,6 +461,18 @@ test "a blocked copy keeps its place if its replacement would lose its own" {
   expect fleet.layout() == "web | cache | batch"
 }
 
+test "one blocked copy moves if its companion's update leaves room for no more" {
+  var fleet = Fleet([6, 5])
+  fleet.declare("proxy", App { ..app(2, 2), avoid: ["proxy"] })
+  fleet.declare("api", App { ..app(3, 1, priority: 1), share_host_with: ["proxy"] })
+  fleet.all_obey()
+  fleet.lose("h1")
+  fleet.block("h2")
+  fleet.declare("proxy", app(2, 3))
+  fleet.obey("h1")
+  expect fleet.layout() == "-proxy api proxy | proxy -api api api"
+}
+
 test "scaling down stops a blocked copy before one that can start" {
   var fleet = Fleet([5, 5])
   fleet.declare("web", app(2, 5))
