@@ -1,9 +1,10 @@
 # Notes
 
 ## Open questions about the spec
-- **When a drain ends, should an old copy be kept even if its replacement is the better one?** The
-  usual rules for a surplus choose between them. So a blocked old copy goes, and its replacement
-  stays if that can start.
+- **When a drain ends, should an old copy be kept even if its replacement is the better one?** One
+  that's running is always kept rather than a replacement that isn't. Otherwise the usual rules for
+  a surplus choose. So a blocked old copy goes if its replacement can start, and if a companion is
+  running on both hosts, the one with the less important followers goes.
 
 ## Rules that must always hold
 1. A host is never assigned more memory or processor units than it offers.
@@ -110,7 +111,7 @@
 - Each copy there that isn't stopping gets one replacement, and they don't take turns. It's placed
   as a waiting copy would be, but after its equals that have no place.
 - The two count as one copy: the old one, until the replacement runs. If that copy is surplus, both
-  are stopped.
+  are stopped. An old copy that's blocked or reserved ranks as its replacement does in a scale-down.
 - If a replacement loses its place, or its own host is drained, the old copy gets another. One
   that's left on a draining host is stopped as not needed, once nothing there needs it.
 - A replacement is as declared when it's placed, and is updated like any copy after that. An
@@ -121,7 +122,8 @@
 - A companion's replacement isn't moved again for a follower that can't join it. That follower holds
   the drain until there's room beside it, or the companion is given another copy.
 - Ending a drain keeps the old copies that aren't stopping. Their replacements then count as copies,
-  and any surplus is stopped as in a scale-down.
+  and any surplus is stopped as in a scale-down. A follower that has joined a replacement that isn't
+  running doesn't keep it at the cost of a running old copy, and waits again.
 - While a draining host is lost, its copies' replacements are ordinary ones. If it comes back, each
   old copy runs on until its replacement does.
 

@@ -30,6 +30,24 @@ fn Cluster.update_moves(edit self, edit ids: Ids) {
   }
 }
 
+// The replacements that have yet to run, though their copy is running on a host that isn't
+// draining. That's so when a drain has just ended, or an earlier replacement's lost host is back.
+fn Cluster.outrun_replacements(self) -> Set<ProcessId> {
+  best = moves.replacements(@hosts)
+  var outrun = Set<ProcessId>()
+  for _, host in @hosts {
+    if host.is_draining { continue }
+    for process in host.processes {
+      move = process.move else continue
+      if not process.is_running and best.get(move)?.process.is_running == true {
+        outrun.add(process.id)
+      }
+    }
+  }
+
+  outrun
+}
+
 // A lost host's copies get ordinary replacements. If it's draining, each joins its copy's move, so
 // that it won't be surplus if the host comes back before it runs.
 fn Cluster.join_lost_moves(edit self) {

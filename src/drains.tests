@@ -290,3 +290,26 @@ test "a lost replacement that comes back blocked gives way to one that can start
   fleet.report("h2", Report { running: ["stray"] })
   expect fleet.layout() == "db | -db | db"
 }
+
+test "scaling down keeps a blocked copy whose replacement can start, rather than one that has none" {
+  var fleet = Fleet([10])
+  fleet.declare("web", app(2, 5))
+  fleet.report("h1", Report { running: ["stray"] })
+  fleet.drain("h1")
+  fleet.add_host("h2", 5)
+  fleet.add_host("h3", 5)
+  fleet.report("h2", Report { running: ["stray"] })
+  fleet.declare("web", app(1, 5))
+  expect fleet.layout() == "-web web | -web | web"
+}
+
+test "ending a drain keeps a running companion, though a follower has joined its replacement" {
+  var fleet = Fleet([2, 10])
+  fleet.declare("proxy", app(1, 2))
+  fleet.obey("h1")
+  fleet.declare("api", beside("proxy", app(1, 8, priority: each(0, 9))))
+  fleet.drain("h1")
+  expect fleet.layout() == "proxy | proxy api"
+  fleet.end_drain("h1")
+  expect fleet.layout() == "proxy | -proxy -api"
+}

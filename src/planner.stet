@@ -33,8 +33,9 @@ pub fn Cluster.plan(edit self, before: Cluster, edit ids: Ids) {
   were_staying = if blocked.is_empty() { Set<ProcessId>() } else { @staying_ids() }
   @update_rules()
   @stop_rule_breakers()
+  outrun = @outrun_replacements()
   @update_moves(edit ids)
-  @stop_surplus()
+  @stop_surplus(outrun)
   @leave_draining_hosts(stops_replaced: false)
   @start_reserved()
 
@@ -290,7 +291,7 @@ fn Cluster.start_reserved(edit self) {
 
 // Applications that are to have no copies go first, so that nothing is kept for their sake. Then
 // come companions, so that a follower's surplus is the copies that are left without them.
-fn Cluster.stop_surplus(edit self) {
+fn Cluster.stop_surplus(edit self, outrun: Set<ProcessId>) {
   claim frees_nothing(old @hosts, @hosts)
 
   too_many = @placed_copies().filter_map((name, count) => {
@@ -305,7 +306,7 @@ fn Cluster.stop_surplus(edit self) {
     invariant frees_nothing(old @hosts, @hosts)
 
     loop {
-      places = surplus.next_to_stop(self, app)
+      places = surplus.next_to_stop(self, app, outrun)
       if places.is_empty() { break }
       @stop_not_needed(places)
     }

@@ -27,8 +27,9 @@ data Spare { places: List<Place>, worth: Worth, has_followers: Bool = false, sta
 
 // Returns the next copies to stop, or none if the application has no surplus. They go by their
 // followers' stake, then by their own worth, and then newest first. The list ends at one that takes
-// followers along, since that changes the others' stakes.
-pub fn next_to_stop(cluster: Cluster, name: Str) -> List<Place> {
+// followers along, since that changes the others' stakes. No follower keeps a replacement that has
+// been `outrun`, or ending a drain could take down the copy that it was to replace.
+pub fn next_to_stop(cluster: Cluster, name: Str, outrun: Set<ProcessId>) -> List<Place> {
   copies = cluster.copies_of(name)
   app = cluster.apps.get(name) else return places_of(copies)
   if app.copies == 0 { return places_of(copies) }
@@ -39,12 +40,21 @@ pub fn next_to_stop(cluster: Cluster, name: Str) -> List<Place> {
   var spares = copies
     .filter(((_, it)) => not uncounted.has(it.id))
     .map(((host, it)) => {
-      var places: List<Place> = [Place { host, id: it.id }]
-      if it.move is some(id) and under_way.get(id) is some(move) {
-        places += move.uncounted().map(other => Place { host: other.host, id: other.process.id })
+      var spare = Spare {
+        places: [Place { host, id: it.id }],
+        worth: worth(cluster.hosts[host], it, app, under_way),
       }
 
-      Spare { places, worth: worth(cluster.hosts[host], it, app, under_way) }
+      move = under_way.get(it.move else return spare) else return spare
+      spare.places += move.uncounted()
+        .map(other => Place { host: other.host, id: other.process.id })
+
+      // An old copy that can't start is worth what its replacement is.
+      if spare.worth is :reserved | :blocked and move.replacement is some(next) {
+        spare.worth = worth(cluster.hosts[next.host], next.process, app, under_way)
+      }
+
+      spare
     })
     .sorted_by(spare => (-Int(spare.worth), spare.places[0].id[..]))
   if spares.size <= app.copies { return [] }
@@ -57,6 +67,7 @@ pub fn next_to_stop(cluster: Cluster, name: Str) -> List<Place> {
       if not seen.add(place.host) { continue }
       followers = neighbors.followers(cluster.hosts[place.host], name)
       if not followers.is_empty() { spare.has_followers = true }
+      if outrun.has(place.id) { continue }
       if tally.stake(cluster.hosts[place.host], followers) is some(stake) {
         spare.stake = max(stake, spare.stake else stake)
       }
