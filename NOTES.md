@@ -118,7 +118,8 @@
   outdated or blocked copy on a draining host is moved by the drain alone.
 - A companion that's needed on a draining host gets its replacement only when a follower's
   replacement brings it, or once nothing there needs it. It isn't stopped as drained before its
-  followers. Of several copies there, only one is needed.
+  followers. Of several copies there, only one is needed. If its replacement displaces a follower's
+  in the change that would have stopped that follower, the follower stays and gets another.
 - A companion's replacement isn't moved again for a follower that can't join it. That follower holds
   the drain until there's room beside it, or the companion is given another copy.
 - Ending a drain keeps the old copies that aren't stopping. Their replacements then count as copies,

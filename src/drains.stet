@@ -220,3 +220,12 @@ pub fn Cluster.copies_in_update(self, app: Str) -> List<(Text, Process)> {
 
   copies
 }
+
+// Whether it's a companion's reservation on a draining host, and the followers that it was kept for
+// are to be stopped as drained when the plan ends.
+fn Cluster.is_to_be_given_up(self, host: Str, process: Process, pass: Pass) -> Bool {
+  @hosts[host].is_draining
+    and not process.is_assigned()
+    and pass.vacancies.of(process.template.app)
+      .any(it => it.move == process.move and not it.is_needed)
+}

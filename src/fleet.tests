@@ -37,6 +37,8 @@ pub fn Fleet.plan(edit self) {
   change.expect_no_place_stolen()
   change.expect_no_follower_shut_out()
   change.expect_stalled_updates_explained()
+  change.expect_draining_hosts_left()
+  change.expect_needed_companions_brought()
   model.expect_declared_rules(@cluster)
   audit = Audit(@planned, @cluster)
   expect audit.displaces_fairly()

@@ -26,6 +26,7 @@ type World {
   rng: random.Rng,
   avoids_one_in: Int,
   follows_one_in: Int,
+  has_drains: Bool = false,
 }
 
 fn World.new(seed: u64) -> World {
@@ -73,6 +74,10 @@ fn World.random_event(edit self) {
   name = app_names[position]
   host = host_names[@rng.below(host_names.size)]
   if not @fleet.cluster.hosts.has(host) and @rng.below(2) == 0 { return @register(host) }
+  if @has_drains and @fleet.cluster.hosts.has(host) and @rng.below(6) == 0 {
+    return @begin_or_end_drain(host)
+  }
+
   match @rng.below(if @fleet.cluster.hosts.has(host) { 18 } else { 6 }) {
     0..=2 => @fleet.declare(name, @random_app(position))
     3 | 4 => if @fleet.cluster.apps.get(name) is some(app) {
@@ -99,6 +104,15 @@ fn World.random_event(edit self) {
       @check_in(host, gets_reply: true)
     }
     else => @check_in(host, gets_reply: true)
+  }
+}
+
+// A drain ends more readily than it begins, or most hosts would be draining.
+fn World.begin_or_end_drain(edit self, name: Str) {
+  if @fleet.cluster.hosts[name].is_draining {
+    @fleet.end_drain(name)
+  } else if @rng.below(2) == 0 {
+    @fleet.drain(name)
   }
 }
 
@@ -165,10 +179,24 @@ fn World.expect_rules(self) {
 
   model.expect_no_copy_waits_in_vain(cluster)
   model.expect_no_copy_stranded(cluster)
+  model.expect_no_drain_waits_in_vain(cluster)
 }
 
-fn run_history(seed: u64) {
-  var world = World(seed)
+// Declares a few copies of every application, and has the hosts run those that fit.
+fn World.fill(edit self, copies: Copies, priority: Priority? = none) {
+  for position, name in app_names {
+    app = @random_app(position)
+    @fleet.declare(name, App { ..app, copies, priority: priority else app.priority })
+  }
+
+  for name in host_names + host_names { @check_in(name, gets_reply: true) }
+}
+
+fn run_history(seed: u64, has_drains: Bool = false) {
+  var world = World { ..World(seed), has_drains }
+
+  // Otherwise a drain would seldom find much running.
+  if has_drains and seed % 5 < 3 { world.fill(Copies(1 + world.rng.below(2))) }
   for _ in 0..80 {
     world.random_event()
     world.expect_rules()
@@ -200,6 +228,56 @@ test "the rules hold through many fixed histories" {
   for seed in 0..500 { run_history(u64(seed)) }
 }
 
+test "the rules hold through any history with drains" (seed: u64) {
+  run_history(seed, has_drains: true)
+}
+
+test "the rules hold through many fixed histories with drains" {
+  set_time_limit(120s)
+  for seed in 0..500 { run_history(u64(seed), has_drains: true) }
+}
+
+// The first four each found a bug, and the rest reach the model's rarer exceptions.
+test "the rules hold through some rare histories with drains" {
+  run_history(
+    each(10_994, 57_795, 85_181, 95_850, 31, 1_260, 12_720, 17_450, 21_516, 89_965),
+    has_drains: true,
+  )
+}
+
+// How many of the application's processes the machines are really running.
+fn World.really_running(self, app: Str) -> Int {
+  @machines.values().sum(machine => machine.running.count(it => it.template.app == app))
+}
+
+// Nothing fails here, and nothing may displace, so nothing has cause to take a copy down.
+fn run_maintenance(seed: u64) {
+  var world = World(seed)
+  world.fill(Copies(1 + world.rng.below(2)), priority: 0)
+  at_first = app_names.map(app => world.really_running(app))
+  for _ in 0..40 {
+    host = host_names[world.rng.below(host_names.size)]
+    match world.rng.below(8) {
+      0..=2 => {
+        // If a companion is running on both hosts when a drain ends, one has to go with its
+        // followers.
+        if model.has_arrived_move(world.fleet.cluster, host) { continue }
+        world.begin_or_end_drain(host)
+      }
+      3 => world.register(host)
+      else => world.check_in(host, gets_reply: true)
+    }
+
+    world.expect_rules()
+    for at, app in app_names { expect world.really_running(app) >= at_first[at] }
+  }
+}
+
+test "draining hosts never takes a copy down" {
+  set_time_limit(120s)
+  for seed in 0..500 { run_maintenance(u64(seed)) }
+}
+
 test "an update is held back for a copy that the same plan places" {
   run_history(each(62_204, 9_900_683_783_891_505_761))
 }
@@ -209,11 +287,7 @@ test "the rules hold when a host with companions is lost, and comes back" {
   set_time_limit(120s)
   for seed in 0..2_000 {
     var world = World(u64(seed * 6 + 3))
-    for position, name in app_names {
-      world.fleet.declare(name, App { ..world.random_app(position), copies: Copies(1 + seed % 2) })
-    }
-
-    for name in host_names + host_names { world.check_in(name, gets_reply: true) }
+    world.fill(Copies(1 + seed % 2))
     lost = host_names[world.rng.below(host_names.size)]
     world.fleet.lose(lost)
     world.expect_rules()

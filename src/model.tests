@@ -45,11 +45,16 @@ fn is_blocked(host: Host, process: Process) -> Bool {
     and not process.is_running
 }
 
-// The application's copies that have a place there, and have to wait for it.
-fn waiting_on(host: Host, app: Name) -> List<Process> {
+// The application's processes that have a place there, and have to wait for it.
+fn held_on(host: Host, app: Name) -> List<Process> {
   host.processes.filter(
     it => it.template.app == app and (it.stage is :reserved or is_blocked(host, it))
   )
+}
+
+// Those of them that count as its copies.
+fn waiting_on(cluster: Cluster, host: Host, app: Name) -> List<Process> {
+  held_on(host, app).filter(it => counted_copies(cluster, app).has(it))
 }
 
 // Whether it has just one copy there, and another process has to be beside that.
@@ -135,9 +140,9 @@ fn could_bring_companions(cluster: Cluster, host: Host, name: Name, available: [
 
 // The applications that have a copy with no place.
 fn unplaced_apps(cluster: Cluster) -> List<Name> {
-  cluster.apps.keys().map(name => Name(name)).filter(name => {
-    copies_on(cluster, reachable_hosts(cluster), name).size < cluster.apps[name].copies
-  })
+  cluster.apps.keys()
+    .map(name => Name(name))
+    .filter(name => { count_copies(cluster, name) < cluster.apps[name].copies })
 }
 
 // Each reason that a host gives for rejecting an unplaced copy has to be true.
@@ -150,7 +155,15 @@ fn expect_true_reasons(cluster: Cluster, host: Host, name: Name, reasons: [Reaso
   }
 
   if unusable is some(reason) {
-    expect reasons == [reason]
+    // A companion keeps its reservation on a draining host.
+    holds_room = host.is_draining and reasons.size == 2 and not held_on(host, name).is_empty()
+    expect reasons
+      == if holds_room {
+        [:awaiting_stops(fit.Stops { processes: host.to_stop() }), reason]
+      } else {
+        [reason]
+      }
+
     return
   }
 
@@ -192,12 +205,19 @@ fn expect_true_reasons(cluster: Cluster, host: Host, name: Name, reasons: [Reaso
 }
 
 // So does the reason that a host which could take a copy gives, when all that wait are reserved.
-fn expect_true_reason_to_stay(cluster: Cluster, host: Host, name: Name, reasons: [Reason]) {
+// They wait on the hosts in `reserved_on`.
+fn expect_true_reason_to_stay(
+  cluster: Cluster,
+  host: Host,
+  name: Name,
+  reasons: [Reason],
+  reserved_on: [Host],
+) {
   app = cluster.apps[name]
   has_room = could_join(cluster, staying(host), host.offer, name, app.memory, app.cpu)
-  reserved_on = cluster.hosts.values().filter(other => not waiting_on(other, name).is_empty())
   is_needed = reserved_on.all(other => is_needed_on(other, name))
   match reasons {
+    [:host_draining] => expect host.is_draining
     [:unknown_processes] => expect not host.unknown.is_empty()
     [:awaiting_stops(stops)] => {
       expect not stops.processes.is_empty() and (has_room or reserved_on.has(host))
@@ -215,14 +235,15 @@ pub fn expect_no_copy_waits_in_vain(cluster: Cluster) {
   expect placed.all(name => cluster.apps.has(name))
   for key, app in cluster.apps {
     name = Name(key)
-    count = placed.count(it => it == name)
+    count = count_copies(cluster, name)
     expect count <= app.copies
     if count < app.copies {
       unplaced = unplaced_apps(cluster)
       expect not reachable.any(host => could_bring_companions(cluster, host, name, unplaced))
     }
 
-    held_up = app.copies - count + reachable.sum(host => waiting_on(host, name).size)
+    held_up = app.copies - count + reachable.sum(host => waiting_on(cluster, host, name).size)
+    reserved_on = reachable.filter(host => not waiting_on(cluster, host, name).is_empty())
     waiting = explain.waiting(cluster, name)
     expect (waiting?.copies else 0) == held_up
     expect views.counts_by_app(cluster.apps, cluster.hosts)[name].waiting == held_up
@@ -231,9 +252,9 @@ pub fn expect_no_copy_waits_in_vain(cluster: Cluster) {
       for verdict in found.hosts {
         expect not verdict.reasons.is_empty()
         host = cluster.hosts[verdict.host]
-        expect verdict.reserved == waiting_on(host, name).size
+        expect verdict.reserved == waiting_on(cluster, host, name).size
         if count == app.copies and (verdict.reserved > 0 or could_be_placed(cluster, host, name)) {
-          expect_true_reason_to_stay(cluster, host, name, verdict.reasons)
+          expect_true_reason_to_stay(cluster, host, name, verdict.reasons, reserved_on)
         } else {
           expect_true_reasons(cluster, host, name, verdict.reasons)
         }
@@ -242,13 +263,14 @@ pub fn expect_no_copy_waits_in_vain(cluster: Cluster) {
   }
 }
 
-// A blocked copy that nothing needs doesn't stay while another host could start it at once.
+// A blocked copy that nothing needs doesn't stay while another host could start it at once. One on
+// a draining host is left to the drain.
 pub fn expect_no_copy_stranded(cluster: Cluster) {
   unplaced = unplaced_apps(cluster)
   for _, host in cluster.hosts {
     for process in host.processes {
       app = process.template.app
-      if not is_blocked(host, process) or is_needed_on(host, app) { continue }
+      if not is_blocked(host, process) or is_needed_on(host, app) or host.is_draining { continue }
       expect not cluster.hosts.any((_, other) => could_start_at_once(cluster, other, app, unplaced))
     }
   }
@@ -286,6 +308,42 @@ fn staying_on(cluster: Cluster, host: Str) -> List<Process> {
 fn copies_on(cluster: Cluster, hosts: [Text], app: Name) -> List<Process> {
   hosts.flat_map(host => staying_on(cluster, host)).filter(it => it.template.app == app)
 }
+
+// A copy on a draining host. `leaving` has the old copy, and then any earlier replacements whose
+// hosts have been drained too.
+data Moving { leaving: List<Process>, replacement: Process? }
+
+fn moving_copies(cluster: Cluster, app: Name) -> List<Moving> {
+  var found = List<Moving>()
+  coming = best_first(copies_on(cluster, open_hosts(cluster), app)).sorted_by(process => {
+    cluster.hosts.any((_, host) => held_on(host, app).has(process))
+  })
+
+  for process in best_first(copies_on(cluster, draining_hosts(cluster), app)) {
+    if edit found.first_where(it => is_same_copy(it.leaving[0], process)) is some(moving) {
+      moving.leaving.push(process)
+    } else {
+      replacement = copy coming.first_where(it => is_same_copy(it, process))
+      found.push(Moving { leaving: [process], replacement })
+    }
+  }
+
+  found
+}
+
+fn best_first(processes: [Process]) -> List<Process> {
+  processes.sorted_by(it => (not it.is_running, it.stage is :reserved, it.id[..]))
+}
+
+// One process for each copy. One that's on the move is the old one, until its replacement runs.
+fn counted_copies(cluster: Cluster, app: Name) -> List<Process> {
+  moving = moving_copies(cluster, app)
+  copies_on(cluster, open_hosts(cluster), app)
+      .filter(it => it.is_running or not moving.any(other => other.replacement == it))
+    + moving.filter(it => it.replacement?.is_running != true).map(it => copy it.leaving[0])
+}
+
+fn count_copies(cluster: Cluster, app: Name) -> Int { counted_copies(cluster, app).size }
 
 fn is_current(cluster: Cluster, process: Process) -> Bool {
   Template { app, command, memory, cpu, .. } = process.template
@@ -340,14 +398,9 @@ pub fn Change.expect_no_place_stolen(self) {
     name = Name(key)
 
     // A draining host's reservations are given up.
-    had = hosts.flat_map(host => {
-      copies_on(@before, [copy host], name)
-        .filter(it => it.stage is :active or not @after.hosts[host].is_draining)
-    })
-
-    // A copy on the move is one, however many processes it has.
-    count = Set.of(had.map(it => copy (it.move else it.id))).size
-    if copies_on(@after, hosts, name).size >= min(count, app.copies) { continue }
+    given_up = moving_copies(@before, name).count(it => it.leaving[0].stage is :reserved)
+    had = count_copies(@before, name) - given_up
+    if count_copies(@after, name) >= min(had, app.copies) { continue }
     expect hosts.any(host => {
       has_left = copies_on(@before, [copy host], name)
         .any(it => not @undisturbed(host).any(kept => kept.id == it.id))
@@ -387,13 +440,12 @@ pub fn Change.expect_fair_stops(self) {
           expect @arrivals(host).any(it => it.template.app == by)
         }
         :not_needed => {
-          // A replacement on a host that's draining too is no copy of its own.
-          leaving = copies_on(@before, draining_hosts(@after), app)
-          if @after.hosts[host].is_draining and leaving.count(it => is_same_copy(it, process)) > 1 {
-            continue
-          }
+          if @is_left_over(process) { continue }
+          surplus = counted_copies(@before, app).count(it => {
+            stopped.any(other => other.id == it.id and other.stage == process.stage)
+          })
 
-          expect copies_on(@before, hosts, app).size - alike
+          expect count_copies(@before, app) - max(surplus, 1)
             >= (@after.apps.get(app)?.copies else 0)
           @expect_no_worse_copy_kept(host, process)
         }
@@ -416,6 +468,11 @@ pub fn Change.expect_fair_stops(self) {
           expect stopped.count(it => it.move == process.move and it.stage == process.stage) == 1
           expect copies_on(@after, open_hosts(@after), app)
             .any(it => it.move == process.move and it.is_running)
+
+          // No follower is stopped for want of it.
+          expect apps_of(staying_on(@after, host)).has(app) or not @stopped(host).any(it => {
+            it.stage is :stopping(:companion_gone) and it.template.companions == [app]
+          })
         }
         :avoiding => {
           others = apps_of(staying_on(@before, host).filter(it => it.id != process.id))
@@ -427,15 +484,34 @@ pub fn Change.expect_fair_stops(self) {
   }
 }
 
+// Whether it was a replacement on a host that's draining too, and so no copy of its own.
+fn Change.is_left_over(self, process: Process) -> Bool {
+  moving_copies(@before, process.template.app).any(moving => {
+    moving.leaving.any(it => it.id == process.id) and moving.leaving.any(it => {
+      it.id != process.id and not @after.hosts.any((_, host) => {
+        host.process(it.id)?.stage == :stopping(:not_needed)
+      })
+    })
+  })
+}
+
 // What a copy is worth to its application, if that has too many.
 fn Change.worth(self, process: Process) -> Int {
-  app = process.template.app
-  leaving = copies_on(@before, draining_hosts(@after), app).filter(it => is_same_copy(it, process))
-  coming = copies_on(@before, open_hosts(@after), app).filter(it => is_same_copy(it, process))
-
   // A copy on the move is the old one, until its replacement runs.
-  counted = (coming + leaving).first_where(it => it.is_running) else return 0
-  if coming.is_empty() { 1 } else if is_current(@after, counted) { 3 } else { 2 }
+  counted = @processes_of(process).first_where(it => it.is_running) else return 0
+  is_unreplaced = moving_copies(@before, process.template.app)
+    .any(it => it.replacement is none and it.leaving.has(counted))
+  if is_unreplaced { 1 } else if is_current(@after, counted) { 3 } else { 2 }
+}
+
+// All that made up this one's copy when the plan began, with any replacement first.
+fn Change.processes_of(self, process: Process) -> List<Process> {
+  for moving in moving_copies(@before, process.template.app) {
+    all = if moving.replacement is some(it) { [it] + moving.leaving } else { copy moving.leaving }
+    if all.any(it => it.id == process.id) { return all }
+  }
+
+  [process]
 }
 
 fn is_same_copy(one: Process, other: Process) -> Bool {
@@ -463,6 +539,13 @@ fn Change.expect_no_worse_copy_kept(self, its_host: Str, surplus: Process) {
   })
 
   if has_lost_reservation { return }
+
+  // When a drain ends, a running copy is kept whoever has joined its replacement.
+  was = @before.hosts[its_host].process(surplus.id) else panic("it was staying")
+  is_outrun = not was.is_running
+    and copies_on(@before, open_hosts(@after), app)
+      .any(it => it.is_running and is_same_copy(it, was))
+  if is_outrun { return }
   cost = @stopped(its_host)
     .filter(it => it.stage is :stopping(:companion_gone) and it.template.companions == [app])
     .filter(it => it.is_running and @has_lost_running_copies(it.template.app))
@@ -471,15 +554,34 @@ fn Change.expect_no_worse_copy_kept(self, its_host: Str, surplus: Process) {
   for host in hosts {
     kept = (
       @undisturbed(host) + @stopped(host).filter(it => it.stage is :stopping(:outdated))
-    ).filter(it => it.template.app == app)
+    ).filter(it => it.template.app == app and not @has_become_replacement(it))
     if kept.is_empty() { continue }
-    stake = staying_on(@before, host)
-      .filter(it => kept.size == 1 and host != its_host and @depends(it.template.app, app))
+
+    // A copy on the move may be needed on either of its hosts.
+    needed_on = hosts.filter(
+      other => other != its_host and kept.any(it => {
+        there = copies_on(@before, [copy other], app)
+        (other != host or kept.size == 1)
+          and @processes_of(it).any(part => there.any(one => one.id == part.id))
+      })
+    )
+
+    stake = needed_on
+      .flat_map(other => staying_on(@before, other))
+      .filter(it => @depends(it.template.app, app))
       .map(it => @priority(it.template.app))
       .max()
     if stake is none { expect kept.all(it => @worth(it) >= @worth(surplus)) }
     expect (stake else -1) >= (cost else -1)
   }
+}
+
+// A surplus copy's stop is called off if a replacement would only start again in its place.
+fn Change.has_become_replacement(self, process: Process) -> Bool {
+  process.move is not none
+    and moving_copies(@after, process.template.app).any(it => it.replacement == process)
+    and not moving_copies(@before, process.template.app)
+      .any(it => it.replacement?.id == process.id and it.leaving[0].move == process.move)
 }
 
 fn Change.has_lost_running_copies(self, app: Name) -> Bool {
@@ -506,6 +608,9 @@ pub fn Change.expect_no_needless_stop(self) {
   for name in hosts {
     host = @after.hosts[name]
     if not host.unknown.is_empty() { continue }
+
+    // Copies are stopped as drained last of all, so it's the next plan that can use their room.
+    if @stopped(name).any(it => it.stage is :stopping(:drained)) { continue }
     for process in host.processes {
       if process.stage is not :stopping(_) or process.is_stop_sent { continue }
       Template { app, memory, cpu, .. } = process.template
@@ -524,7 +629,7 @@ pub fn Change.expect_no_needless_stop(self) {
           and process.stage is :stopping(:displaced(_))
       })
 
-      if copies_on(@after, hosts, app).size - restarts >= declared.copies { continue }
+      if count_copies(@after, app) - restarts >= declared.copies { continue }
       expect not could_join(@after, entitled, host.offer, app, memory, cpu)
     }
   }
@@ -561,14 +666,26 @@ pub fn Change.expect_no_follower_shut_out(self) {
   hosts = reachable_hosts(@after)
   unplaced = unplaced_apps(@after)
   for follower in unplaced {
+    // A companion whose stop is called off stays where it is, even if it's then updated.
+    has_spared_companion = hosts.any(host => @stopped(host).any(it => {
+      it.stage is :stopping(:outdated)
+        and @depends(follower, it.template.app)
+        and not has_companions(@after, it.template.app, apps_of(staying_on(@before, host)))
+    }))
+
+    if has_spared_companion { continue }
     idle = @after.apps.keys().map(name => Name(name)).filter(name => {
       @depends(follower, name)
         and hosts.any(host => @has_idle_new_copy(host, name, @priority(follower)))
     })
 
-    expect not @after.hosts.any(
-      (_, host) => could_bring_companions(@after, host, follower, unplaced + idle)
-    )
+    // The room that a lesser copy's update frees comes after the follower's turn.
+    expect not @after.hosts.any((name, host) => {
+      could_bring_companions(@after, host, follower, unplaced + idle)
+        and not @stopped(name).any(it => {
+          it.stage is :stopping(:outdated) and it.template.priority < @priority(follower)
+        })
+    })
   }
 }
 
@@ -582,6 +699,7 @@ fn Change.has_idle_new_copy(self, host: Str, app: Name, priority: Int) -> Bool {
       it.template.priority < priority and @before.hosts[host].process(it.id) is none
     })
     and not now.any(it => it.stage == :stopping(:displaced(by: app)))
+    and not moving_copies(@after, app).any(it => is_needed(@after, it.leaving[0]))
     and not @is_updating(app)
     and not copies_on(@before, @before.hosts.keys(), app).any(it => it.stage is :reserved)
 }
@@ -601,7 +719,14 @@ fn Change.had_to_go(self, host: Str, name: Name) -> Bool {
 fn Change.expect_safe_update(self, app: Name) {
   hosts = reachable_hosts(@after)
   for process in hosts.flat_map(host => @undisturbed(host)) {
-    if process.template.app == app and is_current(@after, process) { expect process.is_running }
+    // It's the replacement that an update goes by, if a copy on a draining host has one.
+    if process.template.app != app or @processes_of(process)[0].id != process.id { continue }
+    if moving_copies(@after, app)
+        .any(it => it.leaving.has(process) and it.replacement is not none) {
+      continue
+    }
+
+    if is_current(@after, process) { expect process.is_running }
   }
 
   expect hosts
@@ -613,7 +738,7 @@ fn has_waiting_follower(cluster: Cluster, above: Int) -> Bool {
   cluster.apps.any((name, app) => {
     app.priority > above
       and not app.share_host_with.is_empty()
-      and copies_on(cluster, cluster.hosts.keys(), Name(name)).size < app.copies
+      and count_copies(cluster, Name(name)) < app.copies
   })
 }
 
@@ -623,7 +748,7 @@ fn has_waiting_follower(cluster: Cluster, above: Int) -> Bool {
 pub fn expect_updates_done(cluster: Cluster) {
   for name, host in cluster.hosts {
     for process in host.processes {
-      if is_current(cluster, process) { continue }
+      if is_current(cluster, process) or host.is_draining { continue }
       app = process.template.app
       if has_waiting_follower(cluster, process.template.priority) { continue }
       var without = copy host
@@ -695,7 +820,11 @@ fn Change.expect_true_reasons_to_stall(self, host: Host, name: Name, reasons: [R
         other.processes.any(it => it.template.app == name and it.may_resume())
       })
 
-      expect has_greater or could_be_spared
+      // A surplus copy may be stopped, and then spared as a drain's replacement, in one plan.
+      was_spared = copies_on(cluster, open_hosts(cluster), name)
+          .any(it => @has_become_replacement(it))
+        and count_copies(@before, name) > cluster.apps[name].copies
+      expect has_greater or could_be_spared or was_spared
     }
     else => panic("this isn't why an update doesn't use a host that has room")
   }
@@ -720,4 +849,109 @@ pub fn expect_fewest_victims(host: Host, cluster: Cluster) {
       expect not could_all_join(cluster, kept + [victim], host.offer, group)
     }
   }
+}
+
+// Whether the process is the last of a companion that something has to be beside.
+fn is_needed(cluster: Cluster, process: Process) -> Bool {
+  cluster.hosts.any((_, host) => {
+    host.processes.has(process)
+      and staying(host).any(it => it.template.companions.has(process.template.app))
+      and staying(host).first_where(it => it.template.app == process.template.app) == process
+  })
+}
+
+// A drain has gone as far as it can, and what holds it up is explained.
+pub fn expect_no_drain_waits_in_vain(cluster: Cluster) {
+  names = cluster.apps.keys().map(name => Name(name))
+  available = unplaced_apps(cluster)
+    + names.filter(name => moving_copies(cluster, name).any(it => it.replacement is none))
+  for name in names {
+    moving = moving_copies(cluster, name)
+    unplaced = moving.filter(it => it.replacement is none)
+    free = unplaced.count(it => not it.leaving.any(process => is_needed(cluster, process)))
+    if free > 0 {
+      expect not cluster.hosts.any((_, it) => could_bring_companions(cluster, it, name, available))
+    }
+
+    reserved = cluster.hosts.values().map(host => {
+      held_on(host, name).count(process => moving.any(it => it.replacement == process))
+    })
+
+    waiting = explain.drain_waiting(cluster, name)
+    expect (waiting?.copies else 0) == unplaced.size + reserved.sum()
+    verdicts = copy (waiting else continue).hosts
+    expect verdicts.map(it => copy it.host) == cluster.hosts.keys()
+    expect verdicts.map(it => it.reserved) == reserved
+    reserved_on = verdicts.filter(it => it.reserved > 0).map(it => copy cluster.hosts[it.host])
+    for verdict in verdicts {
+      expect not verdict.reasons.is_empty()
+      host = cluster.hosts[verdict.host]
+      could_go = could_be_placed(cluster, host, name)
+      if could_go and not unplaced.is_empty() {
+        expect verdict.reasons.last() == :moves_with_followers
+      } else if unplaced.is_empty() and (verdict.reserved > 0 or could_go) {
+        expect_true_reason_to_stay(cluster, host, name, verdict.reasons, reserved_on)
+      } else {
+        expect_true_reasons(cluster, host, name, verdict.reasons)
+      }
+    }
+  }
+
+  for _, host in cluster.hosts {
+    if not host.is_draining { continue }
+    holders = names.filter(name => {
+      apps_of(staying(host)).has(name) and explain.drain_waiting(cluster, name) is not none
+    })
+
+    expect explain.held_by(cluster, host) == holders.sorted().map(name => Text(name))
+    expect (host.drain() == :drained) == (host.processes.size + host.unknown.size == 0)
+  }
+}
+
+// A draining host gets nothing new. It keeps a reservation, an earlier replacement or a copy whose
+// replacement is running only for a follower's sake.
+pub fn Change.expect_draining_hosts_left(self) {
+  for name, host in @after.hosts {
+    if not host.is_draining { continue }
+    expect host.processes.all(it => @before.hosts[name].process(it.id) is not none)
+    if host.contact is :lost { continue }
+    for process in staying(host) {
+      app = process.template.app
+      if staying(host).any(it => it.template.companions.has(app)) { continue }
+      expect process.stage is :active and counted_copies(@after, app).has(process)
+    }
+  }
+}
+
+// A companion that's needed on its draining host gets a replacement only beside a follower. That
+// can be seen only if nothing may displace the follower in the same plan.
+pub fn Change.expect_needed_companions_brought(self) {
+  if Set.of(@after.apps.values().map(it => it.priority)).size > 1 { return }
+  for key, _ in @after.apps {
+    name = Name(key)
+    for moving in moving_copies(@after, name) {
+      replacement = copy (moving.replacement else continue)
+      is_new = @before.hosts.all((_, host) => {
+        host.is_draining or not host.processes.any(it => is_same_copy(it, replacement))
+      })
+
+      was_needed = draining_hosts(@after).any(host => {
+        copies_on(@after, [copy host], name) == moving.leaving[..1]
+          and @undisturbed(host).any(it => it.template.companions.has(name))
+      })
+
+      expect not (is_new and was_needed) or @after.hosts.any((_, host) => {
+        host.processes.has(replacement)
+          and staying(host).any(it => it.template.companions.has(name))
+      })
+    }
+  }
+}
+
+// Whether a copy is still staying on this draining host, though its replacement is running.
+pub fn has_arrived_move(cluster: Cluster, host: Str) -> Bool {
+  staying_on(cluster, host).any(process => {
+    moving_copies(cluster, process.template.app)
+      .any(it => it.leaving.has(process) and it.replacement?.is_running == true)
+  })
 }

@@ -657,7 +657,7 @@ fn Cluster.replace_outdated(edit self, demand: Demand, edit pass: Pass, edit ids
   for (name, process) in @copies_in_update(demand.template.app) {
     if process.template.is_outdated(app) {
       outdated.push((name, process))
-    } else if not process.is_running {
+    } else if not process.is_running and not @is_to_be_given_up(name, process, pass) {
       return none
     }
   }
