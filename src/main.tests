@@ -498,7 +498,7 @@ test "the store's rules let every step of a history be saved" (seed: u64) {
     for _ in 0..40 {
       at = rng.below(2)
       (name, other) = ("h{at + 1}", "h{2 - at}")
-      match rng.below(12) {
+      match rng.below(14) {
         0..=3 => expect declare_at_random(rng.below(4), edit rng).status() is 200 | 201
         4 => expect client("dev").delete("/apps/app{rng.below(4)}").status() is 204 | 404
 
@@ -526,6 +526,8 @@ test "the store's rules let every step of a history be saved" (seed: u64) {
           kill()
           start([])
         }
+        8 => expect drain(name).status() == 200
+        9 => expect end_drain(name).status() == 200
         else => machines[at].obey(name)
       }
     }
@@ -713,5 +715,32 @@ test "a drain that's held up says by what, and why for every host" {
     _ = register("h2", 8)
     expect starts(check_in("h2")).size == 1 and show("/hosts/h1").json_at("held_by") == "[]"
     expect not show("/apps/db").body.contains("drain_waiting")
+  })
+}
+
+test "a drain that ends as its replacement is reported running leaves just one copy" {
+  with_server(() => {
+    (_, new_ids) = begin_moving_db()
+    replies = simulate(only: [], () => tasks.map_index(2, number => {
+      if number == 0 { check_in("h2", new_ids) } else { end_drain("h1") }
+    }))
+
+    expect replies.all(reply => reply.status() == 200) and counts_of("db") == (1, 0, 0)
+    expect (states_on("h1") + states_on("h2")).join(" ") is "drained running" | "running not_needed"
+  })
+}
+
+test "two hosts that are drained at once don't take each other's copies down" {
+  with_server(() => {
+    _ = declare("web", 2, 6)
+    running = [join_and_run("h1", 10), join_and_run("h2", 10)]
+    for name in ["h1", "h2"] { _ = register(name, 20) }
+    replies = simulate(only: [], () => tasks.map_index(2, number => drain("h{number + 1}")))
+    expect replies.all(reply => reply.status() == 200) and counts_of("web") == (2, 0, 0)
+    for at, ids in running {
+      reply = check_in("h{at + 1}", ids)
+      expect starts(reply).is_empty() and not stops(reply).has(ids[0])
+      expect show("/hosts/h{at + 1}").json_at("held_by") == `["web"]`
+    }
   })
 }
