@@ -134,5 +134,7 @@
   copies there that trade memory for processor units, and then a very tight fit can be missed.
 - Any number of applications may update at once. With 900 updating on 200 hosts, a plan takes about
   0.3 s, so check-ins queue and some get 503. A refused one counts as silence.
+- Any number of hosts may be drained at once. With all 10,000 copies on the move, beginning or
+  ending a drain takes up to about 0.8 s.
 - A name is 1 to 63 of a-z, 0-9, `-`, `_` and `.`, and begins with a letter or a digit.
 - A report may list 1,000 running and 1,000 stopped ids, each of up to 64 bytes.

@@ -6,7 +6,7 @@ part of planner
 fn Cluster.update_moves(edit self, edit ids: Ids) {
   claim frees_nothing(old @hosts, @hosts)
 
-  replacements = moves.replacements(@hosts)
+  replacements = moves.replacements(@hosts, _ => true)
   var leaving = Set<MoveId>()
   for _, host in @hosts {
     if host.is_draining {
@@ -33,7 +33,7 @@ fn Cluster.update_moves(edit self, edit ids: Ids) {
 // The replacements that have yet to run, though their copy is running on a host that isn't
 // draining. That's so when a drain has just ended, or an earlier replacement's lost host is back.
 fn Cluster.outrun_replacements(self) -> Set<ProcessId> {
-  best = moves.replacements(@hosts)
+  best = moves.replacements(@hosts, _ => true)
   var outrun = Set<ProcessId>()
   for _, host in @hosts {
     if host.is_draining { continue }

@@ -11,9 +11,12 @@ pub data Move { old_copy: Member, replacement: Member? = none, stranded: List<Me
 
 // It leaves out processes that are stopping or lost, so a replacement whose old copy is either is
 // an ordinary copy.
-pub fn under_way(hosts: Map<Text, Host>) -> Map<MoveId, Move> {
+pub fn under_way(hosts: Map<Text, Host>) -> Map<MoveId, Move> { under_way_of(hosts, _ => true) }
+
+// The same, for just some applications.
+pub fn under_way_of(hosts: Map<Text, Host>, is_wanted: fn(Str) -> Bool) -> Map<MoveId, Move> {
   var moves = Map<MoveId, Move>()
-  for (id, member) in members(hosts, is_draining: true) {
+  for (id, member) in members(hosts, is_wanted, is_draining: true) {
     if edit moves.get(id) is some(move) {
       move.stranded.push(member)
     } else {
@@ -22,7 +25,7 @@ pub fn under_way(hosts: Map<Text, Host>) -> Map<MoveId, Move> {
   }
 
   if moves.is_empty() { return moves }
-  for id, member in replacements(hosts) {
+  for id, member in replacements(hosts, is_wanted) {
     if edit moves.get(id) is some(move) { move.replacement = member }
   }
 
@@ -31,9 +34,9 @@ pub fn under_way(hosts: Map<Text, Host>) -> Map<MoveId, Move> {
 
 // The best replacement in each move, even if the old copy is stopping or lost. One that can start
 // is better than one that's blocked.
-pub fn replacements(hosts: Map<Text, Host>) -> Map<MoveId, Member> {
+pub fn replacements(hosts: Map<Text, Host>, is_wanted: fn(Str) -> Bool) -> Map<MoveId, Member> {
   var best = Map<MoveId, Member>()
-  for (id, member) in members(hosts, is_draining: false) {
+  for (id, member) in members(hosts, is_wanted, is_draining: false) {
     is_better = best.get(id) is none
       or (hosts[best[id].host].is_blocked(best[id].process)
         and not hosts[member.host].keeps_waiting(member.process))
@@ -44,12 +47,16 @@ pub fn replacements(hosts: Map<Text, Host>) -> Map<MoveId, Member> {
 }
 
 // Those that are furthest along come first, and then the oldest.
-fn members(hosts: Map<Text, Host>, is_draining: Bool) -> List<(MoveId, Member)> {
+fn members(
+  hosts: Map<Text, Host>,
+  is_wanted: fn(Str) -> Bool,
+  is_draining: Bool,
+) -> List<(MoveId, Member)> {
   var found = List<(MoveId, Member)>()
   for name, host in hosts {
     if host.is_draining != is_draining or host.contact is :lost { continue }
     for process in host.processes {
-      if process.is_staying() and process.move is some(id) {
+      if process.is_staying() and process.move is some(id) and is_wanted(process.template.app) {
         found.push((id, Member { host: name, process }))
       }
     }

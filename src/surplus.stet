@@ -35,7 +35,15 @@ pub fn next_to_stop(cluster: Cluster, name: Str, outrun: Set<ProcessId>) -> List
   if app.copies == 0 { return places_of(copies) }
   if copies.size <= app.copies { return [] }
 
-  under_way = moves.under_way(cluster.hosts)
+  // Ending a drain gives hundreds of applications a surplus, so each looks only at its own moves
+  // and its followers'.
+  var followers_on = Map<Text, List<Process>>(), concerned = Set<Text>.of([name])
+  for host in Set.of(copies.map(it => it.0[..])) {
+    followers_on[host] = neighbors.followers(cluster.hosts[host], name)
+    for follower in followers_on[host] { concerned.add(follower.template.app) }
+  }
+
+  under_way = moves.under_way_of(cluster.hosts, it => concerned.has(it))
   uncounted = moves.uncounted(under_way)
   var spares = copies
     .filter(((_, it)) => not uncounted.has(it.id))
@@ -61,11 +69,11 @@ pub fn next_to_stop(cluster: Cluster, name: Str, outrun: Set<ProcessId>) -> List
 
   // Any copy of a companion will do, so followers only need the best on their host.
   var seen = Set<Text>()
-  tally = Tally(cluster, under_way, uncounted)
+  tally = Tally(cluster, concerned, under_way, uncounted)
   for edit spare in spares {
     for place in spare.places {
       if not seen.add(place.host) { continue }
-      followers = neighbors.followers(cluster.hosts[place.host], name)
+      followers = followers_on[place.host]
       if not followers.is_empty() { spare.has_followers = true }
       if outrun.has(place.id) { continue }
       if tally.stake(cluster.hosts[place.host], followers) is some(stake) {
@@ -96,10 +104,21 @@ type Tally {
   counts: Map<(Text, Worth), Int> = Map(),
 }
 
-fn Tally.new(cluster: Cluster, under_way: Map<MoveId, Move>, uncounted: Set<ProcessId>) -> Tally {
+fn Tally.new(
+  cluster: Cluster,
+  apps: Set<Text>,
+  under_way: Map<MoveId, Move>,
+  uncounted: Set<ProcessId>,
+) -> Tally {
   var tally = Tally { apps: cluster.apps, under_way, uncounted }
   for _, host in cluster.hosts {
-    if host.contact is not :lost { tally.add(host, host.processes) }
+    if host.contact is :lost { continue }
+    tally.add(
+      host,
+      host.processes.filter(
+        it => not it.template.companions.is_empty() and apps.has(it.template.app)
+      ),
+    )
   }
 
   tally

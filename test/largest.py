@@ -4,6 +4,8 @@
 With --lose-hosts it goes on to lose half of the hosts at once, which takes another 40 seconds.
 With --companion it also places one that hundreds of applications wait for, which takes 15.
 With --strays it also blocks every copy with an unknown process on its host.
+With --drain-all it drains every host, and not just five.
+With --move-all it does none of that, but has every copy on the move at once.
 """
 import http.client
 import json
@@ -28,7 +30,8 @@ def call(caller, method, path, body=None, expect=(200, 201, 204)):
     connection.request(method, path, body and json.dumps(body), headers)
     reply = connection.getresponse()
     text = reply.read()
-    route = f"{method} /{path.split('/')[1]}" + "/:name" * (path.count("/") - 1)
+    parts = path.split("/")
+    route = f"{method} " + "/".join(parts[:2] + [":name"] * len(parts[2:3]) + parts[3:])
     slowest[route] = max(slowest.get(route, 0), time.monotonic() - began)
     assert reply.status in expect, (method, path, reply.status, text)
     return json.loads(text) if text else None
@@ -108,6 +111,24 @@ def run():
     declare("urgent", copies=1000, memory=4, priority=5000)
     finish("explaining a stalled update")
 
+    # Urgent copies displace others to get away, and most of the rest have nowhere to go.
+    draining = HOSTS if "--drain-all" in sys.argv else HOSTS[:5]
+    for host in draining:
+        call("ops", "PUT", f"/hosts/{host}/drain")
+    assert call("ops", "GET", "/apps/urgent")["counts"]["running"] == 1000
+    settle(HOSTS)
+    assert call("ops", "GET", "/apps/urgent")["counts"]["running"] == 1000
+    assert "agent" in call("ops", "GET", f"/hosts/{HOSTS[0]}")["held_by"]
+    held = call("ops", "GET", "/apps/agent")["drain_waiting"]
+    assert held["copies"] == len(draining) and all(host["reasons"] for host in held["hosts"])
+    finish("draining hosts")
+
+    for host in draining:
+        call("ops", "DELETE", f"/hosts/{host}/drain")
+    settle(HOSTS)
+    assert call("ops", "GET", "/apps/urgent")["counts"]["running"] == 1000
+    finish("ending the drains")
+
     if "--strays" in sys.argv:
         # Every host reports a stray in place of its processes.
         for host in HOSTS:
@@ -129,6 +150,29 @@ def run():
         finish("losing half of the hosts")
 
 
+def move_all():
+    full, spare = HOSTS[:40], HOSTS[40:]
+    for host in HOSTS:
+        call("ops", "PUT", f"/hosts/{host}", {"memory": 250, "cpu": 1000})
+    settle(full)
+    for at, name in enumerate(APPS):
+        declare(name, copies=10, memory=1, priority=at, avoid=[name], share_host_with=[APPS[at - 1]] * (at % 2))
+    settle(HOSTS)
+    finish("filling 40 hosts")
+
+    for host in full:
+        call("ops", "PUT", f"/hosts/{host}/drain")
+    assert totals() == {"running": 10000, "starting": 0, "waiting": 0}
+    finish("draining them all")
+
+    call("ops", "DELETE", f"/hosts/{full[0]}/drain")
+    settle(spare + full)
+    assert totals() == {"running": 10000, "starting": 0, "waiting": 0}
+    drains = [host["drain"] for host in call("ops", "GET", "/hosts")["hosts"]]
+    assert drains[:40] == [None] + ["drained"] * 39
+    finish("ending one drain, and finishing the rest")
+
+
 def wait_until_listening():
     for _ in range(200):
         try:
@@ -144,7 +188,10 @@ with open("tokens.txt", "w") as file:
 server = subprocess.Popen([os.environ["PROGRAM"]], stdout=subprocess.DEVNULL, stderr=open("log", "w"))
 try:
     wait_until_listening()
-    run()
+    if "--move-all" in sys.argv:
+        move_all()
+    else:
+        run()
 finally:
     server.terminate()
     server.wait()
