@@ -131,6 +131,12 @@ pub type Host {
     }
   }
 
+  // A draining host gets no new process. A report only gives new ids to those that have died.
+  claim every pub method except [take_report] {
+    not (old @is_draining)
+      or (every process in @processes { (old @processes).any(it => it.id == process.id) })
+  }
+
 pub Host is store.Row
 pub Host is Equal
 
@@ -158,6 +164,9 @@ pub fn Host.change_offer(edit self, offer: Offer) -> Bool {
 pub fn Host.set_draining(edit self, is_draining: Bool) { @is_draining = is_draining }
 
 pub fn Host.drain(self) -> Drain? {
+  // It's shown as drained just when it's draining and has nothing on it, of any kind.
+  claim (result == :drained) == (@is_draining and @processes.size + @unknown.size == 0)
+
   if not @is_draining { return none }
   if @processes.is_empty() and @unknown.is_empty() { :drained } else { :draining }
 }
@@ -366,6 +375,9 @@ pub fn Host.take_report(edit self, report: Report, edit ids: Ids) {
   claim every process in old @processes {
     process.stage is :reserved or report.stopped.has(process.id) or is_held(process, @processes)
   }
+
+  // A report adds no process.
+  claim @processes.size <= (old @processes).size
 
   // A stop that's confirmed does free them.
   claim every process in @processes {
