@@ -291,7 +291,7 @@ test "a lost replacement that comes back blocked gives way to one that can start
   expect fleet.layout() == "db | -db | db"
 }
 
-test "scaling down keeps a blocked copy whose replacement can start, rather than one that has none" {
+test "scaling down keeps the blocked copy whose replacement can start" {
   var fleet = Fleet([10])
   fleet.declare("web", app(2, 5))
   fleet.report("h1", Report { running: ["stray"] })
