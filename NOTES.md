@@ -1,10 +1,12 @@
 # Notes
 
 ## Open questions about the spec
-- **When a drain ends, should an old copy be kept even if its replacement is the better one?** One
-  that's running is always kept rather than a replacement that isn't. Otherwise the usual rules for
-  a surplus choose. So a blocked old copy goes if its replacement can start, and if a companion is
-  running on both hosts, the one with the less important followers goes.
+- **What if the host with the fewest copies can't take a spread copy?** The ticket says that no host
+  gets a second while another has none, but rules 1, 5, 6 and 11 come first. So that host is passed
+  over, and another may get a second.
+- **Should a spread copy wait for a stop, rather than go to a host that has more of its copies?** It
+  does, or an update on full hosts would pile the copies up on an empty one. So a stop that hangs
+  keeps it waiting, until the stop is confirmed or that host is drained or lost.
 
 ## Rules that must always hold
 1. A host is never assigned more memory or processor units than it offers.
@@ -21,6 +23,9 @@
 9. A host gets no new copy during a drain, and one that's shown as `drained` has nothing on it.
 10. If a drain is held up for want of a place, I'm told which applications hold it, and why for
     every host.
+11. Nothing is displaced just to spread copies.
+12. Turning `spread` on or off never by itself stops a running copy.
+13. If no application is spread, hosts are chosen by the rules under Placing alone.
 
 ## Other rules
 
@@ -58,6 +63,23 @@
 - After an upgrade that changes these rules, the first check-in or other change applies them.
 - Running copies are never moved just to pack better, so a follower that's declared later than its
   companion can be shut out. Add a copy of the companion, and then scale it back.
+
+### Spreading
+- Each new copy of a spread application goes to the host that has the fewest of its copies, among
+  those that have room for it now or once their stops are confirmed. The rules under Placing settle
+  ties.
+- Running, starting and reserved copies count, even outdated ones. Stopping ones don't, and neither
+  does the one that's being replaced.
+- Replacements are spread too, whatever they replace. But a companion that's brought goes with its
+  follower, and one that's needed is updated on its own host.
+- It displaces only if no host has room. The count then decides only among hosts whose victims are
+  as important and as many.
+- A host where a displaced process might still be spared comes after the others that have room,
+  unless the copy can start there at once.
+- A reserved or blocked copy moves only to a host that can start it at once, and takes the one of
+  those with the fewest. A reserved one stays if that has more than its own host, unless its own has
+  an unknown process, or a displaced one that might be spared.
+- A declaration that changes only `spread` starts, stops and moves nothing, even a reservation.
 
 ### Stopping and updating
 - A copy is replaced as soon as its stop is ordered, so more than `copies` may briefly run.
@@ -123,8 +145,10 @@
 - A companion's replacement isn't moved again for a follower that can't join it. That follower holds
   the drain until there's room beside it, or the companion is given another copy.
 - Ending a drain keeps the old copies that aren't stopping. Their replacements then count as copies,
-  and any surplus is stopped as in a scale-down. A follower that has joined a replacement that isn't
-  running doesn't keep it at the cost of a running old copy, and waits again.
+  and any surplus is stopped as in a scale-down. So a blocked old copy goes if its replacement can
+  start, and if a companion is running on both hosts, the one with the less important followers
+  goes. But a running old copy is always kept rather than a replacement that isn't running, and a
+  follower that had joined that replacement waits again.
 - While a draining host is lost, its copies' replacements are ordinary ones. If it comes back, each
   old copy runs on until its replacement does.
 
