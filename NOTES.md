@@ -60,6 +60,9 @@
 - A companion goes where the copies that need it have room. So if more copies wait for one than it
   has to spare, each would rather join it than bring it, and a group that others have to join takes
   the host with the most room. Both only decide among hosts that would displace alike.
+- A lesser follower can keep a more important one from a companion that the same change places, in
+  one case. The greater has room only because that change also begins to update a lesser companion
+  on its own host, to a smaller size. By then the lesser follower has had its turn.
 - After an upgrade that changes these rules, the first check-in or other change applies them.
 - Running copies are never moved just to pack better, so a follower that's declared later than its
   companion can be shut out. Add a copy of the companion, and then scale it back.

@@ -174,3 +174,14 @@ test "a companion isn't restarted if its follower's victims leave room for it" {
   fleet.declare("api", beside("proxy", app(1, 3, priority: 9)))
   expect fleet.layout() == "proxy api"
 }
+
+// NOTES.md allows this. Once the update has begun, api would fit on h1 if it could bring log.
+test "a lesser follower keeps a companion, if a greater has room only after a lesser update" {
+  var fleet = Fleet([8, 4])
+  fleet.declare("cache", app(1, 5))
+  fleet.declare("api", App { ..app(1, 5, priority: 9), share_host_with: ["cache", "log"] })
+  fleet.declare("job", beside("log", app(1, 3, priority: 5)))
+  fleet.cluster.apps["log"] = app(1, 1)
+  fleet.declare("cache", app(1, 1))
+  expect fleet.layout() == "-cache cache | log job"
+}

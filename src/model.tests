@@ -663,30 +663,51 @@ fn Change.is_entitled(self, host: Str, process: Process, stopping: Process) -> B
 // A follower isn't left waiting because this plan put a companion where nothing needs it, if they
 // could all have gone somewhere together.
 pub fn Change.expect_no_follower_shut_out(self) {
-  hosts = reachable_hosts(@after)
   unplaced = unplaced_apps(@after)
   for follower in unplaced {
-    // A companion whose stop is called off stays where it is, even if it's then updated.
-    has_spared_companion = hosts.any(host => @stopped(host).any(it => {
-      it.stage is :stopping(:outdated)
-        and @depends(follower, it.template.app)
-        and not has_companions(@after, it.template.app, apps_of(staying_on(@before, host)))
-    }))
+    unneeded = @idle_companions(follower, below: 0)
+    idle = @idle_companions(follower, below: @priority(follower))
+    for name, host in @after.hosts {
+      expect not could_bring_companions(@after, host, follower, unplaced + unneeded)
 
-    if has_spared_companion { continue }
-    idle = @after.apps.keys().map(name => Name(name)).filter(name => {
-      @depends(follower, name)
-        and hosts.any(host => @has_idle_new_copy(host, name, @priority(follower)))
-    })
-
-    // The room that a lesser copy's update frees comes after the follower's turn.
-    expect not @after.hosts.any((name, host) => {
-      could_bring_companions(@after, host, follower, unplaced + idle)
-        and not @stopped(name).any(it => {
-          it.stage is :stopping(:outdated) and it.template.priority < @priority(follower)
-        })
-    })
+      // NOTES.md has the one case in which a lesser follower keeps the companion.
+      expect not could_bring_companions(@after, host, follower, unplaced + idle)
+        or @fits_only_after_update(name, follower)
+    }
   }
+}
+
+// The follower's companions that have a new copy which only new followers below this priority need.
+fn Change.idle_companions(self, follower: Name, below: Int) -> List<Name> {
+  @after.apps.keys().map(name => Name(name)).filter(name => {
+    @depends(follower, name) and reachable_hosts(@after).any(host => {
+      // A companion whose stop was called off needed it there, even if that one is now updated.
+      has_spared_one = not apps_of(staying_on(@before, host)).has(name)
+        and @updated(host)
+          .any(it => @depends(follower, it.template.app) and @depends(it.template.app, name))
+      @has_idle_new_copy(host, name, below) and not has_spared_one
+    })
+  })
+}
+
+fn Change.updated(self, host: Str) -> List<Process> {
+  @stopped(host).filter(it => it.stage is :stopping(:outdated))
+}
+
+// Whether the follower wouldn't fit, if the lesser copies whose updates began there had kept their
+// size. Only a companion can make that difference, since it could displace any other.
+fn Change.fits_only_after_update(self, name: Str, follower: Name) -> Bool {
+  host = @after.hosts[name]
+  group = group_on(@after, host, follower) else panic("it could bring them")
+  lesser = @updated(name).filter(it => it.template.priority < @priority(follower))
+  not ways_to_displace(@after, host, follower).any(kept => {
+    as_before = kept.map(process => {
+      if @was_staying(name, process) { return copy process }
+      copy (lesser.first_where(it => it.template.app == process.template.app) else process)
+    })
+
+    could_all_join(@after, as_before, host.offer, group)
+  })
 }
 
 // Whether the plan put a missing copy there, and stopped nothing for it. Nothing may need it there,
