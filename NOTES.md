@@ -77,8 +77,8 @@
   follower, and one that's needed is updated on its own host.
 - It displaces only if no host has room. The count then decides only among hosts whose victims are
   as important and as many.
-- A host where a displaced process might still be spared comes after the others that have room,
-  unless the copy can start there at once.
+- A host that hasn't yet been told to stop a displaced process comes after the others that have
+  room, unless the copy can start there at once. That process might still be spared.
 - A reserved or blocked copy moves only to a host that can start it at once, and takes the one of
   those with the fewest. A reserved one stays if that has more than its own host, unless its own has
   an unknown process, or a displaced one that might be spared.

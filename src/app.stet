@@ -36,6 +36,7 @@ pub data App is Json {
   priority: Priority = 0,
   avoid: Names = [],            // It may name itself, to have at most one copy on each host.
   share_host_with: Names = [],  // its companions, each of which has to have a copy on its host
+  spread: Bool = false,         // whether each new copy goes to the host with the fewest
 }
 
 // What each copy of an application is made from. A process keeps its own, because it holds what it

@@ -7,6 +7,7 @@ import ./host { Host, Load, Process }
 pub data Demand {
   template: Frozen<Template>,
   followers: List<Frozen<Template>>,
+  is_spread: Bool,
   bringable: List<Bringable> = [],  // each after its own companions
   is_replacement: Bool = false,     // of a copy on a draining host
 }
@@ -23,9 +24,11 @@ pub type Way = now | after_stops | displacing
 
 // Its fields are compared in order, and the lowest rank is the best.
 pub data Rank {
-  way: Int,
+  way: Int,             // A spread copy minds waiting for a stop only after `copies`.
   highest_victim: Int,  // Any number of lesser victims is better than one that's more important.
   stops: Int,
+  copies: Int,  // of its own on the host, if it's spread
+  waits: Bool,
   brings_scarce: Bool,
   packing: (Int, Int, Int),
 }
@@ -60,14 +63,28 @@ pub fn Choice.of(name: Str, host: Host, demand: Demand) -> Choice? {
   }
 
   rank = Rank {
-    way: Int(way),
+    way: Int(if way is :after_stops and demand.may_wait_on(host) { Way.now } else { way }),
     highest_victim: victims.map(victim => victim.template.priority).max() else 0,
     stops: victims.count(victim => victim.is_assigned()),
+    copies: if demand.is_spread { demand.copies_on(host) } else { 0 },
+    waits: way is not :now,
     brings_scarce: lacking.any(at => demand.bringable[at].is_scarce),
     packing: packing(host, demand, lacking, left),
   }
 
   Choice { host: name, way, victims, brought, rank }
+}
+
+fn Demand.copies_on(self, host: Host) -> Int {
+  host.processes.count(it => it.is_staying() and it.template.app == @template.app)
+}
+
+// Whether it would wait for this host's stops, rather than go where it has more copies. It doesn't
+// while a victim there might still be spared, or that could be displaced just to spread it.
+fn Demand.may_wait_on(self, host: Host) -> Bool {
+  @is_spread
+    and host.is_available()
+    and not host.processes.any(it => it.may_resume() and it.stage is :stopping(:displaced(_)))
 }
 
 // The positions in `bringable` of the companions that the host lacks, and of theirs in turn.

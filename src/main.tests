@@ -744,3 +744,35 @@ test "two hosts that are drained at once don't take each other's copies down" {
     }
   })
 }
+
+// Declares web, with this JSON as its `spread`.
+fn declare_spread(copies: Int, spread: Str, memory: Int = 2) -> Reply {
+  fields = `"command":"run web","cpu":1,"copies":` + "{copies}" + `,"memory":` + "{memory}"
+  client("dev").put("/apps/web", `{` + fields + `,"spread":` + spread + `}`)
+}
+
+test "spread is false unless it's given, has to be true or false, and survives a restart" {
+  with_server(() => {
+    expect declare("web", 1, 2).json_at("spread") == "false"
+    for spread in [`"yes"`, `"true"`, "1", "null"] {
+      expect declare_spread(2, spread).status() == 400
+      web = show("/apps/web")
+      expect web.json_at("declared.spread") == "false" and web.int_at("declared.copies") == 1
+    }
+
+    expect declare_spread(1, "true").json_at("spread") == "true"
+    kill()
+    start([])
+    expect show("/apps/web").json_at("declared.spread") == "true"
+    expect show("/apps").json_at("apps.0.declared.spread") == "true"
+  })
+}
+
+test "hosts are told to start a spread application's copies evenly" {
+  (spread, expected) = each(("true", [2, 1, 1]), ("false", [4, 0, 0]))
+  with_server(() => {
+    for (name, memory) in [("h1", 20), ("h2", 30), ("h3", 40)] { _ = join(name, memory) }
+    _ = declare_spread(4, spread)
+    expect ["h1", "h2", "h3"].map(name => starts(check_in(name)).size) == expected
+  })
+}

@@ -241,7 +241,11 @@ fn Cluster.demands(self) -> Map<Text, Demand> {
   var demands = Map<Text, Demand>()
   for name, app in @apps {
     if app.copies > 0 {
-      demands[name] = Demand { template: Frozen.of(app.template(name)), followers: [] }
+      demands[name] = Demand {
+        template: Frozen.of(app.template(name)),
+        followers: [],
+        is_spread: app.spread,
+      }
     }
   }
 

@@ -1,0 +1,135 @@
+import ./app as declarations { Amount, App, Copies, Priority }
+import ./fleet { Fleet, app }
+
+fn spread(copies: Copies, memory: Amount = 2, priority: Priority = 0) -> App {
+  App { ..app(copies, memory, priority), spread: true }
+}
+
+// As in the ticket's cases.
+fn three_hosts() -> Fleet {
+  var fleet = Fleet([])
+  for (name, memory) in [("h1", 20), ("h2", 30), ("h3", 40)] {
+    fleet.add_host(name, memory, cpu: 1_000)
+  }
+
+  fleet
+}
+
+test "each copy goes to the host with the fewest, and then to the tightest" {
+  var fleet = three_hosts()
+  (declared, expected) =
+    each((spread(4), "web web | web | web"), (app(4, 2), "web web web web |  | "))
+  fleet.declare("web", declared)
+  expect fleet.layout() == expected
+}
+
+test "copies that were packed stay, and count when there are more" {
+  var fleet = three_hosts()
+  fleet.declare("web", app(2, 2))
+  fleet.all_obey()
+  fleet.declare("web", spread(2))
+  expect fleet.layout() == "web web |  | "
+  fleet.declare("web", spread(6))
+  expect fleet.layout() == "web web | web web | web web"
+  fleet.declare("web", spread(7))
+  expect fleet.layout() == "web web web | web web | web web"
+}
+
+test "an update spreads the copies one at a time, and the one that's replaced doesn't count" {
+  var fleet = three_hosts()
+  fleet.declare("web", app(3, 2))
+  fleet.all_obey()
+  fleet.declare("web", App { ..spread(3), command: "v2" })
+  expect fleet.layout() == "-web web web | web | "
+  fleet.obey("h2")
+  expect fleet.layout() == "-web -web web | web | web"
+  fleet.obey("h3")
+  expect fleet.layout() == "-web -web -web web | web | web"
+}
+
+test "a drain's replacements are spread, and nothing moves back" {
+  var fleet = three_hosts()
+  fleet.declare("web", spread(6))
+  fleet.all_obey()
+  fleet.drain("h1")
+  expect fleet.layout() == "web web | web web web | web web web"
+  for _ in 0..2 { fleet.all_obey() }
+  expect fleet.cluster.hosts["h1"].drain() == :drained
+  fleet.end_drain("h1")
+  expect fleet.layout() == " | web web web | web web web"
+  fleet.declare("web", spread(8))
+  expect fleet.layout() == "web web | web web web | web web web"
+}
+
+test "a lost host's copy goes to the host that has none" {
+  var fleet = three_hosts()
+  fleet.declare("web", spread(2))
+  fleet.all_obey()
+  fleet.lose("h1")
+  expect fleet.layout() == "web | web | web"
+}
+
+test "a follower is spread over its companion's hosts" {
+  var fleet = three_hosts()
+  fleet.declare("proxy", App { ..app(3, 2), avoid: ["proxy"] })
+  fleet.all_obey()
+  fleet.declare("api", App { ..spread(6), share_host_with: ["proxy"] })
+  expect fleet.layout() == "proxy api api | proxy api api | proxy api api"
+}
+
+test "a follower brings its companion's spare copies to hosts of its own, and then joins them" {
+  var fleet = three_hosts()
+  fleet.declare("api", App { ..spread(4, priority: 1), share_host_with: ["proxy"] })
+  fleet.declare("proxy", app(2, 2))
+  expect fleet.layout() == " | proxy api api | proxy api api"
+}
+
+test "a spread companion goes with its follower, and is updated where it's needed" {
+  var fleet = Fleet([4, 20])
+  fleet.declare("api", App { ..app(1, 10, priority: 1), share_host_with: ["proxy"] })
+  fleet.declare("proxy", spread(1))
+  expect fleet.layout() == " | proxy api"
+  fleet.all_obey()
+  fleet.declare("proxy", App { ..spread(1), command: "v2" })
+  expect fleet.layout() == " | -proxy api proxy"
+}
+
+test "an outdated copy counts, and one that's stopping doesn't" {
+  var fleet = three_hosts()
+  fleet.declare("web", spread(2))
+  fleet.declare("web", spread(1))
+  fleet.cluster.hosts["h2"].mark_stops_sent()
+  fleet.declare("web", App { ..spread(2), command: "v2" })
+  expect fleet.layout() == "web | -web web | "
+}
+
+test "a host that can't take a copy is passed over, though it has none" {
+  var fleet = Fleet([10, 20])
+  fleet.declare("other", each(app(1, 10), App { ..app(1, 1), avoid: ["web"] }))
+  fleet.declare("web", spread(2, priority: each(0, 9)))
+  expect fleet.layout() == "other | web web"
+}
+
+test "a copy that has to displace takes the host with the fewest, only if the victims are alike" {
+  var fleet = Fleet([4, 4])
+  fleet.declare("web", spread(1, priority: 9))
+  fleet.declare("batch", app(1, 2, priority: 1))
+  (other, expected) = each(
+    (app(1, 4, priority: 1), "web batch | -other +web"),
+    (app(1, 4, priority: 2), "web -batch +web | other"),
+    (app(4, 1, priority: 1), "web -batch +web | other other other other"),
+  )
+
+  fleet.declare("other", other)
+  fleet.declare("web", spread(2, priority: 9))
+  expect fleet.layout() == expected
+}
+
+test "a copy doesn't take the room of a victim that can be spared, if another host has some" {
+  var fleet = Fleet([10, 4])
+  fleet.declare("batch", app(1, 10))
+  fleet.declare("db", app(1, 10, priority: 9))
+  fleet.cluster.apps["web"] = spread(2, priority: 5)
+  fleet.declare("db", app(0, 10, priority: 9))
+  expect fleet.layout() == "batch | web web"
+}
