@@ -87,6 +87,12 @@ fn Demand.may_wait_on(self, host: Host) -> Bool {
     and not host.processes.any(it => it.may_resume() and it.stage is :stopping(:displaced(_)))
 }
 
+// A copy that's waiting on this host leaves it only for one with at most so many of its copies.
+// Returns none if any will do.
+pub fn Demand.most_to_leave(self, host: Host) -> Int? {
+  if @may_wait_on(host) { @copies_on(host) - 1 } else { none }
+}
+
 // The positions in `bringable` of the companions that the host lacks, and of theirs in turn.
 fn Demand.lacking_on(self, host: Host) -> List<Int> {
   var lacking = List<Int>()

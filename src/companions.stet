@@ -203,12 +203,19 @@ fn Search.reconsider(edit self, name: Str, host: Host) {
 }
 
 // Returns the best choice whose companions can be had. Those that have to move for it are
-// withdrawn, so the caller has to take it.
-fn Cluster.choose(edit self, edit search: Search, edit pass: Pass) -> Choice? {
+// withdrawn, so the caller has to take it. There's none if that host has over `most_copies`
+// already.
+fn Cluster.choose(
+  edit self,
+  edit search: Search,
+  edit pass: Pass,
+  most_copies: Int? = none,
+) -> Choice? {
   claim frees_nothing(old @hosts, @hosts)
 
   loop {
     chosen = copy search.choices[try choice.best(search.choices)]
+    if most_copies is some(most) and chosen.rank.copies > most { return none }
     moving = @to_move(chosen, search.demand, pass)
     withdrawals = @withdrawals(moving, search.demand.template.app, pass)
     if withdrawn_apps(withdrawals).size == moving.size {

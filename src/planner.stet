@@ -331,8 +331,8 @@ fn Cluster.stop_not_needed(edit self, places: [Place]) {
 }
 
 // A stop may hang, so a copy that's reserved or blocked gives up its place if another host can
-// start it now. An outdated reservation moves only by an update, which is undone if the replacement
-// loses its place.
+// start it now, and that's no worse for its spread. An outdated reservation moves only by an
+// update, which is undone if the replacement loses its place.
 fn Cluster.move_waiting(
   edit self,
   demand: Demand,
@@ -370,8 +370,10 @@ fn Cluster.move_alike(
   for place in places {
     invariant frees_nothing(old @hosts, @hosts)
 
+    if search.choices.is_empty() { return }
     if not @may_leave(place) { continue }
-    chosen = @choose(edit search, edit pass) else return
+    most_copies = demand.most_to_leave(@hosts[place.host])
+    chosen = @choose(edit search, edit pass, most_copies) else continue
     edit host = @hosts[place.host]
     process = copy host.processes[host.position_of(place.id)]
     host.stop(place.id, if process.is_assigned() { :host_blocked } else { :not_needed })

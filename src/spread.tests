@@ -1,5 +1,7 @@
 import ./app as declarations { Amount, App, Copies, Priority }
+import ./explain
 import ./fleet { Fleet, app }
+import ./host { Offer, Report }
 
 fn spread(copies: Copies, memory: Amount = 2, priority: Priority = 0) -> App {
   App { ..app(copies, memory, priority), spread: true }
@@ -132,4 +134,62 @@ test "a copy doesn't take the room of a victim that can be spared, if another ho
   fleet.cluster.apps["web"] = spread(2, priority: 5)
   fleet.declare("db", app(0, 10, priority: 9))
   expect fleet.layout() == "batch | web web"
+}
+
+// h1 is full, with a replacement that's waiting for its old copy's room. h2 has the other copy.
+fn with_update_in_place() -> Fleet {
+  var fleet = Fleet([2, 20])
+  fleet.declare("web", spread(2))
+  fleet.all_obey()
+  fleet.declare("web", App { ..spread(2), command: "v2" })
+  fleet
+}
+
+test "a copy waits for a stop, rather than go to a host that has more of its copies" {
+  var fleet = with_update_in_place()
+  fleet.plan()
+  expect fleet.layout() == "-web +web | web"
+  expect explain.waiting(fleet.cluster, "web") is some(found)
+    and found.hosts.map(it => copy it.reasons) is [[:awaiting_stops(_)], [:reserved_elsewhere]]
+  for _ in 0..3 { fleet.all_obey() }
+  expect fleet.layout() == "web | web"
+}
+
+test "a reserved copy moves to a host that has no more of its copies, and can start it" {
+  var fleet = with_update_in_place()
+  fleet.add_host("h3", 40)
+  expect fleet.layout() == "-web | web | web"
+}
+
+test "a reserved copy doesn't stay for its spread on a host that's blocked, lost or draining" {
+  var fleet = with_update_in_place()
+  fleet.cluster.hosts["h1"].mark_stops_sent()
+  match each(0..3) {
+    0 => fleet.report("h1", Report { running: ["stray"] })
+    1 => fleet.lose("h1")
+    else => fleet.drain("h1")
+  }
+
+  expect fleet.layout() == "-web | web web"
+}
+
+test "reserved copies move to spare their victim, until its host has been told to stop it" {
+  var fleet = Fleet([4, 4])
+  fleet.declare("batch", app(1, 4))
+  fleet.declare("web", spread(4, priority: 9))
+  expect fleet.layout() == "-batch +web +web | web web"
+  is_told = each(false, true)
+  if is_told { fleet.cluster.hosts["h1"].mark_stops_sent() }
+  expect fleet.cluster.hosts["h2"].change_offer(Offer { memory: 8, cpu: 100 })
+  fleet.plan()
+  expect fleet.layout()
+    == if is_told { "-batch +web +web | web web batch" } else { "batch | web web web web" }
+}
+
+test "blocked copies are spread as they move" {
+  var fleet = three_hosts()
+  fleet.declare("web", app(3, 2))
+  fleet.declare("web", spread(3))
+  fleet.report("h1", Report { running: ["stray"] })
+  expect fleet.layout() == "-web -web -web | web web | web"
 }
