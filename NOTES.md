@@ -82,7 +82,8 @@
 - A reserved or blocked copy moves only to a host that can start it at once, and takes the one of
   those with the fewest. A reserved one stays if that has more than its own host, unless its own has
   an unknown process, or a displaced one that might be spared.
-- A declaration that changes only `spread` starts, stops and moves nothing, even a reservation.
+- A declaration that changes only `spread` starts, stops and moves nothing, even a reservation. It
+  applies from the next change.
 
 ### Stopping and updating
 - A copy is replaced as soon as its stop is ordered, so more than `copies` may briefly run.

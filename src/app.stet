@@ -63,6 +63,10 @@ pub fn App.template(self, name: Str) -> Template {
   }
 }
 
+pub fn App.differs_only_in_spread(self, other: App) -> Bool {
+  other == App { ..self, spread: not @spread }
+}
+
 // Whether a process that was made from this has to be replaced to match the declaration.
 pub fn Template.is_outdated(self, app: App) -> Bool {
   @command != app.command or @memory != app.memory or @cpu != app.cpu

@@ -90,7 +90,9 @@ fn declare(developer: Developer, request: Request, name: Str, app: App) -> Respo
       )
     }
 
-    state.replan(before, edit tx)
+    // A plan could move a reservation for that alone, and so let another copy displace.
+    is_only_spread = before.apps.get(key) is some(was) and was.differs_only_in_spread(app)
+    if not is_only_spread { state.replan(before, edit tx) }
     http.json_of(status, app)
   })
 }

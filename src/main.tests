@@ -484,6 +484,7 @@ fn declare_at_random(number: Int, edit rng: random.Rng) -> Reply {
     .put("memory", 1 + rng.below(6))
     .put("priority", rng.below(3))
     .put("avoid", avoid)
+    .put("spread", rng.below(2) == 0)
     .put("share_host_with", companions)
   client("dev").put("/apps/app{number}", app.finish())
 }
@@ -746,9 +747,10 @@ test "two hosts that are drained at once don't take each other's copies down" {
 }
 
 // Declares web, with this JSON as its `spread`.
-fn declare_spread(copies: Int, spread: Str, memory: Int = 2) -> Reply {
-  fields = `"command":"run web","cpu":1,"copies":` + "{copies}" + `,"memory":` + "{memory}"
-  client("dev").put("/apps/web", `{` + fields + `,"spread":` + spread + `}`)
+fn declare_spread(copies: Int, spread: Str, command: Str = "run web") -> Reply {
+  app = json.object().put("command", command).put("copies", copies).put("memory", 2).put("cpu", 1)
+  body = app.put("priority", 5).put("spread", "SPREAD").finish()
+  client("dev").put("/apps/web", body.replace(`"SPREAD"`, spread))
 }
 
 test "spread is false unless it's given, has to be true or false, and survives a restart" {
@@ -774,5 +776,32 @@ test "hosts are told to start a spread application's copies evenly" {
     for (name, memory) in [("h1", 20), ("h2", 30), ("h3", 40)] { _ = join(name, memory) }
     _ = declare_spread(4, spread)
     expect ["h1", "h2", "h3"].map(name => starts(check_in(name)).size) == expected
+  })
+}
+
+test "turning spread on starts and stops nothing, and applies to the next copy" {
+  with_server(() => {
+    _ = declare_spread(2, "false")
+    running = join_and_run("h1", 20)
+    _ = join("h2", 30)
+    expect declare_spread(2, "true").status() == 200
+    expect check_in("h1", running).body == nothing_to_do and check_in("h2").body == nothing_to_do
+    expect show("/apps/web").int_at("counts.outdated") == 0
+    _ = declare_spread(3, "true")
+    expect starts(check_in("h2")).size == 1
+  })
+}
+
+test "turning spread off doesn't move a reservation, whose room another would displace for" {
+  with_server(() => {
+    for (name, memory) in [("h1", 5), ("h2", 4)] { _ = join(name, memory) }
+    _ = declare_spread(2, "true")
+    _ = declare("batch", 1, 3)
+    for name in ["h1", "h2"] { _ = check_in(name, starts(check_in(name))) }
+    _ = declare_spread(2, "true", command: "v2")
+    _ = declare("large", 1, 5, priority: 3)
+    expect states_on("h1") == ["outdated", "running", "reserved"]
+    expect declare_spread(2, "false", command: "v2").status() == 200
+    expect states_on("h1") == ["outdated", "running", "reserved"] and states_on("h2") == ["running"]
   })
 }

@@ -115,6 +115,15 @@ pub State is saved_state.Stored {
 
     tx.guard_rule("processes carry their declared rules", as_declared)
 
+    has_turned_spread = not apps.all_changes(before.apps, (_, was, now) => {
+      not (was is some(one) and now is some(other) and one.differs_only_in_spread(other))
+    })
+
+    tx.guard_rule(
+      "changing only spread changes no host",
+      not has_turned_spread or hosts.all_changes(before.hosts, (_, was, now) => was == now),
+    )
+
     // Most changes stop nothing, and needn't copy the cluster.
     if not hosts.all_changes(before.hosts, (_, was, now) => stops_nothing(was, now)) {
       guard_stops(before.cluster(), after.cluster(), edit tx)

@@ -390,3 +390,15 @@ test "a copy that an earlier planner left waiting is tried again, though nothing
   expect state.cluster().placed_copies().get("api") == 1
   expect state.is_planned() and not before.is_planned()
 }
+
+test "a change of spread can't be saved with a change to a host" {
+  var fleet = Fleet([10, 20])
+  fleet.declare("web", app(1, 4))
+  is_host_changed = each(false, true)
+  broken = broken_by(state_of(fleet), "dev", 1, state => {
+    state.apps.put("web", App { ..app(1, 4), spread: true })
+    if is_host_changed { state.change_host("h2", host => host.set_draining(true)) }
+  })
+
+  expect broken == if is_host_changed { "changing only spread changes no host" } else { "" }
+}
