@@ -74,7 +74,8 @@
 - Running, starting and reserved copies count, even outdated ones. Stopping ones don't, and neither
   does the one that's being replaced.
 - Replacements are spread too, whatever they replace. But a companion that's brought goes with its
-  follower, and one that's needed is updated on its own host.
+  follower, and one that's needed is updated on its own host. Of the copies that the same change has
+  placed, a follower takes along the latest that it can.
 - It displaces only if no host has room. The count then decides only among hosts whose victims are
   as important and as many.
 - A host that hasn't yet been told to stop a displaced process comes after the others that have

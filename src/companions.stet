@@ -253,7 +253,11 @@ fn Cluster.withdrawals(self, apps: [Text], follower: Str, pass: Pass) -> List<Wi
   var found = List<Withdrawal>(), changed = Map<Text, Host>(), left = Set.of(apps)
   for app in apps {
     if not left.has(app) { continue }
-    for id, name in pass.reserved.get(app) else continue {
+    reservations = pass.reserved.get(app) else continue
+    for tries in 0..reservations.size {
+      // A spread application gives up its latest first, since that's where it has the most.
+      at = if @apps[app].spread { reservations.size - 1 - tries } else { tries }
+      (id, name) = (reservations.key_at(at), reservations.value_at(at))
       host = changed.get(name) else @hosts[name]
       reserved = host.process(id) else continue
       if neighbors.is_needed(host, reserved) { continue }

@@ -39,6 +39,8 @@ pub fn Fleet.plan(edit self) {
   change.expect_stalled_updates_explained()
   change.expect_draining_hosts_left()
   change.expect_needed_companions_brought()
+  change.expect_copies_spread()
+  change.expect_nothing_displaced_to_spread()
   model.expect_declared_rules(@cluster)
   audit = Audit(@planned, @cluster)
   expect audit.displaces_fairly()

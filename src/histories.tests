@@ -27,6 +27,7 @@ type World {
   avoids_one_in: Int,
   follows_one_in: Int,
   has_drains: Bool = false,
+  has_spread: Bool = false,
 }
 
 fn World.new(seed: u64) -> World {
@@ -56,6 +57,7 @@ fn World.random_app(edit self, position: Int) -> App {
     priority: Priority(@rng.below(4)),
     avoid: Names(avoid),
     share_host_with: Names(companions),
+    spread: @has_spread and @rng.below(3) > 0,
   }
 }
 
@@ -76,6 +78,12 @@ fn World.random_event(edit self) {
   if not @fleet.cluster.hosts.has(host) and @rng.below(2) == 0 { return @register(host) }
   if @has_drains and @fleet.cluster.hosts.has(host) and @rng.below(6) == 0 {
     return @begin_or_end_drain(host)
+  }
+
+  // The service makes no plan for this alone.
+  if @has_spread and @rng.below(12) == 0 and edit @fleet.cluster.apps.get(name) is some(app) {
+    app.spread = not app.spread
+    return
   }
 
   match @rng.below(if @fleet.cluster.hosts.has(host) { 18 } else { 6 }) {
@@ -192,8 +200,8 @@ fn World.fill(edit self, copies: Copies, priority: Priority? = none) {
   for name in host_names + host_names { @check_in(name, gets_reply: true) }
 }
 
-fn run_history(seed: u64, has_drains: Bool = false) {
-  var world = World { ..World(seed), has_drains }
+fn run_history(seed: u64, has_drains: Bool = false, has_spread: Bool = false) {
+  var world = World { ..World(seed), has_drains, has_spread }
 
   // Otherwise a drain would seldom find much running.
   if has_drains and seed % 5 < 3 { world.fill(Copies(1 + world.rng.below(2))) }
@@ -245,14 +253,25 @@ test "the rules hold through some rare histories with drains" {
   )
 }
 
+test "the rules hold through any history with spread" (seed: u64, has_drains: Bool) {
+  run_history(seed, has_drains, has_spread: true)
+}
+
+test "the rules hold through many fixed histories with spread" {
+  set_time_limit(120s)
+  for seed in 0..500 {
+    run_history(u64(seed), has_drains: seed % 7 < 4, has_spread: true)
+  }
+}
+
 // How many of the application's processes the machines are really running.
 fn World.really_running(self, app: Str) -> Int {
   @machines.values().sum(machine => machine.running.count(it => it.template.app == app))
 }
 
 // Nothing fails here, and nothing may displace, so nothing has cause to take a copy down.
-fn run_maintenance(seed: u64) {
-  var world = World(seed)
+fn run_maintenance(seed: u64, has_spread: Bool) {
+  var world = World { ..World(seed), has_spread }
   world.fill(Copies(1 + world.rng.below(2)), priority: 0)
   at_first = app_names.map(app => world.really_running(app))
   for _ in 0..40 {
@@ -275,7 +294,8 @@ fn run_maintenance(seed: u64) {
 
 test "draining hosts never takes a copy down" {
   set_time_limit(120s)
-  for seed in 0..500 { run_maintenance(u64(seed)) }
+  has_spread = each(false, true)
+  for seed in 0..500 { run_maintenance(u64(seed), has_spread) }
 }
 
 test "an update is held back for a copy that the same plan places" {

@@ -193,3 +193,11 @@ test "blocked copies are spread as they move" {
   fleet.report("h1", Report { running: ["stray"] })
   expect fleet.layout() == "-web -web -web | web web | web"
 }
+
+test "a follower takes a spread companion's new copy from a host that has another" {
+  var fleet = Fleet([3, 4, 10])
+  fleet.declare("batch", app(1, 10))
+  fleet.declare("api", App { ..app(1, 8, priority: 1), share_host_with: ["proxy"] })
+  fleet.declare("proxy", spread(3, priority: 2))
+  expect fleet.layout() == "proxy | proxy | -batch +proxy +api"
+}
