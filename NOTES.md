@@ -83,6 +83,8 @@
 - A reserved or blocked copy moves only to a host that can start it at once, and takes the one of
   those with the fewest. A reserved one stays if that has more than its own host, unless its own has
   an unknown process, or a displaced one that might be spared.
+- Nothing moves to a host that comes later. So copies that are waiting all go to the first host to
+  have room for them, as when a new fleet's hosts check in one by one.
 - A declaration that changes only `spread` starts, stops and moves nothing, even a reservation. It
   applies from the next change.
 

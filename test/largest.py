@@ -5,6 +5,7 @@ With --lose-hosts it goes on to lose half of the hosts at once, which takes anot
 With --companion it also places one that hundreds of applications wait for, which takes 15.
 With --strays it also blocks every copy with an unknown process on its host.
 With --drain-all it drains every host, and not just five.
+With --spread every application is spread.
 With --move-all it does none of that, but has every copy on the move at once.
 """
 import http.client
@@ -17,6 +18,7 @@ import time
 HOSTS = [f"host-{number:03}" for number in range(200)]
 APPS = [f"{'application-' * 5}{number:03}" for number in range(1000)]
 PORT = int(os.environ["PORT"])
+SPREAD = "--spread" in sys.argv
 
 slowest = {}
 running = {host: set() for host in HOSTS}
@@ -38,7 +40,7 @@ def call(caller, method, path, body=None, expect=(200, 201, 204)):
 
 
 def declare(name, **fields):
-    call("ops", "PUT", f"/apps/{name}", {"command": "x" * 2000, "cpu": 1, **fields})
+    call("ops", "PUT", f"/apps/{name}", {"command": "x" * 2000, "cpu": 1, "spread": SPREAD, **fields})
 
 
 def check_in(host):
@@ -71,6 +73,8 @@ def run():
     for host in HOSTS:
         call("ops", "PUT", f"/hosts/{host}", {"memory": 45, "cpu": 1000})
     call("ops", "PUT", "/hosts/extra", {"memory": 1, "cpu": 1}, expect=[409])
+    if SPREAD:
+        settle(HOSTS)  # Otherwise each host would be filled as it came up.
     for priority, name in enumerate(APPS[:500]):
         declare(name, copies=16, memory=1, priority=priority, avoid=absent)
     declare("agent", copies=200, memory=1, priority=9000, avoid=["agent"])
@@ -80,6 +84,9 @@ def run():
         declare(name, copies=1, memory=1, priority=1000, avoid=absent[1:] + ["agent"])
     settle(HOSTS)
     assert totals() == {"running": 8200, "starting": 0, "waiting": 498}
+    if SPREAD:
+        for name in APPS[:500]:
+            assert len({it["host"] for it in call("ops", "GET", f"/apps/{name}")["processes"]}) == 16
     finish("filling the hosts")
 
     declare("agent", copies=200, memory=1, priority=9001, avoid=["agent"])
