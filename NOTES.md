@@ -83,8 +83,8 @@
 - A reserved or blocked copy moves only to a host that can start it at once, and takes the one of
   those with the fewest. A reserved one stays if that has more than its own host, unless its own has
   an unknown process, or a displaced one that might be spared.
-- Nothing moves to a host that comes later. So copies that are waiting all go to the first host to
-  have room for them, as when a new fleet's hosts check in one by one.
+- Copies that are waiting all go to the first host to have room for them, as when a new fleet's
+  hosts check in one by one. They aren't moved when others come.
 - A declaration that changes only `spread` starts, stops and moves nothing, even a reservation. It
   applies from the next change.
 
@@ -154,8 +154,8 @@
 - Ending a drain keeps the old copies that aren't stopping. Their replacements then count as copies,
   and any surplus is stopped as in a scale-down. So a blocked old copy goes if its replacement can
   start, and if a companion is running on both hosts, the one with the less important followers
-  goes. But a running old copy is always kept rather than a replacement that isn't running, and a
-  follower that had joined that replacement waits again.
+  goes. But an old copy that's running on that host is always kept rather than a replacement that
+  isn't running, and a follower that had joined that replacement waits again.
 - While a draining host is lost, its copies' replacements are ordinary ones. If it comes back, each
   old copy runs on until its replacement does.
 
