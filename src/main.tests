@@ -805,3 +805,40 @@ test "turning spread off doesn't move a reservation, whose room another would di
     expect states_on("h1") == ["outdated", "running", "reserved"] and states_on("h2") == ["running"]
   })
 }
+
+// Declares an application with `more` fields, which are in JSON.
+fn declare_with(name: Str, copies: Int, memory: Int, more: Str, command: Str = "run") {
+  app = json.object().put("command", command).put("copies", copies).put("memory", memory)
+  body = app.put("cpu", 1).put("more", 0).finish().replace(`"more":0`, more)
+  expect client("dev").put("/apps/{name}", body).status() is 200 | 201
+}
+
+// The applications that a check-in's reply says to start.
+fn started_apps(reply: Reply) -> List<Text> {
+  List.filled_by(reply.int_at("start.size"), at => reply.text_at("start.{at}.app"))
+}
+
+const beside_proxy = `"share_host_with":["proxy"]`
+
+test "ending a held drain keeps the follower that had nowhere to go, and brings the other back" {
+  with_server(() => {
+    _ = join("h1", 16)
+    _ = declare("proxy", 1, 3)
+    declare_with("a", 1, 4, beside_proxy)
+    declare_with("b", 1, 1, beside_proxy + `,"priority":1`)
+    old_ids = starts(check_in("h1"))
+    _ = check_in("h1", old_ids)
+    _ = join("h2", 4)
+    _ = drain("h1")
+    expect started_apps(check_in("h2")) == ["proxy", "b"]
+    _ = check_in("h2", starts(check_in("h2")))
+    _ = check_in("h1", old_ids[..2], stopped: stops(check_in("h1", old_ids)))
+    expect show("/hosts/h1").json_at("held_by") == `["a"]`
+
+    _ = end_drain("h1")
+    expect states_on("h1") == ["running", "running", "starting"]
+    expect states_on("h2") == ["not_needed", "companion_gone"]
+    reply = check_in("h1", old_ids[..2])
+    expect started_apps(reply) == ["b"] and stops(reply).is_empty()
+  })
+}
