@@ -78,8 +78,11 @@ pub fn Fleet.drain(edit self, name: Str) {
 }
 
 pub fn Fleet.end_drain(edit self, name: Str) {
+  before = copy @cluster
   @cluster.hosts[name].set_draining(false)
   @plan()
+  change = Change { before, after: @cluster }
+  change.expect_unmoved_followers_kept()
 }
 
 // Has the host get its instructions, carry them out, and report that it has.

@@ -298,6 +298,34 @@ test "draining hosts never takes a copy down" {
   for seed in 0..500 { run_maintenance(u64(seed), has_spread) }
 }
 
+// Small applications share hosts, and drains are ended at every stage, often when they're held.
+fn run_abandoned_drains(seed: u64) {
+  var world = World { ..World(seed), avoids_one_in: 50, follows_one_in: 2 }
+  for position, name in app_names {
+    (copies, memory) = (Copies(1 + world.rng.below(3) / 2), Amount(1 + world.rng.below(3)))
+    world.fleet.declare(name, App { ..world.random_app(position), copies, memory, cpu: 1 })
+  }
+
+  for _ in 0..40 {
+    host = host_names[world.rng.below(host_names.size)]
+    match world.rng.below(10) {
+      0..=2 => world.begin_or_end_drain(host)
+      3 => world.register(host)
+      4 => { _ = world.machines[host].running.pop() }
+      else => for _ in 0..=world.rng.below(2) { world.check_in(host, gets_reply: true) }
+    }
+
+    world.expect_rules()
+  }
+}
+
+test "the rules hold when any drains are ended halfway" (seed: u64) { run_abandoned_drains(seed) }
+
+test "the rules hold when many drains are ended halfway" {
+  set_time_limit(120s)
+  for seed in 0..300 { run_abandoned_drains(u64(seed)) }
+}
+
 test "an update is held back for a copy that the same plan places" {
   run_history(each(62_204, 9_900_683_783_891_505_761))
 }

@@ -969,6 +969,26 @@ pub fn Change.expect_needed_companions_brought(self) {
   }
 }
 
+// Whether it's a follower that's running on a draining host, and its replacement has no place.
+fn has_nowhere_to_go(cluster: Cluster, process: Process) -> Bool {
+  process.is_running
+    and not process.template.companions.is_empty()
+    and moving_copies(cluster, process.template.app)
+      .any(it => it.leaving[0].id == process.id and it.replacement is none)
+}
+
+// This change ends a drain, which was still on in `before`. Dropping that host's replacements would
+// keep every follower that has nowhere to go, so no choice of surplus may cost one.
+pub fn Change.expect_unmoved_followers_kept(self) {
+  for host in draining_hosts(@before) {
+    for process in @stopped(host) {
+      if process.stage is :stopping(:not_needed | :companion_gone) {
+        expect not has_nowhere_to_go(@before, process)
+      }
+    }
+  }
+}
+
 // Whether a copy is still staying on this draining host, though its replacement is running.
 pub fn has_arrived_move(cluster: Cluster, host: Str) -> Bool {
   staying_on(cluster, host).any(process => {
