@@ -7,6 +7,9 @@
 - **Should a spread copy wait for a stop, rather than go to a host that has more of its copies?** It
   does, or an update on full hosts would pile the copies up on an empty one. So a stop that hangs
   keeps it waiting, until the stop is confirmed or that host is drained or lost.
+- **What if a follower that had moved can't come back when a held drain ends?** The one that
+  couldn't move is kept all the same. The other then waits, however important, if its old room has
+  been taken or a second companion of its own has left that host for good.
 
 ## Rules that must always hold
 1. A host is never assigned more memory or processor units than it offers.
@@ -60,9 +63,10 @@
 - A companion goes where the copies that need it have room. So if more copies wait for one than it
   has to spare, each would rather join it than bring it, and a group that others have to join takes
   the host with the most room. Both only decide among hosts that would displace alike.
-- A lesser follower can keep a more important one from a companion that the same change places, in
-  one case. The greater has room only because that change also begins to update a lesser companion
-  on its own host, to a smaller size. By then the lesser follower has had its turn.
+- A lesser follower can keep a more important one from a companion that the same change places, if
+  the greater's chance comes only after the lesser has had its turn. That's so if the change begins
+  to update a lesser companion on its own host, to a smaller size, or if a lesser copy displaces
+  another of the greater's companions, or brings it as a drain's replacement.
 - After an upgrade that changes these rules, the first check-in or other change applies them.
 - Running copies are never moved just to pack better, so a follower that's declared later than its
   companion can be shut out. Add a copy of the companion, and then scale it back.
@@ -156,6 +160,10 @@
   start, and if a companion is running on both hosts, the one with the less important followers
   goes. But an old copy that's running on that host is always kept rather than a replacement that
   isn't running, and a follower that had joined that replacement waits again.
+- When a drain ends, a running follower whose replacement has no place keeps running, with its
+  companions, even on another host that's still draining. Where one of those would have gone, its
+  own replacement goes instead. Followers that had moved there are restarted, even more important
+  ones, and that isn't a displacement.
 - While a draining host is lost, its copies' replacements are ordinary ones. If it comes back, each
   old copy runs on until its replacement does.
 

@@ -3,8 +3,12 @@ part of planner
 
 // Gives each copy on a draining host a move. Any other process leaves its move if that's over, or
 // has a better replacement, as it may when a lost host comes back.
-fn Cluster.update_moves(edit self, edit ids: Ids) {
+fn Cluster.update_moves(edit self, ending: Ending?, edit ids: Ids) {
   claim frees_nothing(old @hosts, @hosts)
+
+  for place in ending?.lesser_replacements(self) else [] {
+    @hosts[place.host].set_move(place.id, none)
+  }
 
   replacements = moves.replacements(@hosts, _ => true)
   var leaving = Set<MoveId>()

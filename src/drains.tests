@@ -313,3 +313,67 @@ test "ending a drain keeps a running companion, though a follower has joined its
   fleet.end_drain("h1")
   expect fleet.layout() == "proxy | -proxy -api"
 }
+
+// Drains h1 until proxy and b have moved to h2, which has no room for a.
+fn Fleet.hold_drain(edit self) {
+  @add_host("h2", 4)
+  @all_obey()
+  @drain("h1")
+  @obey("h2")
+  @obey("h1")
+}
+
+// h1 runs proxy, and its followers a and b.
+fn with_two_followers() -> Fleet {
+  var fleet = Fleet([16])
+  fleet.declare("proxy", App { ..app(1, 3), avoid: ["proxy"] })
+  fleet.declare("a", beside("proxy", app(1, 4)))
+  fleet.declare("b", beside("proxy", app(1, 1, priority: 2)))
+  fleet
+}
+
+test "ending a held drain brings a moved follower back, rather than stop one on a third host" {
+  var fleet = with_two_followers()
+  fleet.add_host("h3", 4)
+  fleet.declare("proxy", App { ..app(2, 3), avoid: ["proxy"] })
+  fleet.declare("c", App { ..beside("proxy", app(1, 1, priority: 1)), avoid: ["a", "b"] })
+  fleet.hold_drain()
+  expect fleet.layout() == "proxy a | proxy c | proxy b"
+  fleet.end_drain("h1")
+  expect fleet.layout() == "proxy a b | proxy c | -proxy -b"
+}
+
+test "ending a held drain stops no follower if a third host's companion has none" {
+  var fleet = with_two_followers()
+  fleet.add_host("h3", 3)
+  fleet.declare("proxy", App { ..app(2, 3), avoid: ["proxy"] })
+  fleet.hold_drain()
+  fleet.end_drain("h1")
+  expect fleet.layout() == "proxy a | -proxy | proxy b"
+}
+
+test "ending a drain keeps the more important follower's companion, if the other has a place" {
+  var fleet = with_two_followers()
+  fleet.obey("h1")
+  fleet.add_host("h2", 8)
+  fleet.drain("h1")
+  fleet.run_only("h2", ["proxy", "b"])
+  fleet.obey("h1")
+  fleet.end_drain("h1")
+  expect fleet.layout() == "-proxy -a | proxy b a"
+}
+
+test "a follower of two keeps both companions, when one has to stay for a follower that can't move" {
+  var fleet = Fleet([20])
+  for name in ["cache", "proxy"] { fleet.declare(name, app(1, 1)) }
+  fleet.declare("a", beside("proxy", app(1, 9)))
+  fleet.declare("b", App { ..app(1, 1), share_host_with: ["cache", "proxy"] })
+  fleet.declare("c", beside("cache", app(1, 1, priority: 5)))
+  fleet.obey("h1")
+  fleet.add_host("h2", 4)
+  fleet.drain("h1")
+  fleet.run_only("h2", ["cache", "proxy", "c"])
+  fleet.obey("h1")
+  fleet.end_drain("h1")
+  expect fleet.layout() == "cache proxy a b c | -cache -c -proxy -b"
+}

@@ -25,14 +25,15 @@ pub fn app(copies: Copies, memory: Amount, priority: Priority = 0) -> App {
 
 // It also tests that knowing the last plan makes no difference to this one, that each stop is fair,
 // and that the store's rules would let it be saved.
-pub fn Fleet.plan(edit self) {
+pub fn Fleet.plan(edit self, ended: Text? = none) {
   before = copy @cluster
   var from_scratch = copy @cluster, spare_ids = copy @ids
-  from_scratch.plan(Cluster {}, edit spare_ids)
-  @cluster.plan(@planned, edit @ids)
+  from_scratch.plan(Cluster {}, ended, edit spare_ids)
+  @cluster.plan(@planned, ended, edit @ids)
   expect @cluster == from_scratch
-  change = Change { before, after: @cluster }
+  change = Change { before, after: @cluster, ended }
   change.expect_fair_stops()
+  change.expect_unmoved_followers_kept()
   change.expect_no_needless_stop()
   change.expect_no_place_stolen()
   change.expect_no_follower_shut_out()
@@ -78,11 +79,8 @@ pub fn Fleet.drain(edit self, name: Str) {
 }
 
 pub fn Fleet.end_drain(edit self, name: Str) {
-  before = copy @cluster
   @cluster.hosts[name].set_draining(false)
-  @plan()
-  change = Change { before, after: @cluster }
-  change.expect_unmoved_followers_kept()
+  @plan(ended: Text(name))
 }
 
 // Has the host get its instructions, carry them out, and report that it has.

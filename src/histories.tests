@@ -326,6 +326,11 @@ test "the rules hold when many drains are ended halfway" {
   for seed in 0..300 { run_abandoned_drains(u64(seed)) }
 }
 
+// In the first three, a companion has two replacements. The rest reach the model's exceptions.
+test "the rules hold when some rare drains are ended halfway" {
+  run_abandoned_drains(each(4_310, 9_879, 12_653, 4_627, 5_931))
+}
+
 test "an update is held back for a copy that the same plan places" {
   run_history(each(62_204, 9_900_683_783_891_505_761))
 }

@@ -365,8 +365,15 @@ pub fn expect_declared_rules(cluster: Cluster) {
   }
 }
 
-// What one plan did.
-pub data Change { before: read Cluster, after: read Cluster }
+// What one plan did. `ended` is the host whose drain had just ended, if one had.
+pub data Change { before: read Cluster, after: read Cluster, ended: Text? }
+
+// The cluster as it was just before the drain ended.
+fn Change.in_drain(self) -> Cluster? {
+  var cluster = copy @before
+  cluster.hosts[try @ended].set_draining(true)
+  cluster
+}
 
 fn Change.was_staying(self, host: Str, process: Process) -> Bool {
   staying_on(@before, host).any(it => it.id == process.id)
@@ -555,7 +562,7 @@ fn Change.expect_no_worse_copy_kept(self, its_host: Str, surplus: Process) {
     kept = (
       @undisturbed(host) + @stopped(host).filter(it => it.stage is :stopping(:outdated))
     ).filter(it => it.template.app == app and not @has_become_replacement(it))
-    if kept.is_empty() { continue }
+    if kept.is_empty() or kept.any(it => @is_kept_for_unmoved(it, was)) { continue }
 
     // A copy on the move may be needed on either of its hosts.
     needed_on = hosts.filter(
@@ -574,6 +581,27 @@ fn Change.expect_no_worse_copy_kept(self, its_host: Str, surplus: Process) {
     if stake is none { expect kept.all(it => @worth(it) >= @worth(surplus)) }
     expect (stake else -1) >= (cost else -1)
   }
+}
+
+// Whether a drain has ended, and this copy had to be kept in place of that one, for a follower that
+// had nowhere to go. So it is if that one was the replacement of a copy that had to be kept.
+fn Change.is_kept_for_unmoved(self, kept: Process, surplus: Process) -> Bool {
+  in_drain = @in_drain() else return false
+  app = kept.template.app
+  draining_hosts(in_drain).any(host => {
+    there = staying_on(in_drain, host)
+    there.any(
+      it => it.template.app == app and (is_same_copy(it, kept) or is_same_copy(it, surplus))
+    )
+      and there.any(it => {
+        follower = it.template.app
+
+        // A follower of two may lose its replacement with the other companion's.
+        has_two = @after.apps.count((name, _) => @depends(follower, name)) > 1
+        (follower == app or @depends(follower, app))
+          and (has_nowhere_to_go(in_drain, it) or (it.is_running and has_two))
+      })
+  })
 }
 
 // A surplus copy's stop is called off if a replacement would only start again in its place.
@@ -670,9 +698,10 @@ pub fn Change.expect_no_follower_shut_out(self) {
     for name, host in @after.hosts {
       expect not could_bring_companions(@after, host, follower, unplaced + unneeded)
 
-      // NOTES.md has the one case in which a lesser follower keeps the companion.
+      // NOTES.md has the cases in which a lesser follower keeps the companion.
       expect not could_bring_companions(@after, host, follower, unplaced + idle)
         or @fits_only_after_update(name, follower)
+        or @has_late_companion(follower)
     }
   }
 }
@@ -707,6 +736,25 @@ fn Change.fits_only_after_update(self, name: Str, follower: Name) -> Bool {
     })
 
     could_all_join(@after, as_before, host.offer, group)
+  })
+}
+
+// Whether one of the follower's companions could be had only after a lesser copy's turn. That copy
+// has displaced it, or is a drain's replacement and has brought it.
+fn Change.has_late_companion(self, follower: Name) -> Bool {
+  reachable_hosts(@after).any(host => {
+    lesser = apps_of(@arrivals(host)).filter(it => @priority(it) < @priority(follower))
+    @stopped(host).any(it => {
+      @depends(follower, it.template.app)
+        and lesser.any(by => it.stage == :stopping(:displaced(by)))
+    })
+      or @arrivals(host).any(it => {
+        app = it.template.app
+        @depends(follower, app)
+          and lesser.any(other => @depends(other, app))
+          and moving_copies(@after, app)
+            .any(moving => moving.replacement == it and is_needed(@after, moving.leaving[0]))
+      })
   })
 }
 
@@ -977,13 +1025,14 @@ fn has_nowhere_to_go(cluster: Cluster, process: Process) -> Bool {
       .any(it => it.leaving[0].id == process.id and it.replacement is none)
 }
 
-// This change ends a drain, which was still on in `before`. Dropping that host's replacements would
-// keep every follower that has nowhere to go, so no choice of surplus may cost one.
+// When a drain ends, dropping that host's replacements would keep every follower that has nowhere
+// to go, so no choice of surplus may cost one.
 pub fn Change.expect_unmoved_followers_kept(self) {
-  for host in draining_hosts(@before) {
+  in_drain = @in_drain() else return
+  for host in draining_hosts(in_drain) {
     for process in @stopped(host) {
       if process.stage is :stopping(:not_needed | :companion_gone) {
-        expect not has_nowhere_to_go(@before, process)
+        expect not has_nowhere_to_go(in_drain, process)
       }
     }
   }

@@ -3,6 +3,7 @@ part companions, drains
 
 import ./app { App, Template, all_companions }
 import ./choice { Bringable, Choice, Demand, Way }
+import ./ending { Ending }
 import ./fit
 import ./host { Host, Process, max_processes, still_holds }
 import ./ids { Ids, MoveId, ProcessId }
@@ -25,8 +26,8 @@ pub spec fn frees_nothing(before: Map<Text, Host>, after: Map<Text, Host>) -> Bo
 }
 
 // Brings the hosts as near as they can get to what's declared. `before` is the cluster as the last
-// plan left it, and only saves work.
-pub fn Cluster.plan(edit self, before: Cluster, edit ids: Ids) {
+// plan left it, and only saves work. `ended` is the host whose drain has just ended, if one has.
+pub fn Cluster.plan(edit self, before: Cluster, ended: Text?, edit ids: Ids) {
   claim frees_nothing(old @hosts, @hosts)
 
   var blocked = @places((host, it) => host.is_blocked(it) and not host.is_draining)
@@ -34,8 +35,9 @@ pub fn Cluster.plan(edit self, before: Cluster, edit ids: Ids) {
   @update_rules()
   @stop_rule_breakers()
   outrun = @outrun_replacements()
-  @update_moves(edit ids)
-  @stop_surplus(outrun)
+  ending = ended.map(name => Ending(self, name))
+  @update_moves(ending, edit ids)
+  @stop_surplus(outrun, ending)
   @leave_draining_hosts(stops_replaced: false)
   @start_reserved()
 
@@ -294,23 +296,26 @@ fn Cluster.start_reserved(edit self) {
 }
 
 // Applications that are to have no copies go first, so that nothing is kept for their sake. Then
-// come companions, so that a follower's surplus is the copies that are left without them.
-fn Cluster.stop_surplus(edit self, outrun: Set<ProcessId>) {
+// come companions, so that a follower's surplus is the copies that are left without them. If a
+// drain has ended, those that have to stay for a follower come before the rest, which can suit
+// them.
+fn Cluster.stop_surplus(edit self, outrun: Set<ProcessId>, ending: Ending?) {
   claim frees_nothing(old @hosts, @hosts)
 
   too_many = @placed_copies().filter_map((name, count) => {
     if count > (@apps.get(name)?.copies else 0) { name } else { none }
   })
 
-  order = too_many.sorted_by(
-    name => ((@apps.get(name)?.copies else 0) > 0, all_companions(@apps, name).size)
-  )
+  anchored = ending?.companions_of_unmoved(self) else Set<Text>()
+  order = too_many.sorted_by(name => {
+    ((@apps.get(name)?.copies else 0) > 0, not anchored.has(name), all_companions(@apps, name).size)
+  })
 
   for app in order {
     invariant frees_nothing(old @hosts, @hosts)
 
     loop {
-      places = surplus.next_to_stop(self, app, outrun)
+      places = surplus.next_to_stop(self, app, outrun, ending)
       if places.is_empty() { break }
       @stop_not_needed(places)
     }

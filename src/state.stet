@@ -49,7 +49,11 @@ pub fn State.replan(edit self, before: State, edit tx: Tx) {
   claim identical(self, State { ..old self, hosts: @hosts, versions: @versions })
 
   var cluster = @cluster(), ids = Ids(tx.new_id())
-  cluster.plan(if @is_planned() { before.cluster() } else { Cluster {} }, edit ids)
+  ended = cluster.hosts.keys().first_where(name => {
+    not cluster.hosts[name].is_draining and before.hosts.read(name, it => it.is_draining) == true
+  })
+
+  cluster.plan(if @is_planned() { before.cluster() } else { Cluster {} }, ended, edit ids)
   if not @is_planned() { @versions.put("planner", planner_version) }
   for name, host in cluster.hosts {
     if @hosts.read(name, saved => saved == host) != some(true) { @hosts.put(name, host) }

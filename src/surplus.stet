@@ -1,5 +1,6 @@
 // Chooses the copies to stop when an application has too many.
 import ./app { App }
+import ./ending { Ending }
 import ./host { Host, Process }
 import ./ids { MoveId, ProcessId }
 import ./moves { Move }
@@ -22,14 +23,27 @@ fn worth(host: Host, process: Process, app: App, under_way: Map<MoveId, Move>) -
 }
 
 // `stake` is the highest priority among the followers that would go with it, and be missed. A copy
-// that's on the move has several `places`, and the one that counts is first.
-data Spare { places: List<Place>, worth: Worth, has_followers: Bool = false, stake: Int? = none }
+// that's on the move has several `places`, and the one that counts is first. It's anchored if a
+// drain has just ended, and it's a follower that couldn't move, or the companion of one.
+data Spare {
+  places: List<Place>,
+  worth: Worth,
+  has_followers: Bool = false,
+  stake: Int? = none,
+  is_anchored: Bool = false,
+}
 
-// Returns the next copies to stop, or none if the application has no surplus. They go by their
-// followers' stake, then by their own worth, and then newest first. The list ends at one that takes
-// followers along, since that changes the others' stakes. No follower keeps a replacement that has
-// been `outrun`, or ending a drain could take down the copy that it was to replace.
-pub fn next_to_stop(cluster: Cluster, name: Str, outrun: Set<ProcessId>) -> List<Place> {
+// Returns the next copies to stop, or none if the application has no surplus. Those that are
+// anchored go last. Otherwise they go by their followers' stake, then by their own worth, and then
+// newest first. The list ends at one that takes followers along, since that changes the others'
+// stakes. No follower keeps a replacement that has been `outrun`, or ending a drain could take down
+// the copy that it was to replace.
+pub fn next_to_stop(
+  cluster: Cluster,
+  name: Str,
+  outrun: Set<ProcessId>,
+  ending: Ending?,
+) -> List<Place> {
   copies = cluster.copies_of(name)
   app = cluster.apps.get(name) else return places_of(copies)
   if app.copies == 0 { return places_of(copies) }
@@ -72,17 +86,23 @@ pub fn next_to_stop(cluster: Cluster, name: Str, outrun: Set<ProcessId>) -> List
   tally = Tally(cluster, concerned, under_way, uncounted)
   for edit spare in spares {
     for place in spare.places {
-      if not seen.add(place.host) { continue }
-      followers = followers_on[place.host]
+      host = cluster.hosts[place.host]
+      followers: [Process] = if seen.add(place.host) { followers_on[place.host] } else { [] }
       if not followers.is_empty() { spare.has_followers = true }
+      if ending is some(ended) {
+        going = [host.processes[host.position_of(place.id)]] + followers
+        if going.any(it => ended.is_unmoved(cluster, it)) { spare.is_anchored = true }
+      }
+
       if outrun.has(place.id) { continue }
-      if tally.stake(cluster.hosts[place.host], followers) is some(stake) {
+      if tally.stake(host, followers) is some(stake) {
         spare.stake = max(stake, spare.stake else stake)
       }
     }
   }
 
-  spares.sort_by(spare => -(spare.stake else -1))
+  if ending is some(ended) { lower_stakes(edit spares, ended) }
+  spares.sort_by(spare => (not spare.is_anchored, -(spare.stake else -1)))
   var chosen = List<Place>()
   for spare in reverse spares[app.copies..] {
     chosen += spare.places
@@ -90,6 +110,16 @@ pub fn next_to_stop(cluster: Cluster, name: Str, outrun: Set<ProcessId>) -> List
   }
 
   chosen
+}
+
+// If an anchored copy would have gone, its own replacement goes instead, and not some third copy.
+// The followers that had moved can come back, where that one's might have nowhere to go.
+fn lower_stakes(edit spares: [Spare], ending: Ending) {
+  for anchor in spares.filter(it => it.is_anchored) {
+    replacement = ending.replacement_of(anchor.places[0].id) else continue
+    edit spare = spares.first_where(it => it.places.has(replacement)) else continue
+    if (anchor.stake else -1) < (spare.stake else -1) { spare.stake = anchor.stake }
+  }
 }
 
 fn places_of(copies: [(Text, Process)]) -> List<Place> {

@@ -1,0 +1,57 @@
+// What a plan has to know when a drain has just ended. The old copies and their replacements are
+// all copies by then, and the hosts no longer show which were which.
+import ./app { all_companions }
+import ./host { Process }
+import ./ids { ProcessId }
+import ./moves
+import ./neighbors
+import ./planner { Cluster, Place }
+
+// `host` is the one whose drain has ended. `replacements` has each process that was staying there
+// or on another draining host, with the place of its replacement if it had one.
+pub type Ending { host: Text, replacements: Map<ProcessId, Place?> = Map() }
+
+pub fn Ending.new(cluster: Cluster, host: Str) -> Ending {
+  var hosts = copy cluster.hosts, ending = Ending { host }
+  hosts[host].set_draining(true)
+  for _, move in moves.under_way(hosts) {
+    place = move.replacement.map(it => Place { host: it.host, id: it.process.id })
+    for member in [move.old_copy] + move.stranded { ending.replacements[member.process.id] = place }
+  }
+
+  ending
+}
+
+pub fn Ending.replacement_of(self, id: ProcessId) -> Place? { copy (try @replacements.get(id)) }
+
+// Whether it's a running follower whose replacement has no place, or has just lost it.
+pub fn Ending.is_unmoved(self, cluster: Cluster, process: Process) -> Bool {
+  if not process.is_running or process.template.companions.is_empty() { return false }
+  replacement = @replacements.get(process.id) else return false
+  place = replacement else return true
+  cluster.hosts[place.host].process(place.id)?.is_staying() != true
+}
+
+// A copy that's still on the move may now have two replacements, one of them on this host. The one
+// that a follower can't do without stays in the move, and these are the others.
+pub fn Ending.lesser_replacements(self, cluster: Cluster) -> List<Place> {
+  host = cluster.hosts[@host]
+  host.processes.filter_map(process => {
+    other = try @replacement_of(process.id)
+    going = neighbors.followers(host, process.template.app)
+    if going.any(it => @is_unmoved(cluster, it)) { other } else { none }
+  })
+}
+
+// The applications that the unmoved followers need.
+pub fn Ending.companions_of_unmoved(self, cluster: Cluster) -> Set<Text> {
+  var followers = Set<Text>(), companions = Set<Text>()
+  for _, host in cluster.hosts {
+    for process in host.processes {
+      if @is_unmoved(cluster, process) { followers.add(process.template.app) }
+    }
+  }
+
+  for name in followers { companions.add_all(all_companions(cluster.apps, name)) }
+  companions
+}
