@@ -842,3 +842,43 @@ test "ending a held drain keeps the follower that had nowhere to go, and brings 
     expect started_apps(reply) == ["b"] and stops(reply).is_empty()
   })
 }
+
+test "ending a drain doesn't stop the running copy on another draining host" {
+  with_server(() => {
+    _ = declare("db", 1, 2)
+    db = join_and_run("h1", 2)
+    _ = join("h2", 2)
+    declare_with("api", 1, 3, `"share_host_with":["db"]`)
+    _ = drain("h1")
+    _ = join("h3", 5)
+    for name in ["h2", "h3"] {
+      _ = drain(name)
+      _ = end_drain(name)
+    }
+
+    expect check_in("h1", db).body == nothing_to_do
+    expect show("/hosts/h1").text_at("drain") == "draining"
+    told = ["h2", "h3"].filter(name => started_apps(check_in(name)).has("db"))
+    expect told.size == 1 and states_on("h1") == ["running"]
+    _ = check_in(told[0], starts(check_in(told[0])))
+    expect states_on("h1") == ["drained"]
+  })
+}
+
+test "ending a drain stops a copy that has never run, and not one that's running on a third host" {
+  with_server(() => {
+    for (name, memory) in [("h1", 6), ("h2", 4), ("h3", 6)] { _ = join(name, memory) }
+    _ = declare("a", 1, 4)
+    running = starts(check_in("h2"))
+    _ = check_in("h2", running)
+    _ = declare("a", 2, 4)
+    for (name, copies) in [("b", 2), ("c", 1)] {
+      declare_with(name, copies, 1, `"share_host_with":["a"]`)
+    }
+
+    expect states_on("h1").size == 3 and counts_of("c") == (0, 0, 1)
+    _ = drain("h1")
+    _ = end_drain("h1")
+    expect check_in("h2", running).body == nothing_to_do and counts_of("a") == (1, 1, 0)
+  })
+}
