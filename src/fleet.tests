@@ -34,6 +34,7 @@ pub fn Fleet.plan(edit self, ended: Text? = none) {
   change = Change { before, after: @cluster, ended }
   change.expect_fair_stops()
   change.expect_unmoved_followers_kept()
+  change.expect_idle_copies_stopped_first()
   change.expect_no_needless_stop()
   change.expect_no_place_stolen()
   change.expect_no_follower_shut_out()

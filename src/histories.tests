@@ -331,6 +331,39 @@ test "the rules hold when some rare drains are ended halfway" {
   run_abandoned_drains(each(4_310, 9_879, 12_653, 4_627, 5_931))
 }
 
+// A companion is running, and gets more copies and followers. Drains then begin and end faster than
+// the hosts start those.
+fn run_hasty_drains(seed: u64) {
+  var world = World { ..World(seed), avoids_one_in: 50, follows_one_in: 2 }
+  companion = App { ..world.random_app(0), copies: 1, memory: Amount(3 + world.rng.below(4)) }
+  world.fleet.declare("a", companion)
+  for name in host_names + host_names { world.check_in(name, gets_reply: true) }
+  world.fleet.declare("a", App { ..companion, copies: Copies(1 + world.rng.below(2)) })
+  for position in 1..4 {
+    world.fleet.declare(app_names[position], App { ..world.random_app(position), cpu: 1 })
+  }
+
+  for _ in 0..30 {
+    host = host_names[world.rng.below(host_names.size)]
+    match world.rng.below(10) {
+      0 => world.check_in(host, gets_reply: true)
+      1 => world.register(host)
+      else => world.begin_or_end_drain(host)
+    }
+
+    world.expect_rules()
+  }
+}
+
+test "the rules hold when any drains come faster than check-ins" (seed: u64) {
+  run_hasty_drains(seed)
+}
+
+test "the rules hold when many drains come faster than check-ins" {
+  set_time_limit(120s)
+  for seed in 0..300 { run_hasty_drains(u64(seed)) }
+}
+
 test "an update is held back for a copy that the same plan places" {
   run_history(each(62_204, 9_900_683_783_891_505_761))
 }

@@ -1038,6 +1038,41 @@ pub fn Change.expect_unmoved_followers_kept(self) {
   }
 }
 
+// Whether no part of this one's copy was running when the plan began, and no running follower would
+// have been left without a companion if it had gone.
+fn Change.was_idle(self, process: Process) -> Bool {
+  app = process.template.app
+  parts = @processes_of(process).map(it => copy it.id)
+  reachable_hosts(@before).all(host => {
+    there = staying_on(@before, host)
+    own = there.filter(it => parts.has(it.id))
+    has_other = @undisturbed(host).any(it => it.template.app == app and not parts.has(it.id))
+    is_needed = there.any(it => it.is_running and @depends(it.template.app, app))
+    own.is_empty() or (own.all(it => not it.is_running) and (has_other or not is_needed))
+  })
+}
+
+// When a drain ends, no running copy is surplus while an idle one is kept. Nor is one on a draining
+// host, while a process that could be its replacement is.
+pub fn Change.expect_idle_copies_stopped_first(self) {
+  if @ended is none { return }
+  hosts = reachable_hosts(@after)
+  for host in hosts {
+    for process in @stopped(host) {
+      if not process.is_running or process.stage is not :stopping(:not_needed) { continue }
+      if @is_left_over(process) { continue }
+      was = @before.hosts[host].process(process.id) else panic("it was staying")
+      for other in hosts {
+        for kept in staying_on(@before, other).filter(it => it.template.app == was.template.app) {
+          if kept.is_running or not @undisturbed(other).any(it => it.id == kept.id) { continue }
+          is_own = is_same_copy(kept, was)
+          expect not (is_own and @after.hosts[host].is_draining) and not @was_idle(kept)
+        }
+      }
+    }
+  }
+}
+
 // Whether a copy is still staying on this draining host, though its replacement is running.
 pub fn has_arrived_move(cluster: Cluster, host: Str) -> Bool {
   staying_on(cluster, host).any(process => {
