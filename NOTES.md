@@ -29,6 +29,8 @@
 11. Nothing is displaced just to spread copies.
 12. Turning `spread` on or off never by itself stops a running copy.
 13. If no application is spread, hosts are chosen by the rules under Placing alone.
+14. Ending a drain never stops a running copy as surplus while one that isn't running, and that no
+    running follower needs, could go instead.
 
 ## Other rules
 
@@ -158,8 +160,9 @@
 - Ending a drain keeps the old copies that aren't stopping. Their replacements then count as copies,
   and any surplus is stopped as in a scale-down. So a blocked old copy goes if its replacement can
   start, and if a companion is running on both hosts, the one with the less important followers
-  goes. But an old copy that's running on that host is always kept rather than a replacement that
-  isn't running, and a follower that had joined that replacement waits again.
+  goes. But an old copy that's running on that host is kept rather than a replacement that isn't.
+- When a drain ends, the surplus is taken first from copies that aren't running and that no running
+  follower needs, on any host. A follower that had joined such a copy waits again.
 - When a drain ends, a running follower whose replacement has no place keeps running, with its
   companions, even on another host that's still draining. Where one of those would have gone, its
   own replacement goes instead. Followers that had moved there are restarted, even more important

@@ -25,22 +25,39 @@ pub fn Ending.new(cluster: Cluster, host: Str) -> Ending {
 pub fn Ending.replacement_of(self, id: ProcessId) -> Place? { copy (try @replacements.get(id)) }
 
 // Whether it's a running follower whose replacement has no place, or has just lost it.
-pub fn Ending.is_unmoved(self, cluster: Cluster, process: Process) -> Bool {
+fn Ending.is_unmoved(self, cluster: Cluster, process: Process) -> Bool {
   if not process.is_running or process.template.companions.is_empty() { return false }
   replacement = @replacements.get(process.id) else return false
   place = replacement else return true
   cluster.hosts[place.host].process(place.id)?.is_staying() != true
 }
 
-// A copy that's still on the move may now have two replacements, one of them on this host. The one
-// that a follower can't do without stays in the move, and these are the others.
+// What a copy is to the processes that are running, from least to most. One that's `idle` isn't
+// running, and no running follower needs it. One that's `anchored` is an unmoved follower, or is
+// needed by one.
+pub type Use = idle | in_use | anchored
+
+// `going` is the copy's process, and the followers that would go with it.
+pub fn Ending.use_of(self, cluster: Cluster, going: [Process]) -> Use {
+  if going.any(it => @is_unmoved(cluster, it)) { return :anchored }
+  if going.any(it => it.is_running) { :in_use } else { :idle }
+}
+
+// A copy that's still on the move may now have two replacements, one of them on this host. If one
+// is of less use, it's that one that has to leave the move, and may be surplus.
 pub fn Ending.lesser_replacements(self, cluster: Cluster) -> List<Place> {
-  host = cluster.hosts[@host]
-  host.processes.filter_map(process => {
-    other = try @replacement_of(process.id)
-    going = neighbors.followers(host, process.template.app)
-    if going.any(it => @is_unmoved(cluster, it)) { other } else { none }
+  cluster.hosts[@host].processes.filter_map(process => {
+    (own, other) = (Place { host: @host, id: process.id }, try @replacement_of(process.id))
+    lead = Int(@use_at(cluster, own)) - Int(@use_at(cluster, other))
+    if lead == 0 { none } else if lead > 0 { other } else { own }
   })
+}
+
+fn Ending.use_at(self, cluster: Cluster, place: Place) -> Use {
+  host = cluster.hosts[place.host]
+  process = host.processes[host.position_of(place.id)]
+  if not neighbors.would_be_missed(host, process) { return @use_of(cluster, [process]) }
+  @use_of(cluster, [process] + neighbors.followers(host, process.template.app))
 }
 
 // The applications that the unmoved followers need.

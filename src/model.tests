@@ -553,6 +553,9 @@ fn Change.expect_no_worse_copy_kept(self, its_host: Str, surplus: Process) {
     and copies_on(@before, open_hosts(@after), app)
       .any(it => it.is_running and is_same_copy(it, was))
   if is_outrun { return }
+
+  // Then a copy that's idle goes first, whatever is waiting to start beside it.
+  if @ended is not none and @was_idle(was) { return }
   cost = @stopped(its_host)
     .filter(it => it.stage is :stopping(:companion_gone) and it.template.companions == [app])
     .filter(it => it.is_running and @has_lost_running_copies(it.template.app))

@@ -1,6 +1,6 @@
 // Chooses the copies to stop when an application has too many.
 import ./app { App }
-import ./ending { Ending }
+import ./ending { Ending, Use }
 import ./host { Host, Process }
 import ./ids { MoveId, ProcessId }
 import ./moves { Move }
@@ -23,21 +23,21 @@ fn worth(host: Host, process: Process, app: App, under_way: Map<MoveId, Move>) -
 }
 
 // `stake` is the highest priority among the followers that would go with it, and be missed. A copy
-// that's on the move has several `places`, and the one that counts is first. It's anchored if a
-// drain has just ended, and it's a follower that couldn't move, or the companion of one.
+// that's on the move has several `places`, and the one that counts is first. Its `use` is only
+// worked out if a drain has just ended.
 data Spare {
   places: List<Place>,
   worth: Worth,
   has_followers: Bool = false,
   stake: Int? = none,
-  is_anchored: Bool = false,
+  use: Use = :idle,
 }
 
-// Returns the next copies to stop, or none if the application has no surplus. Those that are
-// anchored go last. Otherwise they go by their followers' stake, then by their own worth, and then
-// newest first. The list ends at one that takes followers along, since that changes the others'
-// stakes. No follower keeps a replacement that has been `outrun`, or ending a drain could take down
-// the copy that it was to replace.
+// Returns the next copies to stop, or none if the application has no surplus. They go by their
+// use, then by their followers' stake, then by their own worth, and then newest first. The list
+// ends at one that takes followers along, since that changes the others' stakes. No follower keeps
+// a replacement that has been `outrun`, or ending a drain could take down the copy that it was to
+// replace.
 pub fn next_to_stop(
   cluster: Cluster,
   name: Str,
@@ -90,8 +90,8 @@ pub fn next_to_stop(
       followers: [Process] = if seen.add(place.host) { followers_on[place.host] } else { [] }
       if not followers.is_empty() { spare.has_followers = true }
       if ending is some(ended) {
-        going = [host.processes[host.position_of(place.id)]] + followers
-        if going.any(it => ended.is_unmoved(cluster, it)) { spare.is_anchored = true }
+        use = ended.use_of(cluster, [host.processes[host.position_of(place.id)]] + followers)
+        if Int(use) > Int(spare.use) { spare.use = use }
       }
 
       if outrun.has(place.id) { continue }
@@ -102,7 +102,7 @@ pub fn next_to_stop(
   }
 
   if ending is some(ended) { lower_stakes(edit spares, ended) }
-  spares.sort_by(spare => (not spare.is_anchored, -(spare.stake else -1)))
+  spares.sort_by(spare => (-Int(spare.use), -(spare.stake else -1)))
   var chosen = List<Place>()
   for spare in reverse spares[app.copies..] {
     chosen += spare.places
@@ -115,7 +115,7 @@ pub fn next_to_stop(
 // If an anchored copy would have gone, its own replacement goes instead, and not some third copy.
 // The followers that had moved can come back, where that one's might have nowhere to go.
 fn lower_stakes(edit spares: [Spare], ending: Ending) {
-  for anchor in spares.filter(it => it.is_anchored) {
+  for anchor in spares.filter(it => it.use is :anchored) {
     replacement = ending.replacement_of(anchor.places[0].id) else continue
     edit spare = spares.first_where(it => it.places.has(replacement)) else continue
     if (anchor.stake else -1) < (spare.stake else -1) { spare.stake = anchor.stake }
