@@ -882,3 +882,49 @@ test "ending a drain stops a copy that has never run, and not one that's running
     expect check_in("h2", running).body == nothing_to_do and counts_of("a") == (1, 1, 0)
   })
 }
+
+// Updates web, which runs on h1 and h2, and drains h1 before it has confirmed its stop. Returns the
+// id of h2's copy.
+fn drain_during_update() -> List<Text> {
+  avoids_itself = `"avoid":["web"]`
+  declare_with("web", 2, 2, avoids_itself)
+  (first, second) = (join_and_run("h1", 20), join_and_run("h2", 20))
+  declare_with("web", 2, 2, avoids_itself, command: "v2")
+  expect stops(check_in("h1", first)) == first
+  _ = drain("h1")
+  expect check_in("h2", second).body == nothing_to_do
+  _ = check_in("h1", stopped: first)
+  expect show("/hosts/h1").text_at("drain") == "drained"
+  second
+}
+
+test "an update waits for the replacement that a drain gave up, wherever that's placed" {
+  next_host = each("h1", "h3")
+  with_server(() => {
+    second = drain_during_update()
+    for _ in 0..2 {
+      web = show("/apps/web")
+      expect counts_of("web") == (1, 0, 1) and web.int_at("counts.outdated") == 1
+      expect web.json_at("update_waiting.hosts.0.reasons") == `[{"reason":"host_draining"}]`
+      expect web.json_at("update_waiting.hosts.1.reasons") == `[{"reason":"awaiting_replacement"}]`
+      kill()
+      start([])
+      _ = register("h2", 21)
+      expect check_in("h2", second).body == nothing_to_do
+    }
+
+    _ = if next_host == "h1" { end_drain("h1") } else { join("h3", 20) }
+    reply = check_in(next_host)
+    expect reply.text_at("start.0.command") == "v2" and states_on("h2") == ["running"]
+    _ = check_in(next_host, starts(reply))
+    expect stops(check_in("h2", second)) == second
+  })
+}
+
+test "an update goes on if the host whose drain gave up its replacement is removed" {
+  with_server(() => {
+    _ = drain_during_update()
+    expect client("ops").delete("/hosts/h1").status() == 204
+    expect states_on("h2") == ["outdated", "reserved"]
+  })
+}
