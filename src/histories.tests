@@ -298,6 +298,45 @@ test "draining hosts never takes a copy down" {
   for seed in 0..500 { run_maintenance(u64(seed), has_spread) }
 }
 
+// As in maintenance, but applications get new commands meanwhile, and some of those crash at once.
+// Each update may have one copy down.
+fn run_updates_in_maintenance(seed: u64) {
+  var world = World { ..World(seed), has_spread: seed % 5 == 0 }
+  world.fill(Copies(2 + world.rng.below(2)), priority: 0)
+  at_first = app_names.map(app => world.really_running(app))
+  for step in 0..40 {
+    host = host_names[world.rng.below(host_names.size)]
+    match world.rng.below(10) {
+      0..=2 => {
+        if model.has_arrived_move(world.fleet.cluster, host) { continue }
+        world.begin_or_end_drain(host)
+      }
+      3 => world.register(host)
+      4 | 5 => {
+        name = app_names[world.rng.below(app_names.size)]
+        command = Command(if world.rng.below(2) == 0 { "run {step}" } else { "broken {step}" })
+        world.fleet.declare(name, App { ..copy world.fleet.cluster.apps[name], command })
+      }
+      else => {
+        world.check_in(host, gets_reply: true)
+        world.machines[host].running.retain(it => not it.template.command.starts_with("broken"))
+      }
+    }
+
+    world.expect_rules()
+    for at, app in app_names { expect world.really_running(app) >= at_first[at] - 1 }
+  }
+}
+
+test "no drain makes an update take down a second copy" (seed: u64) {
+  run_updates_in_maintenance(seed)
+}
+
+test "no drain makes an update take down a second copy, in many fixed histories" {
+  set_time_limit(120s)
+  for seed in 0..300 { run_updates_in_maintenance(u64(seed)) }
+}
+
 // Small applications share hosts, and drains are ended at every stage, often when they're held.
 fn run_abandoned_drains(seed: u64) {
   var world = World { ..World(seed), avoids_one_in: 50, follows_one_in: 2 }
