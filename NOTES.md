@@ -31,6 +31,7 @@
 13. If no application is spread, hosts are chosen by the rules under Placing alone.
 14. Ending a drain never stops a running copy as surplus while one that isn't running, and that no
     running follower needs, could go instead.
+15. A drain never makes my update take down one more copy.
 
 ## Other rules
 
@@ -110,6 +111,12 @@
   stopped without waiting for its replacement, but only when that has a place.
 - An update goes on if its last replacement is displaced, lost or scaled away before it ever ran. So
   a broken command can then take down one more copy.
+- If a drain, or its end, leaves a copy that an update was waiting for with no place, the update
+  stops no other until that's placed again and running. The application's next new copy counts as
+  that one, and the last to be scaled away. This outlasts the drain and any further declaration. It
+  ends if the host is removed, or the old copy's stop is called off.
+- An update also waits for an outdated copy on a draining host that isn't running, or for its
+  replacement, since it would otherwise have replaced that one first.
 - An update waits if it would open the replacement's place to a more important copy. If that copy
   needs the old one's own room, the old one is displaced instead.
 - A companion is updated on its own host, and those that need it keep running meanwhile.

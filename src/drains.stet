@@ -90,18 +90,22 @@ fn Cluster.leave_draining_hosts(edit self, stops_replaced: Bool) {
   claim frees_nothing(old @hosts, @hosts)
 
   under_way = moves.under_way(@hosts)
+  updating = Set.of(@places((_, it) => not under_way.is_empty() and @is_outdated(it)).keys())
   for _, edit host in @hosts {
     if host.is_draining and host.contact is not :lost {
-      leave(edit host, under_way, stops_replaced)
+      unplaced = leave(edit host, under_way, stops_replaced)
+      host.given_up += unplaced.filter(app => updating.has(app))
     }
   }
 }
 
 // Gives up reservations and stranded replacements, and may stop the copies whose replacements are
 // running. Each waits until nothing needs it, and a follower that goes may set its companion free.
-fn leave(edit host: Host, under_way: Map<MoveId, Move>, stops_replaced: Bool) {
+// Returns the application of each copy that's left with no place.
+fn leave(edit host: Host, under_way: Map<MoveId, Move>, stops_replaced: Bool) -> List<Text> {
   claim still_holds(old host, host)
 
+  var unplaced = List<Text>()
   loop {
     var has_stopped_any = false
     for at in reverse 0..host.processes.size {
@@ -111,11 +115,13 @@ fn leave(edit host: Host, under_way: Map<MoveId, Move>, stops_replaced: Bool) {
       is_old_copy = process.is_assigned() and move.old_copy.process.id == process.id
       if is_old_copy and not (stops_replaced and move.has_arrived()) { continue }
       if neighbors.would_be_missed(host, process) { continue }
+      is_last = move.old_copy.process.id == process.id and move.replacement is none
+      if is_last { unplaced.push(process.template.app) }
       host.stop(process.id, if is_old_copy { :drained } else { :not_needed })
       has_stopped_any = true
     }
 
-    if not has_stopped_any { return }
+    if not has_stopped_any { return unplaced }
   }
 }
 
@@ -126,7 +132,7 @@ pub fn Cluster.vacancies(self) -> Vacancies {
   for _, host in @hosts {
     if not host.is_draining { continue }
     var left = copy host
-    leave(edit left, under_way, stops_replaced: true)
+    _ = leave(edit left, under_way, stops_replaced: true)
     needed.add_all(neighbors.relied_on(left))
   }
 
@@ -207,8 +213,8 @@ fn Cluster.rejoin(edit self, place: Place, process: Process, vacated: MoveId?, e
   pass.count_in(place.host, app, move)
 }
 
-// The copies that an update goes by. One on a draining host is moved by the drain alone, but if
-// it's up to date, the update waits for it to run, or for its replacement to.
+// The copies that an update goes by. One on a draining host is moved by the drain alone, but the
+// update waits for it to run, or for its replacement to.
 pub fn Cluster.copies_in_update(self, app: Str) -> List<(Text, Process)> {
   var copies = @copies_of(app)
   replaced = Set.of(copies.filter_map(((host, it)) => if @hosts[host].is_draining {
@@ -219,17 +225,17 @@ pub fn Cluster.copies_in_update(self, app: Str) -> List<(Text, Process)> {
 
   copies.retain(((host, it)) => {
     not @hosts[host].is_draining
-      or not (it.template.is_outdated(@apps[app]) or (it.move is some(id) and replaced.has(id)))
+      or not (it.is_running or (it.move is some(id) and replaced.has(id)))
   })
 
   copies
 }
 
-// Whether it's a companion's reservation on a draining host, and the followers that it was kept for
-// are to be stopped as drained when the plan ends.
-fn Cluster.is_to_be_given_up(self, host: Str, process: Process, pass: Pass) -> Bool {
+// Whether it's a stranded reservation of a companion, and the followers that it was kept for are to
+// be stopped as drained when the plan ends.
+fn Cluster.is_to_be_dropped(self, host: Str, process: Process, pass: Pass) -> Bool {
   @hosts[host].is_draining
     and not process.is_assigned()
     and pass.vacancies.of(process.template.app)
-      .any(it => it.move == process.move and not it.is_needed)
+      .any(it => it.move == process.move and it.host != host and not it.is_needed)
 }

@@ -1,7 +1,7 @@
-import ./app as declarations { App, Name }
+import ./app as declarations { App, Copies, Name }
 import ./explain
 import ./fleet { Fleet, app }
-import ./host { Report }
+import ./host { Offer, Report }
 
 test "a draining host gets no new copy until the drain ends" {
   var fleet = Fleet([10])
@@ -376,4 +376,96 @@ test "a follower of two keeps both companions, when one has to stay for a follow
   fleet.obey("h1")
   fleet.end_drain("h1")
   expect fleet.layout() == "cache proxy a b c | -cache -c -proxy -b"
+}
+
+// web ran on h1 and h2, and may have `more` copies that wait. h1 is stopping its copy for an
+// update.
+fn with_update(more: Copies = 0) -> Fleet {
+  var fleet = Fleet([2, 2])
+  fleet.declare("web", app(2, 2))
+  fleet.all_obey()
+  fleet.declare("web", App { ..app(Copies(2 + more), 2), command: "v2" })
+  expect fleet.layout() == "-web +web | web"
+  fleet
+}
+
+// The same, once h1 has been told of that, and drained.
+fn with_held_update(more: Copies = 0) -> Fleet {
+  var fleet = with_update(more)
+  fleet.cluster.hosts["h1"].mark_stops_sent()
+  fleet.drain("h1")
+  fleet.obey("h1")
+  expect fleet.layout() == " | web"
+  fleet
+}
+
+test "an update waits for the replacement that a drain gave up, whatever else changes" {
+  var fleet = with_held_update(more: each(0, 1))
+  web = copy fleet.cluster.apps["web"]
+  match each(0..5) {
+    0 => fleet.lose("h1")
+    1 => fleet.declare("web", App { ..web, command: "v3" })
+    2 => fleet.declare("web", App { ..web, copies: 2 })
+    3 => {
+      fleet.lose("h2")
+      fleet.obey("h2")
+    }
+    else => {
+      fleet.declare("job", app(1, 2, priority: 1))
+      fleet.declare("job", app(0, 2))
+    }
+  }
+
+  expect fleet.layout() == " | web" and explain.update_waiting(fleet.cluster, "web") is not none
+}
+
+test "an update still waits if another copy gets the room when the drain ends" {
+  var fleet = with_held_update()
+  fleet.declare("proxy", app(1, 2))
+  fleet.declare("api", beside("proxy", app(1, 9)))
+  fleet.end_drain("h1")
+  expect fleet.layout() == "proxy | web"
+}
+
+test "an update goes on once that replacement runs, or is scaled away, lost or displaced" {
+  var fleet = with_held_update(more: 1)
+  way = each(0..4)
+  if way > 0 { fleet.add_host("h3", 2) }
+  match way {
+    0 => fleet.declare("web", App { ..app(1, 2), command: "v2" })
+    1 => fleet.obey("h3")
+    2 => fleet.lose("h3")
+    else => {
+      _ = fleet.cluster.hosts["h3"].change_offer(Offer { memory: 3, cpu: 100 })
+      fleet.declare("db", app(1, 3, priority: 1))
+    }
+  }
+
+  expect fleet.layout().starts_with(" | -web +web")
+}
+
+test "an update waits for no replacement if a drain lets the old copy stay" {
+  var fleet = with_update(more: each(0, 1))
+  fleet.drain("h1")
+  expect fleet.layout() == "web | -web +web"
+}
+
+test "a reservation that's given up before an update begins doesn't hold it" {
+  var fleet = Fleet([2, 2])
+  fleet.declare("batch", app(1, 2))
+  fleet.declare("web", app(2, 2, priority: 1))
+  fleet.obey("h2")
+  fleet.cluster.hosts["h1"].mark_stops_sent()
+  fleet.drain("h1")
+  fleet.declare("web", App { ..app(2, 2, priority: 1), command: "v2" })
+  expect fleet.layout() == "-batch | -web +web"
+}
+
+test "a second try at an update waits for the broken copy to leave its draining host" {
+  var fleet = with_update()
+  fleet.obey("h1")
+  fleet.drain("h1")
+  fleet.declare("web", App { ..app(2, 2), command: "v3" })
+  expect fleet.layout() == "web | web"
+  expect explain.update_waiting(fleet.cluster, "web")?.hosts[1].reasons == [:awaiting_replacement]
 }

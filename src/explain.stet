@@ -66,41 +66,49 @@ fn reasons(
 pub data UpdateWaiting is Json { hosts: List<Verdict> }
 
 // Returns none unless an update has stalled. The last plan began a replacement if it could, so it
-// has if there are outdated copies, and all the others that have a place are running.
+// has if there are outdated copies, and all the others that have a place are running. It also has
+// while a copy that it's waiting for has no place because of a drain.
 pub fn update_waiting(cluster: Cluster, name: Str) -> UpdateWaiting? {
   app = cluster.apps[name]
   var outdated = Map<Text, List<Process>>(), may_move = false
+  var awaits_replacement = cluster.given_up(name) > 0, is_under_way = false
   for (host, process) in cluster.copies_in_update(name) {
-    if process.template.is_outdated(app) {
+    if not process.template.is_outdated(app) {
+      is_under_way = is_under_way or not process.is_running
+    } else if cluster.hosts[host].is_draining {
+      awaits_replacement = true
+    } else {
       outdated.get_or_insert(host, []).push(process)
       may_move = may_move or not neighbors.relied_on(cluster.hosts[host]).has(process.id)
-    } else if not process.is_running {
-      return none
     }
   }
 
-  if outdated.is_empty() { return none }
+  if outdated.is_empty() or (is_under_way and not awaits_replacement) { return none }
   template = app.template(name)
-  UpdateWaiting {
-    hosts: cluster.hosts.map((host_name, host) => Verdict {
-      host: host_name,
-      reserved: 0,
-      reasons: update_reasons(host, template, outdated.get(host_name) else [], may_move),
-    }),
-  }
+  hosts = cluster.hosts.map((host_name, host) => {
+    own: [Process] = outdated.get(host_name) else []
+    var reasons = obstacles_to_update(host, template, own)
+    if reasons.is_empty() {
+      reasons.push(why_room_is_unused(awaits_replacement, may_move or not own.is_empty()))
+    }
+
+    Verdict { host: host_name, reserved: 0, reasons }
+  })
+
+  UpdateWaiting { hosts }
 }
 
-// `outdated` are the copies on this host, and `may_move` is whether any at all may be replaced on
-// another host than its own.
-fn update_reasons(
-  host: Host,
-  template: Template,
-  outdated: [Process],
-  may_move: Bool,
-) -> List<Reason> {
+// `may_come` is whether any outdated copy may be replaced on the host.
+table why_room_is_unused(awaits_replacement: Bool, may_come: Bool) -> Reason {
+  true  | _     => :awaiting_replacement
+  false | true  => :held_back
+  false | false => :updated_on_own_host
+}
+
+// There are none if the host has room for a replacement. `outdated` are the copies on this host.
+fn obstacles_to_update(host: Host, template: Template, outdated: [Process]) -> List<Reason> {
   if outdated.is_empty() {
-    if fit.assess(host, template) is :rejected(found) { return found }
-    return if may_move { [:held_back] } else { [:updated_on_own_host] }
+    return if fit.assess(host, template) is :rejected(found) { found } else { [] }
   }
 
   // Any one of them could be replaced, and the largest speaks for all.
@@ -108,7 +116,7 @@ fn update_reasons(
   for process in outdated.sorted_by(it => (it.template.memory, it.template.cpu)) {
     var without = copy host
     without.stop(process.id, :outdated)
-    :rejected(found) = fit.assess(without, template) else return [:held_back]
+    :rejected(found) = fit.assess(without, template) else return []
     reasons = found
   }
 

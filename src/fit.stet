@@ -13,7 +13,7 @@ pub type Fit =
   | rejected(List<Reason>)
 
 // Why a copy isn't starting on a host. The four from `awaiting_stops` are for a copy that has a
-// reservation, the next two for an update, and the last for a drain.
+// reservation, the next three for an update, and the last for a drain.
 pub type Reason =
   | host_awaited
   | host_lost
@@ -30,6 +30,7 @@ pub type Reason =
   | reserved_elsewhere
   | updated_on_own_host
   | held_back
+  | awaiting_replacement
   | moves_with_followers
 
 pub Reason is Json { tag = :member("reason") }

@@ -39,6 +39,7 @@ pub fn Fleet.plan(edit self, ended: Text? = none) {
   change.expect_no_place_stolen()
   change.expect_no_follower_shut_out()
   change.expect_stalled_updates_explained()
+  change.expect_only_given_up_copies_awaited()
   change.expect_draining_hosts_left()
   change.expect_needed_companions_brought()
   change.expect_copies_spread()

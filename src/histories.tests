@@ -308,7 +308,12 @@ fn run_updates_in_maintenance(seed: u64) {
     host = host_names[world.rng.below(host_names.size)]
     match world.rng.below(10) {
       0..=2 => {
-        if model.has_arrived_move(world.fleet.cluster, host) { continue }
+        // If a running follower needs a replacement, ending the drain has to stop a running copy.
+        cluster = world.fleet.cluster
+        if model.has_arrived_move(cluster, host) or model.has_followed_move(cluster, host) {
+          continue
+        }
+
         world.begin_or_end_drain(host)
       }
       3 => world.register(host)
@@ -335,6 +340,12 @@ test "no drain makes an update take down a second copy" (seed: u64) {
 test "no drain makes an update take down a second copy, in many fixed histories" {
   set_time_limit(120s)
   for seed in 0..300 { run_updates_in_maintenance(u64(seed)) }
+}
+
+// In the first, a drain ends and an update's replacement goes with a companion. The rest reach the
+// model's exceptions.
+test "no drain makes an update take down a second copy, in some rare histories" {
+  run_updates_in_maintenance(each(26_601, 24_480, 39_084))
 }
 
 // Small applications share hosts, and drains are ended at every stage, often when they're held.

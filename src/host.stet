@@ -91,13 +91,15 @@ pub type Contact = awaited | up | lost
 pub type Drain = draining | drained
 
 // `unknown` is what the host last reported running without having been told to, as after the
-// service's data is restored from a backup.
+// service's data is restored from a backup. `given_up` names an application once for each copy
+// that its update was waiting for, and that has had no place since this host's drain cost it one.
 pub type Host {
   pub readonly offer: Offer,
   pub readonly contact: Contact = :awaited,
   pub readonly processes: List<Process> = [],
   pub readonly unknown: List<ProcessId> = [],
   pub readonly is_draining: Bool = false,
+  pub given_up: List<Text> = [],
 }
   // A host is never assigned more than it offers, counting the processes that are stopping.
   claim @processes.sum(it => if it.stage is :reserved { 0 } else { it.template.memory })

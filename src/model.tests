@@ -646,6 +646,7 @@ pub fn Change.expect_no_needless_stop(self) {
       if process.stage is not :stopping(_) or process.is_stop_sent { continue }
       Template { app, memory, cpu, .. } = process.template
       declared = @after.apps.get(app) else continue
+      if @has_lost_last_place(app) { continue }
       if host.is_draining and copies_on(@after, hosts, app).any(it => is_same_copy(it, process)) {
         continue
       }
@@ -664,6 +665,15 @@ pub fn Change.expect_no_needless_stop(self) {
       expect not could_join(@after, entitled, host.offer, app, memory, cpu)
     }
   }
+}
+
+// Whether a reservation of this companion was given up last of all, as its followers were drained.
+fn Change.has_lost_last_place(self, app: Name) -> Bool {
+  draining_hosts(@after).any(host => {
+    staying_on(@before, host).any(it => it.template.app == app and it.stage is :reserved)
+      and @stopped(host)
+        .any(it => it.stage is :stopping(:drained) and @depends(it.template.app, app))
+  })
 }
 
 fn Change.is_updating(self, app: Str) -> Bool {
@@ -814,6 +824,32 @@ fn has_waiting_follower(cluster: Cluster, above: Int) -> Bool {
   })
 }
 
+// Whether a drain has left the update waiting for a copy that has no place, or for the replacement
+// of an outdated one that isn't running.
+fn awaits_replacement(cluster: Cluster, app: Name) -> Bool {
+  cluster.hosts.any((_, host) => host.given_up.has(app))
+    or moving_copies(cluster, app).any(moving => {
+      moving.replacement is none
+        and moving.leaving.any(it => not it.is_running and not is_current(cluster, it))
+    })
+}
+
+// A host remembers a copy only if its drain has cost that its place during an update, and only for
+// as long as a copy is waiting.
+pub fn Change.expect_only_given_up_copies_awaited(self) {
+  for name, host in @after.hosts {
+    for key in Set.of(host.given_up) {
+      app = Name(key)
+      count = @after.hosts.values().sum(other => other.given_up.count(it => it == key))
+      expect count <= @after.apps[app].copies - count_copies(@after, app)
+      if @before.hosts[name].given_up.has(key) { continue }
+      expect @is_updating(app)
+      expect @ended == name
+        or (host.is_draining and apps_of(@before.hosts[name].processes).has(app))
+    }
+  }
+}
+
 // In a cluster that's at rest, an old copy is left only if its replacement has nowhere to go. One
 // that's a companion has to be replaced on its own host, and a more important follower that's
 // waiting might take the replacement's place.
@@ -823,6 +859,7 @@ pub fn expect_updates_done(cluster: Cluster) {
       if is_current(cluster, process) or host.is_draining { continue }
       app = process.template.app
       if has_waiting_follower(cluster, process.template.priority) { continue }
+      if awaits_replacement(cluster, app) { continue }
       var without = copy host
       without.stop(process.id, :outdated)
       expect not could_be_placed(cluster, without, app)
@@ -844,7 +881,8 @@ pub fn Change.expect_stalled_updates_explained(self) {
     copies = kept + copies_on(cluster, draining_hosts(cluster), name)
       .filter(it => is_current(cluster, it) and not kept.any(other => other.move == it.move))
     is_stalled = copies.any(it => not is_current(cluster, it))
-      and copies.all(it => it.is_running or not is_current(cluster, it))
+      and (awaits_replacement(cluster, name)
+        or copies.all(it => it.is_running or not is_current(cluster, it)))
     found = explain.update_waiting(cluster, name)
     expect (found is not none) == is_stalled
     verdicts = copy (found else continue).hosts
@@ -877,7 +915,9 @@ fn Change.expect_true_reasons_to_stall(self, host: Host, name: Name, reasons: [R
     return expect_true_reasons(cluster, vacated[vacated.size - 1], name, reasons)
   }
 
+  expect (reasons == [:awaiting_replacement]) == awaits_replacement(cluster, name)
   match reasons {
+    [:awaiting_replacement] => {}
     [:updated_on_own_host] => expect outdated.is_empty() and cluster.hosts.all((_, other) => {
       outdated_on(cluster, other, name).size
         <= staying(other).count(it => it.template.companions.has(name)).sign()
@@ -1012,9 +1052,11 @@ pub fn Change.expect_needed_companions_brought(self) {
           and @undisturbed(host).any(it => it.template.companions.has(name))
       })
 
-      expect not (is_new and was_needed) or @after.hosts.any((_, host) => {
+      // A process that's spared there may have taken the follower's room.
+      expect not (is_new and was_needed) or @after.hosts.any((host_name, host) => {
         host.processes.has(replacement)
-          and staying(host).any(it => it.template.companions.has(name))
+          and (staying(host).any(it => it.template.companions.has(name))
+            or @arrivals(host_name).any(it => @before.hosts[host_name].process(it.id) is not none))
       })
     }
   }
@@ -1082,6 +1124,15 @@ pub fn has_arrived_move(cluster: Cluster, host: Str) -> Bool {
     moving_copies(cluster, process.template.app)
       .any(it => it.leaving.has(process) and it.replacement?.is_running == true)
   })
+}
+
+// Whether a follower is running beside the replacement of a copy on this draining host.
+pub fn has_followed_move(cluster: Cluster, host: Str) -> Bool {
+  staying_on(cluster, host).any(process => open_hosts(cluster).any(other => {
+    there = staying_on(cluster, other)
+    there.any(it => is_same_copy(it, process))
+      and there.any(it => it.is_running and it.template.companions.has(process.template.app))
+  }))
 }
 
 // Whether there was room for a copy all through the plan, with no companion to bring and nothing to

@@ -1,5 +1,5 @@
 // Decides where copies run. It works on plain values, and knows nothing of HTTP or the store.
-part companions, drains
+part companions, drains, given_up
 
 import ./app { App, Template, all_companions }
 import ./choice { Bringable, Choice, Demand, Way }
@@ -38,13 +38,15 @@ pub fn Cluster.plan(edit self, before: Cluster, ended: Text?, edit ids: Ids) {
   ending = ended.map(name => Ending(self, name))
   @update_moves(ending, edit ids)
   @stop_surplus(outrun, ending)
+  if ending is some(it) { @note_given_up(it) }
   @leave_draining_hosts(stops_replaced: false)
   @start_reserved()
+  may_give_up = @hosts.any((_, it) => it.is_draining or not it.given_up.is_empty())
+  awaited = if may_give_up { @awaited_copies() } else { Map<Text, Int>() }
 
   // Copies are only reserved until the end, so the plan can change its mind without a stop. If its
   // later steps spoil an update or a blocked copy's move, it begins again without that one.
-  var updating =
-    @places((_, it) => @apps.get(it.template.app) is some(app) and it.template.is_outdated(app))
+  var updating = @places((_, it) => @is_outdated(it))
   loop {
     start = if updating.is_empty() and blocked.is_empty() { none } else { some(copy @hosts) }
     updates = @place(before, Set.of(updating.keys()), blocked, edit ids)
@@ -59,6 +61,7 @@ pub fn Cluster.plan(edit self, before: Cluster, ended: Text?, edit ids: Ids) {
 
   // This comes last, so that no step can take away a replacement whose old copy has been stopped.
   @leave_draining_hosts(stops_replaced: true)
+  @trim_given_up(awaited)
 }
 
 // Places all the copies that it can, and replaces one of each application in `updating` if it can.
@@ -226,6 +229,10 @@ fn Cluster.places(self, is_wanted: fn(Host, Process) -> Bool) -> Map<Text, List<
   }
 
   places
+}
+
+fn Cluster.is_outdated(self, process: Process) -> Bool {
+  @apps.get(process.template.app) is some(app) and process.template.is_outdated(app)
 }
 
 fn Cluster.staying_ids(self) -> Set<ProcessId> {
@@ -464,7 +471,7 @@ fn Cluster.resume_needless_stops(edit self, app: Str, edit pass: Pass, edit ids:
   claim frees_nothing(old @hosts, @hosts)
 
   places = pass.resumable.swap_remove(app) else return
-  var has_more_to_drain = false
+  var has_more_to_drain = false, spared_outdated = 0
 
   // The latest go first, so that one of this plan's victims isn't stopped in an earlier one's
   // place.
@@ -500,6 +507,7 @@ fn Cluster.resume_needless_stops(edit self, app: Str, edit pass: Pass, edit ids:
         @hosts[place.host].stop(reserved.id, :not_needed)
       }
 
+      if process.stage is :stopping(:outdated) { spared_outdated += 1 }
       @hosts[place.host].resume(place.id)
       if @hosts[place.host].is_draining {
         @hosts[place.host].set_move(place.id, ids.next())
@@ -521,6 +529,9 @@ fn Cluster.resume_needless_stops(edit self, app: Str, edit pass: Pass, edit ids:
     pass.placed = @placed_copies()
     pass.vacancies = @vacancies()
   }
+
+  // An old copy that stays after all needs no replacement.
+  if spared_outdated > 0 { @keep_given_up(app, @given_up(app) - spared_outdated) }
 }
 
 // A copy that this plan has put on the host, and stopped nothing for. A group makes room for all
@@ -663,12 +674,13 @@ fn is_kept_out_by_equals(process: Process, host: Host) -> Bool {
 fn Cluster.replace_outdated(edit self, demand: Demand, edit pass: Pass, edit ids: Ids) -> Update? {
   claim frees_nothing(old @hosts, @hosts)
 
+  if @missing(demand.template.app, pass) > 0 and @given_up(demand.template.app) > 0 { return none }
   app = copy @apps[demand.template.app]
   var outdated = List<(Text, Process)>()
   for (name, process) in @copies_in_update(demand.template.app) {
-    if process.template.is_outdated(app) {
+    if process.template.is_outdated(app) and not @hosts[name].is_draining {
       outdated.push((name, process))
-    } else if not process.is_running and not @is_to_be_given_up(name, process, pass) {
+    } else if not process.is_running and not @is_to_be_dropped(name, process, pass) {
       return none
     }
   }
