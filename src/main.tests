@@ -928,3 +928,39 @@ test "an update goes on if the host whose drain gave up its replacement is remov
     expect states_on("h2") == ["outdated", "reserved"]
   })
 }
+
+test "a copy that an avoided neighbor's hung stop keeps from starting is replaced" {
+  with_server(() => {
+    for (name, memory) in [("h1", 10), ("h2", 20), ("h3", 40)] { _ = join(name, memory) }
+    _ = declare("db", 1, 2, priority: 9)
+    _ = declare("batch", 1, 2)
+    [db, batch] = starts(check_in("h1")) else panic("both are on h1")
+    _ = check_in("h1", [db, batch])
+    declare_with("batch", 1, 2, `"avoid":["db"]`, command: "run batch")
+    expect started_apps(check_in("h2")) == ["batch"]
+    expect stops(check_in("h1", [db, batch])) == [batch]
+
+    expect stops(check_in("h1", [batch])) == [db, batch]
+    expect states_on("h1") == ["host_blocked", "avoiding"]
+    expect started_apps(check_in("h3")) == ["db"]
+  })
+}
+
+test "a copy that its companion's hung stop keeps from starting waits, and says why" {
+  with_server(() => {
+    _ = declare("proxy", 1, 4)
+    declare_with("api", 1, 4, beside_proxy)
+    [proxy, api] = join_and_run("h1", 8) else panic("both are on h1")
+    _ = join("h2", 40)
+    declare_with("proxy", 1, 4, `"priority":0`, command: "v2")
+    expect stops(check_in("h1", [proxy, api])) == [proxy]
+
+    expect starts(check_in("h1", [proxy])).is_empty() and counts_of("api") == (0, 0, 1)
+    found = show("/apps/api")
+    expect found.int_at("waiting.hosts.0.reserved") == 1
+    expect found.json_at("waiting.hosts.0.reasons")
+      == `[{"reason":"awaiting_stops","processes":["ID"]}]`.replace("ID", proxy)
+    expect found.text_at("waiting.hosts.1.reasons.0.reason") == "missing_companions"
+    expect started_apps(check_in("h1", stopped: [proxy])) == ["proxy", "api"]
+  })
+}
