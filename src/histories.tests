@@ -186,6 +186,7 @@ fn World.expect_rules(self) {
   }
 
   model.expect_no_copy_waits_in_vain(cluster)
+  model.expect_starting_copies_told(cluster)
   model.expect_no_copy_stranded(cluster)
   model.expect_no_drain_waits_in_vain(cluster)
 }

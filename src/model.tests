@@ -263,6 +263,23 @@ pub fn expect_no_copy_waits_in_vain(cluster: Cluster) {
   }
 }
 
+// What a developer is shown as starting is just what the hosts are told to start.
+pub fn expect_starting_copies_told(cluster: Cluster) {
+  var told = List<Process>()
+  for _, host in cluster.hosts {
+    starts = host.to_start()
+    for process in host.processes {
+      expect (views.status(host, process) is :starting) == starts.has(process)
+    }
+
+    told += starts
+  }
+
+  for name, counts in views.counts_by_app(cluster.apps, cluster.hosts) {
+    expect counts.starting == counted_copies(cluster, Name(name)).count(it => told.has(it))
+  }
+}
+
 // A blocked copy that nothing needs doesn't stay while another host could start it at once. One on
 // a draining host is left to the drain.
 pub fn expect_no_copy_stranded(cluster: Cluster) {
