@@ -32,6 +32,7 @@
 14. Ending a drain never stops a running copy as surplus while one that isn't running, and that no
     running follower needs, could go instead.
 15. A drain never makes my update take down one more copy.
+16. If my copy is counted as `starting`, its host is told to start it.
 
 ## Other rules
 
@@ -133,9 +134,12 @@
 - A host that runs an unknown process is told to stop it, and starts nothing until it has. Its
   running copies are left alone. One that's assigned but not running is *blocked*: it counts as
   waiting, and is shown as `reserved`.
+- A copy that's assigned but not running is also blocked while an avoided neighbor has yet to stop,
+  or while a companion is reserved or blocked. Its host gives `awaiting_stops`. A new follower of a
+  blocked companion is only reserved.
 - A blocked copy is replaced as soon as another host can start it at once, without displacing,
   unless it's the host's last copy of a companion that's needed there. So a blocked pair waits for
-  the stray, if the companion has no other copy, and draining its host is the way to move it. The
+  the stop, if the companion has no other copy, and draining its host is the way to move it. The
   replacement is as declared now, even during an update, and a follower may then take it along like
   any new copy. If it's taken in the same change, the old stays.
 - An offer can't shrink below what's assigned or reserved. To shrink a full host or retire one,

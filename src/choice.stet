@@ -87,7 +87,7 @@ fn Demand.may_wait_on(self, host: Host) -> Bool {
     and not host.processes.any(it => it.may_resume() and it.stage is :stopping(:displaced(_)))
 }
 
-// A copy that's waiting on this host leaves it only for one with at most so many of its copies.
+// A copy that's reserved on this host leaves it only for one with at most so many of its copies.
 // Returns none if any will do.
 pub fn Demand.most_to_leave(self, host: Host) -> Int? {
   if @may_wait_on(host) { @copies_on(host) - 1 } else { none }

@@ -128,7 +128,7 @@ fn can_start_now(host: Host, group: Group) -> Bool {
   host.offer.covers(group.on_top_of(host.load(_ => true)))
     and not host.processes.any(it => group.clashes_with(it.template))
     and (host.processes.all(it => it.is_staying())
-      or group.relied_on().all(name => host.has_active(name)))
+      or group.relied_on().all(name => host.has_ready(name)))
 }
 
 fn most_important_first(processes: [Process]) -> List<Int> {

@@ -415,6 +415,17 @@ test "the rules hold when many drains come faster than check-ins" {
   for seed in 0..300 { run_hasty_drains(u64(seed)) }
 }
 
+// In the first, the stop that blocked a copy is called off once that has moved. In the second, a
+// victim that would be blocked could take the place of a blocked copy's replacement. The rest reach
+// the model's exceptions.
+test "the rules hold through some rare histories in which a stop blocks a copy" {
+  run_history(2_270)
+  for seed in [1_671, 5_142] { run_history(u64(seed), has_drains: true) }
+  for seed in [4_568, 14_398] {
+    run_history(u64(seed), has_drains: seed % 7 < 4, has_spread: true)
+  }
+}
+
 test "an update is held back for a copy that the same plan places" {
   run_history(each(62_204, 9_900_683_783_891_505_761))
 }

@@ -238,7 +238,7 @@ pub fn Host.start_reserved(edit self) {
       is_ready = process.stage is :reserved
         and @has_room_for(process, queue)
         and not @has_clash(process)
-        and process.template.companions.all(name => @has_active(name))
+        and process.template.companions.all(name => @has_ready(name))
       if is_ready {
         @processes[at].stage = :active
         has_started_any = true
@@ -264,8 +264,9 @@ fn Host.has_clash(self, process: Process) -> Bool {
   )
 }
 
-pub fn Host.has_active(self, app: Str) -> Bool {
-  @processes.any(process => process.stage is :active and process.template.app == app)
+// Whether a copy is running, or the host is told to start one.
+pub fn Host.has_ready(self, app: Str) -> Bool {
+  @processes.any(it => it.stage is :active and it.template.app == app and not @is_blocked(it))
 }
 
 pub fn Host.has_staying(self, app: Str) -> Bool {
@@ -301,12 +302,33 @@ pub fn Host.update_rules(edit self, apps: Map<Text, App>) {
 // Nobody knows what an unknown process takes up, so nothing new may start beside one.
 pub fn Host.is_available(self) -> Bool { @contact is :up and @unknown.is_empty() }
 
-// Whether the process has been assigned, but can't start until an unknown one has gone.
+// Whether the process has been assigned, but can't start until some other one has stopped.
 pub fn Host.is_blocked(self, process: Process) -> Bool {
-  @contact is :up
-    and not @unknown.is_empty()
-    and process.stage is :active
-    and not process.is_running
+  process.stage is :active and @would_block(process)
+}
+
+// The same, whether or not the process is to be stopped itself.
+pub fn Host.would_block(self, process: Process) -> Bool {
+  @contact is :up and not process.is_running and (not @unknown.is_empty() or @awaits_stop(process))
+}
+
+// It does if an avoided neighbor is stopping, or if a companion is only reserved, or isn't running
+// and awaits one itself. A reservation is about to start if nothing is stopping.
+fn Host.awaits_stop(self, process: Process) -> Bool {
+  stopping = @processes.filter(it => not it.is_staying() and it.id != process.id)
+  if stopping.is_empty() { return false }
+  var pending: List<Frozen<Template>> = [process.template], seen = Set<Text>()
+  while pending.pop() is some(next) {
+    if stopping.any(it => it.template.clashes_with(next)) { return true }
+    for name in next.companions {
+      if not seen.add(name) { continue }
+      copies = @processes.filter(it => it.stage is :active and it.template.app == name)
+      if copies.is_empty() { return true }
+      if not copies.any(it => it.is_running) { pending.push(copies[0].template) }
+    }
+  }
+
+  false
 }
 
 // Whether the process has its place here, but has to wait for it.

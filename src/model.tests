@@ -37,12 +37,22 @@ fn staying(host: Host) -> List<Process> {
   host.processes.filter(it => it.stage is not :stopping(_))
 }
 
-// Whether it has been assigned, but an unknown process keeps it from starting.
+// Whether it has been assigned, but its host can't be told to start it.
 fn is_blocked(host: Host, process: Process) -> Bool {
   host.contact is :up
-    and host.unknown.size > 0
     and process.stage is :active
     and not process.is_running
+    and not could_start(host, process)
+}
+
+fn could_start(host: Host, process: Process) -> Bool {
+  Template { app, avoid, companions, .. } = process.template
+  others = host.processes.filter(it => it.stage is not :reserved and it.id != process.id)
+  host.unknown.is_empty()
+    and not others.any(it => avoid.has(it.template.app) or it.template.avoid.has(app))
+    and companions.all(name => others.any(it => {
+      it.template.app == name and it.stage is :active and not is_blocked(host, it)
+    }))
 }
 
 // The application's processes that have a place there, and have to wait for it.
@@ -288,7 +298,18 @@ pub fn expect_no_copy_stranded(cluster: Cluster) {
     for process in host.processes {
       app = process.template.app
       if not is_blocked(host, process) or is_needed_on(host, app) or host.is_draining { continue }
-      expect not cluster.hosts.any((_, other) => could_start_at_once(cluster, other, app, unplaced))
+      for _, other in cluster.hosts {
+        // Its move could let a waiting copy displace a companion's replacement. That update would
+        // then go on, and keep it from starting there too.
+        is_next = process.template.companions.any(
+          it => not outdated_on(cluster, other, it).is_empty() and not held_on(host, it).is_empty()
+        )
+        may_displace = unplaced.any(it => process.template.companions.any(companion => {
+          cluster.apps[it].priority > cluster.apps[companion].priority
+        }))
+
+        expect not could_start_at_once(cluster, other, app, unplaced) or (is_next and may_displace)
+      }
     }
   }
 }
@@ -297,7 +318,8 @@ pub fn expect_no_copy_stranded(cluster: Cluster) {
 fn could_start_at_once(cluster: Cluster, host: Host, name: Name, available: [Name]) -> Bool {
   if not could_bring_companions(cluster, host, name, available) { return false }
   group = group_on(cluster, host, name) else panic("it could bring them")
-  ready = apps_of(group + host.processes.filter(it => it.stage is :active))
+  ready =
+    apps_of(group + host.processes.filter(it => it.stage is :active and not is_blocked(host, it)))
   is_within(group + host.processes, host.offer) and apps_of(group).all(app => {
     has_companions(cluster, app, ready)
       and not host.processes.any(
@@ -332,10 +354,9 @@ data Moving { leaving: List<Process>, replacement: Process? }
 
 fn moving_copies(cluster: Cluster, app: Name) -> List<Moving> {
   var found = List<Moving>()
-  coming = best_first(copies_on(cluster, open_hosts(cluster), app)).sorted_by(process => {
-    cluster.hosts.any((_, host) => held_on(host, app).has(process))
-  })
-
+  if draining_hosts(cluster).is_empty() { return found }
+  held = cluster.hosts.values().flat_map(host => held_on(host, app))
+  coming = best_first(copies_on(cluster, open_hosts(cluster), app)).sorted_by(it => held.has(it))
   for process in best_first(copies_on(cluster, draining_hosts(cluster), app)) {
     if edit found.first_where(it => is_same_copy(it.leaving[0], process)) is some(moving) {
       moving.leaving.push(process)
@@ -478,8 +499,14 @@ pub fn Change.expect_fair_stops(self) {
           @expect_safe_update(app)
         }
         :host_blocked => {
-          expect @before.hosts[host].process(process.id) is some(was)
-            and is_blocked(@before.hosts[host], was)
+          // The plan's own stops may be what blocks it, even if its move then lets one be called
+          // off.
+          was = @before.hosts[host].process(process.id) else panic("it was staying")
+          expect not was.is_running
+          expect is_blocked(@before.hosts[host], was)
+            or not could_start(@after.hosts[host], process)
+            or @undisturbed(host)
+              .any(it => @depends(app, it.template.app) and not is_current(@after, it))
 
           // Each has a replacement that has started, unless that waits with a follower.
           expect alike <= hosts.sum(other => @arrivals(other).count(it => {
@@ -1201,6 +1228,12 @@ pub fn Change.expect_copies_spread(self) {
     if not app.spread { continue }
     name = Name(key)
     was_waiting = @before.hosts.any((_, host) => not held_on(host, name).is_empty())
+      or @after.hosts.any((host_name, host) => host.processes.any(it => {
+        it.template.app == name
+          and it.stage is :stopping(:host_blocked)
+          and @before.hosts[host_name].process(it.id)?.is_stop_sent == false
+      }))
+
     for host in hosts {
       copies = copies_on(@after, [copy host], name)
       added = copies.count(it => @before.hosts[host].process(it.id) is none)

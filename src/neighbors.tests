@@ -1,4 +1,4 @@
-import ./app as declarations { App, Name }
+import ./app as declarations { Amount, App, Name }
 import ./fleet { Fleet, app }
 import ./host { Report }
 
@@ -32,6 +32,7 @@ test "a new rule moves the copies of the application that declares it" {
   var fleet = Fleet([10, 20, 30])
   fleet.declare("web", app(2, 1))
   fleet.declare("db", app(2, 1))
+  fleet.obey("h1")
   fleet.declare("db", App { ..app(2, 1), avoid: ["db"] })
   expect fleet.layout() == "web web db -db | db | "
   fleet.declare("web", App { ..app(2, 1), avoid: ["db"] })
@@ -161,4 +162,40 @@ test "a follower that has to go anyway doesn't decide which copy of a companion 
 
   fleet.report("h1", Report { running: [] })
   expect fleet.layout() == "-db -cache -web | db"
+}
+
+test "a follower that its companion's update blocks moves beside another copy, once that can start" {
+  var fleet = Fleet([8, 10])
+  proxy = App { ..app(1, 4), avoid: ["proxy"] }
+  fleet.declare("api", beside("proxy", App { ..app(1, 1), spread: each(false, true) }))
+  fleet.lose("h2")
+  fleet.declare("proxy", proxy)
+  fleet.obey("h2")
+  fleet.declare("proxy", App { ..proxy, command: "v2" })
+  expect fleet.layout() == "-proxy api +proxy | "
+  fleet.declare("proxy", App { ..proxy, copies: 2, command: "v2" })
+  expect fleet.layout() == "-proxy -api +proxy | proxy api"
+}
+
+test "a follower moves in the change that blocks it, and stays if its new companion can start" {
+  (memory, layout) = each((5, "-proxy -api +proxy | proxy api"), (9, "-proxy api proxy | proxy"))
+  var fleet = Fleet([Amount(memory)])
+  fleet.declare("proxy", app(1, 4))
+  fleet.declare("api", beside("proxy", app(1, 1)))
+  fleet.add_host("h2", 20)
+  fleet.declare("proxy", app(2, 4))
+  fleet.obey("h2")
+  fleet.declare("proxy", App { ..app(2, 4), command: "v2" })
+  expect fleet.layout() == layout
+}
+
+test "a follower isn't assigned beside a companion that's blocked" {
+  var fleet = Fleet([10])
+  fleet.declare("db", app(1, 2))
+  fleet.declare("batch", app(1, 2))
+  fleet.declare("batch", App { ..app(1, 2), avoid: ["db"] })
+  fleet.declare("api", beside("db", app(1, 2)))
+  expect fleet.layout() == "db -batch +api"
+  fleet.obey("h1")
+  expect fleet.layout() == "db api"
 }

@@ -30,8 +30,9 @@ pub spec fn frees_nothing(before: Map<Text, Host>, after: Map<Text, Host>) -> Bo
 pub fn Cluster.plan(edit self, before: Cluster, ended: Text?, edit ids: Ids) {
   claim frees_nothing(old @hosts, @hosts)
 
-  var blocked = @places((host, it) => host.is_blocked(it) and not host.is_draining)
-  were_staying = if blocked.is_empty() { Set<ProcessId>() } else { @staying_ids() }
+  // The plan's own stops may block any process that isn't running.
+  may_block = @hosts.any((_, host) => host.processes.any(it => not it.is_running))
+  were_staying = if may_block { @staying_ids() } else { Set<ProcessId>() }
   @update_rules()
   @stop_rule_breakers()
   outrun = @outrun_replacements()
@@ -46,13 +47,17 @@ pub fn Cluster.plan(edit self, before: Cluster, ended: Text?, edit ids: Ids) {
 
   // Copies are only reserved until the end, so the plan can change its mind without a stop. If its
   // later steps spoil an update or a blocked copy's move, it begins again without that one.
-  var updating = @places((_, it) => @is_outdated(it))
+  var updating = @places((_, it) => @is_outdated(it)), movable = Map<Text, List<Place>>()
+  were_moved = @places((_, it) => it.stage is :stopping(:host_blocked))
   loop {
-    start = if updating.is_empty() and blocked.is_empty() { none } else { some(copy @hosts) }
-    updates = @place(before, Set.of(updating.keys()), blocked, edit ids)
+    start = if updating.is_empty() and not may_block { none } else { some(copy @hosts) }
+    updates = @place(before, Set.of(updating.keys()), movable, edit ids)
     spoiled = updates.filter(update => @is_spoiled(update)).map(update => copy update.app)
     @start_reserved()
-    if spoiled.is_empty() and not @drop_spoiled_moves(edit blocked, were_staying) { break }
+    if spoiled.is_empty() and not @drop_spoiled_moves(edit movable, were_staying, were_moved) {
+      break
+    }
+
     updating.retain((app, _) => not spoiled.has(app))
     @hosts = start else panic("only an update or a move is spoiled")
   }
@@ -65,12 +70,12 @@ pub fn Cluster.plan(edit self, before: Cluster, ended: Text?, edit ids: Ids) {
 }
 
 // Places all the copies that it can, and replaces one of each application in `updating` if it can.
-// It may also move those that are `blocked`.
+// It also moves blocked copies, but just those that are `movable` if that has their application.
 fn Cluster.place(
   edit self,
   before: Cluster,
   take updating: Set<Text>,
-  blocked: Map<Text, List<Place>>,
+  movable: Map<Text, List<Place>>,
   edit ids: Ids,
 ) -> List<Update> {
   claim frees_nothing(old @hosts, @hosts)
@@ -100,6 +105,8 @@ fn Cluster.place(
     invariant frees_nothing(old @hosts, @hosts)
 
     changes_before = pass.changed_hosts.size
+    var blocked = @places((host, it) => not host.is_draining and host.is_blocked(it))
+    for app, places in movable { blocked[app] = places }
     for equals in order.chunks_by(demand => demand.template.priority) {
       // Needless stops are called off first, or a victim's room could go to one of its equals.
       for demand in equals {
@@ -343,8 +350,8 @@ fn Cluster.stop_not_needed(edit self, places: [Place]) {
 }
 
 // A stop may hang, so a copy that's reserved or blocked gives up its place if another host can
-// start it now, and that's no worse for its spread. An outdated reservation moves only by an
-// update, which is undone if the replacement loses its place.
+// start it now, and that's no worse for a reservation's spread. An outdated reservation moves only
+// by an update, which is undone if the replacement loses its place.
 fn Cluster.move_waiting(
   edit self,
   demand: Demand,
@@ -384,10 +391,15 @@ fn Cluster.move_alike(
 
     if search.choices.is_empty() { return }
     if not @may_leave(place) { continue }
-    most_copies = demand.most_to_leave(@hosts[place.host])
+    process = copy @hosts[place.host].processes[@hosts[place.host].position_of(place.id)]
+    most_copies = if process.is_assigned() {
+      none
+    } else {
+      demand.most_to_leave(@hosts[place.host])
+    }
+
     chosen = @choose(edit search, edit pass, most_copies) else continue
     edit host = @hosts[place.host]
-    process = copy host.processes[host.position_of(place.id)]
     host.stop(place.id, if process.is_assigned() { :host_blocked } else { :not_needed })
     move = pass.vacancies.filled_by(process)
     pass.forget(place.host, process)
@@ -406,17 +418,26 @@ fn Cluster.may_leave(self, place: Place) -> Bool {
   host = @hosts[place.host]
   process = host.processes[host.position_of(place.id)]
   if not process.is_assigned() { return not neighbors.relied_on(host).has(place.id) }
-  host.is_blocked(process) and not neighbors.is_needed(host, process)
+  if not host.is_blocked(process) or neighbors.is_needed(host, process) { return false }
+  if not host.is_available() { return true }
+
+  // Its companion may be a reservation that starts as soon as the plan ends.
+  var started = copy host
+  started.start_reserved()
+  started.is_blocked(process)
 }
 
 // Each blocked copy that the plan has moved needs another in its stead, that has started or that a
-// follower has joined. If an application has too few, only so many may move, and this returns true.
+// follower has joined. If an application has too few, only so many are `movable`, and this returns
+// true. Those that `were_moved` were stopped by an earlier plan.
 fn Cluster.drop_spoiled_moves(
   self,
-  edit blocked: Map<Text, List<Place>>,
+  edit movable: Map<Text, List<Place>>,
   were_staying: Set<ProcessId>,
+  were_moved: Map<Text, List<Place>>,
 ) -> Bool {
-  if blocked.is_empty() { return false }
+  stopped = @places((_, it) => it.stage is :stopping(:host_blocked))
+  if stopped == were_moved { return false }
   var gained = Map<Text, Int>(), has_dropped_any = false
   for _, host in @hosts {
     for process in host.processes {
@@ -430,13 +451,13 @@ fn Cluster.drop_spoiled_moves(
     }
   }
 
-  for app, edit places in blocked {
-    moved = places.filter(it => @hosts[it.host].process(it.id)?.stage == :stopping(:host_blocked))
+  for app, places in stopped {
+    moved = places.filter(it => were_moved.get(app)?.has(it) != true)
     count = max(gained.get(app) else 0, 0)
     if count >= moved.size { continue }
 
     // Several may have kept each other from starting, where one alone wouldn't.
-    places = copy moved[..if count == 0 and moved.size > 1 { 1 } else { count }]
+    movable[app] = copy moved[..if count == 0 and moved.size > 1 { 1 } else { count }]
     has_dropped_any = true
   }
 
@@ -490,11 +511,12 @@ fn Cluster.resume_needless_stops(edit self, app: Str, edit pass: Pass, edit ids:
         and (is_missing
           or restart is not none
           or in_the_way.any(it => it.template.app == app)
-          or @cancel_a_reservation(
-            app,
-            if host.is_draining { none } else { copy process.move },
-            edit pass,
-          )) {
+          or (not host.would_block(process)
+            and @cancel_a_reservation(
+              app,
+              if host.is_draining { none } else { copy process.move },
+              edit pass,
+            ))) {
       var reservations = in_the_way
       if restart is some(twin) and not reservations.any(it => it.template.app == app) {
         reservations.push(twin)

@@ -31,7 +31,7 @@ pub fn State.cluster(self) -> Cluster {
 }
 
 // Raise this if the planner may now place or move a copy that it used to leave waiting.
-const planner_version = 1
+const planner_version = 2
 
 // Whether this planner made the last plan, so that what it left waiting has to wait.
 pub fn State.is_planned(self) -> Bool { @versions.get("planner") == planner_version }

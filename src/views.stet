@@ -5,7 +5,7 @@ import ./host { Host, Process }
 import ./moves
 
 // A process is `starting` until its host reports it running, and `lost` while its host is. One that
-// an unknown process keeps from starting is shown as `reserved`.
+// can't start until some other has stopped is shown as `reserved`.
 pub type Status = reserved | starting | running | stopping | lost
 
 pub fn status(host: Host, process: Process) -> Status {
