@@ -964,3 +964,27 @@ test "a copy that its companion's hung stop keeps from starting waits, and says 
     expect started_apps(check_in("h1", stopped: [proxy])) == ["proxy", "api"]
   })
 }
+
+test "an update spreads a companion's copies, and replaces the last beside its follower" {
+  with_server(() => {
+    for (name, memory) in [("h1", 20), ("h2", 30), ("h3", 40)] { _ = join(name, memory) }
+    _ = declare("web", 3, 2)
+    declare_with("log", 1, 2, `"share_host_with":["web"]`)
+    var on_h1 = starts(check_in("h1"))
+    log = copy on_h1[3]
+    _ = check_in("h1", on_h1)
+    _ = declare_spread(3, "true", command: "v2")
+    for name in ["h2", "h3", "h1"] {
+      stopped = stops(check_in("h1", on_h1))
+      expect stopped.size == 1 and not stopped.has(log)
+      on_h1.retain(id => not stopped.has(id))
+      _ = check_in("h1", on_h1, stopped)
+      others: [Text] = if name == "h1" { on_h1 } else { [] }
+      started = starts(check_in(name, others))
+      expect started.size == 1
+      _ = check_in(name, others + started)
+    }
+
+    expect counts_of("web") == (3, 0, 0) and states_on("h1") == ["running", "running"]
+  })
+}
