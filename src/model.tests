@@ -497,6 +497,14 @@ pub fn Change.expect_fair_stops(self) {
         :outdated => {
           expect alike == 1 and not is_current(@after, process)
           @expect_safe_update(app)
+
+          // Spreading never takes a follower's last running companion to another host.
+          is_followed = @undisturbed(host).any(it => it.template.companions.has(app))
+          if @after.apps[app].spread and is_followed and process.is_running {
+            others = @undisturbed(host).filter(it => it.is_running)
+              + @stopped(host).filter(it => it.is_running and it.stage is :stopping(:displaced(_)))
+            expect apps_of(others + @arrivals(host)).has(app)
+          }
         }
         :host_blocked => {
           // The plan's own stops may be what blocks it, even if its move then lets one be called
@@ -894,6 +902,17 @@ pub fn Change.expect_only_given_up_copies_awaited(self) {
   }
 }
 
+// Whether an outdated copy may be replaced only on its own host. That's the oldest beside a
+// follower, unless they're spread. Then it's the last that's running there, if any is.
+fn has_to_stay(cluster: Cluster, host: Host, process: Process) -> Bool {
+  app = process.template.app
+  if not staying(host).any(it => it.template.companions.has(app)) { return false }
+  copies = staying(host).filter(it => it.template.app == app)
+  running = copies.filter(it => it.is_running)
+  if cluster.apps[app].spread and not running.is_empty() { return running == [process] }
+  copies[0] == process
+}
+
 // In a cluster that's at rest, an old copy is left only if its replacement has nowhere to go. One
 // that's a companion has to be replaced on its own host, and a more important follower that's
 // waiting might take the replacement's place.
@@ -907,7 +926,7 @@ pub fn expect_updates_done(cluster: Cluster) {
       var without = copy host
       without.stop(process.id, :outdated)
       expect not could_be_placed(cluster, without, app)
-      if host.processes.any(it => it.template.companions.has(app)) { continue }
+      if has_to_stay(cluster, host, process) { continue }
       expect not cluster.hosts.any(
         (other, it) => other != name and could_be_placed(cluster, it, app)
       )
@@ -963,8 +982,7 @@ fn Change.expect_true_reasons_to_stall(self, host: Host, name: Name, reasons: [R
   match reasons {
     [:awaiting_replacement] => {}
     [:updated_on_own_host] => expect outdated.is_empty() and cluster.hosts.all((_, other) => {
-      outdated_on(cluster, other, name).size
-        <= staying(other).count(it => it.template.companions.has(name)).sign()
+      outdated_on(cluster, other, name).all(it => has_to_stay(cluster, other, it))
     })
     [:held_back] => {
       priority = cluster.apps[name].priority
@@ -1210,9 +1228,11 @@ fn unsent_victims(host: Host) -> List<Process> {
   host.processes.filter(it => it.stage is :stopping(:displaced(_)) and not it.is_stop_sent)
 }
 
-// Whether an outdated copy of a companion has gone from a host where something needed it.
+// Whether an outdated copy of a companion has gone from a host where something needed it, and no
+// other was running.
 fn Change.is_updated_for_follower(self, name: Str, app: Name) -> Bool {
   (staying_on(@before, name) + staying_on(@after, name)).any(it => @depends(it.template.app, app))
+    and not @undisturbed(name).any(it => it.template.app == app and it.is_running)
     and @before.hosts[name].processes.any(it => {
       it.template.app == app
         and not is_current(@after, it)
