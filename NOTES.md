@@ -82,8 +82,11 @@
 - Running, starting and reserved copies count, even outdated ones. Stopping ones don't, and neither
   does the one that's being replaced.
 - Replacements are spread too, whatever they replace. But a companion that's brought goes with its
-  follower, and one that's needed is updated on its own host. Of the copies that the same change has
+  follower, and the last that's running beside one is updated on its own host. If none is running
+  there, the oldest is. Of the copies that the same change has
   placed, a follower takes along the latest that it can.
+- While an update has outdated copies beside a follower, its ties go to the host that it leaves
+  fullest, unless a follower has a copy with no place. Only those are then given room.
 - It displaces only if no host has room. The count then decides only among hosts whose victims are
   as important and as many.
 - A host that hasn't yet been told to stop a displaced process comes after the others that have
@@ -120,7 +123,7 @@
   replacement, since it would otherwise have replaced that one first.
 - An update waits if it would open the replacement's place to a more important copy. If that copy
   needs the old one's own room, the old one is displaced instead.
-- A companion is updated on its own host, and those that need it keep running meanwhile.
+- A companion that's needed is updated on its own host, and its followers keep running meanwhile.
 - A process that dies is started again on the same host, with no limit on tries. It gets a new id if
   the host listed it as stopped.
 

@@ -79,7 +79,8 @@ pub fn update_waiting(cluster: Cluster, name: Str) -> UpdateWaiting? {
       awaits_replacement = true
     } else {
       outdated.get_or_insert(host, []).push(process)
-      may_move = may_move or not neighbors.relied_on(cluster.hosts[host]).has(process.id)
+      may_move =
+        may_move or not neighbors.is_updated_in_place(cluster.hosts[host], process, app.spread)
     }
   }
 

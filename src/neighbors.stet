@@ -50,6 +50,16 @@ pub fn relied_on(host: Host) -> Set<ProcessId> {
   found
 }
 
+// Whether a follower needs this copy to be updated on its own host. A spread one may go elsewhere,
+// so long as another is running there.
+pub fn is_updated_in_place(host: Host, process: Process, is_spread: Bool) -> Bool {
+  app = process.template.app
+  running =
+    host.processes.filter(it => it.is_staying() and it.is_running and it.template.app == app)
+  if not is_spread or running.is_empty() { return relied_on(host).has(process.id) }
+  running == [process] and not followers(host, app).is_empty()
+}
+
 // Whether it's the host's last copy of a companion that something there needs.
 pub fn is_needed(host: Host, process: Process) -> Bool {
   app = process.template.app

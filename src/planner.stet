@@ -708,14 +708,15 @@ fn Cluster.replace_outdated(edit self, demand: Demand, edit pass: Pass, edit ids
   }
 
   if outdated.is_empty() { return none }
-  anywhere = @choices(demand)
+  ranked = @for_update(demand, outdated.map(it => copy it.0), pass)
+  anywhere = @choices(ranked)
   for (name, process) in outdated.sorted_by(((_, process)) => process.is_running) {
-    // A companion is replaced on its own host, so that its followers can stay.
+    // A companion that's needed is replaced on its own host, so that its followers can stay.
     var host = copy @hosts[name]
-    is_relied_on = neighbors.relied_on(host).has(process.id)
-    var choices = anywhere.filter(it => not is_relied_on and it.host != name)
+    has_to_stay = neighbors.is_updated_in_place(host, process, app.spread)
+    var choices = anywhere.filter(it => not has_to_stay and it.host != name)
     host.stop(process.id, :outdated)
-    if Choice.of(name, host, demand) is some(in_place) { choices.push(in_place) }
+    if Choice.of(name, host, ranked) is some(in_place) { choices.push(in_place) }
     at = choice.best(choices) else continue
 
     @hosts[name] = host
@@ -728,6 +729,18 @@ fn Cluster.replace_outdated(edit self, demand: Demand, edit pass: Pass, edit ids
   }
 
   none
+}
+
+// The demand that ranks the hosts for an update, which has outdated copies on `hosts`. Copies that
+// are spreading out from beside a follower look for room only for followers that want a place.
+fn Cluster.for_update(self, demand: Demand, hosts: [Text], pass: Pass) -> Demand {
+  app = demand.template.app
+  is_leaving_follower = demand.is_spread
+    and Set.of(hosts).any(it => not neighbors.followers(@hosts[it], app).is_empty())
+  if not is_leaving_follower { return copy demand }
+  followers =
+    demand.followers.filter(it => @missing(it.app, pass) + pass.vacancies.of(it.app).size > 0)
+  Demand { ..copy demand, followers }
 }
 
 fn Cluster.choices(self, demand: Demand) -> List<Choice> {

@@ -201,3 +201,41 @@ test "a follower takes a spread companion's new copy from a host that has anothe
   fleet.declare("proxy", spread(3, priority: 2))
   expect fleet.layout() == "proxy | proxy | -batch +proxy +api"
 }
+
+// h1 runs three copies of web, and their follower log.
+fn with_follower() -> Fleet {
+  var fleet = three_hosts()
+  for name in ["h2", "h3"] { fleet.lose(name) }
+  fleet.declare("web", app(3, 2))
+  fleet.declare("log", App { ..app(1, 2), share_host_with: ["web"] })
+  for name in ["h1", "h2", "h3"] { fleet.obey(name) }
+  fleet
+}
+
+test "a companion's update leaves its follower's host only if it's spread" {
+  var fleet = with_follower()
+  is_spread = each(false, true)
+  fleet.declare("web", App { ..app(3, 2), command: "v2", spread: is_spread })
+  for _ in 0..6 { fleet.all_obey() }
+  expect fleet.layout() == if is_spread { "log web | web | web" } else { "log web web web |  | " }
+}
+
+test "the last copy that's running beside a follower isn't updated elsewhere, though it's newest" {
+  var fleet = with_follower()
+  ids = fleet.cluster.hosts["h1"].processes.map(it => copy it.id)
+  fleet.report("h1", Report { running: ids[2..] })
+  fleet.declare("web", App { ..spread(3, memory: 19), command: "v2" })
+  for _ in 0..3 {
+    for name in ["h2", "h3"] { fleet.obey(name) }
+  }
+
+  expect fleet.layout() == "-web -web web log | web | web"
+  expect explain.update_waiting(fleet.cluster, "web")?.hosts[2].reasons == [:updated_on_own_host]
+}
+
+test "a copy that leaves its follower's host prefers one with room for a follower that's waiting" {
+  var fleet = with_follower()
+  fleet.declare("big", App { ..app(1, 35), share_host_with: ["web"] })
+  fleet.declare("web", App { ..spread(3), command: "v2" })
+  expect fleet.layout() == "-web web web log |  | web big"
+}
