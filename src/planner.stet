@@ -33,15 +33,7 @@ pub fn Cluster.plan(edit self, before: Cluster, ended: Text?, edit ids: Ids) {
   // The plan's own stops may block any process that isn't running.
   may_block = @hosts.any((_, host) => host.processes.any(it => not it.is_running))
   were_staying = if may_block { @staying_ids() } else { Set<ProcessId>() }
-  @update_rules()
-  @stop_rule_breakers()
-  outrun = @outrun_replacements()
-  ending = ended.map(name => Ending(self, name))
-  @update_moves(ending, edit ids)
-  @stop_surplus(outrun, ending)
-  if ending is some(it) { @note_given_up(it) }
-  @leave_draining_hosts(stops_replaced: false)
-  @start_reserved()
+  @catch_up(ended, edit ids)
   may_give_up = @hosts.any((_, it) => it.is_draining or not it.given_up.is_empty())
   awaited = if may_give_up { @awaited_copies() } else { Map<Text, Int>() }
 
@@ -50,6 +42,8 @@ pub fn Cluster.plan(edit self, before: Cluster, ended: Text?, edit ids: Ids) {
   var updating = @places((_, it) => @is_outdated(it)), movable = Map<Text, List<Place>>()
   were_moved = @places((_, it) => it.stage is :stopping(:host_blocked))
   loop {
+    invariant frees_nothing(old @hosts, @hosts)
+
     start = if updating.is_empty() and not may_block { none } else { some(copy @hosts) }
     updates = @place(before, Set.of(updating.keys()), movable, edit ids)
     spoiled = updates.filter(update => @is_spoiled(update)).map(update => copy update.app)
@@ -67,6 +61,21 @@ pub fn Cluster.plan(edit self, before: Cluster, ended: Text?, edit ids: Ids) {
   // This comes last, so that no step can take away a replacement whose old copy has been stopped.
   @leave_draining_hosts(stops_replaced: true)
   @trim_given_up(awaited)
+}
+
+// The steps that come before any copy is placed.
+fn Cluster.catch_up(edit self, ended: Text?, edit ids: Ids) {
+  claim frees_nothing(old @hosts, @hosts)
+
+  @update_rules()
+  @stop_rule_breakers()
+  outrun = @outrun_replacements()
+  ending = ended.map(name => Ending(self, name))
+  @update_moves(ending, edit ids)
+  @stop_surplus(outrun, ending)
+  if ending is some(it) { @note_given_up(it) }
+  @leave_draining_hosts(stops_replaced: false)
+  @start_reserved()
 }
 
 // Places all the copies that it can, and replaces one of each application in `updating` if it can.
