@@ -1,12 +1,6 @@
 # Notes
 
 ## Open questions about the spec
-- **What if the host with the fewest copies can't take a spread copy?** The ticket says that no host
-  gets a second while another has none, but rules 1, 5, 6 and 11 come first. So that host is passed
-  over, and another may get a second.
-- **Should a spread copy wait for a stop, rather than go to a host that has more of its copies?** It
-  does, or an update on full hosts would pile the copies up on an empty one. So a stop that hangs
-  keeps it waiting, until the stop is confirmed or that host is drained or lost.
 - **What if a follower that had moved can't come back when a held drain ends?** The one that
   couldn't move is kept all the same. The other then waits, however important, if its old room has
   been taken or a second companion of its own has left that host for good.
@@ -49,11 +43,14 @@
   then displaces. Among equals it takes the host that it leaves fullest.
 - To displace, it takes the host whose most important victim is least important, and then the one
   with the fewest stops. Among equals on a host, the newest go first.
+- Victims are chosen for one copy or group at a time, so a change can displace more than the best
+  packing would.
 - Room includes being rid of an avoided neighbor, so a lesser one can be displaced for that.
 - Room that's being freed is reserved for the copy. Only a more important one can take it, and the
   copy gives it up if another host can start it at once, or if it's outdated, in its turn to be
   updated. If it's taken in the change that reserved it, the victims are shown as displaced by the
-  copy that took it.
+  copy that took it. A companion keeps its reservation while a follower there needs it, so a
+  reserved pair waits for a stop that hangs, even beside an empty host.
 - A companion is displaced only together with all that need it there, so an important copy protects
   its companions.
 - Any copy of a companion will do. The oldest is kept if it fits, and otherwise a smaller one.
@@ -73,12 +70,15 @@
   another of the greater's companions, or brings it as a drain's replacement.
 - After an upgrade that changes these rules, the first check-in or other change applies them.
 - Running copies are never moved just to pack better, so a follower that's declared later than its
-  companion can be shut out. Add a copy of the companion, and then scale it back.
+  companion can be shut out. Add a copy of the companion, and scale it back once that's running.
+  Doing so sooner can stop the only copy that is.
 
 ### Spreading
 - Each new copy of a spread application goes to the host that has the fewest of its copies, among
   those that have room for it now or once their stops are confirmed. The rules under Placing settle
-  ties.
+  ties. A host that can't take it is passed over, so another may get a second while that has none.
+- A spread copy waits for a stop rather than go to a host that has more of its copies. So a stop
+  that hangs keeps it waiting, until the stop is confirmed or that host is drained or lost.
 - Running, starting and reserved copies count, even outdated ones. Stopping ones don't, and neither
   does the one that's being replaced.
 - Replacements are spread too, whatever they replace. But a companion that's brought goes with its
@@ -97,7 +97,8 @@
 - Copies that are waiting all go to the first host to have room for them, as when a new fleet's
   hosts check in one by one. They aren't moved when others come.
 - A declaration that changes only `spread` starts, stops and moves nothing, even a reservation. It
-  applies from the next change.
+  applies from the next change, and sending the same declaration again is one. A reservation may
+  then move, and another copy displace something for its room.
 
 ### Stopping and updating
 - A copy is replaced as soon as its stop is ordered, so more than `copies` may briefly run.
@@ -114,11 +115,12 @@
 - A new command or size replaces one copy at a time, each once the last is running. The old copy is
   stopped without waiting for its replacement, but only when that has a place.
 - An update goes on if its last replacement is displaced, lost or scaled away before it ever ran. So
-  a broken command can then take down one more copy.
+  a broken command can then take down one more copy. So can a second try, if its replacement has no
+  room where the broken copy is.
 - If a drain, or its end, leaves a copy that an update was waiting for with no place, the update
-  stops no other until that's placed again and running. The application's next new copy counts as
-  that one, and the last to be scaled away. This outlasts the drain and any further declaration. It
-  ends if the host is removed, or the old copy's stop is called off.
+  stops no other until that's placed again and running. Of the copies that are waiting, it's the
+  first to be placed and the last to be scaled away. The wait outlasts the drain and any new
+  command. It ends if the host is removed, or the old copy's stop is called off.
 - An update also waits for an outdated copy on a draining host that isn't running, or for its
   replacement, since it would otherwise have replaced that one first.
 - An update waits if it would open the replacement's place to a more important copy. If that copy
@@ -191,6 +193,8 @@
 - Any number of applications may update at once. With 900 updating on 200 hosts, a plan takes about
   0.3 s, so check-ins queue and some get 503. A refused one counts as silence.
 - Any number of hosts may be drained at once. With all 10,000 copies on the move, beginning or
-  ending a drain takes up to about 0.8 s.
+  ending a drain takes up to about 1.4 s.
+- Bringing back a companion that thousands of copies wait for can be refused, with 422 `over_cpu`.
+  Raising its copies in steps gets round that.
 - A name is 1 to 63 of a-z, 0-9, `-`, `_` and `.`, and begins with a letter or a digit.
 - A report may list 1,000 running and 1,000 stopped ids, each of up to 64 bytes.
