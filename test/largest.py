@@ -7,6 +7,8 @@ With --strays it also blocks every copy with an unknown process on its host.
 With --drain-all it drains every host, and not just five.
 With --spread every application is spread.
 With --move-all it does none of that, but has every copy on the move at once.
+With --hung-stops it instead blocks every follower behind its companion's update, and then drains
+their hosts during 240 updates.
 """
 import http.client
 import json
@@ -180,6 +182,44 @@ def move_all():
     finish("ending one drain, and finishing the rest")
 
 
+def hang_stops():
+    full = HOSTS[:40]
+    for host in HOSTS:
+        call("ops", "PUT", f"/hosts/{host}", {"memory": 241 if host in full else 1, "cpu": 1000})
+    companions, followers = APPS[:40], APPS[40:]
+    for host, name in zip(full, companions):
+        check_in(host)
+        declare(name, copies=1, memory=1)
+        for follower in followers[companions.index(name) * 24:][:24]:
+            declare(follower, copies=10, memory=1, share_host_with=[name])
+    settle(HOSTS)
+    assert totals() == {"running": 9640, "starting": 0, "waiting": 0}
+    finish("filling 40 hosts")
+
+    for name in companions:
+        declare(name, copies=1, memory=1, command="v2")
+    for host in full:
+        stopping = call(host, "POST", "/check-in", {"running": list(running[host])})["stop"]
+        assert call(host, "POST", "/check-in", {"running": stopping})["start"] == []
+    assert totals() == {"running": 0, "starting": 0, "waiting": 9640}
+    assert call("ops", "GET", f"/apps/{followers[0]}")["waiting"]["hosts"][0]["reserved"] == 10
+    call("ops", "GET", f"/hosts/{full[0]}")
+    settle(full + full)
+    assert totals() == {"running": 9640, "starting": 0, "waiting": 0}
+    finish("blocking every follower")
+
+    updated = followers[::4]
+    for at, name in enumerate(updated):
+        declare(name, copies=10, memory=1, share_host_with=[companions[at // 6]], command="v2")
+    for host in full:
+        check_in(host)
+        call("ops", "PUT", f"/hosts/{host}/drain")
+    for host in full:
+        call("ops", "DELETE", f"/hosts/{host}/drain")
+    assert totals()["running"] == 9640 - len(updated)
+    finish("draining during updates")
+
+
 def wait_until_listening():
     for _ in range(200):
         try:
@@ -197,6 +237,8 @@ try:
     wait_until_listening()
     if "--move-all" in sys.argv:
         move_all()
+    elif "--hung-stops" in sys.argv:
+        hang_stops()
     else:
         run()
 finally:
