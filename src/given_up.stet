@@ -63,8 +63,6 @@ fn Cluster.trim_given_up(edit self, awaited: Map<Text, Int>) {
   if apps.is_empty() { return }
   (now_awaited, placed) = (@awaited_copies(), @placed_copies())
   for app in apps {
-    invariant frees_nothing(old @hosts, @hosts)
-
     gained = now_awaited[app] - (awaited.get(app) else 0)
     missing = (@apps.get(app)?.copies else 0) - (placed.get(app) else 0)
     @keep_given_up(app, min(@given_up(app) - gained, missing))

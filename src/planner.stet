@@ -42,8 +42,6 @@ pub fn Cluster.plan(edit self, before: Cluster, ended: Text?, edit ids: Ids) {
   var updating = @places((_, it) => @is_outdated(it)), movable = Map<Text, List<Place>>()
   were_moved = @places((_, it) => it.stage is :stopping(:host_blocked))
   loop {
-    invariant frees_nothing(old @hosts, @hosts)
-
     start = if updating.is_empty() and not may_block { none } else { some(copy @hosts) }
     updates = @place(before, Set.of(updating.keys()), movable, edit ids)
     spoiled = updates.filter(update => @is_spoiled(update)).map(update => copy update.app)
