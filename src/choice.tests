@@ -1,10 +1,10 @@
 import ./app as declarations { Amount, App, Name, Priority }
-import ./fleet { Fleet, app }
+import ./fleet { Fleet, app, beside }
 
 test "a companion that loses its host goes where its follower can come too" {
   var fleet = Fleet([10])
   fleet.declare("cache", app(1, 4))
-  fleet.declare("web", App { ..app(1, 6), share_host_with: ["cache"] })
+  fleet.declare("web", beside("cache", app(1, 6)))
   fleet.add_host("h2", 4)
   fleet.add_host("h3", 10)
   fleet.lose("h1")
@@ -32,7 +32,7 @@ test "a follower's two companions go to one host, which has nothing that it avoi
 test "one more copy of a companion makes way for a follower that was shut out" {
   var fleet = Fleet([4, 5, 10])
   fleet.declare("cache", app(1, 4))
-  fleet.declare("web", App { ..app(1, 6), share_host_with: ["cache"] })
+  fleet.declare("web", beside("cache", app(1, 6)))
   expect fleet.layout() == "cache |  | "
   fleet.declare("cache", app(2, 4))
   fleet.declare("cache", app(1, 4))
@@ -77,8 +77,8 @@ test "of two followers that need their companion on different hosts, the more im
   var fleet = Fleet([10, each(9, 11)])
   fleet.declare("db-only", App { ..app(1, 5, priority: 9), avoid: ["batch"] })
   fleet.declare("batch-only", App { ..app(1, 5, priority: 9), avoid: ["db", "db-only"] })
-  fleet.declare("db", App { ..app(1, 1, priority: 9), share_host_with: ["cache"] })
-  fleet.declare("batch", App { ..app(1, 1), share_host_with: ["cache"] })
+  fleet.declare("db", beside("cache", app(1, 1, priority: 9)))
+  fleet.declare("batch", beside("cache", app(1, 1)))
   fleet.declare("cache", app(1, 1, priority: 1))
   expect fleet.layout().contains("db-only cache db")
 }
@@ -86,10 +86,10 @@ test "of two followers that need their companion on different hosts, the more im
 test "a follower that can stay once its companion's new copy moves isn't placed twice" {
   var fleet = Fleet([3, 4])
   base = App { ..app(1, 1, priority: 2), avoid: ["base"] }
-  mid = App { ..app(1, 1, priority: 3), share_host_with: ["base"] }
+  mid = beside("base", app(1, 1, priority: 3))
   fleet.declare("base", base)
   fleet.declare("mid", mid)
-  fleet.declare("leaf", App { ..app(1, 1), share_host_with: ["mid"] })
+  fleet.declare("leaf", beside("mid", app(1, 1)))
   fleet.cluster.apps["base"] = App { ..base, copies: 2 }
   fleet.declare("mid", App { ..mid, copies: 2 })
   expect fleet.layout() == "base mid leaf | base mid"

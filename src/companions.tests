@@ -1,10 +1,6 @@
 import ./app as declarations { Amount, App, Copies, Name }
-import ./fleet { Fleet, app }
+import ./fleet { Fleet, app, beside }
 import ./host { Offer, Report }
-
-fn beside(companion: Name, take declared: App) -> App {
-  App { ..declared, share_host_with: [companion] }
-}
 
 // For each process that's being displaced, the application that it's displaced by.
 fn Fleet.displacers(self) -> List<Text> {

@@ -1,6 +1,6 @@
 import ./app as declarations { App, Copies, Name }
 import ./explain
-import ./fleet { Fleet, app }
+import ./fleet { Fleet, app, beside }
 import ./host { Offer, Report }
 
 test "a draining host gets no new copy until the drain ends" {
@@ -25,7 +25,7 @@ test "a draining host's reservation is placed again, and its victim is spared" {
 test "a companion keeps its reservation on a draining host while an assigned copy needs it" {
   var fleet = Fleet([10])
   fleet.declare("proxy", app(1, 2))
-  fleet.declare("api", App { ..app(1, 8), share_host_with: ["proxy"] })
+  fleet.declare("api", beside("proxy", app(1, 8)))
   fleet.all_obey()
   fleet.declare("proxy", App { ..app(1, 2), command: "v2" })
   fleet.drain("h1")
@@ -38,16 +38,6 @@ test "a companion keeps its reservation on a draining host while an assigned cop
     fleet.declare("api", app(0, 8))
     expect fleet.layout() == "-proxy -api"
   }
-}
-
-fn beside(companion: Name, take declared: App) -> App {
-  App { ..declared, share_host_with: [companion] }
-}
-
-// Has the host report that only these applications' copies are running.
-fn Fleet.run_only(edit self, name: Str, apps: [Str]) {
-  running = @cluster.hosts[name].processes.filter(it => apps.has(it.template.app))
-  @report(name, Report { running: running.map(it => copy it.id) })
 }
 
 // h1 is full with proxy and one copy of api.
@@ -95,7 +85,7 @@ test "only a replacement brings a companion that's needed on a draining host" {
 test "draining its host moves a blocked pair" {
   var fleet = with_pair()
   fleet.add_host("h2", 20)
-  fleet.report("h1", Report { running: ["stray"] })
+  fleet.run_only("h1", [], stray: "stray")
   expect fleet.layout() == "proxy api | "
   fleet.drain("h1")
   expect fleet.layout() == "proxy api | proxy api"
@@ -287,18 +277,18 @@ test "two replacements that both become copies aren't taken for one in a later d
 test "a lost replacement that comes back blocked gives way to one that can start" {
   var fleet = with_move()
   fleet.lose("h2")
-  fleet.report("h2", Report { running: ["stray"] })
+  fleet.run_only("h2", [], stray: "stray")
   expect fleet.layout() == "db | -db | db"
 }
 
 test "scaling down keeps the blocked copy whose replacement can start" {
   var fleet = Fleet([10])
   fleet.declare("web", app(2, 5))
-  fleet.report("h1", Report { running: ["stray"] })
+  fleet.run_only("h1", [], stray: "stray")
   fleet.drain("h1")
   fleet.add_host("h2", 5)
   fleet.add_host("h3", 5)
-  fleet.report("h2", Report { running: ["stray"] })
+  fleet.run_only("h2", [], stray: "stray")
   fleet.declare("web", app(1, 5))
   expect fleet.layout() == "-web web | -web | web"
 }

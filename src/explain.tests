@@ -1,5 +1,5 @@
 import ./app as declarations { App }
-import ./fleet { Fleet, app }
+import ./fleet { Fleet, app, beside }
 import ./host { Offer, Report }
 
 // One line for each host.
@@ -23,7 +23,7 @@ test "a copy waits even if there are no hosts" {
 test "a host that can't be used says why" {
   var fleet = Fleet([10, 10])
   fleet.lose("h1")
-  fleet.report("h2", Report { running: ["stray"] })
+  fleet.run_only("h2", [], stray: "stray")
   fleet.cluster.hosts["h3"] = Host(Offer { memory: 10, cpu: 10 })
   fleet.declare("web", app(1, 5))
   expect fleet.why("web") == [
@@ -55,7 +55,7 @@ test "missing and avoided neighbors are named" {
   var fleet = Fleet([10, 20])
   fleet.declare("cache", app(1, 1))
   fleet.declare("noisy", App { ..app(2, 1), avoid: ["web"] })
-  fleet.declare("web", App { ..app(1, 1), share_host_with: ["cache"] })
+  fleet.declare("web", beside("cache", app(1, 1)))
   expect fleet.why("web") == [
     `[{"reason":"avoided","apps":["noisy"]}]`,
     `[{"reason":"missing_companions","apps":["cache"]}]`,
@@ -77,7 +77,7 @@ test "a reserved companion says why it doesn't move to a free host" {
   var fleet = Fleet([10])
   fleet.declare("batch", app(1, 10))
   fleet.declare("cache", app(1, 5, priority: 9))
-  fleet.declare("web", App { ..app(1, 5), share_host_with: ["cache"] })
+  fleet.declare("web", beside("cache", app(1, 5)))
   fleet.add_host("h2", 5)
   expect fleet.why("cache")[1] == `[{"reason":"needed_where_reserved"}]`
 }
@@ -85,7 +85,7 @@ test "a reserved companion says why it doesn't move to a free host" {
 test "a copy that nothing needs isn't said to be needed where it's reserved" {
   var fleet = Fleet([2, 10])
   fleet.declare("cache", app(2, 1))
-  fleet.declare("web", App { ..app(1, 1, priority: 9), share_host_with: ["cache"] })
+  fleet.declare("web", beside("cache", app(1, 1, priority: 9)))
   expect fleet.layout() == "cache -cache +web | cache"
   expect fleet.why("web")[1] == `[{"reason":"reserved_elsewhere"}]`
 }
@@ -113,7 +113,7 @@ test "an update can have the room of just one old copy, and isn't stalled while 
 test "a companion's update says why it doesn't use a free host" {
   var fleet = Fleet([10])
   fleet.declare("cache", app(1, 5))
-  fleet.declare("web", App { ..app(1, 5), share_host_with: ["cache"] })
+  fleet.declare("web", beside("cache", app(1, 5)))
   fleet.add_host("h2", 10)
   fleet.declare("cache", app(1, 6))
   expect fleet.why_stalled("cache") == [
@@ -128,7 +128,7 @@ test "an update says when it's held back for a more important copy" {
   fleet.declare("batch", app(1, 7, priority: 1))
   fleet.add_host("h3", 7)
   fleet.declare("cache", app(1, 2))
-  fleet.declare("api", App { ..app(1, 6, priority: 3), share_host_with: ["cache"] })
+  fleet.declare("api", beside("cache", app(1, 6, priority: 3)))
   fleet.declare("web", app(1, 8, priority: 2))
   expect fleet.layout() == "web | batch | cache"
   expect fleet.why_stalled("web")[1] == `[{"reason":"held_back"}]`

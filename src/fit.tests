@@ -1,12 +1,12 @@
 import ./app as declarations { Amount, App, Names }
-import ./fleet { Fleet, app }
+import ./fleet { Fleet, app, beside }
 import ./host { Report }
 import ./ids { Ids }
 
 test "a follower is no victim if a smaller copy of its companion stays" {
   var fleet = Fleet([10])
   fleet.declare("cache", app(1, 4))
-  fleet.declare("web", App { ..app(1, 1, priority: 1), share_host_with: ["cache"] })
+  fleet.declare("web", beside("cache", app(1, 1, priority: 1)))
   fleet.declare("cache", app(2, 1))
   expect fleet.layout() == "cache web cache"
   host = fleet.cluster.hosts["h1"]
@@ -18,14 +18,14 @@ test "a copy displaces its companion's old copy, if a smaller one is there" {
   fleet.declare("proxy", app(1, 6))
   fleet.obey("h1")
   fleet.declare("proxy", app(2, 1))
-  fleet.declare("api", App { ..app(1, 5, priority: 9), share_host_with: ["proxy"] })
+  fleet.declare("api", beside("proxy", app(1, 5, priority: 9)))
   expect fleet.layout() == "-proxy proxy +api +proxy"
 }
 
 test "a companion's old copy isn't protected by a follower that a smaller one will do for" {
   var fleet = Fleet([10])
   fleet.declare("proxy", app(1, 6))
-  fleet.declare("api", App { ..app(1, 1, priority: 9), share_host_with: ["proxy"] })
+  fleet.declare("api", beside("proxy", app(1, 1, priority: 9)))
   fleet.declare("proxy", app(2, 1))
   host = fleet.cluster.hosts["h1"]
   expect assess(host, app(1, 8, priority: 5).template("db")) == :displacing([host.processes[0]])

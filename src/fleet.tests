@@ -1,8 +1,8 @@
 // A cluster for tests to drive, which plans after each event as the service does.
-import ./app { Amount, App, Copies, Priority }
+import ./app { Amount, App, Copies, Name, Priority }
 import ./audit { Audit }
 import ./host { Host, Offer, Process, Report }
-import ./ids { Ids }
+import ./ids { Ids, ProcessId }
 import ./model { Change }
 import ./planner { Cluster }
 
@@ -21,6 +21,10 @@ pub fn Fleet.new(memories: [Amount]) -> Fleet {
 
 pub fn app(copies: Copies, memory: Amount, priority: Priority = 0) -> App {
   App { command: "run", copies, memory, cpu: 1, priority }
+}
+
+pub fn beside(companion: Name, take declared: App) -> App {
+  App { ..declared, share_host_with: [companion] }
 }
 
 // It also tests that knowing the last plan makes no difference to this one, that each stop is fair,
@@ -63,6 +67,14 @@ pub fn Fleet.report(edit self, name: Str, report: Report) {
   @cluster.hosts[name].take_report(report, edit @ids)
   @plan()
   @cluster.hosts[name].mark_stops_sent()
+}
+
+// Has the host report that only these applications' copies are running, and any unknown `stray`.
+pub fn Fleet.run_only(edit self, name: Str, apps: [Str], stray: ProcessId? = none) {
+  copies = @cluster.hosts[name].processes.filter(it => apps.has(it.template.app))
+  var running = copies.map(it => copy it.id)
+  if stray is some(id) { running.push(id) }
+  @report(name, Report { running })
 }
 
 pub fn Fleet.declare(edit self, name: Str, take declared: App) {

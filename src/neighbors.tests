@@ -1,5 +1,5 @@
 import ./app as declarations { Amount, App, Name }
-import ./fleet { Fleet, app }
+import ./fleet { Fleet, app, beside }
 import ./host { Report }
 
 test "an application that avoids itself has one copy on each host" {
@@ -45,10 +45,6 @@ test "a new priority applies to the copies that are already running" {
   fleet.declare("db", app(1, 10, priority: 3))
   fleet.declare("web", app(1, 10, priority: 2))
   expect fleet.layout() == "-web +db"
-}
-
-fn beside(companion: Name, take declared: App) -> App {
-  App { ..declared, share_host_with: [companion] }
 }
 
 test "a copy waits for its companion, and then joins it" {

@@ -1,4 +1,4 @@
-import ./fleet { Fleet, app }
+import ./fleet { Fleet, app, beside }
 import ./host { Report }
 
 test "copies fill the tightest host first, which leaves room for a large one" {
@@ -199,7 +199,7 @@ test "a copy keeps running, at its old size, until its larger replacement has a 
 test "a companion is replaced beside its follower, which keeps running" {
   var fleet = Fleet([10])
   fleet.declare("cache", app(1, 5))
-  fleet.declare("web", App { ..app(1, 5), share_host_with: ["cache"] })
+  fleet.declare("web", beside("cache", app(1, 5)))
   fleet.add_host("h2", 10)
   fleet.all_obey()
   fleet.declare("cache", app(1, 6))
@@ -232,7 +232,7 @@ test "among equals, a lost host's largest copy is placed first" {
 test "among equals, a follower is placed before others can take the room beside its companion" {
   var fleet = Fleet([20])
   fleet.declare("cache", app(1, 5))
-  fleet.declare("api", App { ..app(1, 5), share_host_with: ["cache"] })
+  fleet.declare("api", beside("cache", app(1, 5)))
   fleet.declare("web", app(1, 5))
   for name in ["h2", "h3"] { fleet.add_host(name, 10) }
   fleet.lose("h1")
@@ -244,7 +244,7 @@ test "among equals, a follower is placed before others can take the room beside 
 fn Fleet.declare_waiting_pair(edit self) {
   @add_host("spare", 7)
   @declare("cache", app(1, 2))
-  @declare("api", App { ..app(1, 6, priority: 3), share_host_with: ["cache"] })
+  @declare("api", beside("cache", app(1, 6, priority: 3)))
 }
 
 test "a copy that takes a reservation in the plan that made it answers for its victims" {
@@ -358,7 +358,7 @@ test "room that a follower frees late in a plan goes back to the victim, and not
   fleet.declare("small", app(1, 5, priority: 1))
   fleet.declare("large", app(1, 15, priority: 2))
   fleet.declare("cache", app(1, 1))
-  fleet.declare("api", App { ..app(1, 11, priority: 3), share_host_with: ["cache"] })
+  fleet.declare("api", beside("cache", app(1, 11, priority: 3)))
 
   // One copy of rival takes what db leaves of small's room, and the other sets cache free for api.
   fleet.cluster.apps["rival"] = app(2, 2, priority: 1)
@@ -392,16 +392,10 @@ test "an outdated reservation isn't given up for room that a greater copy then t
   expect fleet.layout() == "-a api +db | -b +web"
 }
 
-// Has the host report an unknown process, and that only these applications' copies are running.
-fn Fleet.block(edit self, name: Str, apps: [Str] = []) {
-  running = @cluster.hosts[name].processes.filter(it => apps.has(it.template.app))
-  @report(name, Report { running: running.map(it => copy it.id) + ["stray"] })
-}
-
 test "a blocked copy moves when another host can start it, and a running one is left alone" {
   var fleet = Fleet([10])
   for name in ["api", "db"] { fleet.declare(name, app(1, 5)) }
-  fleet.block("h1", ["db"])
+  fleet.run_only("h1", ["db"], stray: "stray")
   expect fleet.layout() == "api db"
   fleet.add_host("h2", 10)
   expect fleet.layout() == "-api db | api"
@@ -411,7 +405,7 @@ test "a blocked copy displaces nothing, and doesn't move to wait for a stop" {
   var fleet = Fleet([10, 10])
   fleet.declare("api", app(1, 10, priority: 9))
   fleet.declare("batch", app(1, 10))
-  fleet.block("h1")
+  fleet.run_only("h1", [], stray: "stray")
   expect fleet.layout() == "api | batch"
   fleet.declare("batch", app(0, 10))
   expect fleet.layout() == "api | -batch"
@@ -423,7 +417,7 @@ test "new room goes to a blocked copy before a lesser one that has no place" {
   var fleet = Fleet([10])
   fleet.declare("api", app(1, 10, priority: 9))
   fleet.declare("batch", app(1, 10))
-  fleet.block("h1")
+  fleet.run_only("h1", [], stray: "stray")
   fleet.add_host("h2", 10)
   expect fleet.layout() == "-api | api"
 }
@@ -432,8 +426,8 @@ test "a blocked companion stays while it's needed, and leaves once its follower 
   var fleet = Fleet([10])
   proxy = app(1, 2, priority: each(0, 9))
   fleet.declare("proxy", proxy)
-  fleet.declare("api", App { ..app(1, 5, priority: 5), share_host_with: ["proxy"] })
-  fleet.block("h1")
+  fleet.declare("api", beside("proxy", app(1, 5, priority: 5)))
+  fleet.run_only("h1", [], stray: "stray")
   fleet.add_host("h2", 10)
   expect fleet.layout() == "proxy api | "
   fleet.declare("proxy", App { ..proxy, copies: 2 })
@@ -443,7 +437,7 @@ test "a blocked companion stays while it's needed, and leaves once its follower 
 test "an outdated copy that's blocked is replaced as declared, without waiting for its turn" {
   var fleet = Fleet([10])
   fleet.declare("web", app(2, 5))
-  fleet.block("h1")
+  fleet.run_only("h1", [], stray: "stray")
   fleet.declare("web", App { ..app(2, 5), command: "v2" })
   fleet.add_host("h2", 10)
   expect fleet.layout() == "-web -web | web web" and fleet.commands() == "v2 v2"
@@ -453,7 +447,7 @@ test "a blocked copy keeps its place if its replacement would lose its own" {
   var fleet = Fleet([8])
   fleet.declare("web", app(1, 8, priority: 2))
   fleet.declare_waiting_pair()
-  fleet.block("h1")
+  fleet.run_only("h1", [], stray: "stray")
 
   // If web took the new host, batch would set cache free for api to bring there.
   fleet.cluster.apps["batch"] = app(1, 7, priority: 1)
@@ -464,10 +458,10 @@ test "a blocked copy keeps its place if its replacement would lose its own" {
 test "one blocked copy moves if its companion's update leaves room for no more" {
   var fleet = Fleet([6, 5])
   fleet.declare("proxy", App { ..app(2, 2), avoid: ["proxy"] })
-  fleet.declare("api", App { ..app(3, 1, priority: 1), share_host_with: ["proxy"] })
+  fleet.declare("api", beside("proxy", app(3, 1, priority: 1)))
   fleet.all_obey()
   fleet.lose("h1")
-  fleet.block("h2")
+  fleet.run_only("h2", [], stray: "stray")
   fleet.declare("proxy", app(2, 3))
   fleet.obey("h1")
   expect fleet.layout() == "-proxy api proxy | proxy -api api api"
@@ -476,7 +470,7 @@ test "one blocked copy moves if its companion's update leaves room for no more" 
 test "scaling down stops a blocked copy before one that can start" {
   var fleet = Fleet([5, 5])
   fleet.declare("web", app(2, 5))
-  fleet.block("h1")
+  fleet.run_only("h1", [], stray: "stray")
   fleet.declare("web", app(1, 5))
   expect fleet.layout() == "-web | web"
   expect fleet.cluster.hosts["h1"].processes[0].stage is :stopping(:not_needed)

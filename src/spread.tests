@@ -1,14 +1,15 @@
 import ./app as declarations { Amount, App, Copies, Priority }
 import ./explain
-import ./fleet { Fleet, app }
+import ./fleet { Fleet, app, beside }
 import ./host { Offer, Report }
 
 fn spread(copies: Copies, memory: Amount = 2, priority: Priority = 0) -> App {
   App { ..app(copies, memory, priority), spread: true }
 }
 
-// As in the ticket's cases.
-fn three_hosts() -> Fleet {
+// Each has room for all of a test's small copies, and they differ in size. So packing would put
+// every copy on h1, and a tie between spread copies goes to h1, then h2, and then h3.
+fn three_roomy_hosts() -> Fleet {
   var fleet = Fleet([])
   for (name, memory) in [("h1", 20), ("h2", 30), ("h3", 40)] {
     fleet.add_host(name, memory, cpu: 1_000)
@@ -18,7 +19,7 @@ fn three_hosts() -> Fleet {
 }
 
 test "each copy goes to the host with the fewest, and then to the tightest" {
-  var fleet = three_hosts()
+  var fleet = three_roomy_hosts()
   (declared, expected) =
     each((spread(4), "web web | web | web"), (app(4, 2), "web web web web |  | "))
   fleet.declare("web", declared)
@@ -26,7 +27,7 @@ test "each copy goes to the host with the fewest, and then to the tightest" {
 }
 
 test "copies that were packed stay, and count when there are more" {
-  var fleet = three_hosts()
+  var fleet = three_roomy_hosts()
   fleet.declare("web", app(2, 2))
   fleet.all_obey()
   fleet.declare("web", spread(2))
@@ -38,7 +39,7 @@ test "copies that were packed stay, and count when there are more" {
 }
 
 test "an update spreads the copies one at a time, and the one that's replaced doesn't count" {
-  var fleet = three_hosts()
+  var fleet = three_roomy_hosts()
   fleet.declare("web", app(3, 2))
   fleet.all_obey()
   fleet.declare("web", App { ..spread(3), command: "v2" })
@@ -50,7 +51,7 @@ test "an update spreads the copies one at a time, and the one that's replaced do
 }
 
 test "a drain's replacements are spread, and nothing moves back" {
-  var fleet = three_hosts()
+  var fleet = three_roomy_hosts()
   fleet.declare("web", spread(6))
   fleet.all_obey()
   fleet.drain("h1")
@@ -64,7 +65,7 @@ test "a drain's replacements are spread, and nothing moves back" {
 }
 
 test "a lost host's copy goes to the host that has none" {
-  var fleet = three_hosts()
+  var fleet = three_roomy_hosts()
   fleet.declare("web", spread(2))
   fleet.all_obey()
   fleet.lose("h1")
@@ -72,23 +73,23 @@ test "a lost host's copy goes to the host that has none" {
 }
 
 test "a follower is spread over its companion's hosts" {
-  var fleet = three_hosts()
+  var fleet = three_roomy_hosts()
   fleet.declare("proxy", App { ..app(3, 2), avoid: ["proxy"] })
   fleet.all_obey()
-  fleet.declare("api", App { ..spread(6), share_host_with: ["proxy"] })
+  fleet.declare("api", beside("proxy", spread(6)))
   expect fleet.layout() == "proxy api api | proxy api api | proxy api api"
 }
 
 test "a follower brings its companion's spare copies to hosts of its own, and then joins them" {
-  var fleet = three_hosts()
-  fleet.declare("api", App { ..spread(4, priority: 1), share_host_with: ["proxy"] })
+  var fleet = three_roomy_hosts()
+  fleet.declare("api", beside("proxy", spread(4, priority: 1)))
   fleet.declare("proxy", app(2, 2))
   expect fleet.layout() == " | proxy api api | proxy api api"
 }
 
 test "a spread companion goes with its follower, and is updated where it's needed" {
   var fleet = Fleet([4, 20])
-  fleet.declare("api", App { ..app(1, 10, priority: 1), share_host_with: ["proxy"] })
+  fleet.declare("api", beside("proxy", app(1, 10, priority: 1)))
   fleet.declare("proxy", spread(1))
   expect fleet.layout() == " | proxy api"
   fleet.all_obey()
@@ -97,7 +98,7 @@ test "a spread companion goes with its follower, and is updated where it's neede
 }
 
 test "an outdated copy counts, and one that's stopping doesn't" {
-  var fleet = three_hosts()
+  var fleet = three_roomy_hosts()
   fleet.declare("web", spread(2))
   fleet.declare("web", spread(1))
   fleet.cluster.hosts["h2"].mark_stops_sent()
@@ -165,7 +166,7 @@ test "a reserved copy doesn't stay for its spread on a host that's blocked, lost
   var fleet = with_update_in_place()
   fleet.cluster.hosts["h1"].mark_stops_sent()
   match each(0..3) {
-    0 => fleet.report("h1", Report { running: ["stray"] })
+    0 => fleet.run_only("h1", [], stray: "stray")
     1 => fleet.lose("h1")
     else => fleet.drain("h1")
   }
@@ -187,27 +188,27 @@ test "reserved copies move to spare their victim, until its host has been told t
 }
 
 test "blocked copies are spread as they move" {
-  var fleet = three_hosts()
+  var fleet = three_roomy_hosts()
   fleet.declare("web", app(3, 2))
   fleet.declare("web", spread(3))
-  fleet.report("h1", Report { running: ["stray"] })
+  fleet.run_only("h1", [], stray: "stray")
   expect fleet.layout() == "-web -web -web | web web | web"
 }
 
 test "a follower takes a spread companion's new copy from a host that has another" {
   var fleet = Fleet([3, 4, 10])
   fleet.declare("batch", app(1, 10))
-  fleet.declare("api", App { ..app(1, 8, priority: 1), share_host_with: ["proxy"] })
+  fleet.declare("api", beside("proxy", app(1, 8, priority: 1)))
   fleet.declare("proxy", spread(3, priority: 2))
   expect fleet.layout() == "proxy | proxy | -batch +proxy +api"
 }
 
 // h1 runs three copies of web, and their follower log.
 fn with_follower() -> Fleet {
-  var fleet = three_hosts()
+  var fleet = three_roomy_hosts()
   for name in ["h2", "h3"] { fleet.lose(name) }
   fleet.declare("web", app(3, 2))
-  fleet.declare("log", App { ..app(1, 2), share_host_with: ["web"] })
+  fleet.declare("log", beside("web", app(1, 2)))
   for name in ["h1", "h2", "h3"] { fleet.obey(name) }
   fleet
 }
@@ -235,7 +236,7 @@ test "the last copy that's running beside a follower isn't updated elsewhere, th
 
 test "a copy that leaves its follower's host prefers one with room for a follower that's waiting" {
   var fleet = with_follower()
-  fleet.declare("big", App { ..app(1, 35), share_host_with: ["web"] })
+  fleet.declare("big", beside("web", app(1, 35)))
   fleet.declare("web", App { ..spread(3), command: "v2" })
   expect fleet.layout() == "-web web web log |  | web big"
 }

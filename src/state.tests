@@ -1,6 +1,6 @@
 // Gives the rules fair changes and bad ones, including those that no route makes today.
 import ./app as declarations { Command }
-import ./fleet { Fleet, app }
+import ./fleet { Fleet, app, beside }
 import ./host { Offer, Report, StopReason }
 import ./ids { ProcessId }
 
@@ -197,7 +197,7 @@ test "a displacement isn't saved for a copy that couldn't start there" {
   fleet.declare("noisy", app(1, 1))
   db = each(
     App { ..app(1, 9, priority: 6), avoid: ["noisy"] },
-    App { ..app(1, 9, priority: 6), share_host_with: ["batch"] },
+    beside("batch", app(1, 9, priority: 6)),
   )
 
   expect broken_by(state_of(fleet), "dev", 1, state => state.displace_batch(db, db)) == displacing
@@ -207,8 +207,8 @@ test "a displacement isn't saved for a group that isn't whole" {
   (brought, expected): (List<Text>, Str) = each((["log", "proxy"], ""), (["proxy"], displacing))
   broken = broken_by(state_of(full_fleet()), "dev", 1, state => {
     state.apps.put("log", app(1, 1))
-    state.apps.put("proxy", App { ..app(1, 1), share_host_with: ["log"] })
-    db = App { ..app(1, 8, priority: 6), share_host_with: ["proxy"] }
+    state.apps.put("proxy", beside("log", app(1, 1)))
+    db = beside("proxy", app(1, 8, priority: 6))
     state.displace_batch(db, db)
     for name in brought {
       template = Frozen.of((state.apps.get(name) else panic("it's declared")).template(name))
@@ -305,7 +305,7 @@ test "each copy that's stopped as blocked needs a replacement of its own" {
   var fleet = Fleet([10])
   web = app(2, 5)
   fleet.declare("web", web)
-  fleet.report("h1", Report { running: ["stray"] })
+  fleet.run_only("h1", [], stray: "stray")
   fleet.add_host("h2", 1)
   broken = broken_by(state_of(fleet), "ops", 2, state => {
     state.change_host("h1", host => for n in 1..=stops { host.stop("p-0000{n}", :host_blocked) })
@@ -384,7 +384,7 @@ test "one replacement can't stand for two drained copies" {
 test "a copy that an earlier planner left waiting is tried again, though nothing has changed" {
   var state = state_of(full_fleet()), tx = saved_state.fake_tx("h1", heard_at, access.host_role)
   state.apps.put("proxy", app(1, 2))
-  state.apps.put("api", App { ..app(1, 8, priority: 9), share_host_with: ["proxy"] })
+  state.apps.put("api", beside("proxy", app(1, 8, priority: 9)))
   before = copy state
   state.replan(before, edit tx)
   expect state.cluster().placed_copies().get("api") == 1
