@@ -1,71 +1,24 @@
 // These tests run the real server on a simulated network, disk and clock.
-import json
 import random
 import tasks
 import server/access_test { Customer }
 import server/request_search
-import server/scenarios {
-  Reply, TestClient, anonymous, as_user, kill, move_clock, set_disk_fault, start, wait,
+import server/scenarios { Reply, anonymous, kill, move_clock, set_disk_fault, start, wait }
+import ./calls {
+  check_in, client, counts_of, declare, drain, end_drain, join, join_and_run, nothing_to_do,
+  only_heard, put_app, register, show, started_apps, starts, states_on, status_of_h1, stops,
+  token_of,
 }
 
 with scenarios
 
 const callers = [("h1", 0), ("h2", 0), ("h3", 0), ("dev", 1), ("ops", 2)]
 
-fn token_of(name: Str) -> Text { "{name}-0123456789abcdef" }
-
 fn with_server(scene: fn()) {
   var tokens = callers.map(((name, role)) => "{name} {role} {token_of(name)}\n").join("")
   for name in access_test.names { tokens.add("{name} 0 {token_of(name)}\n") }
   scenarios.run(main, files: [("tokens.txt", tokens)], scene)
 }
-
-fn client(name: Str) -> TestClient {
-  as_user(name).with_header("authorization", "Bearer {token_of(name)}")
-}
-
-fn declare(name: Str, copies: Int, memory: Int, priority: Int = 0) -> Reply {
-  body = json.object().put("command", "run {name}").put("copies", copies).put("memory", memory)
-  client("dev").put("/apps/{name}", body.put("cpu", 1).put("priority", priority).finish())
-}
-
-fn register(name: Str, memory: Int) -> Reply {
-  client("ops").put("/hosts/{name}", json.object().put("memory", memory).put("cpu", 100).finish())
-}
-
-fn check_in(name: Str, running: [Text] = [], stopped: [Text] = []) -> Reply {
-  report = json.object().put("running", running).put("stopped", stopped)
-  client(name).post("/check-in", report.finish())
-}
-
-// Registers a host, and has it check in.
-fn join(name: Str, memory: Int) -> Reply {
-  expect register(name, memory).status() == 201
-  check_in(name)
-}
-
-// The ids that a check-in's reply says to start.
-fn starts(reply: Reply) -> List<Text> {
-  List.filled_by(reply.int_at("start.size"), at => reply.text_at("start.{at}.id"))
-}
-
-fn stops(reply: Reply) -> List<Text> {
-  List.filled_by(reply.int_at("stop.size"), at => reply.text_at("stop.{at}"))
-}
-
-fn status_of_h1() -> Text { client("dev").get("/hosts").text_at("hosts.0.status") }
-
-// Lets time pass while only this host checks in, and returns its last reply.
-fn only_heard(name: Str, seconds: Int) -> Reply {
-  for _ in 0..seconds / 5 {
-    _ = check_in(name)
-    wait(5s)
-  }
-
-  check_in(name)
-}
-
-const nothing_to_do = `{"start":[],"stop":[]}`
 
 test "a declared application survives a crash" {
   with_server(() => {
@@ -78,10 +31,14 @@ test "a declared application survives a crash" {
 
 test "a declaration that's out of range is refused" {
   with_server(() => {
-    expect declare("Web", 1, 100).text_at("field") == "name"
-    expect declare("web", -1, 100).text_at("field") == "copies"
-    expect declare("web", 1, 0).text_at("field") == "memory"
-    expect declare("web", 1, 100, priority: -1).text_at("field") == "priority"
+    for (field, name, body) in [
+      ("name", "Web", `{"command":"run","copies":1,"memory":100,"cpu":1}`),
+      ("copies", "web", `{"command":"run","copies":-1,"memory":100,"cpu":1}`),
+      ("memory", "web", `{"command":"run","copies":1,"memory":0,"cpu":1}`),
+      ("priority", "web", `{"command":"run","copies":1,"memory":100,"cpu":1,"priority":-1}`),
+    ] {
+      expect put_app(name, body).text_at("field") == field
+    }
   })
 }
 
@@ -101,7 +58,7 @@ test "an operator registers a host and changes its offer" {
     expect register("h1", 50).status() == 200
     expect register("h1", 0).text_at("field") == "memory"
     expect client("dev").put("/hosts/h1", `{"memory":1,"cpu":1}`).status() == 403
-    expect client("dev").get("/hosts").json_at("hosts.0.offer") == `{"memory":50,"cpu":100}`
+    expect show("/hosts").json_at("hosts.0.offer") == `{"memory":50,"cpu":100}`
   })
 }
 
@@ -117,7 +74,8 @@ test "declared copies are assigned to a host, whose offer then can't shrink belo
 test "a declaration that would pass the quota of copies saves nothing" {
   with_server(() => {
     for number in 0..10 { expect declare("app{number}", 1_000, 1).status() == 201 }
-    expect declare("web", 1, 1).text_at("error") == "too_many_copies"
+    body = `{"command":"run","copies":1,"memory":1,"cpu":1}`
+    expect put_app("web", body).text_at("error") == "too_many_copies"
     expect declare("app0", 999, 1).status() == 200
     expect declare("web", 1, 1).status() == 201
   })
@@ -152,7 +110,7 @@ test "a host has to stop an unknown process before it starts any other" {
     _ = join("h1", 100)
     expect check_in("h1", ["stray"]).body == `{"start":[],"stop":["stray"]}`
     _ = declare("web", 2, 40)
-    expect client("dev").get("/hosts").int_at("hosts.0.assigned.processes") == 1
+    expect show("/hosts").int_at("hosts.0.assigned.processes") == 1
     expect starts(check_in("h1")).size == 2
   })
 }
@@ -163,13 +121,12 @@ test "a copy that a stray process keeps from starting is replaced on another hos
     _ = declare("api", 1, 8)
     [id] = starts(check_in("h1")) else panic("one copy")
     expect stops(check_in("h1", ["stray"])) == [id, "stray"]
-    dev = client("dev")
-    expect dev.get("/apps/api").text_at("processes.0.stop_reason") == "host_blocked"
+    expect show("/apps/api").text_at("processes.0.stop_reason") == "host_blocked"
     expect starts(check_in("h2")) is [new] and new != id
     _ = check_in("h1", stopped: ["stray"])
-    expect dev.get("/hosts/h1").int_at("assigned.memory") == 8
+    expect show("/hosts/h1").int_at("assigned.memory") == 8
     _ = check_in("h1", stopped: [id])
-    expect dev.get("/hosts/h1").int_at("assigned.memory") == 0
+    expect show("/hosts/h1").int_at("assigned.memory") == 0
   })
 }
 
@@ -179,7 +136,7 @@ test "a copy that a stray process keeps from starting waits, if no other host ca
     _ = declare("api", 1, 8)
     ids = starts(check_in("h1"))
     expect check_in("h1", ["stray"]).body == `{"start":[],"stop":["stray"]}`
-    api = client("dev").get("/apps/api")
+    api = show("/apps/api")
     expect api.json_at("counts") == `{"running":0,"starting":0,"waiting":1,"outdated":0}`
     expect api.text_at("processes.0.status") == "reserved"
     expect api.json_at("waiting")
@@ -189,7 +146,7 @@ test "a copy that a stray process keeps from starting waits, if no other host ca
         + `"reasons":[{"reason":"not_enough_memory","needed":8,"obtainable":6}]}]}`
 
     expect starts(check_in("h1", stopped: ["stray"])) == ids
-    expect client("dev").get("/apps/api").json_at("counts")
+    expect show("/apps/api").json_at("counts")
       == `{"running":0,"starting":1,"waiting":0,"outdated":0}`
   })
 }
@@ -242,7 +199,7 @@ test "a silent host's copy moves to another, but its resources stay assigned" {
     expect only_heard("h2", seconds: 25).body == nothing_to_do
     expect only_heard("h2", seconds: 15).text_at("start.0.app") == "web"
     expect status_of_h1() == "lost"
-    expect client("dev").get("/hosts").int_at("hosts.0.assigned.memory") == 100
+    expect show("/hosts").int_at("hosts.0.assigned.memory") == 100
   })
 }
 
@@ -292,10 +249,9 @@ test "a host with processes can be removed only once it's silent" {
 
 test "applications can't be each other's companions" {
   with_server(() => {
-    body = `{"command":"run","copies":1,"memory":1,"cpu":1,"share_host_with":["OTHER"]}`
-    expect client("dev").put("/apps/a", body.replace("OTHER", "b")).status() == 201
-    expect client("dev").put("/apps/b", body.replace("OTHER", "a")).text_at("error")
-      == "circular_sharing"
+    expect declare("a", 1, 1, share_host_with: ["b"]).status() == 201
+    body = `{"command":"run","copies":1,"memory":1,"cpu":1,"share_host_with":["a"]}`
+    expect put_app("b", body).text_at("error") == "circular_sharing"
   })
 }
 
@@ -323,26 +279,25 @@ test "developers can follow a displacement from the loss of a host to the start"
     _ = declare("batch", 1, 60)
     batch = starts(join("h2", 100))
     _ = check_in("h2", batch)
-    dev = client("dev")
-    expect dev.get("/apps").json_at("apps.0.counts")
+    expect show("/apps").json_at("apps.0.counts")
       == `{"running":1,"starting":0,"waiting":0,"outdated":0}`
 
     expect stops(only_heard("h2", seconds: 40)) == batch
-    db = dev.get("/apps/db")
+    db = show("/apps/db")
     expect db.text_at("processes.0.status") == "lost"
       and db.text_at("processes.1.status") == "reserved"
     expect db.int_at("counts.waiting") == 1 and db.int_at("waiting.copies") == 1
     expect db.json_at("waiting.hosts.0")
       == `{"host":"h1","reserved":0,"reasons":[{"reason":"host_lost"}]}`
     expect db.text_at("waiting.hosts.1.reasons.0.processes.0") == batch[0]
-    h2 = dev.get("/hosts/h2")
+    h2 = show("/hosts/h2")
     expect h2.int_at("assigned.memory") == 60 and h2.text_at("processes.0.displaced_by") == "db"
 
     expect check_in("h2", stopped: batch).text_at("start.0.app") == "db"
-    expect dev.get("/apps/db").int_at("counts.starting") == 1
-    expect dev.get("/apps/batch").json_at("waiting.hosts.1.reasons")
+    expect show("/apps/db").int_at("counts.starting") == 1
+    expect show("/apps/batch").json_at("waiting.hosts.1.reasons")
       == `[{"reason":"not_enough_memory","needed":60,"obtainable":0}]`
-    expect dev.get("/apps/other").status() == 404 and dev.get("/hosts/other").status() == 404
+    expect show("/apps/other").status() == 404 and show("/hosts/other").status() == 404
   })
 }
 
@@ -351,7 +306,7 @@ test "copies are counted as outdated until they're replaced" {
     _ = declare("web", 2, 10)
     _ = check_in("h1", starts(join("h1", 100)))
     _ = declare("web", 2, 20)
-    web = client("dev").get("/apps/web")
+    web = show("/apps/web")
     expect web.json_at("counts") == `{"running":1,"starting":1,"waiting":0,"outdated":1}`
     expect web.text_at("processes.0.stop_reason") == "outdated"
   })
@@ -363,11 +318,11 @@ test "an update that has nowhere to go is explained for every host, until it has
     _ = declare("db", 1, 8)
     running = starts(check_in("h1"))
     _ = check_in("h1", running)
-    expect not client("dev").get("/apps/db").body.contains("update_waiting")
+    expect not show("/apps/db").body.contains("update_waiting")
 
     _ = declare("db", 1, 12)
     expect check_in("h1", running).body == nothing_to_do
-    db = client("dev").get("/apps/db")
+    db = show("/apps/db")
     expect db.json_at("counts") == `{"running":1,"starting":0,"waiting":0,"outdated":1}`
     expect db.body.contains("update_waiting")
     short = `"reserved":0,"reasons":[{"reason":"not_enough_memory","needed":12,"obtainable":`
@@ -376,7 +331,7 @@ test "an update that has nowhere to go is explained for every host, until it has
 
     _ = register("h2", 12)
     expect check_in("h2").int_at("start.0.memory") == 12
-    expect not client("dev").get("/apps/db").body.contains("update_waiting")
+    expect not show("/apps/db").body.contains("update_waiting")
   })
 }
 
@@ -389,7 +344,7 @@ test "developers who want the same room at the same time don't overfill the host
 
     expect replies[..3].all(reply => reply.status() == 201)
     offer = if replies[3].status() == 200 { 70 } else { 100 }
-    h1 = client("dev").get("/hosts/h1")
+    h1 = show("/hosts/h1")
     expect h1.int_at("offer.memory") == offer and h1.int_at("assigned.memory") <= offer
 
     // In any order, the most important end up with the room.
@@ -405,8 +360,9 @@ test "whatever fails, a displacement ends with one stop and one start" {
     _ = declare("batch", 2, 50)
     batch = starts(join("h1", 100))
     _ = check_in("h1", batch)
-    _ = simulate(() => declare("db", 1, 50, priority: 9))
-    expect declare("db", 1, 50, priority: 9).status() is 200 | 201
+    db = `{"command":"run db","copies":1,"memory":50,"cpu":1,"priority":9}`
+    _ = simulate(() => put_app("db", db))
+    expect put_app("db", db).status() is 200 | 201
     reply = check_in("h1", batch)
     expect stops(reply) == [batch[1]] and starts(reply).is_empty()
 
@@ -457,8 +413,7 @@ test "a silent host's return and its removal can't both succeed" {
 
     statuses = replies.map(reply => reply.status())
     expect statuses == [200, 409] or statuses == [404, 204]
-    expect client("dev").get("/apps/web").int_at("counts.running")
-      == if statuses[0] == 200 { 1 } else { 0 }
+    expect show("/apps/web").int_at("counts.running") == if statuses[0] == 200 { 1 } else { 0 }
   })
 }
 
@@ -474,19 +429,20 @@ fn Machine.obey(edit self, name: Str) {
   for id in @stopped { _ = @running.swap_remove(id) }
 }
 
-fn declare_at_random(number: Int, edit rng: random.Rng) -> Reply {
+fn declare_at_random(number: Int, edit rng: random.Rng) {
   companions: List<Text> = if number > 0 and rng.below(3) == 0 { ["app{number - 1}"] } else { [] }
   avoid: List<Text> = if rng.below(4) == 0 { ["app{rng.below(4)}"] } else { [] }
-  app = json.object()
-    .put("command", "run")
-    .put("copies", rng.below(4))
-    .put("cpu", 1)
-    .put("memory", 1 + rng.below(6))
-    .put("priority", rng.below(3))
-    .put("avoid", avoid)
-    .put("spread", rng.below(2) == 0)
-    .put("share_host_with", companions)
-  client("dev").put("/apps/app{number}", app.finish())
+  (copies, memory, priority) = (rng.below(4), 1 + rng.below(6), rng.below(3))
+  spread = rng.below(2) == 0
+  _ = declare(
+    "app{number}",
+    copies,
+    memory,
+    priority,
+    avoid: avoid,
+    share_host_with: companions,
+    spread: spread,
+  )
 }
 
 // A rule that's too strict would refuse a route's change with a 500, or keep a host from being
@@ -500,7 +456,7 @@ test "the store's rules let every step of a history be saved" (seed: u64) {
       at = rng.below(2)
       (name, other) = ("h{at + 1}", "h{2 - at}")
       match rng.below(14) {
-        0..=3 => expect declare_at_random(rng.below(4), edit rng).status() is 200 | 201
+        0..=3 => declare_at_random(rng.below(4), edit rng)
         4 => expect client("dev").delete("/apps/app{rng.below(4)}").status() is 204 | 404
 
         // Every process dies, and is reported as stopped.
@@ -517,7 +473,7 @@ test "the store's rules let every step of a history be saved" (seed: u64) {
             wait(5s)
           }
 
-          expect client("dev").get("/hosts/{name}").text_at("status") == "lost"
+          expect show("/hosts/{name}").text_at("status") == "lost"
           if rng.below(2) == 0 {
             expect client("ops").delete("/hosts/{name}").status() == 204
             expect register(name, 10).status() == 201
@@ -534,12 +490,6 @@ test "the store's rules let every step of a history be saved" (seed: u64) {
     }
   })
 }
-
-fn drain(name: Str) -> Reply { client("ops").put("/hosts/{name}/drain", "") }
-
-fn end_drain(name: Str) -> Reply { client("ops").delete("/hosts/{name}/drain") }
-
-fn show(path: Str) -> Reply { client("dev").get(path) }
 
 test "only an operator begins or ends a drain, and asking twice does no harm" {
   with_server(() => {
@@ -579,27 +529,6 @@ test "a drain lasts through a restart, a new offer and silence, but not a remova
     expect client("ops").delete("/hosts/h1").status() == 204
     expect starts(join("h1", 10)).size == 1
   })
-}
-
-fn counts_of(app: Str) -> (Int, Int, Int) {
-  reply = show("/apps/{app}")
-  (reply.int_at("counts.running"), reply.int_at("counts.starting"), reply.int_at("counts.waiting"))
-}
-
-// The status of each of a host's processes, or its reason if it's stopping.
-fn states_on(name: Str) -> List<Text> {
-  host = show("/hosts/{name}")
-  List.filled_by(host.int_at("processes.size"), at => {
-    status = host.text_at("processes.{at}.status")
-    if status == "stopping" { host.text_at("processes.{at}.stop_reason") } else { status }
-  })
-}
-
-// Has a new host run all that it's told to, and returns their ids.
-fn join_and_run(name: Str, memory: Int) -> List<Text> {
-  ids = starts(join(name, memory))
-  expect check_in(name, ids).body == nothing_to_do
-  ids
 }
 
 test "a drain stops each copy once its own replacement is running" {
@@ -687,7 +616,7 @@ test "an outdated copy on a draining host is moved by the drain alone" {
     old_ids = join_and_run("h1", 10)
     _ = join("h2", 2)
     _ = drain("h1")
-    _ = client("dev").put("/apps/db", `{"command":"v2","copies":1,"memory":4,"cpu":1}`)
+    _ = declare("db", 1, 4, command: "v2")
     expect check_in("h1", old_ids).body == nothing_to_do and check_in("h2").body == nothing_to_do
     expect not show("/apps/db").body.contains("update_waiting")
     _ = register("h2", 10)
@@ -746,23 +675,21 @@ test "two hosts that are drained at once don't take each other's copies down" {
   })
 }
 
-// Declares web, with this JSON as its `spread`.
-fn declare_spread(copies: Int, spread: Str, command: Str = "run web") -> Reply {
-  app = json.object().put("command", command).put("copies", copies).put("memory", 2).put("cpu", 1)
-  body = app.put("priority", 5).put("spread", "SPREAD").finish()
-  client("dev").put("/apps/web", body.replace(`"SPREAD"`, spread))
-}
-
 test "spread is false unless it's given, has to be true or false, and survives a restart" {
   with_server(() => {
     expect declare("web", 1, 2).json_at("spread") == "false"
-    for spread in [`"yes"`, `"true"`, "1", "null"] {
-      expect declare_spread(2, spread).status() == 400
+    for body in [
+      `{"command":"run web","copies":2,"memory":2,"cpu":1,"spread":"yes"}`,
+      `{"command":"run web","copies":2,"memory":2,"cpu":1,"spread":"true"}`,
+      `{"command":"run web","copies":2,"memory":2,"cpu":1,"spread":1}`,
+      `{"command":"run web","copies":2,"memory":2,"cpu":1,"spread":null}`,
+    ] {
+      expect put_app("web", body).status() == 400
       web = show("/apps/web")
       expect web.json_at("declared.spread") == "false" and web.int_at("declared.copies") == 1
     }
 
-    expect declare_spread(1, "true").json_at("spread") == "true"
+    expect declare("web", 1, 2, priority: 5, spread: true).json_at("spread") == "true"
     kill()
     start([])
     expect show("/apps/web").json_at("declared.spread") == "true"
@@ -771,23 +698,23 @@ test "spread is false unless it's given, has to be true or false, and survives a
 }
 
 test "hosts are told to start a spread application's copies evenly" {
-  (spread, expected) = each(("true", [2, 1, 1]), ("false", [4, 0, 0]))
+  (spread, expected) = each((true, [2, 1, 1]), (false, [4, 0, 0]))
   with_server(() => {
     for (name, memory) in [("h1", 20), ("h2", 30), ("h3", 40)] { _ = join(name, memory) }
-    _ = declare_spread(4, spread)
+    _ = declare("web", 4, 2, priority: 5, spread: spread)
     expect ["h1", "h2", "h3"].map(name => starts(check_in(name)).size) == expected
   })
 }
 
 test "turning spread on starts and stops nothing, and applies to the next copy" {
   with_server(() => {
-    _ = declare_spread(2, "false")
+    _ = declare("web", 2, 2, priority: 5, spread: false)
     running = join_and_run("h1", 20)
     _ = join("h2", 30)
-    expect declare_spread(2, "true").status() == 200
+    expect declare("web", 2, 2, priority: 5, spread: true).status() == 200
     expect check_in("h1", running).body == nothing_to_do and check_in("h2").body == nothing_to_do
     expect show("/apps/web").int_at("counts.outdated") == 0
-    _ = declare_spread(3, "true")
+    _ = declare("web", 3, 2, priority: 5, spread: true)
     expect starts(check_in("h2")).size == 1
   })
 }
@@ -795,37 +722,23 @@ test "turning spread on starts and stops nothing, and applies to the next copy" 
 test "turning spread off doesn't move a reservation, whose room another would displace for" {
   with_server(() => {
     for (name, memory) in [("h1", 5), ("h2", 4)] { _ = join(name, memory) }
-    _ = declare_spread(2, "true")
+    _ = declare("web", 2, 2, priority: 5, spread: true)
     _ = declare("batch", 1, 3)
     for name in ["h1", "h2"] { _ = check_in(name, starts(check_in(name))) }
-    _ = declare_spread(2, "true", command: "v2")
+    _ = declare("web", 2, 2, priority: 5, command: "v2", spread: true)
     _ = declare("large", 1, 5, priority: 3)
     expect states_on("h1") == ["outdated", "running", "reserved"]
-    expect declare_spread(2, "false", command: "v2").status() == 200
+    expect declare("web", 2, 2, priority: 5, command: "v2", spread: false).status() == 200
     expect states_on("h1") == ["outdated", "running", "reserved"] and states_on("h2") == ["running"]
   })
 }
-
-// Declares an application with `more` fields, which are in JSON.
-fn declare_with(name: Str, copies: Int, memory: Int, more: Str, command: Str = "run") {
-  app = json.object().put("command", command).put("copies", copies).put("memory", memory)
-  body = app.put("cpu", 1).put("more", 0).finish().replace(`"more":0`, more)
-  expect client("dev").put("/apps/{name}", body).status() is 200 | 201
-}
-
-// The applications that a check-in's reply says to start.
-fn started_apps(reply: Reply) -> List<Text> {
-  List.filled_by(reply.int_at("start.size"), at => reply.text_at("start.{at}.app"))
-}
-
-const beside_proxy = `"share_host_with":["proxy"]`
 
 test "ending a held drain keeps the follower that had nowhere to go, and brings the other back" {
   with_server(() => {
     _ = join("h1", 16)
     _ = declare("proxy", 1, 3)
-    declare_with("a", 1, 4, beside_proxy)
-    declare_with("b", 1, 1, beside_proxy + `,"priority":1`)
+    _ = declare("a", 1, 4, share_host_with: ["proxy"])
+    _ = declare("b", 1, 1, priority: 1, share_host_with: ["proxy"])
     old_ids = starts(check_in("h1"))
     _ = check_in("h1", old_ids)
     _ = join("h2", 4)
@@ -848,7 +761,7 @@ test "ending a drain doesn't stop the running copy on another draining host" {
     _ = declare("db", 1, 2)
     db = join_and_run("h1", 2)
     _ = join("h2", 2)
-    declare_with("api", 1, 3, `"share_host_with":["db"]`)
+    _ = declare("api", 1, 3, share_host_with: ["db"])
     _ = drain("h1")
     _ = join("h3", 5)
     for name in ["h2", "h3"] {
@@ -873,7 +786,7 @@ test "ending a drain stops a copy that has never run, and not one that's running
     _ = check_in("h2", running)
     _ = declare("a", 2, 4)
     for (name, copies) in [("b", 2), ("c", 1)] {
-      declare_with(name, copies, 1, `"share_host_with":["a"]`)
+      _ = declare(name, copies, 1, share_host_with: ["a"])
     }
 
     expect states_on("h1").size == 3 and counts_of("c") == (0, 0, 1)
@@ -886,10 +799,9 @@ test "ending a drain stops a copy that has never run, and not one that's running
 // Updates web, which runs on h1 and h2, and drains h1 before it has confirmed its stop. Returns the
 // id of h2's copy.
 fn drain_during_update() -> List<Text> {
-  avoids_itself = `"avoid":["web"]`
-  declare_with("web", 2, 2, avoids_itself)
+  _ = declare("web", 2, 2, avoid: ["web"])
   (first, second) = (join_and_run("h1", 20), join_and_run("h2", 20))
-  declare_with("web", 2, 2, avoids_itself, command: "v2")
+  _ = declare("web", 2, 2, command: "v2", avoid: ["web"])
   expect stops(check_in("h1", first)) == first
   _ = drain("h1")
   expect check_in("h2", second).body == nothing_to_do
@@ -936,7 +848,7 @@ test "a copy that an avoided neighbor's hung stop keeps from starting is replace
     _ = declare("batch", 1, 2)
     [db, batch] = starts(check_in("h1")) else panic("both are on h1")
     _ = check_in("h1", [db, batch])
-    declare_with("batch", 1, 2, `"avoid":["db"]`, command: "run batch")
+    _ = declare("batch", 1, 2, avoid: ["db"])
     expect started_apps(check_in("h2")) == ["batch"]
     expect stops(check_in("h1", [db, batch])) == [batch]
 
@@ -949,10 +861,10 @@ test "a copy that an avoided neighbor's hung stop keeps from starting is replace
 test "a copy that its companion's hung stop keeps from starting waits, and says why" {
   with_server(() => {
     _ = declare("proxy", 1, 4)
-    declare_with("api", 1, 4, beside_proxy)
+    _ = declare("api", 1, 4, share_host_with: ["proxy"])
     [proxy, api] = join_and_run("h1", 8) else panic("both are on h1")
     _ = join("h2", 40)
-    declare_with("proxy", 1, 4, `"priority":0`, command: "v2")
+    _ = declare("proxy", 1, 4, command: "v2")
     expect stops(check_in("h1", [proxy, api])) == [proxy]
 
     expect starts(check_in("h1", [proxy])).is_empty() and counts_of("api") == (0, 0, 1)
@@ -969,11 +881,11 @@ test "an update spreads a companion's copies, and replaces the last beside its f
   with_server(() => {
     for (name, memory) in [("h1", 20), ("h2", 30), ("h3", 40)] { _ = join(name, memory) }
     _ = declare("web", 3, 2)
-    declare_with("log", 1, 2, `"share_host_with":["web"]`)
+    _ = declare("log", 1, 2, share_host_with: ["web"])
     var on_h1 = starts(check_in("h1"))
     log = copy on_h1[3]
     _ = check_in("h1", on_h1)
-    _ = declare_spread(3, "true", command: "v2")
+    _ = declare("web", 3, 2, priority: 5, command: "v2", spread: true)
     for name in ["h2", "h3", "h1"] {
       stopped = stops(check_in("h1", on_h1))
       expect stopped.size == 1 and not stopped.has(log)
