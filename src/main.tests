@@ -1,4 +1,5 @@
-// These tests run the real server on a simulated network, disk and clock.
+// These tests run the real server on a simulated network, disk and clock. They're in order of
+// topic, after the setups that they share. src/calls.tests has the calls that they make.
 import random
 import tasks
 import server/access_test { Customer }
@@ -19,6 +20,122 @@ fn with_server(scene: fn()) {
   for name in access_test.names { tokens.add("{name} 0 {token_of(name)}\n") }
   scenarios.run(main, files: [("tokens.txt", tokens)], scene)
 }
+
+// It's one team, so every "customer" has the same people. Each brings a host, and a displacement.
+fn set_up_team(name: Str) -> Customer {
+  _ = declare("{name}-batch", 1, 2)
+  running = starts(join(name, 2))
+  _ = declare("{name}-db", 1, 2, priority: 2)
+  _ = check_in(name, stopped: stops(check_in(name, running)))
+  _ = declare("{name}-batch", 0, 2)
+  Customer {
+    people: [client("ops"), client("dev"), client(name)],
+    refused: [
+      (client("dev"), "PUT DELETE /hosts/*"),
+      (client("dev"), "/check-in"),
+      (client(name), "/* except /check-in /healthz"),
+    ],
+  }
+}
+
+// Drains h1, which runs db. Returns the ids of that copy, and of the one that h2 is told to start.
+fn begin_moving_db() -> (List<Text>, List<Text>) {
+  _ = declare("db", 1, 8)
+  old_ids = join_and_run("h1", 10)
+  _ = join("h2", 20)
+  _ = drain("h1")
+  (old_ids, starts(check_in("h2")))
+}
+
+// Updates web, which runs on h1 and h2, and drains h1 before it has confirmed its stop. Returns the
+// id of h2's copy.
+fn drain_during_update() -> List<Text> {
+  _ = declare("web", 2, 2, avoid: ["web"])
+  (first, second) = (join_and_run("h1", 20), join_and_run("h2", 20))
+  _ = declare("web", 2, 2, command: "v2", avoid: ["web"])
+  expect stops(check_in("h1", first)) == first
+  _ = drain("h1")
+  expect check_in("h2", second).body == nothing_to_do
+  _ = check_in("h1", stopped: first)
+  expect show("/hosts/h1").text_at("drain") == "drained"
+  second
+}
+
+// What a host is really running, with each process's memory, and what it has just stopped.
+data Machine { running: Map<Text, Int> = Map(), stopped: List<Text> = [] }
+
+// It starts processes before it stops any, as the API allows.
+fn Machine.obey(edit self, name: Str) {
+  reply = check_in(name, @running.keys(), @stopped)
+  for at, id in starts(reply) { @running[id] = reply.int_at("start.{at}.memory") }
+  expect @running.values().sum() <= 10
+  @stopped = stops(reply)
+  for id in @stopped { _ = @running.swap_remove(id) }
+}
+
+fn declare_at_random(number: Int, edit rng: random.Rng) {
+  companions: List<Text> = if number > 0 and rng.below(3) == 0 { ["app{number - 1}"] } else { [] }
+  avoid: List<Text> = if rng.below(4) == 0 { ["app{rng.below(4)}"] } else { [] }
+  (copies, memory, priority) = (rng.below(4), 1 + rng.below(6), rng.below(3))
+  spread = rng.below(2) == 0
+  _ = declare(
+    "app{number}",
+    copies,
+    memory,
+    priority,
+    avoid: avoid,
+    share_host_with: companions,
+    spread: spread,
+  )
+}
+
+type Trouble = restart | full_disk | cut_off | clock_forward | clock_back
+
+// ---- Who may call ----
+
+test "strangers and hosts can't declare applications" {
+  with_server(() => {
+    body = `{"command":"run","copies":1,"memory":1,"cpu":1}`
+    expect anonymous().put("/apps/web", body).status() == 401
+    expect client("nobody").put("/apps/web", body).status() == 401
+    expect client("h1").put("/apps/web", body).status() == 403
+    expect client("ops").put("/apps/web", body).status() == 201
+  })
+}
+
+test "only a host checks in, and it can read nothing else" {
+  with_server(() => {
+    _ = register("dev", 100)
+    expect check_in("dev").status() == 403
+    expect client("h1").get("/hosts").status() == 403
+  })
+}
+
+test "only an operator begins or ends a drain, and asking twice does no harm" {
+  with_server(() => {
+    expect drain("h1").status() == 404 and end_drain("h1").status() == 404
+    expect register("h1", 10).json_at("drain") == "null"
+    for caller in ["dev", "h1"] {
+      expect client(caller).put("/hosts/h1/drain", "").status() == 403
+      expect client(caller).delete("/hosts/h1/drain").status() == 403
+    }
+
+    for reply in [drain("h1"), drain("h1")] {
+      expect reply.status() == 200 and reply.text_at("drain") == "drained"
+    }
+
+    for reply in [end_drain("h1"), end_drain("h1"), show("/hosts/h1")] {
+      expect reply.status() == 200 and reply.json_at("drain") == "null"
+    }
+  })
+}
+
+test "each role is kept to its own routes" {
+  set_time_limit(5m)
+  access_test.run(with_server, set_up_team, [:shared("/*")])
+}
+
+// ---- Declaring applications ----
 
 test "a declared application survives a crash" {
   with_server(() => {
@@ -42,15 +159,25 @@ test "a declaration that's out of range is refused" {
   })
 }
 
-test "strangers and hosts can't declare applications" {
+test "applications can't be each other's companions" {
   with_server(() => {
-    body = `{"command":"run","copies":1,"memory":1,"cpu":1}`
-    expect anonymous().put("/apps/web", body).status() == 401
-    expect client("nobody").put("/apps/web", body).status() == 401
-    expect client("h1").put("/apps/web", body).status() == 403
-    expect client("ops").put("/apps/web", body).status() == 201
+    expect declare("a", 1, 1, share_host_with: ["b"]).status() == 201
+    body = `{"command":"run","copies":1,"memory":1,"cpu":1,"share_host_with":["a"]}`
+    expect put_app("b", body).text_at("error") == "circular_sharing"
   })
 }
+
+test "a declaration that would pass the quota of copies saves nothing" {
+  with_server(() => {
+    for number in 0..10 { expect declare("app{number}", 1_000, 1).status() == 201 }
+    body = `{"command":"run","copies":1,"memory":1,"cpu":1}`
+    expect put_app("web", body).text_at("error") == "too_many_copies"
+    expect declare("app0", 999, 1).status() == 200
+    expect declare("web", 1, 1).status() == 201
+  })
+}
+
+// ---- Registering and removing hosts ----
 
 test "an operator registers a host and changes its offer" {
   with_server(() => {
@@ -71,15 +198,37 @@ test "declared copies are assigned to a host, whose offer then can't shrink belo
   })
 }
 
-test "a declaration that would pass the quota of copies saves nothing" {
+test "a host with processes can be removed only once it's silent" {
   with_server(() => {
-    for number in 0..10 { expect declare("app{number}", 1_000, 1).status() == 201 }
-    body = `{"command":"run","copies":1,"memory":1,"cpu":1}`
-    expect put_app("web", body).text_at("error") == "too_many_copies"
-    expect declare("app0", 999, 1).status() == 200
-    expect declare("web", 1, 1).status() == 201
+    _ = declare("web", 1, 100)
+    running = starts(join("h1", 100))
+    expect client("ops").delete("/hosts/h1").text_at("error") == "host_in_use"
+    wait(31s)
+    expect client("dev").delete("/hosts/h1").status() == 403
+    expect client("ops").delete("/hosts/h1").status() == 204
+    expect client("ops").delete("/hosts/h1").status() == 404
+    expect check_in("h1", running).status() == 404
+    _ = register("h1", 100)
+    expect stops(check_in("h1", running)) == running
   })
 }
+
+test "a silent host's return and its removal can't both succeed" {
+  with_server(() => {
+    _ = declare("web", 1, 100)
+    running = starts(join("h1", 100))
+    wait(31s)
+    replies = simulate(only: [], () => tasks.map_index(2, number => {
+      if number == 0 { check_in("h1", running) } else { client("ops").delete("/hosts/h1") }
+    }))
+
+    statuses = replies.map(reply => reply.status())
+    expect statuses == [200, 409] or statuses == [404, 204]
+    expect show("/apps/web").int_at("counts.running") == if statuses[0] == 200 { 1 } else { 0 }
+  })
+}
+
+// ---- Checking in ----
 
 test "a host gets nothing until it has checked in" {
   with_server(() => {
@@ -115,50 +264,6 @@ test "a host has to stop an unknown process before it starts any other" {
   })
 }
 
-test "a copy that a stray process keeps from starting is replaced on another host" {
-  with_server(() => {
-    for (name, memory) in [("h1", 10), ("h2", 20)] { _ = join(name, memory) }
-    _ = declare("api", 1, 8)
-    [id] = starts(check_in("h1")) else panic("one copy")
-    expect stops(check_in("h1", ["stray"])) == [id, "stray"]
-    expect show("/apps/api").text_at("processes.0.stop_reason") == "host_blocked"
-    expect starts(check_in("h2")) is [new] and new != id
-    _ = check_in("h1", stopped: ["stray"])
-    expect show("/hosts/h1").int_at("assigned.memory") == 8
-    _ = check_in("h1", stopped: [id])
-    expect show("/hosts/h1").int_at("assigned.memory") == 0
-  })
-}
-
-test "a copy that a stray process keeps from starting waits, if no other host can start it" {
-  with_server(() => {
-    for (name, memory) in [("h1", 10), ("h2", 6)] { _ = join(name, memory) }
-    _ = declare("api", 1, 8)
-    ids = starts(check_in("h1"))
-    expect check_in("h1", ["stray"]).body == `{"start":[],"stop":["stray"]}`
-    api = show("/apps/api")
-    expect api.json_at("counts") == `{"running":0,"starting":0,"waiting":1,"outdated":0}`
-    expect api.text_at("processes.0.status") == "reserved"
-    expect api.json_at("waiting")
-      == `{"copies":1,"hosts":[`
-        + `{"host":"h1","reserved":1,"reasons":[{"reason":"unknown_processes"}]},`
-        + `{"host":"h2","reserved":0,`
-        + `"reasons":[{"reason":"not_enough_memory","needed":8,"obtainable":6}]}]}`
-
-    expect starts(check_in("h1", stopped: ["stray"])) == ids
-    expect show("/apps/api").json_at("counts")
-      == `{"running":0,"starting":1,"waiting":0,"outdated":0}`
-  })
-}
-
-test "only a host checks in, and it can read nothing else" {
-  with_server(() => {
-    _ = register("dev", 100)
-    expect check_in("dev").status() == 403
-    expect client("h1").get("/hosts").status() == 403
-  })
-}
-
 test "a removed application's room is given away only when its own host confirms the stop" {
   with_server(() => {
     _ = declare("old", 1, 100)
@@ -191,6 +296,25 @@ test "a late report of an earlier exit doesn't confirm a later stop" {
   })
 }
 
+test "a stop that has been sent stands, even after a crash" {
+  with_server(() => {
+    _ = declare("web", 1, 100)
+    running = starts(join("h1", 100))
+    _ = declare("web", 0, 100)
+    _ = declare("web", 1, 100)
+    expect check_in("h1", running).body == nothing_to_do
+
+    _ = declare("web", 0, 100)
+    expect stops(check_in("h1", running)) == running
+    kill()
+    start([])
+    _ = declare("web", 1, 100)
+    expect stops(check_in("h1", running)) == running
+  })
+}
+
+// ---- Lost hosts and displacing ----
+
 test "a silent host's copy moves to another, but its resources stay assigned" {
   with_server(() => {
     _ = declare("web", 1, 100)
@@ -202,8 +326,6 @@ test "a silent host's copy moves to another, but its resources stay assigned" {
     expect show("/hosts").int_at("hosts.0.assigned.memory") == 100
   })
 }
-
-type Trouble = restart | full_disk | cut_off | clock_forward | clock_back
 
 test "trouble in the service loses no host, and a silent one is still noticed afterward" {
   trouble = each(Trouble.all)
@@ -229,46 +351,6 @@ test "trouble in the service loses no host, and a silent one is still noticed af
 
     expect only_heard("h2", seconds: 15).body == nothing_to_do and status_of_h1() == "up"
     expect starts(only_heard("h2", seconds: 90)).size == 1
-  })
-}
-
-test "a host with processes can be removed only once it's silent" {
-  with_server(() => {
-    _ = declare("web", 1, 100)
-    running = starts(join("h1", 100))
-    expect client("ops").delete("/hosts/h1").text_at("error") == "host_in_use"
-    wait(31s)
-    expect client("dev").delete("/hosts/h1").status() == 403
-    expect client("ops").delete("/hosts/h1").status() == 204
-    expect client("ops").delete("/hosts/h1").status() == 404
-    expect check_in("h1", running).status() == 404
-    _ = register("h1", 100)
-    expect stops(check_in("h1", running)) == running
-  })
-}
-
-test "applications can't be each other's companions" {
-  with_server(() => {
-    expect declare("a", 1, 1, share_host_with: ["b"]).status() == 201
-    body = `{"command":"run","copies":1,"memory":1,"cpu":1,"share_host_with":["a"]}`
-    expect put_app("b", body).text_at("error") == "circular_sharing"
-  })
-}
-
-test "a stop that has been sent stands, even after a crash" {
-  with_server(() => {
-    _ = declare("web", 1, 100)
-    running = starts(join("h1", 100))
-    _ = declare("web", 0, 100)
-    _ = declare("web", 1, 100)
-    expect check_in("h1", running).body == nothing_to_do
-
-    _ = declare("web", 0, 100)
-    expect stops(check_in("h1", running)) == running
-    kill()
-    start([])
-    _ = declare("web", 1, 100)
-    expect stops(check_in("h1", running)) == running
   })
 }
 
@@ -298,40 +380,6 @@ test "developers can follow a displacement from the loss of a host to the start"
     expect show("/apps/batch").json_at("waiting.hosts.1.reasons")
       == `[{"reason":"not_enough_memory","needed":60,"obtainable":0}]`
     expect show("/apps/other").status() == 404 and show("/hosts/other").status() == 404
-  })
-}
-
-test "copies are counted as outdated until they're replaced" {
-  with_server(() => {
-    _ = declare("web", 2, 10)
-    _ = check_in("h1", starts(join("h1", 100)))
-    _ = declare("web", 2, 20)
-    web = show("/apps/web")
-    expect web.json_at("counts") == `{"running":1,"starting":1,"waiting":0,"outdated":1}`
-    expect web.text_at("processes.0.stop_reason") == "outdated"
-  })
-}
-
-test "an update that has nowhere to go is explained for every host, until it has" {
-  with_server(() => {
-    for (name, memory) in [("h1", 10), ("h2", 6)] { _ = join(name, memory) }
-    _ = declare("db", 1, 8)
-    running = starts(check_in("h1"))
-    _ = check_in("h1", running)
-    expect not show("/apps/db").body.contains("update_waiting")
-
-    _ = declare("db", 1, 12)
-    expect check_in("h1", running).body == nothing_to_do
-    db = show("/apps/db")
-    expect db.json_at("counts") == `{"running":1,"starting":0,"waiting":0,"outdated":1}`
-    expect db.body.contains("update_waiting")
-    short = `"reserved":0,"reasons":[{"reason":"not_enough_memory","needed":12,"obtainable":`
-    expect db.json_at("update_waiting")
-      == `{"hosts":[{"host":"h1",` + short + `10}]},{"host":"h2",` + short + `6}]}]}`
-
-    _ = register("h2", 12)
-    expect check_in("h2").int_at("start.0.memory") == 12
-    expect not show("/apps/db").body.contains("update_waiting")
   })
 }
 
@@ -375,140 +423,201 @@ test "whatever fails, a displacement ends with one stop and one start" {
   })
 }
 
-// It's one team, so every "customer" has the same people. Each brings a host, and a displacement.
-fn set_up_team(name: Str) -> Customer {
-  _ = declare("{name}-batch", 1, 2)
-  running = starts(join(name, 2))
-  _ = declare("{name}-db", 1, 2, priority: 2)
-  _ = check_in(name, stopped: stops(check_in(name, running)))
-  _ = declare("{name}-batch", 0, 2)
-  Customer {
-    people: [client("ops"), client("dev"), client(name)],
-    refused: [
-      (client("dev"), "PUT DELETE /hosts/*"),
-      (client("dev"), "/check-in"),
-      (client(name), "/* except /check-in /healthz"),
-    ],
-  }
-}
+// ---- Blocked copies ----
 
-test "each role is kept to its own routes" {
-  set_time_limit(5m)
-  access_test.run(with_server, set_up_team, [:shared("/*")])
-}
-
-test "no sequence of requests breaks a rule or gets a 500" (seed: request_search.Seed) {
-  set_time_limit(5m)
-  request_search.run(with_server, seed, set_up_team)
-}
-
-test "a silent host's return and its removal can't both succeed" {
+test "a copy that a stray process keeps from starting is replaced on another host" {
   with_server(() => {
-    _ = declare("web", 1, 100)
-    running = starts(join("h1", 100))
-    wait(31s)
-    replies = simulate(only: [], () => tasks.map_index(2, number => {
-      if number == 0 { check_in("h1", running) } else { client("ops").delete("/hosts/h1") }
-    }))
-
-    statuses = replies.map(reply => reply.status())
-    expect statuses == [200, 409] or statuses == [404, 204]
-    expect show("/apps/web").int_at("counts.running") == if statuses[0] == 200 { 1 } else { 0 }
+    for (name, memory) in [("h1", 10), ("h2", 20)] { _ = join(name, memory) }
+    _ = declare("api", 1, 8)
+    [id] = starts(check_in("h1")) else panic("one copy")
+    expect stops(check_in("h1", ["stray"])) == [id, "stray"]
+    expect show("/apps/api").text_at("processes.0.stop_reason") == "host_blocked"
+    expect starts(check_in("h2")) is [new] and new != id
+    _ = check_in("h1", stopped: ["stray"])
+    expect show("/hosts/h1").int_at("assigned.memory") == 8
+    _ = check_in("h1", stopped: [id])
+    expect show("/hosts/h1").int_at("assigned.memory") == 0
   })
 }
 
-// What a host is really running, with each process's memory, and what it has just stopped.
-data Machine { running: Map<Text, Int> = Map(), stopped: List<Text> = [] }
-
-// It starts processes before it stops any, as the API allows.
-fn Machine.obey(edit self, name: Str) {
-  reply = check_in(name, @running.keys(), @stopped)
-  for at, id in starts(reply) { @running[id] = reply.int_at("start.{at}.memory") }
-  expect @running.values().sum() <= 10
-  @stopped = stops(reply)
-  for id in @stopped { _ = @running.swap_remove(id) }
-}
-
-fn declare_at_random(number: Int, edit rng: random.Rng) {
-  companions: List<Text> = if number > 0 and rng.below(3) == 0 { ["app{number - 1}"] } else { [] }
-  avoid: List<Text> = if rng.below(4) == 0 { ["app{rng.below(4)}"] } else { [] }
-  (copies, memory, priority) = (rng.below(4), 1 + rng.below(6), rng.below(3))
-  spread = rng.below(2) == 0
-  _ = declare(
-    "app{number}",
-    copies,
-    memory,
-    priority,
-    avoid: avoid,
-    share_host_with: companions,
-    spread: spread,
-  )
-}
-
-// A rule that's too strict would refuse a route's change with a 500, or keep a host from being
-// lost. src/histories.tests tries far more plans, but without the routes and the store.
-test "the store's rules let every step of a history be saved" (seed: u64) {
-  set_time_limit(5m)
+test "a copy that a stray process keeps from starting waits, if no other host can start it" {
   with_server(() => {
-    var rng = random.new(seed), machines = [Machine {}, Machine {}]
-    for name in ["h1", "h2"] { _ = join(name, 10) }
-    for _ in 0..40 {
-      at = rng.below(2)
-      (name, other) = ("h{at + 1}", "h{2 - at}")
-      match rng.below(14) {
-        0..=3 => declare_at_random(rng.below(4), edit rng)
-        4 => expect client("dev").delete("/apps/app{rng.below(4)}").status() is 204 | 404
+    for (name, memory) in [("h1", 10), ("h2", 6)] { _ = join(name, memory) }
+    _ = declare("api", 1, 8)
+    ids = starts(check_in("h1"))
+    expect check_in("h1", ["stray"]).body == `{"start":[],"stop":["stray"]}`
+    api = show("/apps/api")
+    expect api.json_at("counts") == `{"running":0,"starting":0,"waiting":1,"outdated":0}`
+    expect api.text_at("processes.0.status") == "reserved"
+    expect api.json_at("waiting")
+      == `{"copies":1,"hosts":[`
+        + `{"host":"h1","reserved":1,"reasons":[{"reason":"unknown_processes"}]},`
+        + `{"host":"h2","reserved":0,`
+        + `"reasons":[{"reason":"not_enough_memory","needed":8,"obtainable":6}]}]}`
 
-        // Every process dies, and is reported as stopped.
-        5 => {
-          machines[at].stopped += machines[at].running.keys()
-          machines[at].running.clear()
-        }
-
-        // The host falls silent, and may be removed and registered again while it runs on.
-        6 => {
-          machines[at].obey(name)
-          for _ in 0..9 {
-            machines[1 - at].obey(other)
-            wait(5s)
-          }
-
-          expect show("/hosts/{name}").text_at("status") == "lost"
-          if rng.below(2) == 0 {
-            expect client("ops").delete("/hosts/{name}").status() == 204
-            expect register(name, 10).status() == 201
-          }
-        }
-        7 => {
-          kill()
-          start([])
-        }
-        8 => expect drain(name).status() == 200
-        9 => expect end_drain(name).status() == 200
-        else => machines[at].obey(name)
-      }
-    }
+    expect starts(check_in("h1", stopped: ["stray"])) == ids
+    expect show("/apps/api").json_at("counts")
+      == `{"running":0,"starting":1,"waiting":0,"outdated":0}`
   })
 }
 
-test "only an operator begins or ends a drain, and asking twice does no harm" {
+test "a copy that an avoided neighbor's hung stop keeps from starting is replaced" {
   with_server(() => {
-    expect drain("h1").status() == 404 and end_drain("h1").status() == 404
-    expect register("h1", 10).json_at("drain") == "null"
-    for caller in ["dev", "h1"] {
-      expect client(caller).put("/hosts/h1/drain", "").status() == 403
-      expect client(caller).delete("/hosts/h1/drain").status() == 403
-    }
+    for (name, memory) in [("h1", 10), ("h2", 20), ("h3", 40)] { _ = join(name, memory) }
+    _ = declare("db", 1, 2, priority: 9)
+    _ = declare("batch", 1, 2)
+    [db, batch] = starts(check_in("h1")) else panic("both are on h1")
+    _ = check_in("h1", [db, batch])
+    _ = declare("batch", 1, 2, avoid: ["db"])
+    expect started_apps(check_in("h2")) == ["batch"]
+    expect stops(check_in("h1", [db, batch])) == [batch]
 
-    for reply in [drain("h1"), drain("h1")] {
-      expect reply.status() == 200 and reply.text_at("drain") == "drained"
-    }
-
-    for reply in [end_drain("h1"), end_drain("h1"), show("/hosts/h1")] {
-      expect reply.status() == 200 and reply.json_at("drain") == "null"
-    }
+    expect stops(check_in("h1", [batch])) == [db, batch]
+    expect states_on("h1") == ["host_blocked", "avoiding"]
+    expect started_apps(check_in("h3")) == ["db"]
   })
 }
+
+test "a copy that its companion's hung stop keeps from starting waits, and says why" {
+  with_server(() => {
+    _ = declare("proxy", 1, 4)
+    _ = declare("api", 1, 4, share_host_with: ["proxy"])
+    [proxy, api] = join_and_run("h1", 8) else panic("both are on h1")
+    _ = join("h2", 40)
+    _ = declare("proxy", 1, 4, command: "v2")
+    expect stops(check_in("h1", [proxy, api])) == [proxy]
+
+    expect starts(check_in("h1", [proxy])).is_empty() and counts_of("api") == (0, 0, 1)
+    found = show("/apps/api")
+    expect found.int_at("waiting.hosts.0.reserved") == 1
+    expect found.json_at("waiting.hosts.0.reasons")
+      == `[{"reason":"awaiting_stops","processes":["ID"]}]`.replace("ID", proxy)
+    expect found.text_at("waiting.hosts.1.reasons.0.reason") == "missing_companions"
+    expect started_apps(check_in("h1", stopped: [proxy])) == ["proxy", "api"]
+  })
+}
+
+// ---- Updates ----
+
+test "copies are counted as outdated until they're replaced" {
+  with_server(() => {
+    _ = declare("web", 2, 10)
+    _ = check_in("h1", starts(join("h1", 100)))
+    _ = declare("web", 2, 20)
+    web = show("/apps/web")
+    expect web.json_at("counts") == `{"running":1,"starting":1,"waiting":0,"outdated":1}`
+    expect web.text_at("processes.0.stop_reason") == "outdated"
+  })
+}
+
+test "an update that has nowhere to go is explained for every host, until it has" {
+  with_server(() => {
+    for (name, memory) in [("h1", 10), ("h2", 6)] { _ = join(name, memory) }
+    _ = declare("db", 1, 8)
+    running = starts(check_in("h1"))
+    _ = check_in("h1", running)
+    expect not show("/apps/db").body.contains("update_waiting")
+
+    _ = declare("db", 1, 12)
+    expect check_in("h1", running).body == nothing_to_do
+    db = show("/apps/db")
+    expect db.json_at("counts") == `{"running":1,"starting":0,"waiting":0,"outdated":1}`
+    expect db.body.contains("update_waiting")
+    short = `"reserved":0,"reasons":[{"reason":"not_enough_memory","needed":12,"obtainable":`
+    expect db.json_at("update_waiting")
+      == `{"hosts":[{"host":"h1",` + short + `10}]},{"host":"h2",` + short + `6}]}]}`
+
+    _ = register("h2", 12)
+    expect check_in("h2").int_at("start.0.memory") == 12
+    expect not show("/apps/db").body.contains("update_waiting")
+  })
+}
+
+// ---- Spreading ----
+
+test "spread is false unless it's given, has to be true or false, and survives a restart" {
+  with_server(() => {
+    expect declare("web", 1, 2).json_at("spread") == "false"
+    for body in [
+      `{"command":"run web","copies":2,"memory":2,"cpu":1,"spread":"yes"}`,
+      `{"command":"run web","copies":2,"memory":2,"cpu":1,"spread":"true"}`,
+      `{"command":"run web","copies":2,"memory":2,"cpu":1,"spread":1}`,
+      `{"command":"run web","copies":2,"memory":2,"cpu":1,"spread":null}`,
+    ] {
+      expect put_app("web", body).status() == 400
+      web = show("/apps/web")
+      expect web.json_at("declared.spread") == "false" and web.int_at("declared.copies") == 1
+    }
+
+    expect declare("web", 1, 2, priority: 5, spread: true).json_at("spread") == "true"
+    kill()
+    start([])
+    expect show("/apps/web").json_at("declared.spread") == "true"
+    expect show("/apps").json_at("apps.0.declared.spread") == "true"
+  })
+}
+
+test "hosts are told to start a spread application's copies evenly" {
+  (spread, expected) = each((true, [2, 1, 1]), (false, [4, 0, 0]))
+  with_server(() => {
+    for (name, memory) in [("h1", 20), ("h2", 30), ("h3", 40)] { _ = join(name, memory) }
+    _ = declare("web", 4, 2, priority: 5, spread: spread)
+    expect ["h1", "h2", "h3"].map(name => starts(check_in(name)).size) == expected
+  })
+}
+
+test "turning spread on starts and stops nothing, and applies to the next copy" {
+  with_server(() => {
+    _ = declare("web", 2, 2, priority: 5, spread: false)
+    running = join_and_run("h1", 20)
+    _ = join("h2", 30)
+    expect declare("web", 2, 2, priority: 5, spread: true).status() == 200
+    expect check_in("h1", running).body == nothing_to_do and check_in("h2").body == nothing_to_do
+    expect show("/apps/web").int_at("counts.outdated") == 0
+    _ = declare("web", 3, 2, priority: 5, spread: true)
+    expect starts(check_in("h2")).size == 1
+  })
+}
+
+test "turning spread off doesn't move a reservation, whose room another would displace for" {
+  with_server(() => {
+    for (name, memory) in [("h1", 5), ("h2", 4)] { _ = join(name, memory) }
+    _ = declare("web", 2, 2, priority: 5, spread: true)
+    _ = declare("batch", 1, 3)
+    for name in ["h1", "h2"] { _ = check_in(name, starts(check_in(name))) }
+    _ = declare("web", 2, 2, priority: 5, command: "v2", spread: true)
+    _ = declare("large", 1, 5, priority: 3)
+    expect states_on("h1") == ["outdated", "running", "reserved"]
+    expect declare("web", 2, 2, priority: 5, command: "v2", spread: false).status() == 200
+    expect states_on("h1") == ["outdated", "running", "reserved"] and states_on("h2") == ["running"]
+  })
+}
+
+test "an update spreads a companion's copies, and replaces the last beside its follower" {
+  with_server(() => {
+    for (name, memory) in [("h1", 20), ("h2", 30), ("h3", 40)] { _ = join(name, memory) }
+    _ = declare("web", 3, 2)
+    _ = declare("log", 1, 2, share_host_with: ["web"])
+    var on_h1 = starts(check_in("h1"))
+    log = copy on_h1[3]
+    _ = check_in("h1", on_h1)
+    _ = declare("web", 3, 2, priority: 5, command: "v2", spread: true)
+    for name in ["h2", "h3", "h1"] {
+      stopped = stops(check_in("h1", on_h1))
+      expect stopped.size == 1 and not stopped.has(log)
+      on_h1.retain(id => not stopped.has(id))
+      _ = check_in("h1", on_h1, stopped)
+      others: [Text] = if name == "h1" { on_h1 } else { [] }
+      started = starts(check_in(name, others))
+      expect started.size == 1
+      _ = check_in(name, others + started)
+    }
+
+    expect counts_of("web") == (3, 0, 0) and states_on("h1") == ["running", "running"]
+  })
+}
+
+// ---- Draining ----
 
 test "a drain lasts through a restart, a new offer and silence, but not a removal" {
   with_server(() => {
@@ -582,23 +691,6 @@ test "a replacement displaces lesser work, but not its equal" {
   })
 }
 
-// Drains h1, which runs db. Returns the ids of that copy, and of the one that h2 is told to start.
-fn begin_moving_db() -> (List<Text>, List<Text>) {
-  _ = declare("db", 1, 8)
-  old_ids = join_and_run("h1", 10)
-  _ = join("h2", 20)
-  _ = drain("h1")
-  (old_ids, starts(check_in("h2")))
-}
-
-test "ending a drain keeps the old copy, and stops its replacement" {
-  with_server(() => {
-    (old_ids, _) = begin_moving_db()
-    expect end_drain("h1").json_at("drain") == "null"
-    expect states_on("h2") == ["not_needed"] and check_in("h1", old_ids).body == nothing_to_do
-  })
-}
-
 test "a drain goes on when its host is lost and comes back" {
   with_server(() => {
     (old_ids, new_ids) = begin_moving_db()
@@ -607,23 +699,6 @@ test "a drain goes on when its host is lost and comes back" {
     expect show("/hosts/h1").text_at("drain") == "draining"
     _ = check_in("h2", new_ids)
     expect states_on("h1") == ["drained"]
-  })
-}
-
-test "an outdated copy on a draining host is moved by the drain alone" {
-  with_server(() => {
-    _ = declare("db", 1, 4)
-    old_ids = join_and_run("h1", 10)
-    _ = join("h2", 2)
-    _ = drain("h1")
-    _ = declare("db", 1, 4, command: "v2")
-    expect check_in("h1", old_ids).body == nothing_to_do and check_in("h2").body == nothing_to_do
-    expect not show("/apps/db").body.contains("update_waiting")
-    _ = register("h2", 10)
-    for _ in 0..3 {
-      expect check_in("h2").text_at("start.0.command") == "v2"
-      expect check_in("h1", old_ids).body == nothing_to_do
-    }
   })
 }
 
@@ -648,18 +723,6 @@ test "a drain that's held up says by what, and why for every host" {
   })
 }
 
-test "a drain that ends as its replacement is reported running leaves just one copy" {
-  with_server(() => {
-    (_, new_ids) = begin_moving_db()
-    replies = simulate(only: [], () => tasks.map_index(2, number => {
-      if number == 0 { check_in("h2", new_ids) } else { end_drain("h1") }
-    }))
-
-    expect replies.all(reply => reply.status() == 200) and counts_of("db") == (1, 0, 0)
-    expect (states_on("h1") + states_on("h2")).join(" ") is "drained running" | "running not_needed"
-  })
-}
-
 test "two hosts that are drained at once don't take each other's copies down" {
   with_server(() => {
     _ = declare("web", 2, 6)
@@ -675,61 +738,75 @@ test "two hosts that are drained at once don't take each other's copies down" {
   })
 }
 
-test "spread is false unless it's given, has to be true or false, and survives a restart" {
+// ---- Draining during an update ----
+
+test "an outdated copy on a draining host is moved by the drain alone" {
   with_server(() => {
-    expect declare("web", 1, 2).json_at("spread") == "false"
-    for body in [
-      `{"command":"run web","copies":2,"memory":2,"cpu":1,"spread":"yes"}`,
-      `{"command":"run web","copies":2,"memory":2,"cpu":1,"spread":"true"}`,
-      `{"command":"run web","copies":2,"memory":2,"cpu":1,"spread":1}`,
-      `{"command":"run web","copies":2,"memory":2,"cpu":1,"spread":null}`,
-    ] {
-      expect put_app("web", body).status() == 400
+    _ = declare("db", 1, 4)
+    old_ids = join_and_run("h1", 10)
+    _ = join("h2", 2)
+    _ = drain("h1")
+    _ = declare("db", 1, 4, command: "v2")
+    expect check_in("h1", old_ids).body == nothing_to_do and check_in("h2").body == nothing_to_do
+    expect not show("/apps/db").body.contains("update_waiting")
+    _ = register("h2", 10)
+    for _ in 0..3 {
+      expect check_in("h2").text_at("start.0.command") == "v2"
+      expect check_in("h1", old_ids).body == nothing_to_do
+    }
+  })
+}
+
+test "an update waits for the replacement that a drain gave up, wherever that's placed" {
+  next_host = each("h1", "h3")
+  with_server(() => {
+    second = drain_during_update()
+    for _ in 0..2 {
       web = show("/apps/web")
-      expect web.json_at("declared.spread") == "false" and web.int_at("declared.copies") == 1
+      expect counts_of("web") == (1, 0, 1) and web.int_at("counts.outdated") == 1
+      expect web.json_at("update_waiting.hosts.0.reasons") == `[{"reason":"host_draining"}]`
+      expect web.json_at("update_waiting.hosts.1.reasons") == `[{"reason":"awaiting_replacement"}]`
+      kill()
+      start([])
+      _ = register("h2", 21)
+      expect check_in("h2", second).body == nothing_to_do
     }
 
-    expect declare("web", 1, 2, priority: 5, spread: true).json_at("spread") == "true"
-    kill()
-    start([])
-    expect show("/apps/web").json_at("declared.spread") == "true"
-    expect show("/apps").json_at("apps.0.declared.spread") == "true"
+    _ = if next_host == "h1" { end_drain("h1") } else { join("h3", 20) }
+    reply = check_in(next_host)
+    expect reply.text_at("start.0.command") == "v2" and states_on("h2") == ["running"]
+    _ = check_in(next_host, starts(reply))
+    expect stops(check_in("h2", second)) == second
   })
 }
 
-test "hosts are told to start a spread application's copies evenly" {
-  (spread, expected) = each((true, [2, 1, 1]), (false, [4, 0, 0]))
+test "an update goes on if the host whose drain gave up its replacement is removed" {
   with_server(() => {
-    for (name, memory) in [("h1", 20), ("h2", 30), ("h3", 40)] { _ = join(name, memory) }
-    _ = declare("web", 4, 2, priority: 5, spread: spread)
-    expect ["h1", "h2", "h3"].map(name => starts(check_in(name)).size) == expected
+    _ = drain_during_update()
+    expect client("ops").delete("/hosts/h1").status() == 204
+    expect states_on("h2") == ["outdated", "reserved"]
   })
 }
 
-test "turning spread on starts and stops nothing, and applies to the next copy" {
+// ---- Ending a drain ----
+
+test "ending a drain keeps the old copy, and stops its replacement" {
   with_server(() => {
-    _ = declare("web", 2, 2, priority: 5, spread: false)
-    running = join_and_run("h1", 20)
-    _ = join("h2", 30)
-    expect declare("web", 2, 2, priority: 5, spread: true).status() == 200
-    expect check_in("h1", running).body == nothing_to_do and check_in("h2").body == nothing_to_do
-    expect show("/apps/web").int_at("counts.outdated") == 0
-    _ = declare("web", 3, 2, priority: 5, spread: true)
-    expect starts(check_in("h2")).size == 1
+    (old_ids, _) = begin_moving_db()
+    expect end_drain("h1").json_at("drain") == "null"
+    expect states_on("h2") == ["not_needed"] and check_in("h1", old_ids).body == nothing_to_do
   })
 }
 
-test "turning spread off doesn't move a reservation, whose room another would displace for" {
+test "a drain that ends as its replacement is reported running leaves just one copy" {
   with_server(() => {
-    for (name, memory) in [("h1", 5), ("h2", 4)] { _ = join(name, memory) }
-    _ = declare("web", 2, 2, priority: 5, spread: true)
-    _ = declare("batch", 1, 3)
-    for name in ["h1", "h2"] { _ = check_in(name, starts(check_in(name))) }
-    _ = declare("web", 2, 2, priority: 5, command: "v2", spread: true)
-    _ = declare("large", 1, 5, priority: 3)
-    expect states_on("h1") == ["outdated", "running", "reserved"]
-    expect declare("web", 2, 2, priority: 5, command: "v2", spread: false).status() == 200
-    expect states_on("h1") == ["outdated", "running", "reserved"] and states_on("h2") == ["running"]
+    (_, new_ids) = begin_moving_db()
+    replies = simulate(only: [], () => tasks.map_index(2, number => {
+      if number == 0 { check_in("h2", new_ids) } else { end_drain("h1") }
+    }))
+
+    expect replies.all(reply => reply.status() == 200) and counts_of("db") == (1, 0, 0)
+    expect (states_on("h1") + states_on("h2")).join(" ") is "drained running" | "running not_needed"
   })
 }
 
@@ -796,107 +873,55 @@ test "ending a drain stops a copy that has never run, and not one that's running
   })
 }
 
-// Updates web, which runs on h1 and h2, and drains h1 before it has confirmed its stop. Returns the
-// id of h2's copy.
-fn drain_during_update() -> List<Text> {
-  _ = declare("web", 2, 2, avoid: ["web"])
-  (first, second) = (join_and_run("h1", 20), join_and_run("h2", 20))
-  _ = declare("web", 2, 2, command: "v2", avoid: ["web"])
-  expect stops(check_in("h1", first)) == first
-  _ = drain("h1")
-  expect check_in("h2", second).body == nothing_to_do
-  _ = check_in("h1", stopped: first)
-  expect show("/hosts/h1").text_at("drain") == "drained"
-  second
+// ---- Random requests ----
+
+test "no sequence of requests breaks a rule or gets a 500" (seed: request_search.Seed) {
+  set_time_limit(5m)
+  request_search.run(with_server, seed, set_up_team)
 }
 
-test "an update waits for the replacement that a drain gave up, wherever that's placed" {
-  next_host = each("h1", "h3")
+// A rule that's too strict would refuse a route's change with a 500, or keep a host from being
+// lost. src/histories.tests tries far more plans, but without the routes and the store.
+test "the store's rules let every step of a history be saved" (seed: u64) {
+  set_time_limit(5m)
   with_server(() => {
-    second = drain_during_update()
-    for _ in 0..2 {
-      web = show("/apps/web")
-      expect counts_of("web") == (1, 0, 1) and web.int_at("counts.outdated") == 1
-      expect web.json_at("update_waiting.hosts.0.reasons") == `[{"reason":"host_draining"}]`
-      expect web.json_at("update_waiting.hosts.1.reasons") == `[{"reason":"awaiting_replacement"}]`
-      kill()
-      start([])
-      _ = register("h2", 21)
-      expect check_in("h2", second).body == nothing_to_do
+    var rng = random.new(seed), machines = [Machine {}, Machine {}]
+    for name in ["h1", "h2"] { _ = join(name, 10) }
+    for _ in 0..40 {
+      at = rng.below(2)
+      (name, other) = ("h{at + 1}", "h{2 - at}")
+      match rng.below(14) {
+        0..=3 => declare_at_random(rng.below(4), edit rng)
+        4 => expect client("dev").delete("/apps/app{rng.below(4)}").status() is 204 | 404
+
+        // Every process dies, and is reported as stopped.
+        5 => {
+          machines[at].stopped += machines[at].running.keys()
+          machines[at].running.clear()
+        }
+
+        // The host falls silent, and may be removed and registered again while it runs on.
+        6 => {
+          machines[at].obey(name)
+          for _ in 0..9 {
+            machines[1 - at].obey(other)
+            wait(5s)
+          }
+
+          expect show("/hosts/{name}").text_at("status") == "lost"
+          if rng.below(2) == 0 {
+            expect client("ops").delete("/hosts/{name}").status() == 204
+            expect register(name, 10).status() == 201
+          }
+        }
+        7 => {
+          kill()
+          start([])
+        }
+        8 => expect drain(name).status() == 200
+        9 => expect end_drain(name).status() == 200
+        else => machines[at].obey(name)
+      }
     }
-
-    _ = if next_host == "h1" { end_drain("h1") } else { join("h3", 20) }
-    reply = check_in(next_host)
-    expect reply.text_at("start.0.command") == "v2" and states_on("h2") == ["running"]
-    _ = check_in(next_host, starts(reply))
-    expect stops(check_in("h2", second)) == second
-  })
-}
-
-test "an update goes on if the host whose drain gave up its replacement is removed" {
-  with_server(() => {
-    _ = drain_during_update()
-    expect client("ops").delete("/hosts/h1").status() == 204
-    expect states_on("h2") == ["outdated", "reserved"]
-  })
-}
-
-test "a copy that an avoided neighbor's hung stop keeps from starting is replaced" {
-  with_server(() => {
-    for (name, memory) in [("h1", 10), ("h2", 20), ("h3", 40)] { _ = join(name, memory) }
-    _ = declare("db", 1, 2, priority: 9)
-    _ = declare("batch", 1, 2)
-    [db, batch] = starts(check_in("h1")) else panic("both are on h1")
-    _ = check_in("h1", [db, batch])
-    _ = declare("batch", 1, 2, avoid: ["db"])
-    expect started_apps(check_in("h2")) == ["batch"]
-    expect stops(check_in("h1", [db, batch])) == [batch]
-
-    expect stops(check_in("h1", [batch])) == [db, batch]
-    expect states_on("h1") == ["host_blocked", "avoiding"]
-    expect started_apps(check_in("h3")) == ["db"]
-  })
-}
-
-test "a copy that its companion's hung stop keeps from starting waits, and says why" {
-  with_server(() => {
-    _ = declare("proxy", 1, 4)
-    _ = declare("api", 1, 4, share_host_with: ["proxy"])
-    [proxy, api] = join_and_run("h1", 8) else panic("both are on h1")
-    _ = join("h2", 40)
-    _ = declare("proxy", 1, 4, command: "v2")
-    expect stops(check_in("h1", [proxy, api])) == [proxy]
-
-    expect starts(check_in("h1", [proxy])).is_empty() and counts_of("api") == (0, 0, 1)
-    found = show("/apps/api")
-    expect found.int_at("waiting.hosts.0.reserved") == 1
-    expect found.json_at("waiting.hosts.0.reasons")
-      == `[{"reason":"awaiting_stops","processes":["ID"]}]`.replace("ID", proxy)
-    expect found.text_at("waiting.hosts.1.reasons.0.reason") == "missing_companions"
-    expect started_apps(check_in("h1", stopped: [proxy])) == ["proxy", "api"]
-  })
-}
-
-test "an update spreads a companion's copies, and replaces the last beside its follower" {
-  with_server(() => {
-    for (name, memory) in [("h1", 20), ("h2", 30), ("h3", 40)] { _ = join(name, memory) }
-    _ = declare("web", 3, 2)
-    _ = declare("log", 1, 2, share_host_with: ["web"])
-    var on_h1 = starts(check_in("h1"))
-    log = copy on_h1[3]
-    _ = check_in("h1", on_h1)
-    _ = declare("web", 3, 2, priority: 5, command: "v2", spread: true)
-    for name in ["h2", "h3", "h1"] {
-      stopped = stops(check_in("h1", on_h1))
-      expect stopped.size == 1 and not stopped.has(log)
-      on_h1.retain(id => not stopped.has(id))
-      _ = check_in("h1", on_h1, stopped)
-      others: [Text] = if name == "h1" { on_h1 } else { [] }
-      started = starts(check_in(name, others))
-      expect started.size == 1
-      _ = check_in(name, others + started)
-    }
-
-    expect counts_of("web") == (3, 0, 0) and states_on("h1") == ["running", "running"]
   })
 }
