@@ -109,6 +109,12 @@ pub fn counts_of(app: Str) -> (Int, Int, Int) {
   (reply.int_at("counts.running"), reply.int_at("counts.starting"), reply.int_at("counts.waiting"))
 }
 
+// The application of each of a host's processes.
+pub fn apps_on(name: Str) -> List<Text> {
+  host = show("/hosts/{name}")
+  List.filled_by(host.int_at("processes.size"), at => host.text_at("processes.{at}.app"))
+}
+
 // The status of each of a host's processes, or its reason if it's stopping.
 pub fn states_on(name: Str) -> List<Text> {
   host = show("/hosts/{name}")

@@ -6,9 +6,9 @@ import server/access_test { Customer }
 import server/request_search
 import server/scenarios { Reply, anonymous, kill, move_clock, set_disk_fault, start, wait }
 import ./calls {
-  check_in, client, counts_of, declare, drain, end_drain, join, join_and_run, nothing_to_do,
-  only_heard, put_app, register, show, started_apps, starts, states_on, status_of_h1, stops,
-  token_of,
+  apps_on, check_in, client, counts_of, declare, drain, end_drain, join, join_and_run,
+  nothing_to_do, only_heard, put_app, register, show, started_apps, starts, states_on, status_of_h1,
+  stops, token_of,
 }
 
 with scenarios
@@ -59,6 +59,24 @@ fn drain_during_update() -> List<Text> {
   _ = check_in("h1", stopped: first)
   expect show("/hosts/h1").text_at("drain") == "drained"
   second
+}
+
+// h1 runs proxy and its followers a and b, and is drained until proxy and b run on h2, which has no
+// room for a. Returns the ids of proxy and a on h1.
+fn hold_drain(h1_memory: Int) -> List<Text> {
+  _ = join("h1", h1_memory)
+  _ = declare("proxy", 1, 3)
+  _ = declare("a", 1, 4, share_host_with: ["proxy"])
+  _ = declare("b", 1, 1, priority: 1, share_host_with: ["proxy"])
+  old_ids = starts(check_in("h1"))
+  _ = check_in("h1", old_ids)
+  _ = join("h2", 4)
+  _ = drain("h1")
+  expect started_apps(check_in("h2")) == ["proxy", "b"]
+  _ = check_in("h2", starts(check_in("h2")))
+  _ = check_in("h1", old_ids[..2], stopped: stops(check_in("h1", old_ids)))
+  expect show("/hosts/h1").json_at("held_by") == `["a"]`
+  copy old_ids[..2]
 }
 
 // What a host is really running, with each process's memory, and what it has just stopped.
@@ -167,6 +185,23 @@ test "applications can't be each other's companions" {
   })
 }
 
+test "an undeclared companion stops every copy, unless that's put right before the host is told" {
+  with_server(() => {
+    _ = declare("web", 2, 2)
+    running = join_and_run("h1", 10)
+    expect declare("web", 2, 2, share_host_with: ["porxy"]).status() == 200
+    expect states_on("h1") == ["companion_gone", "companion_gone"]
+    expect show("/apps/web").json_at("waiting.hosts.0.reasons")
+      == `[{"reason":"missing_companions","apps":["porxy"]}]`
+
+    _ = declare("web", 2, 2)
+    h1 = show("/hosts/h1")
+    expect states_on("h1") == ["running", "running"]
+    expect [h1.text_at("processes.0.id"), h1.text_at("processes.1.id")] == running
+    expect check_in("h1", running).body == nothing_to_do
+  })
+}
+
 test "a declaration that would pass the quota of copies saves nothing" {
   with_server(() => {
     for number in 0..10 { expect declare("app{number}", 1_000, 1).status() == 201 }
@@ -174,6 +209,16 @@ test "a declaration that would pass the quota of copies saves nothing" {
     expect put_app("web", body).text_at("error") == "too_many_copies"
     expect declare("app0", 999, 1).status() == 200
     expect declare("web", 1, 1).status() == 201
+  })
+}
+
+test "at the quota of applications, one can be declared again, but no other" {
+  set_time_limit(5m)
+  with_server(() => {
+    for number in 0..1_000 { expect declare("app{number}", 0, 2).status() == 201 }
+    refusal = put_app("web", `{"command":"run","copies":0,"memory":2,"cpu":1}`)
+    expect refusal.status() == 409 and refusal.text_at("error") == "too_many_apps"
+    expect declare("app0", 0, 2).status() == 200
   })
 }
 
@@ -186,6 +231,16 @@ test "an operator registers a host and changes its offer" {
     expect register("h1", 0).text_at("field") == "memory"
     expect client("dev").put("/hosts/h1", `{"memory":1,"cpu":1}`).status() == 403
     expect show("/hosts").json_at("hosts.0.offer") == `{"memory":50,"cpu":100}`
+  })
+}
+
+test "at the quota of hosts, an offer can be changed, but no other host registered" {
+  set_time_limit(5m)
+  with_server(() => {
+    for number in 0..200 { expect register("h{number}", 10).status() == 201 }
+    refusal = register("extra", 10)
+    expect refusal.status() == 409 and refusal.text_at("error") == "too_many_hosts"
+    expect register("h0", 20).status() == 200
   })
 }
 
@@ -250,6 +305,18 @@ test "a start is repeated until the process runs, and again if it dies" {
     expect starts(check_in("h1")) == [id]
     expect check_in("h1", [id]).body == nothing_to_do
     expect starts(check_in("h1")) == [id]
+  })
+}
+
+test "a report that lists a process as both running and stopped changes nothing" {
+  with_server(() => {
+    _ = declare("web", 1, 2)
+    running = join_and_run("h1", 10)
+    before = show("/hosts/h1")
+    wait(2s)
+    refusal = check_in("h1", running, stopped: running)
+    expect refusal.status() == 400 and refusal.text_at("error") == "bad_request"
+    expect show("/hosts/h1").body == before.body
   })
 }
 
@@ -380,6 +447,22 @@ test "developers can follow a displacement from the loss of a host to the start"
     expect show("/apps/batch").json_at("waiting.hosts.1.reasons")
       == `[{"reason":"not_enough_memory","needed":60,"obtainable":0}]`
     expect show("/apps/other").status() == 404 and show("/hosts/other").status() == 404
+  })
+}
+
+test "victims are chosen for one copy at a time, though one would have made room for both" {
+  with_server(() => {
+    _ = declare("small", 1, 5)
+    _ = join_and_run("h1", 5)
+    _ = declare("big", 1, 8)
+    _ = join_and_run("h2", 8)
+    _ = declare("api", 2, 4, priority: 5)
+    for name in ["h1", "h2"] {
+      host = show("/hosts/{name}")
+      expect states_on(name) == ["displaced", "reserved"]
+      expect host.text_at("processes.0.displaced_by") == "api"
+      expect host.text_at("processes.1.app") == "api"
+    }
   })
 }
 
@@ -566,6 +649,19 @@ test "hosts are told to start a spread application's copies evenly" {
   })
 }
 
+test "a new fleet's first host to check in gets all of a spread application's copies" {
+  with_server(() => {
+    names = ["h1", "h2", "h3"]
+    for name in names { _ = register(name, 20) }
+    _ = declare("web", 3, 2, spread: true)
+    started = names.map(name => starts(check_in(name)))
+    expect started.map(ids => ids.size) == [3, 0, 0]
+    for _ in 0..2 {
+      for at, name in names { expect check_in(name, started[at]).body == nothing_to_do }
+    }
+  })
+}
+
 test "turning spread on starts and stops nothing, and applies to the next copy" {
   with_server(() => {
     _ = declare("web", 2, 2, priority: 5, spread: false)
@@ -723,6 +819,24 @@ test "a drain that's held up says by what, and why for every host" {
   })
 }
 
+test "a replacement that never runs holds a drain, and nothing is shown as waiting" {
+  with_server(() => {
+    _ = declare("web", 1, 2)
+    running = join_and_run("h1", 10)
+    _ = join("h2", 20)
+    _ = drain("h1")
+    replacement = starts(check_in("h2"))
+    for _ in 0..3 {
+      expect replacement.size == 1 and starts(check_in("h2")) == replacement
+      expect check_in("h1", running).body == nothing_to_do
+    }
+
+    h1 = show("/hosts/h1")
+    expect h1.text_at("drain") == "draining" and h1.json_at("held_by") == "[]"
+    expect counts_of("web") == (1, 0, 0) and not show("/apps/web").body.contains("drain_waiting")
+  })
+}
+
 test "two hosts that are drained at once don't take each other's copies down" {
   with_server(() => {
     _ = declare("web", 2, 6)
@@ -812,24 +926,23 @@ test "a drain that ends as its replacement is reported running leaves just one c
 
 test "ending a held drain keeps the follower that had nowhere to go, and brings the other back" {
   with_server(() => {
-    _ = join("h1", 16)
-    _ = declare("proxy", 1, 3)
-    _ = declare("a", 1, 4, share_host_with: ["proxy"])
-    _ = declare("b", 1, 1, priority: 1, share_host_with: ["proxy"])
-    old_ids = starts(check_in("h1"))
-    _ = check_in("h1", old_ids)
-    _ = join("h2", 4)
-    _ = drain("h1")
-    expect started_apps(check_in("h2")) == ["proxy", "b"]
-    _ = check_in("h2", starts(check_in("h2")))
-    _ = check_in("h1", old_ids[..2], stopped: stops(check_in("h1", old_ids)))
-    expect show("/hosts/h1").json_at("held_by") == `["a"]`
-
+    kept = hold_drain(h1_memory: 16)
     _ = end_drain("h1")
     expect states_on("h1") == ["running", "running", "starting"]
     expect states_on("h2") == ["not_needed", "companion_gone"]
-    reply = check_in("h1", old_ids[..2])
+    reply = check_in("h1", kept)
     expect started_apps(reply) == ["b"] and stops(reply).is_empty()
+  })
+}
+
+test "a follower that comes back when a drain ends may displace one that had nowhere to go" {
+  with_server(() => {
+    _ = hold_drain(h1_memory: 8)
+    expect register("h1", 7).status() == 200
+    _ = end_drain("h1")
+    expect apps_on("h1") == ["proxy", "a", "b"] and apps_on("h2") == ["proxy", "b"]
+    expect states_on("h1") == ["running", "displaced", "reserved"]
+    expect states_on("h2") == ["not_needed", "companion_gone"]
   })
 }
 
