@@ -1,5 +1,5 @@
 // Decides where copies run. It works on plain values, and knows nothing of HTTP or the store.
-part companions, drains, given_up
+part companions, copies, drains, given_up, pass
 
 import ./app { App, Template, all_companions }
 import ./choice { Bringable, Choice, Demand, Way }
@@ -87,25 +87,7 @@ fn Cluster.place(
 ) -> List<Update> {
   claim frees_nothing(old @hosts, @hosts)
 
-  unchanged = Frozen.of(Set.of(@still_rejected(before)))
-  var pass = Pass {
-    placed: @placed_copies(),
-    vacancies: @vacancies(),
-    stuck: @places(
-      (host, it) => not host.is_draining
-        and not it.is_assigned()
-        and not it.template.is_outdated(@apps[it.template.app])
-    ),
-    resumable: @places((_, it) => it.may_resume()),
-    living_moves: moves.living(@hosts),
-    changed_hosts: @hosts.keys().filter(name => before.hosts.get(name) != @hosts.get(name)),
-    rejections: Map.of(
-      unchanged.keys(),
-      name => (copy name, Rejection { at: 0, tried: unchanged }),
-    ),
-  }
-
-  var updates = List<Update>()
+  var pass = Pass(self, before), updates = List<Update>()
   demands = @demands()
   order = demands.values().sorted_by(turn)
   loop {
@@ -148,116 +130,6 @@ fn Cluster.place(
     if pass.changed_hosts.size == changes_before { return updates }
     pass.vacancies = @vacancies()
   }
-}
-
-// What a plan keeps track of. The maps are by application.
-data Pass {
-  placed: Map<Text, Int>,
-  vacancies: Vacancies,
-  stuck: Map<Text, List<Place>>,  // the up-to-date reservations that were there when it began
-  resumable: Map<Text, List<Place>>,
-  living_moves: Set<MoveId>,  // those whose copy still has a place, even if the move is over
-  changed_hosts: List<Text>,  // one entry for each change, in order
-  rejections: Map<Text, Rejection>,
-
-  // The applications that have just been given a place, or have a copy to spare again.
-  news: List<Text> = [],
-
-  // The reservations that it has made for missing, blocked or draining copies, each with its host.
-  reserved: Map<Text, Map<ProcessId, Text>> = Map(),
-
-  // The reservations that it has made room for, and the processes that it stopped to do so.
-  displacers: Map<ProcessId, List<ProcessId>> = Map(),
-
-  // The reservations that came with companions, and those companions' reservations.
-  brought: Map<ProcessId, List<ProcessId>> = Map(),
-}
-
-// Every host rejected an application, even with any of the companions that were `tried`. `at` is
-// how many changes there had been.
-data Rejection { at: Size, tried: Frozen<Set<Text>> }
-
-fn Pass.record_rejection(edit self, search: Search) {
-  if not search.choices.is_empty() or search.has_ruled_out { return }
-  tried = Frozen.of(Set.of(search.tried))
-  @rejections[search.demand.template.app] = Rejection { at: @changed_hosts.size, tried }
-}
-
-// Records that a process is no longer staying on this host, which isn't draining.
-fn Pass.forget(edit self, host: Str, process: Process) {
-  app = process.template.app
-  if @vacancies.filled_by(process) is some(move) {
-    @vacancies.reopen(app, move)
-  } else {
-    @placed[app] -= 1
-    if process.move is some(over) { _ = @living_moves.swap_remove(over) }
-  }
-
-  @changed_hosts.push(host)
-  if process.is_assigned() {
-    @resumable.get_or_insert(app, []).push(Place { host, id: process.id })
-  } else if edit @stuck.get(app) is some(places) {
-    places.retain(place => place.id != process.id)
-  }
-}
-
-// A replacement has a `move`, and is no extra copy.
-fn Pass.count_in(edit self, host: Str, app: Str, move: MoveId?) {
-  if move is some(id) { @vacancies.fill(app, id) } else { @placed.increment(app) }
-  @changed_hosts.push(host)
-}
-
-pub data Place { host: Text, id: ProcessId }
-
-// Counts each application's copies that have a place, apart from those that are stopping or lost.
-pub fn Cluster.placed_copies(self) -> Map<Text, Int> {
-  var counts = Map<Text, Int>()
-  uncounted = moves.uncounted(moves.under_way(@hosts))
-  for _, host in @hosts {
-    if host.contact is :lost { continue }
-    for process in host.processes {
-      if process.is_staying() and not uncounted.has(process.id) {
-        counts.increment(process.template.app)
-      }
-    }
-  }
-
-  counts
-}
-
-// The applications that every host rejected in the last plan, and that haven't changed since.
-fn Cluster.still_rejected(self, before: Cluster) -> List<Text> {
-  placed = before.placed_copies()
-  @apps.keys().filter(name => {
-    before.apps.get(name) == @apps.get(name) and (placed.get(name) else 0) < @apps[name].copies
-  })
-}
-
-fn Cluster.places(self, is_wanted: fn(Host, Process) -> Bool) -> Map<Text, List<Place>> {
-  var places = Map<Text, List<Place>>()
-  for name, host in @hosts {
-    for process in host.processes {
-      if not is_wanted(host, process) { continue }
-      places.get_or_insert(process.template.app, []).push(Place { host: name, id: process.id })
-    }
-  }
-
-  places
-}
-
-fn Cluster.is_outdated(self, process: Process) -> Bool {
-  @apps.get(process.template.app) is some(app) and process.template.is_outdated(app)
-}
-
-fn Cluster.staying_ids(self) -> Set<ProcessId> {
-  var ids = Set<ProcessId>()
-  for _, host in @hosts {
-    for process in host.processes {
-      if process.is_staying() { ids.add(process.id) }
-    }
-  }
-
-  ids
 }
 
 fn Cluster.demands(self) -> Map<Text, Demand> {
@@ -471,10 +343,6 @@ fn Cluster.drop_spoiled_moves(
   has_dropped_any
 }
 
-fn Cluster.missing(self, app: Str, pass: Pass) -> Int {
-  @apps[app].copies - (pass.placed.get(app) else 0)
-}
-
 // Whether a process that's stopping would fill a gap, as a copy or as the replacement that it was.
 fn Cluster.is_missed(self, host: Host, process: Process, pass: Pass) -> Bool {
   app = process.template.app
@@ -600,12 +468,6 @@ fn Pass.in_the_way(self, host: Host, process: Process, app: App) -> List<Process
   }
 }
 
-// The processes that this plan stopped for a reservation, and that are still to stop.
-fn Pass.victims_of(self, host: Host, id: ProcessId) -> List<ProcessId> {
-  victims = @displacers.get(id) else return []
-  victims.filter(it => host.process(it)?.is_staying() == false)
-}
-
 // Returns false if the application has none that can go. One that this plan has displaced something
 // for has to stay, or that would have been in vain. So does a replacement, unless it's in this
 // `move`.
@@ -653,19 +515,6 @@ fn Cluster.place_missing(
 
   if @missing(app, pass) < missing { pass.news.push(app) }
   pass.record_rejection(search)
-}
-
-// An application's copies that have a place, each with its host.
-pub fn Cluster.copies_of(self, app: Str) -> List<(Text, Process)> {
-  var found = List<(Text, Process)>()
-  for name, host in @hosts {
-    if host.contact is :lost { continue }
-    for process in host.processes {
-      if process.template.app == app and process.is_staying() { found.push((name, process)) }
-    }
-  }
-
-  found
 }
 
 // It has a `move` if the old copy was a drain's replacement, as the new one then is.
