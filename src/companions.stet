@@ -1,45 +1,7 @@
 // A copy brings along the companions that a host lacks. Each has to have a copy with no place, or
 // one that this plan has placed. That's only a reservation until the plan ends, so it can still
-// move.
+// be withdrawn.
 part of planner
-
-// Places an application's missing copies, or its replacements. Followers whose turn has passed get
-// another as soon as there's news of a companion, or a lesser one could decide where that goes.
-fn Cluster.place_with_followers(
-  edit self,
-  first: Demand,
-  demands: Map<Text, Demand>,
-  edit pass: Pass,
-  edit ids: Ids,
-) {
-  claim frees_nothing(old @hosts, @hosts)
-
-  // Each is an application, and whether it's the turn of its replacements.
-  var due: List<(Text, Bool)> = [(first.template.app, first.is_replacement)]
-  loop {
-    invariant frees_nothing(old @hosts, @hosts)
-
-    for app in all_followers(replace(edit pass.news, []), demands) {
-      lead = @apps[app].priority - first.template.priority
-      if (lead > 0 or (lead == 0 and first.is_replacement)) and @missing(app, pass) > 0 {
-        due.push_unique((app, false))
-      }
-
-      if lead > 0 and pass.vacancies.free(app) > 0 { due.push_unique((app, true)) }
-    }
-
-    next = due.find_min_by(
-      ((app, is_replacement)) => (-@apps[app].priority, is_replacement, turn(demands[app]))
-    )
-    (app, is_replacement) = due.swap_remove(next else return)
-    @resume_needless_stops(app, edit pass, edit ids)
-    if not is_replacement {
-      @place_missing(demands[app], demands, edit pass, edit ids)
-    } else if not @place_replacements(app, demands, edit pass, edit ids) {
-      due.push((app, true))
-    }
-  }
-}
 
 // How many copies of a companion have no place, and could be brought by this follower. One that's
 // needed on a draining host has its replacement brought only by another replacement.
@@ -88,14 +50,14 @@ fn Cluster.bringable(
   pass: Pass,
 ) -> List<Bringable> {
   placed = names.filter(name => @spare(name, follower, pass) == 0).reversed()
-  movable = Set.of(withdrawn_apps(@withdrawals(placed, follower.template.app, pass)))
+  withdrawable = Set.of(withdrawn_apps(@withdrawals(placed, follower.template.app, pass)))
   var bringable = List<Bringable>(), returning = Set<Text>()
   for name in names {
     Demand { template, followers, .. } = demands[name]
     spare = @spare(name, follower, pass)
     if spare > 0 and @may_stay_after_all(template, returning, pass) {
       returning.add(name)
-    } else if spare > 0 or movable.has(name) {
+    } else if spare > 0 or withdrawable.has(name) {
       waiting = followers.sum(it => @missing(it.app, pass) + pass.vacancies.of(it.app).size)
       sharers = if waiting > max(spare, 1) { copy followers } else { [] }
       bringable.push(Bringable { template, is_scarce: spare == 0 or waiting > spare, sharers })
@@ -122,7 +84,7 @@ fn add_companions(template: Template, demands: Map<Text, Demand>, edit needed: S
 }
 
 // Whether a stop of this companion is to be called off in its turn, or may be once those that are
-// `returning` are back. Bringing a new copy instead would move one that's running.
+// `returning` are back. Bringing a new copy instead would restart one that's running.
 fn Cluster.may_stay_after_all(self, template: Template, returning: Set<Text>, pass: Pass) -> Bool {
   places = pass.resumable.get(template.app) else return false
   follows_one = template.companions.any(name => returning.has(name))
@@ -134,106 +96,8 @@ fn Cluster.may_stay_after_all(self, template: Template, returning: Set<Text>, pa
   })
 }
 
-// The hosts that could take a copy, in no worse a way than `worst`. Unless one has been ruled out
-// for want of a companion, the others all reject it, whichever of the `tried` it brings.
-data Search {
-  demand: Demand,
-  worst: Way,
-  tried: List<Text>,
-  choices: List<Choice> = [],
-  has_ruled_out: Bool = false,
-}
-
-fn Cluster.search(
-  self,
-  demand: Demand,
-  worst: Way,
-  demands: Map<Text, Demand>,
-  pass: Pass,
-) -> Search {
-  template = demand.template
-  loose = @loose_companions(demand, demands, pass)
-
-  // A host that has rejected the application will again, unless it has changed or there's another
-  // companion to bring.
-  var names = if pass.rejections.get(template.app) is some(last)
-      and loose.all(name => last.tried.has(name)) {
-    Set.of(pass.changed_hosts[last.at..]).keys()
-  } else {
-    @hosts.keys()
-  }
-
-  // A companion that has no place at all would have to come to any host.
-  absent = loose.filter_map(name => {
-    if (pass.placed.get(name) else 0) == 0 { copy demands[name].template } else { none }
-  })
-
-  if not loose.is_empty() {
-    names.retain(name => not fit.is_plainly_full(@hosts[name], template, absent))
-  }
-
-  if names.is_empty() { return Search { demand, worst, tried: loose } }
-  bringable = @bringable(loose, demand, demands, pass)
-  tried = bringable.map(it => Text(it.template.app))
-  var search = Search { demand: Demand { ..demand, bringable }, worst, tried }
-  for name in names { search.consider(name, @hosts[name]) }
-  search
-}
-
-fn Search.consider(edit self, name: Str, host: Host) {
-  if @worst is :now and not host.offer.covers(host.load(_ => true).plus(@demand.template)) {
-    return
-  }
-
-  var found = Choice.of(name, host, @demand) else return
-  if @worst is :now and found.way is :after_stops {
-    // Its companion may be a reservation that starts as soon as the plan ends.
-    var started = copy host
-    started.start_reserved()
-    found = Choice.of(name, started, @demand) else return
-  }
-
-  if Int(found.way) <= Int(@worst) { @choices.push(found) }
-}
-
-// Call this when a host has changed.
-fn Search.reconsider(edit self, name: Str, host: Host) {
-  @choices.retain(it => it.host != name)
-  @consider(name, host)
-}
-
-// Returns the best choice whose companions can be had. Those that have to move for it are
-// withdrawn, so the caller has to take it. There's none if that host has over `most_copies`
-// already.
-fn Cluster.choose(
-  edit self,
-  edit search: Search,
-  edit pass: Pass,
-  most_copies: Int? = none,
-) -> Choice? {
-  claim frees_nothing(old @hosts, @hosts)
-
-  loop {
-    chosen = copy search.choices[try choice.best(search.choices)]
-    if most_copies is some(most) and chosen.rank.copies > most { return none }
-    moving = @to_move(chosen, search.demand, pass)
-    withdrawals = @withdrawals(moving, search.demand.template.app, pass)
-    if withdrawn_apps(withdrawals).size == moving.size {
-      for withdrawal in withdrawals {
-        @withdraw(withdrawal, edit pass)
-        search.reconsider(withdrawal.host, @hosts[withdrawal.host])
-      }
-
-      return chosen
-    }
-
-    search.choices.retain(it => @to_move(it, search.demand, pass) != moving)
-    search.has_ruled_out = true
-  }
-}
-
 // The companions that a choice brings, and that have no copy to spare, each before its own.
-fn Cluster.to_move(self, chosen: Choice, follower: Demand, pass: Pass) -> List<Text> {
+fn Cluster.to_withdraw(self, chosen: Choice, follower: Demand, pass: Pass) -> List<Text> {
   chosen.brought
     .filter_map(it => if @spare(it.app, follower, pass) == 0 { Text(it.app) } else { none })
     .reversed()

@@ -1,5 +1,5 @@
 // Decides where copies run. It works on plain values, and knows nothing of HTTP or the store.
-part companions, copies, drains, given_up, pass
+part companions, copies, drains, given_up, pass, placing
 
 import ./app { App, Template, all_companions }
 import ./choice { Bringable, Choice, Demand, Way }
@@ -491,32 +491,6 @@ fn Cluster.cancel_a_reservation(edit self, app: Str, move: MoveId?, edit pass: P
   false
 }
 
-fn Cluster.place_missing(
-  edit self,
-  demand: Demand,
-  demands: Map<Text, Demand>,
-  edit pass: Pass,
-  edit ids: Ids,
-) {
-  claim frees_nothing(old @hosts, @hosts)
-
-  app = demand.template.app
-  missing = @missing(app, pass)
-  if missing == 0 { return }
-  var search = @search(demand, :displacing, demands, pass)
-  for _ in 0..missing {
-    invariant frees_nothing(old @hosts, @hosts)
-
-    chosen = @choose(edit search, edit pass) else break
-    id = @take_choice(demand, chosen, none, edit pass, edit ids)
-    pass.reserved.get_or_insert(app, Map())[id] = chosen.host
-    search.reconsider(chosen.host, @hosts[chosen.host])
-  }
-
-  if @missing(app, pass) < missing { pass.news.push(app) }
-  pass.record_rejection(search)
-}
-
 // It has a `move` if the old copy was a drain's replacement, as the new one then is.
 data Update { app: Text, old_copy: Place, move: MoveId? }
 
@@ -601,51 +575,4 @@ fn Cluster.for_update(self, demand: Demand, hosts: [Text], pass: Pass) -> Demand
 
 fn Cluster.choices(self, demand: Demand) -> List<Choice> {
   @hosts.filter_map((name, host) => Choice.of(name, host, demand))
-}
-
-// Reserves room on the chosen host, and returns the new copy's id. Only that host changes, so the
-// other choices still stand. It has a `move` if it's a drain's replacement.
-fn Cluster.take_choice(
-  edit self,
-  demand: Demand,
-  chosen: Choice,
-  move: MoveId?,
-  edit pass: Pass,
-  edit ids: Ids,
-) -> ProcessId {
-  claim frees_nothing(old @hosts, @hosts)
-
-  for victim in chosen.victims {
-    if @missing(victim.template.app, pass) == 0 { pass.news.push(victim.template.app) }
-  }
-
-  var brought = List<Process>()
-  for template in chosen.brought {
-    its_move: MoveId? = if @missing(template.app, pass) > 0 {
-      none
-    } else {
-      pass.vacancies.for_companion(template.app, demand.template.app, move)
-    }
-
-    companion = Process { id: ids.next(), template, stage: :reserved, move: its_move }
-    pass.count_in(chosen.host, template.app, its_move)
-    pass.reserved.get_or_insert(template.app, Map())[companion.id] = chosen.host
-    brought.push(companion)
-  }
-
-  edit host = @hosts[chosen.host]
-  id = ids.next()
-
-  // Whoever takes a reservation that this plan stopped something for displaces that too.
-  var victims = chosen.victims.map(victim => copy victim.id)
-  for victim in chosen.victims { victims += pass.victims_of(host, victim.id) }
-
-  // allow(slow-guard): the host checks the choice of victims for itself, in one pass.
-  host.reserve(id, demand.template, victims, brought)
-  if move is not none { host.set_move(id, move) }
-  if not victims.is_empty() { pass.displacers[id] = victims }
-  if not brought.is_empty() { pass.brought[id] = brought.map(it => copy it.id) }
-  pass.count_in(chosen.host, demand.template.app, move)
-  for victim in chosen.victims { pass.forget(chosen.host, victim) }
-  id
 }
