@@ -90,7 +90,7 @@ fn Cluster.may_stay_after_all(self, template: Template, returning: Set<Text>, pa
   follows_one = template.companions.any(name => returning.has(name))
   places.any(place => {
     host = @hosts[place.host]
-    process = host.processes[host.position_of(place.id)]
+    process = @process_at(place)
     @is_missed(host, process, pass)
       and (follows_one or pass.in_the_way(host, process, @apps[template.app]) is not none)
   })

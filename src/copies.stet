@@ -3,6 +3,11 @@ part of planner
 
 pub data Place { host: Text, id: ProcessId }
 
+pub fn Cluster.process_at(self, place: Place) -> read Process {
+  host = @hosts[place.host]
+  host.processes[host.position_of(place.id)]
+}
+
 // The result is by application.
 fn Cluster.places(self, is_wanted: fn(Host, Process) -> Bool) -> Map<Text, List<Place>> {
   var places = Map<Text, List<Place>>()

@@ -182,37 +182,6 @@ fn Cluster.place_replacements(
   true
 }
 
-// Counts in a process whose stop has been called off, on a host that isn't draining. If it has
-// taken the place of a replacement, `vacated` is that one's move.
-fn Cluster.rejoin(edit self, place: Place, process: Process, vacated: MoveId?, edit pass: Pass) {
-  claim frees_nothing(old @hosts, @hosts)
-
-  app = process.template.app
-  move = if pass.vacancies.is_open_to(process) {
-    process.move
-  } else if @missing(app, pass) > 0 {
-    none
-  } else {
-    vacated
-  }
-
-  // A copy that was running all along is no reason to stop another, while a third has yet to start.
-  var heir = copy place
-  if move is not none and move != process.move and process.is_running {
-    for (host, other) in @copies_of(app) {
-      if not other.is_running
-          and not @hosts[host].is_draining
-          and pass.vacancies.filled_by(other) is none {
-        heir = Place { host, id: other.id }
-      }
-    }
-  }
-
-  @hosts[place.host].set_move(place.id, none)
-  @hosts[heir.host].set_move(heir.id, move)
-  pass.count_in(place.host, app, move)
-}
-
 // The copies that an update goes by. One on a draining host is moved by the drain alone, but the
 // update waits for it to run, or for its replacement to.
 pub fn Cluster.copies_in_update(self, app: Str) -> List<(Text, Process)> {

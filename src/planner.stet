@@ -1,5 +1,5 @@
 // Decides where copies run. It works on plain values, and knows nothing of HTTP or the store.
-part companions, copies, drains, given_up, pass, placing
+part companions, copies, drains, given_up, pass, placing, resuming
 
 import ./app { App, Template, all_companions }
 import ./choice { Bringable, Choice, Demand, Way }
@@ -270,7 +270,7 @@ fn Cluster.move_alike(
 
     if search.choices.is_empty() { return }
     if not @may_leave(place) { continue }
-    process = copy @hosts[place.host].processes[@hosts[place.host].position_of(place.id)]
+    process = copy @process_at(place)
     most_copies = if process.is_assigned() {
       none
     } else {
@@ -295,7 +295,7 @@ fn Cluster.move_alike(
 // Whether the copy is still waiting there, and nothing needs it as a companion.
 fn Cluster.may_leave(self, place: Place) -> Bool {
   host = @hosts[place.host]
-  process = host.processes[host.position_of(place.id)]
+  process = @process_at(place)
   if not process.is_assigned() { return not neighbors.relied_on(host).has(place.id) }
   if not host.is_blocked(process) or neighbors.is_needed(host, process) { return false }
   if not host.is_available() { return true }
@@ -341,154 +341,6 @@ fn Cluster.drop_spoiled_moves(
   }
 
   has_dropped_any
-}
-
-// Whether a process that's stopping would fill a gap, as a copy or as the replacement that it was.
-fn Cluster.is_missed(self, host: Host, process: Process, pass: Pass) -> Bool {
-  app = process.template.app
-  if @missing(app, pass) > 0 { return not pass.has_moved_on(host, process) }
-  not host.is_draining and pass.vacancies.is_open_to(process) and may_stand_in(process, @apps[app])
-}
-
-// Whether a process that's stopping has left a draining host, and its copy lives on elsewhere. To
-// call off that stop would give the host another copy.
-fn Pass.has_moved_on(self, host: Host, process: Process) -> Bool {
-  host.is_draining and process.move is some(id) and @living_moves.has(id)
-}
-
-// Whether a process that's stopping may stay in place of a new one.
-fn may_stand_in(process: Process, app: App) -> Bool {
-  process.stage is :stopping(:displaced(_)) or not process.template.is_outdated(app)
-}
-
-// A stop can turn out to be needless, as when a second victim leaves room for the first. It's
-// called off if its host hasn't been told, and the copy hasn't been replaced.
-fn Cluster.resume_needless_stops(edit self, app: Str, edit pass: Pass, edit ids: Ids) {
-  claim frees_nothing(old @hosts, @hosts)
-
-  places = pass.resumable.swap_remove(app) else return
-  var has_more_to_drain = false, spared_outdated = 0
-
-  // The latest go first, so that one of this plan's victims isn't stopped in an earlier one's
-  // place.
-  for place in reverse places {
-    invariant frees_nothing(old @hosts, @hosts)
-
-    host = @hosts[place.host]
-    process = host.processes[host.position_of(place.id)]
-    is_displaced = process.stage is :stopping(:displaced(_))
-    is_missing = @is_missed(host, process, pass)
-    may_swap = not is_missing and may_stand_in(process, @apps[app])
-    restart = if may_swap { pass.restart_on(host, app) } else { none }
-    if (is_missing or is_displaced or restart is not none)
-        and not pass.has_moved_on(host, process)
-        and pass.in_the_way(host, process, @apps[app]) is some(in_the_way)
-        and (is_missing
-          or restart is not none
-          or in_the_way.any(it => it.template.app == app)
-          or (not host.would_block(process)
-            and @cancel_a_reservation(
-              app,
-              if host.is_draining { none } else { copy process.move },
-              edit pass,
-            ))) {
-      var reservations = in_the_way
-      if restart is some(twin) and not reservations.any(it => it.template.app == app) {
-        reservations.push(twin)
-      }
-
-      var vacated: MoveId? = none
-      for reserved in reservations {
-        if reserved.template.app == app { vacated = pass.vacancies.filled_by(reserved) }
-        pass.forget(place.host, reserved)
-        @hosts[place.host].stop(reserved.id, :not_needed)
-      }
-
-      if process.stage is :stopping(:outdated) { spared_outdated += 1 }
-      @hosts[place.host].resume(place.id)
-      if @hosts[place.host].is_draining {
-        @hosts[place.host].set_move(place.id, ids.next())
-        pass.count_in(place.host, app, none)
-        has_more_to_drain = true
-      } else {
-        @rejoin(place, process, vacated, edit pass)
-      }
-
-      pass.news.push(app)
-    } else {
-      pass.resumable.get_or_insert(app, []).insert(0, place)
-    }
-  }
-
-  // A companion that's back on a draining host needs a replacement, and not its reservation there.
-  if has_more_to_drain {
-    @leave_draining_hosts(stops_replaced: false)
-    pass.placed = @placed_copies()
-    pass.vacancies = @vacancies()
-  }
-
-  // An old copy that stays after all needs no replacement.
-  if spared_outdated > 0 { @keep_given_up(app, @given_up(app) - spared_outdated) }
-}
-
-// A copy that this plan has put on the host, and stopped nothing for. A group makes room for all
-// its members at once, so one that's stopping there may then be able to stay instead.
-fn Pass.restart_on(self, host: Host, app: Str) -> Process? {
-  reserved = try @reserved.get(app)
-  host.processes.last_where(it => reserved.has(it.id) and @victims_of(host, it.id).is_empty())
-}
-
-// The reservations that have to go for a stopping process to stay, or none if it can't. It comes
-// before this plan's that are no more important, unless something was stopped for them. It also
-// takes earlier, lesser ones, but not if it's outdated, since it may then be replaced at once.
-fn Pass.in_the_way(self, host: Host, process: Process, app: App) -> List<Process>? {
-  // A quick test, since each follower asks this about each of its companions' victims.
-  kept =
-    host.load(it => it.is_staying() and (it.is_assigned() or it.template.priority > app.priority))
-  if not host.offer.covers(kept.plus(process.template)) { return none }
-
-  found = fit.assess_among(host, process.template, it => {
-    is_behind = if @reserved.get(it.template.app)?.has(it.id) == true {
-      it.template.priority <= app.priority
-    } else {
-      it.template.priority < app.priority and not process.template.is_outdated(app)
-    }
-
-    // A draining host has a reservation only for the sake of a copy that's assigned.
-    is_behind
-      and not host.is_draining
-      and not it.is_assigned()
-      and @victims_of(host, it.id).is_empty()
-  })
-
-  match found {
-    :now | :after_stops => []
-    :displacing(reservations) => reservations
-    :rejected(_) => none
-  }
-}
-
-// Returns false if the application has none that can go. One that this plan has displaced something
-// for has to stay, or that would have been in vain. So does a replacement, unless it's in this
-// `move`.
-fn Cluster.cancel_a_reservation(edit self, app: Str, move: MoveId?, edit pass: Pass) -> Bool {
-  claim frees_nothing(old @hosts, @hosts)
-
-  for name, edit host in @hosts {
-    if host.is_draining { continue }
-    reserved = host.processes.last_where(it => {
-      not it.is_assigned()
-        and it.template.app == app
-        and (it.move == move or pass.vacancies.filled_by(it) is none)
-    }) else continue
-
-    if pass.displacers.has(reserved.id) or neighbors.relied_on(host).has(reserved.id) { continue }
-    pass.forget(name, reserved)
-    host.stop(reserved.id, :not_needed)
-    return true
-  }
-
-  false
 }
 
 // It has a `move` if the old copy was a drain's replacement, as the new one then is.

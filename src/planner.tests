@@ -1,5 +1,17 @@
 import ./fleet { Fleet, app, beside }
-import ./host { Report }
+
+fn Fleet.commands(self) -> Text {
+  staying = @cluster.hosts.values().flat_map(host => host.processes.filter(it => it.is_staying()))
+  staying.map(process => process.template.command[..]).join(" ")
+}
+
+// Leaves api waiting, as its companion runs on a new host that's too small for both. Once batch has
+// displaced that, api brings it to the host with 8, and displaces whatever it may there.
+fn Fleet.declare_waiting_pair(edit self) {
+  @add_host("spare", 7)
+  @declare("cache", app(1, 2))
+  @declare("api", beside("cache", app(1, 6, priority: 3)))
+}
 
 test "copies fill the tightest host first, which leaves room for a large one" {
   var fleet = Fleet([10, 6])
@@ -140,29 +152,6 @@ test "room that was made for a copy goes only to one that's more important still
   expect fleet.layout() == "-batch +db"
 }
 
-test "a victim is spared if a later one leaves room for both copies" {
-  var fleet = Fleet([10])
-  fleet.declare("small", app(1, 2, priority: 1))
-  fleet.declare("large", app(1, 8, priority: 2))
-  fleet.declare("db", app(2, 2, priority: 9))
-  expect fleet.layout() == "small -large +db +db"
-}
-
-test "a victim is spared if its room is no longer wanted, unless its host has been told" {
-  var fleet = Fleet([10])
-  fleet.declare("batch", app(1, 10))
-  fleet.declare("db", app(1, 10, priority: 9))
-  is_told = each(false, true)
-  if is_told { fleet.report("h1", Report { running: [] }) }
-  fleet.declare("db", app(0, 10, priority: 9))
-  expect fleet.layout() == if is_told { "-batch +batch" } else { "batch" }
-}
-
-fn Fleet.commands(self) -> Text {
-  staying = @cluster.hosts.values().flat_map(host => host.processes.filter(it => it.is_staying()))
-  staying.map(process => process.template.command[..]).join(" ")
-}
-
 test "a new command replaces one copy at a time, each after the last is running" {
   var fleet = Fleet([10])
   fleet.declare("web", app(2, 5))
@@ -210,16 +199,6 @@ test "a companion is replaced beside its follower, which keeps running" {
   expect fleet.layout() == "web cache | "
 }
 
-test "a victim that can stay after all gives up its reservation, and so spares its own victim" {
-  var fleet = Fleet([10, 5])
-  fleet.declare("batch", app(1, 5))
-  fleet.declare("web", app(1, 5, priority: 5))
-  fleet.declare("db", app(1, 10, priority: 9))
-  expect fleet.layout() == "-web +db | -batch +web"
-  fleet.declare("db", app(0, 10, priority: 9))
-  expect fleet.layout() == "web | batch"
-}
-
 test "among equals, a lost host's largest copy is placed first" {
   var fleet = Fleet([20])
   for name in ["a", "b"] { fleet.declare(name, app(1, 3)) }
@@ -237,14 +216,6 @@ test "among equals, a follower is placed before others can take the room beside 
   for name in ["h2", "h3"] { fleet.add_host(name, 10) }
   fleet.lose("h1")
   expect fleet.layout() == "cache api web | cache api | web"
-}
-
-// Leaves api waiting, as its companion runs on a new host that's too small for both. Once batch has
-// displaced that, api brings it to the host with 8, and displaces whatever it may there.
-fn Fleet.declare_waiting_pair(edit self) {
-  @add_host("spare", 7)
-  @declare("cache", app(1, 2))
-  @declare("api", beside("cache", app(1, 6, priority: 3)))
 }
 
 test "a copy that takes a reservation in the plan that made it answers for its victims" {
@@ -295,24 +266,6 @@ test "an old copy whose own room goes to a more important one is displaced" {
   expect fleet.cluster.hosts["h1"].processes[0].stage == :stopping(:displaced(by: "api"))
 }
 
-test "a victim's room doesn't go to one of its equals" {
-  var fleet = Fleet([10])
-  fleet.declare("small", app(1, 2, priority: 1))
-  fleet.declare("large", app(1, 8, priority: 2))
-  fleet.declare("rival", app(1, 6, priority: 1))
-  fleet.declare("db", app(2, 2, priority: 9))
-  expect fleet.layout() == "small -large +db +db"
-}
-
-test "a victim that can stay is spared before a copy that was being stopped anyway" {
-  var fleet = Fleet([10])
-  fleet.declare("small", app(2, 2, priority: 1))
-  fleet.declare("large", app(1, 6, priority: 2))
-  fleet.declare("small", app(1, 2, priority: 1))
-  fleet.declare("db", app(3, 2, priority: 9))
-  expect fleet.layout() == "small -small -large +db +db +db"
-}
-
 test "an old copy's room doesn't go to an equal while its replacement's goes to a greater" {
   var fleet = Fleet([7])
   fleet.declare("web", App { ..app(1, 1), cpu: 30 })
@@ -333,50 +286,6 @@ test "a host that comes back with an old version doesn't stop the new one" {
   expect fleet.layout() == "web | web"
   fleet.obey("h1")
   expect fleet.layout() == "-web | web" and fleet.commands() == "v2"
-}
-
-test "a victim is spared even if a lesser copy has reserved what was left of its room" {
-  var fleet = Fleet([10])
-  fleet.declare("web", app(1, 10, priority: 5))
-  fleet.declare("tiny", app(1, 4))
-  fleet.declare("db", app(1, 6, priority: 9))
-  expect fleet.layout() == "-web +db +tiny"
-  fleet.declare("db", app(0, 6, priority: 9))
-  expect fleet.layout() == "web"
-}
-
-test "a victim that's made more important than its displacer is spared" {
-  var fleet = Fleet([10])
-  fleet.declare("web", app(1, 10, priority: 5))
-  fleet.declare("db", app(1, 10, priority: 9))
-  fleet.declare("web", app(1, 10, priority: 10))
-  expect fleet.layout() == "web"
-}
-
-test "room that a follower frees late in a plan goes back to the victim, and not to its equal" {
-  var fleet = Fleet([20, 2])
-  fleet.declare("small", app(1, 5, priority: 1))
-  fleet.declare("large", app(1, 15, priority: 2))
-  fleet.declare("cache", app(1, 1))
-  fleet.declare("api", beside("cache", app(1, 11, priority: 3)))
-
-  // One copy of rival takes what db leaves of small's room, and the other sets cache free for api.
-  fleet.cluster.apps["rival"] = app(2, 2, priority: 1)
-  fleet.declare("db", app(1, 3, priority: 9))
-  expect fleet.layout() == "small -large +db +cache +api | -cache +rival"
-}
-
-test "an outdated copy doesn't take a reservation just to be replaced elsewhere" {
-  var fleet = Fleet([10])
-  fleet.declare("api", app(1, 5, priority: 9))
-  fleet.declare("old", app(1, 5))
-  fleet.declare("old", app(0, 5))
-  fleet.declare("web", app(1, 4))
-  fleet.declare("rival", app(1, 7))
-  fleet.add_host("h2", 1)
-  expect fleet.layout() == "api -old +web | "
-  fleet.declare("api", App { ..app(1, 1, priority: 9), avoid: ["web"] })
-  expect fleet.layout() == "-api -old +web | api"
 }
 
 test "an outdated reservation isn't given up for room that a greater copy then takes" {
