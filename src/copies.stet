@@ -60,7 +60,3 @@ fn Cluster.staying_ids(self) -> Set<ProcessId> {
 
   ids
 }
-
-fn Cluster.is_outdated(self, process: Process) -> Bool {
-  @apps.get(process.template.app) is some(app) and process.template.is_outdated(app)
-}

@@ -90,7 +90,7 @@ fn Cluster.leave_draining_hosts(edit self, stops_replaced: Bool) {
   claim frees_nothing(old @hosts, @hosts)
 
   under_way = moves.under_way(@hosts)
-  updating = Set.of(@places((_, it) => not under_way.is_empty() and @is_outdated(it)).keys())
+  updating = if under_way.is_empty() { Set<Text>() } else { @updating_apps() }
   for _, edit host in @hosts {
     if host.is_draining and host.contact is not :lost {
       unplaced = leave(edit host, under_way, stops_replaced)

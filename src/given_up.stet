@@ -45,7 +45,7 @@ fn Cluster.note_given_up(edit self, ending: Ending) {
   claim frees_nothing(old @hosts, @hosts)
 
   awaited = @awaited_copies()
-  for app in @places((_, it) => @is_outdated(it)).keys() {
+  for app in @updating_apps() {
     invariant frees_nothing(old @hosts, @hosts)
 
     lost = (ending.awaited.get(app) else 0) - (awaited.get(app) else 0)

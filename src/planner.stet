@@ -1,5 +1,5 @@
 // Decides where copies run. It works on plain values, and knows nothing of HTTP or the store.
-part companions, copies, drains, given_up, pass, placing, resuming
+part companions, copies, drains, given_up, pass, placing, resuming, updates
 
 import ./app { App, Template, all_companions }
 import ./choice { Bringable, Choice, Demand, Way }
@@ -39,18 +39,18 @@ pub fn Cluster.plan(edit self, before: Cluster, ended: Text?, edit ids: Ids) {
 
   // Copies are only reserved until the end, so the plan can change its mind without a stop. If its
   // later steps spoil an update or a blocked copy's move, it begins again without that one.
-  var updating = @places((_, it) => @is_outdated(it)), movable = Map<Text, List<Place>>()
+  var updating = @updating_apps(), movable = Map<Text, List<Place>>()
   were_moved = @places((_, it) => it.stage is :stopping(:host_blocked))
   loop {
     start = if updating.is_empty() and not may_block { none } else { some(copy @hosts) }
-    updates = @place(before, Set.of(updating.keys()), movable, edit ids)
+    updates = @place(before, updating, movable, edit ids)
     spoiled = updates.filter(update => @is_spoiled(update)).map(update => copy update.app)
     @start_reserved()
     if spoiled.is_empty() and not @drop_spoiled_moves(edit movable, were_staying, were_moved) {
       break
     }
 
-    updating.retain((app, _) => not spoiled.has(app))
+    updating.retain(app => not spoiled.has(app))
     @hosts = start else panic("only an update or a move is spoiled")
   }
 
@@ -341,90 +341,4 @@ fn Cluster.drop_spoiled_moves(
   }
 
   has_dropped_any
-}
-
-// It has a `move` if the old copy was a drain's replacement, as the new one then is.
-data Update { app: Text, old_copy: Place, move: MoveId? }
-
-// Whether the replacement has lost its place, or an earlier one has come back that isn't running.
-// That doesn't matter if more important copies have needed the old one's room.
-fn Cluster.is_spoiled(self, update: Update) -> Bool {
-  host = @hosts[update.old_copy.host]
-  if host.process(update.old_copy.id) is some(old_copy)
-      and old_copy.stage is :stopping(:displaced(_)) {
-    return is_kept_out_by_equals(old_copy, host)
-  }
-
-  coming = @copies_in_update(update.app)
-    .map(((_, process)) => copy process)
-    .filter(it => not it.is_running and not it.template.is_outdated(@apps[update.app]))
-  not coming.any(it => it.move == update.move) or coming.any(it => it.is_assigned())
-}
-
-// Whether it would fit, but for reservations that are no more important.
-fn is_kept_out_by_equals(process: Process, host: Host) -> Bool {
-  var without = copy host
-  relied_on = neighbors.relied_on(host)
-  for other in host.processes {
-    if other.is_assigned() or relied_on.has(other.id) { continue }
-    if other.template.priority <= process.template.priority { without.stop(other.id, :not_needed) }
-  }
-
-  fit.assess(without, process.template) is :now | :after_stops
-}
-
-// Replaces one outdated copy, once all the new ones are running, so a broken command takes down
-// just one. A copy whose replacement has nowhere to go keeps running.
-fn Cluster.replace_outdated(edit self, demand: Demand, edit pass: Pass, edit ids: Ids) -> Update? {
-  claim frees_nothing(old @hosts, @hosts)
-
-  if @missing(demand.template.app, pass) > 0 and @given_up(demand.template.app) > 0 { return none }
-  app = copy @apps[demand.template.app]
-  var outdated = List<(Text, Process)>()
-  for (name, process) in @copies_in_update(demand.template.app) {
-    if process.template.is_outdated(app) and not @hosts[name].is_draining {
-      outdated.push((name, process))
-    } else if not process.is_running and not @is_to_be_dropped(name, process, pass) {
-      return none
-    }
-  }
-
-  if outdated.is_empty() { return none }
-  ranked = @for_update(demand, outdated.map(it => copy it.0), pass)
-  anywhere = @choices(ranked)
-  for (name, process) in outdated.sorted_by(((_, process)) => process.is_running) {
-    // A companion that's needed is replaced on its own host, so that its followers can stay.
-    var host = copy @hosts[name]
-    has_to_stay = neighbors.is_updated_in_place(host, process, app.spread)
-    var choices = anywhere.filter(it => not has_to_stay and it.host != name)
-    host.stop(process.id, :outdated)
-    if Choice.of(name, host, ranked) is some(in_place) { choices.push(in_place) }
-    at = choice.best(choices) else continue
-
-    @hosts[name] = host
-    move = pass.vacancies.filled_by(process)
-    pass.forget(name, process)
-    is_in_place = choices[at].host == name
-    id = @take_choice(demand, choices[at], move, edit pass, edit ids)
-    if is_in_place { pass.displacers.get_or_insert(id, []).push(process.id) }
-    return Update { app: demand.template.app, old_copy: Place { host: name, id: process.id }, move }
-  }
-
-  none
-}
-
-// The demand that ranks the hosts for an update, which has outdated copies on `hosts`. Copies that
-// are spreading out from beside a follower look for room only for followers that want a place.
-fn Cluster.for_update(self, demand: Demand, hosts: [Text], pass: Pass) -> Demand {
-  app = demand.template.app
-  is_leaving_follower = demand.is_spread
-    and Set.of(hosts).any(it => not neighbors.followers(@hosts[it], app).is_empty())
-  if not is_leaving_follower { return copy demand }
-  followers =
-    demand.followers.filter(it => @missing(it.app, pass) + pass.vacancies.of(it.app).size > 0)
-  Demand { ..copy demand, followers }
-}
-
-fn Cluster.choices(self, demand: Demand) -> List<Choice> {
-  @hosts.filter_map((name, host) => Choice.of(name, host, demand))
 }
