@@ -5,7 +5,11 @@ part of planner
 data Pass {
   placed: Map<Text, Int>,
   vacancies: Vacancies,
-  stuck: Map<Text, List<Place>>,  // the up-to-date reservations that were there when it began
+
+  // The reservations that were there when it began, and may be relocated. An outdated one is left
+  // to its update, which is undone if the replacement loses its place.
+  stuck: Map<Text, List<Place>>,
+
   resumable: Map<Text, List<Place>>,
   living_moves: Set<MoveId>,  // those whose copy still has a place, even if the move is over
   changed_hosts: List<Text>,  // one entry for each change, in order

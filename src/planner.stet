@@ -1,5 +1,6 @@
 // Decides where copies run. It works on plain values, and knows nothing of HTTP or the store.
-part companions, copies, drains, given_up, pass, placing, resuming, updates
+// This file has the order of a plan, and each part has one kind of step.
+part companions, copies, drains, given_up, pass, placing, relocating, resuming, updates
 
 import ./app { App, Template, all_companions }
 import ./choice { Bringable, Choice, Demand, Way }
@@ -30,30 +31,11 @@ pub spec fn frees_nothing(before: Map<Text, Host>, after: Map<Text, Host>) -> Bo
 pub fn Cluster.plan(edit self, before: Cluster, ended: Text?, edit ids: Ids) {
   claim frees_nothing(old @hosts, @hosts)
 
-  // The plan's own stops may block any process that isn't running.
-  may_block = @hosts.any((_, host) => host.processes.any(it => not it.is_running))
-  were_staying = if may_block { @staying_ids() } else { Set<ProcessId>() }
+  relocations = Relocations(self)
   @catch_up(ended, edit ids)
   may_give_up = @hosts.any((_, it) => it.is_draining or not it.given_up.is_empty())
   awaited = if may_give_up { @awaited_copies() } else { Map<Text, Int>() }
-
-  // Copies are only reserved until the end, so the plan can change its mind without a stop. If its
-  // later steps spoil an update or a blocked copy's move, it begins again without that one.
-  var updating = @updating_apps(), movable = Map<Text, List<Place>>()
-  were_moved = @places((_, it) => it.stage is :stopping(:host_blocked))
-  loop {
-    start = if updating.is_empty() and not may_block { none } else { some(copy @hosts) }
-    updates = @place(before, updating, movable, edit ids)
-    spoiled = updates.filter(update => @is_spoiled(update)).map(update => copy update.app)
-    @start_reserved()
-    if spoiled.is_empty() and not @drop_spoiled_moves(edit movable, were_staying, were_moved) {
-      break
-    }
-
-    updating.retain(app => not spoiled.has(app))
-    @hosts = start else panic("only an update or a move is spoiled")
-  }
-
+  @place_and_start(before, relocations, edit ids)
   @join_lost_moves()
 
   // This comes last, so that no step can take away a replacement whose old copy has been stopped.
@@ -76,13 +58,56 @@ fn Cluster.catch_up(edit self, ended: Text?, edit ids: Ids) {
   @start_reserved()
 }
 
+// No host has been told anything yet, so the plan can change its mind without a stop. If a blocked
+// copy turns out to have been stopped for nothing, it begins again and leaves that one where it is.
+fn Cluster.place_and_start(
+  edit self,
+  before: Cluster,
+  take relocations: Relocations,
+  edit ids: Ids,
+) {
+  claim frees_nothing(old @hosts, @hosts)
+
+  var updating = @updating_apps()
+  may_undo = relocations.are_possible or not updating.is_empty()
+  start = if may_undo { some(copy @hosts) } else { none }
+  loop {
+    @place_without_spoiled_updates(before, start, edit updating, relocations, edit ids)
+    @start_reserved()
+    if not relocations.drop_spoiled(self) { return }
+    @hosts = start else panic("a relocation was possible")
+  }
+}
+
+// If later steps spoil an application's update, it begins again without that one in `updating`.
+// `start` is a copy of the hosts as they are now, which it shares with its caller to save time.
+fn Cluster.place_without_spoiled_updates(
+  edit self,
+  before: Cluster,
+  start: Map<Text, Host>?,
+  edit updating: Set<Text>,
+  relocations: Relocations,
+  edit ids: Ids,
+) {
+  proved require if start is some(hosts) { frees_nothing(@hosts, hosts) }
+  claim frees_nothing(old @hosts, @hosts)
+
+  loop {
+    updates = @place(before, copy updating, relocations, edit ids)
+    spoiled = updates.filter(update => @is_spoiled(update)).map(update => copy update.app)
+    if spoiled.is_empty() { return }
+    updating.retain(app => not spoiled.has(app))
+    @hosts = start else panic("an application was updating")
+  }
+}
+
 // Places all the copies that it can, and replaces one of each application in `updating` if it can.
-// It also moves blocked copies, but just those that are `movable` if that has their application.
+// It goes through the applications by priority, again and again, until nothing changes.
 fn Cluster.place(
   edit self,
   before: Cluster,
   take updating: Set<Text>,
-  movable: Map<Text, List<Place>>,
+  relocations: Relocations,
   edit ids: Ids,
 ) -> List<Update> {
   claim frees_nothing(old @hosts, @hosts)
@@ -94,8 +119,7 @@ fn Cluster.place(
     invariant frees_nothing(old @hosts, @hosts)
 
     changes_before = pass.changed_hosts.size
-    var blocked = @places((host, it) => not host.is_draining and host.is_blocked(it))
-    for app, places in movable { blocked[app] = places }
+    blocked = relocations.candidates(self)
     for equals in order.chunks_by(demand => demand.template.priority) {
       // Needless stops are called off first, or a victim's room could go to one of its equals.
       for demand in equals {
@@ -105,11 +129,11 @@ fn Cluster.place(
       for demand in equals {
         app = demand.template.app
         stuck = (pass.stuck.get(app) else []).reversed()
-        @move_waiting(demand, stuck, demands, edit pass, edit ids)
+        @relocate(demand, stuck, demands, edit pass, edit ids)
         @place_with_followers(demand, demands, edit pass, edit ids)
 
         // A blocked copy at least has a place, so it comes after those that have none.
-        @move_waiting(demand, blocked.get(app) else [], demands, edit pass, edit ids)
+        @relocate(demand, blocked.get(app) else [], demands, edit pass, edit ids)
         if updating.has(app) and @replace_outdated(demand, edit pass, edit ids) is some(update) {
           _ = updating.swap_remove(app)
           updates.push(update)
@@ -226,119 +250,4 @@ fn Cluster.stop_not_needed(edit self, places: [Place]) {
 
     neighbors.stop_rule_breakers(edit @hosts[name])
   }
-}
-
-// A stop may hang, so a copy that's reserved or blocked gives up its place if another host can
-// start it now, and that's no worse for a reservation's spread. An outdated reservation moves only
-// by an update, which is undone if the replacement loses its place.
-fn Cluster.move_waiting(
-  edit self,
-  demand: Demand,
-  places: [Place],
-  demands: Map<Text, Demand>,
-  edit pass: Pass,
-  edit ids: Ids,
-) {
-  claim frees_nothing(old @hosts, @hosts)
-
-  // A drain's replacements can bring companions that other copies can't, so they search apart.
-  for is_replacement in [false, true] {
-    alike = places.filter(place => {
-      @hosts[place.host].process(place.id) is some(it)
-        and (pass.vacancies.filled_by(it) is not none) == is_replacement
-    })
-
-    if alike.any(place => @may_leave(place)) {
-      @move_alike(Demand { ..copy demand, is_replacement }, alike, demands, edit pass, edit ids)
-    }
-  }
-}
-
-fn Cluster.move_alike(
-  edit self,
-  demand: Demand,
-  places: [Place],
-  demands: Map<Text, Demand>,
-  edit pass: Pass,
-  edit ids: Ids,
-) {
-  claim frees_nothing(old @hosts, @hosts)
-
-  var search = @search(demand, :now, demands, pass)
-  for place in places {
-    invariant frees_nothing(old @hosts, @hosts)
-
-    if search.choices.is_empty() { return }
-    if not @may_leave(place) { continue }
-    process = copy @process_at(place)
-    most_copies = if process.is_assigned() {
-      none
-    } else {
-      demand.most_to_leave(@hosts[place.host])
-    }
-
-    chosen = @choose(edit search, edit pass, most_copies) else continue
-    edit host = @hosts[place.host]
-    host.stop(place.id, if process.is_assigned() { :host_blocked } else { :not_needed })
-    move = pass.vacancies.filled_by(process)
-    pass.forget(place.host, process)
-    id = @take_choice(demand, chosen, move, edit pass, edit ids)
-    if process.is_assigned() {
-      pass.reserved.get_or_insert(demand.template.app, Map())[id] = chosen.host
-      pass.news.push(demand.template.app)
-    }
-
-    search.reconsider(chosen.host, @hosts[chosen.host])
-  }
-}
-
-// Whether the copy is still waiting there, and nothing needs it as a companion.
-fn Cluster.may_leave(self, place: Place) -> Bool {
-  host = @hosts[place.host]
-  process = @process_at(place)
-  if not process.is_assigned() { return not neighbors.relied_on(host).has(place.id) }
-  if not host.is_blocked(process) or neighbors.is_needed(host, process) { return false }
-  if not host.is_available() { return true }
-
-  // Its companion may be a reservation that starts as soon as the plan ends.
-  var started = copy host
-  started.start_reserved()
-  started.is_blocked(process)
-}
-
-// Each blocked copy that the plan has moved needs another in its stead, that has started or that a
-// follower has joined. If an application has too few, only so many are `movable`, and this returns
-// true. Those that `were_moved` were stopped by an earlier plan.
-fn Cluster.drop_spoiled_moves(
-  self,
-  edit movable: Map<Text, List<Place>>,
-  were_staying: Set<ProcessId>,
-  were_moved: Map<Text, List<Place>>,
-) -> Bool {
-  stopped = @places((_, it) => it.stage is :stopping(:host_blocked))
-  if stopped == were_moved { return false }
-  var gained = Map<Text, Int>(), has_dropped_any = false
-  for _, host in @hosts {
-    for process in host.processes {
-      app = process.template.app
-      if were_staying.has(process.id) {
-        if process.stage is :stopping(:outdated) { gained.get_or_insert(app, 0) -= 1 }
-      } else if process.stage is :active
-          or (process.stage is :reserved and not neighbors.followers(host, app).is_empty()) {
-        gained.increment(app)
-      }
-    }
-  }
-
-  for app, places in stopped {
-    moved = places.filter(it => were_moved.get(app)?.has(it) != true)
-    count = max(gained.get(app) else 0, 0)
-    if count >= moved.size { continue }
-
-    // Several may have kept each other from starting, where one alone wouldn't.
-    movable[app] = copy moved[..if count == 0 and moved.size > 1 { 1 } else { count }]
-    has_dropped_any = true
-  }
-
-  has_dropped_any
 }
