@@ -7,7 +7,7 @@ part of planner
 // needed on a draining host has its replacement brought only by another replacement.
 fn Cluster.spare(self, companion: Str, follower: Demand, pass: Pass) -> Int {
   replacements =
-    pass.vacancies.of(companion).count(it => follower.is_replacement or not it.is_needed)
+    pass.vacancies.of(companion).count(it => follower.is_replacement or not it.must_be_brought)
   @missing(companion, pass) + replacements
 }
 
@@ -124,7 +124,9 @@ fn Cluster.withdrawals(self, apps: [Text], follower: Str, pass: Pass) -> List<Wi
       (id, name) = (reservations.key_at(at), reservations.value_at(at))
       host = changed.get(name) else @hosts[name]
       reserved = host.process(id) else continue
-      if neighbors.is_needed(host, reserved) { continue }
+
+      // Reservations are withdrawn one at a time, and any copy that's left will do.
+      if neighbors.is_only_copy_of_companion(host, reserved) { continue }
       victims = pass.victims_of(host, id).map(it => copy host.processes[host.position_of(it)])
       resumed = (victims + found.flat_map(it => copy it.victims)).filter(
         it => not pass.vacancies.is_open_to(it)
@@ -140,10 +142,8 @@ fn Cluster.withdrawals(self, apps: [Text], follower: Str, pass: Pass) -> List<Wi
       var withdrawal = Withdrawal { host: name, reserved: [reserved], victims }
       for other in reverse (pass.brought.get(id) else []) {
         companion = copy (after.process(other) else continue)
-        if not left.has(companion.template.app) or neighbors.is_needed(after, companion) {
-          continue
-        }
-
+        if not left.has(companion.template.app) { continue }
+        if neighbors.is_only_copy_of_companion(after, companion) { continue }
         after.stop(other, :not_needed)
         withdrawal.reserved.push(companion)
       }

@@ -114,7 +114,9 @@ fn leave(edit host: Host, under_way: Map<MoveId, Move>, stops_replaced: Bool) ->
       move = under_way.get(process.move else continue) else continue
       is_old_copy = process.is_assigned() and move.old_copy.process.id == process.id
       if is_old_copy and not (stops_replaced and move.has_arrived()) { continue }
-      if neighbors.would_be_missed(host, process) { continue }
+
+      // A follower mustn't lose a running companion, and be left with one that has yet to start.
+      if neighbors.is_best_copy_of_companion(host, process) { continue }
       is_last = move.old_copy.process.id == process.id and move.replacement is none
       if is_last { unplaced.push(process.template.app) }
       host.stop(process.id, if is_old_copy { :drained } else { :not_needed })
@@ -133,15 +135,17 @@ pub fn Cluster.vacancies(self) -> Vacancies {
     if not host.is_draining { continue }
     var left = copy host
     _ = leave(edit left, under_way, stops_replaced: true)
-    needed.add_all(neighbors.relied_on(left))
+
+    // Just one copy of each waits to be brought, so that the rest can go wherever they fit.
+    needed.add_all(neighbors.oldest_copies_of_companions(left))
   }
 
   for id, move in under_way {
     Member { host, process } = move.old_copy
-    is_needed = needed.has(process.id) or move.stranded.any(it => needed.has(it.process.id))
+    must_be_brought = needed.has(process.id) or move.stranded.any(it => needed.has(it.process.id))
     vacancies.add(
       process.template.app,
-      Vacancy { move: id, host, is_needed },
+      Vacancy { move: id, host, must_be_brought },
       is_filled: move.replacement is not none,
     )
   }
@@ -162,7 +166,7 @@ fn Cluster.place_replacements(
 
   demand = Demand { ..demands[app], is_replacement: true }
   var search = @search(demand, :displacing, demands, pass)
-  for vacancy in pass.vacancies.of(app).filter(it => not it.is_needed) {
+  for vacancy in pass.vacancies.of(app).filter(it => not it.must_be_brought) {
     invariant frees_nothing(old @hosts, @hosts)
 
     chosen = @choose(edit search, edit pass) else break
@@ -206,5 +210,5 @@ fn Cluster.is_to_be_dropped(self, host: Str, process: Process, pass: Pass) -> Bo
   @hosts[host].is_draining
     and not process.is_assigned()
     and pass.vacancies.of(process.template.app)
-      .any(it => it.move == process.move and it.host != host and not it.is_needed)
+      .any(it => it.move == process.move and it.host != host and not it.must_be_brought)
 }

@@ -61,7 +61,9 @@ pub fn Ending.lesser_replacements(self, cluster: Cluster) -> List<Place> {
 fn Ending.use_at(self, cluster: Cluster, place: Place) -> Use {
   host = cluster.hosts[place.host]
   process = host.processes[host.position_of(place.id)]
-  if not neighbors.would_be_missed(host, process) { return @use_of(cluster, [process]) }
+
+  // As in a scale-down, followers go by the best copy on their host.
+  if not neighbors.is_best_copy_of_companion(host, process) { return @use_of(cluster, [process]) }
   @use_of(cluster, [process] + neighbors.followers(host, process.template.app))
 }
 

@@ -6,7 +6,7 @@ import ./fit { Reason, Stops }
 import ./host { Host, Process }
 import ./moves
 import ./neighbors
-import ./planner { Cluster }
+import ./planner { Cluster, is_updated_in_place }
 
 // An application's waiting copies are alike, so one list of hosts explains them all.
 pub data Waiting is Json { copies: Int, hosts: List<Verdict> }
@@ -20,11 +20,11 @@ pub fn waiting(cluster: Cluster, name: Str) -> Waiting? {
   template = app.template(name)
   unplaced = app.copies - (cluster.placed_copies().get(name) else 0)
   uncounted = moves.uncounted(moves.under_way(cluster.hosts))
-  is_needed = cluster.hosts.all((_, host) => host.processes.all(it => {
+  are_all_pinned = cluster.hosts.all((_, host) => host.processes.all(it => {
     it.template.app != name
       or not host.keeps_waiting(it)
       or uncounted.has(it.id)
-      or neighbors.is_needed(host, it)
+      or neighbors.is_only_copy_of_companion(host, it)
   }))
 
   hosts = cluster.hosts.map((host_name, host) => {
@@ -34,7 +34,7 @@ pub fn waiting(cluster: Cluster, name: Str) -> Waiting? {
     Verdict {
       host: host_name,
       reserved,
-      reasons: reasons(host, template, reserved, unplaced, is_needed),
+      reasons: reasons(host, template, reserved, unplaced, are_all_pinned),
     }
   })
 
@@ -42,13 +42,14 @@ pub fn waiting(cluster: Cluster, name: Str) -> Waiting? {
   if copies == 0 { none } else { Waiting { copies, hosts } }
 }
 
-// `is_needed` is whether a follower needs each waiting copy that has a place.
+// `are_all_pinned` is whether each waiting copy that has a place is its host's only copy of a
+// companion. If a host has two, it wouldn't be true to say that both are needed there.
 fn reasons(
   host: Host,
   template: Template,
   reserved: Int,
   unplaced: Int,
-  is_needed: Bool,
+  are_all_pinned: Bool,
 ) -> List<Reason> {
   awaiting: Reason = :awaiting_stops(Stops { processes: host.to_stop() })
   holds_room = reserved > 0 and host.is_available()
@@ -59,7 +60,7 @@ fn reasons(
     // The planner would have put an unplaced copy here, so all that wait have room reserved.
     :after_stops => [awaiting]
     :displacing(_) => [:would_displace]
-    :now => if is_needed { [:needed_where_reserved] } else { [:reserved_elsewhere] }
+    :now => if are_all_pinned { [:needed_where_reserved] } else { [:reserved_elsewhere] }
   }
 }
 
@@ -79,8 +80,7 @@ pub fn update_waiting(cluster: Cluster, name: Str) -> UpdateWaiting? {
       awaits_replacement = true
     } else {
       outdated.get_or_insert(host, []).push(process)
-      may_move =
-        may_move or not neighbors.is_updated_in_place(cluster.hosts[host], process, app.spread)
+      may_move = may_move or not is_updated_in_place(cluster.hosts[host], process, app.spread)
     }
   }
 
@@ -126,11 +126,12 @@ fn obstacles_to_update(host: Host, template: Template, outdated: [Process]) -> L
 
 // Returns none unless a drain's replacement has no place, or has to wait for its place.
 pub fn drain_waiting(cluster: Cluster, name: Str) -> Waiting? {
-  var reserved_on = Map<Text, Int>(), is_needed = true
+  var reserved_on = Map<Text, Int>(), are_all_pinned = true
   for member in waiting_replacements(cluster) {
     if member.process.template.app != name { continue }
     reserved_on.increment(member.host)
-    is_needed = is_needed and neighbors.is_needed(cluster.hosts[member.host], member.process)
+    are_all_pinned = are_all_pinned
+      and neighbors.is_only_copy_of_companion(cluster.hosts[member.host], member.process)
   }
 
   vacancies = cluster.vacancies()
@@ -140,7 +141,7 @@ pub fn drain_waiting(cluster: Cluster, name: Str) -> Waiting? {
   template = cluster.apps[name].template(name)
   hosts = cluster.hosts.map((host_name, host) => {
     reserved = reserved_on.get(host_name) else 0
-    var found = reasons(host, template, reserved, unplaced, is_needed)
+    var found = reasons(host, template, reserved, unplaced, are_all_pinned)
     if unplaced > free and fit.assess(host, template) is not :rejected(_) {
       if reserved == 0 { found.clear() }
       found.push(:moves_with_followers)

@@ -353,15 +353,16 @@ pub fn Host.stop(edit self, id: Str, take reason: StopReason) {
   }
 }
 
-// src/audit.stet judges what depends on the declarations and the other hosts.
+// src/audit.stet judges what depends on the declarations and the other hosts. Which of a
+// companion's copies stays is up to the planner, so this only asks that one does.
 fn Host.may_stop(self, process: Process, reason: StopReason) -> Bool {
   Template { avoid, companions, .. } = process.template
   match reason {
     :not_needed => true
     :outdated => not @is_draining
-    :drained => @is_draining and not neighbors.is_needed(self, process)
+    :drained => @is_draining and not neighbors.is_only_copy_of_companion(self, process)
     :displaced(_) => false
-    :host_blocked => @is_blocked(process) and not neighbors.is_needed(self, process)
+    :host_blocked => @is_blocked(process) and not neighbors.is_only_copy_of_companion(self, process)
     :avoiding =>
       @processes.any(it => it.is_staying() and it.id != process.id and avoid.has(it.template.app))
     :companion_gone =>

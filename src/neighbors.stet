@@ -34,9 +34,29 @@ fn breach(process: Process, copies: Map<Text, Int>) -> StopReason? {
   if companions.any(name => (copies.get(name) else 0) == 0) { :companion_gone } else { none }
 }
 
-// The processes that others on the host need as their companion. Of several copies, it's the
-// oldest.
-pub fn relied_on(host: Host) -> Set<ProcessId> {
+// A follower needs a copy of its companion beside it, and any will do. So if a host has just one,
+// the next four functions all say that it's the one that's needed, though the last asks that it be
+// running. They differ if the host has several:
+//
+//   only_copy          none is needed, since any one of them could go
+//   best_copy          one is needed if it's further along than all the others
+//   oldest_copies      the oldest is needed, whatever its stage
+//   only_running_copy  one is needed if no other is running
+//
+// Processes that are stopping don't count, as copies or as followers.
+
+pub fn is_only_copy_of_companion(host: Host, process: Process) -> Bool {
+  is_followed(host, process.template.app) and not has_other_copy(host, process, _ => true)
+}
+
+// A running copy is further along than one that's starting, and that than a reservation.
+pub fn is_best_copy_of_companion(host: Host, process: Process) -> Bool {
+  is_followed(host, process.template.app) and not has_other_copy(host, process, it => {
+    (it.is_running, it.is_assigned()) >= (process.is_running, process.is_assigned())
+  })
+}
+
+pub fn oldest_copies_of_companions(host: Host) -> Set<ProcessId> {
   var needed = Set<Str>(), found = Set<ProcessId>()
   for process in host.processes {
     if not process.is_staying() { continue }
@@ -50,35 +70,24 @@ pub fn relied_on(host: Host) -> Set<ProcessId> {
   found
 }
 
-// Whether a follower needs this copy to be updated on its own host. A spread one may go elsewhere,
-// so long as another is running there.
-pub fn is_updated_in_place(host: Host, process: Process, is_spread: Bool) -> Bool {
-  app = process.template.app
-  running =
-    host.processes.filter(it => it.is_staying() and it.is_running and it.template.app == app)
-  if not is_spread or running.is_empty() { return relied_on(host).has(process.id) }
-  running == [process] and not followers(host, app).is_empty()
+pub fn is_only_running_copy_of_companion(host: Host, process: Process) -> Bool {
+  process.is_running
+    and is_followed(host, process.template.app)
+    and not has_other_copy(host, process, it => it.is_running)
 }
 
-// Whether it's the host's last copy of a companion that something there needs.
-pub fn is_needed(host: Host, process: Process) -> Bool {
-  app = process.template.app
+// Whether anything on the host has this application as a companion.
+pub fn is_followed(host: Host, app: Str) -> Bool {
   host.processes.any(it => it.is_staying() and it.template.companions.has(app))
-    and not host.processes.any(
-      it => it.is_staying() and it.template.app == app and it.id != process.id
-    )
 }
 
-// Whether something there needs it as a companion, and has no other copy that's as far along.
-pub fn would_be_missed(host: Host, process: Process) -> Bool {
-  app = process.template.app
-  host.processes.any(it => it.is_staying() and it.template.companions.has(app))
-    and not host.processes.any(it => {
-      it.is_staying()
-        and it.template.app == app
-        and it.id != process.id
-        and (it.is_running, it.is_assigned()) >= (process.is_running, process.is_assigned())
-    })
+fn has_other_copy(host: Host, process: Process, counts: fn(Process) -> Bool) -> Bool {
+  host.processes.any(it => {
+    it.is_staying()
+      and it.template.app == process.template.app
+      and it.id != process.id
+      and counts(it)
+  })
 }
 
 // The processes that would have to go with the host's last copy of this application.

@@ -1,4 +1,4 @@
-import ./app as declarations { Amount, App, Name }
+import ./app as declarations { Amount, App, Copies, Name }
 import ./fleet { Fleet, app, beside }
 import ./host { Report }
 
@@ -194,4 +194,30 @@ test "a follower isn't assigned beside a companion that's blocked" {
   expect fleet.layout() == "db -batch +api"
   fleet.obey("h1")
   expect fleet.layout() == "db api"
+}
+
+// Some of a host's processes, by position. The oldest is 0.
+type Ages = List<Int>
+
+test "which copy of a companion is needed depends on how that's asked, if the host has several" {
+  (copies, running, only, best, only_running): (Copies, Ages, Ages, Ages, Ages) = each(
+    (1, [], [0], [0], []),
+    (1, [0], [0], [0], [0]),
+    (2, [], [], [], []),
+    (2, [1], [], [1], [1]),
+    (2, [0, 1], [], [], []),
+  )
+
+  var fleet = Fleet([10])
+  fleet.declare("proxy", app(copies, 1))
+  fleet.declare("api", beside("proxy", app(1, 1)))
+  ids = fleet.cluster.hosts["h1"].processes.map(it => copy it.id)
+  fleet.report("h1", Report { running: running.map(at => copy ids[at]) })
+  host = fleet.cluster.hosts["h1"]
+  expect oldest_copies_of_companions(host).keys() == ids[..1]
+  for at, process in host.processes {
+    expect is_only_copy_of_companion(host, process) == only.has(at)
+    expect is_best_copy_of_companion(host, process) == best.has(at)
+    expect is_only_running_copy_of_companion(host, process) == only_running.has(at)
+  }
 }

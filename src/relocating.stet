@@ -68,8 +68,17 @@ fn Cluster.relocate_alike(
 fn Cluster.may_leave(self, place: Place) -> Bool {
   host = @hosts[place.host]
   process = @process_at(place)
-  if not process.is_assigned() { return not neighbors.relied_on(host).has(place.id) }
-  if not host.is_blocked(process) or neighbors.is_needed(host, process) { return false }
+
+  // Of a companion's reservations, the oldest is the one that its followers are queued behind.
+  if not process.is_assigned() {
+    return not neighbors.oldest_copies_of_companions(host).has(place.id)
+  }
+
+  // Blocked copies leave one at a time, and whichever is left will do.
+  if not host.is_blocked(process) or neighbors.is_only_copy_of_companion(host, process) {
+    return false
+  }
+
   if not host.is_available() { return true }
 
   // Its companion may be a reservation that starts as soon as the plan ends.
@@ -138,7 +147,7 @@ fn Relocations.gained_copies(self, cluster: Cluster) -> Map<Text, Int> {
       if @were_staying.has(process.id) {
         if process.stage is :stopping(:outdated) { gained.get_or_insert(app, 0) -= 1 }
       } else if process.stage is :active
-          or (process.stage is :reserved and not neighbors.followers(host, app).is_empty()) {
+          or (process.stage is :reserved and neighbors.is_followed(host, app)) {
         gained.increment(app)
       }
     }

@@ -127,7 +127,10 @@ fn Cluster.reservation_to_cancel(self, app: Str, move: MoveId?, pass: Pass) -> P
         and (it.move == move or pass.vacancies.filled_by(it) is none)
     }) else continue
 
-    if pass.displacers.has(reserved.id) or neighbors.relied_on(host).has(reserved.id) { continue }
+    if pass.displacers.has(reserved.id) { continue }
+
+    // Of a companion's reservations, the oldest is the one that its followers are queued behind.
+    if neighbors.oldest_copies_of_companions(host).has(reserved.id) { continue }
     return Place { host: name, id: reserved.id }
   }
 

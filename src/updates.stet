@@ -32,9 +32,8 @@ fn Cluster.replace_outdated(edit self, demand: Demand, edit pass: Pass, edit ids
   ranked = @for_update(demand, outdated.map(it => copy it.0), pass)
   anywhere = @choices(ranked)
   for (name, process) in outdated.sorted_by(((_, process)) => process.is_running) {
-    // A companion that's needed is replaced on its own host, so that its followers can stay.
     var host = copy @hosts[name]
-    has_to_stay = neighbors.is_updated_in_place(host, process, app.spread)
+    has_to_stay = is_updated_in_place(host, process, app.spread)
     var choices = anywhere.filter(it => not has_to_stay and it.host != name)
     host.stop(process.id, :outdated)
     if Choice.of(name, host, ranked) is some(in_place) { choices.push(in_place) }
@@ -52,12 +51,25 @@ fn Cluster.replace_outdated(edit self, demand: Demand, edit pass: Pass, edit ids
   none
 }
 
+// Whether an outdated copy has to be replaced on its own host, so that its followers can stay. The
+// oldest does, and each is that in its turn, so a companion keeps all its copies there. A spread
+// one has to be free to leave, and keeps just the last that's running, if any is.
+pub fn is_updated_in_place(host: Host, process: Process, is_spread: Bool) -> Bool {
+  app = process.template.app
+  if is_spread
+      and host.processes.any(it => it.is_staying() and it.is_running and it.template.app == app) {
+    return neighbors.is_only_running_copy_of_companion(host, process)
+  }
+
+  neighbors.oldest_copies_of_companions(host).has(process.id)
+}
+
 // The demand that ranks the hosts for an update, which has outdated copies on `hosts`. Copies that
 // are spreading out from beside a follower look for room only for followers that want a place.
 fn Cluster.for_update(self, demand: Demand, hosts: [Text], pass: Pass) -> Demand {
   app = demand.template.app
-  is_leaving_follower = demand.is_spread
-    and Set.of(hosts).any(it => not neighbors.followers(@hosts[it], app).is_empty())
+  is_leaving_follower =
+    demand.is_spread and Set.of(hosts).any(it => neighbors.is_followed(@hosts[it], app))
   if not is_leaving_follower { return copy demand }
   followers =
     demand.followers.filter(it => @missing(it.app, pass) + pass.vacancies.of(it.app).size > 0)
@@ -85,10 +97,11 @@ fn Cluster.is_spoiled(self, update: Update) -> Bool {
 
 // Whether it would fit, but for reservations that are no more important.
 fn is_kept_out_by_equals(process: Process, host: Host) -> Bool {
+  // They all go at once, so one copy of each companion has to be picked to stay.
+  kept = neighbors.oldest_copies_of_companions(host)
   var without = copy host
-  relied_on = neighbors.relied_on(host)
   for other in host.processes {
-    if other.is_assigned() or relied_on.has(other.id) { continue }
+    if other.is_assigned() or kept.has(other.id) { continue }
     if other.template.priority <= process.template.priority { without.stop(other.id, :not_needed) }
   }
 

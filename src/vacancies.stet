@@ -2,8 +2,9 @@
 import ./host { Process }
 import ./ids { MoveId }
 
-// `host` is the old copy's, and `is_needed` is whether it's a companion that's needed there.
-pub data Vacancy { move: MoveId, host: Text, is_needed: Bool }
+// `host` is the old copy's. If that's a companion with a follower there, its replacement
+// `must_be_brought` by a follower's.
+pub data Vacancy { move: MoveId, host: Text, must_be_brought: Bool }
 
 pub type Vacancies {
   open: Map<Text, List<Vacancy>> = Map(),  // by application
@@ -25,7 +26,7 @@ pub fn Vacancies.of(self, app: Str) -> [Vacancy] {
 }
 
 // How many replacements can be placed without a follower to bring them.
-pub fn Vacancies.free(self, app: Str) -> Int { @of(app).count(it => not it.is_needed) }
+pub fn Vacancies.free(self, app: Str) -> Int { @of(app).count(it => not it.must_be_brought) }
 
 // The move in which this process is the replacement. It mustn't be on a draining host.
 pub fn Vacancies.filled_by(self, process: Process) -> MoveId? {
@@ -41,7 +42,7 @@ pub fn Vacancies.is_open_to(self, process: Process) -> Bool {
 // can.
 pub fn Vacancies.for_companion(self, app: Str, follower: Str, move: MoveId?) -> MoveId {
   origin = @of(follower).first_where(it => it.move == move)?.host
-  best = @of(app).min_by(it => (not (it.is_needed and it.host == origin), it.is_needed))
+  best = @of(app).min_by(it => (not (it.must_be_brought and it.host == origin), it.must_be_brought))
   (best else panic("only a spare companion is brought")).move
 }
 
