@@ -185,30 +185,3 @@ fn Cluster.place_replacements(
   pass.record_rejection(search)
   true
 }
-
-// The copies that an update goes by. One on a draining host is moved by the drain alone, but the
-// update waits for it to run, or for its replacement to.
-pub fn Cluster.copies_in_update(self, app: Str) -> List<(Text, Process)> {
-  var copies = @copies_of(app)
-  replaced = Set.of(copies.filter_map(((host, it)) => if @hosts[host].is_draining {
-    none
-  } else {
-    copy it.move
-  }))
-
-  copies.retain(((host, it)) => {
-    not @hosts[host].is_draining
-      or not (it.is_running or (it.move is some(id) and replaced.has(id)))
-  })
-
-  copies
-}
-
-// Whether it's a stranded reservation of a companion, and the followers that it was kept for are to
-// be stopped as drained when the plan ends.
-fn Cluster.is_to_be_dropped(self, host: Str, process: Process, pass: Pass) -> Bool {
-  @hosts[host].is_draining
-    and not process.is_assigned()
-    and pass.vacancies.of(process.template.app)
-      .any(it => it.move == process.move and it.host != host and not it.must_be_brought)
-}

@@ -1,5 +1,5 @@
-// Explains why copies and updates are waiting. It asks the function that the planner asks, so the
-// two agree.
+// Explains why copies, updates and drains are waiting. So that it agrees with the planner, it asks
+// `fit.assess` whether a host has room, and src/awaited.stet what an update is waiting for.
 import json { Json }
 import ./app { Template }
 import ./fit { Reason, Stops }
@@ -66,31 +66,22 @@ fn reasons(
 
 pub data UpdateWaiting is Json { hosts: List<Verdict> }
 
-// Returns none unless an update has stalled. The last plan began a replacement if it could, so it
-// has if there are outdated copies, and all the others that have a place are running. It also has
-// while a copy that it's waiting for has no place because of a drain.
+// Returns none unless an update has stalled.
 pub fn update_waiting(cluster: Cluster, name: Str) -> UpdateWaiting? {
+  stall = try cluster.stall(name)
   app = cluster.apps[name]
-  var outdated = Map<Text, List<Process>>(), may_move = false
-  var awaits_replacement = cluster.given_up(name) > 0, is_under_way = false
-  for (host, process) in cluster.copies_in_update(name) {
-    if not process.template.is_outdated(app) {
-      is_under_way = is_under_way or not process.is_running
-    } else if cluster.hosts[host].is_draining {
-      awaits_replacement = true
-    } else {
-      outdated.get_or_insert(host, []).push(process)
-      may_move = may_move or not is_updated_in_place(cluster.hosts[host], process, app.spread)
-    }
+  var outdated = Map<Text, List<Process>>(), may_leave = false
+  for (host, process) in stall.outdated {
+    outdated.get_or_insert(host, []).push(process)
+    may_leave = may_leave or not is_updated_in_place(cluster.hosts[host], process, app.spread)
   }
 
-  if outdated.is_empty() or (is_under_way and not awaits_replacement) { return none }
   template = app.template(name)
   hosts = cluster.hosts.map((host_name, host) => {
     own: [Process] = outdated.get(host_name) else []
     var reasons = obstacles_to_update(host, template, own)
     if reasons.is_empty() {
-      reasons.push(why_room_is_unused(awaits_replacement, may_move or not own.is_empty()))
+      reasons.push(why_room_is_unused(stall.awaits_replacement, may_leave or not own.is_empty()))
     }
 
     Verdict { host: host_name, reserved: 0, reasons }

@@ -21,30 +21,11 @@ fn Cluster.keep_given_up(edit self, app: Str, most: Int) {
   }
 }
 
-// How many copies each application's update would wait for, counting those that were given up.
-pub fn Cluster.awaited_copies(self) -> Map<Text, Int> {
-  var counts = Map<Text, Int>()
-  uncounted = moves.uncounted(moves.under_way(@hosts))
-  for _, host in @hosts {
-    for app in host.given_up { counts.increment(app) }
-    if host.contact is :lost { continue }
-    for process in host.processes {
-      if process.is_running or not process.is_staying() or uncounted.has(process.id) { continue }
-      app = @apps.get(process.template.app) else continue
-      if host.is_draining or not process.template.is_outdated(app) {
-        counts.increment(process.template.app)
-      }
-    }
-  }
-
-  counts
-}
-
 // When a drain ends, such a copy may have gone with a surplus companion.
 fn Cluster.note_given_up(edit self, ending: Ending) {
   claim frees_nothing(old @hosts, @hosts)
 
-  awaited = @awaited_copies()
+  awaited = @down_copies()
   for app in @updating_apps() {
     invariant frees_nothing(old @hosts, @hosts)
 
@@ -61,7 +42,7 @@ fn Cluster.trim_given_up(edit self, awaited: Map<Text, Int>) {
   var apps = Set<Text>()
   for _, host in @hosts { apps.extend(host.given_up) }
   if apps.is_empty() { return }
-  (now_awaited, placed) = (@awaited_copies(), @placed_copies())
+  (now_awaited, placed) = (@down_copies(), @placed_copies())
   for app in apps {
     gained = now_awaited[app] - (awaited.get(app) else 0)
     missing = (@apps.get(app)?.copies else 0) - (placed.get(app) else 0)

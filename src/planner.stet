@@ -1,6 +1,6 @@
 // Decides where copies run. It works on plain values, and knows nothing of HTTP or the store.
 // This file has the order of a plan, and each part has one kind of step.
-part companions, copies, drains, given_up, pass, placing, relocating, resuming, updates
+part awaited, companions, copies, drains, given_up, pass, placing, relocating, resuming, updates
 
 import ./app { App, Template, all_companions }
 import ./choice { Bringable, Choice, Demand, Way }
@@ -34,7 +34,7 @@ pub fn Cluster.plan(edit self, before: Cluster, ended: Text?, edit ids: Ids) {
   relocations = Relocations(self)
   @catch_up(ended, edit ids)
   may_give_up = @hosts.any((_, it) => it.is_draining or not it.given_up.is_empty())
-  awaited = if may_give_up { @awaited_copies() } else { Map<Text, Int>() }
+  awaited = if may_give_up { @down_copies() } else { Map<Text, Int>() }
   @place_and_start(before, relocations, edit ids)
   @join_lost_moves()
 

@@ -12,28 +12,18 @@ fn Cluster.updating_apps(self) -> Set<Text> {
 // It has a `move` if the old copy was a drain's replacement, as the new one then is.
 data Update { app: Text, old_copy: Place, move: MoveId? }
 
-// Replaces one outdated copy, once all the new ones are running, so a broken command takes down
-// just one. A copy whose replacement has nowhere to go keeps running.
+// Replaces one outdated copy, unless the update has to wait (src/awaited.stet). A copy whose
+// replacement has nowhere to go keeps running.
 fn Cluster.replace_outdated(edit self, demand: Demand, edit pass: Pass, edit ids: Ids) -> Update? {
   claim frees_nothing(old @hosts, @hosts)
 
-  if @missing(demand.template.app, pass) > 0 and @given_up(demand.template.app) > 0 { return none }
-  app = copy @apps[demand.template.app]
-  var outdated = List<(Text, Process)>()
-  for (name, process) in @copies_in_update(demand.template.app) {
-    if process.template.is_outdated(app) and not @hosts[name].is_draining {
-      outdated.push((name, process))
-    } else if not process.is_running and not @is_to_be_dropped(name, process, pass) {
-      return none
-    }
-  }
-
+  outdated = @due_for_update(demand.template.app, pass)
   if outdated.is_empty() { return none }
   ranked = @for_update(demand, outdated.map(it => copy it.0), pass)
   anywhere = @choices(ranked)
   for (name, process) in outdated.sorted_by(((_, process)) => process.is_running) {
     var host = copy @hosts[name]
-    has_to_stay = is_updated_in_place(host, process, app.spread)
+    has_to_stay = is_updated_in_place(host, process, demand.is_spread)
     var choices = anywhere.filter(it => not has_to_stay and it.host != name)
     host.stop(process.id, :outdated)
     if Choice.of(name, host, ranked) is some(in_place) { choices.push(in_place) }
@@ -89,9 +79,9 @@ fn Cluster.is_spoiled(self, update: Update) -> Bool {
     return is_kept_out_by_equals(old_copy, host)
   }
 
-  coming = @copies_in_update(update.app)
+  coming = @progress(update.app).awaited
     .map(((_, process)) => copy process)
-    .filter(it => not it.is_running and not it.template.is_outdated(@apps[update.app]))
+    .filter(it => not it.template.is_outdated(@apps[update.app]))
   not coming.any(it => it.move == update.move) or coming.any(it => it.is_assigned())
 }
 
