@@ -94,7 +94,7 @@ fn Cluster.leave_draining_hosts(edit self, stops_replaced: Bool) {
   for _, edit host in @hosts {
     if host.is_draining and host.contact is not :lost {
       unplaced = leave(edit host, under_way, stops_replaced)
-      host.given_up += unplaced.filter(app => updating.has(app))
+      note_given_up(edit host, unplaced, updating)
     }
   }
 }

@@ -11,14 +11,14 @@ import ./planner { Cluster, Place }
 // or on another draining host, with the place of its replacement if it had one.
 pub type Ending {
   pub readonly host: Text,
-  pub readonly awaited: Map<Text, Int>,  // as `Cluster.down_copies` was until then
+  pub readonly were_down: Map<Text, Int>,  // as `Cluster.down_copies` was until then
   replacements: Map<ProcessId, Place?> = Map(),
 }
 
 pub fn Ending.new(cluster: Cluster, host: Str) -> Ending {
   var in_drain = copy cluster
   in_drain.hosts[host].set_draining(true)
-  var ending = Ending { host, awaited: in_drain.down_copies() }
+  var ending = Ending { host, were_down: in_drain.down_copies() }
   for _, move in moves.under_way(in_drain.hosts) {
     place = move.replacement.map(it => Place { host: it.host, id: it.process.id })
     for member in [move.old_copy] + move.stranded { ending.replacements[member.process.id] = place }

@@ -99,7 +99,7 @@ pub type Host {
   pub readonly processes: List<Process> = [],
   pub readonly unknown: List<ProcessId> = [],
   pub readonly is_draining: Bool = false,
-  pub given_up: List<Text> = [],
+  pub readonly given_up: List<Text> = [],
 }
   // A host is never assigned more than it offers, counting the processes that are stopping.
   claim @processes.sum(it => if it.stage is :reserved { 0 } else { it.template.memory })
@@ -176,6 +176,17 @@ pub fn Host.drain(self) -> Drain? {
 pub fn Host.set_move(edit self, id: Str, take move: MoveId?) {
   at = @position_of(id)
   @processes[at].move = move
+}
+
+pub fn Host.add_given_up(edit self, app: Str) { @given_up.push(app) }
+
+// Forgets all but so many of the application's.
+pub fn Host.keep_given_up(edit self, app: Str, most: Int) {
+  var seen = 0
+  @given_up.retain(it => {
+    if it == app { seen += 1 }
+    it != app or seen <= most
+  })
 }
 
 // Promises room to a new process and the companions that it has `brought`, and displaces the

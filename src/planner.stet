@@ -33,14 +33,13 @@ pub fn Cluster.plan(edit self, before: Cluster, ended: Text?, edit ids: Ids) {
 
   relocations = Relocations(self)
   @catch_up(ended, edit ids)
-  may_give_up = @hosts.any((_, it) => it.is_draining or not it.given_up.is_empty())
-  awaited = if may_give_up { @down_copies() } else { Map<Text, Int>() }
+  were_down = @down_before_placing()
   @place_and_start(before, relocations, edit ids)
   @join_lost_moves()
 
   // This comes last, so that no step can take away a replacement whose old copy has been stopped.
   @leave_draining_hosts(stops_replaced: true)
-  @trim_given_up(awaited)
+  @trim_given_up(were_down)
 }
 
 // The steps that come before any copy is placed.
@@ -53,7 +52,7 @@ fn Cluster.catch_up(edit self, ended: Text?, edit ids: Ids) {
   ending = ended.map(name => Ending(self, name))
   @update_moves(ending, edit ids)
   @stop_surplus(outrun, ending)
-  if ending is some(it) { @note_given_up(it) }
+  if ending is some(it) { @note_given_up_at_end(it) }
   @leave_draining_hosts(stops_replaced: false)
   @start_reserved()
 }

@@ -30,8 +30,7 @@ fn Cluster.resume_needless_stops(edit self, app: Str, edit pass: Pass, edit ids:
     pass.vacancies = @vacancies()
   }
 
-  // An old copy that stays after all needs no replacement.
-  if spared_outdated > 0 { @keep_given_up(app, @given_up(app) - spared_outdated) }
+  @forget_given_up(app, spared_outdated)
 }
 
 // The reservations that have to be canceled for a stop to be called off. Those `in_the_way` are on
