@@ -3,12 +3,10 @@ part of planner
 
 // Gives each copy on a draining host a move. Any other process leaves its move if that's over, or
 // has a better replacement, as it may when a lost host comes back.
-fn Cluster.update_moves(edit self, ending: Ending?, edit ids: Ids) {
+fn Cluster.update_moves(edit self, ended: EndedMoves, edit ids: Ids) {
   claim frees_nothing(old @hosts, @hosts)
 
-  for place in ending?.lesser_replacements(self) else [] {
-    @hosts[place.host].set_move(place.id, none)
-  }
+  for place in ended.lesser_replacements(self) { @hosts[place.host].set_move(place.id, none) }
 
   replacements = moves.replacements(@hosts, _ => true)
   var leaving = Set<MoveId>()
@@ -32,24 +30,6 @@ fn Cluster.update_moves(edit self, ending: Ending?, edit ids: Ids) {
     edit host = @hosts[place.host]
     host.set_move(place.id, if host.is_draining { ids.next() } else { none })
   }
-}
-
-// The replacements that have yet to run, though their copy is running on a host that isn't
-// draining. That's so when a drain has just ended, or an earlier replacement's lost host is back.
-fn Cluster.outrun_replacements(self) -> Set<ProcessId> {
-  best = moves.replacements(@hosts, _ => true)
-  var outrun = Set<ProcessId>()
-  for _, host in @hosts {
-    if host.is_draining { continue }
-    for process in host.processes {
-      move = process.move else continue
-      if not process.is_running and best.get(move)?.process.is_running == true {
-        outrun.add(process.id)
-      }
-    }
-  }
-
-  outrun
 }
 
 // A lost host's copies get ordinary replacements. If it's draining, each joins its copy's move, so

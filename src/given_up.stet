@@ -19,15 +19,16 @@ fn note_given_up(edit host: Host, unplaced: [Text], updating: Set<Text>) {
 }
 
 // When a drain ends, such a copy may have gone with a surplus companion.
-fn Cluster.note_given_up_at_end(edit self, ending: Ending) {
+fn Cluster.note_given_up_at_end(edit self, ended: EndedMoves) {
   claim frees_nothing(old @hosts, @hosts)
 
+  host = ended.host else return
   down = @down_copies()
   for app in @updating_apps() {
     invariant frees_nothing(old @hosts, @hosts)
 
-    lost = (ending.were_down.get(app) else 0) - (down.get(app) else 0)
-    for _ in 0..lost { @hosts[ending.host].add_given_up(app) }
+    lost = (ended.were_down.get(app) else 0) - (down.get(app) else 0)
+    for _ in 0..lost { @hosts[host].add_given_up(app) }
   }
 }
 

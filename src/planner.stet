@@ -4,7 +4,7 @@ part awaited, companions, copies, drains, given_up, pass, placing, relocating, r
 
 import ./app { App, Template, all_companions }
 import ./choice { Bringable, Choice, Demand, Way }
-import ./ending { Ending }
+import ./ended_moves { EndedMoves }
 import ./fit
 import ./host { Host, Process, max_processes, still_holds }
 import ./ids { Ids, MoveId, ProcessId }
@@ -27,12 +27,12 @@ pub spec fn frees_nothing(before: Map<Text, Host>, after: Map<Text, Host>) -> Bo
 }
 
 // Brings the hosts as near as they can get to what's declared. `before` is the cluster as the last
-// plan left it, and only saves work. `ended` is the host whose drain has just ended, if one has.
-pub fn Cluster.plan(edit self, before: Cluster, ended: Text?, edit ids: Ids) {
+// plan left it, and only saves work. `ended_drain` names the host whose drain has just ended.
+pub fn Cluster.plan(edit self, before: Cluster, ended_drain: Text?, edit ids: Ids) {
   claim frees_nothing(old @hosts, @hosts)
 
   relocations = Relocations(self)
-  @catch_up(ended, edit ids)
+  @catch_up(ended_drain, edit ids)
   were_down = @down_before_placing()
   @place_and_start(before, relocations, edit ids)
   @join_lost_moves()
@@ -43,16 +43,15 @@ pub fn Cluster.plan(edit self, before: Cluster, ended: Text?, edit ids: Ids) {
 }
 
 // The steps that come before any copy is placed.
-fn Cluster.catch_up(edit self, ended: Text?, edit ids: Ids) {
+fn Cluster.catch_up(edit self, ended_drain: Text?, edit ids: Ids) {
   claim frees_nothing(old @hosts, @hosts)
 
   @update_rules()
   @stop_rule_breakers()
-  outrun = @outrun_replacements()
-  ending = ended.map(name => Ending(self, name))
-  @update_moves(ending, edit ids)
-  @stop_surplus(outrun, ending)
-  if ending is some(it) { @note_given_up_at_end(it) }
+  ended = EndedMoves(self, ended_drain)
+  @update_moves(ended, edit ids)
+  @stop_surplus(ended)
+  @note_given_up_at_end(ended)
   @leave_draining_hosts(stops_replaced: false)
   @start_reserved()
 }
@@ -215,14 +214,14 @@ fn Cluster.start_reserved(edit self) {
 // come companions, so that a follower's surplus is the copies that are left without them. If a
 // drain has ended, those that have to stay for a follower come before the rest, which can suit
 // them.
-fn Cluster.stop_surplus(edit self, outrun: Set<ProcessId>, ending: Ending?) {
+fn Cluster.stop_surplus(edit self, ended: EndedMoves) {
   claim frees_nothing(old @hosts, @hosts)
 
   too_many = @placed_copies().filter_map((name, count) => {
     if count > (@apps.get(name)?.copies else 0) { name } else { none }
   })
 
-  anchored = ending?.companions_of_unmoved(self) else Set<Text>()
+  anchored = ended.companions_of_unmoved(self)
   order = too_many.sorted_by(name => {
     ((@apps.get(name)?.copies else 0) > 0, not anchored.has(name), all_companions(@apps, name).size)
   })
@@ -231,7 +230,7 @@ fn Cluster.stop_surplus(edit self, outrun: Set<ProcessId>, ending: Ending?) {
     invariant frees_nothing(old @hosts, @hosts)
 
     loop {
-      places = surplus.next_to_stop(self, app, outrun, ending)
+      places = surplus.next_to_stop(self, app, ended)
       if places.is_empty() { break }
       @stop_not_needed(places)
     }

@@ -1,178 +1,177 @@
 // Chooses the copies to stop when an application has too many.
-import ./app { App }
-import ./ending { Ending, Use }
+import ./ended_moves { EndedMoves }
 import ./host { Host, Process }
 import ./ids { MoveId, ProcessId }
 import ./moves { Move }
 import ./neighbors
 import ./planner { Cluster, Place }
 
-// What a copy is worth to its application, from least to most. One that's `unreplaced` is running
-// on a draining host, and has no replacement.
-type Worth = reserved | blocked | starting | unreplaced | outdated | running
-
-fn worth(host: Host, process: Process, app: App, under_way: Map<MoveId, Move>) -> Worth {
-  if not process.is_assigned() { return :reserved }
-  if host.is_blocked(process) { return :blocked }
-  if not process.is_running { return :starting }
-  if process.move is some(id) and under_way.get(id) is some(move) and move.replacement is none {
-    return :unreplaced
+// Returns the next copies to stop, or none if the application has no surplus. The list ends at one
+// that takes followers along, since that changes the others' stakes.
+pub fn next_to_stop(cluster: Cluster, app: Str, ended: EndedMoves) -> List<Place> {
+  copies = cluster.copies_of(app)
+  wanted = cluster.apps.get(app)?.copies else 0
+  if wanted == 0 {
+    return copies.map(((host, process)) => Place { host, id: process.id })
   }
 
-  if process.template.is_outdated(app) { :outdated } else { :running }
-}
+  if copies.size <= wanted { return [] }
+  survey = Survey(cluster, app, copies)
+  var spares = copies.filter_map(((host, process)) => survey.spare(host, process))
+  if spares.size <= wanted { return [] }
 
-// `stake` is the highest priority among the followers that would go with it, and be missed. A copy
-// that's on the move has several `places`, and the one that counts is first. Its `use` is only
-// worked out if a drain has just ended.
-data Spare {
-  places: List<Place>,
-  worth: Worth,
-  has_followers: Bool = false,
-  stake: Int? = none,
-  use: Use = :idle,
-}
-
-// Returns the next copies to stop, or none if the application has no surplus. They go by their
-// use, then by their followers' stake, then by their own worth, and then newest first. The list
-// ends at one that takes followers along, since that changes the others' stakes. No follower keeps
-// a replacement that has been `outrun`, or ending a drain could take down the copy that it was to
-// replace.
-pub fn next_to_stop(
-  cluster: Cluster,
-  name: Str,
-  outrun: Set<ProcessId>,
-  ending: Ending?,
-) -> List<Place> {
-  copies = cluster.copies_of(name)
-  app = cluster.apps.get(name) else return places_of(copies)
-  if app.copies == 0 { return places_of(copies) }
-  if copies.size <= app.copies { return [] }
-
-  // Ending a drain gives hundreds of applications a surplus, so each looks only at its own moves
-  // and its followers'.
-  var followers_on = Map<Text, List<Process>>(), concerned = Set<Text>.of([name])
-  for host in Set.of(copies.map(it => it.0[..])) {
-    followers_on[host] = neighbors.followers(cluster.hosts[host], name)
-    for follower in followers_on[host] { concerned.add(follower.template.app) }
-  }
-
-  under_way = moves.under_way_of(cluster.hosts, it => concerned.has(it))
-  uncounted = moves.uncounted(under_way)
-  var spares = copies
-    .filter(((_, it)) => not uncounted.has(it.id))
-    .map(((host, it)) => {
-      var spare = Spare {
-        places: [Place { host, id: it.id }],
-        worth: worth(cluster.hosts[host], it, app, under_way),
-      }
-
-      move = under_way.get(it.move else return spare) else return spare
-      spare.places += move.uncounted()
-        .map(other => Place { host: other.host, id: other.process.id })
-
-      // An old copy that can't start is worth what its replacement is.
-      if spare.worth is :reserved | :blocked and move.replacement is some(next) {
-        spare.worth = worth(cluster.hosts[next.host], next.process, app, under_way)
-      }
-
-      spare
-    })
-    .sorted_by(spare => (-Int(spare.worth), spare.places[0].id[..]))
-  if spares.size <= app.copies { return [] }
-
-  // Any copy of a companion will do, so followers only need the best on their host.
-  var seen = Set<Text>()
-  tally = Tally(cluster, concerned, under_way, uncounted)
-  for edit spare in spares {
-    for place in spare.places {
-      host = cluster.hosts[place.host]
-      followers: [Process] = if seen.add(place.host) { followers_on[place.host] } else { [] }
-      if not followers.is_empty() { spare.has_followers = true }
-      if ending is some(ended) {
-        use = ended.use_of(cluster, [host.processes[host.position_of(place.id)]] + followers)
-        if Int(use) > Int(spare.use) { spare.use = use }
-      }
-
-      if outrun.has(place.id) { continue }
-      if tally.stake(host, followers) is some(stake) {
-        spare.stake = max(stake, spare.stake else stake)
-      }
-    }
-  }
-
-  if ending is some(ended) { lower_stakes(edit spares, ended) }
-  spares.sort_by(spare => (-Int(spare.use), -(spare.stake else -1)))
+  survey.add_followers(edit spares)
+  ended.revise(cluster, edit spares)
+  spares.sort_by(spare => spare.rank())
   var chosen = List<Place>()
-  for spare in reverse spares[app.copies..] {
-    chosen += spare.places
-    if spare.has_followers { break }
+  for spare in reverse spares[wanted..] {
+    chosen += spare.parts.map(it => copy it.place)
+    if spare.parts.any(it => not it.followers.is_empty()) { break }
   }
 
   chosen
 }
 
-// If an anchored copy would have gone, its own replacement goes instead, and not some third copy.
-// The followers that had moved can come back, where that one's might have nowhere to go.
-fn lower_stakes(edit spares: [Spare], ending: Ending) {
-  for anchor in spares.filter(it => it.use is :anchored) {
-    replacement = ending.replacement_of(anchor.places[0].id) else continue
-    edit spare = spares.first_where(it => it.places.has(replacement)) else continue
-    if (anchor.stake else -1) < (spare.stake else -1) { spare.stake = anchor.stake }
-  }
+// A copy that could be stopped. One that's on the move has several `parts`, and the one that counts
+// is first. It has a `use` only if a drain has just ended.
+pub data Spare { parts: List<Part>, worth: Worth, use: Use? = none }
+
+// One of a copy's processes, and the followers that would go with it. `stake` is the highest
+// priority among those that would be missed.
+pub data Part { place: Place, followers: List<Process> = [], stake: Int = no_stake }
+
+pub const no_stake = -1
+
+// This is the whole order in which copies are kept, so the last goes first. Those of most use are
+// kept, then those with most at stake, then those of most worth, and then the oldest.
+fn Spare.rank(self) -> (Int, Int, Int, Str) {
+  use = if @use is some(known) { Int(known) } else { 0 }
+  (-use, -@stake(), -Int(@worth), @parts[0].place.id[..])
 }
 
-fn places_of(copies: [(Text, Process)]) -> List<Place> {
-  copies.map(((host, process)) => Place { host, id: process.id })
+pub fn Spare.stake(self) -> Int {
+  var stake = no_stake
+  for part in @parts { stake = max(stake, part.stake) }
+  stake
 }
 
-// How many copies of each follower are worth at least so much.
-type Tally {
-  apps: read Map<Text, App>,
-  under_way: read Map<MoveId, Move>,
-  uncounted: read Set<ProcessId>,
-  counts: Map<(Text, Worth), Int> = Map(),
-}
+// What a copy is to the processes that are running, from least to most. One that's `idle` isn't
+// running, and no running follower needs it. One that's `anchored` is a running follower that
+// couldn't move, or is needed by one.
+pub type Use = idle | in_use | anchored
 
-fn Tally.new(
-  cluster: Cluster,
-  apps: Set<Text>,
+// What a copy is worth to its application, from least to most. One that's `unreplaced` is running
+// on a draining host, and has no replacement.
+pub type Worth = reserved | blocked | starting | unreplaced | outdated | running
+
+// What it takes to rank one application's copies. Ending a drain gives hundreds of applications a
+// surplus, so each looks only at its own moves and its followers'. Those are the `concerned`.
+type Survey {
+  cluster: read Cluster,
+  followers: Map<Text, List<Process>>,  // by host
+  concerned: Set<Text>,
   under_way: Map<MoveId, Move>,
   uncounted: Set<ProcessId>,
-) -> Tally {
-  var tally = Tally { apps: cluster.apps, under_way, uncounted }
-  for _, host in cluster.hosts {
-    if host.contact is :lost { continue }
-    tally.add(
-      host,
-      host.processes.filter(
-        it => not it.template.companions.is_empty() and apps.has(it.template.app)
-      ),
-    )
-  }
-
-  tally
 }
 
-fn Tally.add(edit self, host: Host, processes: [Process]) {
-  for process in processes {
-    if not process.is_staying() or process.template.companions.is_empty() { continue }
-    if @uncounted.has(process.id) { continue }
-    app = @apps.get(process.template.app) else continue
-    for level in Worth.all[..=Int(worth(host, process, app, @under_way))] {
-      @counts.increment((copy process.template.app, level))
+fn Survey.new(cluster: Cluster, app: Str, copies: [(Text, Process)]) -> Survey {
+  var followers = Map<Text, List<Process>>(), concerned = Set<Text>.of([app])
+  for host in Set.of(copies.map(it => it.0[..])) {
+    followers[host] = neighbors.followers(cluster.hosts[host], app)
+    for follower in followers[host] { concerned.add(follower.template.app) }
+  }
+
+  under_way = moves.under_way_of(cluster.hosts, it => concerned.has(it))
+  uncounted = moves.uncounted(under_way)
+  Survey { cluster, followers, concerned, under_way, uncounted }
+}
+
+// Returns none if the process is part of a copy that another process counts for.
+fn Survey.spare(self, host: Str, process: Process) -> Spare? {
+  if @uncounted.has(process.id) { return none }
+  var spare = Spare {
+    parts: [Part { place: Place { host, id: process.id } }],
+    worth: @worth(@cluster.hosts[host], process),
+  }
+
+  move = @under_way.get(process.move else return spare) else return spare
+  for other in move.uncounted() {
+    spare.parts.push(Part { place: Place { host: other.host, id: other.process.id } })
+  }
+
+  // An old copy that can't start is worth what its replacement is.
+  if spare.worth is :reserved | :blocked and move.replacement is some(next) {
+    spare.worth = @worth(@cluster.hosts[next.host], next.process)
+  }
+
+  spare
+}
+
+fn Survey.worth(self, host: Host, process: Process) -> Worth {
+  if not process.is_assigned() { return :reserved }
+  if host.is_blocked(process) { return :blocked }
+  if not process.is_running { return :starting }
+  if process.move is some(id) and @under_way.get(id) is some(move) and move.replacement is none {
+    return :unreplaced
+  }
+
+  app = @cluster.apps[process.template.app]
+  if process.template.is_outdated(app) { :outdated } else { :running }
+}
+
+// Any copy of a companion will do, so a host's followers go only with the last to go from there.
+fn Survey.add_followers(self, edit spares: [Spare]) {
+  var last_to_go = Map<Text, Int>()
+  for at, spare in spares {
+    for part in spare.parts {
+      edit last = last_to_go.get_or_insert(part.place.host, at)
+      if spare.rank() < spares[last].rank() { last = at }
     }
+  }
+
+  all = @tally_all()
+  for host, at in last_to_go {
+    edit part = spares[at].parts.first_where(it => it.place.host == host) else panic("it's there")
+    part.followers = @followers[host]
+    part.stake = @stake(@cluster.hosts[host], part.followers, all)
   }
 }
 
 // A follower isn't missed if its application has enough other copies that are just as good.
-fn Tally.stake(self, host: Host, followers: [Process]) -> Int? {
-  var going = Tally { apps: @apps, under_way: @under_way, uncounted: @uncounted }
-  going.add(host, followers)
-  going.counts
-    .filter_map((key, count) => {
-      app = @apps[key.0]
-      if @counts[key] - count < app.copies { app.priority } else { none }
-    })
-    .max()
+fn Survey.stake(self, host: Host, followers: [Process], all: Tally) -> Int {
+  var going = Tally()
+  @tally(host, followers, edit going)
+  missed = going.filter_map((key, count) => {
+    app = @cluster.apps[key.0]
+    if all[key] - count < app.copies { Int(app.priority) } else { none }
+  })
+
+  missed.max() else no_stake
+}
+
+// How many copies of each follower are worth at least so much.
+type Tally = Map<(Text, Worth), Int>
+
+fn Survey.tally_all(self) -> Tally {
+  var all = Tally()
+  for _, host in @cluster.hosts {
+    if host.contact is :lost { continue }
+    followers = host.processes.filter(
+      it => not it.template.companions.is_empty() and @concerned.has(it.template.app)
+    )
+
+    @tally(host, followers, edit all)
+  }
+
+  all
+}
+
+fn Survey.tally(self, host: Host, followers: [Process], edit tally: Tally) {
+  for process in followers {
+    if not process.is_staying() or @uncounted.has(process.id) { continue }
+    if not @cluster.apps.has(process.template.app) { continue }
+    for level in Worth.all[..=Int(@worth(host, process))] {
+      tally.increment((copy process.template.app, level))
+    }
+  }
 }
