@@ -3,7 +3,8 @@ import ./app { Amount, App, Copies, Name, Priority }
 import ./audit { Audit }
 import ./host { Host, Offer, Process, Report }
 import ./ids { Ids, ProcessId }
-import ./model { Change }
+import ./model
+import ./model/change { Change }
 import ./planner { Cluster }
 
 pub type Fleet {
@@ -35,20 +36,7 @@ pub fn Fleet.plan(edit self, ended: Text? = none) {
   from_scratch.plan(Cluster {}, ended, edit spare_ids)
   @cluster.plan(@planned, ended, edit @ids)
   expect @cluster == from_scratch
-  change = Change { before, after: @cluster, ended }
-  change.expect_fair_stops()
-  change.expect_unmoved_followers_kept()
-  change.expect_idle_copies_stopped_first()
-  change.expect_no_needless_stop()
-  change.expect_no_place_stolen()
-  change.expect_no_follower_shut_out()
-  change.expect_stalled_updates_explained()
-  change.expect_only_given_up_copies_awaited()
-  change.expect_draining_hosts_left()
-  change.expect_needed_companions_brought()
-  change.expect_copies_spread()
-  change.expect_nothing_displaced_to_spread()
-  model.expect_declared_rules(@cluster)
+  model.expect_rules_of_plan(Change { before, after: @cluster, ended })
   audit = Audit(@planned, @cluster)
   expect audit.displaces_fairly()
   expect audit.stops_only_surplus()

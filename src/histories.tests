@@ -6,6 +6,9 @@ import ./fleet { Fleet }
 import ./host { Host, Offer, Process, Report }
 import ./ids { ProcessId }
 import ./model
+import ./model/drains
+import ./model/placing
+import ./model/updates
 
 const app_names: List<Name> = ["a", "b", "c", "d", "e"]
 const host_names: List<Text> = ["h1", "h2", "h3"]
@@ -152,7 +155,7 @@ fn World.check_in(edit self, name: Str, gets_reply: Bool) {
   host = @fleet.cluster.hosts[name]
   for process in host.to_start() { machine.running.push(process) }
   for process in host.to_start() {
-    model.expect_right_neighbors(process, machine.running, @fleet.cluster)
+    placing.expect_right_neighbors(process, machine.running, @fleet.cluster)
   }
 
   // Nothing starts beside a forgotten process, so only those can ever be more than it offers.
@@ -161,7 +164,7 @@ fn World.check_in(edit self, name: Str, gets_reply: Bool) {
     machine.running.filter(it => not machine.forgotten.has(it.id)),
   )
 
-  model.expect_within(known, host.offer)
+  placing.expect_within(known, host.offer)
   expect forgotten.is_empty() or known.is_empty()
   expect forgotten.all(it => host.to_stop().has(it.id))
   machine.stopped = host.to_stop().filter(_ => @rng.below(3) > 0)
@@ -173,22 +176,17 @@ fn World.expect_rules(self) {
   cluster = @fleet.cluster
   for name, host in cluster.hosts {
     assigned = host.processes.filter(it => it.stage is not :reserved)
-    model.expect_within(assigned, host.offer)
+    placing.expect_within(assigned, host.offer)
     machine = @machines[name]
     for real in machine.running {
       expect assigned.any(it => it.id == real.id) != machine.forgotten.has(real.id)
     }
 
-    model.expect_fewest_victims(host, cluster)
-
     // Nothing is reserved unless it has a stop to wait for.
     if assigned.size < host.processes.size { expect not host.to_stop().is_empty() }
   }
 
-  model.expect_no_copy_waits_in_vain(cluster)
-  model.expect_starting_copies_told(cluster)
-  model.expect_no_copy_stranded(cluster)
-  model.expect_no_drain_waits_in_vain(cluster)
+  model.expect_rules_of_cluster(cluster)
 }
 
 // Declares a few copies of every application, and has the hosts run those that fit.
@@ -223,7 +221,7 @@ fn run_history(seed: u64, has_drains: Bool = false, has_spread: Bool = false) {
   at_rest = copy world.fleet.cluster
   world.fleet.plan()
   expect world.fleet.cluster == at_rest
-  model.expect_updates_done(at_rest)
+  updates.expect_updates_done(at_rest)
   for name, host in at_rest.hosts {
     expect host.processes.all(it => it.stage is :active and it.is_running)
     expect world.machines[name].running.size == host.processes.size
@@ -281,7 +279,7 @@ fn run_maintenance(seed: u64, has_spread: Bool) {
       0..=2 => {
         // If a companion is running on both hosts when a drain ends, one has to go with its
         // followers.
-        if model.has_arrived_move(world.fleet.cluster, host) { continue }
+        if drains.has_arrived_move(world.fleet.cluster, host) { continue }
         world.begin_or_end_drain(host)
       }
       3 => world.register(host)
@@ -311,7 +309,7 @@ fn run_updates_in_maintenance(seed: u64) {
       0..=2 => {
         // If a running follower needs a replacement, ending the drain has to stop a running copy.
         cluster = world.fleet.cluster
-        if model.has_arrived_move(cluster, host) or model.has_followed_move(cluster, host) {
+        if drains.has_arrived_move(cluster, host) or drains.has_followed_move(cluster, host) {
           continue
         }
 
