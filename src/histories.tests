@@ -6,8 +6,8 @@ import ./fleet { Fleet }
 import ./host { Host, Offer, Process, Report }
 import ./ids { ProcessId }
 import ./model
-import ./model/drains
 import ./model/placing
+import ./model/terms
 import ./model/updates
 
 const app_names: List<Name> = ["a", "b", "c", "d", "e"]
@@ -279,7 +279,7 @@ fn run_maintenance(seed: u64, has_spread: Bool) {
       0..=2 => {
         // If a companion is running on both hosts when a drain ends, one has to go with its
         // followers.
-        if drains.has_arrived_move(world.fleet.cluster, host) { continue }
+        if terms.has_arrived_move(world.fleet.cluster, host) { continue }
         world.begin_or_end_drain(host)
       }
       3 => world.register(host)
@@ -309,7 +309,7 @@ fn run_updates_in_maintenance(seed: u64) {
       0..=2 => {
         // If a running follower needs a replacement, ending the drain has to stop a running copy.
         cluster = world.fleet.cluster
-        if drains.has_arrived_move(cluster, host) or drains.has_followed_move(cluster, host) {
+        if terms.has_arrived_move(cluster, host) or terms.has_followed_move(cluster, host) {
           continue
         }
 

@@ -3,10 +3,11 @@ import ../app { Name }
 import ../host { Host, Process }
 import ../planner { Cluster }
 import ../views
+import ./change { Change }
 import ./room { could_bring_companions, group_on, is_within }
 import ./terms {
-  apps_of, counted_copies, has_companions, held_on, is_blocked, is_only_copy_of_companion,
-  outdated_on, unplaced_apps,
+  apps_of, could_start, counted_copies, has_companions, held_on, is_blocked, is_current,
+  is_only_copy_of_companion, outdated_on, reachable_hosts, staying_on, unplaced_apps,
 }
 
 // What a developer is shown as starting is just what the hosts are told to start.
@@ -33,24 +34,33 @@ pub fn expect_no_copy_stranded(cluster: Cluster) {
   for _, host in cluster.hosts {
     for process in host.processes {
       app = process.template.app
-      if not is_blocked(host, process) or is_only_copy_of_companion(host, app) or host.is_draining {
-        continue
-      }
-
+      if not is_blocked(host, process) or host.is_draining { continue }
+      if is_only_copy_of_companion(host, app) { continue }
       for _, other in cluster.hosts {
-        // Its move could let a waiting copy displace a companion's replacement. That update would
-        // then go on, and keep it from starting there too.
-        is_next = process.template.companions.any(
-          it => not outdated_on(cluster, other, it).is_empty() and not held_on(host, it).is_empty()
-        )
-        may_displace = unplaced.any(it => process.template.companions.any(companion => {
-          cluster.apps[it].priority > cluster.apps[companion].priority
-        }))
-
-        expect not could_start_at_once(cluster, other, app, unplaced) or (is_next and may_displace)
+        expect not could_start_at_once(cluster, other, app, unplaced)
+          or would_be_blocked_again(cluster, process, host, other)
       }
     }
   }
+}
+
+// A copy is stopped as blocked only if it couldn't start. Each such has a replacement that has
+// started, unless that waits with a follower.
+pub fn expect_truly_blocked(change: Change, host: Str, process: Process) {
+  app = process.template.app
+  was = change.as_it_was(host, process)
+  expect not was.is_running
+  expect is_blocked(change.before.hosts[host], was)
+    or not could_start(change.after.hosts[host], process)
+    or change.may_have_spared_its_blocker(host, app)
+
+  replacements = reachable_hosts(change.after).sum(other => {
+    is_followed = staying_on(change.after, other).any(it => it.template.companions.has(app))
+    change.arrivals(other)
+      .count(it => it.template.app == app and (it.stage is :active or is_followed))
+  })
+
+  expect change.stopped_alike(process).size <= replacements
 }
 
 // It needs room beside all that's there, even what's stopping, and no companion that has to wait.
@@ -65,4 +75,24 @@ fn could_start_at_once(cluster: Cluster, host: Host, name: Name, available: [Nam
         it => it.template.avoid.has(app) or cluster.apps[app].avoid.has(it.template.app)
       )
   })
+}
+
+// ---- Exceptions ----
+
+// If it left, a waiting copy could displace its companion's replacement. That update would then go
+// on, and keep it from starting on the other host too.
+fn would_be_blocked_again(cluster: Cluster, process: Process, host: Host, other: Host) -> Bool {
+  companions = process.template.companions
+  is_next = companions.any(
+    it => not outdated_on(cluster, other, it).is_empty() and not held_on(host, it).is_empty()
+  )
+
+  is_next and unplaced_apps(cluster).any(it => companions.any(companion => {
+    cluster.apps[it].priority > cluster.apps[companion].priority
+  }))
+}
+
+// The plan's own update of a companion may be what blocked it, and be called off once it has left.
+fn Change.may_have_spared_its_blocker(self, host: Str, app: Name) -> Bool {
+  @undisturbed(host).any(it => @depends(app, it.template.app) and not is_current(@after, it))
 }

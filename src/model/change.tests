@@ -1,7 +1,7 @@
 // The terms in which the rules are stated, for what one plan did.
 import ../host { Process }
 import ../planner { Cluster }
-import ./terms { is_current, moving_copies, staying_on }
+import ./terms { is_current, moving_copies, reachable_hosts, staying_on }
 
 // What one plan did. `ended` is the host whose drain had just ended, if one had.
 pub data Change { before: read Cluster, after: read Cluster, ended: Text? }
@@ -10,12 +10,24 @@ pub fn Change.was_staying(self, host: Str, process: Process) -> Bool {
   staying_on(@before, host).any(it => it.id == process.id)
 }
 
+pub fn Change.as_it_was(self, host: Str, process: Process) -> Process {
+  copy (@before.hosts[host].process(process.id) else panic("it was staying"))
+}
+
 pub fn Change.stopped(self, host: Str) -> List<Process> {
   @after.hosts[host].processes.filter(it => it.stage is :stopping(_) and @was_staying(host, it))
 }
 
 pub fn Change.updated(self, host: Str) -> List<Process> {
   @stopped(host).filter(it => it.stage is :stopping(:outdated))
+}
+
+// The processes on any host that were stopped for the same reason as this one, and are of its
+// application.
+pub fn Change.stopped_alike(self, process: Process) -> List<Process> {
+  reachable_hosts(@after)
+    .flat_map(host => @stopped(host))
+    .filter(it => it.template.app == process.template.app and it.stage == process.stage)
 }
 
 // The processes that were staying before it, and still are.
@@ -58,15 +70,4 @@ pub fn Change.has_become_replacement(self, process: Process) -> Bool {
     and moving_copies(@after, process.template.app).any(it => it.replacement == process)
     and not moving_copies(@before, process.template.app)
       .any(it => it.replacement?.id == process.id and it.leaving[0].move == process.move)
-}
-
-// Whether it was a replacement on a host that's draining too, and so no copy of its own.
-pub fn Change.is_left_over(self, process: Process) -> Bool {
-  moving_copies(@before, process.template.app).any(moving => {
-    moving.leaving.any(it => it.id == process.id) and moving.leaving.any(it => {
-      it.id != process.id and not @after.hosts.any((_, host) => {
-        host.process(it.id)?.stage == :stopping(:not_needed)
-      })
-    })
-  })
 }

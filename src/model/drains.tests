@@ -1,13 +1,30 @@
 // The rules on emptying a draining host. Those on ending a drain are in surplus.tests.
 import ../app { Name }
 import ../explain
+import ../host { Process }
 import ../planner { Cluster }
 import ./change { Change }
 import ./reasons { expect_true_reason_to_stay, expect_true_reasons }
 import ./room { could_be_placed, could_bring_companions }
 import ./terms {
   apps_of, copies_on, counted_copies, draining_hosts, held_on, is_oldest_copy_of_companion,
-  is_same_copy, moving_copies, open_hosts, staying, staying_on, unplaced_apps,
+  is_same_copy, moving_copies, open_hosts, reachable_hosts, staying, staying_on, unplaced_apps,
+}
+
+// A copy is stopped as drained only once a replacement of its own is running, and no follower is
+// stopped for want of it.
+pub fn expect_truly_drained(change: Change, host: Str, process: Process) {
+  cluster = change.after
+  app = process.template.app
+  expect cluster.hosts[host].is_draining and process.move is not none
+  stopped = reachable_hosts(cluster).flat_map(other => change.stopped(other))
+  expect stopped.count(it => it.move == process.move and it.stage == process.stage) == 1
+  expect copies_on(cluster, open_hosts(cluster), app)
+    .any(it => it.move == process.move and it.is_running)
+
+  expect apps_of(staying_on(cluster, host)).has(app) or not change.stopped(host).any(it => {
+    it.stage is :stopping(:companion_gone) and it.template.companions == [app]
+  })
 }
 
 // A drain has gone as far as it can, and what holds it up is explained.
@@ -92,30 +109,18 @@ pub fn expect_needed_companions_brought(change: Change) {
           and change.undisturbed(host).any(it => it.template.companions.has(name))
       })
 
-      // A process that's spared there may have taken the follower's room.
       expect not (is_new and was_needed) or change.after.hosts.any((host_name, host) => {
         host.processes.has(replacement)
           and (staying(host).any(it => it.template.companions.has(name))
-            or change.arrivals(host_name)
-              .any(it => change.before.hosts[host_name].process(it.id) is not none))
+            or change.has_spared_any(host_name))
       })
     }
   }
 }
 
-// Whether a copy is still staying on this draining host, though its replacement is running.
-pub fn has_arrived_move(cluster: Cluster, host: Str) -> Bool {
-  staying_on(cluster, host).any(process => {
-    moving_copies(cluster, process.template.app)
-      .any(it => it.leaving.has(process) and it.replacement?.is_running == true)
-  })
-}
+// ---- Exceptions ----
 
-// Whether a follower is running beside the replacement of a copy on this draining host.
-pub fn has_followed_move(cluster: Cluster, host: Str) -> Bool {
-  staying_on(cluster, host).any(process => open_hosts(cluster).any(other => {
-    there = staying_on(cluster, other)
-    there.any(it => is_same_copy(it, process))
-      and there.any(it => it.is_running and it.template.companions.has(process.template.app))
-  }))
+// A process that's spared on the host may have taken the follower's room.
+fn Change.has_spared_any(self, host: Str) -> Bool {
+  @arrivals(host).any(it => @before.hosts[host].process(it.id) is not none)
 }

@@ -94,6 +94,23 @@ pub fn is_same_copy(one: Process, other: Process) -> Bool {
   one.id == other.id or (one.move is not none and one.move == other.move)
 }
 
+// Whether a copy is still staying on this draining host, though its replacement is running.
+pub fn has_arrived_move(cluster: Cluster, host: Str) -> Bool {
+  staying_on(cluster, host).any(process => {
+    moving_copies(cluster, process.template.app)
+      .any(it => it.leaving.has(process) and it.replacement?.is_running == true)
+  })
+}
+
+// Whether a follower is running beside the replacement of a copy on this draining host.
+pub fn has_followed_move(cluster: Cluster, host: Str) -> Bool {
+  staying_on(cluster, host).any(process => open_hosts(cluster).any(other => {
+    there = staying_on(cluster, other)
+    there.any(it => is_same_copy(it, process))
+      and there.any(it => it.is_running and it.template.companions.has(process.template.app))
+  }))
+}
+
 // One process for each copy. One that's on the move is the old one, until its replacement runs.
 pub fn counted_copies(cluster: Cluster, app: Name) -> List<Process> {
   moving = moving_copies(cluster, app)

@@ -12,8 +12,23 @@ import ./terms {
   outdated_on, reachable_hosts, staying, unplaced_apps,
 }
 
+// A copy is stopped as outdated only if it is, and one at a time.
+pub fn expect_truly_updated(change: Change, host: Str, process: Process) {
+  app = process.template.app
+  expect change.stopped_alike(process).size == 1 and not is_current(change.after, process)
+  expect_safe_update(change, app)
+
+  // Spreading never takes a follower's last running companion to another host.
+  is_followed = change.undisturbed(host).any(it => it.template.companions.has(app))
+  if change.after.apps[app].spread and is_followed and process.is_running {
+    others = change.undisturbed(host).filter(it => it.is_running)
+      + change.stopped(host).filter(it => it.is_running and it.stage is :stopping(:displaced(_)))
+    expect apps_of(others + change.arrivals(host)).has(app)
+  }
+}
+
 // An old copy is stopped only once the last replacement is running, and its own has a place.
-pub fn expect_safe_update(change: Change, app: Name) {
+fn expect_safe_update(change: Change, app: Name) {
   hosts = reachable_hosts(change.after)
   for process in hosts.flat_map(host => change.undisturbed(host)) {
     // It's the replacement that an update goes by, if a copy on a draining host has one.
@@ -48,8 +63,7 @@ pub fn expect_only_given_up_copies_awaited(change: Change) {
 }
 
 // In a cluster that's at rest, an old copy is left only if its replacement has nowhere to go. One
-// that's a companion has to be replaced on its own host, and a more important follower that's
-// waiting might take the replacement's place.
+// that's a companion has to be replaced on its own host.
 pub fn expect_updates_done(cluster: Cluster) {
   for name, host in cluster.hosts {
     for process in host.processes {
@@ -66,35 +80,6 @@ pub fn expect_updates_done(cluster: Cluster) {
       )
     }
   }
-}
-
-fn has_waiting_follower(cluster: Cluster, above: Int) -> Bool {
-  cluster.apps.any((name, app) => {
-    app.priority > above
-      and not app.share_host_with.is_empty()
-      and count_copies(cluster, Name(name)) < app.copies
-  })
-}
-
-// Whether a drain has left the update waiting for a copy that has no place, or for the replacement
-// of an outdated one that isn't running.
-fn awaits_replacement(cluster: Cluster, app: Name) -> Bool {
-  cluster.hosts.any((_, host) => host.given_up.has(app))
-    or moving_copies(cluster, app).any(moving => {
-      moving.replacement is none
-        and moving.leaving.any(it => not it.is_running and not is_current(cluster, it))
-    })
-}
-
-// Whether an outdated copy may be replaced only on its own host. That's the oldest beside a
-// follower, unless they're spread. Then it's the last that's running there, if any is.
-fn has_to_stay(cluster: Cluster, host: Host, process: Process) -> Bool {
-  app = process.template.app
-  if not staying(host).any(it => it.template.companions.has(app)) { return false }
-  copies = staying(host).filter(it => it.template.app == app)
-  running = copies.filter(it => it.is_running)
-  if cluster.apps[app].spread and not running.is_empty() { return running == [process] }
-  copies[0] == process
 }
 
 // After a plan, an update that has no replacement on its way has stalled. Every host then has to
@@ -142,22 +127,58 @@ fn Change.expect_true_reasons_to_stall(self, host: Host, name: Name, reasons: [R
     [:updated_on_own_host] => expect outdated.is_empty() and cluster.hosts.all((_, other) => {
       outdated_on(cluster, other, name).all(it => has_to_stay(cluster, other, it))
     })
-    [:held_back] => {
-      priority = cluster.apps[name].priority
-
-      // The more important copy may be waiting still, or have been placed by this plan.
-      arrivals = apps_of(reachable_hosts(cluster).flat_map(other => @arrivals(other)))
-      has_greater = (unplaced_apps(cluster) + arrivals).any(it => @priority(it) > priority)
-      could_be_spared = (@before.hosts.values() + cluster.hosts.values()).any(other => {
-        other.processes.any(it => it.template.app == name and it.may_resume())
-      })
-
-      // A surplus copy may be stopped, and then spared as a drain's replacement, in one plan.
-      was_spared = copies_on(cluster, open_hosts(cluster), name)
-          .any(it => @has_become_replacement(it))
-        and count_copies(@before, name) > cluster.apps[name].copies
-      expect has_greater or could_be_spared or was_spared
-    }
+    [:held_back] =>
+      expect @has_greater_copy(name) or @could_be_spared(name) or @was_spared_as_replacement(name)
     else => panic("this isn't why an update doesn't use a host that has room")
   }
+}
+
+// Whether a drain has left the update waiting for a copy that has no place, or for the replacement
+// of an outdated one that isn't running.
+fn awaits_replacement(cluster: Cluster, app: Name) -> Bool {
+  cluster.hosts.any((_, host) => host.given_up.has(app))
+    or moving_copies(cluster, app).any(moving => {
+      moving.replacement is none
+        and moving.leaving.any(it => not it.is_running and not is_current(cluster, it))
+    })
+}
+
+// Whether an outdated copy may be replaced only on its own host. That's the oldest beside a
+// follower, unless they're spread. Then it's the last that's running there, if any is.
+fn has_to_stay(cluster: Cluster, host: Host, process: Process) -> Bool {
+  app = process.template.app
+  if not staying(host).any(it => it.template.companions.has(app)) { return false }
+  copies = staying(host).filter(it => it.template.app == app)
+  running = copies.filter(it => it.is_running)
+  if cluster.apps[app].spread and not running.is_empty() { return running == [process] }
+  copies[0] == process
+}
+
+// Whether a more important copy is waiting still, or has been placed by this plan.
+fn Change.has_greater_copy(self, app: Name) -> Bool {
+  arrivals = apps_of(reachable_hosts(@after).flat_map(host => @arrivals(host)))
+  (unplaced_apps(@after) + arrivals).any(it => @priority(it) > @priority(app))
+}
+
+fn Change.could_be_spared(self, app: Name) -> Bool {
+  (@before.hosts.values() + @after.hosts.values()).any(host => {
+    host.processes.any(it => it.template.app == app and it.may_resume())
+  })
+}
+
+// ---- Exceptions ----
+
+// A more important follower that's waiting might take a replacement's place.
+fn has_waiting_follower(cluster: Cluster, above: Int) -> Bool {
+  cluster.apps.any((name, app) => {
+    app.priority > above
+      and not app.share_host_with.is_empty()
+      and count_copies(cluster, Name(name)) < app.copies
+  })
+}
+
+// A surplus copy may be stopped, and then spared as a drain's replacement, in one plan.
+fn Change.was_spared_as_replacement(self, app: Name) -> Bool {
+  copies_on(@after, open_hosts(@after), app).any(it => @has_become_replacement(it))
+    and count_copies(@before, app) > @after.apps[app].copies
 }
