@@ -1,11 +1,13 @@
 // The rules in NOTES.md and README.md, written plainly and by brute force, for the random histories
 // to test. They share no logic with the planner or with the audit. This file lists them, and model/
-// has a file for each topic.
+// has a file for each topic. Each of those begins with its rules, and ends with any exceptions,
+// which are the orders of a plan's steps in which a rule is allowed to give way.
 import ./model/blocked
 import ./model/change { Change }
 import ./model/companions
 import ./model/drains
 import ./model/placing
+import ./model/reasons
 import ./model/spread
 import ./model/stops
 import ./model/surplus
@@ -33,6 +35,7 @@ pub fn expect_rules_of_plan(change: Change) {
 pub fn expect_rules_of_cluster(cluster: Cluster) {
   for _, host in cluster.hosts { placing.expect_fewest_victims(host, cluster) }
   placing.expect_no_copy_waits_in_vain(cluster)
+  reasons.expect_waiting_copies_explained(cluster)
   blocked.expect_starting_copies_told(cluster)
   blocked.expect_no_copy_stranded(cluster)
   drains.expect_no_drain_waits_in_vain(cluster)

@@ -20,7 +20,8 @@ pub fn expect_no_follower_shut_out(change: Change) {
       // NOTES.md has the cases in which a lesser follower keeps the companion.
       expect not could_bring_companions(change.after, host, follower, unplaced + idle)
         or change.fits_only_after_update(name, follower)
-        or change.has_late_companion(follower)
+        or change.has_lesser_displaced_companion(follower)
+        or change.has_lesser_brought_companion(follower)
     }
   }
 }
@@ -29,11 +30,7 @@ pub fn expect_no_follower_shut_out(change: Change) {
 fn Change.idle_companions(self, follower: Name, below: Int) -> List<Name> {
   @after.apps.keys().map(name => Name(name)).filter(name => {
     @depends(follower, name) and reachable_hosts(@after).any(host => {
-      // A companion whose stop was called off needed it there, even if that one is now updated.
-      has_spared_one = not apps_of(staying_on(@before, host)).has(name)
-        and @updated(host)
-          .any(it => @depends(follower, it.template.app) and @depends(it.template.app, name))
-      @has_idle_new_copy(host, name, below) and not has_spared_one
+      @has_idle_new_copy(host, name, below) and not @was_needed_by_spared(host, name, follower)
     })
   })
 }
@@ -53,6 +50,12 @@ fn Change.has_idle_new_copy(self, host: Str, app: Name, priority: Int) -> Bool {
     and not copies_on(@before, @before.hosts.keys(), app).any(it => it.stage is :reserved)
 }
 
+fn Change.lesser_arrivals(self, host: Str, than: Name) -> List<Name> {
+  apps_of(@arrivals(host)).filter(it => @priority(it) < @priority(than))
+}
+
+// ---- Exceptions ----
+
 // Whether the follower wouldn't fit, if the lesser copies whose updates began there had kept their
 // size. Only a companion can make that difference, since it could displace any other.
 fn Change.fits_only_after_update(self, name: Str, follower: Name) -> Bool {
@@ -69,23 +72,31 @@ fn Change.fits_only_after_update(self, name: Str, follower: Name) -> Bool {
   })
 }
 
-// Whether one of the follower's companions could be had only after a lesser copy's turn. That copy
-// has displaced it, or is a drain's replacement and has brought it.
-fn Change.has_late_companion(self, follower: Name) -> Bool {
-  reachable_hosts(@after).any(host => {
-    lesser = apps_of(@arrivals(host)).filter(it => @priority(it) < @priority(follower))
-    @stopped(host).any(it => {
-      @depends(follower, it.template.app)
-        and lesser.any(by => it.stage == :stopping(:displaced(by)))
-    })
-      or @arrivals(host).any(it => {
-        app = it.template.app
-        @depends(follower, app)
-          and lesser.any(other => @depends(other, app))
-          and moving_copies(@after, app).any(
-            moving => moving.replacement == it
-              and is_oldest_copy_of_companion(@after, moving.leaving[0])
-          )
-      })
-  })
+// One of the follower's companions could be had only once a lesser copy had displaced it.
+fn Change.has_lesser_displaced_companion(self, follower: Name) -> Bool {
+  reachable_hosts(@after).any(host => @stopped(host).any(it => {
+    @depends(follower, it.template.app)
+      and @lesser_arrivals(host, follower).any(by => it.stage == :stopping(:displaced(by)))
+  }))
+}
+
+// One could be had only once a lesser copy, as a drain's replacement, had brought it.
+fn Change.has_lesser_brought_companion(self, follower: Name) -> Bool {
+  reachable_hosts(@after).any(host => @arrivals(host).any(it => {
+    app = it.template.app
+    @depends(follower, app)
+      and @lesser_arrivals(host, follower).any(other => @depends(other, app))
+      and moving_copies(@after, app).any(
+        moving => moving.replacement == it
+          and is_oldest_copy_of_companion(@after, moving.leaving[0])
+      )
+  }))
+}
+
+// Another of the follower's companions had its stop called off, and needed the new copy there, even
+// if that one has since been stopped for its update.
+fn Change.was_needed_by_spared(self, host: Str, app: Name, follower: Name) -> Bool {
+  not apps_of(staying_on(@before, host)).has(app)
+    and @updated(host)
+      .any(it => @depends(follower, it.template.app) and @depends(it.template.app, app))
 }

@@ -1,16 +1,13 @@
 // The rules on where copies go, and what they may displace.
 import ../app { Name, Template }
-import ../explain
 import ../fit
 import ../host { Host, Offer, Process }
 import ../planner { Cluster }
-import ../views
 import ./change { Change }
-import ./reasons { expect_true_reason_to_stay, expect_true_reasons }
-import ./room { could_all_join, could_be_placed, could_bring_companions, group_on, is_within }
+import ./room { could_all_join, could_bring_companions, group_on, is_within }
 import ./terms {
-  apps_of, copies_on, count_copies, counted_copies, has_companions, held_on, moving_copies,
-  must_avoid, reachable_hosts, staying, staying_on, unplaced_apps,
+  apps_of, copies_on, count_copies, has_companions, moving_copies, must_avoid, reachable_hosts,
+  staying, staying_on, unplaced_apps,
 }
 
 pub fn expect_within(processes: [Process], offer: Offer) { expect is_within(processes, offer) }
@@ -35,43 +32,16 @@ pub fn expect_declared_rules(cluster: Cluster) {
   }
 }
 
+// No application has too many copies, and none has too few while a host could take one.
 pub fn expect_no_copy_waits_in_vain(cluster: Cluster) {
   reachable = cluster.hosts.values().filter(host => host.contact is not :lost)
   placed = apps_of(reachable.flat_map(host => staying(host)))
   expect placed.all(name => cluster.apps.has(name))
-  for key, app in cluster.apps {
-    name = Name(key)
-    count = count_copies(cluster, name)
-    expect count <= app.copies
-    if count < app.copies {
-      unplaced = unplaced_apps(cluster)
-      expect not reachable.any(host => could_bring_companions(cluster, host, name, unplaced))
-    }
-
-    held_up = app.copies - count + reachable.sum(host => waiting_on(cluster, host, name).size)
-    reserved_on = reachable.filter(host => not waiting_on(cluster, host, name).is_empty())
-    waiting = explain.waiting(cluster, name)
-    expect (waiting?.copies else 0) == held_up
-    expect views.counts_by_app(cluster.apps, cluster.hosts)[name].waiting == held_up
-    if waiting is some(found) {
-      expect found.hosts.map(it => copy it.host) == cluster.hosts.keys()
-      for verdict in found.hosts {
-        expect not verdict.reasons.is_empty()
-        host = cluster.hosts[verdict.host]
-        expect verdict.reserved == waiting_on(cluster, host, name).size
-        if count == app.copies and (verdict.reserved > 0 or could_be_placed(cluster, host, name)) {
-          expect_true_reason_to_stay(cluster, host, name, verdict.reasons, reserved_on)
-        } else {
-          expect_true_reasons(cluster, host, name, verdict.reasons)
-        }
-      }
-    }
+  unplaced = unplaced_apps(cluster)
+  for name, app in cluster.apps { expect count_copies(cluster, Name(name)) <= app.copies }
+  for name in unplaced {
+    expect not reachable.any(host => could_bring_companions(cluster, host, name, unplaced))
   }
-}
-
-// Those of them that count as its copies.
-fn waiting_on(cluster: Cluster, host: Host, app: Name) -> List<Process> {
-  held_on(host, app).filter(it => counted_copies(cluster, app).has(it))
 }
 
 // Whichever application came to this host next, with the companions that it lacks there, its
@@ -112,23 +82,29 @@ pub fn expect_no_place_stolen(change: Change) {
       has_left = copies_on(change.before, [copy host], name)
         .any(it => not change.undisturbed(host).any(kept => kept.id == it.id))
 
-      // One that was in breach of its own rules needn't be restarted to take a reserved place. Nor
-      // need one whose companion was, since it would bring that back.
-      were_there = apps_of(staying_on(change.before, host))
-      has_stayed = change.undisturbed(host).any(it => {
-        change.priority(it.template.app) > app.priority
-          and staying_on(change.after, host).any(member => {
-            Template { avoid, companions, .. } = member.template
-            (member.id == it.id or change.depends(it.template.app, member.template.app))
-              and (avoid.has(name) or companions.any(companion => not were_there.has(companion)))
-          })
-      })
-
-      // A follower can come late in a plan, and take a place that a reservation had just moved to.
-      (has_left and has_stayed) or change.arrivals(host).any(it => {
-        change.priority(it.template.app) > app.priority
-          and (has_left or not it.template.companions.is_empty())
-      })
+      greater = change.arrivals(host).filter(it => change.priority(it.template.app) > app.priority)
+      (has_left and (not greater.is_empty() or change.has_greater_stayed_on(host, name)))
+        or has_late_follower(greater)
     })
   }
+}
+
+// ---- Exceptions ----
+
+// A more important process that was in breach of its own rules needn't be restarted to take a
+// reserved place. Nor need one whose companion was, since it would bring that back.
+fn Change.has_greater_stayed_on(self, host: Str, app: Name) -> Bool {
+  were_there = apps_of(staying_on(@before, host))
+  @undisturbed(host).any(it => {
+    @priority(it.template.app) > @priority(app) and staying_on(@after, host).any(member => {
+      Template { avoid, companions, .. } = member.template
+      (member.id == it.id or @depends(it.template.app, member.template.app))
+        and (avoid.has(app) or companions.any(companion => not were_there.has(companion)))
+    })
+  })
+}
+
+// A follower can come late in a plan, and take a place that a reservation was just relocated to.
+fn has_late_follower(arrivals: [Process]) -> Bool {
+  arrivals.any(it => not it.template.companions.is_empty())
 }

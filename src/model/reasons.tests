@@ -1,10 +1,42 @@
 // The rules on what a host may say of a copy that's waiting.
 import ../app { Name }
+import ../explain
 import ../fit { Reason }
-import ../host { Host, Load }
+import ../host { Host, Load, Process }
 import ../planner { Cluster }
-import ./room { could_join, ways_to_displace }
-import ./terms { apps_of, has_companions, held_on, is_only_copy_of_companion, must_avoid, staying }
+import ../views
+import ./room { could_be_placed, could_join, ways_to_displace }
+import ./terms {
+  apps_of, count_copies, counted_copies, has_companions, held_on, is_only_copy_of_companion,
+  must_avoid, staying,
+}
+
+// Each copy that has no place, or has to wait for its place, is counted as waiting. Every host then
+// gives true reasons.
+pub fn expect_waiting_copies_explained(cluster: Cluster) {
+  reachable = cluster.hosts.values().filter(host => host.contact is not :lost)
+  for key, app in cluster.apps {
+    name = Name(key)
+    unplaced = app.copies - count_copies(cluster, name)
+    held_up = unplaced + reachable.sum(host => waiting_on(cluster, host, name).size)
+    reserved_on = reachable.filter(host => not waiting_on(cluster, host, name).is_empty())
+    waiting = explain.waiting(cluster, name)
+    expect (waiting?.copies else 0) == held_up
+    expect views.counts_by_app(cluster.apps, cluster.hosts)[name].waiting == held_up
+    verdicts = copy (waiting else continue).hosts
+    expect verdicts.map(it => copy it.host) == cluster.hosts.keys()
+    for verdict in verdicts {
+      expect not verdict.reasons.is_empty()
+      host = cluster.hosts[verdict.host]
+      expect verdict.reserved == waiting_on(cluster, host, name).size
+      if unplaced == 0 and (verdict.reserved > 0 or could_be_placed(cluster, host, name)) {
+        expect_true_reason_to_stay(cluster, host, name, verdict.reasons, reserved_on)
+      } else {
+        expect_true_reasons(cluster, host, name, verdict.reasons)
+      }
+    }
+  }
+}
 
 // Each reason that a host gives for rejecting an unplaced copy has to be true.
 pub fn expect_true_reasons(cluster: Cluster, host: Host, name: Name, reasons: [Reason]) {
@@ -88,4 +120,9 @@ pub fn expect_true_reason_to_stay(
     [:reserved_elsewhere] => expect has_room and not is_needed
     else => panic("this isn't why a copy stays where it's reserved")
   }
+}
+
+// The processes that have to wait for their place there, and count as the application's copies.
+fn waiting_on(cluster: Cluster, host: Host, app: Name) -> List<Process> {
+  held_on(host, app).filter(it => counted_copies(cluster, app).has(it))
 }

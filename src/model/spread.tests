@@ -14,13 +14,7 @@ pub fn expect_copies_spread(change: Change) {
   for key, app in change.after.apps {
     if not app.spread { continue }
     name = Name(key)
-    was_waiting = change.before.hosts.any((_, host) => not held_on(host, name).is_empty())
-      or change.after.hosts.any((host_name, host) => host.processes.any(it => {
-        it.template.app == name
-          and it.stage is :stopping(:host_blocked)
-          and change.before.hosts[host_name].process(it.id)?.is_stop_sent == false
-      }))
-
+    was_waiting = change.may_have_relocated(name)
     for host in hosts {
       copies = copies_on(change.after, [copy host], name)
       added = copies.count(it => change.before.hosts[host].process(it.id) is none)
@@ -53,11 +47,7 @@ pub fn expect_nothing_displaced_to_spread(change: Change) {
         continue
       }
 
-      // A new copy may have held the room until a follower took it along, as it can with no spread.
-      has_brought = change.arrivals(name).any(it => change.depends(by, it.template.app))
-      is_followed =
-        hosts.any(other => change.arrivals(other).any(it => change.depends(it.template.app, by)))
-      if has_brought or is_followed { continue }
+      if change.is_in_new_group(name, by) { continue }
       expect not hosts.any(
         other => other != name and change.had_room(other, Name(by), at_once: false)
       )
@@ -85,12 +75,7 @@ fn Change.had_room(self, name: Str, app: Name, at_once: Bool) -> Bool {
     host.processes + was.processes.filter(it => host.process(it.id) is none)
   ).filter(it => at_once or it.is_staying() or @was_staying(name, it) or is_newly_outdated(it))
 
-  // A process may be spared late in a plan, in place of a new copy that had taken room there.
-  for spared in @arrivals(name).filter(it => was.process(it.id) is not none) {
-    template = @after.apps[spared.template.app].template(spared.template.app)
-    in_the_way.push(Process { ..spared, template: Frozen.of(template) })
-  }
-
+  in_the_way += @held_for_spared(name)
   ready = @undisturbed(name).filter(it => not at_once or was.process(it.id)?.stage == :active)
   declared = @after.apps[app]
   takes_copies(host)
@@ -98,6 +83,17 @@ fn Change.had_room(self, name: Str, app: Name, at_once: Bool) -> Bool {
     and has_companions(@after, app, apps_of(ready))
     and not in_the_way.any(it => it.template.avoid.has(app) or declared.avoid.has(it.template.app))
 }
+
+// Such a process may have been spared by the plan, and then stopped again for its update.
+fn is_newly_outdated(process: Process) -> Bool {
+  process.stage is :stopping(:outdated) and not process.is_stop_sent
+}
+
+fn unsent_victims(host: Host) -> List<Process> {
+  host.processes.filter(it => it.stage is :stopping(:displaced(_)) and not it.is_stop_sent)
+}
+
+// ---- Exceptions ----
 
 // Whether an outdated copy of a companion has gone from a host where something needed it, and no
 // other was running.
@@ -112,11 +108,27 @@ fn Change.is_updated_for_follower(self, name: Str, app: Name) -> Bool {
     })
 }
 
-// Such a process may have been spared by the plan, and then stopped again for its update.
-fn is_newly_outdated(process: Process) -> Bool {
-  process.stage is :stopping(:outdated) and not process.is_stop_sent
+// A copy that's reserved or blocked leaves only for a host that can start it at once.
+fn Change.may_have_relocated(self, app: Name) -> Bool {
+  @before.hosts.any((_, host) => not held_on(host, app).is_empty())
+    or @after.hosts.any((name, host) => host.processes.any(it => {
+      it.template.app == app
+        and it.stage is :stopping(:host_blocked)
+        and @before.hosts[name].process(it.id)?.is_stop_sent == false
+    }))
 }
 
-fn unsent_victims(host: Host) -> List<Process> {
-  host.processes.filter(it => it.stage is :stopping(:displaced(_)) and not it.is_stop_sent)
+// A copy that has brought a companion, or that a new follower needs, may displace though another
+// host has room. A new copy may have held that until a follower took it along, as with no spread.
+fn Change.is_in_new_group(self, host: Str, app: Str) -> Bool {
+  @arrivals(host).any(it => @depends(app, it.template.app))
+    or open_hosts(@after).any(other => @arrivals(other).any(it => @depends(it.template.app, app)))
+}
+
+// A process may be spared late in a plan, in place of a new copy that had taken room there.
+fn Change.held_for_spared(self, host: Str) -> List<Process> {
+  @arrivals(host).filter(it => @before.hosts[host].process(it.id) is not none).map(spared => {
+    app = spared.template.app
+    Process { ..copy spared, template: Frozen.of(@after.apps[app].template(app)) }
+  })
 }
