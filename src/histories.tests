@@ -1,5 +1,24 @@
 // Runs random histories of declarations, failures and check-ins, and tests the rules in NOTES.md
 // after every event.
+//
+// If a random test has just failed, see whether it's a known failure. These five histories fail
+// today, each at the check below it, and other seeds may fail in the same ways. It isn't known
+// whether the planner or the model is at fault, so don't loosen a check to pass one.
+//
+//   run_history(24_251, has_drains: true)
+//   run_history(45_202, has_drains: true, has_spread: true)
+//     expect_no_worse_copy_kept, in model/surplus.tests. A copy is stopped as surplus, and one of
+//     less worth is kept though no follower needs it.
+//   run_history(35_683, has_drains: true, has_spread: true)
+//     expect_no_place_stolen, in model/placing.tests. An application loses a place, and no more
+//     important copy has come to it.
+//   run_history(52_486, has_drains: true, has_spread: true)
+//     expect_no_needless_stop, in model/stops.tests. A stop that could be called off isn't.
+//   run_maintenance(3_912, has_spread: true)
+//     expect_needed_companions_brought, in model/drains.tests. A companion that's needed on its
+//     draining host gets a replacement with no follower beside it.
+//
+// Keep those seeds in this comment, since generated inputs lean toward the numbers in the code.
 import random
 import ./app as declarations { Amount, App, Command, Copies, Name, Names, Priority }
 import ./fleet { Fleet }
@@ -244,14 +263,6 @@ test "the rules hold through many fixed histories with drains" {
   for seed in 0..500 { run_history(u64(seed), has_drains: true) }
 }
 
-// The first four each found a bug, and the rest reach the model's rarer exceptions.
-test "the rules hold through some rare histories with drains" {
-  run_history(
-    each(10_994, 57_795, 85_181, 95_850, 31, 1_260, 12_720, 17_450, 21_516, 89_965),
-    has_drains: true,
-  )
-}
-
 test "the rules hold through any history with spread" (seed: u64, has_drains: Bool) {
   run_history(seed, has_drains, has_spread: true)
 }
@@ -341,12 +352,6 @@ test "no drain makes an update take down a second copy, in many fixed histories"
   for seed in 0..300 { run_updates_in_maintenance(u64(seed)) }
 }
 
-// In the first, a drain ends and an update's replacement goes with a companion. The rest reach the
-// model's exceptions.
-test "no drain makes an update take down a second copy, in some rare histories" {
-  run_updates_in_maintenance(each(26_601, 24_480, 39_084))
-}
-
 // Small applications share hosts, and drains are ended at every stage, often when they're held.
 fn run_abandoned_drains(seed: u64) {
   var world = World { ..World(seed), avoids_one_in: 50, follows_one_in: 2 }
@@ -373,11 +378,6 @@ test "the rules hold when any drains are ended halfway" (seed: u64) { run_abando
 test "the rules hold when many drains are ended halfway" {
   set_time_limit(120s)
   for seed in 0..300 { run_abandoned_drains(u64(seed)) }
-}
-
-// In the first three, a companion has two replacements. The rest reach the model's exceptions.
-test "the rules hold when some rare drains are ended halfway" {
-  run_abandoned_drains(each(4_310, 9_879, 12_653, 4_627, 5_931))
 }
 
 // A companion is running, and gets more copies and followers. Drains then begin and end faster than
@@ -413,21 +413,6 @@ test "the rules hold when many drains come faster than check-ins" {
   for seed in 0..300 { run_hasty_drains(u64(seed)) }
 }
 
-// In the first, the stop that blocked a copy is called off once that has moved. In the second, a
-// victim that would be blocked could take the place of a blocked copy's replacement. The rest reach
-// the model's exceptions.
-test "the rules hold through some rare histories in which a stop blocks a copy" {
-  run_history(2_270)
-  for seed in [1_671, 5_142] { run_history(u64(seed), has_drains: true) }
-  for seed in [4_568, 14_398] {
-    run_history(u64(seed), has_drains: seed % 7 < 4, has_spread: true)
-  }
-}
-
-test "an update is held back for a copy that the same plan places" {
-  run_history(each(62_204, 9_900_683_783_891_505_761))
-}
-
 // A history seldom loses a companion and its follower together, so these each begin with that.
 test "the rules hold when a host with companions is lost, and comes back" {
   set_time_limit(120s)
@@ -457,4 +442,63 @@ test "the rules hold when a greater and a lesser follower are waiting for one co
     world.fleet.declare("a", App { ..world.random_app(0), copies: 1, memory: 1, priority: 1 })
     world.expect_rules()
   }
+}
+
+// ---- Rare histories ----
+
+// A comment that's just a name is the exception in model/ without which that history fails. A
+// change to the planner can send a seed down another path, so check that before you rely on it.
+
+test "the rules hold through some rare histories with drains" {
+  seed: u64 = each(
+    10_994,  // This and the next three each found a bug when drains were new.
+    57_795,
+    85_181,
+    95_850,
+    31,      // fits_only_after_update
+    1_260,   // has_just_drained, or else has_lost_last_place
+    17_450,  // was_outrun
+    21_516,  // was_needed_by_spared
+    89_965,  // was_spared_as_replacement
+    12_720,  // It was kept for an exception, but needs none today.
+  )
+
+  run_history(seed, has_drains: true)
+}
+
+test "no drain makes an update take down a second copy, in some rare histories" {
+  run_updates_in_maintenance(
+    each(
+      26_601,  // A drain ends, and an update's replacement goes with a companion.
+      39_084,  // has_spared_any
+      24_480,  // It was kept for an exception, but needs none today.
+    )
+  )
+}
+
+test "the rules hold when some rare drains are ended halfway" {
+  run_abandoned_drains(
+    each(
+      4_310,  // In this and the next two, a companion has two replacements.
+      12_653,
+      9_879,  // is_kept_for_unmoved
+      4_627,  // has_lesser_displaced_companion
+      5_931,  // has_lesser_brought_companion
+    )
+  )
+}
+
+test "the rules hold through some rare histories in which a stop blocks a copy" {
+  run_history(2_270)                     // may_have_spared_its_blocker
+  run_history(5_142, has_drains: true)   // would_be_blocked_again
+  run_history(4_568, has_spread: true)   // may_have_relocated
+  run_history(14_398, has_spread: true)  // may_have_relocated
+
+  // A victim that would be blocked could take the place of a blocked copy's replacement.
+  run_history(1_671, has_drains: true)
+}
+
+// Both need has_greater_copy, in model/updates.tests, to count the plan's own arrivals.
+test "an update is held back for a copy that the same plan places" {
+  run_history(each(62_204, 9_900_683_783_891_505_761))
 }

@@ -1,7 +1,8 @@
 // The rules in NOTES.md and README.md, written plainly and by brute force, for the random histories
 // to test. They share no logic with the planner or with the audit. This file lists them, and model/
 // has a file for each topic. Each of those begins with its rules, and ends with any exceptions,
-// which are the orders of a plan's steps in which a rule is allowed to give way.
+// which are the orders of a plan's steps in which a rule is allowed to give way. The top of
+// histories.tests lists the histories that are known to fail.
 import ./model/blocked
 import ./model/change { Change }
 import ./model/companions
