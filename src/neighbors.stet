@@ -1,5 +1,5 @@
 // How the processes that are already on a host depend on each other.
-import ./app { Template }
+import ./app { Name, Template }
 import ./host { Host, Process, StopReason, still_holds }
 import ./ids { ProcessId }
 
@@ -77,7 +77,7 @@ pub fn is_only_running_copy_of_companion(host: Host, process: Process) -> Bool {
 }
 
 // Whether anything on the host has this application as a companion.
-pub fn is_followed(host: Host, app: Str) -> Bool {
+pub fn is_followed(host: Host, app: Name) -> Bool {
   host.processes.any(it => it.is_staying() and it.template.companions.has(app))
 }
 

@@ -1,4 +1,4 @@
-import ./app as declarations { Amount, App, Copies, Name }
+import ./app as declarations { Amount, App, Copies }
 import ./fleet { Fleet, app, beside }
 import ./host { Report }
 
