@@ -70,11 +70,7 @@ fn members(
 
 pub fn Move.has_arrived(self) -> Bool { @replacement is some(it) and it.process.is_running }
 
-// The process that counts as the copy.
-pub fn Move.counted(self) -> read Member {
-  if @replacement is some(it) and it.process.is_running { it } else { @old_copy }
-}
-
+// The old copy counts as the copy until its replacement runs. These are the other processes.
 pub fn Move.uncounted(self) -> List<Member> {
   var others = copy @stranded
   if @replacement is some(it) {
