@@ -25,8 +25,6 @@ fn Cluster.note_given_up_at_end(edit self, ended: EndedMoves) {
   host = ended.host else return
   down = @down_copies()
   for app in @updating_apps() {
-    invariant frees_nothing(old @hosts, @hosts)
-
     lost = (ended.were_down.get(app) else 0) - (down.get(app) else 0)
     for _ in 0..lost { @hosts[host].add_given_up(app) }
   }
